@@ -1,0 +1,95 @@
+// Python source, as a tree with only the distinctions that matter for finding stale checks.
+// syntax.py answers the port with Python's own ast module.
+
+pub port Parser {
+  // Takes bytes, since a Python file names its own encoding. The source is never run.
+  parse(source: [u8]) readonly -> Source fails Unparsable
+}
+
+pub data Unparsable { line: Int?, message: Text }
+
+// The tree is kept in flat lists, since a deeply nested value can't cross from Python.
+pub data Source {
+  lines: List<Text>,
+  scopes: List<Scope>,  // the module's first, and each other one after its parent
+  exprs: List<Expr>,
+  blocks: List<List<Statement>>,
+}
+
+pub type ExprId = Int   // a position in a Source's exprs
+pub type BlockId = Int  // a position in a Source's blocks
+
+pub type ScopeKind = module | class_body | function | coroutine
+
+pub data Scope {
+  kind: ScopeKind,
+  name: Text,
+  parent: Int?,
+  parameters: List<Parameter>,
+  decorators: List<ExprId>,
+  bases: List<ExprId>,
+  is_generator: Bool,
+  bindings: List<Binding>,  // every way in which the scope gives a name or an attribute a value
+  globals: List<Text>,
+  nonlocals: List<Text>,
+  mentions: List<Text>,  // every name that the scope's own code uses
+  body: BlockId,
+}
+
+pub data Parameter { name: Text, is_positional: Bool }
+
+// `of` is the variable before the dot, if this binds an attribute such as self.count.
+pub data Binding { of: Text?, name: Text, to: Bound }
+
+pub type Bound =
+  | definition(Int)  // a function or a class, by its position in the scopes
+  | imported(Import)
+  | annotated(ExprId)
+  | assigned(ExprId)
+  | unknown
+
+// `level` counts the dots of a relative import.
+pub data Import { level: Int, path: List<Text> }
+
+pub data Expr { line: Int, form: Form }
+
+pub type Form =
+  | constant(Text)  // as repr() writes it
+  | variable(Text)
+  | attribute(ExprId, Text)
+  | item(ExprId, ExprId)
+  | contains(ExprId, ExprId)  // the container and then the key, for both `in` and `not in`
+  | call(ExprId, List<Argument>)
+  | awaited(ExprId)
+  | yielded(ExprId)
+  | operation(Text, List<ExprId>)   // arithmetic, a comparison, `not`, a slice or an f-string
+  | either(List<ExprId>)            // the operands of `and` or `or`
+  | choice(ExprId, ExprId, ExprId)  // the condition, and the values if it's true and if it's false
+  | sequence(List<ExprId>)          // a tuple
+  | collection(List<ExprId>)        // a new list, set or dict
+  | comprehension(List<Clause>, List<ExprId>)
+  | named(ExprId, ExprId)  // target := value
+  | function(Int)          // a lambda, by its position in the scopes
+
+// The label is * or ** for an argument that's unpacked.
+pub data Argument { label: Text?, value: ExprId }
+pub data Clause { target: ExprId, items: ExprId, is_async: Bool, conditions: List<ExprId> }
+
+pub type Statement =
+  | evaluate(ExprId)
+  | assign(List<ExprId>, ExprId)
+  | update(ExprId, ExprId)  // target += value, with any operator
+  | delete(ExprId)
+  | branch(ExprId, BlockId, BlockId)
+  | while_loop(ExprId, BlockId, BlockId)  // the last one is the else block
+  | for_loop(Clause, BlockId, BlockId)
+  | context(Context, BlockId)
+  | attempt(Attempt)
+  | returns(ExprId)
+  | raises(List<ExprId>)
+  | breaks
+  | continues
+
+pub data Context { manager: ExprId, target: ExprId?, is_async: Bool }
+
+pub data Attempt { body: BlockId, handlers: List<BlockId>, otherwise: BlockId, cleanup: BlockId }

@@ -1,0 +1,152 @@
+// A task as a graph of the steps that matter to other tasks, and how two steps bear on each other.
+import ./field { Field }
+
+pub type StepId = Size    // a position in a Task's steps
+pub type ObjectId = Size  // the identity of a Python object, within one task
+
+pub data Task {
+  name: Text,
+  steps: List<Step>,
+  overlaps_itself: Bool,  // whether two runs of it can be under way at once
+}
+
+// `function` is the Python function that the line is in, which the task may have called.
+pub data Site { file: Size, line: Int, function: Text }
+
+pub data Step {
+  event: Event,
+  site: Site,
+  next: List<StepId> = [],
+  guards: List<StepId> = [],  // the reads whose check decided that this step runs
+  inputs: List<StepId> = [],  // the reads that its operands were worked out from
+}
+
+pub type Event =
+  | read(Read)
+  | write(Write)
+  | pause(List<Cell>)     // with the locks that stay held throughout
+  | call(List<ObjectId>)  // of code that wasn't followed, with the objects that it's given
+  | junction
+
+// A field of a particular object, if that's known. A lock is named by where it's kept.
+pub data Cell { field: Field, holder: ObjectId? = none }
+
+pub data Place {
+  path: List<ObjectId>,  // for self.jobs[id], that's self, self.jobs and self.jobs[id]
+  text: Text,
+  is_own: Bool = false,  // whether each run of the task makes its own
+}
+
+pub data Read {
+  place: Place,
+  cells: List<Cell>,         // all that it looks at, outermost first
+  known: Size = 1,           // how many objects of the path it had at hand, and didn't look up
+  is_probe: Bool = false,    // whether it asks if an item is there, as `in` and get() do
+  is_checked: Bool = false,  // whether a condition tests what it found
+}
+
+pub data Write {
+  place: Place,
+  cell: Cell,
+  locks: List<Cell> = [],
+  is_setup: Bool = false,  // whether it's made before any other task can be running
+}
+
+pub fn Write.changes(self, read: Read) -> Bool {
+  read.cells.any(cell => cell.field.may_be(@cell.field))
+}
+
+// A task that writes the field itself has acted on its read, as by claiming the parcel.
+pub fn Write.settles(self, read: Read) -> Bool {
+  (starts_with(@place.path, read.place.path) or starts_with(read.place.path, @place.path))
+    and @changes(read)
+}
+
+// Whether this reads again what `earlier` did, and doesn't just use a copy that the task kept.
+pub fn Read.repeats(self, earlier: Read) -> Bool {
+  starts_with(@place.path, earlier.place.path)
+    and (@known < earlier.place.path.size or @known <= earlier.known)
+}
+
+pub fn Step.checks_again(self, earlier: Read) -> Bool {
+  @event is :read(read) and read.is_checked and read.repeats(earlier)
+}
+
+pub fn Step.settles(self, read: Read) -> Bool { @event is :write(write) and write.settles(read) }
+
+pub fn starts_with(path: [ObjectId], start: [ObjectId]) -> Bool {
+  start.size <= path.size and path[..start.size] == start
+}
+
+// Whether a lock keeps `write` out of a pause in which the reader of `cell` holds `held`.
+pub fn is_locked_out(write: Write, cell: Cell, held: [Cell]) -> Bool {
+  // **Both hold it.** A lock that only one of the tasks holds protects nothing.
+  claim if result {
+    any ours in held {
+      any theirs in write.locks { ours.field.may_be(theirs.field) }
+    }
+  }
+
+  // **One lock is enough,** whatever else they hold, if it's a lock that no object keeps.
+  claim every ours in held {
+    if ours.holder is none and write.locks.has(ours) and ours.field.may_be(ours.field) { result }
+  }
+
+  held.any(ours => write.locks.any(theirs => is_same_lock(ours, cell, theirs, write.cell)))
+}
+
+// Where each account has a lock, holding this account's doesn't exclude a task that writes to it
+// while holding another's.
+fn is_same_lock(ours: Cell, our_data: Cell, theirs: Cell, their_data: Cell) -> Bool {
+  if not ours.field.may_be(theirs.field) { return false }
+  if [ours.holder, our_data.holder, theirs.holder, their_data.holder].has(none) { return true }
+  (ours.holder == our_data.holder) == (theirs.holder == their_data.holder)
+}
+
+// How a step relies on a read, with the most telling way first.
+pub type Reliance =
+  | overwrites    // writes the field, because of how the check came out
+  | writes_back   // writes the field, with something that was worked out from the read
+  | reaches_into  // looks inside what the check found to be there
+  | acts          // does something else with the object, because of how the check came out
+
+pub fn Task.reliance(self, action: StepId, read_id: StepId) -> Reliance? {
+  :read(read) = @steps[read_id].event else return none
+  step = @steps[action]
+  is_guarded = step.guards.has(read_id)
+  if step.event is :write(write) and write.changes(read) {
+    if is_guarded { return :overwrites }
+    if step.inputs.has(read_id) { return :writes_back }
+  }
+
+  if not is_guarded { return none }
+  if step.event is :read(later) {
+    return if later.reaches_into(read) { :reaches_into } else { none }
+  }
+
+  if @involves_holder(step, read_id, read) { :acts } else { none }
+}
+
+fn Read.reaches_into(self, earlier: Read) -> Bool {
+  @repeats(earlier)
+    and not @is_probe
+    and (@place.path.size > earlier.place.path.size or earlier.is_probe)
+}
+
+// Whether the step changes or is given the object that was checked, or one of its other fields.
+fn Task.involves_holder(self, step: Step, read_id: StepId, read: Read) -> Bool {
+  holder = (read.cells.last()?.holder else read.place.path.first()) else return false
+  is_direct = match step.event {
+    :write(write) => write.place.path.has(holder)
+    :call(objects) => objects.has(holder)
+    :read(_) | :pause(_) | :junction => return false
+  }
+
+  is_direct
+    or step.inputs.any(
+      id => id != read_id
+        and @steps[id].event is :read(input)
+        and input.known < input.place.path.size
+        and input.place.path.has(holder)
+    )
+}

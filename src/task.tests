@@ -1,0 +1,54 @@
+import ./steps { cell, courier_read, courier_write, straight_task }
+
+fn read_of(take path: List<ObjectId>, known: Size = 1) -> Read {
+  Read { ..courier_read(), place: Place { path, text: "" }, known }
+}
+
+test "a read is repeated by looking up the same field of the same object" {
+  expect read_of([0, 1]).repeats(read_of([0, 1]))
+  expect read_of([0, 1, 2]).repeats(read_of([0, 1]))
+  expect not read_of([5, 6]).repeats(read_of([0, 1]))
+  expect not read_of([0, 1]).repeats(read_of([0, 1, 2]))
+  expect not read_of([0, 1], known: 2).repeats(read_of([0, 1]))
+  expect read_of([0, 1], known: 2).repeats(read_of([0, 1], known: 2))
+}
+
+test "a write settles a read of its own object only" {
+  expect courier_write().settles(courier_read())
+  expect not courier_write().settles(read_of([5, 6]))
+}
+
+test "a lock has to be the same one on both sides" {
+  data = courier_read().cells[0]
+  expect is_locked_out(courier_write([cell("a"), cell("b")]), data, [cell("b")])
+  expect not is_locked_out(courier_write([cell("a")]), data, [cell("b")])
+  expect not is_locked_out(courier_write([cell("a")]), data, [])
+  expect not is_locked_out(courier_write(), data, [cell("a")])
+}
+
+test "one parcel's lock doesn't stand in for another's" {
+  data = courier_read().cells[0]
+  own = Cell { ..cell("lock"), holder: 0 }
+  other = Cell { ..cell("lock"), holder: 9 }
+  expect is_locked_out(courier_write([own]), data, [own])
+  expect not is_locked_out(courier_write([other]), data, [own])
+}
+
+test "each way of relying on a read" {
+  var task = straight_task([
+    :read(courier_read()),
+    :write(courier_write()),
+    :read(read_of([0, 1, 2])),
+    :call([0]),
+    :call([9]),
+    :read(courier_read()),
+  ])
+
+  expect List.filled_by(6, at => task.reliance(at, 0))
+    == [none, :overwrites, :reaches_into, :acts, none, none]
+
+  task.steps[1].guards = []
+  expect task.reliance(1, 0) is none
+  task.steps[1].inputs = [0]
+  expect task.reliance(1, 0) == :writes_back
+}

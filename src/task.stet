@@ -78,6 +78,15 @@ pub fn starts_with(path: [ObjectId], start: [ObjectId]) -> Bool {
   start.size <= path.size and path[..start.size] == start
 }
 
+// Whether another task can make this write during a pause in which the reader holds `held`.
+pub fn Write.can_spoil(self, read: Read, held: [Cell]) -> Bool {
+  not @is_setup
+    and not (@place.is_own and read.place.is_own)
+    and read.cells.any(
+      cell => cell.field.may_be(@cell.field) and not is_locked_out(self, cell, held)
+    )
+}
+
 // Whether a lock keeps `write` out of a pause in which the reader of `cell` holds `held`.
 pub fn is_locked_out(write: Write, cell: Cell, held: [Cell]) -> Bool {
   // **Both hold it.** A lock that only one of the tasks holds protects nothing.

@@ -1,0 +1,223 @@
+// Follows each fact through its task, looking for a pause in which it can go stale.
+import ./race { Race }
+import ./task { Read, Reliance, Site, StepId, Task, Write }
+
+data Rival { task: Size, step: StepId, write: read Write }
+
+// Returns at most one race for each read, in the order of the code.
+pub fn find_races(tasks: [Task]) -> List<Race> {
+  // **Nothing made up.** No race is returned that the check hasn't passed.
+  claim every race in result { race.is_real(tasks) }
+
+  races = distinct(tasks, propose(tasks))
+  if not races.all(race => race.is_real(tasks)) { panic("the search made up a race") }
+  races
+}
+
+fn propose(tasks: [Task]) -> List<Race> {
+  writes = writes_by_label(tasks)
+  var races = List<Race>()
+  for task_id, task in tasks {
+    if not task.steps.any(step => step.event is :pause(_)) { continue }
+
+    comes_from = predecessors(task)
+    for read_id, actions in dependents(task) {
+      :read(read) = task.steps[read_id].event else panic("only reads are depended on")
+      rivals = rivals_of(tasks, task_id, read, writes)
+      if rivals.is_empty() { continue }
+
+      fact = Fact { task, read_id, read, rivals }
+      trail = fact.best_trail(actions, comes_from) else continue
+      pause = trail.find_last_where(id => fact.is_exposed_at(id)) else panic("a trail has a pause")
+      rival = fact.best_rival(tasks, trail[pause])
+      races.push(Race { task: task_id, trail, pause, rival: rival.0, write: rival.1 })
+    }
+  }
+
+  races
+}
+
+fn writes_by_label(tasks: [Task]) -> Map<Text, List<(Size, StepId)>> {
+  var writes = Map<Text, List<(Size, StepId)>>()
+  for task_id, task in tasks {
+    for id, step in task.steps {
+      :write(write) = step.event else continue
+      for label in write.cell.field.labels() { writes.get_or_insert(label, []).push((task_id, id)) }
+    }
+  }
+
+  writes
+}
+
+fn rivals_of(
+  tasks: [Task],
+  reader: Size,
+  read: Read,
+  writes: Map<Text, List<(Size, StepId)>>,
+) -> List<Rival> {
+  var rivals = List<Rival>()
+  for label in Set.of(read.cells.flat_map(cell => cell.field.labels())) {
+    for (task, step) in writes.get(label) else continue {
+      :write(write) = tasks[task].steps[step].event else panic("only writes are indexed")
+      if (task != reader or tasks[reader].overlaps_itself) and write.can_spoil(read, []) {
+        rivals.push(Rival { task, step, write })
+      }
+    }
+  }
+
+  rivals
+}
+
+// The steps that each read guards or is an input of.
+fn dependents(task: Task) -> Map<StepId, List<StepId>> {
+  var steps = Map<StepId, List<StepId>>()
+  for id, step in task.steps {
+    for read_id in step.guards { steps.get_or_insert(read_id, []).push(id) }
+    if step.event is :write(_) {
+      for read_id in step.inputs { steps.get_or_insert(read_id, []).push(id) }
+    }
+  }
+
+  steps
+}
+
+fn predecessors(task: Task) -> List<List<StepId>> {
+  var comes_from = List.filled(task.steps.size, List<StepId>())
+  for id, step in task.steps {
+    for next in step.next { comes_from[next].push(id) }
+  }
+
+  comes_from
+}
+
+data Fact { task: read Task, read_id: StepId, read: read Read, rivals: [Rival] }
+
+// A step that the task is about to take, and whether the fact may be stale by then.
+data Arrival { step: StepId, is_stale: Bool }
+
+// A shortest way from the read to the most telling action that can find it stale.
+fn Fact.best_trail(self, actions: [StepId], comes_from: [List<StepId>]) -> List<StepId>? {
+  arrivals = @spread(_ => false)
+  var candidates = List<(Reliance, StepId)>()
+  for step in actions {
+    if not arrivals.has(Arrival { step, is_stale: true }) { continue }
+    if @task.steps[step].checks_again(@read) { continue }
+    if @task.reliance(step, @read_id) is some(reliance) { candidates.push((reliance, step)) }
+  }
+
+  if candidates.is_empty() { return none }
+
+  preparing = @steps_before_another_check(comes_from)
+  for (reliance, action) in candidates.sorted_by(((reliance, _)) => Int(reliance)) {
+    trail = match reliance {
+      :overwrites => trail_to(action, arrivals)
+      :writes_back => trail_to(action, @spread(id => @refreshes_input(id, action)))
+      :reaches_into | :acts => if preparing.has(action) { none } else { trail_to(action, arrivals) }
+    }
+
+    if trail is not none { return trail }
+  }
+
+  none
+}
+
+// Searches breadth first from the read. Returns each arrival with the one before it, if any.
+fn Fact.spread(self, also_refreshes: fn(StepId) -> Bool) -> Map<Arrival, Arrival?> {
+  var arrivals = Map<Arrival, Arrival?>(), done = 0
+  arrivals[Arrival { step: @read_id, is_stale: false }] = none
+  while done < arrivals.size {
+    here = copy arrivals.key_at(done)
+    done += 1
+
+    step = @task.steps[here.step]
+    if step.settles(@read) { continue }
+
+    is_refreshed = step.checks_again(@read) or also_refreshes(here.step)
+    is_stale = not is_refreshed and (here.is_stale or @is_exposed_at(here.step))
+    for next in step.next {
+      // A loop that comes back to the read learns a new fact.
+      if next != @read_id {
+        _ = arrivals.get_or_insert(Arrival { step: next, is_stale }, here)
+      }
+    }
+  }
+
+  arrivals
+}
+
+fn trail_to(action: StepId, arrivals: Map<Arrival, Arrival?>) -> List<StepId>? {
+  var trail: List<StepId> = [action]
+  var before = try arrivals.get(Arrival { step: action, is_stale: true })
+  while before is some(arrival) {
+    trail.push(arrival.step)
+    before = arrivals[arrival]
+  }
+
+  trail.reversed()
+}
+
+fn Fact.is_exposed_at(self, id: StepId) -> Bool {
+  @task.steps[id].event is :pause(held) and @rivals.any(rival => rival.write.can_spoil(@read, held))
+}
+
+// A write isn't made from a stale value if it uses a newer one, or if its own target was checked.
+fn Fact.refreshes_input(self, id: StepId, action: StepId) -> Bool {
+  :read(later) = @task.steps[id].event else return false
+  :write(write) = @task.steps[action].event else return false
+  (later.repeats(@read) and @task.steps[action].inputs.has(id))
+    or (later.is_checked and later.known < later.place.path.size and write.settles(later))
+}
+
+// What a task does on its way to another check, such as planning a route, only prepares for it.
+fn Fact.steps_before_another_check(self, comes_from: [List<StepId>]) -> Set<StepId> {
+  var found = Set<StepId>(), done = 0
+  for id in @read_id + 1..@task.steps.size {
+    if @task.steps[id].checks_again(@read) { found.add(id) }
+  }
+
+  while done < found.size {
+    for earlier in comes_from[found.key_at(done)] {
+      if earlier > @read_id { found.add(earlier) }
+    }
+
+    done += 1
+  }
+
+  found
+}
+
+// Picks the write that's surest to be of the same data, and then the nearest.
+fn Fact.best_rival(self, tasks: [Task], pause: StepId) -> (Size, StepId) {
+  :pause(held) = @task.steps[pause].event else panic("the fact is exposed only at pauses")
+  site = @task.steps[@read_id].site
+  best = @rivals.filter(rival => rival.write.can_spoil(@read, held)).min_by(rival => {
+    theirs = tasks[rival.task].steps[rival.step].site
+    is_surely_same = @read.cells.any(cell => cell.field == rival.write.cell.field)
+    (
+      not is_surely_same,
+      theirs.file != site.file,
+      rival.write.place.text != @read.place.text,
+      (theirs.line - site.line).abs(),
+    )
+  }) else panic("the fact is exposed to some write")
+
+  (best.task, best.step)
+}
+
+// Tasks that share a helper, or several checks of one field, would tell the same story twice.
+// This keeps the one with the latest read.
+fn distinct(tasks: [Task], races: [Race]) -> List<Race> {
+  var stories = Map<(Text, Site, Site), Race>()
+  for race in races.sorted_by(race => race.trail.size) {
+    steps = tasks[race.task].steps
+    :write(write) = tasks[race.rival].steps[race.write].event else panic("a rival writes")
+    story = (write.cell.field.name, steps[race.pause_id()].site, steps[race.action_id()].site)
+    _ = stories.get_or_insert(story, race)
+  }
+
+  stories.values().sorted_by(race => {
+    steps = tasks[race.task].steps
+    read = steps[race.read_id()].site
+    (read.file, read.line, steps[race.action_id()].site.line)
+  })
+}

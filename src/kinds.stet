@@ -1,0 +1,222 @@
+// What sort of object a variable or an attribute holds, as far as annotations and constructors
+// show.
+import ./project { Meaning, Project, ScopeId }
+import ./syntax { Argument, Binding, ExprId }
+
+pub type Kind =
+  | unknown
+  | instance(ScopeId)
+  | lock
+  | foreign           // an object of a class that wasn't read, and isn't a lock
+  | holding(Kind)     // a container
+  | defined(ScopeId)  // a module, a class or a function itself
+  | external(List<Text>)
+
+pub fn Kind.element(self) -> Kind {
+  if self is :holding(inner) { inner } else { :unknown }
+}
+
+table detail(kind: Kind) -> Int {
+  :unknown           => 0
+  :foreign           => 1
+  :holding(:unknown) => 2
+  else               => 3
+}
+
+pub fn clearest(kinds: [Kind]) -> Kind { kinds.max_by(kind => detail(kind)) else :unknown }
+
+pub type Kinds {
+  project: read Project,
+  held: Map<(ScopeId, Text), Kind> = Map(),  // by variables, and by the attributes of classes
+  lineages: Map<ScopeId, List<Int>> = Map(),
+  passed_in: Map<(ScopeId, Text), Text> = Map(),
+  lock_attributes: Set<Text> = Set(),
+  classes_with: Map<Text, List<ScopeId>> = Map(),  // by the names of their methods
+}
+
+pub fn Kinds.new(project: Project) -> Kinds {
+  var kinds = Kinds { project }
+  for id in 0..project.scope_count() {
+    if project.scope(id).kind is :class_body { kinds.add_class(id) }
+    if kinds.receiver(id) is some(name) and kinds.class_of(id) is some(class) {
+      is_on_class = kinds.has_decorator(id, "classmethod")
+      kinds.held[(id, name)] = if is_on_class { :defined(class) } else { :instance(class) }
+    }
+  }
+
+  // The second round sees what the first learned from later lines and files.
+  for _ in 0..2 {
+    for id in 0..project.scope_count() {
+      for binding in project.scope(id).bindings { kinds.learn(id, binding) }
+    }
+  }
+
+  kinds
+}
+
+fn Kinds.add_class(edit self, class: ScopeId) {
+  var lineage: List<Int> = [class], done = 0
+  while done < lineage.size {
+    child = lineage[done]
+    for base in @project.scope(child).bases {
+      if @of_annotation(child, base) is :instance(parent) { lineage.push_unique(parent) }
+    }
+
+    done += 1
+  }
+
+  @lineages[class] = lineage
+  for binding in @project.scope(class).bindings {
+    if binding.to is :definition(_) {
+      @classes_with.get_or_insert(binding.name, []).push_unique(class)
+    }
+  }
+}
+
+fn Kinds.learn(edit self, id: ScopeId, binding: Binding) {
+  owner = @owner_of(id, binding) else return
+  kind = match binding.to {
+    :annotated(annotation) => @of_annotation(id, annotation)
+    :assigned(value) => @of_expr(id, value)
+    :definition(_) | :imported(_) | :unknown => return
+  }
+
+  edit held = @held.get_or_insert((owner, binding.name), :unknown)
+  if detail(kind) > detail(held) { held = kind }
+  if @project.scope(owner).kind is not :class_body { return }
+
+  if kind is :lock { @lock_attributes.add(binding.name) }
+  if binding.to is :assigned(value)
+      and @project.source_of(id).exprs[value].form is :variable(name)
+      and @project.scope(id).parameters.any(parameter => parameter.name == name) {
+    @passed_in[(owner, binding.name)] = name
+  }
+}
+
+fn Kinds.owner_of(self, id: ScopeId, binding: Binding) -> ScopeId? {
+  if binding.of is not none {
+    return if binding.of == @receiver(id) { @class_of(id) } else { none }
+  }
+
+  if @project.lookup(id, binding.name) is :variable(owner, _) { owner } else { none }
+}
+
+pub fn Kinds.class_of(self, function: ScopeId) -> ScopeId? {
+  parent = try @project.parent(function)
+  if @project.scope(parent).kind is :class_body { parent } else { none }
+}
+
+// The name of a method's self or cls.
+pub fn Kinds.receiver(self, function: ScopeId) -> Text? {
+  if @class_of(function) is none or @has_decorator(function, "staticmethod") { return none }
+  (try @project.scope(function).parameters.first()).name
+}
+
+pub fn Kinds.has_decorator(self, function: ScopeId, name: Str) -> Bool {
+  @project.scope(function).decorators.any(
+    id => @project.source_of(function).exprs[id].form is :variable(last) | :attribute(_, last)
+      and last == name
+  )
+}
+
+// The class, and then its ancestors.
+pub fn Kinds.lineage(self, class: ScopeId) -> [Int] { @lineages[class] }
+
+pub fn Kinds.of_variable(self, owner: ScopeId, name: Str) -> Kind {
+  @held.get((owner, name)) else :unknown
+}
+
+pub fn Kinds.of_attribute(self, class: ScopeId?, name: Str) -> Kind {
+  known = class else return if @lock_attributes.has(name) { :lock } else { :unknown }
+  clearest(@lineage(known).map(each => @of_variable(each, name)))
+}
+
+// The parameter that an attribute was set from, which other objects may have been given too.
+pub fn Kinds.parameter_behind(self, class: ScopeId, name: Str) -> Text? {
+  @lineage(class).filter_map(each => @passed_in.get((each, name))).first()
+}
+
+// The definitions of a method in the first class that has any. A property may have several.
+pub fn Kinds.methods(self, lineage: [Int], name: Str) -> List<ScopeId> {
+  class =
+    lineage.first_where(each => not @project.definitions(each, name).is_empty()) else return []
+  @project.definitions(class, name)
+}
+
+pub fn Kinds.only_class_with(self, method: Str) -> ScopeId? {
+  if @classes_with.get(method) is some([class]) { class } else { none }
+}
+
+pub fn Kinds.of_meaning(self, meaning: Meaning) -> Kind {
+  match meaning {
+    :variable(owner, name) => @of_variable(owner, name)
+    :definition(id) => :defined(id)
+    :external(path) => :external(path)
+  }
+}
+
+fn Kinds.of_expr(self, id: ScopeId, expr: ExprId) -> Kind {
+  match @project.source_of(id).exprs[expr].form {
+    :variable(name) => @of_meaning(@project.lookup(id, name))
+    :attribute(owner, name) => match @of_expr(id, owner) {
+      :instance(class) => @of_attribute(class, name)
+      :defined(module) if @project.scope(module).kind is :module =>
+        @of_meaning(@project.member(module, name))
+      :external(path) => @of_meaning(@project.dotted(id, path + [name]))
+      else => :unknown
+    }
+    :item(container, _) => @of_expr(id, container).element()
+    :call(callee, arguments) => @made_by(id, @of_expr(id, callee), arguments)
+    :either(options) => clearest(options.map(option => @of_expr(id, option)))
+    :choice(_, a, b) => clearest([@of_expr(id, a), @of_expr(id, b)])
+    :collection(items) | :comprehension(_, items) =>
+      :holding(items.last().map(item => @of_expr(id, item)) else :unknown)
+    else => :unknown
+  }
+}
+
+// What a call of `callee` returns, if that's a constructor.
+pub fn Kinds.made_by(self, id: ScopeId, callee: Kind, arguments: [Argument]) -> Kind {
+  if callee is :defined(class) and @project.scope(class).kind is :class_body {
+    return if @project.scope(class).name.ends_with("Lock") { :lock } else { :instance(class) }
+  }
+
+  :external([.., name]) = callee else return :unknown
+  match name {
+    "Condition" => :lock
+    "Semaphore" | "BoundedSemaphore" => {
+      admits_one =
+        arguments.all(each => @project.source_of(id).exprs[each.value].form == :constant("1"))
+      if admits_one { :lock } else { :foreign }
+    }
+    "defaultdict" => :holding(
+      arguments.first().map(each => @made_by(id, @of_expr(id, each.value), [])) else :unknown
+    )
+    "field" => {
+      factory = arguments.first_where(each => each.label == "default_factory") else return :unknown
+      @made_by(id, @of_expr(id, factory.value), [])
+    }
+    "dict" | "list" | "set" | "deque" => :holding(:unknown)
+    "Any" => :unknown
+    _ if name.ends_with("Lock") => :lock
+    else => if name.get(0) is some('A'..='Z') { :foreign } else { :unknown }
+  }
+}
+
+fn Kinds.of_annotation(self, id: ScopeId, annotation: ExprId) -> Kind {
+  match @project.source_of(id).exprs[annotation].form {
+    :operation(_, options) | :sequence(options) =>
+      clearest(options.map(each => @of_annotation(id, each)))
+    :item(generic, inside) => match @of_expr(id, generic) {
+      :external([.., "Optional" | "Union" | "Annotated" | "Final" | "ClassVar"]) =>
+        @of_annotation(id, inside)
+      :external(_) => :holding(@of_annotation(id, inside))
+      else => @of_annotation(id, generic)
+    }
+    else => match @of_expr(id, annotation) {
+      // An annotation doesn't say how many tasks a semaphore admits.
+      :external([.., "Semaphore" | "BoundedSemaphore"]) => :foreign
+      named => @made_by(id, named, [])
+    }
+  }
+}

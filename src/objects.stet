@@ -1,0 +1,127 @@
+// The Python objects that one task handles. The same way to an object always gives the same id,
+// which is how a second check is known to be of the same parcel.
+import ./field { Field, Key }
+import ./kinds { Kind, clearest }
+import ./task { Cell, ObjectId, Place }
+
+pub type Sharing =
+  | private    // made by this run, and no other task can reach it
+  | published  // made by this run, and then put where other tasks can reach it
+  | shared
+
+pub data Object {
+  kind: Kind = :unknown,
+  home: Cell? = none,         // where other tasks find it, which also names its items
+  element: ObjectId? = none,  // what a private container is known to hold
+  literal: Text? = none,
+}
+
+// An object that isn't found inside another is a root, and all that's inside it shares as it does.
+data Entry { object: Object, path: List<ObjectId>, sharing: Sharing }
+
+pub type Objects { entries: List<Entry> = [], ids: Map<(Text, List<ObjectId>), ObjectId> = Map() }
+
+pub fn Objects.new() -> Objects { Objects {} }
+
+pub fn Objects.get(self, id: ObjectId) -> edit Object { @entries[id].object }
+pub fn Objects.path(self, id: ObjectId) -> [ObjectId] { @entries[id].path }
+pub fn Objects.sharing(self, id: ObjectId) -> Sharing { @entries[@path(id)[0]].sharing }
+pub fn Objects.is_private(self, id: ObjectId) -> Bool { @sharing(id) is :private }
+
+pub fn Objects.place(self, id: ObjectId, take text: Text) -> Place {
+  Place { path: @path(id), text, is_own: @sharing(id) is not :shared }
+}
+
+pub fn Objects.publish(edit self, id: ObjectId) {
+  root = @path(id)[0]
+  if @is_private(root) and @get(root).literal is none { @entries[root].sharing = :published }
+}
+
+// A root that's like no other.
+pub fn Objects.fresh(edit self, sharing: Sharing, take object: Object = Object {}) -> ObjectId {
+  id = @entries.size
+  @entries.push(Entry { object, path: [id], sharing })
+  id
+}
+
+// A root that's the same whenever it's made in the same way from the same objects.
+pub fn Objects.made(
+  edit self,
+  way: Str,
+  from: [ObjectId],
+  sharing: Sharing,
+  take object: Object = Object {},
+) -> ObjectId {
+  if @ids.get((way, from)) is some(known) { return known }
+  id = @fresh(sharing, object)
+  @ids[(way, from)] = id
+  id
+}
+
+pub fn Objects.constant(edit self, text: Str) -> ObjectId {
+  @made("={text}", [], :private, Object { literal: text })
+}
+
+pub fn Objects.attribute(edit self, owner: ObjectId, name: Str, take object: Object) -> ObjectId {
+  @inside(owner, ".{name}", [owner], object)
+}
+
+// With no key, this stands for each of the container's items.
+pub fn Objects.item(edit self, container: ObjectId, key: ObjectId?) -> ObjectId {
+  kind = @get(container).kind.element()
+  if @is_private(container) {
+    // The container is this run's own, but what was put in it may not be.
+    return @get(container).element
+      else @made("item", [container, key else container], :shared, Object { kind })
+  }
+
+  @inside(container, "[]", [container, key else container], Object {
+    kind,
+    home: @item_cell(container, key),
+  })
+}
+
+// What other tasks call an item, if they can reach it.
+pub fn Objects.item_cell(self, container: ObjectId, key: ObjectId?) -> Cell? {
+  if @is_private(container) { return none }
+  home = try @get(container).home
+  written = if key is some(id) and @get(id).literal is some(text) {
+    Key.literal(text)
+  } else {
+    :computed
+  }
+
+  Cell { ..home, field: home.field.item(written) }
+}
+
+fn Objects.inside(
+  edit self,
+  outer: ObjectId,
+  way: Str,
+  from: [ObjectId],
+  take object: Object,
+) -> ObjectId {
+  id = @made(way, from, :shared, object)
+  @entries[id].path = @path(outer) + [id]
+  id
+}
+
+// The object that stands for a value which may be either. It's the one that other tasks can
+// affect more, so that `found or None` is still what was found.
+pub fn Objects.either(edit self, a: ObjectId, b: ObjectId) -> ObjectId {
+  if a == b or @exposure(a) > @exposure(b) { return a }
+  if @exposure(b) > @exposure(a) { return b }
+
+  kind = clearest([@get(a).kind, @get(b).kind])
+  @made("either", [a, b], @sharing(a), Object { ..@get(a), kind, literal: none })
+}
+
+fn Objects.exposure(self, id: ObjectId) -> Int {
+  object = @get(id)
+  if object.literal is not none { return 0 }
+  if @is_private(id) {
+    return if object.element is none { 1 } else { 2 }
+  }
+
+  if object.home is none { 3 } else { 4 }
+}

@@ -1,0 +1,156 @@
+// Builds a task's graph as its code is walked, and keeps track of which reads each value came from.
+import ./objects { Objects }
+import ./task { Cell, Event, ObjectId, Site, Step, StepId, Write }
+
+pub type ValueId = Size
+pub type Variable = Size
+
+data Value { object: ObjectId, parents: List<ValueId>, read: StepId? }
+
+// `verdict` stands for the outcome, in the values that depend on which way the code went.
+data Check { condition: ValueId, reads: List<StepId>, verdict: ValueId }
+
+pub data Guard { check: Size, outcome: Bool }
+
+// What's known at a point in the code, however it was reached.
+pub data Flow {
+  ends: List<StepId> = [],  // the steps that may have come last, or none if nothing gets here
+  variables: Map<Variable, ValueId> = Map(),
+  guards: List<Guard> = [],
+  locks: List<Cell> = [],
+}
+
+pub fn Flow.is_dead(self) -> Bool { @ends.is_empty() }
+
+pub type Trace {
+  pub objects: Objects,
+  pub flow: Flow,
+  pub readonly steps: List<Step>,
+  sources: List<Sources>,  // for each step
+  values: List<Value> = [],
+  checks: List<Check> = [],
+}
+
+// These become reads at the end, since a loop adds to a value's parents after it's been used.
+data Sources { guards: List<Guard> = [], inputs: List<ValueId> = [] }
+
+pub fn Trace.new(take start: Site) -> Trace {
+  steps: List<Step> = [Step { event: :junction, site: start }]
+  Trace { objects: Objects(), flow: Flow { ends: [0] }, steps, sources: [Sources {}] }
+}
+
+pub fn Trace.value(
+  edit self,
+  object: ObjectId,
+  parents: [ValueId] = [],
+  read: StepId? = none,
+) -> ValueId {
+  @values.push(Value { object, parents, read })
+  @values.size - 1
+}
+
+pub fn Trace.object(self, value: ValueId) -> ObjectId { @values[value].object }
+
+pub fn Trace.add(
+  edit self,
+  take event: Event,
+  take site: Site,
+  inputs: [ValueId] = [],
+) -> ignorable StepId {
+  if event is :write(write) { @forget_verdicts(write) }
+
+  id = @steps.size
+  @steps.push(Step { event, site })
+  @sources.push(Sources { guards: @flow.guards, inputs })
+  for end in @flow.ends { @steps[end].next.push(id) }
+  if not @flow.is_dead() { @flow.ends = [id] }
+  id
+}
+
+// Once a task has claimed what it checked, a flag that says so no longer depends on the old fact.
+fn Trace.forget_verdicts(edit self, write: Write) {
+  for guard in @flow.guards {
+    check = @checks[guard.check]
+    if check.reads.any(id => @steps[id].event is :read(read) and write.settles(read)) {
+      @values[check.verdict].parents.clear()
+    }
+  }
+}
+
+// Records that the code tests a value. Returns the check's number, for a Guard.
+pub fn Trace.check(edit self, condition: ValueId) -> ignorable Size {
+  verdict = @value(@object(condition), [condition])
+  @checks.push(Check { condition, reads: @reads_behind([condition]), verdict })
+  @checks.size - 1
+}
+
+// Goes on where the condition is true, and returns the flow where it's false.
+pub fn Trace.split(edit self, condition: ValueId) -> Flow {
+  check = @check(condition)
+  var otherwise = copy @flow
+  otherwise.guards.push(Guard { check, outcome: false })
+  @flow.guards.push(Guard { check, outcome: true })
+  otherwise
+}
+
+pub fn Trace.join(edit self, take other: Flow) {
+  @flow = @merged(replace(edit @flow, Flow {}), other)
+}
+
+pub fn Trace.merged(edit self, take a: Flow, take b: Flow) -> Flow {
+  if a.is_dead() { return b }
+  if b.is_dead() { return a }
+
+  // Guards are listed oldest first, so two flows have the same ones up to where they parted.
+  var common = 0
+  while a.guards.get(common) is some(guard) and b.guards.get(common) == guard { common += 1 }
+  verdicts = (a.guards[common..] + b.guards[common..]).map(guard => @checks[guard.check].verdict)
+  a.guards.truncate(common)
+
+  for variable, theirs in b.variables {
+    edit ours = a.variables.get_or_insert(variable, theirs)
+    if ours != theirs {
+      object = @objects.either(@object(ours), @object(theirs))
+      ours = @value(object, verdicts + [ours, theirs])
+    }
+  }
+
+  for end in b.ends { a.ends.push_unique(end) }
+  a.locks.retain(lock => b.locks.has(lock))
+  a
+}
+
+pub fn Trace.reads_behind(self, values: [ValueId]) -> List<StepId> {
+  var seen = Set.of(values), done = 0
+  while done < seen.size {
+    seen.extend(@values[seen.key_at(done)].parents)
+    done += 1
+  }
+
+  seen.filter_map(value => @values[value].read)
+}
+
+pub fn Trace.finish(edit self) -> List<Step> {
+  // A task that never pauses matters only for what it writes.
+  if not @steps.any(step => step.event is :pause(_)) {
+    return @steps.filter_map(step => if step.event is :write(_) {
+      Step { ..step, next: [] }
+    } else {
+      none
+    })
+  }
+
+  checked = @checks.map(check => @reads_behind([check.condition]))
+  for reads in checked {
+    for id in reads {
+      if edit @steps[id].event is :read(read) { read.is_checked = true }
+    }
+  }
+
+  for id, sources in @sources {
+    @steps[id].guards = Set.of(sources.guards.flat_map(guard => checked[guard.check])).into_list()
+    @steps[id].inputs = @reads_behind(sources.inputs)
+  }
+
+  replace(edit @steps, [])
+}

@@ -1,5 +1,7 @@
 // Turns Python source into what the tests need.
 import ./project { File, Project, ScopeId }
+import ./schedule
+import ./search
 import ./syntax { Parser }
 
 pub fn project_of(files: [(Str, Str)]) -> Project {
@@ -12,4 +14,34 @@ pub fn scope_named(project: Project, title: Str) -> ScopeId {
   }
 
   panic("there's no such scope")
+}
+
+// Says how the findings differ from those that the code's comments mark. A marked line ends with
+// `#` and its parts in a finding: R for the read, P the pause, W the write and A the action.
+pub fn mismatch(code: Str) -> Text? { mismatch_in([("a.py", code)]) }
+
+pub fn mismatch_in(files: [(Str, Str)]) -> Text? {
+  var marked = Set<Text>(), found = Set<Text>()
+  for file, (_, code) in files {
+    for at, line in code.lines() {
+      for part in (line.cut('#').1 else "").words() { marked.add("{part} {file}:{at + 1}") }
+    }
+  }
+
+  tasks = schedule.tasks_of(project_of(files))
+  races = search.find_races(tasks)
+  for race in races {
+    steps = tasks[race.task].steps
+    for (part, step) in [
+      ("R", steps[race.read_id()]),
+      ("P", steps[race.pause_id()]),
+      ("W", tasks[race.rival].steps[race.write]),
+      ("A", steps[race.action_id()]),
+    ] {
+      found.add("{part} {step.site.file}:{step.site.line}")
+    }
+  }
+
+  is_match = found == marked and races.size == marked.count(mark => mark.starts_with("R"))
+  if is_match { none } else { "found {races.size}: {found.keys()} in {files}" }
 }

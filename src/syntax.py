@@ -237,6 +237,8 @@ class Converter:
                 return Form.item(self.expr(container), self.expr(key))
             case ast.Compare(key, [ast.In() | ast.NotIn()], [container]):
                 return Form.contains(self.expr(container), self.expr(key))
+            case ast.Compare(left, [operator], [right]):
+                return Form.operation(type(operator).__name__, self.exprs([left, right]))
             case ast.Await(value):
                 return Form.awaited(self.expr(value))
             case ast.Yield(value) | ast.YieldFrom(value):

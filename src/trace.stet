@@ -97,6 +97,15 @@ pub fn Trace.join(edit self, take other: Flow) {
   @flow = @merged(replace(edit @flow, Flow {}), other)
 }
 
+// For where some of the ways in between left by a jump, so that getting here still depends on the
+// checks that were made.
+pub fn Trace.join_guarded(edit self, take other: Flow) {
+  var guards = copy @flow.guards
+  for guard in other.guards { guards.push_unique(guard) }
+  @join(other)
+  @flow.guards = guards
+}
+
 pub fn Trace.merged(edit self, take a: Flow, take b: Flow) -> Flow {
   if a.is_dead() { return b }
   if b.is_dead() { return a }

@@ -1,0 +1,74 @@
+// Walks the Python code that one task runs, and turns it into that task's steps.
+part walk_statements, walk_values, walk_places
+
+import ./field { Field, Owner }
+import ./kinds { Kind, Kinds }
+import ./objects { Object }
+import ./project { Meaning, Project, ScopeId }
+import ./syntax { Argument, BlockId, Expr, ExprId, Statement }
+import ./task { Cell, Event, ObjectId, Read, Site, Step, StepId, Write }
+import ./trace { Flow, Trace, ValueId, Variable }
+
+type Walker {
+  project: read Project,
+  kinds: read Kinds,
+  trace: Trace,
+  stack: List<ScopeId>,  // the functions that are running, innermost last
+  variables: Map<(ScopeId, Text), Variable> = Map(),
+  jumps: Map<Jump, Flow> = Map(),  // the flows that have jumped, and are yet to land
+  departures: List<Jump> = [],     // the statements that sent them
+}
+
+type Jump = returned | raised
+
+pub fn walk(project: Project, kinds: Kinds, function: ScopeId) -> List<Step> {
+  start = Site { file: project.file_of(function), line: 0, function: "" }
+  var walker = Walker { project, kinds, trace: Trace(start), stack: [function] }
+  for parameter in project.scope(function).parameters {
+    walker.bind(parameter.name, walker.unknown_argument(parameter.name))
+  }
+
+  walker.block(project.scope(function).body)
+  walker.trace.finish()
+}
+
+fn Walker.scope(self) -> ScopeId { @stack[@stack.size - 1] }
+fn Walker.expr(self, id: ExprId) -> Expr { @project.source_of(@scope()).exprs[id] }
+fn Walker.kind(self, object: ObjectId) -> Kind { @trace.objects.get(object).kind }
+
+fn Walker.add(
+  edit self,
+  take event: Event,
+  at: ExprId,
+  inputs: [ValueId] = [],
+) -> ignorable StepId {
+  site = Site {
+    file: @project.file_of(@scope()),
+    line: @expr(at).line,
+    function: @project.title(@scope()),
+  }
+
+  @trace.add(event, site, inputs)
+}
+
+fn Walker.pause(edit self, at: ExprId) { @add(:pause(@trace.flow.locks), at) }
+
+fn Walker.variable(edit self, scope: ScopeId, name: Str) -> Variable {
+  next = @variables.size
+  @variables.get_or_insert((scope, name), next)
+}
+
+fn Walker.bind(edit self, name: Str, value: ValueId) {
+  variable = @variable(@scope(), name)
+  @trace.flow.variables[variable] = value
+}
+
+// Nothing says what a task's caller passes it, so other tasks may have been given the same.
+fn Walker.unknown_argument(edit self, name: Str) -> ValueId {
+  object = Object {
+    kind: @kinds.of_variable(@scope(), name),
+    home: Cell { field: Field { owner: :caller, name } },
+  }
+
+  @trace.value(@trace.objects.fresh(:shared, object))
+}

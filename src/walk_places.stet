@@ -1,0 +1,174 @@
+// Variables, attributes and items: finding what they refer to, reading them and writing them.
+part of walk
+
+// A chain such as self.parcel.courier that has been followed, and is yet to be read or written.
+data Reach {
+  object: ObjectId,
+  text: Text,
+  known: Size,
+  cells: List<Cell> = [],       // the shared fields along it
+  parents: List<ValueId> = [],  // the value that it starts from
+}
+
+fn Walker.reach(edit self, id: ExprId) -> Reach {
+  match @expr(id).form {
+    :variable(name) => @reach_variable(name)
+    :attribute(owner, name) => @reach_attribute(@reach(owner), name)
+    else => @reach_value(@evaluate(id), "(…)")
+  }
+}
+
+fn Walker.reach_value(self, value: ValueId, take text: Text) -> Reach {
+  object = @trace.object(value)
+  Reach { object, text, known: @trace.objects.path(object).size, parents: [value] }
+}
+
+fn Walker.reach_variable(edit self, name: Str) -> Reach {
+  if @local(@scope(), name) is some(value) { return @reach_value(value, name) }
+
+  meaning = @project.lookup(@scope(), name)
+  if meaning is :variable(owner, _) and @project.is_local(owner, name) {
+    if @local(owner, name) is some(value) { return @reach_value(value, name) }
+    if owner == @scope() { return @reach_value(@found([]), name) }
+  }
+
+  @reach_meaning(meaning, name)
+}
+
+fn Walker.local(self, scope: ScopeId, name: Str) -> ValueId? {
+  @trace.flow.variables.get(try @variables.get((scope, name)))
+}
+
+fn Walker.reach_meaning(edit self, meaning: Meaning, take text: Text) -> Reach {
+  kind = @kinds.of_meaning(meaning)
+  match meaning {
+    :variable(owner, name) => {
+      // A variable that tasks share is like an attribute of its scope. Each run of a function has
+      // its own.
+      is_own = @stack.has(owner) and @project.scope(owner).kind is not :module
+      holder = @trace.objects.made("scope {owner}", [], if is_own { :published } else { :shared })
+      cell = Cell { field: Field { owner: :scope(owner), name }, holder }
+      is_parameter = @project.scope(owner).parameters.any(each => each.name == name)
+      home = if is_parameter { Cell { field: Field { owner: :caller, name } } } else { cell }
+      object = @trace.objects.attribute(holder, name, Object { kind, home })
+      Reach { object, text, known: 1, cells: [cell] }
+    }
+    :definition(id) => {
+      Reach {
+        object: @trace.objects.made("def {id}", [], :shared, Object { kind }),
+        text,
+        known: 1,
+      }
+    }
+    :external(path) => {
+      // What's imported from a file that wasn't read may be shared data.
+      home = if path is [_, .., name] {
+        Cell { field: Field { owner: :caller, name } }
+      } else {
+        none
+      }
+
+      object = @trace.objects.made("import {path.join(".")}", [], :shared, Object { kind, home })
+      Reach { object, text, known: 1 }
+    }
+  }
+}
+
+fn Walker.reach_attribute(edit self, take base: Reach, name: Str) -> Reach {
+  text = "{base.text}.{name}"
+  match @kind(base.object) {
+    :defined(id) if @project.scope(id).kind is :module =>
+      return @reach_meaning(@project.member(id, name), text)
+    :external(path) => {
+      meaning = @project.dotted(@scope(), path + [name])
+      if meaning is not :external(_) or path.size == 1 { return @reach_meaning(meaning, text) }
+    }
+    else => {}
+  }
+
+  class = @class_of(base.object)
+  owner: Owner = if class is some(id) { :instance(@kinds.lineage(id)) } else { :some_object }
+  cell = Cell { field: Field { owner, name }, holder: base.object }
+  var home = copy cell
+  if class is some(id) and @kinds.parameter_behind(id, name) is some(parameter) {
+    home.field = Field { owner: :caller, name: parameter }
+  }
+
+  if not @trace.objects.is_private(base.object) { base.cells.push(cell) }
+  object = @trace.objects.attribute(base.object, name, Object {
+    kind: @kinds.of_attribute(class, name),
+    home,
+  })
+
+  Reach { ..base, object, text }
+}
+
+fn Walker.class_of(self, object: ObjectId) -> ScopeId? {
+  match @kind(object) {
+    :instance(class) => class
+    :defined(id) if @project.scope(id).kind is :class_body => id
+    else => none
+  }
+}
+
+fn Walker.load(edit self, take reach: Reach, at: ExprId) -> ValueId {
+  if reach.cells.is_empty() { return @trace.value(reach.object, reach.parents) }
+
+  place = @trace.objects.place(reach.object, reach.text)
+  read = @add(:read(Read { place, cells: reach.cells, known: reach.known }), at)
+
+  // A parcel's courier is a fact of its own, wherever the parcel was found. But the fields of
+  // something that was worked out, such as a quote, are as old as what it was worked out from.
+  start = @trace.objects.path(reach.object)[reach.known - 1]
+  is_new_fact = @trace.objects.get(start).home is not none and start != reach.object
+  @trace.value(reach.object, if is_new_fact { [] } else { reach.parents }, read)
+}
+
+fn Walker.store(edit self, target: ExprId, value: ValueId) {
+  match @expr(target).form {
+    :variable(name) => @store_variable(target, name, value)
+    :attribute(owner, name) => {
+      reach = @reach_attribute(@reach(owner), name)
+      @write(reach, reach.cells.last(), target, [value])
+    }
+    :sequence(parts) => for part in parts { @store(part, @found([value])) }
+    else => {}
+  }
+}
+
+fn Walker.store_variable(edit self, target: ExprId, name: Str, value: ValueId) {
+  scope = @scope()
+  meaning = @project.lookup(scope, name)
+  if @local(scope, name) is none
+      and (meaning != :variable(scope, name) or not @project.is_local(scope, name)) {
+    reach = @reach_meaning(meaning, name)
+    return @write(reach, reach.cells.last(), target, [value])
+  }
+
+  // Other tasks know a new object by the variable that it's first kept in.
+  object = @trace.object(value)
+  is_new = @trace.objects.is_private(object)
+  edit named = @trace.objects.get(object)
+  if is_new and named.home is none and named.literal is none {
+    named.home = Cell { field: Field { owner: :scope(scope), name } }
+  }
+
+  if named.kind is :unknown and named.literal is none {
+    named.kind = @kinds.of_variable(scope, name)
+  }
+
+  @bind(name, value)
+  if @project.is_captured(scope, name) {
+    reach = @reach_meaning(meaning, name)
+    @write(reach, reach.cells.last(), target, [value])
+  }
+}
+
+// Puts `values` in the place that was reached, which other tasks know as `cell` if it's shared.
+fn Walker.write(edit self, reach: Reach, cell: Cell?, at: ExprId, values: [ValueId]) {
+  shared = cell else return
+  for value in values { @trace.objects.publish(@trace.object(value)) }
+
+  place = @trace.objects.place(reach.object, reach.text)
+  @add(:write(Write { place, cell: shared, locks: @trace.flow.locks }), at, reach.parents + values)
+}

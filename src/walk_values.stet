@@ -1,0 +1,74 @@
+// Expressions. Each gives a value, which knows its object and the reads that it came from.
+part of walk
+
+fn Walker.evaluate(edit self, id: ExprId) -> ValueId {
+  match @expr(id).form {
+    :constant(text) => @constant(text)
+    :variable(_) | :attribute(_, _) => @load(@reach(id), id)
+    :call(callee, arguments) => @call(id, callee, arguments)
+    :awaited(inner) => {
+      awaitable = @evaluate(inner)
+      @pause(id)
+      @found([awaitable])
+    }
+    :yielded(inner) => {
+      _ = @evaluate(inner)
+      if @project.scope(@scope()).kind is :coroutine { @pause(id) }
+      @found([])
+    }
+    :operation(operator, operands) => @derive(operator, operands.map(each => @inspect(each)))
+    :either(operands) => @either(operands)
+    :choice(condition, if_true, if_false) => @choice(condition, if_true, if_false)
+    :sequence(parts) => @derive("tuple", parts.map(part => @evaluate(part)))
+    :named(target, inner) => {
+      value = @evaluate(inner)
+      @store(target, value)
+      value
+    }
+    else => @found([])
+  }
+}
+
+// Evaluates what's about to be tested or computed with.
+fn Walker.inspect(edit self, id: ExprId) -> ValueId { @evaluate(id) }
+
+fn Walker.constant(edit self, text: Str) -> ValueId { @trace.value(@trace.objects.constant(text)) }
+
+// A new value that's worked out from others.
+fn Walker.derive(edit self, operator: Str, operands: [ValueId]) -> ValueId {
+  object = @trace.objects.made(operator, operands.map(each => @trace.object(each)), :private)
+  @trace.value(object, operands)
+}
+
+// An object that came from code that wasn't followed, so other tasks may have it too.
+fn Walker.found(edit self, parents: [ValueId]) -> ValueId {
+  @trace.value(@trace.objects.fresh(:shared), parents)
+}
+
+// Every operand counts as evaluated, so that a condition is one check of all that it mentions.
+fn Walker.either(edit self, operands: [ExprId]) -> ValueId {
+  values = operands.map(each => @inspect(each))
+  var object = @trace.object(values[values.size - 1])
+  for value in values[..values.size - 1] {
+    @trace.check(value)
+    object = @trace.objects.either(@trace.object(value), object)
+  }
+
+  @trace.value(object, values)
+}
+
+fn Walker.choice(edit self, condition: ExprId, if_true: ExprId, if_false: ExprId) -> ValueId {
+  result = @variable(@scope(), "if else")
+  otherwise = @trace.split(@inspect(condition))
+  @bind("if else", @evaluate(if_true))
+  first = replace(edit @trace.flow, otherwise)
+  @bind("if else", @evaluate(if_false))
+  @trace.join(first)
+  @trace.flow.variables.swap_remove(result) else panic("both sides gave a value")
+}
+
+fn Walker.call(edit self, id: ExprId, callee: ExprId, arguments: [Argument]) -> ValueId {
+  var values = [@evaluate(callee)] + arguments.map(argument => @evaluate(argument.value))
+  @add(:call(values.map(value => @trace.object(value))), id, values)
+  @found(values)
+}

@@ -52,9 +52,10 @@ pub fn Objects.made(
   sharing: Sharing,
   take object: Object = Object {},
 ) -> ObjectId {
-  if @ids.get((way, from)) is some(known) { return known }
+  key: (Text, List<ObjectId>) = (way, copy from)
+  if @ids.get(key) is some(known) { return known }
   id = @fresh(sharing, object)
-  @ids[(way, from)] = id
+  @ids[key] = id
   id
 }
 

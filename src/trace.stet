@@ -120,7 +120,7 @@ pub fn Trace.merged(edit self, take a: Flow, take b: Flow) -> Flow {
     edit ours = a.variables.get_or_insert(variable, theirs)
     if ours != theirs {
       object = @objects.either(@object(ours), @object(theirs))
-      ours = @value(object, verdicts + [ours, theirs])
+      ours = @value(object, [ours, theirs] + verdicts)
     }
   }
 

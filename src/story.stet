@@ -1,0 +1,93 @@
+// Tells a race as two columns, one for each task, with time running down the page.
+import printf
+import unicode
+import ./project { File }
+import ./race { Race }
+import ./task { Cell, Reliance, Site, Task }
+
+const code_columns = 56  // Longer lines of code are cut short, so that the two sides fit together.
+
+table deed(reliance: Reliance) -> Str {
+  :overwrites   => "writes, trusting step 1"
+  :writes_back  => "writes a value based on step 1"
+  :reaches_into => "uses it, trusting step 1"
+  :acts         => "acts, trusting step 1"
+}
+
+data Teller { files: [File], home: Size }
+
+pub fn tell(race: Race, tasks: [Task], files: [File]) -> Text {
+  (ours, theirs) = (tasks[race.task], tasks[race.rival])
+  reading = ours.steps[race.read_id()]
+  pausing = ours.steps[race.pause_id()]
+  writing = theirs.steps[race.write]
+  acting = ours.steps[race.action_id()]
+  :read(read) = reading.event else panic("a race has a read")
+  :pause(held) = pausing.event else panic("a race has a pause")
+  :write(write) = writing.event else panic("a race has a write")
+  reliance = ours.reliance(race.action_id(), race.read_id()) else panic("a race has an action")
+
+  teller = Teller { files, home: reading.site.file }
+  verb = if read.is_checked { "checks" } else { "reads" }
+  before = teller.scene("1. {verb} {read.place.text}", reading.site, ours.name)
+    + teller.scene("2. pauses{holding(held)}", pausing.site, ours.name)
+  meanwhile =
+    teller.scene("3. writes {write.place.text}{holding(write.locks)}", writing.site, theirs.name)
+  after = teller.scene("4. {deed(reliance)}", acting.site, ours.name)
+
+  again = if theirs.name == ours.name { ", a second run" } else { "" }
+  var rows: List<(Text, Text)> = [("Task A: {ours.name}", "Task B: {theirs.name}{again}")]
+  for line in before { rows.push((line, "")) }
+  for line in meanwhile { rows.push(("", line)) }
+  for line in after { rows.push((line, "")) }
+
+  heading =
+    "{teller.address(reading.site)}: {read.place.text} may be stale by {teller.place(acting.site)}"
+  var story = "{printf.replace_control_chars(heading)}\n\n{columns(rows)}"
+  if not held.is_empty() or not write.locks.is_empty() {
+    story.add("\n  The lock doesn't help, since the tasks don't both hold the same one.\n")
+  }
+
+  story
+}
+
+fn holding(locks: [Cell]) -> Text {
+  if locks.is_empty() {
+    ""
+  } else {
+    ", holding {locks.map(lock => lock.field.name).join(" and ")}"
+  }
+}
+
+fn Teller.address(self, site: Site) -> Text { "{@files[site.file].path}:{site.line}" }
+
+fn Teller.place(self, site: Site) -> Text {
+  if site.file == @home { "line {site.line}" } else { @address(site) }
+}
+
+fn Teller.scene(self, caption: Str, site: Site, task: Str) -> List<Text> {
+  inside = if site.function == task { "" } else { ", in {site.function}" }
+  line = @files[site.file].source.lines[site.line - 1]
+  code = printf.replace_control_chars(line.trim().replace("\t", " "))
+  ["{caption} ({@place(site)}{inside})", "     {unicode.truncate(code, code_columns)}"]
+}
+
+// The first row is the heading.
+fn columns(rows: [(Text, Text)]) -> Text {
+  safe = rows.map(
+    ((left, right)) => (printf.replace_control_chars(left), printf.replace_control_chars(right))
+  )
+  left_width = safe.map(row => unicode.display_width(row.0)).max() else 0
+  right_width = safe.map(row => unicode.display_width(row.1)).max() else 0
+
+  var text = ""
+  for at, (left, right) in safe {
+    text.add("  {unicode.pad_end(left, left_width)} | {right}".trim_end())
+    text.add("\n")
+    if at == 0 {
+      text.add("  {"-".repeat(left_width)}-+-{"-".repeat(right_width)}\n")
+    }
+  }
+
+  text
+}

@@ -29,7 +29,7 @@ fn propose(tasks: [Task]) -> List<Race> {
       fact = Fact { task, read_id, read, rivals }
       trail = fact.best_trail(actions, comes_from) else continue
       pause = trail.find_last_where(id => fact.is_exposed_at(id)) else panic("a trail has a pause")
-      rival = fact.best_rival(tasks, trail[pause])
+      rival = fact.best_rival(tasks, trail[pause], trail[trail.size - 1])
       races.push(Race { task: task_id, trail, pause, rival: rival.0, write: rival.1 })
     }
   }
@@ -186,10 +186,10 @@ fn Fact.steps_before_another_check(self, comes_from: [List<StepId>]) -> Set<Step
   found
 }
 
-// Picks the write that's surest to be of the same data, and then the nearest.
-fn Fact.best_rival(self, tasks: [Task], pause: StepId) -> (Size, StepId) {
+// Picks the write that's surest to be of the same data, and then the nearest to the action.
+fn Fact.best_rival(self, tasks: [Task], pause: StepId, action: StepId) -> (Size, StepId) {
   :pause(held) = @task.steps[pause].event else panic("the fact is exposed only at pauses")
-  site = @task.steps[@read_id].site
+  site = @task.steps[action].site
   best = @rivals.filter(rival => rival.write.can_spoil(@read, held)).min_by(rival => {
     theirs = tasks[rival.task].steps[rival.step].site
     is_surely_same = @read.cells.any(cell => cell.field == rival.write.cell.field)

@@ -206,7 +206,7 @@ class Converter:
                         part = self.add_expr(pattern, Form.operation(f"part {name}", [whole]))
                         captures.append(Statement.assign([target], whole if pattern is case.pattern else part))
             is_last_resort = isinstance(case.pattern, ast.MatchAs) and not case.pattern.pattern and not case.guard
-            test = Expr(case.pattern.lineno, Form.operation("case", self.exprs([*tested, case.guard])))
+            test = self.add_expr(case.pattern, Form.operation("case", self.exprs([*tested, case.guard])))
             otherwise = [Statement.raises([])] if is_last_resort else chain
             chain = [*captures, Statement.branch(test, self.block(case.body), self.add_block(*otherwise))]
         return [Statement.assign([self.target(hidden)], self.expr(subject)), *chain]

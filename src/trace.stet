@@ -120,13 +120,32 @@ pub fn Trace.merged(edit self, take a: Flow, take b: Flow) -> Flow {
     edit ours = a.variables.get_or_insert(variable, theirs)
     if ours != theirs {
       object = @objects.either(@object(ours), @object(theirs))
-      ours = @value(object, [ours, theirs] + verdicts)
+      ours = @value(object, [ours, theirs] + copy verdicts)
     }
   }
 
   for end in b.ends { a.ends.push_unique(end) }
   a.locks.retain(lock => b.locks.has(lock))
   a
+}
+
+// The top of a loop, where each variable has a value that later rounds can add parents to.
+pub data LoopHead { step: StepId, variables: Map<Variable, ValueId> }
+
+pub fn Trace.open_loop(edit self, take site: Site) -> LoopHead {
+  for variable, before in copy @flow.variables {
+    value = @value(@object(before), [before])
+    @flow.variables[variable] = value
+  }
+
+  LoopHead { step: @add(:junction, site), variables: @flow.variables }
+}
+
+pub fn Trace.close_loop(edit self, head: LoopHead, last: Flow) {
+  for end in last.ends { @steps[end].next.push(head.step) }
+  for variable, value in last.variables {
+    if head.variables.get(variable) is some(top) { @values[top].parents.push(value) }
+  }
 }
 
 pub fn Trace.reads_behind(self, values: [ValueId]) -> List<StepId> {

@@ -5,9 +5,9 @@ import ./field { Field, Owner }
 import ./kinds { Kind, Kinds }
 import ./objects { Object }
 import ./project { Meaning, Project, ScopeId }
-import ./syntax { Argument, BlockId, Expr, ExprId, Statement }
+import ./syntax { Argument, Attempt, BlockId, Clause, Context, Expr, ExprId, Statement }
 import ./task { Cell, Event, ObjectId, Read, Site, Step, StepId, Write }
-import ./trace { Flow, Trace, ValueId, Variable }
+import ./trace { Flow, LoopHead, Trace, ValueId, Variable }
 
 type Walker {
   project: read Project,
@@ -17,9 +17,10 @@ type Walker {
   variables: Map<(ScopeId, Text), Variable> = Map(),
   jumps: Map<Jump, Flow> = Map(),  // the flows that have jumped, and are yet to land
   departures: List<Jump> = [],     // the statements that sent them
+  open_tries: Size = 0,
 }
 
-type Jump = returned | raised
+type Jump = returned | raised | broke | continued
 
 pub fn walk(project: Project, kinds: Kinds, function: ScopeId) -> List<Step> {
   start = Site { file: project.file_of(function), line: 0, function: "" }
@@ -36,22 +37,27 @@ fn Walker.scope(self) -> ScopeId { @stack[@stack.size - 1] }
 fn Walker.expr(self, id: ExprId) -> Expr { @project.source_of(@scope()).exprs[id] }
 fn Walker.kind(self, object: ObjectId) -> Kind { @trace.objects.get(object).kind }
 
+fn Walker.site(self, at: ExprId) -> Site {
+  Site {
+    file: @project.file_of(@scope()),
+    line: @expr(at).line,
+    function: @project.title(@scope()),
+  }
+}
+
 fn Walker.add(
   edit self,
   take event: Event,
   at: ExprId,
   inputs: [ValueId] = [],
 ) -> ignorable StepId {
-  site = Site {
-    file: @project.file_of(@scope()),
-    line: @expr(at).line,
-    function: @project.title(@scope()),
-  }
-
-  @trace.add(event, site, inputs)
+  @trace.add(event, @site(at), inputs)
 }
 
-fn Walker.pause(edit self, at: ExprId) { @add(:pause(@trace.flow.locks), at) }
+fn Walker.pause(edit self, at: ExprId) {
+  @add(:pause(@trace.flow.locks), at)
+  @may_raise()
+}
 
 fn Walker.variable(edit self, scope: ScopeId, name: Str) -> Variable {
   next = @variables.size

@@ -160,3 +160,100 @@ test "a variable is shared with closures and with other files" {
 
   expect mismatch_in([("state.py", "stock = 1"), ("user.py", user)]) == none
 }
+
+test "a loop that tests again after each pause is safe, until there's another pause" {
+  expect mismatch("""
+    async def waits(gate):
+        while gate.busy:
+            await tick()
+        gate.busy = True
+    async def polls(gate):
+        busy = gate.busy
+        while True:
+            if not busy: break
+            await tick()
+            busy = gate.busy
+        gate.busy = True
+    async def dawdles(gate):
+        while gate.busy:  # R
+            await tick()
+        await tick()  # P
+        gate.busy = True  # A W
+    """)
+    == none
+}
+
+test "each round of a loop has its own fact" {
+  expect mismatch("""
+    async def safe(parcels):
+        for parcel in parcels:
+            await plan()
+            if parcel.courier: continue
+            parcel.courier = 1
+    async def picks(vans):
+        chosen = None
+        for van in vans:
+            if not van.driver:  # R
+                chosen = van
+                break
+        await plan()  # P
+        chosen.driver = 1  # W A
+    async def searches(parcel, legs):
+        for leg in legs:
+            if parcel.leg == leg: return  # R
+        await plan()  # P
+        parcel.leg = 1  # W A
+    """)
+    == none
+}
+
+test "there are pauses without an await" {
+  pause = each("async for leg in legs(): pass", "async with session(): pass", "yield 1")
+  expect mismatch("""
+    async def dispatch(parcel):
+        if parcel.courier is None:  # R
+            {pause}  # P
+            parcel.courier = 1  # W A
+    """)
+    == none
+}
+
+test "leaving an async with is a pause too" {
+  expect mismatch("""
+    async def dispatch(parcel):
+        async with session():  # P
+            if parcel.courier: return  # R
+        parcel.courier = 1  # W A
+    """)
+    == none
+}
+
+test "an exception can skip the second check" {
+  clause = each("except TimeoutError:", "finally:")
+  expect mismatch("""
+    async def dispatch(parcel):
+        if parcel.courier: return  # R
+        try:
+            await plan()  # P
+            assert not parcel.courier
+        {clause}
+            parcel.courier = 1  # W A
+    """)
+    == none
+}
+
+test "a match is a check" {
+  expect mismatch("""
+    async def safe(order):
+        if order.state != NEW: return
+        await pay()
+        match order:
+            case Order(state=State.NEW): order.state = PAID
+    async def ship(parcel):
+        match parcel.stage:  # R
+            case "new": await plan()  # P
+            case _: return
+        parcel.stage = "sent"  # W A
+    """)
+    == none
+}

@@ -28,7 +28,24 @@ fn Walker.statement(edit self, statement: Statement) {
       for expr in exprs { _ = @evaluate(expr) }
       @jump(:raised)
     }
-    else => {}
+    :while_loop(condition, body, otherwise) => {
+      head = @trace.open_loop(@site(condition))
+      is_endless = @expr(condition).form is :constant("True" | "1")
+      finished = if is_endless { Flow {} } else { @trace.split(@inspect(condition)) }
+      @repeat(head, finished, body, otherwise)
+    }
+    :for_loop(clause, body, otherwise) => {
+      items = @inspect(clause.items)
+      head = @trace.open_loop(@site(clause.items))
+      if clause.is_async { @pause(clause.items) }
+      finished = copy @trace.flow
+      @store(clause.target, @each_of(items))
+      @repeat(head, finished, body, otherwise)
+    }
+    :breaks => @jump(:broke)
+    :continues => @jump(:continued)
+    :attempt(attempt) => @attempt(attempt)
+    :context(context, body) => @context(context, body)
   }
 }
 
@@ -70,3 +87,100 @@ fn Walker.send(edit self, jump: Jump, take flow: Flow) {
 }
 
 fn Walker.land(edit self, jump: Jump) -> Flow { @jumps.swap_remove(jump) else Flow {} }
+
+fn Walker.each_of(edit self, items: ValueId) -> ValueId {
+  @trace.value(@trace.objects.item(@trace.object(items), none), [items])
+}
+
+// Walks a loop's body once. `finished` is the flow in which its test ends it.
+fn Walker.repeat(
+  edit self,
+  head: LoopHead,
+  take finished: Flow,
+  body: BlockId,
+  otherwise: BlockId,
+) {
+  (outer_breaks, outer_continues) = (@land(:broke), @land(:continued))
+  departed = @departures.size
+  @block(body)
+  @trace.join(@land(:continued))
+  @trace.close_loop(head, copy @trace.flow)
+
+  breaks = @land(:broke)
+  @send(:broke, outer_breaks)
+  @send(:continued, outer_continues)
+  leaving = @departures.split_off(departed).filter(jump => jump is :returned | :raised)
+  @departures.extend(leaving)
+
+  // What the body left in variables and guards is there afterwards, though the way out is by the
+  // top.
+  if finished.is_dead() {
+    @trace.flow = finished
+  } else {
+    (ends, guards) = (copy finished.ends, copy finished.guards)
+    @join_since(departed, finished)
+    @trace.flow.ends = ends
+    if leaving.is_empty() { @trace.flow.guards = guards }
+  }
+
+  @block(otherwise)
+  @join_since(departed, breaks)
+}
+
+// Only pauses and calls are taken to raise, and only where something is there to notice.
+fn Walker.may_raise(edit self) {
+  if @open_tries > 0 { @send(:raised, copy @trace.flow) }
+}
+
+fn Walker.attempt(edit self, attempt: Attempt) {
+  outer = replace(edit @jumps, Map())
+  before = copy @trace.flow
+  @open_tries += 1
+  @block(attempt.body)
+
+  // The handlers may not catch it, so the exception goes on outward too.
+  raised = @jumps.get(:raised) else before
+  @block(attempt.otherwise)
+  for handler in attempt.handlers {
+    others = replace(edit @trace.flow, copy raised)
+    @block(handler)
+    @trace.join(others)
+  }
+
+  @open_tries -= 1
+  @leave(outer, :statements(attempt.cleanup))
+}
+
+fn Walker.context(edit self, context: Context, body: BlockId) {
+  manager = @evaluate(context.manager)
+  if context.is_async { @pause(context.manager) }
+  if context.target is some(target) { @store(target, @found([manager])) }
+
+  outer = replace(edit @jumps, Map())
+  @block(body)
+  @leave(outer, :exit(if context.is_async { context.manager } else { none }))
+}
+
+// What runs on every way out of a try or a with, which may pause at its manager.
+type Cleanup = statements(BlockId) | exit(ExprId?)
+
+// `outer` has the jumps that were pending when the try or the with began.
+fn Walker.leave(edit self, take outer: Map<Jump, Flow>, cleanup: Cleanup) {
+  normal = replace(edit @trace.flow, Flow {})
+  for (jump, flow) in replace(edit @jumps, outer).into_list() {
+    @trace.flow = flow
+    @clean_up(cleanup)
+    @send(jump, replace(edit @trace.flow, Flow {}))
+  }
+
+  @trace.flow = normal
+  @clean_up(cleanup)
+}
+
+fn Walker.clean_up(edit self, cleanup: Cleanup) {
+  if @trace.flow.is_dead() { return }
+  match cleanup {
+    :statements(block) => @block(block)
+    :exit(manager) => if manager is some(at) { @pause(at) }
+  }
+}

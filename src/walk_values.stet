@@ -70,5 +70,6 @@ fn Walker.choice(edit self, condition: ExprId, if_true: ExprId, if_false: ExprId
 fn Walker.call(edit self, id: ExprId, callee: ExprId, arguments: [Argument]) -> ValueId {
   var values = [@evaluate(callee)] + arguments.map(argument => @evaluate(argument.value))
   @add(:call(values.map(value => @trace.object(value))), id, values)
+  @may_raise()
   @found(values)
 }

@@ -47,6 +47,11 @@ def is_bare_constant(node):
     return isinstance(node, ast.Expr) and isinstance(node.value, ast.Constant)
 
 
+def catches_missing(handler):
+    names = [node.id for node in ast.walk(handler.type) if isinstance(node, ast.Name)] if handler.type else []
+    return not {"KeyError", "IndexError", "LookupError"}.isdisjoint(names)
+
+
 class Converter:
     """Converts one scope, and adds it and the scopes inside it to `source`."""
 
@@ -156,7 +161,10 @@ class Converter:
                     if handler.name:
                         self.bind(handler.name)
                 caught = [self.block(handler.body) for handler in handlers]
-                return [Statement.attempt(Attempt(self.block(body), caught, self.block(otherwise), self.block(cleanup)))]
+                attempt = Attempt(
+                    self.block(body), caught, any(map(catches_missing, handlers)), self.block(otherwise), self.block(cleanup)
+                )
+                return [Statement.attempt(attempt)]
             case ast.Return(value):
                 return [Statement.returns(self.expr(value) if value else self.constant(node, None))]
             case ast.Raise(error, cause):

@@ -92,4 +92,10 @@ pub type Statement =
 
 pub data Context { manager: ExprId, target: ExprId?, is_async: Bool }
 
-pub data Attempt { body: BlockId, handlers: List<BlockId>, otherwise: BlockId, cleanup: BlockId }
+pub data Attempt {
+  body: BlockId,
+  handlers: List<BlockId>,
+  catches_missing: Bool,  // whether a handler names KeyError or the like
+  otherwise: BlockId,
+  cleanup: BlockId,
+}

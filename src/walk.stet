@@ -1,5 +1,5 @@
 // Walks the Python code that one task runs, and turns it into that task's steps.
-part walk_statements, walk_values, walk_places
+part walk_statements, walk_values, walk_places, walk_containers
 
 import ./field { Field, Owner }
 import ./kinds { Kind, Kinds }
@@ -18,6 +18,7 @@ type Walker {
   jumps: Map<Jump, Flow> = Map(),  // the flows that have jumped, and are yet to land
   departures: List<Jump> = [],     // the statements that sent them
   open_tries: Size = 0,
+  is_probing: Bool = false,  // whether a missing item would be caught
 }
 
 type Jump = returned | raised | broke | continued

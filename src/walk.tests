@@ -257,3 +257,105 @@ test "a match is a check" {
     """)
     == none
 }
+
+// Puts `body` in a method.
+fn in_depot(body: Str) -> Text? {
+  mismatch("class Depot:\n  async def work(self, key, other):\n    {body.replace("\n", "\n    ")}")
+}
+
+test "each way of asking whether a container has an item is a check" {
+  check = each(
+    "if key in self.cache: return",
+    "if self.cache.get(key) is not None: return",
+    "if len(self.cache) >= 9: return",
+    "if self.cache: return",
+    "if any(each == key for each in self.cache): return",
+    "cache = self.cache; assert key not in cache",
+  )
+
+  change = each(
+    "self.cache[key] = 1",
+    "self.cache.add(key)",
+    "self.cache.append(key)",
+    "del self.cache[key]",
+  )
+  expect in_depot("{check}  # R\nawait load()  # P\n{change}  # W A") == none
+  expect in_depot("{check}\nawait load()\n{check}\n{change}") == none
+}
+
+test "a second check has to be of the same key" {
+  expect in_depot("""
+    if (key, 1) in self.cache: return  # R
+    await load()  # P
+    if (other, 1) not in self.cache: self.cache[key, 1] = 1  # W A
+    """)
+    == none
+
+  expect in_depot("""
+    if key + "!" in self.cache: return
+    await load()
+    self.cache.setdefault(key + "!", 1)
+    """)
+    == none
+}
+
+test "an item that was there may be gone" {
+  expect mismatch("""
+    sessions = dict()
+    def log_out(user): sessions.pop(user, None)  # W
+    async def greet(user):
+        if user in sessions:  # R
+            await ready()  # P
+            return sessions[user]  # A
+    async def careful(user):
+        if user in sessions:
+            await ready()
+            return sessions.get(user)
+    """)
+    == none
+}
+
+test "catching a KeyError is a check" {
+  expect in_depot("""
+    try: return self.cache[key]  # R
+    except KeyError: self.cache[key] = await load()  # P W A
+    """)
+    == none
+}
+
+test "the keys of a record are separate fields" {
+  expect mismatch("""
+    def weigh(item): item["weight"] = 1
+    def cancel(item): item["state"] = "canceled"  # W
+    async def ship(parcel):
+        if parcel["state"] == "new" and parcel["size"] < 5:  # R
+            await plan()  # P
+            send(parcel)  # A
+    """)
+    == none
+}
+
+test "a list of what was free goes stale, unless each is checked again" {
+  pick = each(
+    "free = [van for van in self.vans.values() if not van.busy]  # R",
+    "free = []\nfor _, van in self.vans.items():\n  if not van.busy: free.append(van)  # R",
+  )
+
+  expect in_depot("{pick}\nawait plan()  # P\nfree[0].busy = True  # W A") == none
+  expect in_depot(
+    "{pick.replace("# R", "")}\nfor each in free:\n  await plan()\n  if not each.busy: each.busy = True"
+  ) == none
+}
+
+test "a task's own containers, and a plain append, are safe" {
+  expect in_depot("""
+    seen = set()
+    if key not in seen:
+      await load()
+      seen.add(key)
+    done = self.done
+    await load()
+    done.append(key)
+    """)
+    == none
+}

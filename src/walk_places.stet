@@ -8,13 +8,29 @@ data Reach {
   known: Size,
   cells: List<Cell> = [],       // the shared fields along it
   parents: List<ValueId> = [],  // the value that it starts from
+  keys: List<ValueId> = [],
+  variable: Variable? = none,  // the local variable that it starts from
 }
 
 fn Walker.reach(edit self, id: ExprId) -> Reach {
   match @expr(id).form {
     :variable(name) => @reach_variable(name)
     :attribute(owner, name) => @reach_attribute(@reach(owner), name)
-    else => @reach_value(@evaluate(id), "(…)")
+    :item(container, key) => {
+      base = @reach(container)
+      @reach_item(base, @evaluate(key), @spell(key))
+    }
+    else => @reach_value(@evaluate(id), @spell(id))
+  }
+}
+
+// Enough of an expression for a reader to recognize it.
+fn Walker.spell(self, id: ExprId) -> Text {
+  match @expr(id).form {
+    :variable(text) | :constant(text) => text
+    :attribute(owner, name) => "{@spell(owner)}.{name}"
+    :call(callee, _) => "{@spell(callee)}(…)"
+    else => "…"
   }
 }
 
@@ -24,7 +40,10 @@ fn Walker.reach_value(self, value: ValueId, take text: Text) -> Reach {
 }
 
 fn Walker.reach_variable(edit self, name: Str) -> Reach {
-  if @local(@scope(), name) is some(value) { return @reach_value(value, name) }
+  if @local(@scope(), name) is some(value) {
+    variable = @variable(@scope(), name)
+    return Reach { ..@reach_value(value, name), variable }
+  }
 
   meaning = @project.lookup(@scope(), name)
   if meaning is :variable(owner, _) and @project.is_local(owner, name) {
@@ -111,11 +130,13 @@ fn Walker.class_of(self, object: ObjectId) -> ScopeId? {
   }
 }
 
-fn Walker.load(edit self, take reach: Reach, at: ExprId) -> ValueId {
-  if reach.cells.is_empty() { return @trace.value(reach.object, reach.parents) }
+fn Walker.load(edit self, take reach: Reach, at: ExprId, is_probe: Bool = false) -> ValueId {
+  if reach.cells.is_empty() {
+    return @trace.value(reach.object, reach.parents + reach.keys)
+  }
 
   place = @trace.objects.place(reach.object, reach.text)
-  read = @add(:read(Read { place, cells: reach.cells, known: reach.known }), at)
+  read = @add(:read(Read { place, cells: reach.cells, known: reach.known, is_probe }), at)
 
   // A parcel's courier is a fact of its own, wherever the parcel was found. But the fields of
   // something that was worked out, such as a quote, are as old as what it was worked out from.
@@ -131,7 +152,23 @@ fn Walker.store(edit self, target: ExprId, value: ValueId) {
       reach = @reach_attribute(@reach(owner), name)
       @write(reach, reach.cells.last(), target, [value])
     }
-    :sequence(parts) => for part in parts { @store(part, @found([value])) }
+    :sequence(parts) => for at, part in parts {
+      // In the pairs from items() and enumerate(), it's the last that's the container's item.
+      element = @trace.objects.get(@trace.object(value)).element
+      is_item = at == parts.size - 1
+      @store(
+        part,
+        if is_item and element is some(item) {
+          @trace.value(item, [value])
+        } else {
+          @found([value])
+        },
+      )
+    }
+    :item(container, key) => {
+      base = @reach(container)
+      @put(base, @evaluate(key), @spell(key), target, [value])
+    }
     else => {}
   }
 }
@@ -166,9 +203,21 @@ fn Walker.store_variable(edit self, target: ExprId, name: Str, value: ValueId) {
 
 // Puts `values` in the place that was reached, which other tasks know as `cell` if it's shared.
 fn Walker.write(edit self, reach: Reach, cell: Cell?, at: ExprId, values: [ValueId]) {
-  shared = cell else return
+  shared = cell else return @absorb(reach, values)
   for value in values { @trace.objects.publish(@trace.object(value)) }
 
   place = @trace.objects.place(reach.object, reach.text)
-  @add(:write(Write { place, cell: shared, locks: @trace.flow.locks }), at, reach.parents + values)
+  @add(
+    :write(Write { place, cell: shared, locks: @trace.flow.locks }),
+    at,
+    reach.parents + reach.keys + values,
+  )
+}
+
+// A private object that's given a value is from then on worked out from it.
+fn Walker.absorb(edit self, reach: Reach, values: [ValueId]) {
+  variable = reach.variable else return
+  before = @trace.flow.variables.get(variable) else return
+  after = @trace.value(@trace.object(before), [before] + reach.keys + values)
+  @trace.flow.variables[variable] = after
 }

@@ -136,7 +136,9 @@ fn Walker.attempt(edit self, attempt: Attempt) {
   outer = replace(edit @jumps, Map())
   before = copy @trace.flow
   @open_tries += 1
+  was_probing = replace(edit @is_probing, attempt.catches_missing)
   @block(attempt.body)
+  @is_probing = was_probing
 
   // The handlers may not catch it, so the exception goes on outward too.
   raised = @jumps.get(:raised) else before

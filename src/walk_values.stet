@@ -5,6 +5,14 @@ fn Walker.evaluate(edit self, id: ExprId) -> ValueId {
   match @expr(id).form {
     :constant(text) => @constant(text)
     :variable(_) | :attribute(_, _) => @load(@reach(id), id)
+    :item(_, _) => @subscript(@reach(id), id)
+    :contains(container, key) => {
+      wanted = @evaluate(key)
+      item = @load(@reach_item(@reach(container), wanted, @spell(key)), id, is_probe: true)
+      @derive("in", [item])
+    }
+    :collection(items) => @container(none, items.map(item => @evaluate(item)))
+    :comprehension(clauses, results) => @comprehension(clauses, results)
     :call(callee, arguments) => @call(id, callee, arguments)
     :awaited(inner) => {
       awaitable = @evaluate(inner)
@@ -16,6 +24,7 @@ fn Walker.evaluate(edit self, id: ExprId) -> ValueId {
       if @project.scope(@scope()).kind is :coroutine { @pause(id) }
       @found([])
     }
+    :operation("Is" | "IsNot", operands) => @derive("is", operands.map(each => @evaluate(each)))
     :operation(operator, operands) => @derive(operator, operands.map(each => @inspect(each)))
     :either(operands) => @either(operands)
     :choice(condition, if_true, if_false) => @choice(condition, if_true, if_false)
@@ -25,12 +34,16 @@ fn Walker.evaluate(edit self, id: ExprId) -> ValueId {
       @store(target, value)
       value
     }
-    else => @found([])
+    :function(_) => @found([])
   }
 }
 
-// Evaluates what's about to be tested or computed with.
-fn Walker.inspect(edit self, id: ExprId) -> ValueId { @evaluate(id) }
+// Evaluates what's about to be tested or computed with. If that's a container, its items matter
+// too.
+fn Walker.inspect(edit self, id: ExprId) -> ValueId {
+  if @expr(id).form is not :variable(_) | :attribute(_, _) | :item(_, _) { return @evaluate(id) }
+  @load_with_items(@reach(id), id)
+}
 
 fn Walker.constant(edit self, text: Str) -> ValueId { @trace.value(@trace.objects.constant(text)) }
 
@@ -68,7 +81,23 @@ fn Walker.choice(edit self, condition: ExprId, if_true: ExprId, if_false: ExprId
 }
 
 fn Walker.call(edit self, id: ExprId, callee: ExprId, arguments: [Argument]) -> ValueId {
-  var values = [@evaluate(callee)] + arguments.map(argument => @evaluate(argument.value))
+  if @expr(callee).form is :attribute(owner, name) {
+    receiver = @reach(owner)
+    if @container_method(id, receiver, name, arguments) is some(result) { return result }
+    return @unknown_call(id, @load_with_items(receiver, id), arguments)
+  }
+
+  function = @evaluate(callee)
+  if @kind(@trace.object(function)) is :external([name])
+      and @builtin(name, arguments) is some(result) {
+    return result
+  }
+
+  @unknown_call(id, function, arguments)
+}
+
+fn Walker.unknown_call(edit self, id: ExprId, callee: ValueId, arguments: [Argument]) -> ValueId {
+  values = [callee] + arguments.map(argument => @evaluate(argument.value))
   @add(:call(values.map(value => @trace.object(value))), id, values)
   @may_raise()
   @found(values)

@@ -1,5 +1,5 @@
 // Walks the Python code that one task runs, and turns it into that task's steps.
-part walk_statements, walk_values, walk_places, walk_containers
+part walk_statements, walk_values, walk_places, walk_containers, walk_locks, walk_calls
 
 import ./field { Field, Owner }
 import ./kinds { Kind, Kinds }

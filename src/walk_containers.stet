@@ -133,8 +133,6 @@ fn Walker.container_method(
   name: Str,
   arguments: [Argument],
 ) -> ValueId? {
-  if @kind(receiver.object) is :external([_]) { return none }  // a function such as os.remove
-
   method = try method_named(name, arguments.size)
   values = arguments.map(argument => @evaluate(argument.value))
   key_text = arguments.first().map(argument => @spell(argument.value)) else ""

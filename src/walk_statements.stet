@@ -155,16 +155,28 @@ fn Walker.attempt(edit self, attempt: Attempt) {
 
 fn Walker.context(edit self, context: Context, body: BlockId) {
   manager = @evaluate(context.manager)
+  object = @trace.object(manager)
+  is_lock = @is_lock(object)
   if context.is_async { @pause(context.manager) }
-  if context.target is some(target) { @store(target, @found([manager])) }
+
+  held = @trace.flow.locks.size
+  @hold(object)
+  taken = copy @trace.flow.locks[held..]
+  if context.target is some(target) {
+    @store(target, if is_lock { manager } else { @found([]) })
+  }
 
   outer = replace(edit @jumps, Map())
   @block(body)
-  @leave(outer, :exit(if context.is_async { context.manager } else { none }))
+
+  // Releasing a lock never pauses, but leaving anything else may.
+  @leave(outer, :exit(taken, if context.is_async and not is_lock { context.manager } else { none }))
 }
 
-// What runs on every way out of a try or a with, which may pause at its manager.
-type Cleanup = statements(BlockId) | exit(ExprId?)
+// What runs on every way out of a try or a with.
+type Cleanup =
+  | statements(BlockId)
+  | exit(List<Cell>, ExprId?)  // the locks to release, and where it pauses
 
 // `outer` has the jumps that were pending when the try or the with began.
 fn Walker.leave(edit self, take outer: Map<Jump, Flow>, cleanup: Cleanup) {
@@ -183,6 +195,9 @@ fn Walker.clean_up(edit self, cleanup: Cleanup) {
   if @trace.flow.is_dead() { return }
   match cleanup {
     :statements(block) => @block(block)
-    :exit(manager) => if manager is some(at) { @pause(at) }
+    :exit(locks, pause) => {
+      if pause is some(at) { @pause(at) }
+      for lock in locks { @release(lock) }
+    }
   }
 }

@@ -13,8 +13,12 @@ fn Walker.evaluate(edit self, id: ExprId) -> ValueId {
     }
     :collection(items) => @container(none, items.map(item => @evaluate(item)))
     :comprehension(clauses, results) => @comprehension(clauses, results)
-    :call(callee, arguments) => @call(id, callee, arguments)
+    :call(callee, arguments) => @call(id, callee, arguments, :plain)
     :awaited(inner) => {
+      if @expr(inner).form is :call(callee, arguments) {
+        return @call(inner, callee, arguments, :awaited)
+      }
+
       awaitable = @evaluate(inner)
       @pause(id)
       @found([awaitable])
@@ -78,27 +82,4 @@ fn Walker.choice(edit self, condition: ExprId, if_true: ExprId, if_false: ExprId
   @bind("if else", @evaluate(if_false))
   @trace.join(first)
   @trace.flow.variables.swap_remove(result) else panic("both sides gave a value")
-}
-
-fn Walker.call(edit self, id: ExprId, callee: ExprId, arguments: [Argument]) -> ValueId {
-  if @expr(callee).form is :attribute(owner, name) {
-    receiver = @reach(owner)
-    if @container_method(id, receiver, name, arguments) is some(result) { return result }
-    return @unknown_call(id, @load_with_items(receiver, id), arguments)
-  }
-
-  function = @evaluate(callee)
-  if @kind(@trace.object(function)) is :external([name])
-      and @builtin(name, arguments) is some(result) {
-    return result
-  }
-
-  @unknown_call(id, function, arguments)
-}
-
-fn Walker.unknown_call(edit self, id: ExprId, callee: ValueId, arguments: [Argument]) -> ValueId {
-  values = [callee] + arguments.map(argument => @evaluate(argument.value))
-  @add(:call(values.map(value => @trace.object(value))), id, values)
-  @may_raise()
-  @found(values)
 }

@@ -1,0 +1,100 @@
+// Calls: what each is a call of, and what one of unknown code is taken to do.
+part of walk
+
+type Use = plain | awaited
+
+fn Walker.call(edit self, at: ExprId, callee: ExprId, arguments: [Argument], use: Use) -> ValueId {
+  :attribute(owner, name) = @expr(callee).form
+    else return @call_function(at, @evaluate(callee), @spell(callee), arguments, use)
+
+  receiver = @reach(owner)
+  if @is_module(receiver.object) {
+    function = @load(@reach_attribute(receiver, name), callee)
+    return @call_function(at, function, @spell(callee), arguments, use)
+  }
+
+  if @lock_method(at, receiver.object, name, use) is some(result) { return result }
+
+  // Of the methods that are awaited, only a queue's are a container's. Others are a database's.
+  if use is :plain or (name, arguments.size) is ("get", 0) | ("put", 1) {
+    if @container_method(at, receiver, name, arguments) is some(result) {
+      if use is :awaited { @pause(at) }
+      return result
+    }
+  }
+
+  @unknown_call(at, @load_with_items(receiver, at), @spell(callee), arguments, use)
+}
+
+fn Walker.is_module(self, object: ObjectId) -> Bool {
+  match @kind(object) {
+    :defined(id) => @project.scope(id).kind is :module
+    :external(path) => path.size == 1
+    else => false
+  }
+}
+
+fn Walker.call_function(
+  edit self,
+  at: ExprId,
+  function: ValueId,
+  text: Str,
+  arguments: [Argument],
+  use: Use,
+) -> ValueId {
+  callee = @kind(@trace.object(function))
+  if use is :plain and callee is :external([name]) and @builtin(name, arguments) is some(result) {
+    return result
+  }
+
+  made = @kinds.made_by(@scope(), callee, arguments)
+  if made is :unknown or use is :awaited {
+    return @unknown_call(at, function, text, arguments, use)
+  }
+
+  values = arguments.map(argument => @evaluate(argument.value))
+  @trace.value(@trace.objects.fresh(:private, Object { kind: made }), values)
+}
+
+// `text` is the callee as it's written, and `subject` is the function or a method's receiver.
+fn Walker.unknown_call(
+  edit self,
+  at: ExprId,
+  subject: ValueId,
+  text: Str,
+  arguments: [Argument],
+  use: Use,
+) -> ValueId {
+  given = arguments.map(argument => @evaluate(argument.value))
+  values = [subject] + given
+  objects = values.map(value => @trace.object(value))
+  if not is_harmless(text) { @add(:call(objects), at, values) }
+  if use is :awaited { @pause(at) } else { @may_raise() }
+
+  // Asking again for the same thing, as in load(id), is taken to give the same object.
+  name = text.cut_last('.').1 else text
+  home = if sounds_like_lock(name) { Cell { field: Field { owner: :caller, name } } } else { none }
+  result = if given.is_empty() and use is :awaited {
+    @trace.objects.fresh(:shared, Object { home })
+  } else {
+    @trace.objects.made("call {name}", objects, :shared, Object { home })
+  }
+
+  // What's awaited from a connection is news from outside, and no fact about the connection.
+  @trace.value(result, if use is :awaited { given } else { values })
+}
+
+const harmless_words: List<Text> = [
+  "log", "logger", "logging", "warnings", "sleep", "gather", "wait",
+]
+
+const text_methods: List<Text> = [
+  "format", "join", "split", "strip", "lower", "upper", "replace", "encode", "decode", "startswith",
+  "endswith",
+]
+
+// Logging, waiting and working on text act on nothing.
+fn is_harmless(callee: Str) -> Bool {
+  callee.lower_ascii().replace("_", ".").split('.').any(word => harmless_words.has(word))
+    or (callee.cut_last('.').1 is some(method) and text_methods.has(method))
+}

@@ -1,0 +1,61 @@
+// Which objects are locks, and which of them the task holds.
+part of walk
+
+// Goes by words, so that a clock or a block isn't a lock.
+fn sounds_like_lock(name: Str) -> Bool {
+  name.ends_with("Lock")
+    or name.lower_ascii().split('_').any(word => word is "lock" | "locks" | "mutex")
+}
+
+fn Walker.is_lock(self, id: ObjectId) -> Bool {
+  object = @trace.objects.get(id)
+  match object.kind {
+    :lock => true
+    :unknown | :instance(_) => object.home is some(home) and sounds_like_lock(home.field.name)
+    :foreign | :holding(_) | :defined(_) | :external(_) => false
+  }
+}
+
+// What other tasks call this lock. One that they can't reach keeps nobody out.
+fn Walker.shared_lock(self, id: ObjectId) -> Cell? {
+  if @is_lock(id) and not @trace.objects.is_private(id) {
+    @trace.objects.get(id).home
+  } else {
+    none
+  }
+}
+
+fn Walker.hold(edit self, id: ObjectId) {
+  if @shared_lock(id) is some(lock) { @trace.flow.locks.push(lock) }
+}
+
+fn Walker.release(edit self, lock: Cell) {
+  if @trace.flow.locks.find_last_where(held => held.field == lock.field) is some(at) {
+    @trace.flow.locks.remove(at)
+  }
+}
+
+// Returns none, having done nothing, if it's not a lock's method.
+fn Walker.lock_method(edit self, at: ExprId, lock: ObjectId, name: Str, use: Use) -> ValueId? {
+  if not @is_lock(lock) { return none }
+
+  shared = @shared_lock(lock)
+  match name {
+    "acquire" => {
+      if use is :awaited { @pause(at) }
+      @hold(lock)
+    }
+    "release" => if shared is some(cell) { @release(cell) }
+
+    // A Condition lets go of its lock while it waits.
+    "wait" | "wait_for" if use is :awaited => {
+      if shared is some(cell) { @release(cell) }
+      @pause(at)
+      @hold(lock)
+    }
+    "locked" | "notify" | "notify_all" => {}
+    else => return none
+  }
+
+  @constant("True")
+}

@@ -1,0 +1,130 @@
+import ./samples { mismatch }
+
+// dispatch checks, pauses and claims inside `ours`, and cancel writes inside `theirs`.
+fn with_locks(ours: Str, theirs: Str, is_reported: Bool) -> Text? {
+  code = """
+    import asyncio
+    LOCK = asyncio.Lock()
+    class Depot:
+        def __init__(self):
+            self.gate = asyncio.Lock()
+            self.other = asyncio.Lock()
+            self.single = asyncio.Semaphore(1)
+            self.pool_lock = asyncio.Semaphore(8)
+            self.by_id = defaultdict(asyncio.Lock)
+        async def dispatch(self, parcel):
+            async with {ours}:
+                if parcel.courier is None:  # R
+                    await plan()  # P
+                    send(parcel)  # A
+        async def cancel(self, parcel):
+            async with {theirs}:
+                parcel.courier = None  # W
+    """
+
+  mismatch(if is_reported { code } else { code.lines().map(line => line.cut('#').0).join("\n") })
+}
+
+test "a lock that both tasks hold protects" {
+  lock = each(
+    "self.gate",
+    "LOCK",
+    "self.single",
+    "self.by_id[parcel.id]",
+    "parcel.lock",
+    "lock_for(parcel)",
+  )
+  expect with_locks(lock, lock, is_reported: false) == none
+  expect with_locks("self.other, {lock}", "{lock}, session()", is_reported: false) == none
+}
+
+test "a lock that only one holds doesn't" {
+  (ours, theirs) = each(
+    ("self.gate", "session()"),
+    ("session()", "self.gate"),
+    ("self.gate", "self.other"),
+    ("LOCK", "self.gate"),
+    ("self.by_id['a']", "self.by_id['b']"),
+    ("parcel.lock", "parcel.van.lock"),
+  )
+
+  expect with_locks(ours, theirs, is_reported: true) == none
+}
+
+test "nor does something that lets both in" {
+  both = each("self.pool_lock", "asyncio.Lock()", "self.session", "self.clock")
+  expect with_locks(both, both, is_reported: true) == none
+}
+
+test "a lock has to be held from the check to the action" {
+  expect mismatch("""
+    async def checks_outside(van, lock):
+        if van.driver is None:  # R
+            async with lock:  # P
+                van.driver = 1  # W A
+    async def lets_go(parcel, lock):
+        async with lock:
+            if parcel.courier: return  # R
+        async with lock:  # P
+            parcel.courier = 1  # W A
+    async def checks_twice(link, lock):
+        if link.peer is None:
+            async with lock:
+                if link.peer is None:
+                    link.peer = await connect()
+    """)
+    == none
+}
+
+test "acquire and release are followed" {
+  expect mismatch("""
+    async def safe(parcel, lock):
+        await lock.acquire()
+        try:
+            if parcel.courier is None:
+                parcel.courier = await plan()
+        finally:
+            lock.release()
+    async def early(van, lock):
+        await lock.acquire()
+        if van.driver is None:  # R
+            lock.release()
+            van.driver = await hire()  # P W A
+    """)
+    == none
+}
+
+test "a condition isn't held while it's waited for" {
+  expect mismatch("""
+    import asyncio
+    changed = asyncio.Condition()
+    async def take_once(shelf):
+        async with changed:
+            if not shelf.count:  # R
+                await changed.wait()  # P
+                shelf.count -= 1  # W A
+    async def take(shelf):
+        async with changed:
+            while not shelf.count:
+                await changed.wait()
+            shelf.count -= 1
+    """)
+    == none
+}
+
+test "logging isn't an action, and a new object isn't shared" {
+  expect mismatch("""
+    class Parcel: pass
+    async def dispatch(parcel):
+        if parcel.courier is None:
+            await plan()
+            logger.info("planned %s", parcel.name.lower())
+            print(parcel)
+            await asyncio.sleep(parcel.delay)
+        draft = Parcel()
+        if draft.courier is None:
+            draft.courier = await plan()
+    def assign(parcel): parcel.courier = 1
+    """)
+    == none
+}

@@ -5,7 +5,7 @@ import cli
 import io
 import system
 import ./project { File, Project }
-import ./schedule
+import ./schedule { Schedule, schedule_of }
 import ./search
 import ./story
 import ./syntax { Parser }
@@ -87,7 +87,11 @@ fn main() -> u8 {
   }
 
   project = Project(take reading.files)
-  tasks = schedule.tasks_of(project)
+  Schedule { tasks, shallow } = schedule_of(project)
+  for name in shallow {
+    complain("{name} calls so much that its deepest calls were checked on their own")
+  }
+
   races = search.find_races(tasks)
   for race in races { Console.print(story.tell(race, tasks, project.files)) }
 

@@ -19,7 +19,11 @@ pub data Object {
 // An object that isn't found inside another is a root, and all that's inside it shares as it does.
 data Entry { object: Object, path: List<ObjectId>, sharing: Sharing }
 
-pub type Objects { entries: List<Entry> = [], ids: Map<(Text, List<ObjectId>), ObjectId> = Map() }
+pub type Objects {
+  entries: List<Entry> = [],
+  ids: Map<(Text, List<ObjectId>), ObjectId> = Map(),
+  loans: Map<(ObjectId, Text), ObjectId> = Map(),
+}
 
 pub fn Objects.new() -> Objects { Objects {} }
 
@@ -65,6 +69,15 @@ pub fn Objects.constant(edit self, text: Str) -> ObjectId {
 
 pub fn Objects.attribute(edit self, owner: ObjectId, name: Str, take object: Object) -> ObjectId {
   @inside(owner, ".{name}", [owner], object)
+}
+
+// A private object may be given a shared one to keep, as a constructor often is.
+pub fn Objects.lend(edit self, owner: ObjectId, name: Str, object: ObjectId) {
+  if not @is_private(object) { @loans[(owner, name)] = object }
+}
+
+pub fn Objects.lent(self, owner: ObjectId, name: Str) -> ObjectId? {
+  if @is_private(owner) { @loans.get((owner, name)) } else { none }
 }
 
 // With no key, this stands for each of the container's items.

@@ -28,7 +28,7 @@ pub fn mismatch_in(files: [(Str, Str)]) -> Text? {
     }
   }
 
-  tasks = schedule.tasks_of(project_of(files))
+  tasks = schedule.schedule_of(project_of(files)).tasks
   races = search.find_races(tasks)
   for race in races {
     steps = tasks[race.task].steps

@@ -29,6 +29,7 @@ pub type Trace {
   sources: List<Sources>,  // for each step
   values: List<Value> = [],
   checks: List<Check> = [],
+  recalled: Map<StepId, StepId> = Map(),  // the read that each repeats
 }
 
 // These become reads at the end, since a loop adds to a value's parents after it's been used.
@@ -67,6 +68,22 @@ pub fn Trace.add(
   id
 }
 
+pub fn Trace.rewrite(edit self, junction: StepId, take event: Event) {
+  @steps[junction].event = event
+}
+
+// A helper's answer is one check of all that it rests on, even where the helper returned early.
+// So this repeats those of its reads that came after step `since`, and after its last pause.
+pub fn Trace.recall(edit self, answer: ValueId, since: StepId) {
+  start = since + (@steps[since..].find_last_where(step => step.event is :pause(_)) else 0)
+  for read in @reads_behind([answer]) {
+    if read > start {
+      again = @add(copy @steps[read].event, copy @steps[read].site)
+      @recalled[again] = read
+    }
+  }
+}
+
 // Once a task has claimed what it checked, a flag that says so no longer depends on the old fact.
 fn Trace.forget_verdicts(edit self, write: Write) {
   for guard in @flow.guards {
@@ -83,6 +100,8 @@ pub fn Trace.check(edit self, condition: ValueId) -> ignorable Size {
   @checks.push(Check { condition, reads: @reads_behind([condition]), verdict })
   @checks.size - 1
 }
+
+pub fn Trace.check_count(self) -> Size { @checks.size }
 
 // Goes on where the condition is true, and returns the flow where it's false.
 pub fn Trace.split(edit self, condition: ValueId) -> Flow {
@@ -175,6 +194,7 @@ pub fn Trace.finish(edit self) -> List<Step> {
     }
   }
 
+  for again, read in @recalled { @steps[again].event = copy @steps[read].event }
   for id, sources in @sources {
     @steps[id].guards = Set.of(sources.guards.flat_map(guard => checked[guard.check])).into_list()
     @steps[id].inputs = @reads_behind(sources.inputs)

@@ -1,5 +1,11 @@
 // Walks the Python code that one task runs, and turns it into that task's steps.
-part walk_statements, walk_values, walk_places, walk_containers, walk_locks, walk_calls
+part walk_statements
+part walk_values
+part walk_places
+part walk_containers
+part walk_locks
+part walk_calls
+part walk_helpers
 
 import ./field { Field, Owner }
 import ./kinds { Kind, Kinds }
@@ -17,21 +23,49 @@ type Walker {
   variables: Map<(ScopeId, Text), Variable> = Map(),
   jumps: Map<Jump, Flow> = Map(),  // the flows that have jumped, and are yet to land
   departures: List<Jump> = [],     // the statements that sent them
+  at_yield: Flow = Flow {},        // where the context manager that's being followed gives way
+  followed: Set<ScopeId> = Set(),
+  handed_on: Set<ScopeId> = Set(),
+  depth_limit: Int,
+  deepest: Int = 0,
+  work: Int = 0,
   open_tries: Size = 0,
   is_probing: Bool = false,  // whether a missing item would be caught
 }
 
 type Jump = returned | raised | broke | continued
 
-pub fn walk(project: Project, kinds: Kinds, function: ScopeId) -> List<Step> {
-  start = Site { file: project.file_of(function), line: 0, function: "" }
-  var walker = Walker { project, kinds, trace: Trace(start), stack: [function] }
-  for parameter in project.scope(function).parameters {
-    walker.bind(parameter.name, walker.unknown_argument(parameter.name))
-  }
+pub data Walk {
+  steps: List<Step>,
+  followed: Set<ScopeId>,   // the functions that it calls, whose steps are among its own
+  handed_on: Set<ScopeId>,  // those that it passes around, or that were too deep to follow
+  depth_limit: Int?,        // how many levels of calls were followed, if not all
+}
 
-  walker.block(project.scope(function).body)
-  walker.trace.finish()
+pub fn walk(project: Project, kinds: Kinds, function: ScopeId) -> Walk {
+  var depth_limit: Int? = none
+  loop {
+    start = Site { file: project.file_of(function), line: 0, function: "" }
+    var walker = Walker {
+      project,
+      kinds,
+      trace: Trace(start),
+      stack: [function],
+      depth_limit: depth_limit else Int.max_value(),
+    }
+
+    walker.enter([])
+    if walker.work <= work_limit {
+      return Walk {
+        steps: walker.trace.finish(),
+        followed: walker.followed,
+        handed_on: walker.handed_on,
+        depth_limit,
+      }
+    }
+
+    depth_limit = walker.deepest * 2 / 3
+  }
 }
 
 fn Walker.scope(self) -> ScopeId { @stack[@stack.size - 1] }
@@ -77,5 +111,7 @@ fn Walker.unknown_argument(edit self, name: Str) -> ValueId {
     home: Cell { field: Field { owner: :caller, name } },
   }
 
-  @trace.value(@trace.objects.fresh(:shared, object))
+  is_being_made = @project.scope(@scope()).name is "__init__" | "__post_init__"
+    and @kinds.receiver(@scope()) == name
+  @trace.value(@trace.objects.fresh(if is_being_made { :private } else { :shared }, object))
 }

@@ -1,11 +1,15 @@
 // Calls: what each is a call of, and what one of unknown code is taken to do.
 part of walk
 
-type Use = plain | awaited
+type Use = plain | awaited | entered
 
 fn Walker.call(edit self, at: ExprId, callee: ExprId, arguments: [Argument], use: Use) -> ValueId {
   :attribute(owner, name) = @expr(callee).form
-    else return @call_function(at, @evaluate(callee), @spell(callee), arguments, use)
+    else return @call_function(at, @load(@reach(callee), callee), @spell(callee), arguments, use)
+
+  if @inherited(owner, name) is some((method, this)) {
+    return @call_defined(at, method, this, arguments, use)
+  }
 
   receiver = @reach(owner)
   if @is_module(receiver.object) {
@@ -13,10 +17,18 @@ fn Walker.call(edit self, at: ExprId, callee: ExprId, arguments: [Argument], use
     return @call_function(at, function, @spell(callee), arguments, use)
   }
 
-  if @lock_method(at, receiver.object, name, use) is some(result) { return result }
+  if @lock_method(at, receiver.object, name, arguments, use) is some(result) { return result }
+  if @methods(receiver.object, name).last() is some(method)
+      and @project.scope(method).kind is not :class_body {
+    // In Parcel.assign(parcel), self is among the arguments.
+    is_unbound =
+      @kind(receiver.object) is :defined(_) and not @kinds.has_decorator(method, "classmethod")
+    this = @load(receiver, at)
+    return @call_defined(at, method, if is_unbound { none } else { this }, arguments, use)
+  }
 
   // Of the methods that are awaited, only a queue's are a container's. Others are a database's.
-  if use is :plain or (name, arguments.size) is ("get", 0) | ("put", 1) {
+  if use is not :awaited or (name, arguments.size) is ("get", 0) | ("put", 1) {
     if @container_method(at, receiver, name, arguments) is some(result) {
       if use is :awaited { @pause(at) }
       return result
@@ -47,13 +59,34 @@ fn Walker.call_function(
     return result
   }
 
+  if callee is :defined(id) and @project.scope(id).kind is :function | :coroutine {
+    return @call_defined(at, id, none, arguments, use)
+  }
+
+  // These run the coroutine that they're given as if it were awaited directly.
+  if use is :awaited
+      and callee is :external(["asyncio", "wait_for" | "shield"])
+      and arguments is [first, ..] {
+    for argument in arguments[1..] { _ = @evaluate(argument.value) }
+    return @wait_for(first.value)
+  }
+
   made = @kinds.made_by(@scope(), callee, arguments)
   if made is :unknown or use is :awaited {
     return @unknown_call(at, function, text, arguments, use)
   }
 
-  values = arguments.map(argument => @evaluate(argument.value))
-  @trace.value(@trace.objects.fresh(:private, Object { kind: made }), values)
+  @construct(at, made, arguments)
+}
+
+fn Walker.wait_for(edit self, awaitable: ExprId) -> ValueId {
+  if @expr(awaitable).form is :call(callee, arguments) {
+    return @call(awaitable, callee, arguments, :awaited)
+  }
+
+  value = @evaluate(awaitable)
+  @pause(awaitable)
+  @found([value])
 }
 
 // `text` is the callee as it's written, and `subject` is the function or a method's receiver.
@@ -65,8 +98,18 @@ fn Walker.unknown_call(
   arguments: [Argument],
   use: Use,
 ) -> ValueId {
-  given = arguments.map(argument => @evaluate(argument.value))
-  values = [subject] + given
+  @opaque_call(at, subject, text, arguments.map(argument => @evaluate(argument.value)), use)
+}
+
+fn Walker.opaque_call(
+  edit self,
+  at: ExprId,
+  subject: ValueId,
+  text: Str,
+  given: [ValueId],
+  use: Use,
+) -> ValueId {
+  values = [subject] + copy given
   objects = values.map(value => @trace.object(value))
   if not is_harmless(text) { @add(:call(objects), at, values) }
   if use is :awaited { @pause(at) } else { @may_raise() }

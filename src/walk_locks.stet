@@ -36,7 +36,14 @@ fn Walker.release(edit self, lock: Cell) {
 }
 
 // Returns none, having done nothing, if it's not a lock's method.
-fn Walker.lock_method(edit self, at: ExprId, lock: ObjectId, name: Str, use: Use) -> ValueId? {
+fn Walker.lock_method(
+  edit self,
+  at: ExprId,
+  lock: ObjectId,
+  name: Str,
+  arguments: [Argument],
+  use: Use,
+) -> ValueId? {
   if not @is_lock(lock) { return none }
 
   shared = @shared_lock(lock)
@@ -52,6 +59,9 @@ fn Walker.lock_method(edit self, at: ExprId, lock: ObjectId, name: Str, use: Use
       if shared is some(cell) { @release(cell) }
       @pause(at)
       @hold(lock)
+      if arguments is [predicate] and @kind(@reach(predicate.value).object) is :defined(function) {
+        _ = @trace.split(@follow(at, function, []))
+      }
     }
     "locked" | "notify" | "notify_all" => {}
     else => return none

@@ -15,7 +15,16 @@ data Reach {
 fn Walker.reach(edit self, id: ExprId) -> Reach {
   match @expr(id).form {
     :variable(name) => @reach_variable(name)
-    :attribute(owner, name) => @reach_attribute(@reach(owner), name)
+    :attribute(owner, name) => {
+      base = @reach(owner)
+      if @accessor(base.object, name, "property") is some(getter) {
+        value = @follow(id, getter, @pass(getter, @load(base, id), [], []))
+        return @reach_value(value, @spell(id))
+      }
+
+      for method in @methods(base.object, name) { @hand_on(method) }
+      @reach_attribute(base, name)
+    }
     :item(container, key) => {
       base = @reach(container)
       @reach_item(base, @evaluate(key), @spell(key))
@@ -105,6 +114,10 @@ fn Walker.reach_attribute(edit self, take base: Reach, name: Str) -> Reach {
     else => {}
   }
 
+  if @trace.objects.lent(base.object, name) is some(object) {
+    return Reach { object, text, known: @trace.objects.path(object).size }
+  }
+
   class = @class_of(base.object)
   owner: Owner = if class is some(id) { :instance(@kinds.lineage(id)) } else { :some_object }
   cell = Cell { field: Field { owner, name }, holder: base.object }
@@ -149,8 +162,20 @@ fn Walker.store(edit self, target: ExprId, value: ValueId) {
   match @expr(target).form {
     :variable(name) => @store_variable(target, name, value)
     :attribute(owner, name) => {
-      reach = @reach_attribute(@reach(owner), name)
-      @write(reach, reach.cells.last(), target, [value])
+      base = @reach(owner)
+      if @accessor(base.object, name, "setter") is some(setter) {
+        _ = @follow(
+          target,
+          setter,
+          @pass(setter, @load(base, target), [Argument { label: none, value: target }], [value]),
+        )
+        return
+      }
+
+      is_shared = not @trace.objects.is_private(base.object)
+      if not is_shared { @trace.objects.lend(base.object, name, @trace.object(value)) }
+      reach = @reach_attribute(base, name)
+      @write(reach, if is_shared { reach.cells.last() } else { none }, target, [value])
     }
     :sequence(parts) => for at, part in parts {
       // In the pairs from items() and enumerate(), it's the last that's the container's item.
@@ -190,10 +215,7 @@ fn Walker.store_variable(edit self, target: ExprId, name: Str, value: ValueId) {
     named.home = Cell { field: Field { owner: :scope(scope), name } }
   }
 
-  if named.kind is :unknown and named.literal is none {
-    named.kind = @kinds.of_variable(scope, name)
-  }
-
+  @declare_kind(name, value)
   @bind(name, value)
   if @project.is_captured(scope, name) {
     reach = @reach_meaning(meaning, name)
@@ -220,4 +242,11 @@ fn Walker.absorb(edit self, reach: Reach, values: [ValueId]) {
   before = @trace.flow.variables.get(variable) else return
   after = @trace.value(@trace.object(before), [before] + reach.keys + values)
   @trace.flow.variables[variable] = after
+}
+
+// An object that nothing was known about takes the kind of the variable that it's put in.
+fn Walker.declare_kind(edit self, name: Str, value: ValueId) {
+  declared = @kinds.of_variable(@scope(), name)
+  edit object = @trace.objects.get(@trace.object(value))
+  if object.kind is :unknown and object.literal is none { object.kind = declared }
 }

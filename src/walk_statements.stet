@@ -5,6 +5,7 @@ fn Walker.block(edit self, id: BlockId) {
   project = @project
   for statement in project.source_of(@scope()).blocks[id] {
     if @trace.flow.is_dead() { return }
+    if @stack.size > 1 { @work += 1 }
     @statement(statement)
   }
 }
@@ -154,14 +155,21 @@ fn Walker.attempt(edit self, attempt: Attempt) {
 }
 
 fn Walker.context(edit self, context: Context, body: BlockId) {
-  manager = @evaluate(context.manager)
+  (held, steps) = (@trace.flow.locks.size, @trace.steps.size)
+  manager = match @expr(context.manager).form {
+    :call(callee, arguments) => @call(context.manager, callee, arguments, :entered)
+    else => @evaluate(context.manager)
+  }
+
   object = @trace.object(manager)
   is_lock = @is_lock(object)
-  if context.is_async { @pause(context.manager) }
 
-  held = @trace.flow.locks.size
+  // A manager that was followed has made its own pauses, and taken its own locks.
+  has_paused = @trace.steps[steps..].any(step => step.event is :pause(_))
+  if context.is_async and not has_paused { @pause(context.manager) }
+
   @hold(object)
-  taken = copy @trace.flow.locks[held..]
+  taken = copy @trace.flow.locks[min(held, @trace.flow.locks.size)..]
   if context.target is some(target) {
     @store(target, if is_lock { manager } else { @found([]) })
   }

@@ -4,7 +4,11 @@ part of walk
 fn Walker.evaluate(edit self, id: ExprId) -> ValueId {
   match @expr(id).form {
     :constant(text) => @constant(text)
-    :variable(_) | :attribute(_, _) => @load(@reach(id), id)
+    :variable(_) | :attribute(_, _) => {
+      reach = @reach(id)
+      if @kind(reach.object) is :defined(function) { @hand_on(function) }
+      @load(reach, id)
+    }
     :item(_, _) => @subscript(@reach(id), id)
     :contains(container, key) => {
       wanted = @evaluate(key)
@@ -14,17 +18,15 @@ fn Walker.evaluate(edit self, id: ExprId) -> ValueId {
     :collection(items) => @container(none, items.map(item => @evaluate(item)))
     :comprehension(clauses, results) => @comprehension(clauses, results)
     :call(callee, arguments) => @call(id, callee, arguments, :plain)
-    :awaited(inner) => {
-      if @expr(inner).form is :call(callee, arguments) {
-        return @call(inner, callee, arguments, :awaited)
+    :awaited(inner) => @wait_for(inner)
+    :yielded(inner) => {
+      value = @evaluate(inner)
+      if @stack.size > 1 {
+        // The only generators that are followed are context managers.
+        @bind("return", value)
+        @at_yield = @trace.merged(copy @at_yield, copy @trace.flow)
       }
 
-      awaitable = @evaluate(inner)
-      @pause(id)
-      @found([awaitable])
-    }
-    :yielded(inner) => {
-      _ = @evaluate(inner)
       if @project.scope(@scope()).kind is :coroutine { @pause(id) }
       @found([])
     }
@@ -38,7 +40,10 @@ fn Walker.evaluate(edit self, id: ExprId) -> ValueId {
       @store(target, value)
       value
     }
-    :function(_) => @found([])
+    :function(position) => {
+      lambda = @reach_meaning(:definition(@project.scope_at(@scope(), position)), "lambda")
+      @trace.value(lambda.object)
+    }
   }
 }
 

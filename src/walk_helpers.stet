@@ -1,0 +1,215 @@
+// Follows a call into a function that was read, so that its steps become the task's own.
+part of walk
+
+// A call that's followed can lead to exponentially many others. Past this many statements in
+// called functions, the task is walked again with fewer levels of calls.
+const work_limit = 5000
+
+type Passed = List<(Text, ValueId)>  // by the names of the parameters
+
+// These are more likely to be a library's than those of the one class here that has them.
+const common_methods: List<Text> = [
+  "get", "set", "put", "add", "pop", "append", "extend", "insert", "remove", "discard", "update",
+  "clear", "copy", "keys", "values", "items", "setdefault", "read", "write", "send", "close",
+  "wait", "join", "cancel", "acquire", "release",
+]
+
+// Where the object's class isn't known, this goes by the only class that has such a method.
+fn Walker.methods(self, receiver: ObjectId, name: Str) -> List<ScopeId> {
+  var class = @class_of(receiver)
+  if @kind(receiver) is :unknown and not common_methods.has(name) and not text_methods.has(name) {
+    class = @kinds.only_class_with(name)
+  }
+
+  known = class else return []
+  @kinds.methods(@kinds.lineage(known), name)
+}
+
+fn Walker.accessor(self, receiver: ObjectId, name: Str, decorator: Str) -> ScopeId? {
+  if @kind(receiver) is :defined(_) { return none }
+  @methods(receiver, name).first_where(id => @kinds.has_decorator(id, decorator))
+}
+
+// The method that super().name is, with the self to give it.
+fn Walker.inherited(self, owner: ExprId, name: Str) -> (ScopeId, ValueId)? {
+  :call(callee, _) = @expr(owner).form else return none
+  if @expr(callee).form != :variable("super") { return none }
+  ancestors = @kinds.lineage(try @kinds.class_of(@scope()))[1..]
+  (try @kinds.methods(ancestors, name).last(), try @local(@scope(), try @kinds.receiver(@scope())))
+}
+
+fn Walker.call_defined(
+  edit self,
+  at: ExprId,
+  function: ScopeId,
+  receiver: ValueId?,
+  arguments: [Argument],
+  use: Use,
+) -> ValueId {
+  given = arguments.map(argument => @evaluate(argument.value))
+  passed = @pass(function, receiver, arguments, given)
+  project = @project
+  scope = project.scope(function)
+  is_manager = use is :entered
+    and (@kinds.has_decorator(function, "asynccontextmanager")
+      or @kinds.has_decorator(function, "contextmanager"))
+  is_abstract =
+    project.source_of(function).blocks[scope.body] is [:raises(_)] and scope.kind is :coroutine
+  runs_now = if scope.is_generator {
+    is_manager
+  } else {
+    scope.kind is :function or use is :awaited
+  }
+
+  if is_abstract or not runs_now {
+    return @opaque_call(at, receiver else @constant("None"), scope.name, given, use)
+  }
+
+  result = @follow(at, function, passed)
+  if use is :awaited and scope.kind is :function { @pause(at) }
+  result
+}
+
+fn Walker.pass(
+  self,
+  function: ScopeId,
+  receiver: ValueId?,
+  arguments: [Argument],
+  given: [ValueId],
+) -> Passed {
+  parameters = @project.scope(function).parameters
+  var passed = Passed(), is_lined_up = true
+  if receiver is some(value) and @kinds.receiver(function) is some(name) {
+    passed.push((name, value))
+  }
+
+  for at, argument in arguments {
+    if argument.label is some(label) {
+      if parameters.any(each => each.name == label) { passed.push((label, given[at])) }
+      is_lined_up = false
+    } else if is_lined_up
+        and parameters.get(passed.size) is some(parameter)
+        and parameter.is_positional {
+      passed.push((parameter.name, given[at]))
+    }
+  }
+
+  passed
+}
+
+fn Walker.follow(edit self, at: ExprId, function: ScopeId, passed: Passed) -> ValueId {
+  project = @project
+  scope = project.scope(function)
+  values = passed.map(((_, value)) => value)
+  is_too_deep = @stack.size > @depth_limit or @work > work_limit
+  if is_too_deep or @stack.has(function) {
+    if is_too_deep { @handed_on.add(function) }
+    if scope.kind is :coroutine { @pause(at) }
+    return @found(values)
+  }
+
+  if not @is_trial(function, values) { @followed.add(function) }
+  (acting, pausing) = (@add(:junction, at, values), @add(:junction, at))
+  (locks, checks) = (copy @trace.flow.locks, @trace.check_count())
+  @may_raise()
+  result = @run(function, passed)
+
+  // A function that does nothing to shared data may stand for one that isn't written yet, or that
+  // works outside the program. Such a one still acts if it has no answer, and pauses if it's
+  // awaited.
+  inside = @trace.steps[pausing..]
+  writes = inside.any(step => step.event is :write(_))
+  acts = writes or inside.any(step => step.event is :call(_))
+  pauses = inside.any(step => step.event is :pause(_))
+  decides = @trace.check_count() > checks
+  has_answer = @trace.objects.get(@trace.object(result)).literal is none
+  if not acts
+      and not decides
+      and not has_answer
+      and not is_harmless(scope.name)
+      and scope.name != "__init__" {
+    @trace.rewrite(acting, :call(values.map(value => @trace.object(value))))
+  }
+
+  if scope.kind is :coroutine and not scope.is_generator and not writes and not pauses {
+    @trace.rewrite(pausing, :pause(locks))
+  }
+
+  if decides { @trace.recall(result, pausing) }
+  result
+}
+
+// Trying a public function on a new object, as a test does, doesn't show how it's really called.
+fn Walker.is_trial(self, function: ScopeId, values: [ValueId]) -> Bool {
+  not @project.scope(function).name.starts_with("_") and values.any(value => {
+    object = @trace.object(value)
+    @kind(object) is :instance(_) and @trace.objects.sharing(object) is not :shared
+  })
+}
+
+// Walks the function's body, and comes back to the caller's variables and jumps.
+fn Walker.run(edit self, function: ScopeId, passed: Passed) -> ValueId {
+  outer = replace(edit @jumps, Map())
+  outer_yield = replace(edit @at_yield, Flow {})
+  variables = copy @trace.flow.variables
+  departed = @departures.size
+  is_nested = @project.parent(function) is some(parent)
+    and @project.scope(parent).kind is :function | :coroutine
+  if not is_nested { @trace.flow.variables.clear() }
+
+  @stack.push(function)
+  @deepest = max(@deepest, @stack.size - 1)
+  @enter(passed)
+  @bind("return", @constant("None"))
+  @trace.join(@land(:returned))
+
+  // The caller of a context manager goes on from its yield.
+  at_yield = replace(edit @at_yield, outer_yield)
+  if not at_yield.is_dead() { @trace.flow = at_yield }
+  result = @local(function, "return") else @found([])
+  _ = @stack.pop()
+
+  var raised = @land(:raised)
+  @jumps = outer
+  @departures.truncate(departed)
+  if not raised.is_dead() {
+    raised.variables = variables
+    @send(:raised, raised)
+  }
+
+  @trace.flow.variables = variables
+  result
+}
+
+fn Walker.enter(edit self, passed: Passed) {
+  project = @project
+  scope = project.scope(@scope())
+  for parameter in scope.parameters {
+    value = passed.first_where(((name, _)) => name == parameter.name)?.1
+      else @unknown_argument(parameter.name)
+    @declare_kind(parameter.name, value)
+    if project.is_captured(@scope(), parameter.name) {
+      @trace.objects.publish(@trace.object(value))
+    }
+
+    @bind(parameter.name, value)
+  }
+
+  @block(scope.body)
+}
+
+fn Walker.construct(edit self, at: ExprId, kind: Kind, arguments: [Argument]) -> ValueId {
+  given = arguments.map(argument => @evaluate(argument.value))
+  made = @trace.value(@trace.objects.fresh(:private, Object { kind }), given)
+  if kind is :instance(class)
+      and @kinds.methods(@kinds.lineage(class), "__init__").last() is some(init) {
+    _ = @follow(at, init, @pass(init, made, arguments, given))
+  }
+
+  made
+}
+
+// A function that's passed around may be called by anyone, at any time.
+fn Walker.hand_on(edit self, id: ScopeId) {
+  if @project.scope(id).kind is :function | :coroutine { @handed_on.add(id) }
+}

@@ -1,0 +1,153 @@
+import ./samples { mismatch, project_of }
+import ./schedule { schedule_of }
+
+test "the read, the pause and the action may each be in a helper" {
+  check = each("parcel.is_free()", "parcel.free", "is_free(item=parcel)")
+  expect mismatch("""
+    class Parcel:
+        def is_free(self): return self.courier is None  # R
+        @property
+        def free(self): return self.is_free()
+        def assign(self, courier): self.courier = courier  # W A
+    def is_free(item): return item.free
+    async def route():
+        await plan()  # P
+    async def dispatch(parcel):
+        if {check}:
+            await route()
+            parcel.assign(1)
+    """)
+    == none
+}
+
+test "a helper can make the second check, even if it may return early" {
+  again =
+    each("if not is_free(parcel): return", "ensure_free(parcel)", "assert await still_free(parcel)")
+  expect mismatch("""
+    def is_free(parcel):
+        if parcel.lost: return False
+        return parcel.courier is None
+    def ensure_free(parcel):
+        if parcel.courier: raise Taken()
+    async def still_free(parcel): return is_free(parcel)
+    async def dispatch(parcel):
+        if is_free(parcel):
+            await plan()
+            {again}
+            parcel.courier = 1
+    """)
+    == none
+}
+
+test "a helper that claims the parcel settles the check" {
+  expect mismatch("""
+    async def try_claim(parcel):
+        if parcel.courier: return False
+        parcel.courier = 1
+        return True
+    async def deliver(parcel):
+        if await try_claim(parcel):
+            await drive()
+            parcel.courier = None
+    """)
+    == none
+}
+
+test "an awaited stub pauses and acts, but a helper that only writes doesn't pause" {
+  expect mismatch("""
+    async def plan(parcel): ...
+    def send(parcel): print("sent")
+    async def assign(parcel): parcel.courier = 1  # W
+    async def at_once(parcel):
+        if parcel.courier is None: await assign(parcel)
+    async def dispatch(parcel):
+        if parcel.courier is None:  # R
+            await plan(parcel)  # P
+            send(parcel)  # A
+    """)
+    == none
+}
+
+// `caller` is one more method of a class whose other writer holds the lock.
+fn with_caller(caller: Str) -> Text {
+  """
+    class Base:
+        def __init__(self): self.gate = asyncio.Lock()
+        @asynccontextmanager
+        async def exclusive(self):
+            async with self.gate:
+                yield
+        async def _set(self, parcel): parcel.courier = 1  # W
+    class Depot(Base):
+        async def dispatch(self, parcel):
+            async with self.exclusive():
+                if parcel.courier is None:  # R
+                    await plan()  # P
+                    send(parcel)  # A
+        async def cancel(self, parcel):
+            async with self.gate: await asyncio.wait_for(super()._set(parcel), 5)
+        {caller}
+    import asyncio
+    """
+}
+
+test "a helper holds its caller's lock, if every caller does" {
+  expect mismatch(with_caller("pass").lines().map(line => line.cut('#').0).join("\n")) == none
+  expect mismatch(with_caller("async def rush(self, parcel): await self._set(parcel)")) == none
+  expect mismatch(with_caller("def later(self, bus): bus.subscribe(self._set)")) == none
+}
+
+test "a condition's predicate is a second check" {
+  expect mismatch("""
+    async def take(shelf):
+        async with shelf.lock:
+            if not shelf.count:
+                await shelf.lock.wait_for(lambda: shelf.count)
+                shelf.count -= 1
+    """)
+    == none
+}
+
+test "a test of a method doesn't hide it, and nor does recursion" {
+  expect mismatch("""
+    class Depot:
+        async def open(self):
+            if not self.link:  # R
+                self.link = await connect()  # P W A
+    async def test_open(): await Depot().open()
+    async def ping(van):
+        if not van.driver:  # R
+            await pong(van)
+            van.driver = 1  # W A
+    async def pong(van):
+        await ping(van)  # P
+    """)
+    == none
+}
+
+test "shared data is followed through a setter, and through a new object" {
+  expect mismatch("""
+    class Van:
+        @property
+        def driver(self): return self._driver  # R
+        @driver.setter
+        def driver(self, name): self._driver = name  # W A
+    class _Job:
+        def __init__(self, van): self.van = van
+        async def _run(self):
+            if not self.van.driver: self.van.driver = await hire()  # P
+    async def staff(van: Van): await _Job(van)._run()
+    """)
+    == none
+}
+
+test "calls that branch out too far are checked on their own" {
+  var code =
+    "async def f0(van):\n  if not van.driver:  # R\n    van.driver = await hire()  # P W A\n"
+  for level in 1..=14 {
+    code.add("async def f{level}(van):\n  await f{level - 1}(van.a)\n  await f{level - 1}(van.b)\n")
+  }
+
+  expect mismatch(code) == none
+  expect schedule_of(project_of([("a.py", code)])).shallow.has("f14")
+}

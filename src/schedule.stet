@@ -3,33 +3,48 @@
 import ./kinds { Kinds }
 import ./project { Project, ScopeId }
 import ./task { Task }
-import ./walk { Walk }
+import ./walk { Launch, Start, Walk }
 
 pub data Schedule {
   tasks: List<Task>,
   shallow: List<Text>,  // the pausing tasks whose calls weren't all followed
 }
 
+// A function that's started in more ways than this is walked once for all the rest, with nothing
+// known of its arguments. That also ends a chain of tasks that start each other.
+const launches_per_function = 8
+
+type Planner {
+  project: read Project,
+  kinds: read Kinds,
+  walks: Map<Launch, Walk> = Map(),
+  running: Map<Launch, Causes> = Map(),
+  launch_counts: Map<ScopeId, Int> = Map(),
+}
+
+data Causes {
+  is_entry: Bool = false,              // whether something outside the code calls it
+  starts: List<(Launch, Start)> = [],  // each with the task that makes it
+}
+
 pub fn schedule_of(project: Project) -> Schedule {
   kinds = Kinds(project)
-  var walks = Map<ScopeId, Walk>()
-  for id in 0..project.scope_count() {
-    if project.scope(id).kind is :function | :coroutine {
-      walks[id] = walk.walk(project, kinds, id)
-    }
-  }
+  var planner = Planner { project, kinds }
+  planner.find_tasks()
+  overlapping = planner.overlapping()
 
   var schedule = Schedule { tasks: [], shallow: [] }
-  for id in entries(project, kinds, walks) {
-    edit walked = walks[id]
+  for launch, causes in planner.running {
+    edit walked = planner.walks[launch]
     task = Task {
-      name: project.title(id),
+      name: walked.main else project.title(launch.function),
       steps: replace(edit walked.steps, []),
-      overlaps_itself: true,
+      overlaps_itself: overlapping.has(launch),
+      own_object: if causes.is_one_per_object() { walked.receiver } else { none },
     }
 
     if walked.depth_limit is not none and task.steps.any(step => step.event is :pause(_)) {
-      schedule.shallow.push(task.name)
+      schedule.shallow.push_unique(task.name)
     }
 
     schedule.tasks.push(task)
@@ -38,29 +53,93 @@ pub fn schedule_of(project: Project) -> Schedule {
   schedule
 }
 
-// The functions that something outside the code may call.
-fn entries(project: Project, kinds: Kinds, walks: Map<ScopeId, Walk>) -> Set<ScopeId> {
-  var called = Set<ScopeId>()
-  for _, walked in walks { called.add_all(walked.followed) }
+fn Planner.find_tasks(edit self) {
+  var functions = List<ScopeId>(), called = Set<ScopeId>()
+  for function in 0..@project.scope_count() {
+    if @project.scope(function).kind is :class_body { continue }
 
-  var entries = Set<ScopeId>(), reached = Set<ScopeId>(), done = 0
-  for id, _ in walks {
-    if not called.has(id) or is_registered(project, kinds, id) { entries.add(id) }
+    functions.push(function)
+    @walk(Launch { function })
+    walked = @walks[Launch { function }]
+    called.add_all(walked.followed)
+    called.extend(
+      walked.starts.map(start => start.launch.function).filter(other => other != function)
+    )
   }
 
-  // Of functions that only call each other, the first is taken.
-  for id, _ in walks {
-    while done < entries.size {
-      walked = walks[entries.key_at(done)]
-      reached.add_all(walked.followed)
-      entries.add_all(walked.handed_on)
-      done += 1
+  for function in functions {
+    if not called.has(function) or is_registered(@project, @kinds, function) {
+      @add_entry(function)
+    }
+  }
+
+  // Each task may lead to more. Of functions that only call each other, the first is taken.
+  var reached = Set<ScopeId>(), done = 0
+  for function in functions {
+    @follow_up(edit done, edit reached)
+    if not reached.has(function) { @add_entry(function) }
+  }
+
+  @follow_up(edit done, edit reached)
+}
+
+fn Planner.walk(edit self, launch: Launch) {
+  if not @walks.has(launch) { @walks[launch] = walk.walk(@project, @kinds, launch) }
+}
+
+fn Planner.add_entry(edit self, function: ScopeId) {
+  @running.get_or_insert(Launch { function }, Causes {}).is_entry = true
+}
+
+// Adds what the tasks from position `done` on start or hand on, and notes the code that they run.
+fn Planner.follow_up(edit self, edit done: Int, edit reached: Set<ScopeId>) {
+  while done < @running.size {
+    parent = copy @running.key_at(done)
+    done += 1
+
+    @walk(parent)
+    walked = @walks[parent]
+    (handed_on, starts) = (copy walked.handed_on, copy walked.starts)
+    reached.add(parent.function)
+    reached.add_all(walked.followed)
+    for function in handed_on { @add_entry(function) }
+    for start in starts {
+      var launch = copy start.launch
+      if not @running.has(launch) {
+        @launch_counts.increment(launch.function)
+        if @launch_counts[launch.function] > launches_per_function { launch.arguments.clear() }
+      }
+
+      @running.get_or_insert(launch, Causes {}).starts.push((parent, start))
+    }
+  }
+}
+
+// The tasks that can have two runs under way at once.
+fn Planner.overlapping(self) -> Set<Launch> {
+  var found = Set<Launch>()
+  loop {
+    before = found.size
+    for launch, causes in @running {
+      is_once = walk.is_program(@project, launch.function) or @walks[launch].main is not none
+      if (causes.is_entry and not is_once)
+          or causes.starts.size > 1
+          or causes.starts.any(((parent, start)) => start.is_in_loop or found.has(parent)) {
+        found.add(launch)
+      }
     }
 
-    if not reached.has(id) { entries.add(id) }
+    if found.size == before { return found }
   }
+}
 
-  entries
+fn Causes.is_one_per_object(self) -> Bool {
+  not @is_entry
+    and @starts.all(
+      ((_, start)) => start.is_background
+        and not start.is_in_loop
+        and start.site == @starts[0].1.site
+    )
 }
 
 const plain_decorators: List<Text> = [

@@ -59,7 +59,8 @@ fn rivals_of(
   for label in Set.of(read.cells.flat_map(cell => cell.field.labels())) {
     for (task, step) in writes.get(label) else continue {
       :write(write) = tasks[task].steps[step].event else panic("only writes are indexed")
-      if (task != reader or tasks[reader].overlaps_itself) and write.can_spoil(read, []) {
+      if (task != reader or tasks[reader].competes_with_itself(write))
+          and write.can_spoil(read, []) {
         rivals.push(Rival { task, step, write })
       }
     }

@@ -7,7 +7,8 @@ pub type ObjectId = Size  // the identity of a Python object, within one task
 pub data Task {
   name: Text,
   steps: List<Step>,
-  overlaps_itself: Bool,  // whether two runs of it can be under way at once
+  overlaps_itself: Bool,         // whether two runs of it can be under way at once
+  own_object: ObjectId? = none,  // its self, if each run has another
 }
 
 // `function` is the Python function that the line is in, which the task may have called.
@@ -85,6 +86,16 @@ pub fn Write.can_spoil(self, read: Read, held: [Cell]) -> Bool {
     and read.cells.any(
       cell => cell.field.may_be(@cell.field) and not is_locked_out(self, cell, held)
     )
+}
+
+// Whether a second run of the task can make this write to the data that the first run read.
+pub fn Task.competes_with_itself(self, write: Write) -> Bool {
+  claim if result { @overlaps_itself }
+
+  is_on_own_object = @own_object is not none
+    and write.cell.holder == @own_object
+    and write.cell.field.owner is not :caller
+  @overlaps_itself and not is_on_own_object
 }
 
 // Whether a lock keeps `write` out of a pause in which the reader of `cell` holds `held`.

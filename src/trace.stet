@@ -177,7 +177,29 @@ pub fn Trace.reads_behind(self, values: [ValueId]) -> List<StepId> {
   seen.filter_map(value => @values[value].read)
 }
 
-pub fn Trace.finish(edit self) -> List<Step> {
+// What a task writes to its own objects before it first pauses can't come between another task's
+// steps. Nor can any such write of the program's first task.
+fn Trace.mark_setup(edit self, is_first: Bool) {
+  var later = Set<StepId>(), done = 0
+  for id, step in @steps {
+    if step.event is :pause(_) { later.add(id) }
+  }
+
+  while done < later.size {
+    later.extend(@steps[later.key_at(done)].next)
+    done += 1
+  }
+
+  for id in 0..@steps.size {
+    if not later.has(id) and edit @steps[id].event is :write(write) {
+      write.is_setup = is_first or write.place.is_own
+    }
+  }
+}
+
+pub fn Trace.finish(edit self, is_first: Bool = false) -> List<Step> {
+  @mark_setup(is_first)
+
   // A task that never pauses matters only for what it writes.
   if not @steps.any(step => step.event is :pause(_)) {
     return @steps.filter_map(step => if step.event is :write(_) {

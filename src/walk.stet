@@ -6,6 +6,7 @@ part walk_containers
 part walk_locks
 part walk_calls
 part walk_helpers
+part walk_starts
 
 import ./field { Field, Owner }
 import ./kinds { Kind, Kinds }
@@ -26,6 +27,10 @@ type Walker {
   at_yield: Flow = Flow {},        // where the context manager that's being followed gives way
   followed: Set<ScopeId> = Set(),
   handed_on: Set<ScopeId> = Set(),
+  starts: List<Start> = [],
+  main: Text? = none,
+  is_keeping_result: Bool = false,  // whether the value being worked out goes into an attribute
+  open_loops: Size = 0,
   depth_limit: Int,
   deepest: Int = 0,
   work: Int = 0,
@@ -40,9 +45,13 @@ pub data Walk {
   followed: Set<ScopeId>,   // the functions that it calls, whose steps are among its own
   handed_on: Set<ScopeId>,  // those that it passes around, or that were too deep to follow
   depth_limit: Int?,        // how many levels of calls were followed, if not all
+  starts: List<Start>,
+  main: Text?,          // the coroutine that it runs the event loop with
+  receiver: ObjectId?,  // its self, if it's a method
 }
 
-pub fn walk(project: Project, kinds: Kinds, function: ScopeId) -> Walk {
+pub fn walk(project: Project, kinds: Kinds, launch: Launch) -> Walk {
+  function = launch.function
   var depth_limit: Int? = none
   loop {
     start = Site { file: project.file_of(function), line: 0, function: "" }
@@ -54,18 +63,30 @@ pub fn walk(project: Project, kinds: Kinds, function: ScopeId) -> Walk {
       depth_limit: depth_limit else Int.max_value(),
     }
 
-    walker.enter([])
-    if walker.work <= work_limit {
-      return Walk {
-        steps: walker.trace.finish(),
-        followed: walker.followed,
-        handed_on: walker.handed_on,
-        depth_limit,
-      }
+    passed = walker.receive(launch.arguments)
+    walker.enter(passed)
+    if walker.work > work_limit {
+      depth_limit = walker.deepest * 2 / 3
+      continue
     }
 
-    depth_limit = walker.deepest * 2 / 3
+    this = passed.first_where(((name, _)) => name == kinds.receiver(function))
+    return Walk {
+      receiver: this.map(((_, value)) => walker.trace.object(value)),
+      steps: walker.trace.finish(is_first: is_program(project, function)),
+      followed: walker.followed,
+      handed_on: walker.handed_on,
+      depth_limit,
+      starts: walker.starts,
+      main: walker.main,
+    }
   }
+}
+
+// Whether this is the program's own start, which runs once and before any other task.
+pub fn is_program(project: Project, function: ScopeId) -> Bool {
+  parent = project.parent(function) else return true
+  project.scope(function).name == "main" and project.scope(parent).kind is :module
 }
 
 fn Walker.scope(self) -> ScopeId { @stack[@stack.size - 1] }

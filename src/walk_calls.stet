@@ -11,6 +11,8 @@ fn Walker.call(edit self, at: ExprId, callee: ExprId, arguments: [Argument], use
     return @call_defined(at, method, this, arguments, use)
   }
 
+  if name == "run_until_complete" and arguments is [coroutine] { return @run_loop(coroutine.value) }
+
   receiver = @reach(owner)
   if @is_module(receiver.object) {
     function = @load(@reach_attribute(receiver, name), callee)
@@ -61,6 +63,10 @@ fn Walker.call_function(
 
   if callee is :defined(id) and @project.scope(id).kind is :function | :coroutine {
     return @call_defined(at, id, none, arguments, use)
+  }
+
+  if callee is :external(["asyncio" | "uvloop", "run"]) and arguments is [first, ..] {
+    return @run_loop(first.value)
   }
 
   // These run the coroutine that they're given as if it were awaited directly.

@@ -82,7 +82,9 @@ fn Walker.comprehension(edit self, clauses: [Clause], results: [ExprId]) -> Valu
     }
   }
 
+  @open_loops += 1
   values = results.map(each => @evaluate(each))
+  @open_loops -= 1
   @trace.flow.guards = guards
   for variable in own {
     if variables.get(variable) is some(outer) {

@@ -62,6 +62,10 @@ fn Walker.call_defined(
   }
 
   if is_abstract or not runs_now {
+    if scope.kind is :coroutine and not scope.is_generator and not runs_now {
+      @start(at, function, passed)
+    }
+
     return @opaque_call(at, receiver else @constant("None"), scope.name, given, use)
   }
 
@@ -141,10 +145,12 @@ fn Walker.follow(edit self, at: ExprId, function: ScopeId, passed: Passed) -> Va
 
 // Trying a public function on a new object, as a test does, doesn't show how it's really called.
 fn Walker.is_trial(self, function: ScopeId, values: [ValueId]) -> Bool {
-  not @project.scope(function).name.starts_with("_") and values.any(value => {
-    object = @trace.object(value)
-    @kind(object) is :instance(_) and @trace.objects.sharing(object) is not :shared
-  })
+  not is_program(@project, @stack[0])
+    and not @project.scope(function).name.starts_with("_")
+    and values.any(value => {
+      object = @trace.object(value)
+      @kind(object) is :instance(_) and @trace.objects.sharing(object) is not :shared
+    })
 }
 
 // Walks the function's body, and comes back to the caller's variables and jumps.

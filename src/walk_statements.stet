@@ -60,7 +60,10 @@ fn Walker.assign(edit self, targets: [ExprId], expr: ExprId) {
     return
   }
 
+  is_kept = targets.any(target => @expr(target).form is :attribute(_, _))
+  was_keeping = replace(edit @is_keeping_result, is_kept)
   value = @evaluate(expr)
+  @is_keeping_result = was_keeping
   for target in targets { @store(target, value) }
 }
 
@@ -103,7 +106,9 @@ fn Walker.repeat(
 ) {
   (outer_breaks, outer_continues) = (@land(:broke), @land(:continued))
   departed = @departures.size
+  @open_loops += 1
   @block(body)
+  @open_loops -= 1
   @trace.join(@land(:continued))
   @trace.close_loop(head, copy @trace.flow)
 

@@ -1,0 +1,50 @@
+// A coroutine that's called and not awaited, as for create_task or gather, is a task of its own.
+part of walk
+
+// A function, with what's known of the arguments that it's started with.
+pub data Launch { function: ScopeId, arguments: List<Given> = [] }
+
+pub data Given { parameter: Text, kind: Kind, home: Field? }
+
+pub data Start {
+  launch: Launch,
+  site: (ScopeId, ExprId),
+  is_in_loop: Bool,
+  is_background: Bool,  // whether it looks like the one worker that an object keeps running
+}
+
+fn Walker.start(edit self, at: ExprId, function: ScopeId, passed: Passed) {
+  var arguments = List<Given>()
+  for (parameter, value) in passed {
+    id = @trace.object(value)
+    object = @trace.objects.get(id)
+
+    // An instance's fields go by its class, so it's the same task wherever the instance is kept.
+    home = if object.kind is :instance(_) { none } else { object.home?.field }
+    is_known = object.kind is not :unknown or home is not none or @trace.objects.is_private(id)
+    if is_known { arguments.push(Given { parameter, kind: object.kind, home }) }
+    @trace.objects.publish(id)
+  }
+
+  is_setting_up =
+    @project.scope(@scope()).name is "__init__" | "__post_init__" | "__aenter__" | "start"
+  @starts.push(Start {
+    launch: Launch { function, arguments },
+    site: (@scope(), at),
+    is_in_loop: @open_loops > 0,
+    is_background: @kinds.receiver(function) is not none and (is_setting_up or @is_keeping_result),
+  })
+}
+
+fn Walker.receive(edit self, arguments: [Given]) -> Passed {
+  arguments.map(given => {
+    object = Object { kind: given.kind, home: given.home.map(field => Cell { field }) }
+    (given.parameter, @trace.value(@trace.objects.fresh(:shared, object)))
+  })
+}
+
+// asyncio.run(main()) makes main the rest of this task.
+fn Walker.run_loop(edit self, coroutine: ExprId) -> ValueId {
+  if @expr(coroutine).form is :call(callee, _) { @main = @spell(callee) }
+  @wait_for(coroutine)
+}

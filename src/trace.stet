@@ -5,12 +5,12 @@ import ./task { Cell, Event, ObjectId, Site, Step, StepId, Write }
 pub type ValueId = Size
 pub type Variable = Size
 
-data Value { object: ObjectId, parents: List<ValueId>, read: StepId? }
+data Value { object: ObjectId, parents: List<ValueId>, read: StepId?, is_remote: Bool = false }
 
 // `verdict` stands for the outcome, in the values that depend on which way the code went.
 data Check { condition: ValueId, reads: List<StepId>, verdict: ValueId }
 
-pub data Guard { check: Size, outcome: Bool }
+pub data Guard { check: Size, outcome: Bool, is_from_helper: Bool = false }
 
 // What's known at a point in the code, however it was reached.
 pub data Flow {
@@ -48,6 +48,14 @@ pub fn Trace.value(
 ) -> ValueId {
   @values.push(Value { object, parents, read })
   @values.size - 1
+}
+
+// Stands between `parents` and a value that only depends on them in some unknown way, as a call's
+// result does on its arguments. Testing that value isn't plainly a check of what they read.
+pub fn Trace.remotely(edit self, parents: [ValueId]) -> ValueId {
+  id = @value(@objects.constant("None"), parents)
+  @values[id].is_remote = true
+  id
 }
 
 pub fn Trace.object(self, value: ValueId) -> ObjectId { @values[value].object }
@@ -138,14 +146,25 @@ pub fn Trace.merged(edit self, take a: Flow, take b: Flow) -> Flow {
   for variable, theirs in b.variables {
     edit ours = a.variables.get_or_insert(variable, theirs)
     if ours != theirs {
-      object = @objects.either(@object(ours), @object(theirs))
-      ours = @value(object, [ours, theirs] + copy verdicts)
+      objects = [@object(ours), @object(theirs)]
+      is_flag = objects.any(object => @objects.get(object).literal is not none)
+      reasons = if is_flag { copy verdicts } else { [@remotely(verdicts)] }
+      ours = @value(@objects.either(objects[0], objects[1]), [ours, theirs] + reasons)
     }
   }
 
   for end in b.ends { a.ends.push_unique(end) }
   a.locks.retain(lock => b.locks.has(lock))
   a
+}
+
+// A check that a helper made, such as one that raises if the parcel's taken, guards the rest of its
+// caller, but not of that one's caller. `before` is how many guards there were at the call.
+pub fn Trace.return_guards(edit self, before: Size) {
+  if @flow.is_dead() { return }
+  for guard in @flow.guards.split_off(before) {
+    if not guard.is_from_helper { @flow.guards.push(Guard { ..guard, is_from_helper: true }) }
+  }
 }
 
 // The top of a loop, where each variable has a value that later rounds can add parents to.
@@ -167,14 +186,30 @@ pub fn Trace.close_loop(edit self, head: LoopHead, last: Flow) {
   }
 }
 
-pub fn Trace.reads_behind(self, values: [ValueId]) -> List<StepId> {
+pub fn Trace.reads_behind(self, values: [ValueId], even_remotely: Bool = true) -> List<StepId> {
   var seen = Set.of(values), done = 0
   while done < seen.size {
-    seen.extend(@values[seen.key_at(done)].parents)
+    value = @values[seen.key_at(done)]
+    if even_remotely or not value.is_remote { seen.extend(value.parents) }
     done += 1
   }
 
   seen.filter_map(value => @values[value].read)
+}
+
+// A read that's only remotely behind a step counts if the step writes the same field.
+fn Trace.sources_of(
+  self,
+  step: StepId,
+  plain: [StepId],
+  remote: fn() -> List<StepId>,
+) -> List<StepId> {
+  var reads = Set.of(plain)
+  if @steps[step].event is :write(write) {
+    reads.extend(remote().filter(id => @steps[id].event is :read(read) and write.changes(read)))
+  }
+
+  reads.into_list()
 }
 
 // What a task writes to its own objects before it first pauses can't come between another task's
@@ -217,9 +252,15 @@ pub fn Trace.finish(edit self, is_first: Bool = false) -> List<Step> {
   }
 
   for again, read in @recalled { @steps[again].event = copy @steps[read].event }
+  plainly_checked = @checks.map(check => @reads_behind([check.condition], even_remotely: false))
   for id, sources in @sources {
-    @steps[id].guards = Set.of(sources.guards.flat_map(guard => checked[guard.check])).into_list()
-    @steps[id].inputs = @reads_behind(sources.inputs)
+    if @steps[id].event is :junction | :pause(_) { continue }
+
+    guards = sources.guards.flat_map(guard => plainly_checked[guard.check])
+    inputs = @reads_behind(sources.inputs, even_remotely: false)
+    @steps[id].guards =
+      @sources_of(id, guards, () => sources.guards.flat_map(guard => checked[guard.check]))
+    @steps[id].inputs = @sources_of(id, inputs, () => @reads_behind(sources.inputs))
   }
 
   replace(edit @steps, [])

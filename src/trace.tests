@@ -12,12 +12,13 @@ fn read_courier(edit trace: Trace) -> ValueId {
 test "a check guards the steps in its branch, and not those after the join" {
   var trace = Trace(site())
   otherwise = trace.split(read_courier(edit trace))
-  inside = trace.add(:pause([]), site())
+  trace.add(:pause([]), site())
+  inside = trace.add(:call([]), site())
   trace.join(otherwise)
-  after = trace.add(:junction, site())
+  after = trace.add(:call([]), site())
 
   steps = trace.finish()
-  expect steps[1].event == :read(courier_read()) and steps[1].next == [inside, after]
+  expect steps[1].event == :read(courier_read()) and steps[1].next == [2, after]
   expect steps[inside].guards == [1] and steps[after].guards == []
 }
 

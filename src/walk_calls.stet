@@ -92,7 +92,7 @@ fn Walker.wait_for(edit self, awaitable: ExprId) -> ValueId {
 
   value = @evaluate(awaitable)
   @pause(awaitable)
-  @found([value])
+  @found([@trace.remotely([value])])
 }
 
 // `text` is the callee as it's written, and `subject` is the function or a method's receiver.
@@ -130,7 +130,9 @@ fn Walker.opaque_call(
   }
 
   // What's awaited from a connection is news from outside, and no fact about the connection.
-  @trace.value(result, if use is :awaited { given } else { values })
+  var parents: List<ValueId> = [@trace.remotely(given)]
+  if use is not :awaited { parents.push(subject) }
+  @trace.value(result, parents)
 }
 
 const harmless_words: List<Text> = [

@@ -109,7 +109,7 @@ fn Walker.follow(edit self, at: ExprId, function: ScopeId, passed: Passed) -> Va
   if is_too_deep or @stack.has(function) {
     if is_too_deep { @handed_on.add(function) }
     if scope.kind is :coroutine { @pause(at) }
-    return @found(values)
+    return @found([@trace.remotely(values)])
   }
 
   if not @is_trial(function, values) { @followed.add(function) }
@@ -158,7 +158,7 @@ fn Walker.run(edit self, function: ScopeId, passed: Passed) -> ValueId {
   outer = replace(edit @jumps, Map())
   outer_yield = replace(edit @at_yield, Flow {})
   variables = copy @trace.flow.variables
-  departed = @departures.size
+  (departed, guards) = (@departures.size, @trace.flow.guards.size)
   is_nested = @project.parent(function) is some(parent)
     and @project.scope(parent).kind is :function | :coroutine
   if not is_nested { @trace.flow.variables.clear() }
@@ -174,6 +174,7 @@ fn Walker.run(edit self, function: ScopeId, passed: Passed) -> ValueId {
   if not at_yield.is_dead() { @trace.flow = at_yield }
   result = @local(function, "return") else @found([])
   _ = @stack.pop()
+  @trace.return_guards(guards)
 
   var raised = @land(:raised)
   @jumps = outer
@@ -206,7 +207,7 @@ fn Walker.enter(edit self, passed: Passed) {
 
 fn Walker.construct(edit self, at: ExprId, kind: Kind, arguments: [Argument]) -> ValueId {
   given = arguments.map(argument => @evaluate(argument.value))
-  made = @trace.value(@trace.objects.fresh(:private, Object { kind }), given)
+  made = @trace.value(@trace.objects.fresh(:private, Object { kind }), [@trace.remotely(given)])
   if kind is :instance(class)
       and @kinds.methods(@kinds.lineage(class), "__init__").last() is some(init) {
     _ = @follow(at, init, @pass(init, made, arguments, given))

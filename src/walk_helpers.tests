@@ -151,3 +151,49 @@ test "calls that branch out too far are checked on their own" {
   expect mismatch(code) == none
   expect schedule_of(project_of([("a.py", code)])).shallow.has("f14")
 }
+
+test "a check that's only remotely behind a call isn't relied on by it" {
+  expect mismatch("""
+    class Client:
+        def configure(self): self.debug, self.closed = True, True
+        def _ensure_open(self):
+            if self.closed: raise Closed()
+        async def _resolve(self, host):
+            self._ensure_open()
+            return await lookup(host, self.debug)
+        async def connect(self, host):
+            address = await self._resolve(host)
+            if address: self.address = address
+    """)
+    == none
+}
+
+test "a helper's answer, or its refusal, is relied on by its caller" {
+  check = each("ensure_free(parcel)", "assert is_free(parcel)")
+  helper = if check.starts_with("assert") {
+    "def is_free(parcel):\n  if parcel.courier: return False  # R\n  return True"
+  } else {
+    "def ensure_free(parcel):\n  if parcel.courier: raise Taken()  # R"
+  }
+
+  expect mismatch("""
+    {helper}
+    def assign(parcel): parcel.courier = 1  # W
+    async def dispatch(parcel):
+        {check}
+        await plan()  # P
+        send(parcel)  # A
+    """)
+    == none
+}
+
+test "a write of the field relies on any value that was worked out from it" {
+  expect mismatch("""
+    async def dispatch(parcel):
+        if await is_stand_in(parcel.courier):  # R P
+            parcel.courier = 1  # W A
+    async def renew(login):
+        login.token = await refresh(login.token)  # R P W A
+    """)
+    == none
+}

@@ -88,8 +88,11 @@ fn main() -> u8 {
 
   project = Project(take reading.files)
   Schedule { tasks, shallow } = schedule_of(project)
-  for name in shallow {
-    complain("{name} calls so much that its deepest calls were checked on their own")
+  if shallow is [first, ..] {
+    others = if shallow.size > 1 { " and {shallow.size - 1} more" } else { "" }
+    complain(
+      "calls were too many to follow to the end in {first}{others}, so the deepest were checked on their own"
+    )
   }
 
   races = search.find_races(tasks)

@@ -1,4 +1,5 @@
 // Follows each fact through its task, looking for a pause in which it can go stale.
+import ./field { Field }
 import ./race { Race }
 import ./task { Read, Reliance, Site, StepId, Task, Write }
 
@@ -37,11 +38,31 @@ fn propose(tasks: [Task]) -> List<Race> {
   races
 }
 
+// All that decides whether a write can spoil a read, apart from which task makes it.
+data Likeness { site: Site, field: Field, is_own: Bool, locks: List<(Field, Bool?)> }
+
+// A helper's write turns up in every task that calls it. Two of those are enough, since one of them
+// isn't the reader.
 fn writes_by_label(tasks: [Task]) -> Map<Text, List<(Size, StepId)>> {
-  var writes = Map<Text, List<(Size, StepId)>>()
+  var writes = Map<Text, List<(Size, StepId)>>(), writers = Map<Likeness, List<Size>>()
   for task_id, task in tasks {
     for id, step in task.steps {
       :write(write) = step.event else continue
+      if write.is_setup { continue }
+
+      locks = write.locks.map(lock => (lock.field, lock.shares_holder(write.cell)))
+      likeness = Likeness {
+        site: step.site,
+        field: write.cell.field,
+        is_own: write.place.is_own,
+        locks,
+      }
+
+      edit alike = writers.get_or_insert(likeness, [])
+      if alike.size == 2 or alike.has(task_id) { continue }
+
+      // A worker's write to its own object can't stand for a like one to another object.
+      if task.competes_with_itself(write) or not task.overlaps_itself { alike.push(task_id) }
       for label in write.cell.field.labels() { writes.get_or_insert(label, []).push((task_id, id)) }
     }
   }

@@ -119,9 +119,12 @@ pub fn is_locked_out(write: Write, cell: Cell, held: [Cell]) -> Bool {
 // while holding another's.
 fn is_same_lock(ours: Cell, our_data: Cell, theirs: Cell, their_data: Cell) -> Bool {
   if not ours.field.may_be(theirs.field) { return false }
-  if [ours.holder, our_data.holder, theirs.holder, their_data.holder].has(none) { return true }
-  (ours.holder == our_data.holder) == (theirs.holder == their_data.holder)
+  is_ours_beside = ours.shares_holder(our_data) else return true
+  is_theirs_beside = theirs.shares_holder(their_data) else return true
+  is_ours_beside == is_theirs_beside
 }
+
+pub fn Cell.shares_holder(self, other: Cell) -> Bool? { (try @holder) == (try other.holder) }
 
 // How a step relies on a read, with the most telling way first.
 pub type Reliance =

@@ -70,8 +70,11 @@ fn Walker.call_defined(
   }
 
   result = @follow(at, function, passed)
-  if use is :awaited and scope.kind is :function { @pause(at) }
-  result
+  if use is not :awaited or scope.kind is :coroutine { return result }
+
+  // What a plain function returned, such as a future, is then waited for.
+  @pause(at)
+  @found([@trace.remotely([result])])
 }
 
 fn Walker.pass(

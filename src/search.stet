@@ -22,12 +22,13 @@ fn propose(tasks: [Task]) -> List<Race> {
     if not task.steps.any(step => step.event is :pause(_)) { continue }
 
     comes_from = predecessors(task)
+    loops = loops_of(task)
     for read_id, actions in dependents(task) {
       :read(read) = task.steps[read_id].event else panic("only reads are depended on")
       rivals = rivals_of(tasks, task_id, read, writes)
       if rivals.is_empty() { continue }
 
-      fact = Fact { task, read_id, read, rivals }
+      fact = Fact { task, read_id, read, rivals, loop_start: innermost_loop(loops, read_id) }
       trail = fact.best_trail(actions, comes_from) else continue
       pause = trail.find_last_where(id => fact.is_exposed_at(id)) else panic("a trail has a pause")
       rival = fact.best_rival(tasks, trail[pause], trail[trail.size - 1])
@@ -112,7 +113,24 @@ fn predecessors(task: Task) -> List<List<StepId>> {
   comes_from
 }
 
-data Fact { task: read Task, read_id: StepId, read: read Read, rivals: [Rival] }
+// The first and the last step of each loop.
+fn loops_of(task: Task) -> List<(StepId, StepId)> {
+  var loops = List<(StepId, StepId)>()
+  for id, step in task.steps {
+    for next in step.next {
+      if next <= id { loops.push((next, id)) }
+    }
+  }
+
+  loops
+}
+
+// Where the innermost loop around a step starts, or the step itself if it's in none.
+fn innermost_loop(loops: [(StepId, StepId)], id: StepId) -> StepId {
+  loops.filter_map(((first, last)) => if first <= id <= last { first } else { none }).max() else id
+}
+
+data Fact { task: read Task, read_id: StepId, read: read Read, rivals: [Rival], loop_start: StepId }
 
 // A step that the task is about to take, and whether the fact may be stale by then.
 data Arrival { step: StepId, is_stale: Bool }
@@ -157,8 +175,8 @@ fn Fact.spread(self, also_refreshes: fn(StepId) -> Bool) -> Map<Arrival, Arrival
     is_refreshed = step.checks_again(@read) or also_refreshes(here.step)
     is_stale = not is_refreshed and (here.is_stale or @is_exposed_at(here.step))
     for next in step.next {
-      // A loop that comes back to the read learns a new fact.
-      if next != @read_id {
+      // A loop that comes back to the read learns a new fact, and one further out starts afresh.
+      if next != @read_id and next >= @loop_start {
         _ = arrivals.get_or_insert(Arrival { step: next, is_stale }, here)
       }
     }

@@ -126,6 +126,8 @@ class Converter:
     def statement(self, node):
         """Returns a list, since some statements become none or several."""
         match node:
+            case ast.Expr(ast.Call(ast.Name("setattr"), [owner, ast.Constant(str(name)), value]) as call):
+                return self.statement(ast.Assign([ast.copy_location(ast.Attribute(owner, printable(name)), call)], value))
             case ast.Expr(value):
                 return [Statement.evaluate(self.expr(value))]
             case ast.Assign(targets, value):
@@ -237,6 +239,8 @@ class Converter:
                 return Form.variable(name)
             case ast.Attribute(owner, name):
                 return Form.attribute(self.expr(owner), name)
+            case ast.Call(ast.Name("getattr" | "hasattr"), [owner, ast.Constant(str(name)), *_]):
+                return Form.attribute(self.expr(owner), printable(name))
             case ast.Call(callee, positional, keywords):
                 arguments = [Argument("*" if isinstance(each, ast.Starred) else None, self.expr(each)) for each in positional]
                 arguments += [Argument(each.arg or "**", self.expr(each.value)) for each in keywords]

@@ -124,13 +124,12 @@ pub fn Trace.join(edit self, take other: Flow) {
   @flow = @merged(replace(edit @flow, Flow {}), other)
 }
 
-// For where some of the ways in between left by a jump, so that getting here still depends on the
-// checks that were made.
-pub fn Trace.join_guarded(edit self, take other: Flow) {
-  var guards = copy @flow.guards
-  for guard in other.guards { guards.push_unique(guard) }
+// Joins two ways through one statement. If either may have left it, as by a return or by a helper's
+// exception, getting past it still depends on the checks that were made inside.
+pub fn Trace.rejoin(edit self, take other: Flow, may_have_jumped: Bool) {
+  inside = (@flow.guards + other.guards).filter(guard => may_have_jumped or guard.is_from_helper)
   @join(other)
-  @flow.guards = guards
+  @flow.guards = Set.of(@flow.guards + inside).into_list()
 }
 
 pub fn Trace.merged(edit self, take a: Flow, take b: Flow) -> Flow {

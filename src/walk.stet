@@ -132,7 +132,7 @@ fn Walker.unknown_argument(edit self, name: Str) -> ValueId {
     home: Cell { field: Field { owner: :caller, name } },
   }
 
-  is_being_made = @project.scope(@scope()).name is "__init__" | "__post_init__"
-    and @kinds.receiver(@scope()) == name
-  @trace.value(@trace.objects.fresh(if is_being_made { :private } else { :shared }, object))
+  @trace.value(
+    @trace.objects.fresh(if @constructed() == name { :private } else { :shared }, object)
+  )
 }

@@ -359,3 +359,28 @@ test "a task's own containers, and a plain append, are safe" {
     """)
     == none
 }
+
+test "a fact is carried into the next round of its loop" {
+  expect mismatch("""
+    async def poll(parcel):
+        free = False
+        while True:
+            if free: parcel.courier = 1  # W A
+            free = parcel.courier is None  # R
+            await tick()  # P
+    """)
+    == none
+}
+
+test "hasattr, getattr, setattr and heapq are reads and writes" {
+  check = each("hasattr(self, 'link')", "getattr(self, 'link', None)")
+  expect in_depot("if not {check}:  # R\n  setattr(self, 'link', await connect())  # P W A") == none
+  expect mismatch("""
+    import heapq
+    async def take_next(depot):
+        if depot.jobs:  # R
+            await ready()  # P
+            return heapq.heappop(depot.jobs)  # W A
+    """)
+    == none
+}

@@ -69,6 +69,13 @@ fn Walker.call_function(
     return @run_loop(first.value)
   }
 
+  if callee is :external(["heapq", "heappush" | "heappop"] | ["bisect", "insort"])
+      and arguments is [first, ..] {
+    method = if arguments.size == 1 { "pop" } else { "append" }
+    return @container_method(at, @reach(first.value), method, arguments[1..])
+      else panic("lists have those")
+  }
+
   // These run the coroutine that they're given as if it were awaited directly.
   if use is :awaited
       and callee is :external(["asyncio", "wait_for" | "shield"])

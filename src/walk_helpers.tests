@@ -197,3 +197,47 @@ test "a write of the field relies on any value that was worked out from it" {
     """)
     == none
 }
+
+test "a helper's refusal guards what follows, even from inside a branch or a loop" {
+  around = each("if not force:", "for _ in force:")
+  expect mismatch("""
+    def ensure_free(parcel):
+        if parcel.courier: raise Taken()  # R
+    async def dispatch(parcel, force):
+        {around} ensure_free(parcel)
+        parcel.courier = await plan()  # P W A
+    """)
+    == none
+}
+
+test "a constructor doesn't compete, even once it has handed out its object" {
+  expect mismatch("""
+    class Link:
+        def __init__(self, bus):
+            bus.on_open = lambda: self.greet()
+            self.peer = None
+        async def greet(self):
+            if self.peer:
+                await ready()
+                self.peer.send()
+    async def accept(bus):
+        await ready()
+        Link(bus)
+    """)
+    == none
+}
+
+test "a helper that's called again in a loop starts with fresh variables" {
+  expect mismatch("""
+    def cut(link): link.next = None
+    def walk(node):
+        while node:
+            visit(node)
+            node = node.next
+    async def poll(first):
+        while True:
+            walk(first)
+            await tick()
+    """)
+    == none
+}

@@ -172,8 +172,9 @@ fn Walker.store(edit self, target: ExprId, value: ValueId) {
         return
       }
 
-      is_shared = not @trace.objects.is_private(base.object)
-      if not is_shared { @trace.objects.lend(base.object, name, @trace.object(value)) }
+      is_private = @trace.objects.is_private(base.object)
+      if is_private { @trace.objects.lend(base.object, name, @trace.object(value)) }
+      is_shared = not is_private and not @is_being_made(base.object)
       reach = @reach_attribute(base, name)
       @write(reach, if is_shared { reach.cells.last() } else { none }, target, [value])
     }
@@ -249,4 +250,19 @@ fn Walker.declare_kind(edit self, name: Str, value: ValueId) {
   declared = @kinds.of_variable(@scope(), name)
   edit object = @trace.objects.get(@trace.object(value))
   if object.kind is :unknown and object.literal is none { object.kind = declared }
+}
+
+// Whether this is the self of the constructor that's running.
+fn Walker.is_being_made(self, object: ObjectId) -> Bool {
+  name = @constructed() else return false
+  @local(@scope(), name) is some(this) and @trace.object(this) == object
+}
+
+// The name of the running function's self, if it's a constructor.
+fn Walker.constructed(self) -> Text? {
+  if @project.scope(@scope()).name is "__init__" | "__post_init__" {
+    @kinds.receiver(@scope())
+  } else {
+    none
+  }
 }

@@ -77,7 +77,7 @@ fn Walker.branch(edit self, condition: ExprId, if_true: BlockId, if_false: Block
 }
 
 fn Walker.join_since(edit self, departed: Size, take other: Flow) {
-  if @departures.size > departed { @trace.join_guarded(other) } else { @trace.join(other) }
+  @trace.rejoin(other, may_have_jumped: @departures.size > departed)
 }
 
 fn Walker.jump(edit self, jump: Jump) {
@@ -126,7 +126,7 @@ fn Walker.repeat(
     (ends, guards) = (copy finished.ends, copy finished.guards)
     @join_since(departed, finished)
     @trace.flow.ends = ends
-    if leaving.is_empty() { @trace.flow.guards = guards }
+    for guard in guards { @trace.flow.guards.push_unique(guard) }
   }
 
   @block(otherwise)

@@ -26,6 +26,7 @@ test kind_set_by {
   "self.x = asyncio.Semaphore(5)"        => :foreign
   "self.x: asyncio.Semaphore = make()"   => :foreign
   "self.x = defaultdict(asyncio.Lock)"   => :holding(:lock)
+  "self.y, self.x = 0, Latch()"          => :lock
   "self.x = make()"                      => :unknown
   "other.x = Parcel()"                   => :unknown
 }

@@ -130,6 +130,10 @@ class Converter:
                 return self.statement(ast.Assign([ast.copy_location(ast.Attribute(owner, printable(name)), call)], value))
             case ast.Expr(value):
                 return [Statement.evaluate(self.expr(value))]
+            case ast.Assign([ast.Tuple(names) as whole], ast.Tuple(values)) if len(names) == len(values):
+                parts = self.exprs(values)
+                targets = [self.target(name, Bound.assigned(part)) for name, part in zip(names, parts)]
+                return [Statement.assign([self.add_expr(whole, Form.sequence(targets))], self.add_expr(whole, Form.sequence(parts)))]
             case ast.Assign(targets, value):
                 converted = self.expr(value)
                 return [Statement.assign([self.target(each, Bound.assigned(converted)) for each in targets], converted)]

@@ -137,7 +137,7 @@ data Arrival { step: StepId, is_stale: Bool }
 
 // A shortest way from the read to the most telling action that can find it stale.
 fn Fact.best_trail(self, actions: [StepId], comes_from: [List<StepId>]) -> List<StepId>? {
-  arrivals = @spread(_ => false)
+  arrivals = @spread(0, _ => false)
   var candidates = List<(Reliance, StepId)>()
   for step in actions {
     if not arrivals.has(Arrival { step, is_stale: true }) { continue }
@@ -149,10 +149,18 @@ fn Fact.best_trail(self, actions: [StepId], comes_from: [List<StepId>]) -> List<
 
   preparing = @steps_before_another_check(comes_from)
   for (reliance, action) in candidates.sorted_by(((reliance, _)) => Int(reliance)) {
-    trail = match reliance {
-      :overwrites => trail_to(action, arrivals)
-      :writes_back => trail_to(action, @spread(id => @refreshes_input(id, action)))
-      :reaches_into | :acts => if preparing.has(action) { none } else { trail_to(action, arrivals) }
+    if reliance is :reaches_into | :acts and preparing.has(action) { continue }
+
+    // An action above the read gets the fact from an earlier round of the read's own loop. A loop
+    // further out starts that one afresh.
+    first = if action < @read_id { @loop_start } else { 0 }
+    trail = if reliance is :writes_back or first > 0 {
+      trail_to(
+        action,
+        @spread(first, id => reliance is :writes_back and @refreshes_input(id, action)),
+      )
+    } else {
+      trail_to(action, arrivals)
     }
 
     if trail is not none { return trail }
@@ -161,8 +169,9 @@ fn Fact.best_trail(self, actions: [StepId], comes_from: [List<StepId>]) -> List<
   none
 }
 
-// Searches breadth first from the read. Returns each arrival with the one before it, if any.
-fn Fact.spread(self, also_refreshes: fn(StepId) -> Bool) -> Map<Arrival, Arrival?> {
+// Searches breadth first from the read, through the steps from `first` on. Returns each arrival
+// with the one before it, if any.
+fn Fact.spread(self, first: StepId, also_refreshes: fn(StepId) -> Bool) -> Map<Arrival, Arrival?> {
   var arrivals = Map<Arrival, Arrival?>(), done = 0
   arrivals[Arrival { step: @read_id, is_stale: false }] = none
   while done < arrivals.size {
@@ -175,8 +184,8 @@ fn Fact.spread(self, also_refreshes: fn(StepId) -> Bool) -> Map<Arrival, Arrival
     is_refreshed = step.checks_again(@read) or also_refreshes(here.step)
     is_stale = not is_refreshed and (here.is_stale or @is_exposed_at(here.step))
     for next in step.next {
-      // A loop that comes back to the read learns a new fact, and one further out starts afresh.
-      if next != @read_id and next >= @loop_start {
+      // A loop that comes back to the read learns a new fact.
+      if next != @read_id and next >= first {
         _ = arrivals.get_or_insert(Arrival { step: next, is_stale }, here)
       }
     }

@@ -384,3 +384,15 @@ test "hasattr, getattr, setattr and heapq are reads and writes" {
     """)
     == none
 }
+
+test "a fact from an inner loop lasts past the outer one" {
+  expect mismatch("""
+    async def dispatch(parcel, days):
+        for day in days:
+            await tick()  # P
+            for van in day:
+                if parcel.courier: return  # R
+        parcel.courier = 1  # W A
+    """)
+    == none
+}

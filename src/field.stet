@@ -26,9 +26,22 @@ pub fn Field.may_be(self, other: Field) -> Bool {
     and keys_may_match(@keys, other.keys)
 }
 
-// Two fields that may be the same have a label in common, so writes can be indexed by these.
+// Writes are indexed by these.
 pub fn Field.labels(self) -> List<Text> {
-  var labels: List<Text> = [@bare_name()]
+  var labels = @specific_labels() + ["any {@bare_name()}"]
+  if @owner is not :instance(_) { labels.push("classless {@bare_name()}") }
+  labels
+}
+
+// Between them, these find every field that may be this one, and few of other classes.
+pub fn Field.search_labels(self) -> List<Text> {
+  group = if @owner is :instance(_) { "classless" } else { "any" }
+  @specific_labels() + ["{group} {@bare_name()}"]
+}
+
+fn Field.specific_labels(self) -> List<Text> {
+  var labels = List<Text>()
+  if @owner is :instance(lineage) { labels = lineage.map(class => "{class} {@name}") }
   if @record_key() is some(key) { labels.push(key) }
   labels
 }

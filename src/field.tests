@@ -51,5 +51,5 @@ test "matching goes both ways, and the labels find every match" (
   ours = field_of(a.0, a.1, a.2)
   theirs = field_of(b.0, b.1, b.2)
   expect ours.may_be(theirs) == theirs.may_be(ours)
-  expect not ours.may_be(theirs) or ours.labels().any(label => theirs.labels().has(label))
+  expect not ours.may_be(theirs) or ours.search_labels().any(label => theirs.labels().has(label))
 }

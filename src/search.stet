@@ -78,7 +78,7 @@ fn rivals_of(
   writes: Map<Text, List<(Size, StepId)>>,
 ) -> List<Rival> {
   var rivals = List<Rival>()
-  for label in Set.of(read.cells.flat_map(cell => cell.field.labels())) {
+  for label in Set.of(read.cells.flat_map(cell => cell.field.search_labels())) {
     for (task, step) in writes.get(label) else continue {
       :write(write) = tasks[task].steps[step].event else panic("only writes are indexed")
       if (task != reader or tasks[reader].competes_with_itself(write))

@@ -65,7 +65,7 @@ pub fn walk(project: Project, kinds: Kinds, launch: Launch) -> Walk {
 
     passed = walker.receive(launch.arguments)
     walker.enter(passed)
-    if walker.work > work_limit {
+    if walker.can_pause() and walker.work > work_limit {
       depth_limit = walker.deepest * 2 / 3
       continue
     }

@@ -5,6 +5,14 @@ part of walk
 // called functions, the task is walked again with fewer levels of calls.
 const work_limit = 5000
 
+// A task that can't pause matters only for its writes. Those are found just as well where the
+// functions that it calls are walked on their own, so it gives up following them sooner.
+const plain_work_limit = 300
+
+fn Walker.can_pause(self) -> Bool {
+  @project.scope(@stack[0]).kind is not :function or @main is not none
+}
+
 type Passed = List<(Text, ValueId)>  // by the names of the parameters
 
 // These are more likely to be a library's than those of the one class here that has them.
@@ -108,7 +116,8 @@ fn Walker.follow(edit self, at: ExprId, function: ScopeId, passed: Passed) -> Va
   project = @project
   scope = project.scope(function)
   values = passed.map(((_, value)) => value)
-  is_too_deep = @stack.size > @depth_limit or @work > work_limit
+  is_too_deep = @stack.size > @depth_limit
+    or @work > if @can_pause() { work_limit } else { plain_work_limit }
   if is_too_deep or @stack.has(function) {
     if is_too_deep { @handed_on.add(function) }
     if scope.kind is :coroutine { @pause(at) }

@@ -241,3 +241,19 @@ test "a helper that's called again in a loop starts with fresh variables" {
     """)
     == none
 }
+
+test "a write is found behind more calls than a plain function follows" {
+  expect mismatch("""
+    def busy():
+        {"step(); ".repeat(400)}
+    def drop(link): link.peer = None  # W
+    def on_close(link):
+        busy()
+        drop(link)
+    async def greet(link):
+        if link.peer:  # R
+            await ready()  # P
+            send(link)  # A
+    """)
+    == none
+}

@@ -1,0 +1,48 @@
+#!/usr/bin/env python3
+"""Runs the built program on a large project, and on code that's very long or very deep."""
+import os
+import subprocess
+
+RACE = "async def dispatch(parcel):\n    if parcel.courier: return\n    await plan()\n"
+CLAIM = "    parcel.courier = 1\n"
+
+DEPOT = """
+class Depot{n}:
+    def __init__(self): self.lock, self.jobs = asyncio.Lock(), dict()
+    def has(self, key): return key in self.jobs
+    async def racy(self, key):
+        if not self.has(key):
+            self.jobs[key] = await load(key)
+    async def safe(self, key):
+        async with self.lock:
+            job = await load(key)
+            if not self.has(key): self.jobs[key] = job
+"""
+
+
+def expect(name, files, exit_code, summary):
+    os.mkdir(name)
+    for number, code in enumerate(files):
+        with open(f"{name}/m{number}.py", "w") as file:
+            file.write(code)
+    result = subprocess.run([os.environ["PROGRAM"], name], capture_output=True, text=True, timeout=120)
+    assert result.returncode == exit_code, (name, result.returncode, result.stderr[-500:])
+    assert result.stdout.splitlines()[-1] == summary, (name, result.stdout[-300:])
+
+
+def expect_one(name, code):
+    expect(name, [code], 1, "1 stale check in 1 file.")
+
+
+expect("project", ["".join(DEPOT.format(n=n) for n in range(10))] * 1000, 1, "10,000 stale checks in 1,000 files.")
+expect_one("long", RACE + "    if parcel.size > step(): await wait(parcel.size)\n" * 5000 + CLAIM)
+expect_one("checks", RACE + "    if parcel.courier: return\n    await plan()\n" * 500 + CLAIM)
+expect_one("elifs", RACE + "    if a: pass\n" + "    elif a: pass\n" * 1000 + CLAIM)
+expect_one("chain", RACE + "    x = a" + ".b()" * 500 + "\n" + CLAIM)
+expect_one("calls", RACE + "    f0()\n" + CLAIM + "".join(f"def f{n}(): f{n + 1}()\n" for n in range(1000)))
+
+cleanups = "".join(f"{' ' * (4 + n)}try: await plan()\n{' ' * (4 + n)}finally:\n" for n in range(10))
+expect_one("cleanups", RACE + cleanups + " " * 14 + "pass\n" + CLAIM)
+
+too_deep = "x = " + "-" * 5000 + "1\n"
+expect("too_deep", [too_deep, ""], 2, "No stale checks in 1 file, but not everything could be read.")

@@ -26,7 +26,7 @@ pub type Event =
   | read(Read)
   | write(Write)
   | pause(List<Cell>)     // with the locks that stay held throughout
-  | call(List<ObjectId>)  // of code that wasn't followed, with the objects that it's given
+  | call(List<ObjectId>)  // of code that wasn't followed, with the objects that it concerns
   | junction
 
 // A field of a particular object, if that's known. A lock is named by where it's kept.
@@ -52,6 +52,9 @@ pub data Write {
   locks: List<Cell> = [],
   is_setup: Bool = false,  // whether it's made before any other task can be running
 }
+
+// The object whose field was read.
+pub fn Read.holder(self) -> ObjectId? { @cells.last()?.holder else @place.path.first() }
 
 pub fn Write.changes(self, read: Read) -> Bool {
   read.cells.any(cell => cell.field.may_be(@cell.field))
@@ -158,7 +161,7 @@ fn Read.reaches_into(self, earlier: Read) -> Bool {
 
 // Whether the step changes or is given the object that was checked, or one of its other fields.
 fn Task.involves_holder(self, step: Step, read_id: StepId, read: Read) -> Bool {
-  holder = (read.cells.last()?.holder else read.place.path.first()) else return false
+  holder = read.holder() else return false
   is_direct = match step.event {
     :write(write) => write.place.path.has(holder)
     :call(objects) => objects.has(holder)

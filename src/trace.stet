@@ -8,7 +8,7 @@ pub type Variable = Size
 data Value { object: ObjectId, parents: List<ValueId>, read: StepId?, is_remote: Bool = false }
 
 // `verdict` stands for the outcome, in the values that depend on which way the code went.
-data Check { condition: ValueId, reads: List<StepId>, verdict: ValueId }
+data Check { condition: ValueId, reads: List<StepId>, verdict: ValueId, is_loop_test: Bool = false }
 
 pub data Guard { check: Size, outcome: Bool, is_from_helper: Bool = false }
 
@@ -107,6 +107,25 @@ pub fn Trace.check(edit self, condition: ValueId) -> ignorable Size {
   verdict = @value(@object(condition), [condition])
   @checks.push(Check { condition, reads: @reads_behind([condition]), verdict })
   @checks.size - 1
+}
+
+pub fn Trace.split_loop(edit self, condition: ValueId) -> Flow {
+  finished = @split(condition)
+  @checks[@checks.size - 1].is_loop_test = true
+  finished
+}
+
+// The objects that the running function checked in order to get here, from guard `first` on. A
+// loop's test is left out, since a loop that's told to stop is expected to finish its round.
+pub fn Trace.checked_objects(self, first: Size) -> List<ObjectId> {
+  if @flow.is_dead() { return [] }
+
+  checks = @flow.guards[first..].filter(
+    guard => not guard.is_from_helper and not @checks[guard.check].is_loop_test
+  )
+  reads = @reads_behind(checks.map(guard => @checks[guard.check].condition), even_remotely: false)
+  Set.of(reads.filter_map(id => if @steps[id].event is :read(read) { read.holder() } else { none }))
+    .into_list()
 }
 
 pub fn Trace.check_count(self) -> Size { @checks.size }

@@ -27,6 +27,8 @@ type Walker {
   at_yield: Flow = Flow {},        // where the context manager that's being followed gives way
   followed: Set<ScopeId> = Set(),
   handed_on: Set<ScopeId> = Set(),
+  commands: Set<(ScopeId, ExprId)> = Set(),  // the expressions whose results are dropped
+  callers_guards: Size = 0,  // how many of the guards were there when this function was called
   starts: List<Start> = [],
   main: Text? = none,
   is_keeping_result: Bool = false,  // whether the value being worked out goes into an attribute

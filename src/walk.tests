@@ -396,3 +396,27 @@ test "a fact from an inner loop lasts past the outer one" {
     """)
     == none
 }
+
+test "a call that's made for its effect is an action, whatever it's given" {
+  command = each("send_mail()", "await courier.go(route)", "stub()")
+  expect mismatch("""
+    def stub(): pass
+    def assign(parcel): parcel.courier = 1  # W
+    async def dispatch(parcel, courier):
+        if parcel.courier is None:  # R
+            route = await plan(parcel)  # P
+            cost = price(route)
+            {command}  # A
+    """)
+    == none
+}
+
+test "but a loop may finish its round after it's told to stop" {
+  expect mismatch("""
+    def stop(state): state.is_running = False
+    async def serve(state, queue):
+        while state.is_running:
+            handle(await queue.get())
+    """)
+    == none
+}

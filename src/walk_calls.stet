@@ -124,7 +124,7 @@ fn Walker.opaque_call(
 ) -> ValueId {
   values = [subject] + copy given
   objects = values.map(value => @trace.object(value))
-  if not is_harmless(text) { @add(:call(objects), at, values) }
+  if not is_harmless(text) { @add(@call_event(at, values), at, values) }
   if use is :awaited { @pause(at) } else { @may_raise() }
 
   // Asking again for the same thing, as in load(id), is taken to give the same object.
@@ -140,6 +140,14 @@ fn Walker.opaque_call(
   var parents: List<ValueId> = [@trace.remotely(given)]
   if use is not :awaited { parents.push(subject) }
   @trace.value(result, parents)
+}
+
+// A call concerns the objects that it's given. If it's made only for its effect, it also concerns
+// those that were checked on the way to it.
+fn Walker.call_event(self, at: ExprId, values: [ValueId]) -> Event {
+  var objects = values.map(value => @trace.object(value))
+  if @commands.has((@scope(), at)) { objects.append(@trace.checked_objects(@callers_guards)) }
+  :call(objects)
 }
 
 const harmless_words: List<Text> = [

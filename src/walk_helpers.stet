@@ -144,7 +144,7 @@ fn Walker.follow(edit self, at: ExprId, function: ScopeId, passed: Passed) -> Va
       and not has_answer
       and not is_harmless(scope.name)
       and scope.name != "__init__" {
-    @trace.rewrite(acting, :call(values.map(value => @trace.object(value))))
+    @trace.rewrite(acting, @call_event(at, values))
   }
 
   if scope.kind is :coroutine and not scope.is_generator and not writes and not pauses {
@@ -175,6 +175,7 @@ fn Walker.run(edit self, function: ScopeId, passed: Passed) -> ValueId {
     and @project.scope(parent).kind is :function | :coroutine
   if not is_nested { @trace.flow.variables.clear() }
 
+  outer_guards = replace(edit @callers_guards, guards)
   @stack.push(function)
   @deepest = max(@deepest, @stack.size - 1)
   @enter(passed)
@@ -187,6 +188,7 @@ fn Walker.run(edit self, function: ScopeId, passed: Passed) -> ValueId {
   result = @local(function, "return") else @found([])
   _ = @stack.pop()
   @trace.return_guards(guards)
+  @callers_guards = outer_guards
 
   var raised = @land(:raised)
   @jumps = outer

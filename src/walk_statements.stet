@@ -12,7 +12,10 @@ fn Walker.block(edit self, id: BlockId) {
 
 fn Walker.statement(edit self, statement: Statement) {
   match statement {
-    :evaluate(expr) => _ = @evaluate(expr)
+    :evaluate(expr) => {
+      @commands.add((@scope(), if @expr(expr).form is :awaited(inner) { inner } else { expr }))
+      _ = @evaluate(expr)
+    }
     :assign(targets, expr) => @assign(targets, expr)
     :update(target, expr) => {
       // Python reads the target first, so `total += await cost()` pauses between read and write.
@@ -32,7 +35,7 @@ fn Walker.statement(edit self, statement: Statement) {
     :while_loop(condition, body, otherwise) => {
       head = @trace.open_loop(@site(condition))
       is_endless = @expr(condition).form is :constant("True" | "1")
-      finished = if is_endless { Flow {} } else { @trace.split(@inspect(condition)) }
+      finished = if is_endless { Flow {} } else { @trace.split_loop(@inspect(condition)) }
       @repeat(head, finished, body, otherwise)
     }
     :for_loop(clause, body, otherwise) => {

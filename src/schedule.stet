@@ -43,7 +43,7 @@ pub fn schedule_of(project: Project) -> Schedule {
       own_object: if causes.is_one_per_object() { walked.receiver } else { none },
     }
 
-    if walked.depth_limit is not none and task.steps.any(step => step.event is :pause(_)) {
+    if walked.is_shallow and task.steps.any(step => step.event is :pause(_)) {
       schedule.shallow.push_unique(task.name)
     }
 

@@ -35,6 +35,7 @@ type Walker {
   open_loops: Size = 0,
   depth_limit: Int,
   deepest: Int = 0,
+  is_shallow: Bool = false,
   work: Int = 0,
   open_tries: Size = 0,
   is_probing: Bool = false,  // whether a missing item would be caught
@@ -46,7 +47,7 @@ pub data Walk {
   steps: List<Step>,
   followed: Set<ScopeId>,   // the functions that it calls, whose steps are among its own
   handed_on: Set<ScopeId>,  // those that it passes around, or that were too deep to follow
-  depth_limit: Int?,        // how many levels of calls were followed, if not all
+  is_shallow: Bool,         // whether some calls were too deep to follow
   starts: List<Start>,
   main: Text?,          // the coroutine that it runs the event loop with
   receiver: ObjectId?,  // its self, if it's a method
@@ -54,16 +55,10 @@ pub data Walk {
 
 pub fn walk(project: Project, kinds: Kinds, launch: Launch) -> Walk {
   function = launch.function
-  var depth_limit: Int? = none
+  var depth_limit = first_depth_limit
   loop {
     start = Site { file: project.file_of(function), line: 0, function: "" }
-    var walker = Walker {
-      project,
-      kinds,
-      trace: Trace(start),
-      stack: [function],
-      depth_limit: depth_limit else Int.max_value(),
-    }
+    var walker = Walker { project, kinds, trace: Trace(start), stack: [function], depth_limit }
 
     passed = walker.receive(launch.arguments)
     walker.enter(passed)
@@ -78,7 +73,7 @@ pub fn walk(project: Project, kinds: Kinds, launch: Launch) -> Walk {
       steps: walker.trace.finish(is_first: is_program(project, function)),
       followed: walker.followed,
       handed_on: walker.handed_on,
-      depth_limit,
+      is_shallow: walker.is_shallow,
       starts: walker.starts,
       main: walker.main,
     }

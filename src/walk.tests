@@ -420,3 +420,32 @@ test "but a loop may finish its round after it's told to stop" {
     """)
     == none
 }
+
+test "odd code, some of which only parses and couldn't run, is walked without harm" {
+  expect mismatch("""
+    class A:
+        def m(): return super().m()
+        y = lambda self: self.x
+        async def g(self, *a, **k):
+            (a, *b), c = [*a], dict(**k)
+            del (a, b)
+            a.b: int
+            [z async for z in a if (w := z)]
+            with a as (b, c.d), e as f[0]: pass
+            zip(); enumerate(); next(); min(key=1); sorted(*a)
+            import heapq; heapq.heappush(); heapq.heappop(a, b, c)
+            try: a.pop(*b); a.get(k=1)
+            except* E: pass
+            A.m(); A().y(); await A(); await self.g
+    def q():
+        nonlocal nowhere
+        nowhere = 1
+        break
+    async def r():
+        q(); continue
+    from .. import *
+    yield 3
+    return await x
+    """)
+    == none
+}

@@ -4,6 +4,7 @@ part of walk
 // A call that's followed can lead to exponentially many others. Past this many statements in
 // called functions, the task is walked again with fewer levels of calls.
 const work_limit = 5000
+const first_depth_limit = 50
 
 // A task that can't pause matters only for its writes. Those are found just as well where the
 // functions that it calls are walked on their own, so it gives up following them sooner.
@@ -119,7 +120,11 @@ fn Walker.follow(edit self, at: ExprId, function: ScopeId, passed: Passed) -> Va
   is_too_deep = @stack.size > @depth_limit
     or @work > if @can_pause() { work_limit } else { plain_work_limit }
   if is_too_deep or @stack.has(function) {
-    if is_too_deep { @handed_on.add(function) }
+    if is_too_deep {
+      @handed_on.add(function)
+      @is_shallow = true
+    }
+
     if scope.kind is :coroutine { @pause(at) }
     return @found([@trace.remotely(values)])
   }

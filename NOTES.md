@@ -2,6 +2,8 @@
 
 ## Open questions
 - **Does a second check count if the task ignores its answer?** The spec says that a fact checked again is never reported, so it counts, even if the task only logs the answer and then acts anyway.
+- **Is every await a pause?** Awaiting a coroutine that has no pause of its own doesn't really let other tasks run, but it's often a stub. So it counts as a pause, unless that coroutine writes shared data.
+- **Which actions rely on a read?** The spec doesn't say. The choice is under Actions below. It leaves out printing, and writes to unrelated objects.
 
 ## Rules that must always hold
 1. Every finding names a read, a pause, a competing write and a later action that relies on the read, in an order that the code allows.
@@ -10,3 +12,39 @@
 4. If I check, pause and act, and another task can write the field in that pause, I'm told.
 5. My code is only read, and is never run or changed.
 6. A file that couldn't be read is never passed off as clean.
+
+## Other rules
+### Files
+- In a folder, it reads the .py files, and doesn't enter hidden folders, site-packages or node_modules. A .py that's a link is skipped with a message, unless it's named on the command line.
+- A file that can't be read or parsed is named on standard error, and the rest are still checked. Finding no Python files at all also exits with 2.
+
+### Tasks
+- A function that nothing calls, that's passed around, or that's public and has a decorator such as a route is a task that may run many times at once. Plain functions count as writers.
+- A function that's only called by others runs as part of their tasks, with their locks. Trying a public one on a new object, as a test does, doesn't count as such a call.
+- A coroutine that's called and not awaited is a task, and holds none of its starter's locks. It overlaps itself if it's started twice, in a loop, or by a task that overlaps itself.
+- A module's own code, a top-level `main` and whatever calls `asyncio.run` run once. What the first two write before they first pause competes with nothing, and nor does what a constructor assigns to its self.
+- A method that's started in one place, by `__init__`, `start` or `__aenter__` or with its handle kept in an attribute, is taken to run once for each object.
+- Calls are followed 50 deep, and less far where they come to over 5,000 statements, or 300 in a task that can't pause. The rest are checked as tasks of their own, without their callers' locks. A message says so if the task pauses.
+
+### Shared data
+- Attributes with one name are the same field unless their classes are known and neither inherits from the other. Items are the same unless both keys are written out and differ.
+- A container or a lock that's passed in from unknown code is matched by its parameter's name. Such a dict is also matched by its string keys.
+- An object that a task makes is its own until it's stored in shared data, given to another task or used by a nested function.
+- Databases, files and other things outside the program aren't shared data.
+
+### Checks
+- A check is an `if`, a `while`, an `assert`, a `match`, an operand of `and` or `or`, or a lookup whose KeyError is caught. A condition counts as checking all that it mentions.
+- A second check has to read the same field of the same object, with the same key. `setdefault`, `discard` and `pop` with a default check for themselves.
+- A helper that raises on a failed check guards the rest of its caller, but not of that one's caller.
+- A task that writes the field itself has settled its check, and what it does afterwards isn't reported.
+
+### Actions
+- In order of preference, the action that's named is: a write of the field that the check lets through; a write of the field that's worked out from the read; looking inside what was checked; or any other change to the checked object, or call that's given it or one of its fields.
+- A call that's a statement of its own counts whatever it's given, in the function that made the check, unless the check is a `while` loop's test.
+- Printing, logging, sleeping and string methods aren't actions. Nor is anything but a write of the field, if the task may go on to check the fact again.
+- A read gives at most one finding in each task, and tasks that would tell the same story share one.
+
+### Locks
+- A lock is an object of a class whose name ends in Lock, a Condition or a Semaphore of 1. So is anything else that has the word lock, locks or mutex in its name, unless it's known to be a container or another library's object.
+- A lock that a task makes and keeps to itself protects nothing, and a Condition isn't held while it's waited for.
+- Two objects' locks are told apart only where one task holds the lock of the object with the field, and the other doesn't. Locks in one dict are taken to be the same unless their keys are written out and differ.

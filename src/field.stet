@@ -1,10 +1,10 @@
 // Names for shared data that mean the same in every task, and when two of them may be one thing.
 
 pub type Owner =
-  | instance(List<Int>)  // an object of a class, which is listed first and then its ancestors
-  | some_object          // an object whose class isn't known
-  | scope(Int)           // a module or a function, whose variable this is
-  | caller               // nothing is known but the name of the parameter that it came in by
+  | instance(List<Size>)  // an object of a class, which is listed first and then its ancestors
+  | some_object           // an object whose class isn't known
+  | scope(Size)           // a module or a function, whose variable this is
+  | caller                // nothing is known but the name of the parameter that it came in by
 
 pub type Key = literal(Text) | computed
 
@@ -61,7 +61,7 @@ fn owners_may_match(a: Owner, b: Owner) -> Bool {
   }
 }
 
-fn descends(lineage: [Int], ancestor: [Int]) -> Bool {
+fn descends(lineage: [Size], ancestor: [Size]) -> Bool {
   ancestor.first() is some(class) and lineage.has(class)
 }
 

@@ -28,7 +28,7 @@ pub fn clearest(kinds: [Kind]) -> Kind { kinds.max_by(kind => detail(kind)) else
 pub type Kinds {
   project: read Project,
   held: Map<(ScopeId, Text), Kind> = Map(),  // by variables, and by the attributes of classes
-  lineages: Map<ScopeId, List<Int>> = Map(),
+  lineages: Map<ScopeId, List<ScopeId>> = Map(),
   passed_in: Map<(ScopeId, Text), Text> = Map(),
   lock_attributes: Set<Text> = Set(),
   classes_with: Map<Text, List<ScopeId>> = Map(),  // by the names of their methods
@@ -55,7 +55,7 @@ pub fn Kinds.new(project: Project) -> Kinds {
 }
 
 fn Kinds.add_class(edit self, class: ScopeId) {
-  var lineage: List<Int> = [class], done = 0
+  var lineage: List<ScopeId> = [class], done = 0
   while done < lineage.size {
     child = lineage[done]
     for base in @project.scope(child).bases {
@@ -120,7 +120,7 @@ pub fn Kinds.has_decorator(self, function: ScopeId, name: Str) -> Bool {
 }
 
 // The class, and then its ancestors.
-pub fn Kinds.lineage(self, class: ScopeId) -> [Int] { @lineages[class] }
+pub fn Kinds.lineage(self, class: ScopeId) -> [ScopeId] { @lineages[class] }
 
 pub fn Kinds.of_variable(self, owner: ScopeId, name: Str) -> Kind {
   @held.get((owner, name)) else :unknown
@@ -137,7 +137,7 @@ pub fn Kinds.parameter_behind(self, class: ScopeId, name: Str) -> Text? {
 }
 
 // The definitions of a method in the first class that has any. A property may have several.
-pub fn Kinds.methods(self, lineage: [Int], name: Str) -> List<ScopeId> {
+pub fn Kinds.methods(self, lineage: [ScopeId], name: Str) -> List<ScopeId> {
   class =
     lineage.first_where(each => not @project.definitions(each, name).is_empty()) else return []
   @project.definitions(class, name)

@@ -226,7 +226,7 @@ fn Fact.steps_before_another_check(self, comes_from: [List<StepId>]) -> Set<Step
 
   while done < found.size {
     for earlier in comes_from[found.key_at(done)] {
-      if earlier > @read_id { found.add(earlier) }
+      if earlier != @read_id { found.add(earlier) }
     }
 
     done += 1

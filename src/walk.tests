@@ -449,3 +449,16 @@ test "odd code, some of which only parses and couldn't run, is walked without ha
     """)
     == none
 }
+
+test "a second check is found past the end of the loop that the first is in" {
+  expect mismatch("""
+    def cancel(parcel): parcel.courier = None
+    async def dispatch(parcel, days):
+        for day in days:
+            if parcel.courier: return
+            await tick()
+            await tock()
+        if not parcel.courier: send(parcel)
+    """)
+    == none
+}

@@ -58,12 +58,13 @@ The program turns each task into a graph of reads, pauses, writes and calls, and
 - The fact isn't checked again on that path after the pause.
 - The write isn't locked out of the pause.
 
-It's also proved that a write is locked out only if both tasks hold what may be the same lock. Any such lock is enough unless it's kept by an object or a module, which is only tested.
+It's also proved that a write is locked out only if both tasks hold what may be the same lock.
 
 ## What's only tested
 - Turning Python into those graphs, which includes working out tasks, shared objects and locks.
 - The rules that the proofs rest on: when two fields or locks may be the same, when a read repeats another, and when an action relies on a read.
+- That a lock which both tasks hold does protect.
 - That no race is missed. The search is compared with trying every path. The whole program is compared with real runs of 1,500 generated pairs of tasks, in test/interleavings.py.
 - Reading files, printing stories and the exit codes.
 
-A project of a thousand small files takes about three seconds. Python's library and 2.5 million lines of packages, read at once, took a little over three minutes and 3.7 GB.
+A project of a thousand small files takes about three seconds. Python's library and many large packages, read at once as 11,650 files, took under four minutes and 3.7 GB.

@@ -117,7 +117,8 @@ class Converter:
         positional = node.args.posonlyargs + node.args.args
         for each in filter(None, [*positional, node.args.vararg, *node.args.kwonlyargs, node.args.kwarg]):
             inner.scope.parameters.append(Parameter(each.arg, each in positional))
-            inner.bind(each.arg, Bound.annotated(self.annotation(each.annotation)) if each.annotation else Bound.unknown)
+            to = Bound.annotated(self.annotation(each.annotation)) if each.annotation else Bound.unknown
+            inner.bind(each.arg, to)
         return inner.finish(body)
 
     def block(self, nodes):
@@ -127,13 +128,15 @@ class Converter:
         """Returns a list, since some statements become none or several."""
         match node:
             case ast.Expr(ast.Call(ast.Name("setattr"), [owner, ast.Constant(str(name)), value]) as call):
-                return self.statement(ast.Assign([ast.copy_location(ast.Attribute(owner, printable(name)), call)], value))
+                target = ast.copy_location(ast.Attribute(owner, printable(name)), call)
+                return self.statement(ast.Assign([target], value))
             case ast.Expr(value):
                 return [Statement.evaluate(self.expr(value))]
             case ast.Assign([ast.Tuple(names) as whole], ast.Tuple(values)) if len(names) == len(values):
                 parts = self.exprs(values)
                 targets = [self.target(name, Bound.assigned(part)) for name, part in zip(names, parts)]
-                return [Statement.assign([self.add_expr(whole, Form.sequence(targets))], self.add_expr(whole, Form.sequence(parts)))]
+                left, right = self.add_expr(whole, Form.sequence(targets)), self.add_expr(whole, Form.sequence(parts))
+                return [Statement.assign([left], right)]
             case ast.Assign(targets, value):
                 converted = self.expr(value)
                 return [Statement.assign([self.target(each, Bound.assigned(converted)) for each in targets], converted)]
@@ -167,9 +170,8 @@ class Converter:
                     if handler.name:
                         self.bind(handler.name)
                 caught = [self.block(handler.body) for handler in handlers]
-                attempt = Attempt(
-                    self.block(body), caught, any(map(catches_missing, handlers)), self.block(otherwise), self.block(cleanup)
-                )
+                is_probing = any(map(catches_missing, handlers))
+                attempt = Attempt(self.block(body), caught, is_probing, self.block(otherwise), self.block(cleanup))
                 return [Statement.attempt(attempt)]
             case ast.Return(value):
                 return [Statement.returns(self.expr(value) if value else self.constant(node, None))]
@@ -186,7 +188,8 @@ class Converter:
         match node:
             case ast.FunctionDef() | ast.AsyncFunctionDef():
                 kind = ScopeKind.function if isinstance(node, ast.FunctionDef) else ScopeKind.coroutine
-                self.bind(node.name, Bound.definition(self.function(node, kind, node.name, node.decorator_list, node.body)))
+                position = self.function(node, kind, node.name, node.decorator_list, node.body)
+                self.bind(node.name, Bound.definition(position))
             case ast.ClassDef():
                 inner = Converter(self.source, ScopeKind.class_body, node.name, self.position)
                 inner.scope.bases.extend(self.exprs(node.bases))
@@ -246,7 +249,8 @@ class Converter:
             case ast.Call(ast.Name("getattr" | "hasattr"), [owner, ast.Constant(str(name)), *_]):
                 return Form.attribute(self.expr(owner), printable(name))
             case ast.Call(callee, positional, keywords):
-                arguments = [Argument("*" if isinstance(each, ast.Starred) else None, self.expr(each)) for each in positional]
+                labels = ["*" if isinstance(each, ast.Starred) else None for each in positional]
+                arguments = list(map(Argument, labels, self.exprs(positional)))
                 arguments += [Argument(each.arg or "**", self.expr(each.value)) for each in keywords]
                 return Form.call(self.expr(callee), arguments)
             case ast.Subscript(container, key):

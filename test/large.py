@@ -40,7 +40,8 @@ expect_one("checks", RACE + "    if parcel.courier: return\n    await plan()\n" 
 expect_one("elifs", RACE + "    if a: pass\n" + "    elif a: pass\n" * 1000 + CLAIM)
 expect_one("chain", RACE + "    x = a" + ".b()" * 500 + "\n" + CLAIM)
 expect_one("calls", RACE + "    f0()\n" + CLAIM + "".join(f"def f{n}(): f{n + 1}()\n" for n in range(1000)))
-expect_one("awaits", RACE + "    await f0()\n" + CLAIM + "".join(f"async def f{n}(): await f{n + 1}()\n" for n in range(6000)))
+awaits = "".join(f"async def f{n}(): await f{n + 1}()\n" for n in range(6000))
+expect_one("awaits", RACE + "    await f0()\n" + CLAIM + awaits)
 
 cleanups = "".join(f"{' ' * (4 + n)}try: await plan()\n{' ' * (4 + n)}finally:\n" for n in range(10))
 expect_one("cleanups", RACE + cleanups + " " * 14 + "pass\n" + CLAIM)

@@ -1,0 +1,167 @@
+#!/usr/bin/env python3
+"""Checks the built program against which locks generated Python tasks really get.
+
+In each case `buy` checks and pauses while it holds one lock, and `recall` writes the same data while
+it holds another, or the same one. This runs recall in buy's pause, with all the arguments that the
+case allows. A case must be reported if, and only if, some run changes what buy checked.
+"""
+import collections
+import contextlib
+import itertools
+import os
+import random
+import re
+import subprocess
+import types
+
+CASES = 2000
+LOCKS = [
+    "lock", "locks['pen']", "locks[sku]", "locks[user]", "locks[parcel.id]", "locks[parcel.zone]",
+    "locks[sku, user]", "locks[f'for {sku}']", "lock_for(sku)", "lock_for(user)", "parcel.lock",
+    "shop.lock", "shop.class_lock", "shop.locks[sku]", "shop.till.lock", "north.lock", "south.lock",
+    "favorite.lock", "north.locks[sku]", "south.locks[sku]", "north.till.lock", "south.till.lock",
+]
+DATA = ["parcel.count", "stock[sku]", "stock[key_for(sku)]", "shop.count", "shop.counts[sku]"]
+PROGRAM = """
+from outside import Lock, defaultdict, gather, pause, receive, send
+lock, locks, stock = Lock(), defaultdict(Lock), defaultdict(object)
+def lock_for(key): return locks[key]
+def key_for(sku): return sku.upper()
+class Till:
+    def __init__(self): self.lock = Lock()
+class Shop:
+    class_lock = Lock()
+    def __init__(self):
+        self.lock, self.locks, self.till = Lock(), defaultdict(Lock), Till()
+        self.count, self.counts = 1, defaultdict(object)
+{tasks}
+def new_shop(): return Shop()
+north = {maker}()
+south = {maker}()
+favorite = north
+{main}
+"""
+TASKS = """
+async def buy(shop: Shop, parcel, user, sku):
+    async with {ours}:
+        if {data}:
+            await pause()
+            send()
+async def recall(shop: Shop, parcel, user, sku):
+    async with {theirs}:
+        {data} = object()
+"""
+
+Case = collections.namedtuple("Case", "code data is_method")
+
+
+def make_case(rng, number):
+    ours, data, is_method = rng.choice(LOCKS), rng.choice(DATA), rng.random() < 0.5
+    theirs = ours if rng.random() < 0.5 else rng.choice(LOCKS)
+    tasks = TASKS.format(ours=ours, theirs=theirs, data=data)
+    if is_method:
+        tasks = tasks.replace("shop: Shop", "self").replace("shop.", "self.").replace("\n", "\n    ")
+        data = data.replace("shop.", "self.")
+
+    # Objects of one class count as the same data, so tasks that main starts are given the same.
+    def start(task):
+        shop = "north" if data.startswith(("shop", "self")) else rng.choice(["north", "south", "favorite"])
+        rest = f"parcel, {rng.choice(['1', '1', '2'])}, 'pen')"
+        return f"{shop}.{task}({rest}" if is_method else f"{task}({shop}, {rest}"
+
+    starts = ", ".join(map(start, ["buy", "recall", rng.choice(["buy", "recall"])]))
+    maker = rng.choice(["Shop", "new_shop"])
+    main = f"async def main():\n    parcel = receive()\n    await gather({starts})" * (rng.random() < 0.5)
+    code = PROGRAM.format(tasks=tasks, maker=maker, main=main)
+    # The cases are read as one program, so each needs fields of its own.
+    return Case(code.replace("count", f"count{number}"), data.replace("count", f"count{number}"), is_method)
+
+
+class Blocked(Exception):
+    pass
+
+
+class Lock:
+    is_held = False
+
+    async def __aenter__(self):
+        if self.is_held:
+            raise Blocked()
+        self.is_held = True
+
+    async def __aexit__(self, *_):
+        self.is_held = False
+
+
+class Parcel:
+    def __init__(self):
+        self.lock, self.id, self.zone = Lock(), object(), object()
+
+    def __getattr__(self, _):
+        return 1
+
+
+@types.coroutine
+def pause():
+    yield
+
+
+def calls_of(case, module):
+    """The calls that main starts. If there's no main, a caller may pass anything."""
+    if "main" not in module:
+        owner = vars(module["Shop"]) if case.is_method else module
+        shops, parcels = [module["north"], module["south"]], [Parcel(), Parcel()]
+        tasks = [owner["buy"], owner["recall"]]
+        return list(itertools.product(tasks, itertools.product(shops, parcels, [1, 2], ["pen", "ink"])))
+
+    calls = []
+
+    async def gather(*runs):
+        for run in runs:
+            task = types.FunctionType(run.cr_code, module)
+            calls.append((task, tuple(run.cr_frame.f_locals.values())))
+            run.close()
+
+    module["gather"] = gather
+    list(module["main"]().__await__())
+    return calls
+
+
+def races(case):
+    module = dict(Lock=Lock, defaultdict=collections.defaultdict, pause=pause, receive=Parcel)
+    exec(re.sub("from outside.*", "", case.code), module)
+    calls = calls_of(case, module)
+    for buy, arguments in calls:
+        if buy.__name__ != "buy":
+            continue
+        with contextlib.closing(buy(*arguments)) as run:
+            run.send(None)
+            checked = eval(case.data, module, run.cr_frame.f_locals)
+            for recall, others in calls:
+                if recall.__name__ == "recall":
+                    with contextlib.suppress(Blocked):
+                        list(recall(*others).__await__())
+            if eval(case.data, module, run.cr_frame.f_locals) is not checked:
+                return True
+    return False
+
+
+def main():
+    rng = random.Random(int(os.environ.get("SEED", 1)))
+    cases = [make_case(rng, number) for number in range(CASES)]
+    os.mkdir("cases")
+    for number, case in enumerate(cases):
+        with open(f"cases/{number}.py", "w") as file:
+            file.write(case.code)
+
+    result = subprocess.run([os.environ["PROGRAM"], "cases"], capture_output=True, text=True)
+    assert (result.returncode, result.stderr) == (1, ""), result.stderr
+    reported = {int(number) for number in re.findall(r"^cases/(\d+)\.py:", result.stdout, re.M)}
+    real = {number for number, case in enumerate(cases) if races(case)}
+    for number in sorted(real ^ reported, key=lambda number: len(cases[number].code))[:3]:
+        print("missed:" if number in real else "made up:", cases[number].code)
+    assert reported == real, f"{len(real - reported)} races missed, and {len(reported - real)} made up"
+    assert CASES / 10 < len(real) < CASES * 9 / 10, f"{len(real)} cases race"
+
+
+main()

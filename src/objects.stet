@@ -2,6 +2,7 @@
 // which is how a second check is known to be of the same parcel.
 import ./field { Field, Key }
 import ./kinds { Kind, clearest }
+import ./project { ScopeId }
 import ./task { Cell, ObjectId, Place }
 
 pub type Sharing =
@@ -16,18 +17,50 @@ pub data Object {
   literal: Text? = none,
 }
 
+// How the task came by an object.
+pub type Origin =
+  | unknown
+  | literal(Text)
+  | scope(ScopeId)       // what holds a module's or a function's variables
+  | definition(ScopeId)  // a module, a class or a function
+  | external(List<Text>)
+  | variable(ScopeId, Text)  // one that tasks share
+  | parameter(Text)          // of the task itself
+  | attribute(ObjectId, Text)
+  | item(ObjectId, ObjectId?)         // with no key, it's each of the items
+  | made(ScopeId, List<ObjectId>)     // new, in this function and from these arguments
+  | returned(Text, List<ObjectId>)    // by an unknown function or receiver, which is listed first
+  | worked_out(Text, List<ObjectId>)  // by an operator
+  | either(ObjectId, ObjectId)
+
+pub fn Origin.inputs(self) -> List<ObjectId> {
+  match self {
+    :attribute(owner, _) | :item(owner, none) => [owner]
+    :item(a, some(b)) | :either(a, b) => [a, b]
+    :made(_, inputs) | :returned(_, inputs) | :worked_out(_, inputs) => inputs
+    :unknown
+      | :literal(_)
+      | :scope(_)
+      | :definition(_)
+      | :external(_)
+      | :variable(_, _)
+      | :parameter(_) => []
+  }
+}
+
 // An object that isn't found inside another is a root, and all that's inside it shares as it does.
-data Entry { object: Object, path: List<ObjectId>, sharing: Sharing }
+data Entry { object: Object, origin: Origin, path: List<ObjectId>, sharing: Sharing }
 
 pub type Objects {
   entries: List<Entry> = [],
-  ids: Map<(Text, List<ObjectId>), ObjectId> = Map(),
+  ids: Map<(Origin, Bool), ObjectId> = Map(),  // with whether it's inside another object
   loans: Map<(ObjectId, Text), ObjectId> = Map(),
 }
 
 pub fn Objects.new() -> Objects { Objects {} }
 
 pub fn Objects.get(self, id: ObjectId) -> edit Object { @entries[id].object }
+pub fn Objects.origin(self, id: ObjectId) -> read Origin { @entries[id].origin }
 pub fn Objects.path(self, id: ObjectId) -> [ObjectId] { @entries[id].path }
 pub fn Objects.sharing(self, id: ObjectId) -> Sharing { @entries[@path(id)[0]].sharing }
 pub fn Objects.is_private(self, id: ObjectId) -> Bool { @sharing(id) is :private }
@@ -42,33 +75,38 @@ pub fn Objects.publish(edit self, id: ObjectId) {
 }
 
 // A root that's like no other.
-pub fn Objects.fresh(edit self, sharing: Sharing, take object: Object = Object {}) -> ObjectId {
+pub fn Objects.fresh(
+  edit self,
+  sharing: Sharing,
+  take object: Object = Object {},
+  take origin: Origin = :unknown,
+) -> ObjectId {
   id = @entries.size
-  @entries.push(Entry { object, path: [id], sharing })
+  @entries.push(Entry { object, origin, path: [id], sharing })
   id
 }
 
-// A root that's the same whenever it's made in the same way from the same objects.
+// A root that's the same whenever it has the same origin.
 pub fn Objects.made(
   edit self,
-  way: Str,
-  from: [ObjectId],
+  take origin: Origin,
   sharing: Sharing,
   take object: Object = Object {},
+  is_inside: Bool = false,
 ) -> ObjectId {
-  key: (Text, List<ObjectId>) = (way, copy from)
+  key = (origin, is_inside)
   if @ids.get(key) is some(known) { return known }
-  id = @fresh(sharing, object)
+  id = @fresh(sharing, object, key.0)
   @ids[key] = id
   id
 }
 
 pub fn Objects.constant(edit self, text: Str) -> ObjectId {
-  @made("={text}", [], :private, Object { literal: text })
+  @made(:literal(text), :private, Object { literal: text })
 }
 
 pub fn Objects.attribute(edit self, owner: ObjectId, name: Str, take object: Object) -> ObjectId {
-  @inside(owner, ".{name}", [owner], object)
+  @inside(owner, :attribute(owner, name), object)
 }
 
 // A private object may be given a shared one to keep, as a constructor often is.
@@ -85,14 +123,10 @@ pub fn Objects.item(edit self, container: ObjectId, key: ObjectId?) -> ObjectId 
   kind = @get(container).kind.element()
   if @is_private(container) {
     // The container is this run's own, but what was put in it may not be.
-    return @get(container).element
-      else @made("item", [container, key else container], :shared, Object { kind })
+    return @get(container).element else @made(:item(container, key), :shared, Object { kind })
   }
 
-  @inside(container, "[]", [container, key else container], Object {
-    kind,
-    home: @item_cell(container, key),
-  })
+  @inside(container, :item(container, key), Object { kind, home: @item_cell(container, key) })
 }
 
 // What other tasks call an item, if they can reach it.
@@ -108,14 +142,13 @@ pub fn Objects.item_cell(self, container: ObjectId, key: ObjectId?) -> Cell? {
   Cell { ..home, field: home.field.item(written) }
 }
 
-fn Objects.inside(
+pub fn Objects.inside(
   edit self,
   outer: ObjectId,
-  way: Str,
-  from: [ObjectId],
+  take origin: Origin,
   take object: Object,
 ) -> ObjectId {
-  id = @made(way, from, :shared, object)
+  id = @made(origin, :shared, object, is_inside: true)
   @entries[id].path = @path(outer) + [id]
   id
 }
@@ -127,7 +160,7 @@ pub fn Objects.either(edit self, a: ObjectId, b: ObjectId) -> ObjectId {
   if @exposure(b) > @exposure(a) { return b }
 
   kind = clearest([@get(a).kind, @get(b).kind])
-  @made("either", [a, b], @sharing(a), Object { ..@get(a), kind, literal: none })
+  @made(:either(a, b), @sharing(a), Object { ..@get(a), kind, literal: none })
 }
 
 fn Objects.exposure(self, id: ObjectId) -> Int {

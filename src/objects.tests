@@ -25,3 +25,12 @@ test "a shared object wins over a default" {
   expect objects.either(nothing, parcel) == parcel and objects.either(parcel, nothing) == parcel
   expect objects.get(objects.either(nothing, objects.constant("1"))).literal is none
 }
+
+test "an object remembers what it was picked by" {
+  var objects = Objects()
+  (locks, parcel) = (objects.fresh(:shared), objects.fresh(:shared, origin: :parameter("parcel")))
+  id = objects.attribute(parcel, "id", Object {})
+  lock = objects.item(locks, id)
+  expect objects.origin(lock).inputs() == [locks, id]
+  expect objects.origin(id) == :attribute(parcel, "id") and objects.origin(parcel).inputs() == []
+}

@@ -10,7 +10,7 @@ part walk_starts
 
 import ./field { Field, Owner }
 import ./kinds { Kind, Kinds }
-import ./objects { Object }
+import ./objects { Object, Origin }
 import ./project { Meaning, Project, ScopeId }
 import ./syntax { Argument, Attempt, BlockId, Clause, Context, Expr, ExprId, Statement }
 import ./task { Cell, Event, ObjectId, Read, Site, Step, StepId, Write }
@@ -129,7 +129,8 @@ fn Walker.unknown_argument(edit self, name: Str) -> ValueId {
     home: Cell { field: Field { owner: :caller, name } },
   }
 
+  origin: Origin = if @stack.size == 1 { :parameter(name) } else { :unknown }
   @trace.value(
-    @trace.objects.fresh(if @constructed() == name { :private } else { :shared }, object)
+    @trace.objects.fresh(if @constructed() == name { :private } else { :shared }, object, origin)
   )
 }

@@ -99,7 +99,7 @@ fn Walker.wait_for(edit self, awaitable: ExprId) -> ValueId {
 
   value = @evaluate(awaitable)
   @pause(awaitable)
-  @found([@trace.remotely([value])])
+  @found([@trace.remotely([value])], @outcome_of("await", [value]))
 }
 
 // `text` is the callee as it's written, and `subject` is the function or a method's receiver.
@@ -131,9 +131,9 @@ fn Walker.opaque_call(
   name = text.cut_last('.').1 else text
   home = if sounds_like_lock(name) { Cell { field: Field { owner: :caller, name } } } else { none }
   result = if given.is_empty() and use is :awaited {
-    @trace.objects.fresh(:shared, Object { home })
+    @trace.objects.fresh(:shared, Object { home }, :returned(name, objects))
   } else {
-    @trace.objects.made("call {name}", objects, :shared, Object { home })
+    @trace.objects.made(:returned(name, objects), :shared, Object { home })
   }
 
   // What's awaited from a connection is news from outside, and no fact about the connection.

@@ -55,7 +55,7 @@ fn Walker.put(
 
 // A new container, which no other task has.
 fn Walker.container(edit self, element: ObjectId?, parents: [ValueId]) -> ValueId {
-  @trace.value(@trace.objects.fresh(:private, Object { element }), parents)
+  @trace.value(@trace.objects.fresh(:private, Object { element }, :made(@scope(), [])), parents)
 }
 
 fn Walker.copy_of(edit self, items: ValueId) -> ValueId {

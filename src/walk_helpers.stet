@@ -83,7 +83,7 @@ fn Walker.call_defined(
 
   // What a plain function returned, such as a future, is then waited for.
   @pause(at)
-  @found([@trace.remotely([result])])
+  @found([@trace.remotely([result])], @outcome_of("await", [result]))
 }
 
 fn Walker.pass(
@@ -126,7 +126,7 @@ fn Walker.follow(edit self, at: ExprId, function: ScopeId, passed: Passed) -> Va
     }
 
     if scope.kind is :coroutine { @pause(at) }
-    return @found([@trace.remotely(values)])
+    return @found([@trace.remotely(values)], @outcome_of(scope.name, values))
   }
 
   if not @is_trial(function, values) { @followed.add(function) }
@@ -226,7 +226,9 @@ fn Walker.enter(edit self, passed: Passed) {
 
 fn Walker.construct(edit self, at: ExprId, kind: Kind, arguments: [Argument]) -> ValueId {
   given = arguments.map(argument => @evaluate(argument.value))
-  made = @trace.value(@trace.objects.fresh(:private, Object { kind }), [@trace.remotely(given)])
+  origin = Origin.made(@scope(), given.map(value => @trace.object(value)))
+  made =
+    @trace.value(@trace.objects.fresh(:private, Object { kind }, origin), [@trace.remotely(given)])
   if kind is :instance(class)
       and @kinds.methods(@kinds.lineage(class), "__init__").last() is some(init) {
     _ = @follow(at, init, @pass(init, made, arguments, given))

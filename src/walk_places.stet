@@ -74,16 +74,16 @@ fn Walker.reach_meaning(edit self, meaning: Meaning, take text: Text) -> Reach {
       // A variable that tasks share is like an attribute of its scope. Each run of a function has
       // its own.
       is_own = @stack.has(owner) and @project.scope(owner).kind is not :module
-      holder = @trace.objects.made("scope {owner}", [], if is_own { :published } else { :shared })
+      holder = @trace.objects.made(:scope(owner), if is_own { :published } else { :shared })
       cell = Cell { field: Field { owner: :scope(owner), name }, holder }
       is_parameter = @project.scope(owner).parameters.any(each => each.name == name)
       home = if is_parameter { Cell { field: Field { owner: :caller, name } } } else { cell }
-      object = @trace.objects.attribute(holder, name, Object { kind, home })
+      object = @trace.objects.inside(holder, :variable(owner, name), Object { kind, home })
       Reach { object, text, known: 1, cells: [cell] }
     }
     :definition(id) => {
       Reach {
-        object: @trace.objects.made("def {id}", [], :shared, Object { kind }),
+        object: @trace.objects.made(:definition(id), :shared, Object { kind }),
         text,
         known: 1,
       }
@@ -96,7 +96,7 @@ fn Walker.reach_meaning(edit self, meaning: Meaning, take text: Text) -> Reach {
         none
       }
 
-      object = @trace.objects.made("import {path.join(".")}", [], :shared, Object { kind, home })
+      object = @trace.objects.made(:external(path), :shared, Object { kind, home })
       Reach { object, text, known: 1 }
     }
   }
@@ -187,7 +187,7 @@ fn Walker.store(edit self, target: ExprId, value: ValueId) {
         if is_item and element is some(item) {
           @trace.value(item, [value])
         } else {
-          @found([value])
+          @found([value], :attribute(element else @trace.object(value), "{at}"))
         },
       )
     }

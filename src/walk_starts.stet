@@ -39,7 +39,10 @@ fn Walker.start(edit self, at: ExprId, function: ScopeId, passed: Passed) {
 fn Walker.receive(edit self, arguments: [Given]) -> Passed {
   arguments.map(given => {
     object = Object { kind: given.kind, home: given.home.map(field => Cell { field }) }
-    (given.parameter, @trace.value(@trace.objects.fresh(:shared, object)))
+    (
+      given.parameter,
+      @trace.value(@trace.objects.fresh(:shared, object, :parameter(given.parameter))),
+    )
   })
 }
 

@@ -179,7 +179,7 @@ fn Walker.context(edit self, context: Context, body: BlockId) {
   @hold(object)
   taken = copy @trace.flow.locks[min(held, @trace.flow.locks.size)..]
   if context.target is some(target) {
-    @store(target, if is_lock { manager } else { @found([]) })
+    @store(target, if is_lock { manager } else { @found([], @outcome_of("with", [manager])) })
   }
 
   outer = replace(edit @jumps, Map())

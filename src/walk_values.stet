@@ -58,13 +58,18 @@ fn Walker.constant(edit self, text: Str) -> ValueId { @trace.value(@trace.object
 
 // A new value that's worked out from others.
 fn Walker.derive(edit self, operator: Str, operands: [ValueId]) -> ValueId {
-  object = @trace.objects.made(operator, operands.map(each => @trace.object(each)), :private)
+  object =
+    @trace.objects.made(:worked_out(operator, operands.map(each => @trace.object(each))), :private)
   @trace.value(object, operands)
 }
 
 // An object that came from code that wasn't followed, so other tasks may have it too.
-fn Walker.found(edit self, parents: [ValueId]) -> ValueId {
-  @trace.value(@trace.objects.fresh(:shared), parents)
+fn Walker.found(edit self, parents: [ValueId], take origin: Origin = :unknown) -> ValueId {
+  @trace.value(@trace.objects.fresh(:shared, origin: origin), parents)
+}
+
+fn Walker.outcome_of(self, way: Str, values: [ValueId]) -> Origin {
+  :returned(way, values.map(value => @trace.object(value)))
 }
 
 // Every operand counts as evaluated, so that a condition is one check of all that it mentions.

@@ -49,7 +49,14 @@ pub fn Origin.inputs(self) -> List<ObjectId> {
 }
 
 // An object that isn't found inside another is a root, and all that's inside it shares as it does.
-data Entry { object: Object, origin: Origin, path: List<ObjectId>, sharing: Sharing }
+data Entry {
+  object: Object,
+  origin: Origin,
+  path: List<ObjectId>,
+  sharing: Sharing,
+  kept_at: ObjectId? = none,  // the shared place that a new object was put in
+  is_repeated: Bool = false,  // whether it stands for what a loop or several calls come by
+}
 
 pub type Objects {
   entries: List<Entry> = [],
@@ -61,6 +68,9 @@ pub fn Objects.new() -> Objects { Objects {} }
 
 pub fn Objects.get(self, id: ObjectId) -> edit Object { @entries[id].object }
 pub fn Objects.origin(self, id: ObjectId) -> read Origin { @entries[id].origin }
+pub fn Objects.count(self) -> Size { @entries.size }
+pub fn Objects.kept_at(self, id: ObjectId) -> ObjectId? { @entries[id].kept_at }
+pub fn Objects.is_repeated(self, id: ObjectId) -> Bool { @entries[id].is_repeated }
 pub fn Objects.path(self, id: ObjectId) -> [ObjectId] { @entries[id].path }
 pub fn Objects.sharing(self, id: ObjectId) -> Sharing { @entries[@path(id)[0]].sharing }
 pub fn Objects.is_private(self, id: ObjectId) -> Bool { @sharing(id) is :private }
@@ -72,6 +82,54 @@ pub fn Objects.place(self, id: ObjectId, take text: Text) -> Place {
 pub fn Objects.publish(edit self, id: ObjectId) {
   root = @path(id)[0]
   if @is_private(root) and @get(root).literal is none { @entries[root].sharing = :published }
+}
+
+// A variable is the surest place for other tasks to find it, and otherwise the first is kept.
+pub fn Objects.keep(edit self, id: ObjectId, place: ObjectId) {
+  if @origin(id) is not :made(_, _) { return }
+  if @kept_at(id) is some(before)
+      and (@origin(before) is :variable(_, _) or @origin(place) is not :variable(_, _)) {
+    return
+  }
+
+  @entries[id].kept_at = place
+}
+
+// Notes that the objects from `first` on were met in a loop.
+pub fn Objects.repeat_from(edit self, first: ObjectId) {
+  for edit entry in @entries[first..] {
+    if entry.origin is :unknown | :made(_, _) | :returned(_, _) { entry.is_repeated = true }
+  }
+}
+
+// What an object is worked out from, and where it's kept if it's new.
+pub fn Objects.inputs(self, id: ObjectId) -> List<ObjectId> {
+  var inputs = @origin(id).inputs()
+  if @kept_at(id) is some(place) { inputs.push(place) }
+  inputs
+}
+
+pub fn reached(start: [ObjectId], next: fn(ObjectId) -> List<ObjectId>) -> Set<ObjectId> {
+  var seen = Set.of(start), done = 0
+  while done < seen.size {
+    seen.extend(next(seen.key_at(done)))
+    done += 1
+  }
+
+  seen
+}
+
+pub fn Objects.behind(self, start: [ObjectId]) -> Set<ObjectId> {
+  reached(start, id => @inputs(id))
+}
+
+// Whether it's one object in each run of the task.
+pub fn Objects.is_single(self, id: ObjectId) -> Bool {
+  reached([id], each => if @origin(each) is :made(_, _) | :returned(_, _) {
+    []
+  } else {
+    @inputs(each)
+  }).all(each => not @is_repeated(each) and @origin(each) is not :item(_, none))
 }
 
 // A root that's like no other.
@@ -95,7 +153,11 @@ pub fn Objects.made(
   is_inside: Bool = false,
 ) -> ObjectId {
   key = (origin, is_inside)
-  if @ids.get(key) is some(known) { return known }
+  if @ids.get(key) is some(known) {
+    if key.0 is :returned(_, _) { @entries[known].is_repeated = true }
+    return known
+  }
+
   id = @fresh(sharing, object, key.0)
   @ids[key] = id
   id
@@ -139,7 +201,7 @@ pub fn Objects.item_cell(self, container: ObjectId, key: ObjectId?) -> Cell? {
     :computed
   }
 
-  Cell { ..home, field: home.field.item(written) }
+  Cell { ..home, field: home.field.item(written), container, key }
 }
 
 pub fn Objects.inside(

@@ -45,3 +45,7 @@ pub fn mismatch_in(files: [(Str, Str)]) -> Text? {
   is_match = found == marked and races.size == marked.count(mark => mark.starts_with("R"))
   if is_match { none } else { "found {races.size}: {found.keys()} in {files}" }
 }
+
+pub fn is_reported(code: Str) -> Bool {
+  not search.find_races(schedule.schedule_of(project_of([("a.py", code)])).tasks).is_empty()
+}

@@ -1,6 +1,8 @@
 // Works out which tasks a program can run. A function that's only called by others isn't one: it
 // runs as part of their tasks, with the locks that they hold.
 import ./kinds { Kinds }
+import ./objects { Objects }
+import ./picks { Picker, Run }
 import ./project { Project, ScopeId }
 import ./task { Task }
 import ./walk { Launch, Start, Walk }
@@ -32,10 +34,14 @@ pub fn schedule_of(project: Project) -> Schedule {
   var planner = Planner { project, kinds }
   planner.find_tasks()
   overlapping = planner.overlapping()
+  runs = planner.take_runs(overlapping)
+  var picker = Picker(project, kinds, runs)
 
   var schedule = Schedule { tasks: [], shallow: [] }
   for launch, causes in planner.running {
+    run = planner.position(launch)
     edit walked = planner.walks[launch]
+    picker.fill_in(run, edit walked.steps)
     task = Task {
       name: walked.main else project.title(launch.function),
       steps: replace(edit walked.steps, []),
@@ -131,6 +137,36 @@ fn Planner.overlapping(self) -> Set<Launch> {
 
     if found.size == before { return found }
   }
+}
+
+fn Planner.position(self, launch: Launch) -> Size {
+  @walks.position(launch) else panic("every task was walked")
+}
+
+// One for each walk. A function that's only a helper may be called by anyone, as far as these show.
+fn Planner.take_runs(edit self, overlapping: Set<Launch>) -> List<Run> {
+  var runs = List<Run>()
+  for launch in @walks.keys() {
+    causes = @running.get(launch) else Causes { is_entry: true }
+    starts = causes.starts.map(((parent, start)) => (@position(parent), start.handover))
+    is_once = if @running.has(launch) {
+      not overlapping.has(launch)
+    } else {
+      walk.is_program(@project, launch.function)
+    }
+
+    edit walked = @walks[launch]
+    runs.push(Run {
+      function: launch.function,
+      objects: replace(edit walked.objects, Objects()),
+      assignments: if launch.arguments.is_empty() { walked.assignments } else { [] },
+      is_entry: causes.is_entry,
+      is_once,
+      starts,
+    })
+  }
+
+  runs
 }
 
 fn Causes.is_one_per_object(self) -> Bool {

@@ -1,5 +1,6 @@
 // Follows each fact through its task, looking for a pause in which it can go stale.
 import ./field { Field }
+import ./lock { Hold }
 import ./race { Race }
 import ./task { Read, Reliance, Site, StepId, Task, Write }
 
@@ -40,7 +41,7 @@ fn propose(tasks: [Task]) -> List<Race> {
 }
 
 // All that decides whether a write can spoil a read, apart from which task makes it.
-data Likeness { site: Site, field: Field, is_own: Bool, locks: List<(Field, Bool?)> }
+data Likeness { site: Site, field: Field, is_own: Bool, locks: List<Hold> }
 
 // A helper's write turns up in every task that calls it. Two of those are enough, since one of them
 // isn't the reader.
@@ -51,7 +52,7 @@ fn writes_by_label(tasks: [Task]) -> Map<Text, List<(Size, StepId)>> {
       :write(write) = step.event else continue
       if write.is_setup { continue }
 
-      locks = write.locks.map(lock => (lock.field, lock.shares_holder(write.cell)))
+      locks = write.locks.map(lock => lock.over(write.cell))
       likeness = Likeness {
         site: step.site,
         field: write.cell.field,

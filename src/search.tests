@@ -1,4 +1,4 @@
-import ./steps { cell, courier_read, courier_write, straight_task }
+import ./steps { lock, courier_read, courier_write, straight_task }
 import ./task { Event }
 
 type Move = check | look | claim_it | pause | pause_with_a | pause_with_b
@@ -10,8 +10,8 @@ fn event_of(move: Move) -> Event {
     :look => :read(Read { ..courier_read(), is_checked: false })
     :claim_it => :write(Write { ..courier_write(), is_setup: true })
     :pause => :pause([])
-    :pause_with_a => :pause([cell("a")])
-    :pause_with_b => :pause([cell("b")])
+    :pause_with_a => :pause([lock("a")])
+    :pause_with_b => :pause([lock("b")])
   }
 }
 
@@ -22,7 +22,7 @@ test "the search finds a race whenever some walk through the graph is one" (
   var reader = straight_task([Event.read(courier_read())] + moves.map(move => event_of(move)))
   size = reader.steps.size
   for (from, to) in jumps { reader.steps[Int(from) % size].next.push(Int(to) % size) }
-  tasks = [reader, straight_task([:write(courier_write([cell("a")]))])]
+  tasks = [reader, straight_task([:write(courier_write([lock("a")]))])]
 
   // Try every walk. A shortest race visits no step more than twice.
   var walks: List<List<StepId>> = [[0]], is_any_real = false

@@ -1,15 +1,18 @@
 // Small hand-made tasks, for the tests of the rules. Object 0 is a parcel and 1 is its courier.
 import ./field { Field }
+import ./lock { Lock }
 import ./task { Cell, Event, Place, Read, Site, Step, Task, Write }
 
 pub fn cell(name: Str) -> Cell { Cell { field: Field { owner: :some_object, name } } }
+
+pub fn lock(name: Str) -> Lock { Lock { cell: cell(name) } }
 
 pub fn courier_read() -> Read {
   place = Place { path: [0, 1], text: "parcel.courier" }
   Read { place, cells: [Cell { ..cell("courier"), holder: 0 }], is_checked: true }
 }
 
-pub fn courier_write(take locks: List<Cell> = []) -> Write {
+pub fn courier_write(take locks: List<Lock> = []) -> Write {
   Write { place: courier_read().place, cell: courier_read().cells[0], locks }
 }
 

@@ -1,9 +1,10 @@
 // Tells a race as two columns, one for each task, with time running down the page.
 import printf
 import unicode
+import ./lock { Lock }
 import ./project { File }
 import ./race { Race }
-import ./task { Cell, Reliance, Site, Task }
+import ./task { Reliance, Site, Task }
 
 const code_columns = 56  // Longer lines of code are cut short, so that the two sides fit together.
 
@@ -51,11 +52,11 @@ pub fn tell(race: Race, tasks: [Task], files: [File]) -> Text {
   story
 }
 
-fn holding(locks: [Cell]) -> Text {
+fn holding(locks: [Lock]) -> Text {
   if locks.is_empty() {
     ""
   } else {
-    ", holding {locks.map(lock => lock.field.name).join(" and ")}"
+    ", holding {locks.map(lock => lock.cell.field.name).join(" and ")}"
   }
 }
 

@@ -1,5 +1,6 @@
 // A task as a graph of the steps that matter to other tasks, and how two steps bear on each other.
 import ./field { Field }
+import ./lock { Lock, PickId, Tie }
 
 pub type StepId = Size    // a position in a Task's steps
 pub type ObjectId = Size  // the identity of a Python object, within one task
@@ -25,12 +26,18 @@ pub data Step {
 pub type Event =
   | read(Read)
   | write(Write)
-  | pause(List<Cell>)     // with the locks that stay held throughout
+  | pause(List<Lock>)     // with the locks that stay held throughout
   | call(List<ObjectId>)  // of code that wasn't followed, with the objects that it concerns
   | junction
 
-// A field of a particular object, if that's known. A lock is named by where it's kept.
-pub data Cell { field: Field, holder: ObjectId? = none }
+// A field of a particular object, if that's known.
+pub data Cell {
+  field: Field,
+  holder: ObjectId? = none,
+  container: ObjectId? = none,  // if it's an item
+  key: ObjectId? = none,
+  ties: List<(PickId, Tie)> = [],  // what picks both this and one of the task's locks
+}
 
 pub data Place {
   path: List<ObjectId>,  // for self.jobs[id], that's self, self.jobs and self.jobs[id]
@@ -49,7 +56,7 @@ pub data Read {
 pub data Write {
   place: Place,
   cell: Cell,
-  locks: List<Cell> = [],
+  locks: List<Lock> = [],
   is_setup: Bool = false,  // whether it's made before any other task can be running
 }
 
@@ -83,7 +90,7 @@ pub fn starts_with(path: [ObjectId], start: [ObjectId]) -> Bool {
 }
 
 // Whether another task can make this write during a pause in which the reader holds `held`.
-pub fn Write.can_spoil(self, read: Read, held: [Cell]) -> Bool {
+pub fn Write.can_spoil(self, read: Read, held: [Lock]) -> Bool {
   not @is_setup
     and not (@place.is_own and read.place.is_own)
     and read.cells.any(
@@ -102,29 +109,26 @@ pub fn Task.competes_with_itself(self, write: Write) -> Bool {
 }
 
 // Whether a lock keeps `write` out of a pause in which the reader of `cell` holds `held`.
-pub fn is_locked_out(write: Write, cell: Cell, held: [Cell]) -> Bool {
+pub fn is_locked_out(write: Write, cell: Cell, held: [Lock]) -> Bool {
   // **Both hold it.** A lock that only one of the tasks holds protects nothing.
   claim if result {
     any ours in held {
-      any theirs in write.locks { ours.field.may_be(theirs.field) }
+      any theirs in write.locks { ours.cell.field.may_be(theirs.cell.field) }
     }
   }
 
   // **One lock is enough,** whatever else they hold, if it's a lock that no object keeps.
   claim every ours in held {
-    if ours.holder is none and write.locks.has(ours) and ours.field.may_be(ours.field) { result }
+    if ours.cell.holder is none
+        and ours.keeper is none
+        and ours.keys.is_empty()
+        and write.locks.has(ours)
+        and ours.cell.field.may_be(ours.cell.field) {
+      result
+    }
   }
 
-  held.any(ours => write.locks.any(theirs => is_same_lock(ours, cell, theirs, write.cell)))
-}
-
-// Where each account has a lock, holding this account's doesn't exclude a task that writes to it
-// while holding another's.
-fn is_same_lock(ours: Cell, our_data: Cell, theirs: Cell, their_data: Cell) -> Bool {
-  if not ours.field.may_be(theirs.field) { return false }
-  is_ours_beside = ours.shares_holder(our_data) else return true
-  is_theirs_beside = theirs.shares_holder(their_data) else return true
-  is_ours_beside == is_theirs_beside
+  held.any(ours => write.locks.any(theirs => ours.over(cell).is_same(theirs.over(write.cell))))
 }
 
 pub fn Cell.shares_holder(self, other: Cell) -> Bool? { (try @holder) == (try other.holder) }

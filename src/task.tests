@@ -1,4 +1,4 @@
-import ./steps { cell, courier_read, courier_write, straight_task }
+import ./steps { cell, lock, courier_read, courier_write, straight_task }
 
 fn read_of(take path: List<ObjectId>, known: Size = 1) -> Read {
   Read { ..courier_read(), place: Place { path, text: "" }, known }
@@ -20,16 +20,16 @@ test "a write settles a read of its own object only" {
 
 test "a lock has to be the same one on both sides" {
   data = courier_read().cells[0]
-  expect is_locked_out(courier_write([cell("a"), cell("b")]), data, [cell("b")])
-  expect not is_locked_out(courier_write([cell("a")]), data, [cell("b")])
-  expect not is_locked_out(courier_write([cell("a")]), data, [])
-  expect not is_locked_out(courier_write(), data, [cell("a")])
+  expect is_locked_out(courier_write([lock("a"), lock("b")]), data, [lock("b")])
+  expect not is_locked_out(courier_write([lock("a")]), data, [lock("b")])
+  expect not is_locked_out(courier_write([lock("a")]), data, [])
+  expect not is_locked_out(courier_write(), data, [lock("a")])
 }
 
 test "one parcel's lock doesn't stand in for another's" {
   data = courier_read().cells[0]
-  own = Cell { ..cell("lock"), holder: 0 }
-  other = Cell { ..cell("lock"), holder: 9 }
+  own = Lock { cell: Cell { ..cell("lock"), holder: 0 } }
+  other = Lock { cell: Cell { ..cell("lock"), holder: 9 } }
   expect is_locked_out(courier_write([own]), data, [own])
   expect not is_locked_out(courier_write([other]), data, [own])
 }

@@ -1,6 +1,7 @@
 // Builds a task's graph as its code is walked, and keeps track of which reads each value came from.
+import ./lock { Lock }
 import ./objects { Objects }
-import ./task { Cell, Event, ObjectId, Site, Step, StepId, Write }
+import ./task { Event, ObjectId, Site, Step, StepId, Write }
 
 pub type ValueId = Size
 pub type Variable = Size
@@ -17,7 +18,7 @@ pub data Flow {
   ends: List<StepId> = [],  // the steps that may have come last, or none if nothing gets here
   variables: Map<Variable, ValueId> = Map(),
   guards: List<Guard> = [],
-  locks: List<Cell> = [],
+  locks: List<Lock> = [],
 }
 
 pub fn Flow.is_dead(self) -> Bool { @ends.is_empty() }
@@ -186,7 +187,7 @@ pub fn Trace.return_guards(edit self, before: Size) {
 }
 
 // The top of a loop, where each variable has a value that later rounds can add parents to.
-pub data LoopHead { step: StepId, variables: Map<Variable, ValueId> }
+pub data LoopHead { step: StepId, variables: Map<Variable, ValueId>, first_object: ObjectId }
 
 pub fn Trace.open_loop(edit self, take site: Site) -> LoopHead {
   for variable, before in copy @flow.variables {
@@ -194,10 +195,15 @@ pub fn Trace.open_loop(edit self, take site: Site) -> LoopHead {
     @flow.variables[variable] = value
   }
 
-  LoopHead { step: @add(:junction, site), variables: @flow.variables }
+  LoopHead {
+    step: @add(:junction, site),
+    variables: @flow.variables,
+    first_object: @objects.count(),
+  }
 }
 
 pub fn Trace.close_loop(edit self, head: LoopHead, last: Flow) {
+  @objects.repeat_from(head.first_object)
   for end in last.ends { @steps[end].next.push(head.step) }
   for variable, value in last.variables {
     if head.variables.get(variable) is some(top) { @values[top].parents.push(value) }

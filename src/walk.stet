@@ -10,7 +10,8 @@ part walk_starts
 
 import ./field { Field, Owner }
 import ./kinds { Kind, Kinds }
-import ./objects { Object, Origin }
+import ./lock { Lock }
+import ./objects { Object, Objects, Origin }
 import ./project { Meaning, Project, ScopeId }
 import ./syntax { Argument, Attempt, BlockId, Clause, Context, Expr, ExprId, Statement }
 import ./task { Cell, Event, ObjectId, Read, Site, Step, StepId, Write }
@@ -30,6 +31,7 @@ type Walker {
   commands: Set<(ScopeId, ExprId)> = Set(),  // the expressions whose results are dropped
   callers_guards: Size = 0,  // how many of the guards were there when this function was called
   starts: List<Start> = [],
+  assignments: List<Assignment> = [],
   main: Text? = none,
   is_keeping_result: Bool = false,  // whether the value being worked out goes into an attribute
   open_loops: Size = 0,
@@ -51,7 +53,12 @@ pub data Walk {
   starts: List<Start>,
   main: Text?,          // the coroutine that it runs the event loop with
   receiver: ObjectId?,  // its self, if it's a method
+  assignments: List<Assignment>,
+  objects: Objects,  // empty, unless it has locks, starts or assignments that need them
 }
+
+// Of a variable that tasks share.
+pub data Assignment { variable: ObjectId, value: ObjectId, is_in_loop: Bool }
 
 pub fn walk(project: Project, kinds: Kinds, launch: Launch) -> Walk {
   function = launch.function
@@ -68,9 +75,19 @@ pub fn walk(project: Project, kinds: Kinds, launch: Launch) -> Walk {
     }
 
     this = passed.first_where(((name, _)) => name == kinds.receiver(function))
+    steps = walker.trace.finish(is_first: is_program(project, function))
+    needs_objects = not walker.starts.is_empty()
+      or not walker.assignments.is_empty()
+      or steps.any(step => step.event is :pause([_, ..]) | :write(Write { locks: [_, ..], .. }))
     return Walk {
       receiver: this.map(((_, value)) => walker.trace.object(value)),
-      steps: walker.trace.finish(is_first: is_program(project, function)),
+      steps,
+      assignments: walker.assignments,
+      objects: if needs_objects {
+        replace(edit walker.trace.objects, Objects())
+      } else {
+        Objects()
+      },
       followed: walker.followed,
       handed_on: walker.handed_on,
       is_shallow: walker.is_shallow,

@@ -82,9 +82,11 @@ fn Walker.comprehension(edit self, clauses: [Clause], results: [ExprId]) -> Valu
     }
   }
 
+  first_object = @trace.objects.count()
   @open_loops += 1
   values = results.map(each => @evaluate(each))
   @open_loops -= 1
+  @trace.objects.repeat_from(first_object)
   @trace.flow.guards = guards
   for variable in own {
     if variables.get(variable) is some(outer) {

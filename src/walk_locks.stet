@@ -17,22 +17,20 @@ fn Walker.is_lock(self, id: ObjectId) -> Bool {
 }
 
 // What other tasks call this lock. One that they can't reach keeps nobody out.
-fn Walker.shared_lock(self, id: ObjectId) -> Cell? {
-  if @is_lock(id) and not @trace.objects.is_private(id) {
-    @trace.objects.get(id).home
-  } else {
-    none
-  }
+fn Walker.shared_lock(self, id: ObjectId) -> Lock? {
+  if not @is_lock(id) or @trace.objects.is_private(id) { return none }
+  Lock { cell: try @trace.objects.get(id).home, object: id }
 }
 
 fn Walker.hold(edit self, id: ObjectId) {
   if @shared_lock(id) is some(lock) { @trace.flow.locks.push(lock) }
 }
 
-fn Walker.release(edit self, lock: Cell) {
-  if @trace.flow.locks.find_last_where(held => held.field == lock.field) is some(at) {
-    @trace.flow.locks.remove(at)
-  }
+fn Walker.release(edit self, lock: Lock) {
+  at = @trace.flow.locks.find_last_where(held => held == lock)
+    else @trace.flow.locks.find_last_where(held => held.cell.field == lock.cell.field)
+    else return
+  @trace.flow.locks.remove(at)
 }
 
 // Returns none, having done nothing, if it's not a lock's method.
@@ -52,11 +50,11 @@ fn Walker.lock_method(
       if use is :awaited { @pause(at) }
       @hold(lock)
     }
-    "release" => if shared is some(cell) { @release(cell) }
+    "release" => if shared is some(held) { @release(held) }
 
     // A Condition lets go of its lock while it waits.
     "wait" | "wait_for" if use is :awaited => {
-      if shared is some(cell) { @release(cell) }
+      if shared is some(held) { @release(held) }
       @pause(at)
       @hold(lock)
       if arguments is [predicate] and @kind(@reach(predicate.value).object) is :defined(function) {

@@ -229,12 +229,27 @@ fn Walker.write(edit self, reach: Reach, cell: Cell?, at: ExprId, values: [Value
   shared = cell else return @absorb(reach, values)
   for value in values { @trace.objects.publish(@trace.object(value)) }
 
+  if shared.container != reach.object and values.last() is some(value) {
+    @note_kept(reach.object, @trace.object(value))
+  }
+
   place = @trace.objects.place(reach.object, reach.text)
   @add(
     :write(Write { place, cell: shared, locks: @trace.flow.locks }),
     at,
     reach.parents + reach.keys + values,
   )
+}
+
+// Where an object is kept shows which tasks get the same one. Every function is walked on its own,
+// so a walk leaves out the assignments of those that it calls.
+fn Walker.note_kept(edit self, place: ObjectId, value: ObjectId) {
+  @trace.objects.keep(value, place)
+  if @stack.size == 1
+      and @trace.objects.origin(place) is :variable(_, _)
+      and @trace.objects.origin(value) != :literal("None") {
+    @assignments.push(Assignment { variable: place, value, is_in_loop: @open_loops > 0 })
+  }
 }
 
 // A private object that's given a value is from then on worked out from it.

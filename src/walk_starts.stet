@@ -6,8 +6,12 @@ pub data Launch { function: ScopeId, arguments: List<Given> = [] }
 
 pub data Given { parameter: Text, kind: Kind, home: Field? }
 
+// The objects that a task is started with, by the parameters and variables that it finds them in.
+pub type Handover = List<(Origin, ObjectId)>
+
 pub data Start {
   launch: Launch,
+  handover: Handover,
   site: (ScopeId, ExprId),
   is_in_loop: Bool,
   is_background: Bool,  // whether it looks like the one worker that an object keeps running
@@ -30,10 +34,25 @@ fn Walker.start(edit self, at: ExprId, function: ScopeId, passed: Passed) {
     @project.scope(@scope()).name is "__init__" | "__post_init__" | "__aenter__" | "start"
   @starts.push(Start {
     launch: Launch { function, arguments },
+    handover: @handover(function, passed),
     site: (@scope(), at),
     is_in_loop: @open_loops > 0,
     is_background: @kinds.receiver(function) is not none and (is_setting_up or @is_keeping_result),
   })
+}
+
+fn Walker.handover(self, function: ScopeId, passed: Passed) -> Handover {
+  var handover = passed.map(((name, value)) => (Origin.parameter(name), @trace.object(value)))
+  for name in @project.scope(function).mentions {
+    if @project.lookup(function, name) is :variable(owner, _)
+        and owner != function
+        and @project.is_local(owner, name)
+        and @local(owner, name) is some(value) {
+      handover.push((:variable(owner, name), @trace.object(value)))
+    }
+  }
+
+  handover
 }
 
 fn Walker.receive(edit self, arguments: [Given]) -> Passed {

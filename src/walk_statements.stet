@@ -43,7 +43,9 @@ fn Walker.statement(edit self, statement: Statement) {
       head = @trace.open_loop(@site(clause.items))
       if clause.is_async { @pause(clause.items) }
       finished = copy @trace.flow
+      @open_loops += 1
       @store(clause.target, @each_of(items))
+      @open_loops -= 1
       @repeat(head, finished, body, otherwise)
     }
     :breaks => @jump(:broke)
@@ -192,7 +194,7 @@ fn Walker.context(edit self, context: Context, body: BlockId) {
 // What runs on every way out of a try or a with.
 type Cleanup =
   | statements(BlockId)
-  | exit(List<Cell>, ExprId?)  // the locks to release, and where it pauses
+  | exit(List<Lock>, ExprId?)  // the locks to release, and where it pauses
 
 // `outer` has the jumps that were pending when the try or the with began.
 fn Walker.leave(edit self, take outer: Map<Jump, Flow>, cleanup: Cleanup) {

@@ -1,0 +1,94 @@
+// A lock that a task holds, and whether another task is sure to hold that very lock.
+import ./field { Field }
+import ./identity { Identity, Link }
+import ./task { Cell, ObjectId }
+
+pub data Lock {
+  cell: Cell,  // where it's kept
+  object: ObjectId = 0,
+  keeper: Pick? = none,  // for shop.locks[sku], that's shop
+  keys: List<Pick> = [],
+}
+
+pub type PickId = Size  // within one task
+
+// Something that decides which lock a task gets.
+pub data Pick { id: PickId, identity: Identity }
+
+// How a pick goes with some data.
+pub type Tie =
+  | loose
+  | same_thing     // what picks the lock picks the data too
+  | through(Text)  // it's this attribute of what picks the data, as parcel.id is
+
+// A lock as it bears on one piece of data, in terms that mean the same in every task.
+pub data Hold { field: Field, is_beside: Bool?, keeper: Choice, keys: List<Choice> }
+pub data Choice { identity: Identity, tie: Tie }
+
+pub fn Lock.over(self, data: Cell) -> Hold {
+  Hold {
+    field: @cell.field,
+    is_beside: @cell.shares_holder(data),
+    keeper: @keeper.map(pick => pick.over(data)) else no_choice(),
+    keys: @keys.map(pick => pick.over(data)),
+  }
+}
+
+fn Pick.over(self, data: Cell) -> Choice {
+  Choice { identity: @identity, tie: data.ties.first_where(tie => tie.0 == @id)?.1 else :loose }
+}
+
+// A lock that's passed in doesn't show what picked it.
+fn no_choice() -> Choice {
+  Choice { identity: :presumed([Link { text: "", bond: :alias }]), tie: :loose }
+}
+
+// Whether two tasks that touch the same data get the same lock.
+pub fn Hold.is_same(self, other: Hold) -> Bool {
+  @field.may_be(other.field) and @has_same_keeper(other) and have_same_keys(@keys, other.keys)
+}
+
+fn Hold.has_same_keeper(self, other: Hold) -> Bool {
+  (ours, theirs) = (@keeper, other.keeper)
+  if ours.is_shown_to_be(theirs) { return true }
+
+  // Holding this account's lock doesn't exclude a task that writes to it while holding another's.
+  if @is_beside is some(a) and other.is_beside is some(b) and a != b { return false }
+  if ours.tie is not :loose and theirs.tie is not :loose { return ours.goes_with(theirs) }
+
+  if ours.identity is :varying {
+    return ours.tie is not :loose and theirs.identity is :presumed(_)
+  }
+
+  if theirs.identity is :varying {
+    return theirs.tie is not :loose and ours.identity is :presumed(_)
+  }
+
+  not ours.identity.is_apart_from(theirs.identity)
+}
+
+fn have_same_keys(ours: [Choice], theirs: [Choice]) -> Bool {
+  common = min(ours.size, theirs.size)
+  for at in 0..common {
+    if not ours[at].is_shown_to_be(theirs[at]) and not ours[at].goes_with(theirs[at]) {
+      return false
+    }
+  }
+
+  ours[common..].all(key => key.is_settled()) and theirs[common..].all(key => key.is_settled())
+}
+
+fn Choice.is_settled(self) -> Bool { @tie is not :loose or @identity is :shown(_) }
+
+fn Choice.is_shown_to_be(self, other: Choice) -> Bool {
+  @identity is :shown(_) and @identity == other.identity
+}
+
+// Whether the same data leads both tasks to the same thing.
+fn Choice.goes_with(self, other: Choice) -> Bool {
+  match (@tie, other.tie) {
+    (:loose, _) | (_, :loose) => false
+    (:through(ours), :through(theirs)) => ours == theirs
+    else => true
+  }
+}

@@ -1,0 +1,129 @@
+// Works out what picks each lock that a task holds. That needs all the tasks, since one may be
+// given its objects by those that start it.
+part picks_identities
+part picks_ties
+
+import ./identity { Bond, Identity, Link, any_of }
+import ./kinds { Kinds }
+import ./lock { Lock, Pick, PickId, Tie }
+import ./objects { Objects, Origin, reached }
+import ./project { Project, ScopeId }
+import ./task { Cell, ObjectId, Step }
+import ./walk { Assignment, Handover }
+
+pub type RunId = Size
+
+// A function that was walked, and how it comes to run.
+pub data Run {
+  function: ScopeId,
+  objects: Objects,
+  assignments: List<Assignment>,
+  is_entry: Bool,  // whether it may be given anything
+  is_once: Bool,
+  starts: List<(RunId, Handover)>,
+}
+
+pub type Picker {
+  project: read Project,
+  kinds: read Kinds,
+  runs: [Run],
+  assigned: Map<Origin, List<(RunId, Assignment)>> = Map(),  // by the variables
+  identities: Map<(RunId, ObjectId), Identity> = Map(),
+  names: Map<(Text, List<Identity>), Size> = Map(),  // numbers for what's worked out from others
+}
+
+pub fn Picker.new(project: Project, kinds: Kinds, runs: [Run]) -> Picker {
+  var picker = Picker { project, kinds, runs }
+  for id, run in runs {
+    for assignment in run.assignments {
+      variable = run.objects.origin(assignment.variable)
+      picker.assigned.get_or_insert(variable, []).push((id, assignment))
+    }
+  }
+
+  picker
+}
+
+// The objects that one pick may be. There are several if branches lead to different locks.
+data Options { objects: List<ObjectId>, is_keeper: Bool }
+
+// Gives each lock in the steps its picks, and ties those to the data that they go with.
+pub fn Picker.fill_in(edit self, run: RunId, edit steps: List<Step>) {
+  var picks = Set<Options>()
+  for edit step in steps {
+    if edit step.event is :pause(held) { @describe(run, edit held, edit picks) }
+    if edit step.event is :write(write) { @describe(run, edit write.locks, edit picks) }
+  }
+
+  if picks.is_empty() { return }
+
+  var ties = Map<Cell, List<(PickId, Tie)>>()
+  for edit step in steps {
+    if edit step.event is :write(write) { @tie_up(run, edit write.cell, picks, edit ties) }
+    if edit step.event is :read(read) {
+      for edit cell in read.cells { @tie_up(run, edit cell, picks, edit ties) }
+    }
+  }
+}
+
+fn Picker.describe(edit self, run: RunId, edit locks: List<Lock>, edit picks: Set<Options>) {
+  for edit lock in locks {
+    var keepers = List<ObjectId>(), keys = List<List<ObjectId>>()
+    for option in options_for(@runs[run].objects, lock.object) {
+      (keeper, its_keys) = @parts_of(run, option)
+      if keeper is some(id) { keepers.push_unique(id) }
+      if keys.size < its_keys.size { keys.grow_to(its_keys.size, []) }
+      for at, key in its_keys { keys[at].push_unique(key) }
+    }
+
+    if not keepers.is_empty() {
+      lock.keeper = @pick(run, Options { objects: keepers, is_keeper: true }, edit picks)
+    }
+
+    for objects in keys {
+      lock.keys.push(@pick(run, Options { objects, is_keeper: false }, edit picks))
+    }
+  }
+}
+
+fn Picker.pick(edit self, run: RunId, options: Options, edit picks: Set<Options>) -> Pick {
+  picks.add(options)
+  id = picks.position(options) else panic("it was just added")
+  Pick { id, identity: any_of(options.objects.map(object => @settled(run, object))) }
+}
+
+// The locks that an object may be. A new one goes by the place that it was put in.
+fn options_for(objects: Objects, lock: ObjectId) -> List<ObjectId> {
+  var seen = Set.of([lock]), done = 0, options = List<ObjectId>()
+  while done < seen.size {
+    id = seen.key_at(done)
+    done += 1
+    if objects.origin(id) is :either(a, b) {
+      seen.extend([a, b])
+    } else {
+      options.push(objects.kept_at(id) else id)
+    }
+  }
+
+  options
+}
+
+// A lock's keeper and its keys.
+fn Picker.parts_of(edit self, run: RunId, lock: ObjectId) -> (ObjectId?, List<ObjectId>) {
+  runs = @runs
+  objects = runs[run].objects
+  match objects.origin(lock) {
+    :item(container, key) => {
+      (keeper, keys) = @parts_of(run, container)
+      (keeper, keys + [key else lock])
+    }
+    :attribute(owner, _) => (owner, [])
+    :variable(_, _) => (objects.path(lock)[0], [])
+
+    // After the first argument, those that stay the same are settings, such as a timeout.
+    :returned(_, inputs) if inputs.size > 1 =>
+      (inputs[0], [inputs[1]] + inputs[2..].filter(id => @identity(run, id) is :varying))
+    :returned(_, inputs) => (inputs.first(), [])
+    else => (none, [])
+  }
+}

@@ -1,0 +1,120 @@
+import ./samples { is_reported }
+
+const globals = """
+  import asyncio
+  locks, stock, parcels = defaultdict(asyncio.Lock), dict(), dict()
+  class Shop:
+      def __init__(self): self.lock = asyncio.Lock()
+  def new_shop(): return Shop()
+  north, south = Shop(), Shop()
+  NAME = "pen"
+  def lock_of(key):
+      lock = locks.get(key)
+      if lock is None: lock = locks[key] = asyncio.Lock()
+      return lock
+  """
+
+// Whether two runs of one task are kept apart.
+fn protects(lock: Str, data: Str) -> Bool { protects_in("if True:", lock, data) }
+
+// `around` opens a block that the lock is taken in.
+fn protects_in(around: Str, lock: Str, data: Str) -> Bool {
+  not is_reported("""
+    {globals}
+    async def work(parcel, order, user, sku):
+        {around}
+            async with {lock}:
+                if {data}: {data} = await plan()
+    """)
+}
+
+test protects {
+  "locks[sku]", "stock[sku]"                              => true
+  "locks[sku]", "stock[user][sku]"                        => true
+  "locks[sku]", "stock[sku].count"                        => true
+  "locks[sku]", "stock[user]"                             => false
+  "locks[sku]", "north.count"                             => false
+  "locks[user][sku]", "stock[sku]"                        => false
+  "locks[NAME, sku]", "stock[sku]"                        => true
+  "locks[hash(sku) % 8]", "stock[sku.upper()]"            => true
+  "locks[UUID(sku)]", "(await load(sku)).count"           => true
+  "locks[order.sku]", "stock[order.sku]"                  => true
+  "locks[order.user]", "stock[order.sku]"                 => false
+  "locks[order['user']]", "stock[order['sku']]"           => false
+  "locks[parcel.id]", "parcel.van.driver"                 => true
+  "locks[NAME]", "stock[sku]"                             => true
+  "locks[current_user()]", "stock[sku]"                   => false
+  "lock_of(sku)", "stock[sku]"                            => true
+  "lock_of(user)", "stock[sku]"                           => false
+  "north.get_lock(sku, timeout=north.wait)", "stock[sku]" => true
+  "north.get_lock('stock', user)", "stock[sku]"           => false
+  "user.get_lock()", "stock[sku]"                         => false
+  "parcel.van.lock", "parcel.courier"                     => true
+  "parcels[user].lock", "stock[sku]"                      => false
+  "find_shop(user).lock", "stock[sku]"                    => false
+  "the_shop().lock", "stock[sku]"                         => true
+  "(north.lock if user else south.lock)", "stock[sku]"    => false
+}
+
+test "a lock and its data are followed through other names" {
+  expect protects_in("for key, each in parcels.items():", "locks[key]", "each.courier")
+  expect protects_in("for each in list(parcels.values()):", "each.lock", "each.courier")
+  expect protects_in("async with checked_out(sku) as each:", "locks[sku]", "each.courier")
+  expect not protects_in("for each in parcel.candidates:", "each.lock", "parcel.courier")
+  expect not protects_in("for a, b in order:", "locks[a]", "stock[b]")
+}
+
+// Whether a write under one lock is kept out of a pause under another.
+fn keeps_out(ours: Str, theirs: Str, rest: Str) -> Bool {
+  not is_reported("""
+    {globals}
+    async def buy(parcel, lock):
+        async with {ours}:
+            if parcel.count: parcel.count = await pay()
+    async def recall(parcel, lock):
+        async with {theirs}: parcel.count = 0
+    {rest}
+    """)
+}
+
+test keeps_out {
+  "north.lock", "north.lock", ""                      => true
+  "north.lock", "shop.lock", "shop = north"           => true
+  "north.lock", "shop.lock", "shop = south"           => false
+  "a.lock", "b.lock", "a, b = new_shop(), new_shop()" => false
+  "a.lock", "b.lock", "a, b = hire(), hire()"         => false
+  "a.lock", "b.lock", "def get(): return north\na = get(); b = get()" => true
+  "a.lock", "north.lock", "a = None\ndef go():\n global a\n a = Shop()" => false
+  "parcels['a'].lock", "parcels['b'].lock", ""        => false
+  "locks[NAME]", "locks['pen']", ""                   => true
+  "locks[parcel.id]", "locks['pen']", ""              => false
+  "locks[parcel.id]", "locks[parcel.zone]", ""        => false
+  "lock", "lock", ""                                  => true
+}
+
+// Whether weigh's runs are kept apart, when `rest` starts them.
+fn is_shown_same(rest: Str) -> Bool {
+  not is_reported("""
+    {globals}
+    async def weigh(shop):
+        async with shop.lock:
+            if stock[1]: stock[1] = await read_scale()
+    {rest}
+    """)
+}
+
+test is_shown_same {
+  "async def main(): await gather(weigh(north), weigh(north))"                  => true
+  "async def main(): await gather(weigh(north), weigh(south))"                  => false
+  "def on_message(): create_task(weigh(north))"                                 => true
+  "def on_message(): create_task(weigh(Shop()))"                                => false
+  "def on_message(shop): create_task(weigh(shop))"                              => false
+  "async def main():\n s = await connect()\n while True: create_task(weigh(s))" => true
+  "async def main():\n while True: create_task(weigh(await connect()))"         => false
+  "async def main(): await gather(weigh(hire()), weigh(hire()))"                => false
+  "async def main(): await gather(*[weigh(s) for s in shops()])"                => false
+  "for s in shops(): create_task(weigh(s))"                                     => false
+  "async def go(s):\n create_task(weigh(s))\n create_task(go(s))\ncreate_task(go(north))" => true
+  "async def go(s):\n async def one(): await weigh(s)\n gather(one(), one())\ngo(north)" => true
+  "async def go(s):\n async def one(): await weigh(s)\n gather(one(), one())"   => false
+}

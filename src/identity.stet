@@ -40,9 +40,11 @@ pub fn Identity.is_apart_from(self, other: Identity) -> Bool {
     (a, b) = (ours[ours.size - back], theirs[theirs.size - back])
     if a.bond is :alias or b.bond is :alias { return false }
 
-    are_made = a.bond is :made(_) and b.bond is :made(_)
-    if a.text != b.text or (are_made and a != b) {
-      return are_made or ours[..ours.size - back] == theirs[..theirs.size - back]
+    // What was passed in may be kept under another name elsewhere, but not beside itself.
+    are_own =
+      (a.bond is :made(_) or back == ours.size) and (b.bond is :made(_) or back == theirs.size)
+    if a.text != b.text or (a.bond is :made(_) and b.bond is :made(_) and a != b) {
+      return are_own or ours[..ours.size - back] == theirs[..theirs.size - back]
     }
   }
 

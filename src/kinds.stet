@@ -25,11 +25,20 @@ table detail(kind: Kind) -> Int {
 
 pub fn clearest(kinds: [Kind]) -> Kind { kinds.max_by(kind => detail(kind)) else :unknown }
 
+// Where an attribute gets its value. If it's set in several ways, the last of these counts.
+pub type Supply =
+  | declared    // only annotated, as a dataclass's parameter is
+  | from_class  // one value for all the class's objects
+  | own         // made for each object
+  | passed      // from a parameter
+  | borrowed    // from a global or another attribute
+
 pub type Kinds {
   project: read Project,
   held: Map<(ScopeId, Text), Kind> = Map(),  // by variables, and by the attributes of classes
   lineages: Map<ScopeId, List<ScopeId>> = Map(),
   passed_in: Map<(ScopeId, Text), Text> = Map(),
+  supplies: Map<(ScopeId, Text), Supply> = Map(),
   lock_attributes: Set<Text> = Set(),
   classes_with: Map<Text, List<ScopeId>> = Map(),  // by the names of their methods
 }
@@ -86,11 +95,45 @@ fn Kinds.learn(edit self, id: ScopeId, binding: Binding) {
   if @project.scope(owner).kind is not :class_body { return }
 
   if kind is :lock { @lock_attributes.add(binding.name) }
+  var supply = if binding.to is :assigned(value) { @supply_of(id, value) } else { Supply.declared }
+
+  // Other values in a class's body are defaults, or describe columns.
+  is_constant = binding.name == binding.name.upper_ascii()
+  if supply is :from_class and kind is :unknown | :foreign | :external(_) and not is_constant {
+    supply = :declared
+  }
+
+  edit known = @supplies.get_or_insert((owner, binding.name), supply)
+  if Int(supply) > Int(known) { known = supply }
+
   if binding.to is :assigned(value)
       and @project.source_of(id).exprs[value].form is :variable(name)
       and @project.scope(id).parameters.any(parameter => parameter.name == name) {
     @passed_in[(owner, binding.name)] = name
   }
+}
+
+fn Kinds.supply_of(self, id: ScopeId, value: ExprId) -> Supply {
+  form = @project.source_of(id).exprs[value].form
+  if form == :constant("None") { return :declared }
+  if @project.scope(id).kind is :class_body or @has_decorator(id, "classmethod") {
+    has_factory = form is :call(_, arguments)
+      and arguments.any(each => each.label is some("default_factory" | "factory"))
+    return if has_factory { :own } else { :from_class }
+  }
+
+  options = match form {
+    :variable(name) => {
+      if @project.scope(id).parameters.any(each => each.name == name) { return :passed }
+      return if @project.lookup(id, name) == :variable(id, name) { :own } else { :borrowed }
+    }
+    :attribute(_, _) => return :borrowed
+    :either(options) => options
+    :choice(_, a, b) => [a, b]
+    else => return :own
+  }
+
+  options.map(option => @supply_of(id, option)).max_by(supply => Int(supply)) else :own
 }
 
 fn Kinds.owner_of(self, id: ScopeId, binding: Binding) -> ScopeId? {
@@ -113,10 +156,11 @@ pub fn Kinds.receiver(self, function: ScopeId) -> Text? {
 }
 
 pub fn Kinds.has_decorator(self, function: ScopeId, name: Str) -> Bool {
-  @project.scope(function).decorators.any(
-    id => @project.source_of(function).exprs[id].form is :variable(last) | :attribute(_, last)
-      and last == name
-  )
+  exprs = @project.source_of(function).exprs
+  @project.scope(function).decorators.any(id => {
+    named = if exprs[id].form is :call(callee, _) { callee } else { id }
+    exprs[named].form is :variable(last) | :attribute(_, last) and last == name
+  })
 }
 
 // The class, and then its ancestors.
@@ -134,6 +178,20 @@ pub fn Kinds.of_attribute(self, class: ScopeId?, name: Str) -> Kind {
 // The parameter that an attribute was set from, which other objects may have been given too.
 pub fn Kinds.parameter_behind(self, class: ScopeId, name: Str) -> Text? {
   @lineage(class).filter_map(each => @passed_in.get((each, name))).first()
+}
+
+// With the first class that sets the attribute, or else the first that declares it.
+pub fn Kinds.supply(self, class: ScopeId, name: Str) -> (ScopeId, Supply)? {
+  found =
+    @lineage(class).filter_map(each => @supplies.get((each, name)).map(supply => (each, supply)))
+  found.first_where(((_, supply)) => supply is not :declared) else found.first()
+}
+
+// The attributes that a dataclass's constructor takes, in order.
+pub fn Kinds.declared_attributes(self, class: ScopeId) -> List<Text> {
+  bindings = @lineage(class).reversed().flat_map(each => copy @project.scope(each).bindings)
+  Set.of(bindings.filter_map(each => if each.to is :annotated(_) { copy each.name } else { none }))
+    .into_list()
 }
 
 // The definitions of a method in the first class that has any. A property may have several.

@@ -15,15 +15,15 @@ pub type PickId = Size  // within one task
 // Something that decides which lock a task gets.
 pub data Pick { id: PickId, identity: Identity }
 
-// How a pick goes with some data.
-pub type Tie =
-  | loose
-  | same_thing     // what picks the lock picks the data too
-  | through(Text)  // it's this attribute of what picks the data, as parcel.id is
+// How a pick follows from what picks some data.
+pub data Tie {
+  attribute: Text? = none,      // the id of parcel.id
+  labels: List<Identity> = [],  // the "stock" of ("stock", sku)
+}
 
 // A lock as it bears on one piece of data, in terms that mean the same in every task.
 pub data Hold { field: Field, is_beside: Bool?, keeper: Choice, keys: List<Choice> }
-pub data Choice { identity: Identity, tie: Tie }
+pub data Choice { identity: Identity, tie: Tie? }
 
 pub fn Lock.over(self, data: Cell) -> Hold {
   Hold {
@@ -35,12 +35,12 @@ pub fn Lock.over(self, data: Cell) -> Hold {
 }
 
 fn Pick.over(self, data: Cell) -> Choice {
-  Choice { identity: @identity, tie: data.ties.first_where(tie => tie.0 == @id)?.1 else :loose }
+  Choice { identity: @identity, tie: data.ties.first_where(tie => tie.0 == @id)?.1 }
 }
 
 // A lock that's passed in doesn't show what picked it.
 fn no_choice() -> Choice {
-  Choice { identity: :presumed([Link { text: "", bond: :alias }]), tie: :loose }
+  Choice { identity: :presumed([Link { text: "", bond: :alias }]), tie: none }
 }
 
 // Whether two tasks that touch the same data get the same lock.
@@ -54,14 +54,14 @@ fn Hold.has_same_keeper(self, other: Hold) -> Bool {
 
   // Holding this account's lock doesn't exclude a task that writes to it while holding another's.
   if @is_beside is some(a) and other.is_beside is some(b) and a != b { return false }
-  if ours.tie is not :loose and theirs.tie is not :loose { return ours.goes_with(theirs) }
+  if ours.tie is not none and theirs.tie is not none { return ours.goes_with(theirs) }
 
   if ours.identity is :varying {
-    return ours.tie is not :loose and theirs.identity is :presumed(_)
+    return ours.tie is not none and theirs.identity is :presumed(_)
   }
 
   if theirs.identity is :varying {
-    return theirs.tie is not :loose and ours.identity is :presumed(_)
+    return theirs.tie is not none and ours.identity is :presumed(_)
   }
 
   not ours.identity.is_apart_from(theirs.identity)
@@ -78,7 +78,7 @@ fn have_same_keys(ours: [Choice], theirs: [Choice]) -> Bool {
   ours[common..].all(key => key.is_settled()) and theirs[common..].all(key => key.is_settled())
 }
 
-fn Choice.is_settled(self) -> Bool { @tie is not :loose or @identity is :shown(_) }
+fn Choice.is_settled(self) -> Bool { @tie is not none or @identity is :shown(_) }
 
 fn Choice.is_shown_to_be(self, other: Choice) -> Bool {
   @identity is :shown(_) and @identity == other.identity
@@ -86,9 +86,7 @@ fn Choice.is_shown_to_be(self, other: Choice) -> Bool {
 
 // Whether the same data leads both tasks to the same thing.
 fn Choice.goes_with(self, other: Choice) -> Bool {
-  match (@tie, other.tie) {
-    (:loose, _) | (_, :loose) => false
-    (:through(ours), :through(theirs)) => ours == theirs
-    else => true
-  }
+  (some(ours), some(theirs)) = (@tie, other.tie) else return false
+  ours.labels == theirs.labels
+    and (ours.attribute is none or theirs.attribute is none or ours.attribute == theirs.attribute)
 }

@@ -4,10 +4,11 @@ part picks_identities
 part picks_ties
 
 import ./identity { Bond, Identity, Link, any_of }
-import ./kinds { Kinds }
+import ./kinds { Kind, Kinds, Supply }
 import ./lock { Lock, Pick, PickId, Tie }
 import ./objects { Objects, Origin, reached }
 import ./project { Project, ScopeId }
+import ./survey { Survey }
 import ./task { Cell, ObjectId, Step }
 import ./walk { Assignment, Handover }
 
@@ -26,14 +27,15 @@ pub data Run {
 pub type Picker {
   project: read Project,
   kinds: read Kinds,
+  survey: read Survey,
   runs: [Run],
   assigned: Map<Origin, List<(RunId, Assignment)>> = Map(),  // by the variables
   identities: Map<(RunId, ObjectId), Identity> = Map(),
   names: Map<(Text, List<Identity>), Size> = Map(),  // numbers for what's worked out from others
 }
 
-pub fn Picker.new(project: Project, kinds: Kinds, runs: [Run]) -> Picker {
-  var picker = Picker { project, kinds, runs }
+pub fn Picker.new(project: Project, kinds: Kinds, survey: Survey, runs: [Run]) -> Picker {
+  var picker = Picker { project, kinds, survey, runs }
   for id, run in runs {
     for assignment in run.assignments {
       variable = run.objects.origin(assignment.variable)
@@ -117,7 +119,8 @@ fn Picker.parts_of(edit self, run: RunId, lock: ObjectId) -> (ObjectId?, List<Ob
       (keeper, keys) = @parts_of(run, container)
       (keeper, keys + [key else lock])
     }
-    :attribute(owner, _) => (owner, [])
+    :attribute(owner, name) if @in_common(run, owner, name) is not none => (lock, [])
+    :attribute(owner, name) if @is_kept_by(run, owner, name) => (owner, [])
     :variable(_, _) => (objects.path(lock)[0], [])
 
     // After the first argument, those that stay the same are settings, such as a timeout.
@@ -126,4 +129,12 @@ fn Picker.parts_of(edit self, run: RunId, lock: ObjectId) -> (ObjectId?, List<Ob
     :returned(_, inputs) => (inputs.first(), [])
     else => (none, [])
   }
+}
+
+// Whether each object has its own lock in this attribute. One that an object was given is matched
+// by its name, unless that object was itself picked.
+fn Picker.is_kept_by(edit self, run: RunId, owner: ObjectId, name: Str) -> Bool {
+  if @supply(run, owner, name) is none | some((_, :own)) { return true }
+  @identity(run, owner) is :varying
+    and @class_of_self(run, @runs[run].objects.origin(owner)) is none
 }

@@ -78,18 +78,21 @@ fn keeps_out(ours: Str, theirs: Str, rest: Str) -> Bool {
 }
 
 test keeps_out {
-  "north.lock", "north.lock", ""                      => true
-  "north.lock", "shop.lock", "shop = north"           => true
-  "north.lock", "shop.lock", "shop = south"           => false
-  "a.lock", "b.lock", "a, b = new_shop(), new_shop()" => false
-  "a.lock", "b.lock", "a, b = hire(), hire()"         => false
+  "north.lock", "north.lock", ""                        => true
+  "north.lock", "shop.lock", "shop = north"             => true
+  "north.lock", "shop.lock", "shop = south"             => false
+  "a.lock", "b.lock", "a, b = new_shop(), new_shop()"   => false
+  "a.lock", "b.lock", "a, b = hire(), hire()"           => false
   "a.lock", "b.lock", "def get(): return north\na = get(); b = get()" => true
   "a.lock", "north.lock", "a = None\ndef go():\n global a\n a = Shop()" => false
-  "parcels['a'].lock", "parcels['b'].lock", ""        => false
-  "locks[NAME]", "locks['pen']", ""                   => true
-  "locks[parcel.id]", "locks['pen']", ""              => false
-  "locks[parcel.id]", "locks[parcel.zone]", ""        => false
-  "lock", "lock", ""                                  => true
+  "a.lock", "a.till.lock", "class Big(Shop):\n def fit(self): self.till = Shop()\ndef new(): return Big()\na = new()" => false
+  "parcels['a'].lock", "parcels['b'].lock", ""          => false
+  "locks[NAME]", "locks['pen']", ""                     => true
+  "locks[parcel.id]", "locks['pen']", ""                => false
+  "locks[parcel.id]", "locks[parcel.zone]", ""          => false
+  "locks['buy', parcel]", "locks['recall', parcel]", "" => false
+  "locks['a', parcel.id]", "locks['a', parcel.id]", ""  => true
+  "lock", "lock", ""                                    => true
 }
 
 // Whether weigh's runs are kept apart, when `rest` starts them.
@@ -117,4 +120,102 @@ test is_shown_same {
   "async def go(s):\n create_task(weigh(s))\n create_task(go(s))\ncreate_task(go(north))" => true
   "async def go(s):\n async def one(): await weigh(s)\n gather(one(), one())\ngo(north)" => true
   "async def go(s):\n async def one(): await weigh(s)\n gather(one(), one())"   => false
+}
+
+// Whether self.lock keeps two runs of a method apart. `init` is the constructor's body.
+fn own_lock_protects(init: Str, data: Str, rest: Str) -> Bool {
+  not is_reported("""
+    import asyncio
+    LOCK, stock, p = asyncio.Lock(), dict(), receive()
+    class Courier:
+        def __init__(self, given=None, lock=None): {init}
+        async def take(self, parcel):
+            async with self.lock:
+                if {data}: {data} = await plan()
+    {rest}
+    """)
+}
+
+const own_lock = "self.lock = asyncio.Lock(); self.jobs = dict(); self.given = given"
+
+fn protects_other_data(rest: Str) -> Bool { own_lock_protects(own_lock, "parcel.courier", rest) }
+
+test protects_other_data {
+  ""                                => true
+  "ann = Courier()"                 => true
+  "def one(): return Courier()\ndef other(): return Courier()" => true
+  "ann, bob = Courier(), Courier()" => false
+  "def hire(): return [Courier() for _ in range(3)]" => false
+  "def hire(all): all.append(Courier())\nfor _ in range(3): hire(team)" => false
+  "class Bike(Courier): pass\nclass Van(Courier): pass\nteam = Bike(), Van()" => false
+  "@lru_cache()\ndef get(): return Courier()\ndef go(): get(); get()" => true
+  "ann, bob = Courier(), Courier()\ngather(ann.take(p), ann.take(p))" => true
+  "ann = Courier()\ndef main(): gather(ann.take(p), Courier().take(p))" => false
+  "def serve(parcels):\n ann = Courier()\n for p in parcels: create_task(ann.take(p))" => true
+}
+
+test "self.lock protects an object's own data, but not what several were given" {
+  two = "ann, bob = Courier(dict()), Courier(dict())"
+  expect own_lock_protects(own_lock, each("self.count", "self.jobs[1]", "self.given[1]"), two)
+  expect not own_lock_protects(own_lock, "stock[self.sku]", two)
+
+  sharing = each("ann, bob = Courier(stock), Courier(stock)", "[Courier(stock) for _ in team]")
+  expect not own_lock_protects(own_lock, "self.given[1]", sharing)
+}
+
+test "several objects may have one lock between them" {
+  init = each("self.lock = LOCK", "self.lock = lock or LOCK", "pass\n    lock = asyncio.Lock()")
+  expect own_lock_protects(init, "parcel.courier", "ann, bob = Courier(), Courier()")
+  expect own_lock_protects("self.lock = lock", "parcel.courier", "Courier(lock=a), Courier(lock=b)")
+}
+
+test "the lock of an object that couriers are given is one lock if they're given one object" {
+  class = each(
+    "class Courier:\n  def __init__(self, shop): self.shop = shop",
+    "class Courier:\n  shop: Shop",
+  )
+  second = each("north", "south")
+  expect (second == "south") == is_reported("""
+    {globals}
+    {class}
+      async def take(self, parcel):
+        async with self.shop.lock:
+          if parcel.courier: parcel.courier = await plan()
+    team = Courier(north), Courier({second})
+    """)
+}
+
+test "two objects that one object makes have two locks" {
+  second = each("north", "south")
+  expect (second == "south") == is_reported("""
+    {globals}
+    class Mall:
+      def __init__(self): self.north, self.south, self.count = Shop(), Shop(), 0
+      async def buy(self):
+        async with self.north.lock: self.count -= await pay()
+      async def recall(self):
+        async with self.{second}.lock: self.count = 0
+    """)
+}
+
+test "each shop's lock protects its own data" {
+  expect not is_reported("""
+    {globals}
+    async def buy():
+      async with north.lock: north.count -= await pay()
+    async def recall():
+      async with south.lock: south.count = 0
+    """)
+}
+
+test "a default or a column in a class's body isn't one key for all its objects" {
+  field = each("user: str = ''", "user = Column()", "user: str")
+  expect is_reported("""
+    {globals}
+    class Order:
+      {field}
+    def sample(ann): return Order(user=ann), Order(user=ann)
+    async def buy(order: Order):
+      async with locks[order.user]: stock[1] -= await pay()
+    """)
 }

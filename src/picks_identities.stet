@@ -27,7 +27,7 @@ fn Picker.work_out(edit self, run: RunId, id: ObjectId) -> Identity {
     }
     :variable(owner, _) if @project.scope(owner).kind is :module => @of_variable(origin)
     :variable(_, _) | :parameter(_) => @handed_over(run, origin)
-    :attribute(owner, name) => @identity(run, owner).then(Link { text: ".{name}", bond: :part })
+    :attribute(owner, name) => @of_attribute(run, owner, name)
     :item(container, some(key)) => {
       text = @name_of(run, "[]", [key]) else return :varying
       @identity(run, container).then(Link { text, bond: :part })
@@ -39,6 +39,61 @@ fn Picker.work_out(edit self, run: RunId, id: ObjectId) -> Identity {
     :returned(name, inputs) => @of_result(run, name, inputs)
     :made(maker, _) => @of_made(run, id, maker)
     :either(a, b) => any_of([@identity(run, a), @identity(run, b)])
+  }
+}
+
+fn Picker.of_attribute(edit self, run: RunId, owner: ObjectId, name: Str) -> Identity {
+  if @in_common(run, owner, name) is some(identity) { return identity }
+
+  bond: Bond = match @supply(run, owner, name) {
+    some((class, :own)) => :made(class)
+    some((_, :borrowed)) => :alias
+    else => :part
+  }
+
+  @identity(run, owner).then(Link { text: ".{name}", bond })
+}
+
+fn Picker.class_of(self, run: RunId, id: ObjectId) -> ScopeId? {
+  match @kind_of(run, id) {
+    :instance(class) => class
+    :defined(class) if @project.scope(class).kind is :class_body => class
+    else => none
+  }
+}
+
+// The walk doesn't know the class of what a factory made for a global.
+fn Picker.kind_of(self, run: RunId, id: ObjectId) -> Kind {
+  objects = @runs[run].objects
+  if objects.get(id).kind is not :unknown { return objects.get(id).kind }
+  if objects.origin(id) is :attribute(owner, name) {
+    return @kinds.of_attribute(@class_of(run, owner), name)
+  }
+
+  var variable = copy objects.origin(id), seen = Set<Origin>()
+  while seen.add(variable) and @assigned.get(variable) is some([(assigner, only)]) {
+    theirs = @runs[assigner].objects
+    if theirs.get(only.value).kind is not :unknown { return theirs.get(only.value).kind }
+    variable = theirs.origin(only.value)
+  }
+
+  :unknown
+}
+
+fn Picker.supply(self, run: RunId, owner: ObjectId, name: Str) -> (ScopeId, Supply)? {
+  @kinds.supply(try @class_of(run, owner), name)
+}
+
+// The attribute's value, if all the objects of the class have the same one.
+fn Picker.in_common(self, run: RunId, owner: ObjectId, name: Str) -> Identity? {
+  class = try @class_of(run, owner)
+  (setter, supply) = @kinds.supply(class, name) else (class, Supply.declared)
+  common = root("{setter}.{name}", :alias)
+  if supply is :from_class or name == "__class__" { return :shown(common) }
+  if @survey.common.has((class, name)) and not @survey.varied.has((class, name)) {
+    :presumed(common)
+  } else {
+    none
   }
 }
 
@@ -146,7 +201,10 @@ fn Picker.handed_over(edit self, run: RunId, origin: Origin) -> Identity {
 
   identity = any_of(options)
   if identity is not :varying { return identity }
-  if options.any(option => option.is_apart_from(options[0])) { return :varying }
+
+  // Where the starts don't show which object self is, it goes by how many are made.
+  steady = options.filter(option => option is not :varying)
+  if steady.any(option => option.is_apart_from(steady[0])) { return :varying }
   @as_self(run, origin) else :varying
 }
 
@@ -173,5 +231,7 @@ fn Picker.class_of_self(self, run: RunId, origin: Origin) -> ScopeId? {
 
 fn Picker.as_self(self, run: RunId, origin: Origin) -> Identity? {
   class = try @class_of_self(run, origin)
+  is_class = origin is :parameter(_) and @kinds.has_decorator(@runs[run].function, "classmethod")
+  if @survey.several.has(class) and not is_class { return :varying }
   :presumed(root("self {class}", :alias))
 }

@@ -2,7 +2,12 @@
 part of picks
 
 // For stock[order.sku], the owner is stock, order.sku picks it too, and order is behind those.
-data Pickers { owners: Set<ObjectId>, direct: Set<ObjectId>, behind: Set<ObjectId> }
+data Pickers {
+  owner: ObjectId?,
+  owners: Set<ObjectId>,
+  direct: Set<ObjectId>,
+  behind: Set<ObjectId>,
+}
 
 // `known` has the ties of the cells that came before.
 fn Picker.tie_up(
@@ -17,9 +22,8 @@ fn Picker.tie_up(
     var ties = List<(PickId, Tie)>()
     for id in 0..picks.size {
       options = picks.key_at(id)
-      if options.objects.all(object => @follows(run, object, options.is_keeper, pickers)) {
-        ties.push((id, @tie_of(run, options, cell, pickers)))
-      }
+      found = options.objects.filter_map(object => @tie(run, object, options.is_keeper, pickers))
+      if found.size == options.objects.size { ties.push((id, found[0])) }
     }
 
     known[cell] = ties
@@ -32,6 +36,7 @@ fn Picker.pickers_of(self, run: RunId, owner: ObjectId?, key: ObjectId?) -> Pick
   objects = @runs[run].objects
   start = [owner, key].filter_map(id => id)
   owners = reached([owner].filter_map(id => id), id => match objects.origin(id) {
+    :attribute(_, _) if @is_common(run, id) => []
     :attribute(outer, _) | :item(outer, _) => [outer]
     :either(a, b) => [a, b]
     else => [objects.kept_at(id)].filter_map(place => place)
@@ -46,21 +51,31 @@ fn Picker.pickers_of(self, run: RunId, owner: ObjectId?, key: ObjectId?) -> Pick
     }
   })
 
-  Pickers { owners, direct, behind: objects.behind(start) }
+  behind = reached(start, id => if @is_common(run, id) { [] } else { objects.inputs(id) })
+  Pickers { owner, owners, direct: direct.intersection(behind), behind }
 }
 
-// Whether some of what the object is worked out from picks the data, and the rest doesn't vary.
-fn Picker.follows(edit self, run: RunId, object: ObjectId, is_keeper: Bool, data: Pickers) -> Bool {
+// What several objects have in common is none's own, and isn't picked by any of them.
+fn Picker.is_common(self, run: RunId, id: ObjectId) -> Bool {
+  :attribute(owner, name) = @runs[run].objects.origin(id) else return false
+  class = @class_of(run, owner) else return false
+  @survey.common.has((class, name)) or @supply(run, owner, name) is some((_, :from_class))
+}
+
+// There's a tie if some of what the object is worked out from picks the data, and the rest is
+// steady.
+fn Picker.tie(edit self, run: RunId, object: ObjectId, is_keeper: Bool, data: Pickers) -> Tie? {
   runs = @runs
   objects = runs[run].objects
-  var seen = Set.of([(object, false)]), done = 0, is_tied = false
+  var seen = Set.of([(object, false)]), done = 0, is_tied = false, labels = List<Identity>()
   while done < seen.size {
     (id, is_looked_into) = seen.key_at(done)
     done += 1
 
     // The lock of self, or of an object that nothing picks, goes only with that object's own data.
     origin = objects.origin(id)
-    is_steady = @identity(run, id) is not :varying
+    identity = @identity(run, id)
+    is_steady = identity is not :varying
     is_picker = if is_keeper and (is_steady or @class_of_self(run, origin) is not none) {
       data.owners.has(id)
     } else if is_looked_into {
@@ -80,26 +95,35 @@ fn Picker.follows(edit self, run: RunId, object: ObjectId, is_keeper: Bool, data
       else => origin.inputs()
     }
 
-    if inputs.is_empty() and not is_steady { return false }
-    for at, input in inputs {
-      seen.add((input, is_looked_into or (at == 0 and origin is :attribute(_, _) | :item(_, _))))
+    if inputs.is_empty() and not is_steady { return none }
+
+    is_label = not is_keeper and not is_looked_into and identity is :shown(_)
+    if is_label and origin is not :worked_out(_, _) | :definition(_) | :external(_) {
+      labels.push(identity)
+    }
+
+    for input in inputs {
+      seen.add((input, is_looked_into or origin is :attribute(_, _) | :item(_, _)))
     }
   }
 
-  is_tied
+  if is_tied {
+    Tie { attribute: @attribute_of(run, object, is_keeper, data), labels }
+  } else {
+    none
+  }
 }
 
 // parcel.id and parcel.zone both go with parcel.courier, but not with each other.
-fn Picker.tie_of(self, run: RunId, options: Options, cell: Cell, data: Pickers) -> Tie {
-  [pick] = options.objects else return :same_thing
-  if data.behind.has(pick) { return :same_thing }
+fn Picker.attribute_of(self, run: RunId, pick: ObjectId, is_keeper: Bool, data: Pickers) -> Text? {
+  if data.behind.has(pick) { return none }
 
   objects = @runs[run].objects
   (owner, name) = match objects.origin(pick) {
     :attribute(owner, name) => (owner, name)
     :item(owner, some(key)) if objects.origin(key) is :literal(text) => (owner, text)
-    else => return :same_thing
+    else => return none
   }
 
-  if options.is_keeper or owner == cell.holder { :through(name) } else { :same_thing }
+  if is_keeper or owner == data.owner { name } else { none }
 }

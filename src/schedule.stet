@@ -4,6 +4,7 @@ import ./kinds { Kinds }
 import ./objects { Objects }
 import ./picks { Picker, Run }
 import ./project { Project, ScopeId }
+import ./survey { Survey }
 import ./task { Task }
 import ./walk { Launch, Start, Walk }
 
@@ -35,7 +36,9 @@ pub fn schedule_of(project: Project) -> Schedule {
   planner.find_tasks()
   overlapping = planner.overlapping()
   runs = planner.take_runs(overlapping)
-  var picker = Picker(project, kinds, runs)
+  var survey = Survey {}
+  for _, walked in planner.walks { survey.add(walked.survey) }
+  var picker = Picker(project, kinds, survey, runs)
 
   var schedule = Schedule { tasks: [], shallow: [] }
   for launch, causes in planner.running {

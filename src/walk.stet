@@ -13,6 +13,7 @@ import ./kinds { Kind, Kinds }
 import ./lock { Lock }
 import ./objects { Object, Objects, Origin }
 import ./project { Meaning, Project, ScopeId }
+import ./survey { Setting, Survey }
 import ./syntax { Argument, Attempt, BlockId, Clause, Context, Expr, ExprId, Statement }
 import ./task { Cell, Event, ObjectId, Read, Site, Step, StepId, Write }
 import ./trace { Flow, LoopHead, Trace, ValueId, Variable }
@@ -32,6 +33,7 @@ type Walker {
   callers_guards: Size = 0,  // how many of the guards were there when this function was called
   starts: List<Start> = [],
   assignments: List<Assignment> = [],
+  settings: List<Setting> = [],
   main: Text? = none,
   is_keeping_result: Bool = false,  // whether the value being worked out goes into an attribute
   open_loops: Size = 0,
@@ -54,6 +56,7 @@ pub data Walk {
   main: Text?,          // the coroutine that it runs the event loop with
   receiver: ObjectId?,  // its self, if it's a method
   assignments: List<Assignment>,
+  survey: Survey,
   objects: Objects,  // empty, unless it has locks, starts or assignments that need them
 }
 
@@ -83,6 +86,7 @@ pub fn walk(project: Project, kinds: Kinds, launch: Launch) -> Walk {
       receiver: this.map(((_, value)) => walker.trace.object(value)),
       steps,
       assignments: walker.assignments,
+      survey: Survey.of(kinds, walker.trace.objects, walker.settings),
       objects: if needs_objects {
         replace(edit walker.trace.objects, Objects())
       } else {

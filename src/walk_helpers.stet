@@ -226,12 +226,28 @@ fn Walker.enter(edit self, passed: Passed) {
 
 fn Walker.construct(edit self, at: ExprId, kind: Kind, arguments: [Argument]) -> ValueId {
   given = arguments.map(argument => @evaluate(argument.value))
-  origin = Origin.made(@scope(), given.map(value => @trace.object(value)))
-  made =
-    @trace.value(@trace.objects.fresh(:private, Object { kind }, origin), [@trace.remotely(given)])
-  if kind is :instance(class)
-      and @kinds.methods(@kinds.lineage(class), "__init__").last() is some(init) {
+  inputs = given.map(value => @trace.object(value))
+
+  // A cached function makes its object once, however often it's called.
+  is_cached = ["cache", "lru_cache"].any(name => @kinds.has_decorator(@scope(), name))
+  origin: Origin = if is_cached {
+    :returned(@project.title(@scope()), inputs)
+  } else {
+    :made(@scope(), inputs)
+  }
+
+  owner = @trace.objects.fresh(:private, Object { kind }, origin)
+  made = @trace.value(owner, [@trace.remotely(given)])
+  :instance(class) = kind else return made
+
+  if @kinds.methods(@kinds.lineage(class), "__init__").last() is some(init) {
     _ = @follow(at, init, @pass(init, made, arguments, given))
+  } else if not arguments.is_empty() {
+    names = @kinds.declared_attributes(class)
+    for position, argument in arguments {
+      name = argument.label else names.get(position) else continue
+      @settings.push(Setting { owner, name, value: inputs[position] })
+    }
   }
 
   made

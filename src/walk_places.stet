@@ -174,6 +174,10 @@ fn Walker.store(edit self, target: ExprId, value: ValueId) {
 
       is_private = @trace.objects.is_private(base.object)
       if is_private { @trace.objects.lend(base.object, name, @trace.object(value)) }
+      if @trace.objects.origin(base.object) is :made(_, _) {
+        @settings.push(Setting { owner: base.object, name, value: @trace.object(value) })
+      }
+
       is_shared = not is_private and not @is_being_made(base.object)
       reach = @reach_attribute(base, name)
       @write(reach, if is_shared { reach.cells.last() } else { none }, target, [value])

@@ -73,8 +73,9 @@ def make_case(rng, number):
     maker = rng.choice(["Shop", "new_shop"])
     main = f"async def main():\n    parcel = receive()\n    await gather({starts})" * (rng.random() < 0.5)
     code = PROGRAM.format(tasks=tasks, maker=maker, main=main)
-    # The cases are read as one program, so each needs fields of its own.
-    return Case(code.replace("count", f"count{number}"), data.replace("count", f"count{number}"), is_method)
+    # The cases are read as one program, so each needs fields and methods of its own.
+    code, data = (re.sub("count|buy|recall", rf"\g<0>{number}", text) for text in (code, data))
+    return Case(code, data, is_method)
 
 
 class Blocked(Exception):
@@ -111,7 +112,7 @@ def calls_of(case, module):
     if "main" not in module:
         owner = vars(module["Shop"]) if case.is_method else module
         shops, parcels = [module["north"], module["south"]], [Parcel(), Parcel()]
-        tasks = [owner["buy"], owner["recall"]]
+        tasks = [task for name, task in owner.items() if name.startswith(("buy", "recall"))]
         return list(itertools.product(tasks, itertools.product(shops, parcels, [1, 2], ["pen", "ink"])))
 
     calls = []
@@ -132,13 +133,13 @@ def races(case):
     exec(re.sub("from outside.*", "", case.code), module)
     calls = calls_of(case, module)
     for buy, arguments in calls:
-        if buy.__name__ != "buy":
+        if not buy.__name__.startswith("buy"):
             continue
         with contextlib.closing(buy(*arguments)) as run:
             run.send(None)
             checked = eval(case.data, module, run.cr_frame.f_locals)
             for recall, others in calls:
-                if recall.__name__ == "recall":
+                if recall.__name__.startswith("recall"):
                     with contextlib.suppress(Blocked):
                         list(recall(*others).__await__())
             if eval(case.data, module, run.cr_frame.f_locals) is not checked:

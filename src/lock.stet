@@ -45,8 +45,36 @@ fn no_choice() -> Choice {
 
 // Whether two tasks that touch the same data get the same lock.
 pub fn Hold.is_same(self, other: Hold) -> Bool {
+  // **Not picked by something else.** Nothing that picks either lock can change from run to run
+  // while the data stays the same.
+  claim if result {
+    not @keeper.is_loose()
+      and not other.keeper.is_loose()
+      and (every key in @keys { not key.is_loose() })
+      and (every key in other.keys { not key.is_loose() })
+  }
+
+  // **Not two objects' locks,** unless the data goes with the object for both tasks.
+  claim if result and (@keeper.tie is none or other.keeper.tie is none) {
+    @keeper.identity == other.keeper.identity
+      or not @keeper.identity.is_apart_from(other.keeper.identity)
+  }
+
+  // **One lock protects any data,** if the code shows that both tasks get it.
+  claim if @field.may_be(other.field)
+      and @keeper.identity is :shown(_)
+      and @keeper.identity == other.keeper.identity
+      and @keys.size == other.keys.size
+      and (every at in 0..@keys.size {
+        @keys[at].identity is :shown(_) and @keys[at].identity == other.keys[at].identity
+      }) {
+    result
+  }
+
   @field.may_be(other.field) and @has_same_keeper(other) and have_same_keys(@keys, other.keys)
 }
+
+spec fn Choice.is_loose(self) -> Bool { @identity is :varying and @tie is none }
 
 fn Hold.has_same_keeper(self, other: Hold) -> Bool {
   (ours, theirs) = (@keeper, other.keeper)

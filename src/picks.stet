@@ -21,7 +21,12 @@ pub data Run {
   assignments: List<Assignment>,
   is_entry: Bool,  // whether it may be given anything
   is_once: Bool,
-  starts: List<(RunId, Handover)>,
+  starts: List<(RunId, Handover)>,  // each with the run that makes it
+  handovers: List<Handover>,        // to the tasks that it starts
+}
+
+fn given(handover: Handover, origin: Origin) -> ObjectId? {
+  handover.first_where(each => each.0 == origin)?.1
 }
 
 pub type Picker {
@@ -31,6 +36,7 @@ pub type Picker {
   runs: [Run],
   assigned: Map<Origin, List<(RunId, Assignment)>> = Map(),  // by the variables
   identities: Map<(RunId, ObjectId), Identity> = Map(),
+  handed_ties: Map<Pairing, Tie?> = Map(),
   names: Map<(Text, List<Identity>), Size> = Map(),  // numbers for what's worked out from others
 }
 

@@ -219,3 +219,29 @@ test "a default or a column in a class's body isn't one key for all its objects"
       async with locks[order.user]: stock[1] -= await pay()
     """)
 }
+
+// Whether load's runs are kept apart, when `starts` is in a task that runs many times at once.
+fn is_tied(starts: Str) -> Bool {
+  not is_reported("""
+    {globals}
+    class Parcel: pass
+    async def load(shop, key, parcel):
+        async with shop.lock, locks[key]:
+            if not parcel.van: parcel.van = await find_van()
+    async def on_order(shop, user, parcel):
+        {starts}
+    """)
+}
+
+test is_tied {
+  "create_task(load(shop, user, parcel))"                                      => false
+  "create_task(load(shop, parcel.id, parcel))"                                 => true
+  "create_task(load(shop, user, parcels[user]))"                               => true
+  "create_task(load(parcel.shop, user, parcel))"                               => true
+  "gather(load(shop, parcel.id, parcel), load(shop, user, parcel))"            => false
+  "gather(load(parcel.origin, user, parcel), load(parcel.goal, user, parcel))" => false
+  "s, p = Shop(), Parcel(); gather(load(s, user, p), load(s, user, p))"        => true
+  "s = Shop(); gather(load(s, user, parcel), load(s, user, parcel))"           => false
+  "p = Parcel(); gather(load(Shop(), user, p), load(Shop(), user, p))"         => false
+  "p = Parcel(); [load(Shop(), user, p) for _ in user]"                        => false
+}

@@ -183,7 +183,7 @@ fn Picker.handed_over(edit self, run: RunId, origin: Origin) -> Identity {
 
     if runs[receiver].is_entry { options.push(@from_outside(receiver, wanted)) }
     for (parent, handover) in runs[receiver].starts {
-      id = handover.first_where(given => given.0 == wanted)?.1 else {
+      id = given(handover, wanted) else {
         options.push(@from_outside(receiver, wanted))
         continue
       }

@@ -89,6 +89,12 @@ fn Picker.tie(edit self, run: RunId, object: ObjectId, is_keeper: Bool, data: Pi
       continue
     }
 
+    if @tie_by_starts(run, origin, is_keeper, data) is some(handed) {
+      if id == object { return handed }
+      is_tied = true
+      continue
+    }
+
     inputs = match origin {
       :made(_, _) if not objects.is_private(id) => [objects.kept_at(id)].filter_map(place => place)
       :item(_, none) => []
@@ -126,4 +132,72 @@ fn Picker.attribute_of(self, run: RunId, pick: ObjectId, is_keeper: Bool, data: 
   }
 
   if is_keeper or owner == data.owner { name } else { none }
+}
+
+// Two things that a task is handed: one that picks a lock, and one that picks some data.
+data Pairing { run: RunId, lock: Origin, is_keeper: Bool, data: Origin, owns_data: Bool }
+
+// Two parameters go together if they do at every start, as in work(parcel.id, parcel).
+fn Picker.tie_by_starts(
+  edit self,
+  run: RunId,
+  lock: Origin,
+  is_keeper: Bool,
+  data: Pickers,
+) -> Tie? {
+  runs = @runs
+  if runs[run].is_entry or lock is not :parameter(_) | :variable(_, _) { return none }
+
+  for id in data.behind {
+    origin = runs[run].objects.origin(id)
+    if origin == lock or origin is not :parameter(_) | :variable(_, _) { continue }
+
+    pairing = Pairing {
+      run,
+      lock: copy lock,
+      is_keeper,
+      data: origin,
+      owns_data: data.owners.has(id),
+    }
+
+    if not @handed_ties.has(pairing) {
+      @handed_ties[pairing] = none  // This is the answer for a task that starts itself.
+      ties = runs[run].starts.map(((parent, handover)) => @tie_at_start(pairing, parent, handover))
+      if ties.all(tie => tie == ties[0]) { @handed_ties[pairing] = ties[0] }
+    }
+
+    if @handed_ties[pairing] is some(tie) { return tie }
+  }
+
+  none
+}
+
+fn Picker.tie_at_start(edit self, pairing: Pairing, parent: RunId, handover: Handover) -> Tie? {
+  (lock, data) = (try given(handover, pairing.lock), try given(handover, pairing.data))
+  if pairing.owns_data and @is_only_companion(parent, lock, data) { return Tie {} }
+
+  pickers = if pairing.owns_data {
+    @pickers_of(parent, data, none)
+  } else {
+    @pickers_of(parent, none, data)
+  }
+
+  @tie(parent, lock, pairing.is_keeper, pickers)
+}
+
+// Whether the task makes `data`, and hands it out with `keeper` and with no other of that class.
+// Then each run's data has one lock, as where a test makes a depot and a parcel.
+fn Picker.is_only_companion(self, run: RunId, keeper: ObjectId, data: ObjectId) -> Bool {
+  objects = @runs[run].objects
+  class = @class_of(run, keeper) else return false
+  if objects.origin(data) is not :made(_, _) or not objects.is_single(keeper) { return false }
+
+  @runs[run].handovers.all(handover => {
+    ids = handover.map(each => each.1)
+    not ids.has(data) or ids.all(id => id == keeper or not @is_related(@class_of(run, id), class))
+  })
+}
+
+fn Picker.is_related(self, class: ScopeId?, other: ScopeId) -> Bool {
+  class is some(known) and @kinds.lineage(known).any(each => @kinds.lineage(other).has(each))
 }

@@ -166,6 +166,7 @@ fn Planner.take_runs(edit self, overlapping: Set<Launch>) -> List<Run> {
       is_entry: causes.is_entry,
       is_once,
       starts,
+      handovers: walked.starts.map(start => copy start.handover),
     })
   }
 

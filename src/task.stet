@@ -128,6 +128,11 @@ pub fn is_locked_out(write: Write, cell: Cell, held: [Lock]) -> Bool {
     }
   }
 
+  // **That very lock.** Having the same name isn't enough, and holding the same lock is.
+  claim result == (any ours in held {
+    any theirs in write.locks { ours.over(cell).is_same(theirs.over(write.cell)) }
+  })
+
   held.any(ours => write.locks.any(theirs => ours.over(cell).is_same(theirs.over(write.cell))))
 }
 

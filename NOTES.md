@@ -4,11 +4,13 @@
 - **Does a second check count if the task ignores its answer?** The spec says that a fact checked again is never reported, so it counts, even if the task only logs the answer and then acts anyway.
 - **Is every await a pause?** Awaiting a coroutine that has no pause of its own doesn't really let other tasks run, but it's often a stub. So it counts as a pause, unless that coroutine writes shared data.
 - **Which actions rely on a read?** The spec doesn't say. The choice is under Actions below. It leaves out printing, and writes to unrelated objects.
+- **Are two attributes of one object "the same thing"?** `locks[parcel.id]` protects `parcel.courier`, but `locks[order.user]` is taken not to protect `stock[order.sku]`, since those tasks don't hold one lock.
+- **Which wins where the rules for `self.lock` clash?** What the code shows does. It doesn't protect other data if tasks are started on objects that two functions made, or where one task holds the lock of the object with the field and the other writes that field under another object's.
 
 ## Rules that must always hold
 1. Every finding names a read, a pause, a competing write and a later action that relies on the read, in an order that the code allows.
 2. If I check a fact again after the last pause, it's never reported.
-3. A lock protects me only when both tasks hold it. If they do, I'm not told about that write.
+3. A lock protects me only when both tasks hold that very lock. Having the same name isn't enough. If they do, I'm not told about that write.
 4. If I check, pause and act, and another task can write the field in that pause, I'm told.
 5. My code is only read, and is never run or changed.
 6. A file that couldn't be read is never passed off as clean.
@@ -47,4 +49,7 @@
 ### Locks
 - A lock is an object of a class whose name ends in Lock, a Condition or a Semaphore of 1. So is anything else that has the word lock, locks or mutex in its name, unless it's known to be a container or another library's object.
 - A lock that a task makes and keeps to itself protects nothing, and a Condition isn't held while it's waited for.
-- Two objects' locks are told apart only where one task holds the lock of the object with the field, and the other doesn't. Locks in one dict are taken to be the same unless their keys are written out and differ.
+- README.md says which lock protects what. A lock with several keys protects only data that they all pick, and both tasks have to pick it in the same way, so `locks[parcel.id]` isn't `locks[parcel.zone]`.
+- A method that's called on a parameter holds a lock that's picked from that parameter, even though it writes `self.lock`.
+- A function makes several objects if it does so through a helper that it calls twice or in a loop. An object of a subclass counts for its base class.
+- What a class keeps for all its objects, or what one function gives to several of them, isn't any one's own data. A lock that's kept so is one lock.

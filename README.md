@@ -52,19 +52,42 @@ To mend a finding, check again after the last pause, claim the data before the f
 
 It goes by classes and names, and doesn't work out what conditions mean. So a finding is an interleaving that the code seems to allow, and a clean run isn't a proof. For instance, it reports code that keeps other tasks out with a flag of its own. NOTES.md has the exact rules.
 
+## Which lock protects what
+A lock protects only when both tasks hold that very lock. Code can't always show which lock a task gets, so the rule is:
+
+- **A lock that's picked** by a key that isn't written out, or from a parameter other than `self`, protects only data that's picked by the same thing, directly or through other names and calls. So `parcel.lock` and `locks[parcel.id]` protect `parcel.courier`, and `locks[sku]` protects `stock[sku]`. `courier.lock` and `locks[user]` protect neither.
+- **If the code shows that both tasks get the same lock,** it protects any data. It does for a global, or for a parameter that's given one object wherever the task is started.
+- **`self.lock`** protects that object's own data. It protects other data too, unless one function, or one file's top level, makes several objects of that class, by making two or by a loop.
+- **The locks of separately made objects** are different locks, where the code shows that.
+- **A lock that's itself passed in,** to a task or a constructor, is matched by its name, or by where its starter keeps it.
+
+The rule has limits. It misses a race where:
+- The same thing picks the lock and the data, but other things lead to that data too. `order.lock` passes for `stock[order.sku]`, though two orders may have one sku.
+- Several objects are made by code that wasn't read, or one at a time by a function that's run many times, and each holds its `self.lock`.
+- Two different locks are passed in under one name, as `ann.lock` and `bob.lock` may be.
+- Nothing visible picks the lock's object, as in `(await next_courier()).lock`.
+
+It reports safe code where:
+- Callers that weren't read always pass the same object or key.
+- The lock and the data are picked by different things that always go together, such as `parcel.id` and `parcel.code`.
+- Several objects are made, but each is only ever given data of its own.
+
 ## What's proved
 The program turns each task into a graph of reads, pauses, writes and calls, and searches that. Each finding is checked on every run before it's printed, and the program stops if one fails. It's proved that no finding skips the check, and that for any that passes, in those graphs:
 - There's a read, a later pause and a later action on one path, and another task, or a second run, writes a field that may be the one that was read.
 - The fact isn't checked again on that path after the pause.
 - The write isn't locked out of the pause.
 
-It's also proved that a write is locked out only if both tasks hold what may be the same lock.
+It's also proved that a write is locked out exactly when the two tasks hold locks that count as the same. Given what was found to pick each lock:
+- A lock whose object or key can change while the data stays the same never counts.
+- Nor do the locks of two objects that were told apart, unless each goes with its task's data.
+- A lock whose object and keys are shown to be the same for both tasks always counts.
 
 ## What's only tested
-- Turning Python into those graphs, which includes working out tasks, shared objects and locks.
-- The rules that the proofs rest on: when two fields or locks may be the same, when a read repeats another, and when an action relies on a read.
-- That a lock which both tasks hold does protect.
-- That no race is missed. The search is compared with trying every path. The whole program is compared with real runs of 1,500 generated pairs of tasks, in test/interleavings.py.
+- Turning Python into those graphs, which includes working out tasks, shared objects, locks and what picks them.
+- The rules that the proofs rest on: when two fields may be the same, when two objects are told apart, when a read repeats another, and when an action relies on a read.
+- That a lock which both tasks hold does protect, in the other cases of the rule above.
+- That no race is missed. The search is compared with trying every path. The whole program is compared with real runs of 1,500 generated pairs of tasks, in test/interleavings.py, and of 2,000 pairs that pick their locks in different ways, in test/locks.py.
 - Reading files, printing stories and the exit codes.
 
 A project of a thousand small files takes about three seconds. Python's library and many large packages, read at once as 11,650 files, took under four minutes and 3.7 GB.

@@ -1,4 +1,4 @@
-import ./samples { mismatch, project_of }
+import ./samples { is_reported, mismatch, project_of }
 import ./schedule { schedule_of }
 
 test "the read, the pause and the action may each be in a helper" {
@@ -256,4 +256,58 @@ test "a write is found behind more calls than a plain function follows" {
             send(link)  # A
     """)
     == none
+}
+
+// Ways for one helper to hand a check on to the next, which is `inner`.
+table Layer | body: Str {
+  calls     | "await inner(parcel)"
+  returns   | "return await inner(parcel)"
+  branches  | "if strict(): await inner(parcel)"
+  loops     | "for _ in rules(): await inner(parcel)"
+  skips     | "if lenient(): return\n  await inner(parcel)"
+  leaves    | "await inner(parcel)\n  if done(): return\n  log(parcel)"
+  cleans_up | "try: await inner(parcel)\n  finally: log(parcel)"
+  reraises  | "try: await inner(parcel)\n  except Taken: raise Refused()"
+}
+
+table Refusal  | body: Str {
+  raises       | "if parcel.courier: raise Taken()"
+  asserts      | "assert not parcel.courier"
+  returns_free | "if not parcel.courier: return\n  raise Taken()"
+  may_skip     | "if forced(): return\n  if parcel.courier: raise Taken()"
+  nests        | "if forced(): return\n  if parcel.courier:\n    if strict(): raise Taken()"
+  waits        | "if forced(): return\n  while parcel.courier: await tick()"
+}
+
+type Layers = List<Layer> where it.size <= 8
+
+// Defines `name`, which makes the check under all the layers.
+fn helpers(name: Str, refusal: Refusal, layers: [Layer]) -> Text {
+  var code = "async def {name}(parcel):\n  "
+  for level, layer in layers {
+    inner = "{name}{level}"
+    code.add("{layer.body.replace("inner", inner)}\nasync def {inner}(parcel):\n  ")
+  }
+
+  code + refusal.body
+}
+
+test "a check is found, and a second one counts, whatever helpers it's in" (
+  refusal: Refusal,
+  first: Layers,
+  second: Layers,
+) {
+  certain = second.filter(layer => layer is :calls | :returns | :leaves | :cleans_up | :reraises)
+  code = """
+    {helpers("validate", refusal, first)}
+    {helpers("confirm", :raises, certain)}
+    async def dispatch(parcel):
+      await validate(parcel)
+      await plan()
+      pass
+      parcel.courier = 1
+    """
+
+  expect is_reported(code)
+  expect not is_reported(code.replace("pass", "await confirm(parcel)"))
 }

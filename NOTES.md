@@ -37,7 +37,7 @@
 ### Checks
 - A check is an `if`, a `while`, an `assert`, a `match`, an operand of `and` or `or`, or a lookup whose KeyError is caught. A condition counts as checking all that it mentions.
 - A second check has to read the same field of the same object, with the same key. `setdefault`, `discard` and `pop` with a default check for themselves.
-- A helper that raises on a failed check guards the rest of its caller, but not of that one's caller.
+- A helper that raises on a failed check guards the rest of its caller. Further up, or if the helper can return before the check, only a write of the field relies on it. One whose exception is caught and ignored guards nothing after the `try`.
 - A task that writes the field itself has settled its check, and what it does afterwards isn't reported.
 
 ### Actions

@@ -11,7 +11,12 @@ data Value { object: ObjectId, parents: List<ValueId>, read: StepId?, is_remote:
 // `verdict` stands for the outcome, in the values that depend on which way the code went.
 data Check { condition: ValueId, reads: List<StepId>, verdict: ValueId, is_loop_test: Bool = false }
 
-pub data Guard { check: Size, outcome: Bool, is_from_helper: Bool = false }
+pub data Guard { check: Size, outcome: Bool, checker: Checker = :this_function }
+
+pub type Checker =
+  | this_function
+  | helper
+  | distant_helper  // Only a write of the field that it checked relies on this one.
 
 // What's known at a point in the code, however it was reached.
 pub data Flow {
@@ -122,7 +127,7 @@ pub fn Trace.checked_objects(self, first: Size) -> List<ObjectId> {
   if @flow.is_dead() { return [] }
 
   checks = @flow.guards[first..].filter(
-    guard => not guard.is_from_helper and not @checks[guard.check].is_loop_test
+    guard => guard.checker is :this_function and not @checks[guard.check].is_loop_test
   )
   reads = @reads_behind(checks.map(guard => @checks[guard.check].condition), even_remotely: false)
   Set.of(reads.filter_map(id => if @steps[id].event is :read(read) { read.holder() } else { none }))
@@ -147,7 +152,9 @@ pub fn Trace.join(edit self, take other: Flow) {
 // Joins two ways through one statement. If either may have left it, as by a return or by a helper's
 // exception, getting past it still depends on the checks that were made inside.
 pub fn Trace.rejoin(edit self, take other: Flow, may_have_jumped: Bool) {
-  inside = (@flow.guards + other.guards).filter(guard => may_have_jumped or guard.is_from_helper)
+  inside = (@flow.guards + other.guards).filter(
+    guard => may_have_jumped or guard.checker is not :this_function
+  )
   @join(other)
   @flow.guards = Set.of(@flow.guards + inside).into_list()
 }
@@ -159,7 +166,12 @@ pub fn Trace.merged(edit self, take a: Flow, take b: Flow) -> Flow {
   // Guards are listed oldest first, so two flows have the same ones up to where they parted.
   var common = 0
   while a.guards.get(common) is some(guard) and b.guards.get(common) == guard { common += 1 }
-  verdicts = (a.guards[common..] + b.guards[common..]).map(guard => @checks[guard.check].verdict)
+  parted = a.guards[common..] + b.guards[common..]
+  var verdicts = @verdicts(parted.filter(guard => not guard.is_distant()))
+  if parted.any(guard => guard.is_distant()) {
+    verdicts.push(@remotely(@verdicts(parted.filter(guard => guard.is_distant()))))
+  }
+
   a.guards.truncate(common)
 
   for variable, theirs in b.variables {
@@ -177,12 +189,32 @@ pub fn Trace.merged(edit self, take a: Flow, take b: Flow) -> Flow {
   a
 }
 
-// A check that a helper made, such as one that raises if the parcel's taken, guards the rest of its
-// caller, but not of that one's caller. `before` is how many guards there were at the call.
-pub fn Trace.return_guards(edit self, before: Size) {
+fn Guard.is_distant(self) -> Bool { @checker is :distant_helper }
+
+fn Trace.verdicts(self, guards: [Guard]) -> List<ValueId> {
+  guards.map(guard => @checks[guard.check].verdict)
+}
+
+// A check that a helper made, such as one that raises if the parcel's taken, guards the rest of the
+// task. `before` is how many guards there were at the call. `refusals` are the checks that can stop
+// the helper from returning, which count even if it has a way round them.
+pub fn Trace.return_guards(edit self, before: Size, refusals: [Size]) {
   if @flow.is_dead() { return }
-  for guard in @flow.guards.split_off(before) {
-    if not guard.is_from_helper { @flow.guards.push(Guard { ..guard, is_from_helper: true }) }
+
+  var distant = Set.of(refusals)
+  inside = @flow.guards.split_off(before)
+  distant.extend(inside.map(guard => guard.check))
+  for guard in inside {
+    if guard.checker is :this_function {
+      @flow.guards.push(Guard { ..guard, checker: :helper })
+      distant.swap_remove(guard.check)
+    }
+  }
+
+  for check in distant {
+    if not @checks[check].reads.is_empty() {
+      @flow.guards.push(Guard { check, outcome: true, checker: :distant_helper })
+    }
   }
 }
 
@@ -280,7 +312,9 @@ pub fn Trace.finish(edit self, is_first: Bool = false) -> List<Step> {
   for id, sources in @sources {
     if @steps[id].event is :junction | :pause(_) { continue }
 
-    guards = sources.guards.flat_map(guard => plainly_checked[guard.check])
+    guards = sources.guards
+      .filter(guard => not guard.is_distant())
+      .flat_map(guard => plainly_checked[guard.check])
     inputs = @reads_behind(sources.inputs, even_remotely: false)
     @steps[id].guards =
       @sources_of(id, guards, () => sources.guards.flat_map(guard => checked[guard.check]))

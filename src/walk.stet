@@ -26,6 +26,7 @@ type Walker {
   variables: Map<(ScopeId, Text), Variable> = Map(),
   jumps: Map<Jump, Flow> = Map(),  // the flows that have jumped, and are yet to land
   departures: List<Jump> = [],     // the statements that sent them
+  refusals: List<Size> = [],       // the checks that may raise, or keep a loop waiting
   at_yield: Flow = Flow {},        // where the context manager that's being followed gives way
   followed: Set<ScopeId> = Set(),
   handed_on: Set<ScopeId> = Set(),

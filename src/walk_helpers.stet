@@ -175,7 +175,7 @@ fn Walker.run(edit self, function: ScopeId, passed: Passed) -> ValueId {
   outer = replace(edit @jumps, Map())
   outer_yield = replace(edit @at_yield, Flow {})
   variables = copy @trace.flow.variables
-  (departed, guards) = (@departures.size, @trace.flow.guards.size)
+  (departed, refused, guards) = (@departures.size, @refusals.size, @trace.flow.guards.size)
   is_nested = @project.parent(function) is some(parent)
     and @project.scope(parent).kind is :function | :coroutine
   if not is_nested { @trace.flow.variables.clear() }
@@ -192,7 +192,7 @@ fn Walker.run(edit self, function: ScopeId, passed: Passed) -> ValueId {
   if not at_yield.is_dead() { @trace.flow = at_yield }
   result = @local(function, "return") else @found([])
   _ = @stack.pop()
-  @trace.return_guards(guards)
+  @trace.return_guards(guards, @refusals[refused..])
   @callers_guards = outer_guards
 
   var raised = @land(:raised)

@@ -311,3 +311,32 @@ test "a check is found, and a second one counts, whatever helpers it's in" (
   expect is_reported(code)
   expect not is_reported(code.replace("pass", "await confirm(parcel)"))
 }
+
+fn after_validating(validate: Str, check: Str, action: Str) -> Bool {
+  is_reported("""
+    def ensure_free(parcel):
+      if parcel.courier: raise Taken()
+    def vet(parcel): ensure_free(parcel)
+    def validate(parcel):
+      {validate}
+    def cancel(parcel): parcel.courier = None
+    async def dispatch(parcel):
+      {check}
+      await plan()
+      {action}
+    """)
+}
+
+test "a distant check is relied on by a write of its field, unless its refusal is ignored" {
+  (asks, claims) = ("assert validate(parcel)", "parcel.courier = 1")
+  answers = "try: vet(parcel)\n  except Taken: return False\n  return True"
+  expect after_validating(answers, asks, claims)
+  expect not after_validating(answers, "validate(parcel)", claims)
+  expect not after_validating("try: vet(parcel)\n  except Taken: pass", "validate(parcel)", claims)
+  expect not after_validating(
+    "if parcel.courier: return\n  log(parcel)",
+    "validate(parcel)",
+    claims,
+  )
+  expect not after_validating("vet(parcel)", "validate(parcel)", "send(parcel)")
+}

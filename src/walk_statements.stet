@@ -30,12 +30,14 @@ fn Walker.statement(edit self, statement: Statement) {
     }
     :raises(exprs) => {
       for expr in exprs { _ = @evaluate(expr) }
+      @refuse_by_last_check()
       @jump(:raised)
     }
     :while_loop(condition, body, otherwise) => {
       head = @trace.open_loop(@site(condition))
       is_endless = @expr(condition).form is :constant("True" | "1")
       finished = if is_endless { Flow {} } else { @trace.split_loop(@inspect(condition)) }
+      if not is_endless { @refuse_by_last_check() }
       @repeat(head, finished, body, otherwise)
     }
     :for_loop(clause, body, otherwise) => {
@@ -74,11 +76,18 @@ fn Walker.assign(edit self, targets: [ExprId], expr: ExprId) {
 
 fn Walker.branch(edit self, condition: ExprId, if_true: BlockId, if_false: BlockId) {
   otherwise = @trace.split(@inspect(condition))
-  departed = @departures.size
+  (check, departed) = (@trace.check_count() - 1, @departures.size)
   @block(if_true)
   first = replace(edit @trace.flow, otherwise)
   @block(if_false)
+  if @departures[departed..].has(:raised) { @refusals.push(check) }
   @join_since(departed, first)
+}
+
+fn Walker.refuse_by_last_check(edit self) {
+  if @trace.flow.is_dead() { return }
+  own = @trace.flow.guards[@callers_guards..].last_where(guard => guard.checker is :this_function)
+  if own is some(guard) { @refusals.push(guard.check) }
 }
 
 fn Walker.join_since(edit self, departed: Size, take other: Flow) {
@@ -146,6 +155,7 @@ fn Walker.may_raise(edit self) {
 fn Walker.attempt(edit self, attempt: Attempt) {
   outer = replace(edit @jumps, Map())
   before = copy @trace.flow
+  refused = @refusals.size
   @open_tries += 1
   was_probing = replace(edit @is_probing, attempt.catches_missing)
   @block(attempt.body)
@@ -153,13 +163,20 @@ fn Walker.attempt(edit self, attempt: Attempt) {
 
   // The handlers may not catch it, so the exception goes on outward too.
   raised = @jumps.get(:raised) else before
+  tried = @refusals.size
   @block(attempt.otherwise)
+  var is_caught = false
   for handler in attempt.handlers {
-    others = replace(edit @trace.flow, copy raised)
+    (others, departed) = (replace(edit @trace.flow, copy raised), @departures.size)
     @block(handler)
+    if not @trace.flow.is_dead() or @departures[departed..].any(jump => jump is not :raised) {
+      is_caught = true
+    }
+
     @trace.join(others)
   }
 
+  if is_caught { @refusals.remove_range(refused, tried) }
   @open_tries -= 1
   @leave(outer, :statements(attempt.cleanup))
 }

@@ -340,3 +340,19 @@ test "a distant check is relied on by a write of its field, unless its refusal i
   )
   expect not after_validating("vet(parcel)", "validate(parcel)", "send(parcel)")
 }
+
+test "a second check counts even if it's deeper than calls are followed" {
+  (checked, given) = each(("courier", "parcel"), ("weight", "parcel"), ("courier", "other"))
+  var code = """
+    async def dispatch(parcel, other):
+      if parcel.courier: return
+      await plan()
+      f120({given})
+      parcel.courier = 1
+    def f0(item): assert not item.{checked}
+
+    """
+
+  for level in 1..=120 { code.add("def f{level}(item): f{level - 1}(item)\n") }
+  expect is_reported(code) == (checked != "courier" or given != "parcel")
+}

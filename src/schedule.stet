@@ -1,5 +1,6 @@
 // Works out which tasks a program can run. A function that's only called by others isn't one: it
 // runs as part of their tasks, with the locks that they hold.
+import ./deep_checks { DeepChecks }
 import ./kinds { Kinds }
 import ./objects { Objects }
 import ./picks { Picker, Run }
@@ -40,11 +41,13 @@ pub fn schedule_of(project: Project) -> Schedule {
   for _, walked in planner.walks { survey.add(walked.survey) }
   var picker = Picker(project, kinds, survey, runs)
 
+  var deep = DeepChecks { project, kinds }
   var schedule = Schedule { tasks: [], shallow: [] }
   for launch, causes in planner.running {
     run = planner.position(launch)
     edit walked = planner.walks[launch]
     picker.fill_in(run, edit walked.steps)
+    deep.fill_in(edit walked.steps)
     task = Task {
       name: walked.main else project.title(launch.function),
       steps: replace(edit walked.steps, []),

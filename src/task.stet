@@ -1,6 +1,7 @@
 // A task as a graph of the steps that matter to other tasks, and how two steps bear on each other.
 import ./field { Field }
 import ./lock { Lock, PickId, Tie }
+import ./project { ScopeId }
 
 pub type StepId = Size    // a position in a Task's steps
 pub type ObjectId = Size  // the identity of a Python object, within one task
@@ -28,7 +29,11 @@ pub type Event =
   | write(Write)
   | pause(List<Lock>)     // with the locks that stay held throughout
   | call(List<ObjectId>)  // of code that wasn't followed, with the objects that it concerns
+  | too_deep(DeepCall)
   | junction
+
+// A call that was too deep to follow, with the fields that the code down there checks.
+pub data DeepCall { function: ScopeId, objects: List<ObjectId>, checks: List<Field> = [] }
 
 // A field of a particular object, if that's known.
 pub data Cell {
@@ -80,7 +85,17 @@ pub fn Read.repeats(self, earlier: Read) -> Bool {
 }
 
 pub fn Step.checks_again(self, earlier: Read) -> Bool {
-  @event is :read(read) and read.is_checked and read.repeats(earlier)
+  match @event {
+    :read(read) => read.is_checked and read.repeats(earlier)
+    :too_deep(call) => call.may_check(earlier)
+    else => false
+  }
+}
+
+fn DeepCall.may_check(self, read: Read) -> Bool {
+  cell = read.cells.last() else return false
+  can_reach = read.cells[0].field.owner is :scope(_) or @objects.any(id => read.place.path.has(id))
+  can_reach and @checks.any(field => field.may_be(cell.field))
 }
 
 pub fn Step.settles(self, read: Read) -> Bool { @event is :write(write) and write.settles(read) }
@@ -174,7 +189,7 @@ fn Task.involves_holder(self, step: Step, read_id: StepId, read: Read) -> Bool {
   is_direct = match step.event {
     :write(write) => write.place.path.has(holder)
     :call(objects) => objects.has(holder)
-    :read(_) | :pause(_) | :junction => return false
+    :read(_) | :pause(_) | :too_deep(_) | :junction => return false
   }
 
   is_direct

@@ -1,4 +1,5 @@
 // Builds a task's graph as its code is walked, and keeps track of which reads each value came from.
+import ./field { Field }
 import ./lock { Lock }
 import ./objects { Objects }
 import ./task { Event, ObjectId, Site, Step, StepId, Write }
@@ -132,6 +133,15 @@ pub fn Trace.checked_objects(self, first: Size) -> List<ObjectId> {
   reads = @reads_behind(checks.map(guard => @checks[guard.check].condition), even_remotely: false)
   Set.of(reads.filter_map(id => if @steps[id].event is :read(read) { read.holder() } else { none }))
     .into_list()
+}
+
+pub fn Trace.checked_fields(self) -> Set<Field> {
+  reads = @reads_behind(@checks.map(check => check.condition))
+  Set.of(reads.filter_map(id => if @steps[id].event is :read(read) {
+    read.cells.last()?.field
+  } else {
+    none
+  }))
 }
 
 pub fn Trace.check_count(self) -> Size { @checks.size }
@@ -310,7 +320,7 @@ pub fn Trace.finish(edit self, is_first: Bool = false) -> List<Step> {
   for again, read in @recalled { @steps[again].event = copy @steps[read].event }
   plainly_checked = @checks.map(check => @reads_behind([check.condition], even_remotely: false))
   for id, sources in @sources {
-    if @steps[id].event is :junction | :pause(_) { continue }
+    if @steps[id].event is :junction | :pause(_) | :too_deep(_) { continue }
 
     guards = sources.guards
       .filter(guard => not guard.is_distant())

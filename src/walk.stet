@@ -15,7 +15,7 @@ import ./objects { Object, Objects, Origin }
 import ./project { Meaning, Project, ScopeId }
 import ./survey { Setting, Survey }
 import ./syntax { Argument, Attempt, BlockId, Clause, Context, Expr, ExprId, Statement }
-import ./task { Cell, Event, ObjectId, Read, Site, Step, StepId, Write }
+import ./task { Cell, DeepCall, Event, ObjectId, Read, Site, Step, StepId, Write }
 import ./trace { Flow, LoopHead, Trace, ValueId, Variable }
 
 type Walker {
@@ -40,7 +40,7 @@ type Walker {
   open_loops: Size = 0,
   depth_limit: Int,
   deepest: Int = 0,
-  is_shallow: Bool = false,
+  too_deep: Set<ScopeId> = Set(),
   work: Int = 0,
   open_tries: Size = 0,
   is_probing: Bool = false,  // whether a missing item would be caught
@@ -65,6 +65,35 @@ pub data Walk {
 pub data Assignment { variable: ObjectId, value: ObjectId, is_in_loop: Bool }
 
 pub fn walk(project: Project, kinds: Kinds, launch: Launch) -> Walk {
+  var (walker, passed) = walked(project, kinds, launch)
+  this = passed.first_where(((name, _)) => name == kinds.receiver(launch.function))
+  steps = walker.trace.finish(is_first: is_program(project, launch.function))
+  needs_objects = not walker.starts.is_empty()
+    or not walker.assignments.is_empty()
+    or steps.any(step => step.event is :pause([_, ..]) | :write(Write { locks: [_, ..], .. }))
+  Walk {
+    receiver: this.map(((_, value)) => walker.trace.object(value)),
+    steps,
+    assignments: walker.assignments,
+    survey: Survey.of(kinds, walker.trace.objects, walker.settings),
+    objects: if needs_objects { replace(edit walker.trace.objects, Objects()) } else { Objects() },
+    followed: walker.followed,
+    handed_on: walker.handed_on,
+    is_shallow: not walker.too_deep.is_empty(),
+    starts: walker.starts,
+    main: walker.main,
+  }
+}
+
+// The fields that a function checks, and the functions that were too deep to look for more in.
+pub data Checks { fields: Set<Field>, too_deep: Set<ScopeId> }
+
+pub fn checks_of(project: Project, kinds: Kinds, function: ScopeId) -> Checks {
+  (walker, _) = walked(project, kinds, Launch { function })
+  Checks { fields: walker.trace.checked_fields(), too_deep: walker.too_deep }
+}
+
+fn walked(project: Project, kinds: Kinds, launch: Launch) -> (Walker, Passed) {
   function = launch.function
   var depth_limit = first_depth_limit
   loop {
@@ -73,32 +102,8 @@ pub fn walk(project: Project, kinds: Kinds, launch: Launch) -> Walk {
 
     passed = walker.receive(launch.arguments)
     walker.enter(passed)
-    if walker.can_pause() and walker.work > work_limit {
-      depth_limit = walker.deepest * 2 / 3
-      continue
-    }
-
-    this = passed.first_where(((name, _)) => name == kinds.receiver(function))
-    steps = walker.trace.finish(is_first: is_program(project, function))
-    needs_objects = not walker.starts.is_empty()
-      or not walker.assignments.is_empty()
-      or steps.any(step => step.event is :pause([_, ..]) | :write(Write { locks: [_, ..], .. }))
-    return Walk {
-      receiver: this.map(((_, value)) => walker.trace.object(value)),
-      steps,
-      assignments: walker.assignments,
-      survey: Survey.of(kinds, walker.trace.objects, walker.settings),
-      objects: if needs_objects {
-        replace(edit walker.trace.objects, Objects())
-      } else {
-        Objects()
-      },
-      followed: walker.followed,
-      handed_on: walker.handed_on,
-      is_shallow: walker.is_shallow,
-      starts: walker.starts,
-      main: walker.main,
-    }
+    if not walker.can_pause() or walker.work <= work_limit { return (walker, passed) }
+    depth_limit = walker.deepest * 2 / 3
   }
 }
 

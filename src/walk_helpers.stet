@@ -120,12 +120,13 @@ fn Walker.follow(edit self, at: ExprId, function: ScopeId, passed: Passed) -> Va
   is_too_deep = @stack.size > @depth_limit
     or @work > if @can_pause() { work_limit } else { plain_work_limit }
   if is_too_deep or @stack.has(function) {
+    if scope.kind is :coroutine { @pause(at) }
     if is_too_deep {
       @handed_on.add(function)
-      @is_shallow = true
+      @too_deep.add(function)
+      @add(:too_deep(DeepCall { function, objects: values.map(value => @trace.object(value)) }), at)
     }
 
-    if scope.kind is :coroutine { @pause(at) }
     return @found([@trace.remotely(values)], @outcome_of(scope.name, values))
   }
 

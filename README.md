@@ -87,7 +87,7 @@ It's also proved that a write is locked out exactly when the two tasks hold lock
 - Turning Python into those graphs, which includes working out tasks, shared objects, locks and what picks them.
 - The rules that the proofs rest on: when two fields may be the same, when two objects are told apart, when a read repeats another, and when an action relies on a read.
 - That a lock which both tasks hold does protect, in the other cases of the rule above.
-- That no race is missed. The search is compared with trying every path. The whole program is compared with real runs of 1,500 generated pairs of tasks, in test/interleavings.py, and of 2,000 pairs that pick their locks in different ways, in test/locks.py.
+- That no race is missed. The search is compared with trying every path. The whole program is compared with real runs of 1,500 generated pairs of tasks, in test/interleavings.py, and of 3,000 pairs that pick their locks in different ways, in test/locks.py.
 - Reading files, printing stories and the exit codes.
 
 A project of a thousand small files takes about three seconds. Python's library and many large packages, read at once as 11,650 files, took under four minutes and 3.7 GB.

@@ -2,7 +2,8 @@
 """Checks the built program against which locks generated Python tasks really get.
 
 In each case `buy` checks and pauses while it holds one lock, and `recall` writes the same data while
-it holds another, or the same one. This runs recall in buy's pause, with all the arguments that the
+it holds another, or the same one. Each takes its lock itself, or has a decorator that does or only
+seems to. This runs recall in buy's pause, with all the arguments that the
 case allows. A case must be reported if, and only if, some run changes what buy checked.
 """
 import collections
@@ -14,7 +15,7 @@ import re
 import subprocess
 import types
 
-CASES = 2000
+CASES = 3000
 LOCKS = [
     "lock", "locks['pen']", "locks[sku]", "locks[user]", "locks[parcel.id]", "locks[parcel.zone]",
     "locks[sku, user]", "locks[f'for {sku}']", "lock_for(sku)", "lock_for(user)", "parcel.lock",
@@ -23,10 +24,12 @@ LOCKS = [
 ]
 DATA = ["parcel.count", "stock[sku]", "stock[key_for(sku)]", "shop.count", "shop.counts[sku]"]
 PROGRAM = """
+from __future__ import annotations
 from outside import Lock, defaultdict, gather, pause, receive, send
 lock, locks, stock = Lock(), defaultdict(Lock), defaultdict(object)
 def lock_for(key): return locks[key]
 def key_for(sku): return sku.upper()
+{decorators}
 class Till:
     def __init__(self): self.lock = Lock()
 class Shop:
@@ -42,15 +45,31 @@ favorite = north
 {main}
 """
 TASKS = """
+@around_buy
 async def buy(shop: Shop, parcel, user, sku):
     async with {ours}:
         if {data}:
             await pause()
             send()
+@around_recall
 async def recall(shop: Shop, parcel, user, sku):
     async with {theirs}:
         {data} = object()
 """
+DECORATOR = """
+def around_{task}(work):
+    async def wrapper(shop: Shop, parcel, user, sku):
+        {body}
+    return wrapper
+"""
+CALL = "await work(shop, parcel, user, sku)"
+WRAPPERS = [
+    "async with {lock}: return {call}",
+    "async with {lock}:\n            try: {call}\n            finally: print",
+    "await {lock}.acquire()\n        try: {call}\n        finally: {lock}.release()",
+    "async with {lock}: pass\n        {call}",
+    "{call}\n        async with {lock}: pass",
+]
 
 Case = collections.namedtuple("Case", "code data is_method")
 
@@ -58,10 +77,18 @@ Case = collections.namedtuple("Case", "code data is_method")
 def make_case(rng, number):
     ours, data, is_method = rng.choice(LOCKS), rng.choice(DATA), rng.random() < 0.5
     theirs = ours if rng.random() < 0.5 else rng.choice(LOCKS)
-    tasks = TASKS.format(ours=ours, theirs=theirs, data=data)
+    has_main = rng.random() < 0.5
+    tasks, decorators = TASKS.format(ours=ours, theirs=theirs, data=data), ""
+    for task, lock in ("buy", ours), ("recall", theirs):
+        # Anyone may call a public function that has a decorator, whatever main does with it.
+        if has_main or rng.random() < 0.4:
+            tasks = tasks.replace(f"@around_{task}\n", "")
+        else:
+            tasks = re.sub(rf"(def {task}.*\n    )async with .*", r"\1if True:", tasks)
+            decorators += DECORATOR.format(task=task, body=rng.choice(WRAPPERS).format(lock=lock, call=CALL))
     if is_method:
-        tasks = tasks.replace("shop: Shop", "self").replace("shop.", "self.").replace("\n", "\n    ")
-        data = data.replace("shop.", "self.")
+        tasks, decorators, data = (re.sub(r"\bshop\b(: Shop)?", "self", text) for text in (tasks, decorators, data))
+        tasks = tasks.replace("\n", "\n    ")
 
     # Objects of one class count as the same data, so tasks that main starts are given the same.
     def start(task):
@@ -71,8 +98,8 @@ def make_case(rng, number):
 
     starts = ", ".join(map(start, ["buy", "recall", rng.choice(["buy", "recall"])]))
     maker = rng.choice(["Shop", "new_shop"])
-    main = f"async def main():\n    parcel = receive()\n    await gather({starts})" * (rng.random() < 0.5)
-    code = PROGRAM.format(tasks=tasks, maker=maker, main=main)
+    main = f"async def main():\n    parcel = receive()\n    await gather({starts})" * has_main
+    code = PROGRAM.format(tasks=tasks, decorators=decorators, maker=maker, main=main)
     # The cases are read as one program, so each needs fields and methods of its own.
     code, data = (re.sub("count|buy|recall", rf"\g<0>{number}", text) for text in (code, data))
     return Case(code, data, is_method)
@@ -91,7 +118,12 @@ class Lock:
         self.is_held = True
 
     async def __aexit__(self, *_):
+        self.release()
+
+    def release(self):
         self.is_held = False
+
+    acquire = __aenter__
 
 
 class Parcel:
@@ -112,15 +144,15 @@ def calls_of(case, module):
     if "main" not in module:
         owner = vars(module["Shop"]) if case.is_method else module
         shops, parcels = [module["north"], module["south"]], [Parcel(), Parcel()]
-        tasks = [task for name, task in owner.items() if name.startswith(("buy", "recall"))]
-        return list(itertools.product(tasks, itertools.product(shops, parcels, [1, 2], ["pen", "ink"])))
+        all_arguments = list(itertools.product(shops, parcels, [1, 2], ["pen", "ink"]))
+        return [(name, task, arguments) for name, task in owner.items() for arguments in all_arguments]
 
     calls = []
 
     async def gather(*runs):
         for run in runs:
             task = types.FunctionType(run.cr_code, module)
-            calls.append((task, tuple(run.cr_frame.f_locals.values())))
+            calls.append((task.__name__, task, tuple(run.cr_frame.f_locals.values())))
             run.close()
 
     module["gather"] = gather
@@ -132,14 +164,14 @@ def races(case):
     module = dict(Lock=Lock, defaultdict=collections.defaultdict, pause=pause, receive=Parcel)
     exec(re.sub("from outside.*", "", case.code), module)
     calls = calls_of(case, module)
-    for buy, arguments in calls:
-        if not buy.__name__.startswith("buy"):
+    for name, buy, arguments in calls:
+        if not name.startswith("buy"):
             continue
         with contextlib.closing(buy(*arguments)) as run:
             run.send(None)
             checked = eval(case.data, module, run.cr_frame.f_locals)
-            for recall, others in calls:
-                if recall.__name__.startswith("recall"):
+            for other, recall, others in calls:
+                if other.startswith("recall"):
                     with contextlib.suppress(Blocked):
                         list(recall(*others).__await__())
             if eval(case.data, module, run.cr_frame.f_locals) is not checked:

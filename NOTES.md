@@ -53,3 +53,5 @@
 - A method that's called on a parameter holds a lock that's picked from that parameter, even though it writes `self.lock`.
 - A function makes several objects if it does so through a helper that it calls twice or in a loop. An object of a subclass counts for its base class.
 - What a class keeps for all its objects, or what one function gives to several of them, isn't any one's own data. A lock that's kept so is one lock.
+- A decorator's lock counts only if the wrapper holds it at every call of the function, and until the call is done. One that the decorator makes is another lock for each function. Only `@` lines count as decorating.
+- Waiting for a decorator's lock is a pause for the caller, at the line of the call. A story names it only if no other pause will do.

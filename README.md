@@ -48,7 +48,7 @@ To mend a finding, check again after the last pause, claim the data before the f
 - **Facts** about attributes, globals, closures' variables and the items of containers. They're followed through local variables, flags, helpers, properties and imports.
 - **Pauses** at `await`, `async for`, `async with` and an async generator's `yield`.
 - **Actions** that write the field or look inside it, or that a check lets through. A value that's read, kept over a pause and written back counts too.
-- **Locks** taken by `with`, by `acquire()` or by a caller.
+- **Locks** taken by `with`, by `acquire()`, by a caller or by a decorator's wrapper.
 
 It goes by classes and names, and doesn't work out what conditions mean. So a finding is an interleaving that the code seems to allow, and a clean run isn't a proof. For instance, it reports code that keeps other tasks out with a flag of its own. NOTES.md has the exact rules.
 
@@ -60,6 +60,7 @@ A lock protects only when both tasks hold that very lock. Code can't always show
 - **`self.lock`** protects that object's own data. It protects other data too, unless one function, or one file's top level, makes several objects of that class, by making two or by a loop.
 - **The locks of separately made objects** are different locks, where the code shows that.
 - **A lock that's itself passed in,** to a task or a constructor, is matched by its name, or by where its starter keeps it.
+- **A lock that a decorator's wrapper holds** around the call counts as held by the decorated function, by the same rule. A decorator that isn't in the files that are read protects nothing.
 
 The rule has limits. It misses a race where:
 - The same thing picks the lock and the data, but other things lead to that data too. `order.lock` passes for `stock[order.sku]`, though two orders may have one sku.

@@ -31,6 +31,7 @@ pub type Origin =
   | made(ScopeId, List<ObjectId>)     // new, in this function and from these arguments
   | returned(Text, List<ObjectId>)    // by an unknown function or receiver, which is listed first
   | worked_out(Text, List<ObjectId>)  // by an operator
+  | decoration(Text)                  // made once, when a decorator was applied
   | either(ObjectId, ObjectId)
 
 pub fn Origin.inputs(self) -> List<ObjectId> {
@@ -44,7 +45,8 @@ pub fn Origin.inputs(self) -> List<ObjectId> {
       | :definition(_)
       | :external(_)
       | :variable(_, _)
-      | :parameter(_) => []
+      | :parameter(_)
+      | :decoration(_) => []
   }
 }
 
@@ -62,6 +64,7 @@ pub type Objects {
   entries: List<Entry> = [],
   ids: Map<(Origin, Bool), ObjectId> = Map(),  // with whether it's inside another object
   loans: Map<(ObjectId, Text), ObjectId> = Map(),
+  lasting_loans: Size = 0,  // The objects before this one keep their loans once they're published.
 }
 
 pub fn Objects.new() -> Objects { Objects {} }
@@ -82,6 +85,15 @@ pub fn Objects.place(self, id: ObjectId, take text: Text) -> Place {
 pub fn Objects.publish(edit self, id: ObjectId) {
   root = @path(id)[0]
   if @is_private(root) and @get(root).literal is none { @entries[root].sharing = :published }
+}
+
+// What a decorator has made is there for every call of its wrapper, just as it was left.
+pub fn Objects.publish_all(edit self) {
+  for id in 0..@count() {
+    if @origin(id) is :made(_, _) { @publish(id) }
+  }
+
+  @lasting_loans = @count()
 }
 
 // A variable is the surest place for other tasks to find it, and otherwise the first is kept.
@@ -177,7 +189,7 @@ pub fn Objects.lend(edit self, owner: ObjectId, name: Str, object: ObjectId) {
 }
 
 pub fn Objects.lent(self, owner: ObjectId, name: Str) -> ObjectId? {
-  if @is_private(owner) { @loans.get((owner, name)) } else { none }
+  if @is_private(owner) or owner < @lasting_loans { @loans.get((owner, name)) } else { none }
 }
 
 // With no key, this stands for each of the container's items.

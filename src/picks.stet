@@ -127,6 +127,7 @@ fn Picker.parts_of(edit self, run: RunId, lock: ObjectId) -> (ObjectId?, List<Ob
     }
     :attribute(owner, name) if @in_common(run, owner, name) is not none => (lock, [])
     :attribute(owner, name) if @is_kept_by(run, owner, name) => (owner, [])
+    :decoration(_) => (lock, [])
     :variable(_, _) => (objects.path(lock)[0], [])
 
     // After the first argument, those that stay the same are settings, such as a timeout.

@@ -18,7 +18,7 @@ fn Picker.work_out(edit self, run: RunId, id: ObjectId) -> Identity {
   origin = objects.origin(id)
   match origin {
     :unknown | :item(_, none) => :varying
-    :literal(text) => :shown(root(text, :part))
+    :literal(text) | :decoration(text) => :shown(root(text, :part))
     :scope(scope) | :definition(scope) => :shown(root("scope {scope}", :alias))
     :external(path) => {
       // Of what's imported, only classes and constants are sure to stay the same.

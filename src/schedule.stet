@@ -7,7 +7,7 @@ import ./picks { Picker, Run }
 import ./project { Project, ScopeId }
 import ./survey { Survey }
 import ./task { Task }
-import ./walk { Launch, Start, Walk }
+import ./walk { Launch, Start, Walk, Wrappers }
 
 pub data Schedule {
   tasks: List<Task>,
@@ -21,6 +21,7 @@ const launches_per_function = 8
 type Planner {
   project: read Project,
   kinds: read Kinds,
+  wrappers: Wrappers,
   walks: Map<Launch, Walk> = Map(),
   running: Map<Launch, Causes> = Map(),
   launch_counts: Map<ScopeId, Int> = Map(),
@@ -33,7 +34,7 @@ data Causes {
 
 pub fn schedule_of(project: Project) -> Schedule {
   kinds = Kinds(project)
-  var planner = Planner { project, kinds }
+  var planner = Planner { project, kinds, wrappers: walk.wrappers_of(project, kinds) }
   planner.find_tasks()
   overlapping = planner.overlapping()
   runs = planner.take_runs(overlapping)
@@ -96,7 +97,9 @@ fn Planner.find_tasks(edit self) {
 }
 
 fn Planner.walk(edit self, launch: Launch) {
-  if not @walks.has(launch) { @walks[launch] = walk.walk(@project, @kinds, launch) }
+  if not @walks.has(launch) {
+    @walks[launch] = walk.walk(@project, @kinds, @wrappers, launch)
+  }
 }
 
 fn Planner.add_entry(edit self, function: ScopeId) {

@@ -31,7 +31,7 @@ fn propose(tasks: [Task]) -> List<Race> {
 
       fact = Fact { task, read_id, read, rivals, loop_start: innermost_loop(loops, read_id) }
       trail = fact.best_trail(actions, comes_from) else continue
-      pause = trail.find_last_where(id => fact.is_exposed_at(id)) else panic("a trail has a pause")
+      pause = fact.best_pause(trail)
       rival = fact.best_rival(tasks, trail[pause], trail[trail.size - 1])
       races.push(Race { task: task_id, trail, pause, rival: rival.0, write: rival.1 })
     }
@@ -204,6 +204,14 @@ fn trail_to(action: StepId, arrivals: Map<Arrival, Arrival?>) -> List<StepId>? {
   }
 
   trail.reversed()
+}
+
+// The last pause that lets a write in, and if possible one that the task's own lines show.
+fn Fact.best_pause(self, trail: [StepId]) -> Size {
+  checked = trail.find_last_where(id => @task.steps[id].checks_again(@read)) else 0
+  plain = trail.find_last_where(id => @is_exposed_at(id) and not @task.steps[id].is_in_decorator)
+  if plain is some(at) and at > checked { return at }
+  trail.find_last_where(id => @is_exposed_at(id)) else panic("a trail has a pause")
 }
 
 fn Fact.is_exposed_at(self, id: StepId) -> Bool {

@@ -20,8 +20,9 @@ pub data Step {
   event: Event,
   site: Site,
   next: List<StepId> = [],
-  guards: List<StepId> = [],  // the reads whose check decided that this step runs
-  inputs: List<StepId> = [],  // the reads that its operands were worked out from
+  guards: List<StepId> = [],      // the reads whose check decided that this step runs
+  inputs: List<StepId> = [],      // the reads that its operands were worked out from
+  is_in_decorator: Bool = false,  // whether it's the wait for a decorator's lock
 }
 
 pub type Event =

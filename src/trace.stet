@@ -83,6 +83,11 @@ pub fn Trace.add(
   id
 }
 
+pub fn Trace.add_wait(edit self, take site: Site) {
+  id = @add(:pause(@flow.locks), site)
+  @steps[id].is_in_decorator = true
+}
+
 pub fn Trace.rewrite(edit self, junction: StepId, take event: Event) {
   @steps[junction].event = event
 }

@@ -7,20 +7,23 @@ part walk_locks
 part walk_calls
 part walk_helpers
 part walk_starts
+part walk_decorators
 
 import ./field { Field, Owner }
 import ./kinds { Kind, Kinds }
 import ./lock { Lock }
-import ./objects { Object, Objects, Origin }
+import ./objects { Object, Objects, Origin, reached }
 import ./project { Meaning, Project, ScopeId }
 import ./survey { Setting, Survey }
-import ./syntax { Argument, Attempt, BlockId, Clause, Context, Expr, ExprId, Statement }
+import ./syntax { Argument, Attempt, Binding, BlockId, Clause, Context, Expr, ExprId, Statement }
 import ./task { Cell, DeepCall, Event, ObjectId, Read, Site, Step, StepId, Write }
 import ./trace { Flow, LoopHead, Trace, ValueId, Variable }
 
 type Walker {
   project: read Project,
   kinds: read Kinds,
+  wrappers: read Wrappers,
+  trial: Trial? = none,  // if this walk only tries a decorator
   trace: Trace,
   stack: List<ScopeId>,  // the functions that are running, innermost last
   variables: Map<(ScopeId, Text), Variable> = Map(),
@@ -64,8 +67,8 @@ pub data Walk {
 // Of a variable that tasks share.
 pub data Assignment { variable: ObjectId, value: ObjectId, is_in_loop: Bool }
 
-pub fn walk(project: Project, kinds: Kinds, launch: Launch) -> Walk {
-  var (walker, passed) = walked(project, kinds, launch)
+pub fn walk(project: Project, kinds: Kinds, wrappers: Wrappers, launch: Launch) -> Walk {
+  var (walker, passed) = walked(project, kinds, wrappers, launch)
   this = passed.first_where(((name, _)) => name == kinds.receiver(launch.function))
   steps = walker.trace.finish(is_first: is_program(project, launch.function))
   needs_objects = not walker.starts.is_empty()
@@ -89,17 +92,26 @@ pub fn walk(project: Project, kinds: Kinds, launch: Launch) -> Walk {
 pub data Checks { fields: Set<Field>, too_deep: Set<ScopeId> }
 
 pub fn checks_of(project: Project, kinds: Kinds, function: ScopeId) -> Checks {
-  (walker, _) = walked(project, kinds, Launch { function })
+  no_wrappers = Wrappers()
+  (walker, _) = walked(project, kinds, no_wrappers, Launch { function })
   Checks { fields: walker.trace.checked_fields(), too_deep: walker.too_deep }
 }
 
-fn walked(project: Project, kinds: Kinds, launch: Launch) -> (Walker, Passed) {
-  function = launch.function
+fn Walker.new(
+  project: Project,
+  kinds: Kinds,
+  wrappers: Wrappers,
+  scope: ScopeId,
+  depth_limit: Int,
+) -> Walker {
+  start = Site { file: project.file_of(scope), line: 0, function: "" }
+  Walker { project, kinds, wrappers, trace: Trace(start), stack: [scope], depth_limit }
+}
+
+fn walked(project: Project, kinds: Kinds, wrappers: Wrappers, launch: Launch) -> (Walker, Passed) {
   var depth_limit = first_depth_limit
   loop {
-    start = Site { file: project.file_of(function), line: 0, function: "" }
-    var walker = Walker { project, kinds, trace: Trace(start), stack: [function], depth_limit }
-
+    var walker = Walker(project, kinds, wrappers, launch.function, depth_limit)
     passed = walker.receive(launch.arguments)
     walker.enter(passed)
     if not walker.can_pause() or walker.work <= work_limit { return (walker, passed) }
@@ -147,6 +159,7 @@ fn Walker.variable(edit self, scope: ScopeId, name: Str) -> Variable {
 fn Walker.bind(edit self, name: Str, value: ValueId) {
   variable = @variable(@scope(), name)
   @trace.flow.variables[variable] = value
+  if edit @trial is some(trial) { trial.closures[variable] = value }
 }
 
 // Nothing says what a task's caller passes it, so other tasks may have been given the same.

@@ -19,6 +19,13 @@ fn Walker.call(edit self, at: ExprId, callee: ExprId, arguments: [Argument], use
     return @call_function(at, function, @spell(callee), arguments, use)
   }
 
+  // A decorator that's a class keeps the function in an attribute.
+  if @trial?.function is some(function)
+      and @trace.objects.lent(receiver.object, name) is some(kept)
+      and @kind(kept) == :defined(function) {
+    return @call_defined(at, function, none, arguments, use)
+  }
+
   if @lock_method(at, receiver.object, name, arguments, use) is some(result) { return result }
   if @methods(receiver.object, name).last() is some(method)
       and @project.scope(method).kind is not :class_body {
@@ -89,7 +96,7 @@ fn Walker.call_function(
     return @unknown_call(at, function, text, arguments, use)
   }
 
-  @construct(at, made, arguments)
+  @construct(at, made, arguments, arguments.map(argument => @evaluate(argument.value)))
 }
 
 fn Walker.wait_for(edit self, awaitable: ExprId) -> ValueId {

@@ -11,7 +11,7 @@ const first_depth_limit = 50
 const plain_work_limit = 300
 
 fn Walker.can_pause(self) -> Bool {
-  @project.scope(@stack[0]).kind is not :function or @main is not none
+  @trial is none and (@project.scope(@stack[0]).kind is not :function or @main is not none)
 }
 
 type Passed = List<(Text, ValueId)>  // by the names of the parameters
@@ -56,7 +56,10 @@ fn Walker.call_defined(
   use: Use,
 ) -> ValueId {
   given = arguments.map(argument => @evaluate(argument.value))
-  passed = @pass(function, receiver, arguments, given)
+  var passed = @pass(function, receiver, arguments, given)
+  if @trial is not none { @unpack(function, arguments, given, edit passed) }
+  if @trial?.function == function { return @call_wrapped(function, passed, use) }
+
   project = @project
   scope = project.scope(function)
   is_manager = use is :entered
@@ -131,6 +134,10 @@ fn Walker.follow(edit self, at: ExprId, function: ScopeId, passed: Passed) -> Va
   }
 
   if not @is_trial(function, values) { @followed.add(function) }
+  if @wrappers.get(function) is some(wrappers) and wrappers.any(wrapper => wrapper.waits) {
+    @trace.add_wait(@site(at))
+  }
+
   (acting, pausing) = (@add(:junction, at, values), @add(:junction, at))
   (locks, checks) = (copy @trace.flow.locks, @trace.check_count())
   @may_raise()
@@ -222,11 +229,21 @@ fn Walker.enter(edit self, passed: Passed) {
     @bind(parameter.name, value)
   }
 
+  locks = @hold_decorators_locks()
+  if locks.is_empty() { return @block(scope.body) }
+
+  outer = replace(edit @jumps, Map())
   @block(scope.body)
+  @leave(outer, :exit(locks, none))
 }
 
-fn Walker.construct(edit self, at: ExprId, kind: Kind, arguments: [Argument]) -> ValueId {
-  given = arguments.map(argument => @evaluate(argument.value))
+fn Walker.construct(
+  edit self,
+  at: ExprId,
+  kind: Kind,
+  arguments: [Argument],
+  given: [ValueId],
+) -> ValueId {
   inputs = given.map(value => @trace.object(value))
 
   // A cached function makes its object once, however often it's called.

@@ -57,7 +57,11 @@ fn Walker.reach_variable(edit self, name: Str) -> Reach {
   meaning = @project.lookup(@scope(), name)
   if meaning is :variable(owner, _) and @project.is_local(owner, name) {
     if @local(owner, name) is some(value) { return @reach_value(value, name) }
-    if owner == @scope() { return @reach_value(@found([]), name) }
+    if @closure(owner, name) is some(value) { return @reach_value(value, name) }
+
+    // A decorator's line is tried without the code that comes before it.
+    is_skipped = @trial is not none and @stack.size == 1
+    if owner == @scope() and not is_skipped { return @reach_value(@found([]), name) }
   }
 
   @reach_meaning(meaning, name)
@@ -65,6 +69,10 @@ fn Walker.reach_variable(edit self, name: Str) -> Reach {
 
 fn Walker.local(self, scope: ScopeId, name: Str) -> ValueId? {
   @trace.flow.variables.get(try @variables.get((scope, name)))
+}
+
+fn Walker.closure(self, scope: ScopeId, name: Str) -> ValueId? {
+  (try @trial).closures.get(try @variables.get((scope, name)))
 }
 
 fn Walker.reach_meaning(edit self, meaning: Meaning, take text: Text) -> Reach {

@@ -18,7 +18,11 @@ fn Walker.evaluate(edit self, id: ExprId) -> ValueId {
     :collection(items) => @container(none, items.map(item => @evaluate(item)))
     :comprehension(clauses, results) => @comprehension(clauses, results)
     :call(callee, arguments) => @call(id, callee, arguments, :plain)
-    :awaited(inner) => @wait_for(inner)
+    :awaited(inner) => {
+      result = @wait_for(inner)
+      @note_awaited(result)
+      result
+    }
     :yielded(inner) => {
       value = @evaluate(inner)
       if @stack.size > 1 {

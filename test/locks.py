@@ -67,9 +67,11 @@ WRAPPERS = [
     "async with {lock}: return {call}",
     "async with {lock}:\n            try: {call}\n            finally: print",
     "await {lock}.acquire()\n        try: {call}\n        finally: {lock}.release()",
-    "async with {lock}: pass\n        {call}",
     "{call}\n        async with {lock}: pass",
 ]
+# A writer that lets go of the lock just before it writes doesn't hold it, so it's reported. But no
+# run shows that, since it can't get the lock during the pause.
+READERS_WRAPPERS = [*WRAPPERS, "async with {lock}: pass\n        {call}"]
 
 Case = collections.namedtuple("Case", "code data is_method")
 
@@ -79,13 +81,13 @@ def make_case(rng, number):
     theirs = ours if rng.random() < 0.5 else rng.choice(LOCKS)
     has_main = rng.random() < 0.5
     tasks, decorators = TASKS.format(ours=ours, theirs=theirs, data=data), ""
-    for task, lock in ("buy", ours), ("recall", theirs):
+    for task, lock, wrappers in ("buy", ours, READERS_WRAPPERS), ("recall", theirs, WRAPPERS):
         # Anyone may call a public function that has a decorator, whatever main does with it.
         if has_main or rng.random() < 0.4:
             tasks = tasks.replace(f"@around_{task}\n", "")
         else:
             tasks = re.sub(rf"(def {task}.*\n    )async with .*", r"\1if True:", tasks)
-            decorators += DECORATOR.format(task=task, body=rng.choice(WRAPPERS).format(lock=lock, call=CALL))
+            decorators += DECORATOR.format(task=task, body=rng.choice(wrappers).format(lock=lock, call=CALL))
     if is_method:
         tasks, decorators, data = (re.sub(r"\bshop\b(: Shop)?", "self", text) for text in (tasks, decorators, data))
         tasks = tasks.replace("\n", "\n    ")

@@ -50,6 +50,7 @@
 - A lock is an object of a class whose name ends in Lock, a Condition or a Semaphore of 1. So is anything else that has the word lock, locks or mutex in its name, unless it's known to be a container or another library's object.
 - A lock that a task makes and keeps to itself protects nothing, and a Condition isn't held while it's waited for.
 - README.md says which lock protects what. A lock with several keys protects only data that they all pick, and both tasks have to pick it in the same way, so `locks[parcel.id]` isn't `locks[parcel.zone]`.
+- Putting two objects or keys in order and locking both counts as locking each.
 - A method that's called on a parameter holds a lock that's picked from that parameter, even though it writes `self.lock`.
 - A function makes several objects if it does so through a helper that it calls twice or in a loop. An object of a subclass counts for its base class.
 - What a class keeps for all its objects, or what one function gives to several of them, isn't any one's own data. A lock that's kept so is one lock.

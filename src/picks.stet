@@ -75,22 +75,78 @@ pub fn Picker.fill_in(edit self, run: RunId, edit steps: List<Step>) {
 }
 
 fn Picker.describe(edit self, run: RunId, edit locks: List<Lock>, edit picks: Set<Options>) {
-  for edit lock in locks {
-    var keepers = List<ObjectId>(), keys = List<List<ObjectId>>()
-    for option in options_for(@runs[run].objects, lock.object) {
-      (keeper, its_keys) = @parts_of(run, option)
-      if keeper is some(id) { keepers.push_unique(id) }
-      if keys.size < its_keys.size { keys.grow_to(its_keys.size, []) }
-      for at, key in its_keys { keys[at].push_unique(key) }
+  var all = locks.map(lock => @options_of(run, lock.object))
+  sort_out(@runs[run].objects, edit all)
+  for at, its_options in all {
+    for options in its_options {
+      pick = @pick(run, options, edit picks)
+      if options.is_keeper { locks[at].keeper = pick } else { locks[at].keys.push(pick) }
     }
+  }
+}
 
-    if not keepers.is_empty() {
-      lock.keeper = @pick(run, Options { objects: keepers, is_keeper: true }, edit picks)
-    }
+// A lock's keeper, if it has one, and then its keys.
+fn Picker.options_of(edit self, run: RunId, lock: ObjectId) -> List<Options> {
+  var keepers = List<ObjectId>(), keys = List<List<ObjectId>>()
+  for option in options_for(@runs[run].objects, lock) {
+    (keeper, its_keys) = @parts_of(run, option)
+    if keeper is some(id) { keepers.push_unique(id) }
+    if keys.size < its_keys.size { keys.grow_to(its_keys.size, []) }
+    for at, key in its_keys { keys[at].push_unique(key) }
+  }
 
-    for objects in keys {
-      lock.keys.push(@pick(run, Options { objects, is_keeper: false }, edit picks))
+  (
+    [Options { objects: keepers, is_keeper: true }]
+      + keys.map(objects => Options { objects, is_keeper: false })
+  ).filter(options => not options.objects.is_empty())
+}
+
+// Tasks avoid deadlock by sorting two accounts and locking each in turn. Whichever comes first,
+// they hold the locks of both, so each of those locks is given one account.
+fn sort_out(objects: Objects, edit locks: List<List<Options>>) {
+  if locks.size < 2 { return }
+
+  var places = Map<List<ObjectId>, List<(Size, Size)>>()
+  for lock, its_options in locks {
+    for at, options in its_options {
+      places.get_or_insert(sorted_from(objects, options.objects), []).push((lock, at))
     }
+  }
+
+  for members, found in places {
+    if members.size < 2 or found.size != members.size { continue }
+    for turn, (lock, at) in found { locks[lock][at].objects = [members[turn]] }
+  }
+}
+
+// The objects that these may be, or be the id of, once they've been put in order.
+fn sorted_from(objects: Objects, picks: [ObjectId]) -> List<ObjectId> {
+  // A pair that's a key picks one lock, and not one of two.
+  if picks.any(pick => objects.origin(pick) is :worked_out("tuple", _)) { return [] }
+
+  start = picks.map(pick => {
+    if objects.origin(pick) is :attribute(owner, _) and not among(objects, owner).is_empty() {
+      owner
+    } else {
+      pick
+    }
+  })
+
+  reached(start, id => among(objects, id))
+    .keys()
+    .filter(id => among(objects, id).is_empty())
+    .sorted()
+}
+
+// What an object is chosen from or holds, if it's nothing but that.
+fn among(objects: Objects, id: ObjectId) -> List<ObjectId> {
+  match objects.origin(id) {
+    :either(a, b) => [a, b]
+    :worked_out("tuple" | "min" | "max", parts) => parts
+    :made(_, items) if objects.get(id).kind is :unknown => items
+    :item(whole, _) if objects.is_private(whole) => [whole]
+    :attribute(whole, position) if position.to_int() is not none => [whole]
+    else => []
   }
 }
 

@@ -29,31 +29,32 @@ fn protects_in(around: Str, lock: Str, data: Str) -> Bool {
 }
 
 test protects {
-  "locks[sku]", "stock[sku]"                              => true
-  "locks[sku]", "stock[user][sku]"                        => true
-  "locks[sku]", "stock[sku].count"                        => true
-  "locks[sku]", "stock[user]"                             => false
-  "locks[sku]", "north.count"                             => false
-  "locks[user][sku]", "stock[sku]"                        => false
-  "locks[NAME, sku]", "stock[sku]"                        => true
-  "locks[hash(sku) % 8]", "stock[sku.upper()]"            => true
-  "locks[UUID(sku)]", "(await load(sku)).count"           => true
-  "locks[order.sku]", "stock[order.sku]"                  => true
-  "locks[order.user]", "stock[order.sku]"                 => false
-  "locks[order['user']]", "stock[order['sku']]"           => false
-  "locks[parcel.id]", "parcel.van.driver"                 => true
-  "locks[NAME]", "stock[sku]"                             => true
-  "locks[current_user()]", "stock[sku]"                   => false
-  "lock_of(sku)", "stock[sku]"                            => true
-  "lock_of(user)", "stock[sku]"                           => false
-  "north.get_lock(sku, timeout=north.wait)", "stock[sku]" => true
-  "north.get_lock('stock', user)", "stock[sku]"           => false
-  "user.get_lock()", "stock[sku]"                         => false
-  "parcel.van.lock", "parcel.courier"                     => true
-  "parcels[user].lock", "stock[sku]"                      => false
-  "find_shop(user).lock", "stock[sku]"                    => false
-  "the_shop().lock", "stock[sku]"                         => true
-  "(north.lock if user else south.lock)", "stock[sku]"    => false
+  "locks[sku]", "stock[sku]"                               => true
+  "locks[sku]", "stock[user][sku]"                         => true
+  "locks[sku]", "stock[sku].count"                         => true
+  "locks[sku]", "stock[user]"                              => false
+  "locks[sku]", "north.count"                              => false
+  "locks[user][sku]", "stock[sku]"                         => false
+  "locks[user, sku], north.locks[user, sku]", "stock[sku]" => false
+  "locks[NAME, sku]", "stock[sku]"                         => true
+  "locks[hash(sku) % 8]", "stock[sku.upper()]"             => true
+  "locks[UUID(sku)]", "(await load(sku)).count"            => true
+  "locks[order.sku]", "stock[order.sku]"                   => true
+  "locks[order.user]", "stock[order.sku]"                  => false
+  "locks[order['user']]", "stock[order['sku']]"            => false
+  "locks[parcel.id]", "parcel.van.driver"                  => true
+  "locks[NAME]", "stock[sku]"                              => true
+  "locks[current_user()]", "stock[sku]"                    => false
+  "lock_of(sku)", "stock[sku]"                             => true
+  "lock_of(user)", "stock[sku]"                            => false
+  "north.get_lock(sku, timeout=north.wait)", "stock[sku]"  => true
+  "north.get_lock('stock', user)", "stock[sku]"            => false
+  "user.get_lock()", "stock[sku]"                          => false
+  "parcel.van.lock", "parcel.courier"                      => true
+  "parcels[user].lock", "stock[sku]"                       => false
+  "find_shop(user).lock", "stock[sku]"                     => false
+  "the_shop().lock", "stock[sku]"                          => true
+  "(north.lock if user else south.lock)", "stock[sku]"     => false
 }
 
 test "a lock and its data are followed through other names" {
@@ -61,6 +62,7 @@ test "a lock and its data are followed through other names" {
   expect protects_in("for each in list(parcels.values()):", "each.lock", "each.courier")
   expect protects_in("async with checked_out(sku) as each:", "locks[sku]", "each.courier")
   expect not protects_in("for each in parcel.candidates:", "each.lock", "parcel.courier")
+  expect not protects_in("for a, b in zip(user, order):", "a.lock", "b.courier")
   expect not protects_in("for a, b in order:", "locks[a]", "stock[b]")
 }
 
@@ -244,4 +246,22 @@ test is_tied {
   "s = Shop(); gather(load(s, user, parcel), load(s, user, parcel))"           => false
   "p = Parcel(); gather(load(Shop(), user, p), load(Shop(), user, p))"         => false
   "p = Parcel(); [load(Shop(), user, p) for _ in user]"                        => false
+}
+
+test "locking two accounts in order protects both, but locking the first alone doesn't" {
+  ordering = each(
+    "first, second = sorted([a, b], key=id)",
+    "first, second = (a, b) if a.id < b.id else (b, a)",
+    "first, second = a, b\n  if b.id < a.id: first, second = b, a",
+  )
+
+  lock = each("X.lock", "locks[X]", "locks[X.id]")
+  held = each("first second", "first other", "first")
+  expect (held != "first second") == is_reported("""
+    {globals}
+    async def move(a, b, other):
+      {ordering}
+      async with {held.words().map(name => lock.replace("X", name)).join(", ")}:
+        if a.balance: a.balance, b.balance = await settle()
+    """)
 }

@@ -183,7 +183,11 @@ fn Walker.builtin(edit self, name: Str, arguments: [Argument]) -> ValueId? {
       items = values[if name == "next" { 0 } else { at }]
       result = match name {
         "enumerate" => @pairs_of(values[0])
-        "zip" => @pairs_of(items)
+        "zip" => {
+          // Unlike a key and its value, these two don't pick each other.
+          element = @trace.objects.item(@trace.object(items), none)
+          @container(@trace.objects.fresh(:private, Object { element }), [items])
+        }
         "min" | "max" if at > 0 => @derive(name, values)
         "next" | "min" | "max" => @each_of(items)
         else => @copy_of(items)

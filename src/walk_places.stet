@@ -194,12 +194,13 @@ fn Walker.store(edit self, target: ExprId, value: ValueId) {
       // In the pairs from items() and enumerate(), it's the last that's the container's item.
       element = @trace.objects.get(@trace.object(value)).element
       is_item = at == parts.size - 1
+      whole = if @trace.objects.origin(@trace.object(value)) is :unknown { none } else { element }
       @store(
         part,
         if is_item and element is some(item) {
           @trace.value(item, [value])
         } else {
-          @found([value], :attribute(element else @trace.object(value), "{at}"))
+          @found([value], :attribute(whole else @trace.object(value), "{at}"))
         },
       )
     }

@@ -15,7 +15,11 @@ fn Walker.evaluate(edit self, id: ExprId) -> ValueId {
       item = @load(@reach_item(@reach(container), wanted, @spell(key)), id, is_probe: true)
       @derive("in", [item])
     }
-    :collection(items) => @container(none, items.map(item => @evaluate(item)))
+    :collection(items) => {
+      values = items.map(item => @evaluate(item))
+      origin = Origin.made(@scope(), values.map(value => @trace.object(value)))
+      @trace.value(@trace.objects.fresh(:private, origin: origin), values)
+    }
     :comprehension(clauses, results) => @comprehension(clauses, results)
     :call(callee, arguments) => @call(id, callee, arguments, :plain)
     :awaited(inner) => {

@@ -68,6 +68,10 @@ fn Walker.call_function(
     return result
   }
 
+  if callee is :external(["getattr"]) and @named_attribute(arguments) is some(result) {
+    return result
+  }
+
   if callee is :defined(id) and @project.scope(id).kind is :function | :coroutine {
     return @call_defined(at, id, none, arguments, use)
   }

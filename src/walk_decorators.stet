@@ -136,6 +136,18 @@ fn Walker.apply(edit self, at: ExprId, callee: Callee, given: [ValueId]) -> Obje
   @trace.object(@follow(at, function, @pass(function, receiver, arguments, given)))
 }
 
+// A plain wrapper may return a coroutine that takes the lock, for its caller to await.
+fn Walker.is_handing_back(self) -> Bool {
+  @trial is not none and @project.scope(@scope()).kind is :function and @trace.flow.locks.is_empty()
+}
+
+// Only a trial knows the name in getattr(self, name), from a decorator such as @locked("lock").
+fn Walker.named_attribute(edit self, arguments: [Argument]) -> ValueId? {
+  if @trial is none or arguments.size < 2 { return none }
+  name = copy try @trace.objects.get(@reach(arguments[1].value).object).literal
+  @trace.value(@reach_attribute(@reach(arguments[0].value), name.trim_chars("'")).object)
+}
+
 // A trial has to see through *args, to know that args[0] is the function's self.
 fn Walker.unpack(
   edit self,

@@ -20,6 +20,10 @@ const decorators = """
               async with locks[key(*args)]: await work(*args)
           return wrapper
       return decorate
+  def deferring(work):
+      async def run(*args):
+          async with LOCK: await work(*args)
+      return lambda *args: run(*args)
   def detached(work):
       async def wrapper(*args): create_task(work(*args))
       return wrapper
@@ -60,6 +64,7 @@ test keeps_out {
   "unread", "unread"                               => false
   "timed\n@holding(LOCK)", "holding(LOCK)\n@timed" => true
   "holding(LOCK)", "holding(LOCK)\n@detached"      => false
+  "deferring", "holding(LOCK)"                     => true
   "alone", "alone"                                 => false
   "alone\n@holding(LOCK)", "Serial"                => true
   "first", "first"                                 => true
@@ -96,16 +101,17 @@ fn wrapper_protects(body: Str) -> Bool {
 }
 
 test wrapper_protects {
-  "async with self.gate: await work(*args)"                           => true
-  "async with args[0].gate: await asyncio.wait_for(work(*args), 5)"   => true
-  "async with self.gate: result = work(*args); await result"          => true
-  "async with self.locks[args[2]]: await work(*args)"                 => true
-  "async with self.locks[args[1]]: await work(*args)"                 => false
-  "async with self.locks[kwargs['sku']]: await work(*args, **kwargs)" => true
-  "async with self.gate: result = work(*args)\n        await result"  => false
-  "async with self.gate: create_task(work(*args))"                    => false
-  "async with self.gate: pass\n        await work(*args)"             => false
-  "async with asyncio.Lock(): await work(*args)"                      => false
+  "async with self.gate: await work(*args)"                                  => true
+  "async with args[0].gate: await asyncio.wait_for(work(*args), 5)"          => true
+  "async with self.gate: result = work(*args); await result"                 => true
+  "async with self.locks[args[2]]: await work(*args)"                        => true
+  "async with self.locks[args[1]]: await work(*args)"                        => false
+  "async with self.locks[kwargs['sku']]: await work(*args, **kwargs)"        => true
+  "async with self.gate: result = work(*args)\n        await result"         => false
+  "async with self.gate: create_task(work(*args))"                           => false
+  "name = 'gate'\n        async with getattr(self, name): await work(*args)" => true
+  "async with self.gate: pass\n        await work(*args)"                    => false
+  "async with asyncio.Lock(): await work(*args)"                             => false
   "if rush(): return await work(*args)\n        async with self.gate: await work(*args)" => false
 }
 

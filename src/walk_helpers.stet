@@ -70,7 +70,7 @@ fn Walker.call_defined(
   runs_now = if scope.is_generator {
     is_manager
   } else {
-    scope.kind is :function or use is :awaited
+    scope.kind is :function or use is :awaited or @is_handing_back()
   }
 
   if is_abstract or not runs_now {

@@ -66,6 +66,7 @@ fn Picker.class_of(self, run: RunId, id: ObjectId) -> ScopeId? {
 fn Picker.kind_of(self, run: RunId, id: ObjectId) -> Kind {
   objects = @runs[run].objects
   if objects.get(id).kind is not :unknown { return objects.get(id).kind }
+  if objects.origin(objects.path(id)[0]) is not :scope(_) { return :unknown }
   if objects.origin(id) is :attribute(owner, name) {
     return @kinds.of_attribute(@class_of(run, owner), name)
   }

@@ -48,3 +48,9 @@ expect_one("cleanups", RACE + cleanups + " " * 14 + "pass\n" + CLAIM)
 
 too_deep = "x = " + "-" * 5000 + "1\n"
 expect("too_deep", [too_deep, ""], 2, "No stale checks in 1 file, but not everything could be read.")
+
+LOCKED = "async def dispatch(parcel, key):\n{}    async with {}:\n        if not parcel.courier: parcel.courier = await plan()\n"
+expect_one("keys", "locks = dict()\n" + LOCKED.format("    key = key + key\n" * 20000, "locks[key]"))
+expect_one("links", LOCKED.format("    key = key.next\n" * 1000, "key.lock"))
+checkers = "".join(f"def f{n}(parcel): f{n + 1}(parcel)\n" for n in range(1000))
+expect("rechecks", [RACE + "    f0(parcel)\n" + CLAIM + checkers + "def f1000(p): assert p.courier"], 0, "No stale checks in 1 file.")

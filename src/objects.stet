@@ -69,6 +69,13 @@ pub type Objects {
 
 pub fn Objects.new() -> Objects { Objects {} }
 
+// A smaller copy to keep after the walk, with each object's origin and kind but not its home.
+pub fn Objects.outline(self) -> Objects {
+  Objects {
+    entries: @entries.map(entry => Entry { ..entry, object: Object { kind: entry.object.kind } }),
+  }
+}
+
 pub fn Objects.get(self, id: ObjectId) -> edit Object { @entries[id].object }
 pub fn Objects.origin(self, id: ObjectId) -> read Origin { @entries[id].origin }
 pub fn Objects.count(self) -> Size { @entries.size }

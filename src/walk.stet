@@ -61,7 +61,7 @@ pub data Walk {
   receiver: ObjectId?,  // its self, if it's a method
   assignments: List<Assignment>,
   survey: Survey,
-  objects: Objects,  // empty, unless it has locks, starts or assignments that need them
+  objects: Objects,  // an outline, if it has locks, starts or assignments that need them
 }
 
 // Of a variable that tasks share.
@@ -79,7 +79,7 @@ pub fn walk(project: Project, kinds: Kinds, wrappers: Wrappers, launch: Launch) 
     steps,
     assignments: walker.assignments,
     survey: Survey.of(kinds, walker.trace.objects, walker.settings),
-    objects: if needs_objects { replace(edit walker.trace.objects, Objects()) } else { Objects() },
+    objects: if needs_objects { walker.trace.objects.outline() } else { Objects() },
     followed: walker.followed,
     handed_on: walker.handed_on,
     is_shallow: not walker.too_deep.is_empty(),

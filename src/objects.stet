@@ -103,6 +103,10 @@ pub fn Objects.publish_all(edit self) {
   @lasting_loans = @count()
 }
 
+pub fn Objects.is_kept_in(self, id: ObjectId, variable: Origin) -> Bool {
+  @kept_at(id) is some(place) and @origin(place) == variable
+}
+
 // A variable is the surest place for other tasks to find it, and otherwise the first is kept.
 pub fn Objects.keep(edit self, id: ObjectId, place: ObjectId) {
   if @origin(id) is not :made(_, _) { return }

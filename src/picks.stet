@@ -17,7 +17,7 @@ pub type RunId = Size
 // A function that was walked, and how it comes to run.
 pub data Run {
   function: ScopeId,
-  objects: Objects,
+  objects: Objects,  // empty, unless some lock rests on them
   assignments: List<Assignment>,
   is_entry: Bool,  // whether it may be given anything
   is_once: Bool,
@@ -44,8 +44,7 @@ pub fn Picker.new(project: Project, kinds: Kinds, survey: Survey, runs: [Run]) -
   var picker = Picker { project, kinds, survey, runs }
   for id, run in runs {
     for assignment in run.assignments {
-      variable = run.objects.origin(assignment.variable)
-      picker.assigned.get_or_insert(variable, []).push((id, assignment))
+      picker.assigned.get_or_insert(assignment.variable, []).push((id, assignment))
     }
   }
 

@@ -137,7 +137,7 @@ fn Picker.of_variable(edit self, variable: Origin) -> Identity {
   }
 
   if not assignments.is_empty()
-      and assignments.all(((run, each)) => runs[run].objects.kept_at(each.value) == each.variable) {
+      and assignments.all(((run, each)) => runs[run].objects.is_kept_in(each.value, variable)) {
     return :shown(root(text, :made(owner)))
   }
 

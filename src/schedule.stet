@@ -2,11 +2,11 @@
 // runs as part of their tasks, with the locks that they hold.
 import ./deep_checks { DeepChecks }
 import ./kinds { Kinds }
-import ./objects { Objects }
-import ./picks { Picker, Run }
+import ./objects { Objects, Origin }
+import ./picks { Picker, Run, RunId }
 import ./project { Project, ScopeId }
 import ./survey { Survey }
-import ./task { Task }
+import ./task { Step, Task }
 import ./walk { Launch, Start, Walk, Wrappers }
 
 pub data Schedule {
@@ -37,7 +37,9 @@ pub fn schedule_of(project: Project) -> Schedule {
   var planner = Planner { project, kinds, wrappers: walk.wrappers_of(project, kinds) }
   planner.find_tasks()
   overlapping = planner.overlapping()
-  runs = planner.take_runs(overlapping)
+  locking = planner.locking()
+  var runs = planner.runs(overlapping)
+  planner.add_objects(edit runs, locking)
   var survey = Survey {}
   for _, walked in planner.walks { survey.add(walked.survey) }
   var picker = Picker(project, kinds, survey, runs)
@@ -47,7 +49,7 @@ pub fn schedule_of(project: Project) -> Schedule {
   for launch, causes in planner.running {
     run = planner.position(launch)
     edit walked = planner.walks[launch]
-    picker.fill_in(run, edit walked.steps)
+    if locking.has(run) { picker.fill_in(run, edit walked.steps) }
     deep.fill_in(edit walked.steps)
     task = Task {
       name: walked.main else project.title(launch.function),
@@ -148,14 +150,14 @@ fn Planner.overlapping(self) -> Set<Launch> {
   }
 }
 
-fn Planner.position(self, launch: Launch) -> Size {
+fn Planner.position(self, launch: Launch) -> RunId {
   @walks.position(launch) else panic("every task was walked")
 }
 
 // One for each walk. A function that's only a helper may be called by anyone, as far as these show.
-fn Planner.take_runs(edit self, overlapping: Set<Launch>) -> List<Run> {
+fn Planner.runs(self, overlapping: Set<Launch>) -> List<Run> {
   var runs = List<Run>()
-  for launch in @walks.keys() {
+  for launch, walked in @walks {
     causes = @running.get(launch) else Causes { is_entry: true }
     starts = causes.starts.map(((parent, start)) => (@position(parent), start.handover))
     is_once = if @running.has(launch) {
@@ -164,10 +166,9 @@ fn Planner.take_runs(edit self, overlapping: Set<Launch>) -> List<Run> {
       walk.is_program(@project, launch.function)
     }
 
-    edit walked = @walks[launch]
     runs.push(Run {
       function: launch.function,
-      objects: replace(edit walked.objects, Objects()),
+      objects: Objects(),
       assignments: if launch.arguments.is_empty() { walked.assignments } else { [] },
       is_entry: causes.is_entry,
       is_once,
@@ -177,6 +178,52 @@ fn Planner.take_runs(edit self, overlapping: Set<Launch>) -> List<Run> {
   }
 
   runs
+}
+
+// The tasks that hold a lock which may be one that's held over a pause. No other lock matters.
+fn Planner.locking(self) -> Set<RunId> {
+  var labels = Set<Text>(), found = Set<RunId>()
+  for launch, _ in @running {
+    for step in @walks[launch].steps {
+      :pause(held) = step.event else continue
+      for lock in held { labels.extend(lock.cell.field.search_labels()) }
+    }
+  }
+
+  for launch, _ in @running {
+    if @walks[launch].steps.any(step => holds_any(step, labels)) { found.add(@position(launch)) }
+  }
+
+  found
+}
+
+fn holds_any(step: Step, labels: Set<Text>) -> Bool {
+  if step.event is :pause(held) { return not held.is_empty() }
+  step.event is :write(write)
+    and write.locks.any(lock => lock.cell.field.labels().any(label => labels.has(label)))
+}
+
+// Gives their objects to these runs, to those that start them, and to those that assign their
+// variables.
+fn Planner.add_objects(self, edit runs: List<Run>, locking: Set<RunId>) {
+  var assigners = Map<Origin, List<RunId>>()
+  for id, run in runs {
+    for assignment in run.assignments { assigners.get_or_insert(assignment.variable, []).push(id) }
+  }
+
+  var needed = copy locking, done = 0
+  while done < needed.size {
+    id = needed.key_at(done)
+    done += 1
+
+    objects = walk.objects_of(@project, @kinds, @wrappers, @walks.key_at(id))
+    needed.extend(runs[id].starts.map(start => start.0))
+    for object in 0..objects.count() {
+      needed.extend(assigners.swap_remove(objects.origin(object)) else continue)
+    }
+
+    runs[id].objects = objects
+  }
 }
 
 fn Causes.is_one_per_object(self) -> Bool {

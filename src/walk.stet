@@ -61,31 +61,32 @@ pub data Walk {
   receiver: ObjectId?,  // its self, if it's a method
   assignments: List<Assignment>,
   survey: Survey,
-  objects: Objects,  // an outline, if it has locks, starts or assignments that need them
 }
 
 // Of a variable that tasks share.
-pub data Assignment { variable: ObjectId, value: ObjectId, is_in_loop: Bool }
+pub data Assignment { variable: Origin, value: ObjectId, is_in_loop: Bool }
 
 pub fn walk(project: Project, kinds: Kinds, wrappers: Wrappers, launch: Launch) -> Walk {
   var (walker, passed) = walked(project, kinds, wrappers, launch)
   this = passed.first_where(((name, _)) => name == kinds.receiver(launch.function))
   steps = walker.trace.finish(is_first: is_program(project, launch.function))
-  needs_objects = not walker.starts.is_empty()
-    or not walker.assignments.is_empty()
-    or steps.any(step => step.event is :pause([_, ..]) | :write(Write { locks: [_, ..], .. }))
   Walk {
     receiver: this.map(((_, value)) => walker.trace.object(value)),
     steps,
     assignments: walker.assignments,
     survey: Survey.of(kinds, walker.trace.objects, walker.settings),
-    objects: if needs_objects { walker.trace.objects.outline() } else { Objects() },
     followed: walker.followed,
     handed_on: walker.handed_on,
     is_shallow: not walker.too_deep.is_empty(),
     starts: walker.starts,
     main: walker.main,
   }
+}
+
+// Walks it again, since all the walks' objects would take too much memory, and few are needed.
+pub fn objects_of(project: Project, kinds: Kinds, wrappers: Wrappers, launch: Launch) -> Objects {
+  (walker, _) = walked(project, kinds, wrappers, launch)
+  walker.trace.objects.outline()
 }
 
 // The fields that a function checks, and the functions that were too deep to look for more in.

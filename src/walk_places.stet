@@ -261,7 +261,11 @@ fn Walker.note_kept(edit self, place: ObjectId, value: ObjectId) {
   if @stack.size == 1
       and @trace.objects.origin(place) is :variable(_, _)
       and @trace.objects.origin(value) != :literal("None") {
-    @assignments.push(Assignment { variable: place, value, is_in_loop: @open_loops > 0 })
+    @assignments.push(Assignment {
+      variable: @trace.objects.origin(place),
+      value,
+      is_in_loop: @open_loops > 0,
+    })
   }
 }
 

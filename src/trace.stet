@@ -32,6 +32,7 @@ pub fn Flow.is_dead(self) -> Bool { @ends.is_empty() }
 pub type Trace {
   pub objects: Objects,
   pub flow: Flow,
+  pub keeps_distant_guards: Bool = true,
   pub readonly steps: List<Step>,
   sources: List<Sources>,  // for each step
   values: List<Value> = [],
@@ -216,9 +217,9 @@ fn Trace.verdicts(self, guards: [Guard]) -> List<ValueId> {
 pub fn Trace.return_guards(edit self, before: Size, refusals: [Size]) {
   if @flow.is_dead() { return }
 
-  var distant = Set.of(refusals)
+  var distant = Set<Size>()
   inside = @flow.guards.split_off(before)
-  distant.extend(inside.map(guard => guard.check))
+  if @keeps_distant_guards { distant.extend(refusals + inside.map(guard => guard.check)) }
   for guard in inside {
     if guard.checker is :this_function {
       @flow.guards.push(Guard { ..guard, checker: :helper })

@@ -110,11 +110,19 @@ fn Walker.new(
 }
 
 fn walked(project: Project, kinds: Kinds, wrappers: Wrappers, launch: Launch) -> (Walker, Passed) {
+  // Guards are slow to keep, and a plain function needs them only if it runs the event loop.
   var depth_limit = first_depth_limit
+  var may_pause = project.scope(launch.function).kind is not :function
   loop {
     var walker = Walker(project, kinds, wrappers, launch.function, depth_limit)
+    walker.trace.keeps_distant_guards = may_pause
     passed = walker.receive(launch.arguments)
     walker.enter(passed)
+    if walker.can_pause() and not may_pause {
+      may_pause = true
+      continue
+    }
+
     if not walker.can_pause() or walker.work <= work_limit { return (walker, passed) }
     depth_limit = walker.deepest * 2 / 3
   }

@@ -356,3 +356,17 @@ test "a second check counts even if it's deeper than calls are followed" {
   for level in 1..=120 { code.add("def f{level}(item): f{level - 1}(item)\n") }
   expect is_reported(code) == (checked != "courier" or given != "parcel")
 }
+
+test "a plain function that runs the event loop keeps a distant check too" {
+  expect mismatch("""
+    def ensure_free(parcel):
+      if parcel.courier: raise Taken()  # R
+    def validate(parcel): ensure_free(parcel)
+    def cancel(parcel): parcel.courier = None  # W
+    def dispatch(parcel, loop):
+      validate(parcel)
+      loop.run_until_complete(plan())  # P
+      parcel.courier = 1  # A
+    """)
+    == none
+}

@@ -9,7 +9,7 @@
 
 ## Rules that must always hold
 1. Every finding names a read, a pause, a competing write and a later action that relies on the read, in an order that the code allows.
-2. If I check a fact again after the last pause, it's never reported.
+2. If I check a fact again after the last pause, it's never reported, however deep the helper that checks it.
 3. A lock protects me only when both tasks hold that very lock. Having the same name isn't enough. If they do, I'm not told about that write.
 4. If I check, pause and act, and another task can write the field in that pause, I'm told.
 5. My code is only read, and is never run or changed.

@@ -76,19 +76,20 @@ It reports safe code where:
 ## What's proved
 The program turns each task into a graph of reads, pauses, writes and calls, and searches that. Each finding is checked on every run before it's printed, and the program stops if one fails. It's proved that no finding skips the check, and that for any that passes, in those graphs:
 - There's a read, a later pause and a later action on one path, and another task, or a second run, writes a field that may be the one that was read.
-- The fact isn't checked again on that path after the pause.
+- The fact isn't checked again on that path after the pause, by any call that was followed.
 - The write isn't locked out of the pause.
 
 It's also proved that a write is locked out exactly when the two tasks hold locks that count as the same. Given what was found to pick each lock:
-- A lock whose object or key can change while the data stays the same never counts.
+- A lock never counts if its object or a key varies and doesn't go with the data.
 - Nor do the locks of two objects that were told apart, unless each goes with its task's data.
-- A lock whose object and keys are shown to be the same for both tasks always counts.
+- Two locks in what may be the same field always count if their objects and keys are shown to be the same.
 
 ## What's only tested
 - Turning Python into those graphs, which includes working out tasks, shared objects, locks and what picks them.
 - The rules that the proofs rest on: when two fields may be the same, when two objects are told apart, when a read repeats another, and when an action relies on a read.
+- That a second check counts where it's deeper than calls are followed.
 - That a lock which both tasks hold does protect, in the other cases of the rule above.
 - That no race is missed. The search is compared with trying every path. The whole program is compared with real runs of 1,500 generated pairs of tasks, in test/interleavings.py, and of 3,000 pairs that pick their locks in different ways, in test/locks.py.
 - Reading files, printing stories and the exit codes.
 
-A project of a thousand small files takes about three seconds. Python's library and many large packages, read at once as 11,650 files, took under four minutes and 3.7 GB.
+A project of a thousand small files takes about three seconds. Python's library and many large packages, read at once as 10,107 files, took about four minutes and 4.2 GB.

@@ -1,10 +1,12 @@
 // Names for shared data that mean the same in every task, and when two of them may be one thing.
 
+pub type Lineage = List<Size> where it.size > 0  // a class, and then its ancestors
+
 pub type Owner =
-  | instance(List<Size>)  // an object of a class, which is listed first and then its ancestors
-  | some_object           // an object whose class isn't known
-  | scope(Size)           // a module or a function, whose variable this is
-  | caller                // nothing is known but the name of the parameter that it came in by
+  | instance(Lineage)  // an object of a class
+  | some_object        // an object whose class isn't known
+  | scope(Size)        // a module or a function, whose variable this is
+  | caller             // nothing is known but the name of the parameter that it came in by
 
 pub type Key = literal(Text) | computed
 
@@ -15,6 +17,8 @@ pub fn Field.item(self, take key: Key) -> Field { Field { ..self, keys: @keys + 
 
 // Returns false only if the code shows that these are different data.
 pub fn Field.may_be(self, other: Field) -> Bool {
+  claim result == may_be_one(self, other)
+
   if @owner is :caller or other.owner is :caller {
     // A dict that's passed in may be any record that has the same key.
     if @record_key() is some(key) and other.record_key() == key { return true }
@@ -24,6 +28,49 @@ pub fn Field.may_be(self, other: Field) -> Bool {
   @name == other.name
     and owners_may_match(@owner, other.owner)
     and keys_may_match(@keys, other.keys)
+}
+
+// The rule in NOTES.md, for claims. It calls none of the code that it judges.
+pub spec fn may_be_one(a: Field, b: Field) -> Bool {
+  are_keys_apart = a.keys.size != b.keys.size or any at in 0..a.keys.size {
+    a.keys[at] is :literal(ours) and b.keys[at] is :literal(theirs) and ours != theirs
+  }
+
+  is_same_item = a.name == b.name and not are_keys_apart
+  match (a.owner, b.owner) {
+    (:caller, _) | (_, :caller) => (a.name.trim_chars("_") == b.name.trim_chars("_")
+        and not are_keys_apart)
+      or (a.keys.last() is some(:literal(key))
+        and key.starts_with("'")
+        and b.keys.last() == a.keys.last())
+    (:scope(_), _) | (_, :scope(_)) => is_same_item and a.owner == b.owner
+    (:instance(ours), :instance(theirs)) =>
+      is_same_item and (ours.has(theirs[0]) or theirs.has(ours[0]))
+    (:some_object, _) | (_, :some_object) => is_same_item
+  }
+}
+
+// A race isn't lost by a field being told from itself, or by which of two tasks is the reader.
+pub proof fn matching_is_fair(a: Field, b: Field) {
+  claim a.may_be(a)
+  claim a.may_be(b) == b.may_be(a)
+}
+
+// Knowing less of an object's class, or of a key, never hides a race.
+pub proof fn doubt_hides_nothing(a: Field, b: Field, key: Key, other_key: Key) {
+  claim if a.may_be(b) and a.owner is :instance(_) { Field { ..a, owner: :some_object }.may_be(b) }
+  claim if a.owner is not :caller and b.owner is not :caller and a.may_be(b) {
+    a.item(:computed).may_be(b.item(other_key)) and a.item(key).may_be(b.item(key))
+  }
+}
+
+// The index of writes leaves out none that may be of the field that was read.
+pub proof fn labels_find_every_match(read: Field, written: Field) {
+  claim if read.search_labels() returns sought
+      and written.labels() returns filed
+      and may_be_one(read, written) {
+    any label in sought { filed.has(label) }
+  }
 }
 
 // Writes are indexed by these.
@@ -61,9 +108,7 @@ fn owners_may_match(a: Owner, b: Owner) -> Bool {
   }
 }
 
-fn descends(lineage: [Size], ancestor: [Size]) -> Bool {
-  ancestor.first() is some(class) and lineage.has(class)
-}
+fn descends(lineage: Lineage, ancestor: Lineage) -> Bool { lineage.has(ancestor[0]) }
 
 fn keys_may_match(ours: [Key], theirs: [Key]) -> Bool {
   if ours.size != theirs.size { return false }

@@ -1,5 +1,7 @@
 // A task as a graph of the steps that matter to other tasks, and how two steps bear on each other.
-import ./field { Field }
+part task_rules
+
+import ./field { Field, may_be_one }
 import ./lock { Lock, PickId, Tie }
 import ./project { ScopeId }
 
@@ -70,22 +72,40 @@ pub data Write {
 pub fn Read.holder(self) -> ObjectId? { @cells.last()?.holder else @place.path.first() }
 
 pub fn Write.changes(self, read: Read) -> Bool {
+  claim result == is_write_of(self, read)
+
   read.cells.any(cell => cell.field.may_be(@cell.field))
 }
 
 // A task that writes the field itself has acted on its read, as by claiming the parcel.
 pub fn Write.settles(self, read: Read) -> Bool {
+  claim result == is_own_write_of(self, read)
+
   (starts_with(@place.path, read.place.path) or starts_with(read.place.path, @place.path))
     and @changes(read)
 }
 
 // Whether this reads again what `earlier` did, and doesn't just use a copy that the task kept.
 pub fn Read.repeats(self, earlier: Read) -> Bool {
+  claim result == is_read_again(self, earlier)
+
   starts_with(@place.path, earlier.place.path)
     and (@known < earlier.place.path.size or @known <= earlier.known)
 }
 
 pub fn Step.checks_again(self, earlier: Read) -> Bool {
+  claim result == is_second_check(self, earlier)
+
+  // **Only the same thing.** A check of another object, key or field doesn't count.
+  claim if @event is :read(later) {
+    every at in 0..min(later.place.path.size, earlier.place.path.size) {
+      if later.place.path[at] != earlier.place.path[at] { not result }
+    }
+  }
+
+  // **The same check twice** always counts.
+  claim if @event == :read(earlier) and earlier.is_checked { result }
+
   match @event {
     :read(read) => read.is_checked and read.repeats(earlier)
     :too_deep(call) => call.may_check(earlier)
@@ -94,6 +114,8 @@ pub fn Step.checks_again(self, earlier: Read) -> Bool {
 }
 
 fn DeepCall.may_check(self, read: Read) -> Bool {
+  claim result == is_checked_below(self, read)
+
   cell = read.cells.last() else return false
   can_reach = read.cells[0].field.owner is :scope(_) or @objects.any(id => read.place.path.has(id))
   can_reach and @checks.any(field => field.may_be(cell.field))
@@ -162,6 +184,13 @@ pub type Reliance =
   | acts          // does something else with the object, because of how the check came out
 
 pub fn Task.reliance(self, action: StepId, read_id: StepId) -> Reliance? {
+  claim result == reliance_by_rule(@steps, action, read_id)
+
+  // **Nothing by chance.** A step that the read neither let through nor fed doesn't rely on it.
+  claim if result is not none {
+    @steps[action].guards.has(read_id) or @steps[action].inputs.has(read_id)
+  }
+
   :read(read) = @steps[read_id].event else return none
   step = @steps[action]
   is_guarded = step.guards.has(read_id)

@@ -13,6 +13,17 @@ test "a read is repeated by looking up the same field of the same object" {
   expect read_of([0, 1], known: 2).repeats(read_of([0, 1], known: 2))
 }
 
+test "a call that's too deep checks again only if it can reach the data and checks its field" {
+  parcel = courier_read()
+  global = Read { ..parcel, cells: [Cell { field: Field { owner: :scope(0), name: "courier" } }] }
+  call = DeepCall { function: 0, objects: [0], checks: [cell("size").field, cell("courier").field] }
+  expect call.may_check(parcel)
+  expect not DeepCall { ..call, objects: [9] }.may_check(parcel)
+  expect not DeepCall { ..call, checks: [cell("size").field] }.may_check(parcel)
+  expect not call.may_check(global)
+  expect DeepCall { function: 0, objects: [], checks: [global.cells[0].field] }.may_check(global)
+}
+
 test "a write settles a read of its own object only" {
   expect courier_write().settles(courier_read())
   expect not courier_write().settles(read_of([5, 6]))

@@ -1,0 +1,81 @@
+// The rules in NOTES.md for how two steps bear on each other, for claims. They call none of the
+// code that they judge, so that one slip can't change both.
+part of task
+
+pub spec fn is_write_of(write: Write, read: Read) -> Bool {
+  any cell in read.cells { may_be_one(cell.field, write.cell.field) }
+}
+
+// Whether it's also a write of the very place that was read, or of one around it or inside it.
+pub spec fn is_own_write_of(write: Write, read: Read) -> Bool {
+  is_write_of(write, read)
+    and (write.place.path.is_prefix_of(read.place.path)
+      or read.place.path.is_prefix_of(write.place.path))
+}
+
+// A value that the task had at hand the second time, and looked up the first, is only its copy.
+pub spec fn is_read_again(later: Read, earlier: Read) -> Bool {
+  is_copy = later.known >= earlier.place.path.size and later.known > earlier.known
+  earlier.place.path.is_prefix_of(later.place.path) and not is_copy
+}
+
+// A call that's too deep counts if code below it checks the field, and it's given the object or the
+// data is a global.
+spec fn is_checked_below(call: DeepCall, read: Read) -> Bool {
+  read.cells.size > 0
+    and (any field in call.checks { may_be_one(field, read.cells[read.cells.size - 1].field) })
+    and (read.cells[0].field.owner is :scope(_)
+      or any id in read.place.path { call.objects.has(id) })
+}
+
+pub spec fn is_second_check(step: Step, earlier: Read) -> Bool {
+  (step.event is :read(later) and later.is_checked and is_read_again(later, earlier))
+    or (step.event is :too_deep(call) and is_checked_below(call, earlier))
+}
+
+pub spec fn reliance_by_rule(steps: [Step], action: Int, read_id: StepId) -> Reliance? {
+  step = try steps.get(action)
+  :read(read) = (try steps.get(read_id)).event else return none
+  is_let_through = step.guards.has(read_id)
+  match step.event {
+    :write(write) if is_write_of(write, read) and is_let_through => :overwrites
+    :write(write) if is_write_of(write, read) and step.inputs.has(read_id) => :writes_back
+    :read(later) if is_let_through and looks_inside(later, read) => :reaches_into
+    :write(write) if is_let_through and concerns(steps, step, write.place.path, read_id, read) =>
+      :acts
+    :call(objects) if is_let_through and concerns(steps, step, objects, read_id, read) => :acts
+    else => none
+  }
+}
+
+// It goes past what was read, or takes the item that was asked for, and doesn't only ask again.
+spec fn looks_inside(later: Read, read: Read) -> Bool {
+  is_read_again(later, read)
+    and not later.is_probe
+    and (read.is_probe or later.place.path != read.place.path)
+}
+
+// Whether the object that was checked is among `objects`, or the step is given one of its fields by
+// another read.
+spec fn concerns(
+  steps: [Step],
+  step: Step,
+  objects: [ObjectId],
+  read_id: StepId,
+  read: Read,
+) -> Bool {
+  checked = if read.cells.last() is some(cell) and cell.holder is not none {
+    cell.holder
+  } else {
+    read.place.path.first()
+  }
+
+  checked is some(object)
+    and (objects.has(object) or any id in step.inputs {
+      id != read_id
+        and id < steps.size
+        and steps[id].event is :read(input)
+        and input.place.path.has(object)
+        and input.known < input.place.path.size
+    })
+}

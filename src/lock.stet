@@ -1,6 +1,8 @@
 // A lock that a task holds, and whether another task is sure to hold that very lock.
-import ./field { Field }
-import ./identity { Identity, Link }
+part lock_rules
+
+import ./field { Field, may_be_one }
+import ./identity { Identity, Link, are_two }
 import ./task { Cell, ObjectId }
 
 pub data Lock {
@@ -43,8 +45,25 @@ fn no_choice() -> Choice {
   Choice { identity: :presumed([Link { text: "", bond: :alias }]), tie: none }
 }
 
+// Whether this lock, held over a read of `read`, is the one that's held over a write of `written`.
+pub fn Lock.is_same(self, read: Cell, other: Lock, written: Cell) -> Bool {
+  claim result == are_one_lock(self, read, other, written)
+
+  (ours, theirs) = (@over(read), other.over(written))
+  prove ours.has_same_keeper(theirs) == have_one_keeper(self, read, other, written)
+  prove every at, key in @keys {
+    ours.keys[at].identity == key.identity and ours.keys[at].tie == tie_to(key, read)
+  }
+
+  prove every at, key in other.keys {
+    theirs.keys[at].identity == key.identity and theirs.keys[at].tie == tie_to(key, written)
+  }
+
+  ours.is_same(theirs)
+}
+
 // Whether two tasks that touch the same data get the same lock.
-pub fn Hold.is_same(self, other: Hold) -> Bool {
+fn Hold.is_same(self, other: Hold) -> Bool {
   // **Not picked by something else.** Nothing that picks either lock can change from run to run
   // while the data stays the same.
   claim if result {
@@ -56,12 +75,11 @@ pub fn Hold.is_same(self, other: Hold) -> Bool {
 
   // **Not two objects' locks,** unless the data goes with the object for both tasks.
   claim if result and (@keeper.tie is none or other.keeper.tie is none) {
-    @keeper.identity == other.keeper.identity
-      or not @keeper.identity.is_apart_from(other.keeper.identity)
+    not are_two(@keeper.identity, other.keeper.identity)
   }
 
   // **One lock protects any data,** if the code shows that both tasks get it.
-  claim if @field.may_be(other.field)
+  claim if may_be_one(@field, other.field)
       and @keeper.identity is :shown(_)
       and @keeper.identity == other.keeper.identity
       and @keys.size == other.keys.size

@@ -2,7 +2,9 @@
 part task_rules
 
 import ./field { Field, may_be_one }
-import ./lock { Lock, PickId, Tie }
+import ./lock {
+  Lock, PickId, Tie, are_one_lock, are_picked_alike, is_only_one_beside, is_picked_by_chance,
+}
 import ./project { ScopeId }
 
 pub type StepId = Size    // a position in a Task's steps
@@ -151,7 +153,7 @@ pub fn is_locked_out(write: Write, cell: Cell, held: [Lock]) -> Bool {
   // **Both hold it.** A lock that only one of the tasks holds protects nothing.
   claim if result {
     any ours in held {
-      any theirs in write.locks { ours.cell.field.may_be(theirs.cell.field) }
+      any theirs in write.locks { may_be_one(ours.cell.field, theirs.cell.field) }
     }
   }
 
@@ -160,18 +162,40 @@ pub fn is_locked_out(write: Write, cell: Cell, held: [Lock]) -> Bool {
     if ours.cell.holder is none
         and ours.keeper is none
         and ours.keys.is_empty()
-        and write.locks.has(ours)
-        and ours.cell.field.may_be(ours.cell.field) {
+        and write.locks.has(ours) {
       result
     }
   }
 
-  // **That very lock.** Having the same name isn't enough, and holding the same lock is.
-  claim result == (any ours in held {
-    any theirs in write.locks { ours.over(cell).is_same(theirs.over(write.cell)) }
-  })
+  // **A lock that goes with the data protects it,** as parcel.lock does parcel.courier, and
+  // locks[sku] does stock[sku].
+  claim every ours in held {
+    every theirs in write.locks {
+      if may_be_one(ours.cell.field, theirs.cell.field)
+          and match (ours.keeper, theirs.keeper) {
+            (some(a), some(b)) => are_picked_alike(a, cell, b, write.cell)
+            else => ours.keeper == theirs.keeper
+          }
+          and not is_only_one_beside(ours, cell, theirs, write.cell)
+          and ours.keys.size == theirs.keys.size
+          and (every at, key in ours.keys {
+            are_picked_alike(key, cell, theirs.keys[at], write.cell)
+          }) {
+        result
+      }
+    }
+  }
 
-  held.any(ours => write.locks.any(theirs => ours.over(cell).is_same(theirs.over(write.cell))))
+  // **One that's picked by something else doesn't,** so courier.lock leaves parcel.courier open.
+  claim if (every ours in held { is_picked_by_chance(ours, cell) })
+      or (every theirs in write.locks { is_picked_by_chance(theirs, write.cell) }) {
+    not result
+  }
+
+  // **That very lock,** by the whole rule in README.md.
+  claim result == hold_one_lock(held, cell, write)
+
+  held.any(ours => write.locks.any(theirs => ours.is_same(cell, theirs, write.cell)))
 }
 
 pub fn Cell.shares_holder(self, other: Cell) -> Bool? { (try @holder) == (try other.holder) }

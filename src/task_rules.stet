@@ -79,3 +79,9 @@ spec fn concerns(
         and input.known < input.place.path.size
     })
 }
+
+pub spec fn hold_one_lock(held: [Lock], cell: Cell, write: Write) -> Bool {
+  any ours in held {
+    any theirs in write.locks { are_one_lock(ours, cell, theirs, write.cell) }
+  }
+}

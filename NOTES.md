@@ -25,7 +25,7 @@
 - A function that's only called by others runs as part of their tasks, with their locks. Trying a public one on a new object, as a test does, doesn't count as such a call.
 - A coroutine that's called and not awaited is a task, and holds none of its starter's locks. It overlaps itself if it's started twice, in a loop, or by a task that overlaps itself.
 - A module's own code, a top-level `main` and whatever calls `asyncio.run` run once. What the first two write before they first pause competes with nothing, and nor does what a constructor assigns to its self.
-- A method that's started in one place, by `__init__`, `start` or `__aenter__` or with its handle kept in an attribute, is taken to run once for each object.
+- A method that's started in one place, by `__init__`, `start` or `__aenter__` or with its handle kept in an attribute, is taken to run once for each object. Two such runs race over a field only if one of them reads or writes it in another object.
 - Calls are followed 50 deep, and less far where they come to over 5,000 statements, or 300 in a task that can't pause. The rest are checked as tasks of their own, without their callers' locks. A message says so if the task pauses. Such a call counts as a second check if it's given the object, or the data is a global, and any code below it checks that field.
 
 ### Shared data

@@ -62,7 +62,7 @@ pub fn Race.is_real(self, tasks: [Task]) -> Bool {
     if task.steps[@trail[at]].checks_again(read) { return false }
   }
 
-  (@rival != @task or task.competes_with_itself(write))
+  (@rival != @task or task.competes_with_itself(write, read))
     and write.can_spoil(read, held)
     and task.reliance(@trail[last], @trail[0]) is not none
     and not @trail[..last].any(id => task.steps[id].settles(read))

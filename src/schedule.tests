@@ -84,6 +84,21 @@ test "an object's one worker races with another object's only over what they sha
     == none
 }
 
+test "a worker that checks another object races with that object's worker" {
+  expect mismatch("""
+    class Worker:
+        def __init__(self):
+            self.busy, self.peer = False, None
+            create_task(self.work())
+        async def work(self):
+            self.busy = await poll()  # W
+            if not self.peer.busy:  # R
+                await plan()  # P
+                hand_over(self.peer)  # A
+    """)
+    == none
+}
+
 test "a task that's started under a lock doesn't hold it" {
   expect mismatch("""
     async def cancel(parcel): parcel.courier = None  # W

@@ -64,7 +64,7 @@ fn writes_by_label(tasks: [Task]) -> Map<Text, List<(Size, StepId)>> {
       if alike.size == 2 or alike.has(task_id) { continue }
 
       // A worker's write to its own object can't stand for a like one to another object.
-      if task.competes_with_itself(write) or not task.overlaps_itself { alike.push(task_id) }
+      if not task.owns(write.cell) or not task.overlaps_itself { alike.push(task_id) }
       for label in write.cell.field.labels() { writes.get_or_insert(label, []).push((task_id, id)) }
     }
   }
@@ -82,7 +82,7 @@ fn rivals_of(
   for label in Set.of(read.cells.flat_map(cell => cell.field.search_labels())) {
     for (task, step) in writes.get(label) else continue {
       :write(write) = tasks[task].steps[step].event else panic("only writes are indexed")
-      if (task != reader or tasks[reader].competes_with_itself(write))
+      if (task != reader or tasks[reader].competes_with_itself(write, read))
           and write.can_spoil(read, []) {
         rivals.push(Rival { task, step, write })
       }

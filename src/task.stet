@@ -139,13 +139,17 @@ pub fn Write.can_spoil(self, read: Read, held: [Lock]) -> Bool {
 }
 
 // Whether a second run of the task can make this write to the data that the first run read.
-pub fn Task.competes_with_itself(self, write: Write) -> Bool {
-  claim if result { @overlaps_itself }
+pub fn Task.competes_with_itself(self, write: Write, read: Read) -> Bool {
+  claim result == is_own_rival(self, write, read)
 
-  is_on_own_object = @own_object is not none
-    and write.cell.holder == @own_object
-    and write.cell.field.owner is not :caller
-  @overlaps_itself and not is_on_own_object
+  @overlaps_itself
+    and (not @owns(write.cell)
+      or read.cells.any(cell => cell.holder != @own_object and cell.field.may_be(write.cell.field)))
+}
+
+// Whether each run of the task has another of these, since it's in the run's own object.
+pub fn Task.owns(self, cell: Cell) -> Bool {
+  @own_object is not none and cell.holder == @own_object and cell.field.owner is not :caller
 }
 
 // Whether a lock keeps `write` out of a pause in which the reader of `cell` holds `held`.

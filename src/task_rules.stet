@@ -85,3 +85,15 @@ pub spec fn hold_one_lock(held: [Lock], cell: Cell, write: Write) -> Bool {
     any theirs in write.locks { are_one_lock(ours, cell, theirs, write.cell) }
   }
 }
+
+// Two workers of a class stay out of each other's way only where both keep to their own objects.
+pub spec fn is_own_rival(task: Task, write: Write, read: Read) -> Bool {
+  keeps_to_itself = task.own_object is some(own)
+    and write.cell.holder == own
+    and write.cell.field.owner is not :caller
+    and every cell in read.cells {
+      if may_be_one(cell.field, write.cell.field) { cell.holder == own }
+    }
+
+  task.overlaps_itself and not keeps_to_itself
+}

@@ -1,5 +1,9 @@
 // What a finding is. The search proposes a Race, and this small check decides whether it's one.
-import ./task { Event, Step, StepId, Task, Write, is_locked_out }
+import ./field { may_be_one }
+import ./task {
+  Step, StepId, Task, hold_one_lock, is_own_rival, is_own_write_of, is_second_check, is_spoiled_by,
+  is_write_of, reliance_by_rule,
+}
 
 pub data Race {
   task: Size,
@@ -21,20 +25,16 @@ pub fn Race.is_real(self, tasks: [Task]) -> Bool {
       and is_walk(tasks[@task].steps, @trail)
       and tasks[@task].steps[@trail[0]].event is :read(read)
       and tasks[@task].steps[@trail[@pause]].event is :pause(_)
-      and tasks[@task].reliance(@trail[@trail.size - 1], @trail[0]) is not none
+      and reliance_by_rule(tasks[@task].steps, @trail[@trail.size - 1], @trail[0]) is not none
       and (@rival != @task or tasks[@task].overlaps_itself)
       and tasks[@rival].steps[@write].event is :write(write)
-      and any cell in read.cells { cell.field.may_be(write.cell.field) }
+      and is_write_of(write, read)
   }
 
   // **Checked again.** Wherever the task checks the fact again, the pause is still to come.
   claim if result and tasks[@task].steps[@trail[0]].event is :read(read) {
     every at in 0..@trail.size {
-      if tasks[@task].steps[@trail[at]].event is :read(later)
-          and later.is_checked
-          and later.repeats(read) {
-        at < @pause
-      }
+      if is_second_check(tasks[@task].steps[@trail[at]], read) { at < @pause }
     }
   }
 
@@ -44,9 +44,12 @@ pub fn Race.is_real(self, tasks: [Task]) -> Bool {
       and tasks[@task].steps[@trail[@pause]].event is :pause(held)
       and tasks[@rival].steps[@write].event is :write(write) {
     any cell in read.cells {
-      cell.field.may_be(write.cell.field) and not is_locked_out(write, cell, held)
+      may_be_one(cell.field, write.cell.field) and not hold_one_lock(held, cell, write)
     }
   }
+
+  // **No race is refused.**
+  claim result == is_race(self, tasks)
 
   task = tasks.get(@task) else return false
   if not 0 < @pause < @trail.size - 1 or not can_walk(task.steps, @trail) { return false }
@@ -66,6 +69,25 @@ pub fn Race.is_real(self, tasks: [Task]) -> Bool {
     and write.can_spoil(read, held)
     and task.reliance(@trail[last], @trail[0]) is not none
     and not @trail[..last].any(id => task.steps[id].settles(read))
+}
+
+// What a race is, for claims. It calls none of the code that it judges.
+pub spec fn is_race(race: Race, tasks: [Task]) -> Bool {
+  (some(task), some(rival)) = (tasks.get(race.task), tasks.get(race.rival)) else return false
+  (steps, trail, last) = (task.steps, race.trail, race.trail.size - 1)
+  0 < race.pause < last
+    and is_walk(steps, trail)
+    and race.write < rival.steps.size
+    and steps[trail[0]].event is :read(read)
+    and steps[trail[race.pause]].event is :pause(held)
+    and rival.steps[race.write].event is :write(write)
+    and (race.rival != race.task or is_own_rival(task, write, read))
+    and is_spoiled_by(write, read, held)
+    and reliance_by_rule(steps, trail[last], trail[0]) is not none
+    and (every at in race.pause..=last { not is_second_check(steps[trail[at]], read) })
+    and (every at in 0..last {
+      not (steps[trail[at]].event is :write(own) and is_own_write_of(own, read))
+    })
 }
 
 spec fn is_walk(steps: [Step], trail: [StepId]) -> Bool {

@@ -1,7 +1,7 @@
 // Follows each fact through its task, looking for a pause in which it can go stale.
 import ./field { Field }
 import ./lock { Hold }
-import ./race { Race }
+import ./race { Race, is_race }
 import ./task { Read, Reliance, Site, StepId, Task, Write }
 
 data Rival { task: Size, step: StepId, write: read Write }
@@ -9,7 +9,7 @@ data Rival { task: Size, step: StepId, write: read Write }
 // Returns at most one race for each read, in the order of the code.
 pub fn find_races(tasks: [Task]) -> List<Race> {
   // **Nothing made up.** No race is returned that the check hasn't passed.
-  claim every race in result { race.is_real(tasks) }
+  claim every race in result { is_race(race, tasks) }
 
   races = distinct(tasks, propose(tasks))
   if not races.all(race => race.is_real(tasks)) { panic("the search made up a race") }

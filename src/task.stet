@@ -131,6 +131,8 @@ pub fn starts_with(path: [ObjectId], start: [ObjectId]) -> Bool {
 
 // Whether another task can make this write during a pause in which the reader holds `held`.
 pub fn Write.can_spoil(self, read: Read, held: [Lock]) -> Bool {
+  claim result == is_spoiled_by(self, read, held)
+
   not @is_setup
     and not (@place.is_own and read.place.is_own)
     and read.cells.any(

@@ -4,15 +4,15 @@
 Each case has a `dispatch` that checks, pauses and takes locks at random and then sends the parcel,
 and a `cancel` that writes the courier. This runs dispatch with every choice of branches, and tries
 cancel in each of its pauses. A case must be reported if, and only if, some run sends the parcel
-with a write since its last check.
+with a write since its last check, and each story's four lines must be those of such a run.
 """
 import contextlib
 import itertools
 import os
 import random
-import re
-import subprocess
 import types
+
+from stories import Story, compare, current_line, load
 
 CASES = 1500
 CHECKS = [
@@ -89,13 +89,19 @@ class Blocked(Exception):
     pass
 
 
-def races(code):
+def real_stories(code):
     """The parcel only notes its reads and writes, so writing in every pause tries them all at once."""
-    state = types.SimpleNamespace()
+    state, stories = types.SimpleNamespace(), set()
+
+    def act():
+        state.stale_acts.update(Story(read, *write, current_line()) for read in state.checks for write in state.writes)
 
     @types.coroutine
     def pause():
-        yield
+        # A call that's a statement of its own is an action too, unless another check follows it.
+        if code.splitlines()[current_line() - 1].strip() == "await pause()":
+            act()
+        yield current_line()
 
     class Lock:
         is_held = False
@@ -118,10 +124,12 @@ def races(code):
     class Parcel:
         def __getattr__(self, name):
             if name != "size":
-                state.is_checked, state.is_stale = True, False
+                state.checks.add(current_line())
+                state.writes.clear()
+                state.stale_acts.clear()
 
         def __setattr__(self, name, value):
-            state.is_stale = state.is_checked
+            state.writes.add((state.pause, current_line()))
 
     def choose():
         if not state.choices:
@@ -132,42 +140,28 @@ def races(code):
         return itertools.takewhile(lambda _: choose(), range(2))
 
     def send(_):
-        state.has_raced = state.is_stale
+        act()
+        stories.update(state.stale_acts)
 
-    module = dict(Lock=Lock, choose=choose, pause=pause, send=send, session=session, times=times, print=lambda *_: None)
-    exec(re.sub("from outside.*", "", code), module)
+    module = load(code, Lock=Lock, choose=choose, pause=pause, send=send, session=session, times=times, print=lambda *_: None)
 
     pending = [[]]
     while pending:
         choices = pending.pop()
-        state.__dict__.update(choices=list(choices), is_checked=False, is_stale=False, has_raced=False)
+        state.__dict__.update(choices=list(choices), checks=set(), writes=set(), stale_acts=set())
         try:
-            for _ in module["dispatch"](Parcel()).__await__():
+            for state.pause in module["dispatch"](Parcel()).__await__():
                 with contextlib.suppress(Blocked):
                     list(module["cancel"](Parcel()).__await__())
         except Undecided:
             pending += [[*choices, False], [*choices, True]]
-        if state.has_raced:
-            return True
-    return False
+    return stories
 
 
 def main():
     rng = random.Random(int(os.environ.get("SEED", 1)))
     cases = [make_case(rng, number) for number in range(CASES)]
-    os.mkdir("cases")
-    for number, code in enumerate(cases):
-        with open(f"cases/{number}.py", "w") as file:
-            file.write(code)
-
-    result = subprocess.run([os.environ["PROGRAM"], "cases"], capture_output=True, text=True)
-    assert (result.returncode, result.stderr) == (1, ""), result.stderr
-    reported = {int(number) for number in re.findall(r"^cases/(\d+)\.py:", result.stdout, re.M)}
-    real = {number for number, code in enumerate(cases) if races(code)}
-    for number in sorted(real ^ reported, key=lambda number: len(cases[number]))[:3]:
-        print("missed:" if number in real else "made up:", cases[number])
-    assert reported == real, f"{len(real ^ reported)} cases differ"
-    assert CASES / 10 < len(real) < CASES * 9 / 10, f"{len(real)} cases race"
+    compare(cases, [real_stories(code) for code in cases])
 
 
 main()

@@ -4,7 +4,8 @@
 In each case `buy` checks and pauses while it holds one lock, and `recall` writes the same data while
 it holds another, or the same one. Each takes its lock itself, or has a decorator that does or only
 seems to. This runs recall in buy's pause, with all the arguments that the
-case allows. A case must be reported if, and only if, some run changes what buy checked.
+case allows. A case must be reported if, and only if, some run changes what buy checked, and
+its story's four lines must be those of such a run.
 """
 import collections
 import contextlib
@@ -12,8 +13,9 @@ import itertools
 import os
 import random
 import re
-import subprocess
 import types
+
+from stories import Story, compare, current_line, load
 
 CASES = 3000
 LOCKS = [
@@ -136,9 +138,20 @@ class Parcel:
         return 1
 
 
+class Value:
+    """What a case calls `object`. It notes the lines that make it and test it."""
+
+    def __init__(self):
+        self.made_at = current_line()
+
+    def __bool__(self):
+        self.tested_at = current_line()
+        return True
+
+
 @types.coroutine
 def pause():
-    yield
+    yield current_line()
 
 
 def calls_of(case, module):
@@ -162,41 +175,37 @@ def calls_of(case, module):
     return calls
 
 
-def races(case):
-    module = dict(Lock=Lock, defaultdict=collections.defaultdict, pause=pause, receive=Parcel)
-    exec(re.sub("from outside.*", "", case.code), module)
+def real_stories(case):
+    """Each task has one way to go, so the first run that races tells the only story."""
+    actions = []
+    module = load(
+        case.code, Lock=Lock, defaultdict=collections.defaultdict, object=Value, pause=pause, receive=Parcel,
+        send=lambda: actions.append(current_line()),
+    )
     calls = calls_of(case, module)
     for name, buy, arguments in calls:
         if not name.startswith("buy"):
             continue
         with contextlib.closing(buy(*arguments)) as run:
-            run.send(None)
-            checked = eval(case.data, module, run.cr_frame.f_locals)
+            variables, checked = dict(run.cr_frame.f_locals), Value()
+            exec(f"{case.data} = checked", module, {**variables, "checked": checked})
+            paused_at = run.send(None)
             for other, recall, others in calls:
                 if other.startswith("recall"):
                     with contextlib.suppress(Blocked):
                         list(recall(*others).__await__())
-            if eval(case.data, module, run.cr_frame.f_locals) is not checked:
-                return True
-    return False
+            found = eval(case.data, module, variables)
+            if found is not checked:
+                with contextlib.suppress(StopIteration):
+                    run.send(None)
+                return {Story(checked.tested_at, paused_at, found.made_at, *actions)}
+    return set()
 
 
 def main():
     rng = random.Random(int(os.environ.get("SEED", 1)))
     cases = [make_case(rng, number) for number in range(CASES)]
-    os.mkdir("cases")
-    for number, case in enumerate(cases):
-        with open(f"cases/{number}.py", "w") as file:
-            file.write(case.code)
-
-    result = subprocess.run([os.environ["PROGRAM"], "cases"], capture_output=True, text=True)
-    assert (result.returncode, result.stderr) == (1, ""), result.stderr
-    reported = {int(number) for number in re.findall(r"^cases/(\d+)\.py:", result.stdout, re.M)}
-    real = {number for number, case in enumerate(cases) if races(case)}
-    for number in sorted(real ^ reported, key=lambda number: len(cases[number].code))[:3]:
-        print("missed:" if number in real else "made up:", cases[number].code)
-    assert reported == real, f"{len(real - reported)} races missed, and {len(reported - real)} made up"
-    assert CASES / 10 < len(real) < CASES * 9 / 10, f"{len(real)} cases race"
+    compare([case.code for case in cases], [real_stories(case) for case in cases])
 
 
 main()

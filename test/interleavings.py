@@ -1,14 +1,17 @@
 #!/usr/bin/env python3
 """Checks the built program against what really happens when generated Python tasks interleave.
 
-Each case has a `dispatch` that checks, pauses and takes locks at random and then sends the parcel,
-and a `cancel` that writes. The data is an attribute or an item, and some checks are of another
-object, key or field, or of an old copy. This runs dispatch with every choice of branches, and tries
-cancel in each of its pauses. A case must be reported if, and only if, some run acts on data that was
-written since it was last checked, and each story's four lines must be those of such a run.
+Each case has a `dispatch` that checks, pauses and takes locks at random and then acts, and a
+`cancel` that writes. The data is an attribute or an item, and some checks are of another object, key
+or field, or of an old copy. The action is a call, a look inside the data, a write of it, or a write
+of a value that was kept. This runs dispatch with every choice of branches, and tries cancel and a
+second dispatch in each of its pauses. A case must be reported if, and only if, some run acts on data
+that was written since it was last checked or kept, and each story's four lines must be those of such
+a run.
 """
 import collections
 import contextlib
+import functools
 import itertools
 import os
 import random
@@ -32,8 +35,10 @@ CHECKS = ["if {data} is not None: return", "assert not {data}", "seen = {data}; 
 ITEM_CHECKS = ["if {key} in {container}: return", "assert not {container}.get({key})"]
 HELPERS_CHECKS = ["ensure_free(parcel, sku)", "if not is_free(parcel, sku): return"]
 OTHERS = ["await pause()", "await sleep()", "await plan()", "print({data})"]
+ACTIONS = ["send({holder})", "send({holder})", "return {data}.real", "{data} = 1"]
+WRITES_BACK = ["{data} = kept + 1", "{data} = bump(kept)", "{data} += await cost()"]
 HELPERS = """
-from outside import Lock, choose, pause, send, session, sleep, times
+from outside import Lock, bump, choose, cost, pause, send, session, sleep, times
 a, b, couriers, sizes = Lock(), Lock(), dict(), dict()
 def is_free(parcel, sku): return {data} is None
 def ensure_free(parcel, sku):
@@ -51,6 +56,8 @@ class Author:
 
     def __init__(self, rng):
         self.rng, self.shape, self.has_copy = rng, rng.choice(SHAPES), rng.random() < 0.3
+        self.action = rng.choice(ACTIONS + WRITES_BACK)
+        self.keeps = ["kept = {data}", "await sleep(); kept = {data}"] * ("kept" in self.action)
 
     def check(self):
         roll = self.rng.random()
@@ -62,21 +69,25 @@ class Author:
         container, _, key = data.removesuffix("]").partition("[")
         return self.rng.choice(CHECKS + ITEM_CHECKS * bool(key)).format(data=data, container=container, key=key)
 
-    def block(self, depth, free_locks, action=None):
-        """If there's an action, the block ends with it, which may be inside its last `async with`."""
+    def block(self, depth, free_locks):
         lines = []
         for _ in range(self.rng.randint(1, 3)):
             roll = self.rng.random()
             if roll < 0.4:
                 lines.append(self.check())
             elif roll < 0.7 or depth == 0:
-                lines.append(self.rng.choice(OTHERS))
+                lines.append(self.rng.choice(OTHERS + self.keeps))
             else:
                 lines += self.compound(depth, free_locks)
-        if action and free_locks and self.rng.random() < 0.6:
-            lock = self.rng.choice(free_locks)
-            return [*lines, f"async with {lock}:", *indented(self.block(1, free_locks.replace(lock, ""), action))]
-        return lines + [action] * bool(action)
+        return lines
+
+    def ending(self, depth, free_locks, actions_locks):
+        """A block that goes on to take each of `actions_locks`, and acts while it holds them."""
+        lines = self.block(depth, free_locks)
+        if not actions_locks:
+            return [*lines, self.action]
+        lock = actions_locks[0]
+        return [*lines, f"async with {lock}:", *indented(self.ending(1, free_locks.replace(lock, ""), actions_locks[1:]))]
 
     def compound(self, depth, free_locks):
         def inner(locks=free_locks):
@@ -97,13 +108,16 @@ class Author:
                 return [f"async with {lock}:", *inner(free_locks.replace(lock, ""))]
 
     def case(self, number):
-        body = ["was = {data}; assert not was"] * self.has_copy
-        body += self.block(2, "ab", f"send({self.shape.holder})")
+        # A lock that a writer lets go of before it writes doesn't protect. But it does hold up a second
+        # run that starts in the pause, so a dispatch that writes takes only the locks that it writes under.
+        actions_locks = self.rng.choice(["", "", "a", "b", "ab", "ba"])
+        body = ["was = {data}; assert not was"] * self.has_copy + self.keeps[:1]
+        body += self.ending(2, actions_locks if "=" in self.action else "ab", actions_locks)
         locks = self.rng.choice(["session()", "a", "b", "a, b"])
         written = self.shape.data if self.rng.random() < 0.85 else self.shape.others[-1]
         lines = ["async def dispatch(parcel, other, sku, code):", *indented(body)]
         lines += ["async def cancel(parcel, sku):", f"    async with {locks}: {written} = None"]
-        code = (HELPERS + "\n".join(lines) + "\n").format(data=self.shape.data)
+        code = (HELPERS + "\n".join(lines) + "\n").format(**self.shape._asdict())
         # The cases are read as one program, so each needs fields of its own.
         return re.sub(r"(courier|size)s?", rf"\g<0>{number}", code)
 
@@ -120,42 +134,65 @@ class Fact:
     """What a run has done with one piece of data."""
 
     def __init__(self):
-        self.checks = set()  # their lines
-        self.writes = set()  # the lines of each pause and write since the last check
+        self.checks, self.kept = set(), set()  # the lines of all its checks, and of the value that it has kept
+        self.stale = set()  # the lines of a read, a pause and a write, all since the last check
         self.stories = set()  # of the actions since then
+        self.preparing = set()  # the lines of the actions before then
 
     def act_on(self, reads):
-        self.stories.update(Story(read, *write, current_line()) for read in reads for write in self.writes)
+        self.stories.update(Story(*lines, current_line()) for lines in self.stale if lines[0] in reads)
+
+
+class Run:
+    def __init__(self, choices):
+        self.choices, self.facts = iter(choices), collections.defaultdict(Fact)
+        self.actions = set()  # the lines of those so far
+        self.writes = set()  # each with its place and its line
+
+    def suffer(self, pause, writes):
+        for place, write in writes:
+            fact = self.facts[place]
+            fact.stale.update((read, pause, write) for read in fact.checks | fact.kept)
 
 
 def real_stories(code):
-    """The data only notes its reads and writes, so writing in every pause tries them all at once."""
-    state, stories, source = types.SimpleNamespace(), set(), code.splitlines()
+    """Returns the stories of the racing runs, and those whose action no run follows with a check.
+
+    The data only notes its reads and writes, so writing in every pause tries them all at once.
+    """
+    run, source = None, code.splitlines()
+    stories, preparing = collections.defaultdict(set), collections.defaultdict(set)  # by their places
 
     def is_at(pattern, line=None):
         return re.search(pattern, source[(line or current_line()) - 1])
 
-    def act():
-        for fact in state.facts.values():
+    def act(*_):
+        run.actions.add(current_line())
+        for fact in run.facts.values():
             fact.act_on(fact.checks)
 
-    def send(*_):
-        act()
-        for fact in state.facts.values():
-            stories.update(fact.stories)
-
     def read(place):
-        fact = state.facts[place]
-        if is_at("print"):
+        fact = run.facts[place]
+        if is_at(r"\.real"):
+            fact.act_on(fact.checks)
+        elif is_at(r"print|kept =|\+="):
             # Taking an item relies on having asked whether it's there.
-            fact.act_on(line for line in fact.checks if is_at(r" in |\.get", line))
+            run.actions.add(current_line())
+            fact.act_on([line for line in fact.checks if is_at(r" in |\.get", line)])
+            if not is_at("print"):
+                fact.stale = {lines for lines in fact.stale if lines[0] not in fact.kept}
+                fact.kept = {current_line()}
         else:
             fact.checks.add(current_line())
-            fact.writes, fact.stories = set(), set()
+            fact.preparing |= run.actions
+            fact.stale, fact.stories = set(), set()
+            return None
+        return 0
 
     def write(place):
-        if state.facts[place].checks:
-            state.facts[place].writes.add((state.pause, current_line()))
+        run.writes.add((place, current_line()))
+        act()
+        run.facts[place].act_on(run.facts[place].kept)
 
     class Thing:
         def __init__(self, place=None):
@@ -198,39 +235,60 @@ def real_stories(code):
         await pause()
 
     def choose():
-        if not state.choices:
-            raise Undecided()
-        return state.choices.pop(0)
+        for choice in run.choices:
+            return choice
+        raise Undecided()
 
     def times():
         return itertools.takewhile(lambda _: choose(), range(2))
 
+    async def cost():
+        await pause()
+        return 1
+
     module = load(
-        code, Lock=Lock, choose=choose, dict=Thing, pause=pause, print=lambda *_: None, send=send, session=session,
-        sleep=pause, times=times,
+        code, Lock=Lock, bump=abs, choose=choose, cost=cost, dict=Thing, pause=pause, print=lambda *_: None, send=act,
+        session=session, sleep=pause, times=times,
     )
 
-    # Anyone may call cancel, so it's tried on all that dispatch can look at.
+    # Anyone may call either task, so they're tried on all that dispatch can look at.
     parcel, other = Thing(), Thing()
-    targets = [(parcel, "pen"), (other, "pen"), (parcel, "ink"), (types.SimpleNamespace(van=parcel.bike), "pen")]
+    targets = [(parcel, "pen"), (other, "pen"), (parcel, "ink")]
+    targets += [(types.SimpleNamespace(van=parcel.bike, bike=parcel.van), "pen")] * (".bike" in code)
+
+    # What the others can write depends only on which locks are held.
+    @functools.cache
+    def rivals_writes(*held):
+        nonlocal run
+        reader, run = run, Run(itertools.repeat(False))
+        for target, sku in targets:
+            for rival in module["cancel"](target, sku), module["dispatch"](target, other, sku, "ink"):
+                with contextlib.suppress(Blocked):
+                    list(rival.__await__())
+        rivals, run = run, reader
+        return rivals.writes
+
     pending = [[]]
     while pending:
         choices = pending.pop()
-        state.choices, state.facts = list(choices), collections.defaultdict(Fact)
+        run = Run(choices)
         try:
-            for state.pause in module["dispatch"](parcel, other, "pen", "ink").__await__():
-                for target in targets[: 3 + (".bike" in code)]:
-                    with contextlib.suppress(Blocked):
-                        list(module["cancel"](*target).__await__())
+            for line in module["dispatch"](parcel, other, "pen", "ink").__await__():
+                run.suffer(line, rivals_writes(module["a"].is_held, module["b"].is_held))
+            for place, fact in run.facts.items():
+                stories[place] |= fact.stories
+                preparing[place] |= fact.preparing
         except Undecided:
             pending += [[*choices, False], [*choices, True]]
-    return stories
+    needed = {story for place in stories for story in stories[place] if story.action not in preparing[place]}
+    return set().union(*stories.values()), needed
 
 
 def main():
     rng = random.Random(int(os.environ.get("SEED", 1)))
     cases = [Author(rng).case(number) for number in range(CASES)]
-    compare(cases, [real_stories(code) for code in cases])
+    real, needed = zip(*map(real_stories, cases))
+    compare(cases, real, needed)
 
 
 main()

@@ -54,14 +54,17 @@ def printed(cases):
     return stories
 
 
-def compare(cases, real):
-    """`real` has the stories of each case's racing runs. Only those may be told, and some must be."""
+def compare(cases, real, needed=None):
+    """`real` has the stories of each case's racing runs, and only those may be told.
+
+    One must be, if any is `needed`. By default all are, but NOTES.md leaves out what prepares for a check.
+    """
     faults = []
-    for code, told, happened in zip(cases, printed(cases), real):
+    for code, told, happened, wanted in zip(cases, printed(cases), real, needed or real):
         if told - happened:
             faults.append(f"made up: {sorted(told - happened)} in {code}")
-        elif happened and not told:
-            faults.append(f"missed: {sorted(happened)} in {code}")
+        elif wanted and not told:
+            faults.append(f"missed: {sorted(wanted)} in {code}")
 
     print(*sorted(faults, key=len)[:3], sep="\n")
     assert not faults, f"{len(faults)} cases differ"

@@ -265,8 +265,22 @@ fn Fact.best_rival(self, tasks: [Task], pause: StepId, action: StepId) -> (Size,
 // Tasks that share a helper, or several checks of one field, would tell the same story twice.
 // This keeps the one with the latest read.
 fn distinct(tasks: [Task], races: [Race]) -> List<Race> {
+  claim every race in races {
+    any kept in result { tell_one_story(tasks, kept, race) }
+  }
+
+  claim every at in 0..result.size {
+    every before in 0..at { not tell_one_story(tasks, result[before], result[at]) }
+  }
+
   var stories = Map<(Text, Site, Site), Race>()
-  for race in races.sorted_by(race => race.trail.size) {
+  shortest_first = races.sorted_by(race => race.trail.size)
+  for at, race in shortest_first {
+    invariant every story, kept in stories { gist_of(tasks, kept) == story }
+    invariant every done in shortest_first[..at] {
+      gist_of(tasks, done) is some(story) and stories.has(story)
+    }
+
     steps = tasks[race.task].steps
     :write(write) = tasks[race.rival].steps[race.write].event else panic("a rival writes")
     story = (write.cell.field.name, steps[race.pause_id()].site, steps[race.action_id()].site)
@@ -278,4 +292,17 @@ fn distinct(tasks: [Task], races: [Race]) -> List<Race> {
     read = steps[race.read_id()].site
     (read.file, read.line, steps[race.action_id()].site.line)
   })
+}
+
+// Whether two races have the same pause and the same action, over a field of one name.
+pub spec fn tell_one_story(tasks: [Task], a: Race, b: Race) -> Bool {
+  gist_of(tasks, a) is not none and gist_of(tasks, a) == gist_of(tasks, b)
+}
+
+spec fn gist_of(tasks: [Task], race: Race) -> (Text, Site, Site)? {
+  steps = (try tasks.get(race.task)).steps
+  :write(write) = (try (try tasks.get(race.rival)).steps.get(race.write)).event else return none
+  pause = try steps.get(try race.trail.get(race.pause))
+  action = try steps.get(try race.trail.last())
+  (write.cell.field.name, pause.site, action.site)
 }

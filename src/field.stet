@@ -64,32 +64,55 @@ pub proof fn doubt_hides_nothing(a: Field, b: Field, key: Key, other_key: Key) {
   }
 }
 
-// The index of writes leaves out none that may be of the field that was read.
-pub proof fn labels_find_every_match(read: Field, written: Field) {
-  claim if read.search_labels() returns sought
-      and written.labels() returns filed
-      and may_be_one(read, written) {
-    any label in sought { filed.has(label) }
-  }
-}
+pub type Label =
+  | member(Size, Text)  // of this class, or of one that inherits from it
+  | record_key(Text)
+  | named(Text)
+  | classless(Text)
 
 // Writes are indexed by these.
-pub fn Field.labels(self) -> List<Text> {
-  var labels = @specific_labels() + ["any {@bare_name()}"]
-  if @owner is not :instance(_) { labels.push("classless {@bare_name()}") }
+pub fn Field.labels(self) -> List<Label> {
+  claim every label: Label {
+    if is_filed_under(self, label) { result.has(label) }
+  }
+
+  var labels = @specific_labels() + [Label.named(@bare_name())]
+  if @owner is not :instance(_) { labels.push(:classless(@bare_name())) }
   labels
 }
 
 // Between them, these find every field that may be this one, and few of other classes.
-pub fn Field.search_labels(self) -> List<Text> {
-  group = if @owner is :instance(_) { "classless" } else { "any" }
-  @specific_labels() + ["{group} {@bare_name()}"]
+pub fn Field.search_labels(self) -> List<Label> {
+  claim every written: Field {
+    if may_be_one(self, written) {
+      any label in result { is_filed_under(written, label) }
+    }
+  }
+
+  group: Label = if @owner is :instance(_) {
+    :classless(@bare_name())
+  } else {
+    :named(@bare_name())
+  }
+
+  @specific_labels() + [group]
 }
 
-fn Field.specific_labels(self) -> List<Text> {
-  var labels = List<Text>()
-  if @owner is :instance(lineage) { labels = lineage.map(class => "{class} {@name}") }
-  if @record_key() is some(key) { labels.push(key) }
+pub spec fn is_filed_under(field: Field, label: Label) -> Bool {
+  match label {
+    :member(class, name) =>
+      name == field.name and field.owner is :instance(lineage) and lineage.has(class)
+    :record_key(key) =>
+      key.starts_with("'") and field.keys.last() is some(:literal(last)) and last == key
+    :named(name) => name == field.name.trim_chars("_")
+    :classless(name) => name == field.name.trim_chars("_") and field.owner is not :instance(_)
+  }
+}
+
+fn Field.specific_labels(self) -> List<Label> {
+  var labels = List<Label>()
+  if @owner is :instance(lineage) { labels = lineage.map(class => Label.member(class, @name)) }
+  if @record_key() is some(key) { labels.push(:record_key(key)) }
   labels
 }
 

@@ -28,6 +28,8 @@ pub data Hold { field: Field, is_beside: Bool?, keeper: Choice, keys: List<Choic
 pub data Choice { identity: Identity, tie: Tie? }
 
 pub fn Lock.over(self, data: Cell) -> Hold {
+  claim is_hold_of(result, self, data)
+
   Hold {
     field: @cell.field,
     is_beside: @cell.shares_holder(data),

@@ -76,3 +76,34 @@ pub spec fn is_picked_by_chance(lock: Lock, data: Cell) -> Bool {
   (lock.keeper is some(keeper) and keeper.identity is :varying and tie_to(keeper, data) is none)
     or any key in lock.keys { key.identity is :varying and tie_to(key, data) is none }
 }
+
+// Whether `hold` has all that the rule above looks at in a lock and its data.
+pub spec fn is_hold_of(hold: Hold, lock: Lock, data: Cell) -> Bool {
+  hold.field == lock.cell.field
+    and hold.is_beside == lock.cell.shares_holder(data)
+    and (if lock.keeper is some(pick) {
+      is_choice_of(hold.keeper, pick, data)
+    } else {
+      hold.keeper == no_choice()
+    })
+    and hold.keys.size == lock.keys.size
+    and every at, key in lock.keys { is_choice_of(hold.keys[at], key, data) }
+}
+
+spec fn is_choice_of(choice: Choice, pick: Pick, data: Cell) -> Bool {
+  choice.identity == pick.identity and choice.tie == tie_to(pick, data)
+}
+
+// Two locks that bear on their data in the same way keep out the same readers.
+pub proof fn like_holds_protect_alike(
+  hold: Hold,
+  a: Lock,
+  a_data: Cell,
+  b: Lock,
+  b_data: Cell,
+  ours: Lock,
+  read: Cell,
+) {
+  require is_hold_of(hold, a, a_data), is_hold_of(hold, b, b_data)
+  claim are_one_lock(ours, read, a, a_data) == are_one_lock(ours, read, b, b_data)
+}

@@ -1,6 +1,7 @@
 // Works out which tasks a program can run. A function that's only called by others isn't one: it
 // runs as part of their tasks, with the locks that they hold.
 import ./deep_checks { DeepChecks }
+import ./field { Label }
 import ./kinds { Kinds }
 import ./objects { Objects, Origin }
 import ./picks { Picker, Run, RunId }
@@ -182,7 +183,7 @@ fn Planner.runs(self, overlapping: Set<Launch>) -> List<Run> {
 
 // The tasks that hold a lock which may be one that's held over a pause. No other lock matters.
 fn Planner.locking(self) -> Set<RunId> {
-  var labels = Set<Text>(), found = Set<RunId>()
+  var labels = Set<Label>(), found = Set<RunId>()
   for launch, _ in @running {
     for step in @walks[launch].steps {
       :pause(held) = step.event else continue
@@ -197,7 +198,7 @@ fn Planner.locking(self) -> Set<RunId> {
   found
 }
 
-fn holds_any(step: Step, labels: Set<Text>) -> Bool {
+fn holds_any(step: Step, labels: Set<Label>) -> Bool {
   if step.event is :pause(held) { return not held.is_empty() }
   step.event is :write(write)
     and write.locks.any(lock => lock.cell.field.labels().any(label => labels.has(label)))

@@ -1,8 +1,12 @@
 // Follows each fact through its task, looking for a pause in which it can go stale.
-import ./field { Field }
-import ./lock { Hold }
+part search_proofs
+
+import ./field { Field, Label, is_filed_under, may_be_one }
+import ./lock { Hold, Lock, are_one_lock, is_hold_of, like_holds_protect_alike }
 import ./race { Race, is_race }
-import ./task { Read, Reliance, Site, StepId, Task, Write }
+import ./task {
+  Read, Reliance, Site, StepId, Task, Write, hold_one_lock, is_own_rival, is_spoiled_by,
+}
 
 data Rival { task: Size, step: StepId, write: read Write }
 
@@ -43,44 +47,114 @@ fn propose(tasks: [Task]) -> List<Race> {
 // All that decides whether a write can spoil a read, apart from which task makes it.
 data Likeness { site: Site, field: Field, is_own: Bool, locks: List<Hold> }
 
+type WriteId = (Size, StepId)           // a task, and one of its steps
+type Index = Map<Label, List<WriteId>>  // by their fields' labels
+
 // A helper's write turns up in every task that calls it. Two of those are enough, since one of them
 // isn't the reader.
-fn writes_by_label(tasks: [Task]) -> Map<Text, List<(Size, StepId)>> {
-  var writes = Map<Text, List<(Size, StepId)>>(), writers = Map<Likeness, List<Size>>()
+fn distinct_writes(tasks: [Task]) -> List<WriteId> {
+  claim every t, task in tasks {
+    every s in 0..task.steps.size { is_covered(tasks, result, t, s) }
+  }
+
+  var kept = List<WriteId>(), writers = Map<Likeness, List<WriteId>>()
   for task_id, task in tasks {
+    invariant every t in 0..task_id {
+      every s in 0..tasks[t].steps.size { is_covered(tasks, kept, t, s) }
+    }
+
+    invariant every likeness, alike in writers { are_stand_ins(tasks, kept, likeness, alike) }
+
     for id, step in task.steps {
+      invariant every t in 0..task_id {
+        every s in 0..tasks[t].steps.size { is_covered(tasks, kept, t, s) }
+      }
+
+      invariant every s in 0..id { is_covered(tasks, kept, task_id, s) }
+      invariant every likeness, alike in writers { are_stand_ins(tasks, kept, likeness, alike) }
+
       :write(write) = step.event else continue
       if write.is_setup { continue }
 
-      locks = write.locks.map(lock => lock.over(write.cell))
-      likeness = Likeness {
-        site: step.site,
-        field: write.cell.field,
-        is_own: write.place.is_own,
-        locks,
-      }
-
-      edit alike = writers.get_or_insert(likeness, [])
-      if alike.size == 2 or alike.has(task_id) { continue }
+      edit alike = writers.get_or_insert(Likeness.of(write, step.site), [])
+      if alike.size == 2 or alike.any(other => other.0 == task_id) { continue }
 
       // A worker's write to its own object can't stand for a like one to another object.
-      if not task.owns(write.cell) or not task.overlaps_itself { alike.push(task_id) }
-      for label in write.cell.field.labels() { writes.get_or_insert(label, []).push((task_id, id)) }
+      if not task.owns(write.cell) or not task.overlaps_itself { alike.push((task_id, id)) }
+      kept.push((task_id, id))
     }
   }
 
-  writes
+  kept
 }
 
-fn rivals_of(
-  tasks: [Task],
-  reader: Size,
-  read: Read,
-  writes: Map<Text, List<(Size, StepId)>>,
-) -> List<Rival> {
+fn Likeness.of(write: Write, take site: Site) -> Likeness {
+  claim describes(result, write)
+
+  locks = write.locks.map(lock => lock.over(write.cell))
+  Likeness { site, field: write.cell.field, is_own: write.place.is_own, locks }
+}
+
+fn writes_by_label(tasks: [Task]) -> Index {
+  claim is_index_of(tasks, result)
+
+  var index = Index()
+  kept = distinct_writes(tasks)
+  for at, (task, step) in kept {
+    invariant every id in kept[..at] { is_filed(tasks, index, id) }
+
+    :write(write) = tasks[task].steps[step].event else panic("only writes are kept")
+    labels = write.cell.field.labels()
+    for done, label in labels {
+      invariant every id in kept[..at] { is_filed(tasks, index, id) }
+      invariant every each in labels[..done] {
+        index.get(each) is some(ids) and ids.has((task, step))
+      }
+
+      index.get_or_insert(label, []).push((task, step))
+    }
+  }
+
+  prove every id: WriteId {
+    every wait: Wait {
+      if can_interrupt(tasks, id, wait) {
+        any other in kept { can_interrupt(tasks, other, wait) }
+      }
+    }
+  } by {
+    covered_write_has_stand_in(tasks, kept, id, wait)
+  }
+
+  index
+}
+
+fn rivals_of(tasks: [Task], reader: Size, read: Read, writes: Index) -> List<Rival> {
+  proved require is_index_of(tasks, writes)
+
+  // **No rival is lost.** If any write can come in a pause, one of these can.
+  claim every wait: Wait {
+    if wait.reader == reader
+        and wait.read == read
+        and any id: WriteId { can_interrupt(tasks, id, wait) } {
+      any rival in result { is_spoiled_by(rival.write, read, wait.held) }
+    }
+  }
+
   var rivals = List<Rival>()
-  for label in Set.of(read.cells.flat_map(cell => cell.field.search_labels())) {
-    for (task, step) in writes.get(label) else continue {
+  labels = labels_to_search(read)
+  for done, label in labels {
+    invariant every each in labels[..done] {
+      has_rivals(tasks, rivals, reader, read, writes.get(each) else [])
+    }
+
+    ids = writes.get(label) else continue
+    for at, (task, step) in ids {
+      invariant every each in labels[..done] {
+        has_rivals(tasks, rivals, reader, read, writes.get(each) else [])
+      }
+
+      invariant has_rivals(tasks, rivals, reader, read, ids[..at])
+
       :write(write) = tasks[task].steps[step].event else panic("only writes are indexed")
       if (task != reader or tasks[reader].competes_with_itself(write, read))
           and write.can_spoil(read, []) {
@@ -90,6 +164,20 @@ fn rivals_of(
   }
 
   rivals
+}
+
+fn labels_to_search(read: Read) -> List<Label> {
+  claim every cell in read.cells {
+    every written: Field {
+      if may_be_one(cell.field, written) {
+        any label in result { is_filed_under(written, label) }
+      }
+    }
+  }
+
+  var labels = Set<Label>()
+  for cell in read.cells { labels.extend(cell.field.search_labels()) }
+  labels.into_list()
 }
 
 // The steps that each read guards or is an input of.

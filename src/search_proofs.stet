@@ -1,0 +1,133 @@
+// Why the search misses no race: what each of its parts passes on to the next.
+part of search
+
+spec fn write_at(tasks: [Task], task: Int, step: Int) -> Write? {
+  :write(write) = (try (try tasks.get(task)).steps.get(step)).event else return none
+  if write.is_setup { none } else { write }
+}
+
+spec fn describes(likeness: Likeness, write: Write) -> Bool {
+  likeness.field == write.cell.field
+    and likeness.is_own == write.place.is_own
+    and likeness.locks.size == write.locks.size
+    and every at, lock in write.locks { is_hold_of(likeness.locks[at], lock, write.cell) }
+}
+
+// Whether a write can stand for a like one of its own task, whoever the reader is.
+spec fn can_stand_in(tasks: [Task], likeness: Likeness, id: WriteId) -> Bool {
+  write_at(tasks, id.0, id.1) is some(write)
+    and describes(likeness, write)
+    and not (tasks[id.0].overlaps_itself and tasks[id.0].owns(write.cell))
+}
+
+spec fn are_stand_ins(
+  tasks: [Task],
+  kept: [WriteId],
+  likeness: Likeness,
+  alike: [WriteId],
+) -> Bool {
+  (every id in alike { kept.has(id) and can_stand_in(tasks, likeness, id) })
+    and alike.size <= 2
+    and (alike.size < 2 or alike[0].0 != alike[1].0)
+}
+
+// Whether the step's write, if it has one, is kept or has stand-ins: one in its own task, or two.
+spec fn is_covered(tasks: [Task], kept: [WriteId], task: Size, step: StepId) -> Bool {
+  write = write_at(tasks, task, step) else return true
+  kept.has((task, step)) or any likeness: Likeness {
+    describes(likeness, write) and any a in kept {
+      can_stand_in(tasks, likeness, a)
+        and (a.0 == task or any b in kept { can_stand_in(tasks, likeness, b) and a.0 != b.0 })
+    }
+  }
+}
+
+// A task that has made a read, and is in a pause.
+data Wait { reader: Size, read: Read, held: List<Lock> }
+
+spec fn can_interrupt(tasks: [Task], id: WriteId, wait: Wait) -> Bool {
+  write_at(tasks, id.0, id.1) is some(write)
+    and (id.0 != wait.reader or is_own_rival(tasks[id.0], write, wait.read))
+    and is_spoiled_by(write, wait.read, wait.held)
+}
+
+proof fn like_writes_spoil_alike(likeness: Likeness, a: Write, b: Write, wait: Wait) {
+  require describes(likeness, a), describes(likeness, b), not b.is_setup
+  claim if is_spoiled_by(a, wait.read, wait.held) { is_spoiled_by(b, wait.read, wait.held) }
+
+  prove every cell in wait.read.cells {
+    every ours in wait.held {
+      every at in 0..a.locks.size {
+        are_one_lock(ours, cell, a.locks[at], a.cell)
+          == are_one_lock(ours, cell, b.locks[at], b.cell)
+      }
+    }
+  } by {
+    like_holds_protect_alike(
+      likeness.locks[at],
+      a.locks[at],
+      a.cell,
+      b.locks[at],
+      b.cell,
+      ours,
+      cell,
+    )
+  }
+}
+
+proof fn covered_write_has_stand_in(tasks: [Task], kept: [WriteId], id: WriteId, wait: Wait) {
+  claim if is_covered(tasks, kept, id.0, id.1) and can_interrupt(tasks, id, wait) {
+    any other in kept { can_interrupt(tasks, other, wait) }
+  }
+
+  write = write_at(tasks, id.0, id.1) else return
+  if not is_spoiled_by(write, wait.read, wait.held) { return }
+  prove every likeness: Likeness {
+    every other in kept {
+      if describes(likeness, write) and can_stand_in(tasks, likeness, other) {
+        write_at(tasks, other.0, other.1) is some(theirs)
+          and is_spoiled_by(theirs, wait.read, wait.held)
+      }
+    }
+  } by {
+    if write_at(tasks, other.0, other.1) is some(theirs) {
+      like_writes_spoil_alike(likeness, write, theirs, wait)
+    }
+  }
+}
+
+spec fn is_filed(tasks: [Task], index: Index, id: WriteId) -> Bool {
+  write = write_at(tasks, id.0, id.1) else return true
+  every label: Label {
+    if is_filed_under(write.cell.field, label) { index.get(label) is some(ids) and ids.has(id) }
+  }
+}
+
+spec fn is_index_of(tasks: [Task], index: Index) -> Bool {
+  every id: WriteId {
+    every wait: Wait {
+      if can_interrupt(tasks, id, wait) {
+        any other: WriteId {
+          can_interrupt(tasks, other, wait) and is_filed(tasks, index, other)
+        }
+      }
+    }
+  }
+}
+
+// Whether each of these writes is among the rivals, if it could spoil the read with no lock held.
+spec fn has_rivals(
+  tasks: [Task],
+  rivals: [Rival],
+  reader: Size,
+  read: Read,
+  ids: [WriteId],
+) -> Bool {
+  every id in ids {
+    if write_at(tasks, id.0, id.1) is some(write)
+        and (id.0 != reader or is_own_rival(tasks[id.0], write, read))
+        and is_spoiled_by(write, read, []) {
+      any rival in rivals { rival.write == write }
+    }
+  }
+}

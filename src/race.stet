@@ -90,7 +90,7 @@ pub spec fn is_race(race: Race, tasks: [Task]) -> Bool {
     })
 }
 
-spec fn is_walk(steps: [Step], trail: [StepId]) -> Bool {
+pub spec fn is_walk(steps: [Step], trail: [StepId]) -> Bool {
   (every id in trail { id < steps.size })
     and every at in 1..trail.size { steps[trail[at - 1]].next.has(trail[at]) }
 }

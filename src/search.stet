@@ -1,11 +1,13 @@
 // Follows each fact through its task, looking for a pause in which it can go stale.
+part search_rules
 part search_proofs
 
 import ./field { Field, Label, is_filed_under, may_be_one }
 import ./lock { Hold, Lock, are_one_lock, is_hold_of, like_holds_protect_alike }
-import ./race { Race, is_race }
+import ./race { Race, is_race, is_walk }
 import ./task {
-  Read, Reliance, Site, StepId, Task, Write, hold_one_lock, is_own_rival, is_spoiled_by,
+  Read, Reliance, Site, Step, StepId, Task, Write, hold_one_lock, is_own_rival, is_own_write_of,
+  is_read_again, is_second_check, is_spoiled_by, reliance_by_rule,
 }
 
 data Rival { task: Size, step: StepId, write: read Write }
@@ -15,30 +17,84 @@ pub fn find_races(tasks: [Task]) -> List<Race> {
   // **Nothing made up.** No race is returned that the check hasn't passed.
   claim every race in result { is_race(race, tasks) }
 
-  races = distinct(tasks, propose(tasks))
+  // **Nothing missed.** If a read has a plain race, the story of one of its races is told.
+  claim every race: Race {
+    if is_plain_race(race, tasks) {
+      any twin: Race {
+        is_race(twin, tasks)
+          and is_of_read(twin, race.task, race.trail[0])
+          and any told in result { tell_one_story(tasks, told, twin) }
+      }
+    }
+  }
+
+  races = propose(tasks)
   if not races.all(race => race.is_real(tasks)) { panic("the search made up a race") }
-  races
+  distinct(tasks, races)
 }
 
 fn propose(tasks: [Task]) -> List<Race> {
+  claim every race: Race {
+    if is_plain_race(race, tasks) { is_proposed(race, result) }
+  }
+
   writes = writes_by_label(tasks)
   var races = List<Race>()
-  for task_id, task in tasks {
-    if not task.steps.any(step => step.event is :pause(_)) { continue }
-
-    comes_from = predecessors(task)
-    loops = loops_of(task)
-    for read_id, actions in dependents(task) {
-      :read(read) = task.steps[read_id].event else panic("only reads are depended on")
-      rivals = rivals_of(tasks, task_id, read, writes)
-      if rivals.is_empty() { continue }
-
-      fact = Fact { task, read_id, read, rivals, loop_start: innermost_loop(loops, read_id) }
-      trail = fact.best_trail(actions, comes_from) else continue
-      pause = fact.best_pause(trail)
-      rival = fact.best_rival(tasks, trail[pause], trail[trail.size - 1])
-      races.push(Race { task: task_id, trail, pause, rival: rival.0, write: rival.1 })
+  for task_id in 0..tasks.size {
+    invariant every race: Race {
+      if is_plain_race(race, tasks) and race.task < task_id { is_proposed(race, races) }
     }
+
+    races.append(races_in(tasks, task_id, writes))
+  }
+
+  races
+}
+
+fn races_in(tasks: [Task], task_id: Size, writes: Index) -> List<Race> {
+  proved require is_index_of(tasks, writes)
+  claim every race: Race {
+    if is_plain_race(race, tasks) and race.task == task_id { is_proposed(race, result) }
+  }
+
+  task = tasks[task_id]
+  if not task.steps.any(step => step.event is :pause(_)) { return [] }
+
+  comes_from = predecessors(task)
+  loops = loops_of(task)
+  var races = List<Race>()
+  depending = dependents(task)
+  for read_id, actions in depending {
+    invariant every race: Race {
+      if is_plain_race(race, tasks) and race.task == task_id and not _rest.has(race.trail[0]) {
+        is_proposed(race, races)
+      }
+    }
+
+    :read(read) = task.steps[read_id].event else panic("only reads are depended on")
+    rivals = rivals_of(tasks, task_id, read, writes)
+    prove every race: Race {
+      if is_plain_race(race, tasks) and is_of_read(race, task_id, read_id) {
+        task.steps[race.trail[race.pause]].event is :pause(held)
+          and can_interrupt(tasks, (race.rival, race.write), Wait { reader: task_id, read, held })
+          and any rival in rivals { is_spoiled_by(rival.write, read, held) }
+      }
+    }
+
+    if rivals.is_empty() { continue }
+
+    fact = Fact { task, read_id, read, rivals, loop_start: innermost_loop(loops, read_id) }
+    prove every race: Race {
+      if is_plain_race(race, tasks) and is_of_read(race, task_id, read_id) {
+        fact.is_plain_trail_to(race.trail[race.trail.size - 1], race.trail, race.pause)
+          and actions.has(race.trail[race.trail.size - 1])
+      }
+    }
+
+    trail = fact.best_trail(actions, comes_from) else continue
+    pause = fact.best_pause(trail)
+    rival = fact.best_rival(tasks, trail[pause], trail[trail.size - 1])
+    races.push(Race { task: task_id, trail, pause, rival: rival.0, write: rival.1 })
   }
 
   races
@@ -182,11 +238,18 @@ fn labels_to_search(read: Read) -> List<Label> {
 
 // The steps that each read guards or is an input of.
 fn dependents(task: Task) -> Map<StepId, List<StepId>> {
+  claim every id, step in task.steps { is_listed(result, id, step) }
+
   var steps = Map<StepId, List<StepId>>()
   for id, step in task.steps {
-    for read_id in step.guards { steps.get_or_insert(read_id, []).push(id) }
-    if step.event is :write(_) {
-      for read_id in step.inputs { steps.get_or_insert(read_id, []).push(id) }
+    invariant every done in 0..id { is_listed(steps, done, task.steps[done]) }
+
+    reads = if step.event is :write(_) { step.guards + step.inputs } else { step.guards }
+    for at, read_id in reads {
+      invariant every done in 0..id { is_listed(steps, done, task.steps[done]) }
+      invariant every each in reads[..at] { steps.get(each) is some(ids) and ids.has(id) }
+
+      steps.get_or_insert(read_id, []).push(id)
     }
   }
 
@@ -224,11 +287,33 @@ data Fact { task: read Task, read_id: StepId, read: read Read, rivals: [Rival], 
 // A step that the task is about to take, and whether the fact may be stale by then.
 data Arrival { step: StepId, is_stale: Bool }
 
+// Each arrival with the one before it, if any.
+type Arrivals = Map<Arrival, Arrival?>
+
 // A shortest way from the read to the most telling action that can find it stale.
 fn Fact.best_trail(self, actions: [StepId], comes_from: [List<StepId>]) -> List<StepId>? {
-  arrivals = @spread(0, _ => false)
+  claim if any action in actions { @has_plain_trail_to(action) } { result is not none }
+  claim if result is some(trail) { trail.first() == @read_id }
+
+  arrivals = @spread(0, none)
+  prove every action in actions {
+    if @has_plain_trail_to(action) { arrivals.has(Arrival { step: action, is_stale: true }) }
+  } by {
+    @comes_to(action, arrivals, none)
+  }
+
   var candidates = List<(Reliance, StepId)>()
-  for step in actions {
+  for at, step in actions {
+    invariant every action in actions[..at] {
+      if @has_plain_trail_to(action) {
+        any candidate in candidates { candidate.1 == action }
+      }
+    }
+
+    invariant every candidate in candidates {
+      reliance_by_rule(@task.steps, candidate.1, @read_id) == candidate.0
+    }
+
     if not arrivals.has(Arrival { step, is_stale: true }) { continue }
     if @task.steps[step].checks_again(@read) { continue }
     if @task.reliance(step, @read_id) is some(reliance) { candidates.push((reliance, step)) }
@@ -237,18 +322,23 @@ fn Fact.best_trail(self, actions: [StepId], comes_from: [List<StepId>]) -> List<
   if candidates.is_empty() { return none }
 
   preparing = @steps_before_another_check(comes_from)
-  for (reliance, action) in candidates.sorted_by(((reliance, _)) => Int(reliance)) {
+  best_first = candidates.sorted_by(((reliance, _)) => Int(reliance))
+  for at, (reliance, action) in best_first {
+    invariant every tried in best_first[..at] { not @has_plain_trail_to(tried.1) }
+
+    prove reliance_by_rule(@task.steps, action, @read_id) == reliance
     if reliance is :reaches_into | :acts and preparing.has(action) { continue }
 
     // An action above the read gets the fact from an earlier round of the read's own loop. A loop
     // further out starts that one afresh.
     first = if action < @read_id { @loop_start } else { 0 }
     trail = if reliance is :writes_back or first > 0 {
-      trail_to(
-        action,
-        @spread(first, id => reliance is :writes_back and @refreshes_input(id, action)),
-      )
+      write_back: StepId? = if reliance is :writes_back { action } else { none }
+      narrower = @spread(first, write_back)
+      proof @comes_to(action, narrower, write_back)
+      trail_to(action, narrower)
     } else {
+      proof @comes_to(action, arrivals, none)
       trail_to(action, arrivals)
     }
 
@@ -258,21 +348,38 @@ fn Fact.best_trail(self, actions: [StepId], comes_from: [List<StepId>]) -> List<
   none
 }
 
-// Searches breadth first from the read, through the steps from `first` on. Returns each arrival
-// with the one before it, if any.
-fn Fact.spread(self, first: StepId, also_refreshes: fn(StepId) -> Bool) -> Map<Arrival, Arrival?> {
-  var arrivals = Map<Arrival, Arrival?>(), done = 0
+// Searches breadth first from the read, through the steps from `first` on. If the action writes a
+// value back, a fresher value refreshes the fact too.
+fn Fact.spread(self, first: StepId, write_back: StepId?) -> Arrivals {
+  claim @is_spread(result, first, write_back)
+  claim every here, before in result { before is not none or here.step == @read_id }
+
+  var arrivals = Arrivals(), done = 0
   arrivals[Arrival { step: @read_id, is_stale: false }] = none
   while done < arrivals.size {
+    invariant every at in 0..done {
+      @is_followed(arrivals.key_at(at), arrivals, first, write_back)
+    }
+
     here = copy arrivals.key_at(done)
     done += 1
 
     step = @task.steps[here.step]
     if step.settles(@read) { continue }
 
-    is_refreshed = step.checks_again(@read) or also_refreshes(here.step)
+    is_refreshed = step.checks_again(@read)
+      or (write_back is some(action) and @refreshes_input(here.step, action))
     is_stale = not is_refreshed and (here.is_stale or @is_exposed_at(here.step))
-    for next in step.next {
+    for turn, next in step.next {
+      invariant done <= arrivals.size and arrivals.key_at(done - 1) == here
+      invariant every at in 0..done - 1 {
+        @is_followed(arrivals.key_at(at), arrivals, first, write_back)
+      }
+
+      invariant every id in step.next[..turn] {
+        id == @read_id or id < first or arrivals.has(Arrival { step: id, is_stale })
+      }
+
       // A loop that comes back to the read learns a new fact.
       if next != @read_id and next >= first {
         _ = arrivals.get_or_insert(Arrival { step: next, is_stale }, here)
@@ -283,12 +390,19 @@ fn Fact.spread(self, first: StepId, also_refreshes: fn(StepId) -> Bool) -> Map<A
   arrivals
 }
 
-fn trail_to(action: StepId, arrivals: Map<Arrival, Arrival?>) -> List<StepId>? {
-  var trail: List<StepId> = [action]
-  var before = try arrivals.get(Arrival { step: action, is_stale: true })
-  while before is some(arrival) {
-    trail.push(arrival.step)
-    before = arrivals[arrival]
+fn trail_to(action: StepId, arrivals: Arrivals) -> List<StepId>? {
+  claim (result is not none) == arrivals.has(Arrival { step: action, is_stale: true })
+  claim if result is some(trail) {
+    any start, before in arrivals { before is none and trail.first() == start.step }
+  }
+
+  var trail: List<StepId> = [action], here = Arrival { step: action, is_stale: true }
+  if not arrivals.has(here) { return none }
+  while arrivals[here] is some(before) {
+    invariant trail.last() == here.step
+
+    trail.push(before.step)
+    here = before
   }
 
   trail.reversed()
@@ -303,11 +417,15 @@ fn Fact.best_pause(self, trail: [StepId]) -> Size {
 }
 
 fn Fact.is_exposed_at(self, id: StepId) -> Bool {
+  claim result == @lets_rival_in(id)
+
   @task.steps[id].event is :pause(held) and @rivals.any(rival => rival.write.can_spoil(@read, held))
 }
 
 // A write isn't made from a stale value if it uses a newer one, or if its own target was checked.
 fn Fact.refreshes_input(self, id: StepId, action: StepId) -> Bool {
+  claim result == is_fresher_input(@task.steps, @read, id, action)
+
   :read(later) = @task.steps[id].event else return false
   :write(write) = @task.steps[action].event else return false
   (later.repeats(@read) and @task.steps[action].inputs.has(id))
@@ -316,6 +434,12 @@ fn Fact.refreshes_input(self, id: StepId, action: StepId) -> Bool {
 
 // What a task does on its way to another check, such as planning a route, only prepares for it.
 fn Fact.steps_before_another_check(self, comes_from: [List<StepId>]) -> Set<StepId> {
+  claim if (every id in @read_id + 1..@task.steps.size {
+    not is_second_check(@task.steps[id], @read)
+  }) {
+    result.is_empty()
+  }
+
   var found = Set<StepId>(), done = 0
   for id in @read_id + 1..@task.steps.size {
     if @task.steps[id].checks_again(@read) { found.add(id) }
@@ -364,7 +488,7 @@ fn distinct(tasks: [Task], races: [Race]) -> List<Race> {
   var stories = Map<(Text, Site, Site), Race>()
   shortest_first = races.sorted_by(race => race.trail.size)
   for at, race in shortest_first {
-    invariant every story, kept in stories { gist_of(tasks, kept) == story }
+    invariant every story, kept in stories { gist_of(tasks, kept) == story and races.has(kept) }
     invariant every done in shortest_first[..at] {
       gist_of(tasks, done) is some(story) and stories.has(story)
     }
@@ -380,17 +504,4 @@ fn distinct(tasks: [Task], races: [Race]) -> List<Race> {
     read = steps[race.read_id()].site
     (read.file, read.line, steps[race.action_id()].site.line)
   })
-}
-
-// Whether two races have the same pause and the same action, over a field of one name.
-pub spec fn tell_one_story(tasks: [Task], a: Race, b: Race) -> Bool {
-  gist_of(tasks, a) is not none and gist_of(tasks, a) == gist_of(tasks, b)
-}
-
-spec fn gist_of(tasks: [Task], race: Race) -> (Text, Site, Site)? {
-  steps = (try tasks.get(race.task)).steps
-  :write(write) = (try (try tasks.get(race.rival)).steps.get(race.write)).event else return none
-  pause = try steps.get(try race.trail.get(race.pause))
-  action = try steps.get(try race.trail.last())
-  (write.cell.field.name, pause.site, action.site)
 }

@@ -1,5 +1,5 @@
 import ./steps { cell, lock, courier_read, courier_write, straight_task }
-import ./task { Cell, Event, Place, Step }
+import ./task { Cell, Event, Place }
 
 type Move = check | look | claim_it | pause | pause_with_a | pause_with_b
 type Moves = List<Move> where it.size <= 8

@@ -131,3 +131,110 @@ spec fn has_rivals(
     }
   }
 }
+
+spec fn is_proposed(race: Race, races: [Race]) -> Bool {
+  race.trail.first() is some(read_id) and any twin in races { is_of_read(twin, race.task, read_id) }
+}
+
+spec fn is_listed(dependents: Map<StepId, List<StepId>>, id: StepId, step: Step) -> Bool {
+  (every read_id in step.guards { dependents.get(read_id) is some(ids) and ids.has(id) })
+    and (step.event is not :write(_)
+      or every read_id in step.inputs { dependents.get(read_id) is some(ids) and ids.has(id) })
+}
+
+spec fn Fact.lets_rival_in(self, id: StepId) -> Bool {
+  @task.steps.get(id) is some(step)
+    and step.event is :pause(held)
+    and any rival in @rivals { is_spoiled_by(rival.write, @read, held) }
+}
+
+// Whether the trail leads from the read past a pause that lets a rival in, with no check after it.
+spec fn Fact.goes_stale(self, trail: [StepId], pause: Int) -> Bool {
+  (steps, last) = (@task.steps, trail.size - 1)
+  0 < pause < last
+    and is_walk(steps, trail)
+    and trail[0] == @read_id
+    and steps[@read_id].event == :read(@read)
+    and @lets_rival_in(trail[pause])
+    and (every at in pause..=last { not is_second_check(steps[trail[at]], @read) })
+    and (every at in 0..last {
+      not (steps[trail[at]].event is :write(own) and is_own_write_of(own, @read))
+    })
+}
+
+// Whether the search has gone on from `here` to each step that can come next.
+spec fn Fact.is_followed(
+  self,
+  here: Arrival,
+  arrivals: Arrivals,
+  first: StepId,
+  write_back: StepId?,
+) -> Bool {
+  step = @task.steps.get(here.step) else return true
+  if step.event is :write(own) and is_own_write_of(own, @read) { return true }
+
+  is_stale = (here.is_stale or @lets_rival_in(here.step))
+    and not is_second_check(step, @read)
+    and not (write_back is some(action) and is_fresher_input(@task.steps, @read, here.step, action))
+  every next in step.next {
+    next == @read_id or next < first or arrivals.has(Arrival { step: next, is_stale })
+  }
+}
+
+spec fn Fact.is_spread(self, arrivals: Arrivals, first: StepId, write_back: StepId?) -> Bool {
+  arrivals.has(Arrival { step: @read_id, is_stale: false })
+    and every here, _ in arrivals { @is_followed(here, arrivals, first, write_back) }
+}
+
+// The search comes to each step of such a trail, and has the fact stale at those after the pause.
+proof fn Fact.arrives(
+  self,
+  arrivals: Arrivals,
+  write_back: StepId?,
+  trail: [StepId],
+  pause: Int,
+  at: Int,
+) {
+  require @is_spread(arrivals, 0, write_back)
+  require @goes_stale(trail, pause), not trail[1..].has(@read_id), 0 <= at < trail.size
+  require if write_back is some(action) {
+    every id in trail[1..trail.size - 1] { not is_fresher_input(@task.steps, @read, id, action) }
+  }
+
+  claim arrivals.has(Arrival { step: trail[at], is_stale: true })
+    or (at <= pause and arrivals.has(Arrival { step: trail[at], is_stale: false }))
+  decreases at
+
+  if at > 0 { @arrives(arrivals, write_back, trail, pause, at - 1) }
+}
+
+spec fn Fact.is_plain_trail_to(self, action: StepId, trail: [StepId], pause: Int) -> Bool {
+  @goes_stale(trail, pause)
+    and is_plain_trail(@task.steps, trail)
+    and trail[trail.size - 1] == action
+}
+
+spec fn Fact.has_plain_trail_to(self, action: StepId) -> Bool {
+  any trail: List<StepId> {
+    any pause: Size { @is_plain_trail_to(action, trail, pause) }
+  }
+}
+
+proof fn Fact.comes_to(self, action: StepId, arrivals: Arrivals, write_back: StepId?) {
+  spec is_fit = @is_spread(arrivals, 0, write_back)
+    and (write_back is none
+      or (write_back == action and reliance_by_rule(@task.steps, action, @read_id) == :writes_back))
+  claim if is_fit and @has_plain_trail_to(action) {
+    arrivals.has(Arrival { step: action, is_stale: true })
+  }
+
+  prove every trail: List<StepId> {
+    every pause: Size {
+      if is_fit and @is_plain_trail_to(action, trail, pause) {
+        arrivals.has(Arrival { step: action, is_stale: true })
+      }
+    }
+  } by {
+    @arrives(arrivals, write_back, trail, pause, trail.size - 1)
+  }
+}

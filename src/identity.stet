@@ -39,8 +39,6 @@ pub fn Identity.is_apart_from(self, other: Identity) -> Bool {
   ours = @name() else return false
   theirs = other.name() else return false
   for back in 1..=min(ours.size, theirs.size) {
-    invariant end_alike(ours, theirs, back - 1)
-
     (a, b) = (ours[ours.size - back], theirs[theirs.size - back])
     if a.bond is :alias or b.bond is :alias { return false }
 

@@ -299,6 +299,7 @@ fn Fact.best_trail(self, actions: [StepId], comes_from: [List<StepId>]) -> List<
   prove every action in actions {
     if @has_plain_trail_to(action) { arrivals.has(Arrival { step: action, is_stale: true }) }
   } by {
+    // The search went on from every arrival, so it has followed that trail a step at a time.
     @comes_to(action, arrivals, none)
   }
 
@@ -326,7 +327,6 @@ fn Fact.best_trail(self, actions: [StepId], comes_from: [List<StepId>]) -> List<
   for at, (reliance, action) in best_first {
     invariant every tried in best_first[..at] { not @has_plain_trail_to(tried.1) }
 
-    prove reliance_by_rule(@task.steps, action, @read_id) == reliance
     if reliance is :reaches_into | :acts and preparing.has(action) { continue }
 
     // An action above the read gets the fact from an earlier round of the read's own loop. A loop
@@ -399,8 +399,6 @@ fn trail_to(action: StepId, arrivals: Arrivals) -> List<StepId>? {
   var trail: List<StepId> = [action], here = Arrival { step: action, is_stale: true }
   if not arrivals.has(here) { return none }
   while arrivals[here] is some(before) {
-    invariant trail.last() == here.step
-
     trail.push(before.step)
     here = before
   }

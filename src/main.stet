@@ -70,6 +70,8 @@ fn Reading.add_file(edit self, path: Path, name: Str) {
 fn exit_code(findings: Size, has_gaps: Bool) -> u8 {
   // **Clean means clean.** The exit code is 0 only if all was read and nothing was found.
   claim (result == 0) == (findings == 0 and not has_gaps)
+  claim (result == 1) == (findings > 0 and not has_gaps)
+  claim (result == 2) == has_gaps
 
   if has_gaps { 2 } else if findings > 0 { 1 } else { 0 }
 }

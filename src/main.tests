@@ -1,5 +1,5 @@
 import unicode
-import server/scenarios { CommandResult, run_command, write_file }
+import server/scenarios { CommandResult, main_host, run_command, write_file }
 
 const dispatch = """
   async def dispatch(parcel, courier):
@@ -63,6 +63,32 @@ test "a folder is searched, apart from hidden ones and installed packages" with 
       exit_code: 2,
       stderr: "stale-check-finder: there are no Python files to read\n",
     }
+  })
+}
+
+test "a file or a folder that can't be read, inside a folder, isn't passed off as clean"
+    with scenarios {
+  with_tool(() => {
+    write_file("app/clean.py", "x = 1")
+    write_file("app/jobs/a.py", "x = 1")
+
+    // An entry that can't even be looked at keeps its folder from being listed.
+    main_host().edit_disk(disk => { disk.denied = ["app/jobs"] })
+    expect run_command("app")
+      == CommandResult { exit_code: 2, stderr: "stale-check-finder: app: access is denied\n" }
+
+    main_host().edit_disk(disk => { disk.denied = ["app/jobs/a.py"] })
+    expect run_command("app") == CommandResult {
+      exit_code: 2,
+      stdout: "No stale checks in 1 file, but not everything could be read.\n",
+      stderr: "stale-check-finder: app/jobs: access is denied\n",
+    }
+
+    result_with_race = run_command("app dispatch.py")
+    expect result_with_race.exit_code == 2
+    expect result_with_race.stdout.ends_with(
+      "1 stale check in 2 files, but not everything could be read.\n"
+    )
   })
 }
 

@@ -1,7 +1,8 @@
 # Notes
 
 ## Open questions
-- **Does a second check count if the task ignores its answer?** The spec says that a fact checked again is never reported, so it counts, even if the task only logs the answer and then acts anyway.
+- **Does a second check count if the task ignores its answer?** The spec says that a fact checked again is never reported, so it counts, even if the task only logs the answer and then acts anyway. So does a value that's read again and tested on only some paths, as by `now = parcel.courier` and then `if debug: assert not now`.
+- **Does checking one item check its container again?** It does, since a condition checks all that it mentions. So `key in cache` counts as a second check of `len(cache) < 9`, though the cache may have filled up. The other way round doesn't count.
 - **Is every await a pause?** Awaiting a coroutine that has no pause of its own doesn't really let other tasks run, but it's often a stub. So it counts as a pause, unless that coroutine writes shared data.
 - **Which actions rely on a read?** The spec doesn't say. The choice is under Actions below. It leaves out printing, and writes to unrelated objects.
 - **Are two attributes of one object "the same thing"?** `locks[parcel.id]` protects `parcel.courier`, but `locks[order.user]` is taken not to protect `stock[order.sku]`, since those tasks don't hold one lock.
@@ -41,10 +42,10 @@
 - A task that writes the field itself has settled its check, and what it does afterwards isn't reported.
 
 ### Actions
-- In order of preference, the action that's named is: a write of the field that the check lets through; a write of the field that's worked out from the read; looking inside what was checked; or any other change to the checked object, or call that's given it or one of its fields.
+- In order of preference, the action that's named is: a write of the field that the check lets through; a write of the field that's worked out from the read; looking inside what was checked; or any other change to the checked object, or call that's given it or one of its fields. For `parcel.van.driver`, the checked object is the van.
 - A call that's a statement of its own counts whatever it's given, in the function that made the check, unless the check is a `while` loop's test.
 - Printing, logging, sleeping and string methods aren't actions. Nor is anything but a write of the field, if the task may go on to check the fact again.
-- A read gives at most one finding in each task, and tasks that would tell the same story share one.
+- A read gives at most one finding in each task, and reads with the same pause and action, over fields of one name, share one.
 
 ### Locks
 - A lock is an object of a class whose name ends in Lock, a Condition or a Semaphore of 1. So is anything else that has the word lock, locks or mutex in its name, unless it's known to be a container or another library's object.

@@ -74,22 +74,37 @@ It reports safe code where:
 - Several objects are made, but each is only ever given data of its own.
 
 ## What's proved
-The program turns each task into a graph of reads, pauses, writes and calls, and searches that. Each finding is checked on every run before it's printed, and the program stops if one fails. It's proved that no finding skips the check, and that for any that passes, in those graphs:
-- There's a read, a later pause and a later action on one path, and another task, or a second run, writes a field that may be the one that was read.
-- The fact isn't checked again on that path after the pause, by any call that was followed.
+The program turns each task into a graph of reads, pauses, writes and calls, and searches that. The proofs are about those graphs, and about runs that finish. Each rule below is written a second time for them, with none of the code that it judges.
+
+**Nothing is made up.** Each finding is checked on every run before it's printed, and the program stops if one fails. It's proved that no finding skips the check, and that one passes exactly when:
+- There's a read, a later pause and a later action that relies on the read, on one path.
+- Another task, or a second run, writes a field that may be the one that was read, and can do so in that pause.
+- The fact isn't checked again on that path after the pause, and the task hasn't written the field itself before the action.
 - The write isn't locked out of the pause.
 
-It's also proved that a write is locked out exactly when the two tasks hold locks that count as the same. Given what was found to pick each lock:
+**No plain race is missed,** however many tasks there are. If a read has a plain race, one of its races is told, or else a finding with the same pause, action and field name. No two findings have all three in common. A race is plain if its action comes later in the code than its read, the read isn't made again on the way, and the action is one of these:
+- A write of the field that the check let through.
+- A write of a value from the read, with no fresher value and no check of the written place on the way.
+- Any other action, if the task has no second check later in its code.
+
+**The rules that those rest on** are proved to be as the second writing has them: when two fields may be the same, when two objects are told apart, what's a second check, when an action relies on a read, and when a task races with its own second run. Also:
+- A field always matches itself, matching goes both ways, and not knowing an object's class hides no match.
+- No object is told apart from itself, and two that were made for different places always are.
+- A read of another object, key or field is never a second check, unless it's of something inside what was checked. The same check made again always is.
+
+**Locks.** Given what was found to pick each lock, a write is locked out exactly when the two tasks hold one lock, by the rule above and in NOTES.md. In particular:
+- A lock protects if both tasks pick its object and its keys from the data in the same way, or are shown to get the same ones. That's `parcel.lock` for `parcel.courier`, and `locks[sku]` for `stock[sku]`. The proof leaves out the case where only one task holds the lock of the object that has the field.
 - A lock never counts if its object or a key varies and doesn't go with the data.
 - Nor do the locks of two objects that were told apart, unless each goes with its task's data.
-- Two locks in what may be the same field always count if their objects and keys are shown to be the same.
+
+**The exit code** is the one given above, for the number of findings and whether anything was noted as unread.
 
 ## What's only tested
-- Turning Python into those graphs, which includes working out tasks, shared objects, locks and what picks them.
-- The rules that the proofs rest on: when two fields may be the same, when two objects are told apart, when a read repeats another, and when an action relies on a read.
-- That a second check counts where it's deeper than calls are followed.
-- That a lock which both tasks hold does protect, in the other cases of the rule above.
-- That no race is missed. The search is compared with trying every path. The whole program is compared with real runs of 1,500 generated pairs of tasks, in test/interleavings.py, and of 3,000 pairs that pick their locks in different ways, in test/locks.py.
-- Reading files, printing stories and the exit codes.
+- Turning Python into those graphs, which includes working out tasks, shared objects, locks and what picks them, and what's checked below a call that's too deep to follow.
+- That the search finds the races that aren't plain, and never proposes one that fails the check. It's compared with trying every path, pause and write, among up to seven tasks.
+- That the whole program reports what really races, and that a story's four lines are those of a run that does. Generated pairs of tasks are really run for that: 4,000 with different data, checks and actions in test/interleavings.py, and 3,000 that pick their locks in different ways in test/locks.py. Those ask for at least one story from a pair that races, and not for all of them.
+- Which of several actions, pauses or writes a story names.
+- Reading files, noting what couldn't be read, and printing stories.
+- That your code isn't run. That it isn't changed is enforced as the program runs, since package.stet lets it only read.
 
 A project of a thousand small files takes about three seconds. Python's library and many large packages, read at once as 10,107 files, took about four minutes and 4.2 GB.

@@ -28,6 +28,11 @@ pub fn find_races(tasks: [Task]) -> List<Race> {
     }
   }
 
+  // **Nothing twice.**
+  claim every at in 0..result.size {
+    every before in 0..at { not tell_one_story(tasks, result[before], result[at]) }
+  }
+
   races = propose(tasks)
   if not races.all(race => race.is_real(tasks)) { panic("the search made up a race") }
   distinct(tasks, races)

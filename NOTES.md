@@ -32,7 +32,7 @@
 ### Shared data
 - Attributes with one name are the same field unless their classes are known and neither inherits from the other. Items are the same unless both keys are written out and differ.
 - A container or a lock that's passed in from unknown code is matched by its parameter's name. Such a dict is also matched by its string keys.
-- An object that a task makes is its own until it's stored in shared data, given to another task or used by a nested function.
+- An object that a task makes is its own until it's stored in shared data, given to another task or used by a nested function. Shared data that's put in it stays shared, and so does a container that its class keeps.
 - Databases, files and other things outside the program aren't shared data.
 
 ### Checks

@@ -50,12 +50,14 @@ pub fn Origin.inputs(self) -> List<ObjectId> {
   }
 }
 
-// An object that isn't found inside another is a root, and all that's inside it shares as it does.
+// An object that isn't found inside another is a root, and other tasks can reach all that's inside
+// it if they can reach the root.
 data Entry {
   object: Object,
   origin: Origin,
   path: List<ObjectId>,
   sharing: Sharing,
+  original: ObjectId,  // the same object as the task first had it, or a shared one that it's in
   kept_at: ObjectId? = none,  // the shared place that a new object was put in
   is_repeated: Bool = false,  // whether it stands for what a loop or several calls come by
 }
@@ -85,8 +87,11 @@ pub fn Objects.path(self, id: ObjectId) -> [ObjectId] { @entries[id].path }
 pub fn Objects.sharing(self, id: ObjectId) -> Sharing { @entries[@path(id)[0]].sharing }
 pub fn Objects.is_private(self, id: ObjectId) -> Bool { @sharing(id) is :private }
 
+// Whether each run makes its own. What an own object was given to keep may not be.
+pub fn Objects.is_own(self, id: ObjectId) -> Bool { @sharing(@entries[id].original) is not :shared }
+
 pub fn Objects.place(self, id: ObjectId, take text: Text) -> Place {
-  Place { path: @path(id), text, is_own: @sharing(id) is not :shared }
+  Place { path: @path(id), text }
 }
 
 pub fn Objects.publish(edit self, id: ObjectId) {
@@ -163,7 +168,7 @@ pub fn Objects.fresh(
   take origin: Origin = :unknown,
 ) -> ObjectId {
   id = @entries.size
-  @entries.push(Entry { object, origin, path: [id], sharing })
+  @entries.push(Entry { object, origin, path: [id], sharing, original: id })
   id
 }
 
@@ -194,13 +199,26 @@ pub fn Objects.attribute(edit self, owner: ObjectId, name: Str, take object: Obj
   @inside(owner, :attribute(owner, name), object)
 }
 
-// A private object may be given a shared one to keep, as a constructor often is.
+// Stands for an attribute's name where the loan is one of a container's items.
+pub const an_item = "[]"
+
+// A task's own object may be given another to keep, as a constructor often is. Of several, it's the
+// one that other tasks can affect that matters.
 pub fn Objects.lend(edit self, owner: ObjectId, name: Str, object: ObjectId) {
-  if not @is_private(object) { @loans[(owner, name)] = object }
+  if not @is_own(owner) or @get(object).literal is not none { return }
+
+  place = (@entries[owner].original, copy name)
+  if @loans.get(place) is some(before) and @openness(before) > @openness(object) { return }
+  @loans[place] = object
 }
 
+fn Objects.openness(self, id: ObjectId) -> Int { Int(@sharing(@entries[id].original)) }
+
+// The object that's in a private one's attribute, if other tasks can reach it.
 pub fn Objects.lent(self, owner: ObjectId, name: Str) -> ObjectId? {
-  if @is_private(owner) or owner < @lasting_loans { @loans.get((owner, name)) } else { none }
+  if not @is_private(owner) and owner >= @lasting_loans { return none }
+  object = try @loans.get((@entries[owner].original, name))
+  if @is_private(object) { none } else { object }
 }
 
 // With no key, this stands for each of the container's items.
@@ -224,7 +242,7 @@ pub fn Objects.item_cell(self, container: ObjectId, key: ObjectId?) -> Cell? {
     :computed
   }
 
-  Cell { ..home, field: home.field.item(written), container, key }
+  Cell { ..home, field: home.field.item(written), container, key, is_own: @is_own(container) }
 }
 
 pub fn Objects.inside(
@@ -235,7 +253,20 @@ pub fn Objects.inside(
 ) -> ObjectId {
   id = @made(origin, :shared, object, is_inside: true)
   @entries[id].path = @path(outer) + [id]
+  @entries[id].original = @original_in(outer, @origin(id)) else id
   id
+}
+
+fn Objects.original_in(self, outer: ObjectId, place: Origin) -> ObjectId? {
+  whole = @entries[outer].original
+  if not @is_own(outer) { return whole }
+
+  given = match place {
+    :attribute(_, name) | :variable(_, name) => @loans.get((whole, name))
+    else => @get(whole).element else @loans.get((whole, an_item))
+  }
+
+  @entries[try given].original
 }
 
 // The object that stands for a value which may be either. It's the one that other tasks can

@@ -16,7 +16,7 @@ test "publishing an object publishes what's inside it" {
   stops = objects.attribute(parcel, "stops", Object { home: cell("stops") })
   expect objects.item_cell(stops, none) is none
   objects.publish(parcel)
-  expect objects.item_cell(stops, none) is not none and objects.place(stops, "").is_own
+  expect objects.item_cell(stops, none)?.is_own == true
 }
 
 test "a shared object wins over a default" {

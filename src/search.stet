@@ -153,7 +153,7 @@ fn Likeness.of(write: Write, take site: Site) -> Likeness {
   claim describes(result, write)
 
   locks = write.locks.map(lock => lock.over(write.cell))
-  Likeness { site, field: write.cell.field, is_own: write.place.is_own, locks }
+  Likeness { site, field: write.cell.field, is_own: write.cell.is_own, locks }
 }
 
 fn writes_by_label(tasks: [Task]) -> Index {

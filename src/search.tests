@@ -86,13 +86,13 @@ type Scripts = List<Script> where it.size <= 5
 fn Deed.event(self, is_own: Bool, is_setup: Bool) -> Event {
   match self {
     :checks(datum) | :keeps(datum) => :read(Read {
-      place: Place { path: [datum.holder, datum.id], text: datum.name, is_own },
-      cells: [Cell { ..cell(datum.field), holder: datum.holder }],
+      place: Place { path: [datum.holder, datum.id], text: datum.name },
+      cells: [Cell { ..cell(datum.field), holder: datum.holder, is_own }],
       is_checked: self is :checks(_),
     })
     :writes(datum, held) => :write(Write {
-      place: Place { path: [datum.holder, datum.id], text: datum.name, is_own },
-      cell: Cell { ..cell(datum.field), holder: datum.holder },
+      place: Place { path: [datum.holder, datum.id], text: datum.name },
+      cell: Cell { ..cell(datum.field), holder: datum.holder, is_own },
       locks: if held is :nothing { [] } else { [lock(held.name)] },
       is_setup,
     })

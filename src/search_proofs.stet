@@ -8,7 +8,7 @@ spec fn write_at(tasks: [Task], task: Int, step: Int) -> Write? {
 
 spec fn describes(likeness: Likeness, write: Write) -> Bool {
   likeness.field == write.cell.field
-    and likeness.is_own == write.place.is_own
+    and likeness.is_own == write.cell.is_own
     and likeness.locks.size == write.locks.size
     and every at, lock in write.locks { is_hold_of(likeness.locks[at], lock, write.cell) }
 }

@@ -46,13 +46,13 @@ pub data Cell {
   holder: ObjectId? = none,
   container: ObjectId? = none,  // if it's an item
   key: ObjectId? = none,
+  is_own: Bool = false,            // whether each run of the task makes its own
   ties: List<(PickId, Tie)> = [],  // what picks both this and one of the task's locks
 }
 
 pub data Place {
   path: List<ObjectId>,  // for self.jobs[id], that's self, self.jobs and self.jobs[id]
   text: Text,
-  is_own: Bool = false,  // whether each run of the task makes its own
 }
 
 pub data Read {
@@ -134,9 +134,10 @@ pub fn Write.can_spoil(self, read: Read, held: [Lock]) -> Bool {
   claim result == is_spoiled_by(self, read, held)
 
   not @is_setup
-    and not (@place.is_own and read.place.is_own)
     and read.cells.any(
-      cell => cell.field.may_be(@cell.field) and not is_locked_out(self, cell, held)
+      cell => cell.field.may_be(@cell.field)
+        and not (cell.is_own and @cell.is_own)
+        and not is_locked_out(self, cell, held)
     )
 }
 

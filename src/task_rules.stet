@@ -101,9 +101,9 @@ pub spec fn is_own_rival(task: Task, write: Write, read: Read) -> Bool {
 // A write can come between unless it's made before other tasks start, each task has its own object,
 // or a lock keeps it out.
 pub spec fn is_spoiled_by(write: Write, read: Read, held: [Lock]) -> Bool {
-  not write.is_setup
-    and (not write.place.is_own or not read.place.is_own)
-    and any cell in read.cells {
-      may_be_one(cell.field, write.cell.field) and not hold_one_lock(held, cell, write)
-    }
+  not write.is_setup and any cell in read.cells {
+    may_be_one(cell.field, write.cell.field)
+      and (not write.cell.is_own or not cell.is_own)
+      and not hold_one_lock(held, cell, write)
+  }
 }

@@ -299,7 +299,7 @@ fn Trace.mark_setup(edit self, is_first: Bool) {
 
   for id in 0..@steps.size {
     if not later.has(id) and edit @steps[id].event is :write(write) {
-      write.is_setup = is_first or write.place.is_own
+      write.is_setup = is_first or write.cell.is_own
     }
   }
 }

@@ -12,7 +12,7 @@ part walk_decorators
 import ./field { Field, Owner }
 import ./kinds { Kind, Kinds }
 import ./lock { Lock }
-import ./objects { Object, Objects, Origin, reached }
+import ./objects { Object, Objects, Origin, an_item, reached }
 import ./project { Meaning, Project, ScopeId }
 import ./survey { Setting, Survey }
 import ./syntax { Argument, Attempt, Binding, BlockId, Clause, Context, Expr, ExprId, Statement }

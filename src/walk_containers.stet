@@ -44,6 +44,10 @@ fn Walker.put(
     }
   }
 
+  for value in values.last_items(1) {
+    @trace.objects.lend(container.object, an_item, @trace.object(value))
+  }
+
   cell = @trace.objects.item_cell(container.object, key.map(value => @trace.object(value)))
   @write(
     if key is none { container } else { @reach_item(container, key, key_text) },
@@ -188,7 +192,10 @@ fn Walker.builtin(edit self, name: Str, arguments: [Argument]) -> ValueId? {
           element = @trace.objects.item(@trace.object(items), none)
           @container(@trace.objects.fresh(:private, Object { element }), [items])
         }
-        "min" | "max" if at > 0 => @derive(name, values)
+        "min" | "max" if at > 0 => {
+          least = Origin.worked_out(name, values[..at + 1].map(value => @trace.object(value)))
+          @trace.value(@trace.objects.made(least, :shared))
+        }
         "next" | "min" | "max" => @each_of(items)
         else => @copy_of(items)
       }
@@ -199,6 +206,8 @@ fn Walker.builtin(edit self, name: Str, arguments: [Argument]) -> ValueId? {
         | "range" => {
       @derive(name, arguments.map(argument => @inspect(argument.value)))
     }
+    "type" if arguments is [only] =>
+      @load(@reach_attribute(@reach(only.value), "__class__"), only.value)
     "isinstance" | "callable" | "type" | "id" | "hash" | "print" => {
       @derive(name, arguments.map(argument => @evaluate(argument.value)))
     }

@@ -256,7 +256,14 @@ fn Walker.construct(
 
   owner = @trace.objects.fresh(:private, Object { kind }, origin)
   made = @trace.value(owner, [@trace.remotely(given)])
-  :instance(class) = kind else return made
+  :instance(class) = kind else {
+    // A class that wasn't read is taken to keep what it's given by name.
+    for position, argument in arguments {
+      @trace.objects.lend(owner, argument.label else continue, inputs[position])
+    }
+
+    return made
+  }
 
   if @kinds.methods(@kinds.lineage(class), "__init__").last() is some(init) {
     _ = @follow(at, init, @pass(init, made, arguments, given))
@@ -265,6 +272,7 @@ fn Walker.construct(
     for position, argument in arguments {
       name = argument.label else names.get(position) else continue
       @settings.push(Setting { owner, name, value: inputs[position] })
+      @trace.objects.lend(owner, name, inputs[position])
     }
   }
 

@@ -83,7 +83,12 @@ fn Walker.reach_meaning(edit self, meaning: Meaning, take text: Text) -> Reach {
       // its own.
       is_own = @stack.has(owner) and @project.scope(owner).kind is not :module
       holder = @trace.objects.made(:scope(owner), if is_own { :published } else { :shared })
-      cell = Cell { field: Field { owner: :scope(owner), name }, holder }
+      cell = Cell {
+        field: Field { owner: :scope(owner), name },
+        holder,
+        is_own: @trace.objects.is_own(holder),
+      }
+
       is_parameter = @project.scope(owner).parameters.any(each => each.name == name)
       home = if is_parameter { Cell { field: Field { owner: :caller, name } } } else { cell }
       object = @trace.objects.inside(holder, :variable(owner, name), Object { kind, home })
@@ -119,16 +124,26 @@ fn Walker.reach_attribute(edit self, take base: Reach, name: Str) -> Reach {
       meaning = @project.dotted(@scope(), path + [name])
       if meaning is not :external(_) or path.size == 1 { return @reach_meaning(meaning, text) }
     }
+    :instance(class) if name == "__class__" => return @reach_meaning(:definition(class), text)
     else => {}
   }
 
   if @trace.objects.lent(base.object, name) is some(object) {
-    return Reach { object, text, known: @trace.objects.path(object).size }
+    return Reach { object, text, known: @trace.objects.path(object).size, parents: base.parents }
   }
 
   class = @class_of(base.object)
+  if class is some(id) and @trace.objects.is_own(base.object) and @is_kept_by_class(id, name) {
+    return @reach_attribute(@reach_meaning(:definition(id), base.text), name)
+  }
+
   owner: Owner = if class is some(id) { :instance(@kinds.lineage(id)) } else { :some_object }
-  cell = Cell { field: Field { owner, name }, holder: base.object }
+  cell = Cell {
+    field: Field { owner, name },
+    holder: base.object,
+    is_own: @trace.objects.is_own(base.object),
+  }
+
   var home = copy cell
   if class is some(id) and @kinds.parameter_behind(id, name) is some(parameter) {
     home.field = Field { owner: :caller, name: parameter }
@@ -141,6 +156,12 @@ fn Walker.reach_attribute(edit self, take base: Reach, name: Str) -> Reach {
   })
 
   Reach { ..base, object, text }
+}
+
+// Even a new object shares the containers that its class keeps.
+fn Walker.is_kept_by_class(self, class: ScopeId, name: Str) -> Bool {
+  @kinds.supply(class, name) is some((_, :from_class))
+    and @kinds.of_attribute(class, name) is :holding(_) | :instance(_)
 }
 
 fn Walker.class_of(self, object: ObjectId) -> ScopeId? {
@@ -181,7 +202,7 @@ fn Walker.store(edit self, target: ExprId, value: ValueId) {
       }
 
       is_private = @trace.objects.is_private(base.object)
-      if is_private { @trace.objects.lend(base.object, name, @trace.object(value)) }
+      @trace.objects.lend(base.object, name, @trace.object(value))
       if @trace.objects.origin(base.object) is :made(_, _) {
         @settings.push(Setting { owner: base.object, name, value: @trace.object(value) })
       }
@@ -218,6 +239,7 @@ fn Walker.store_variable(edit self, target: ExprId, name: Str, value: ValueId) {
   if @local(scope, name) is none
       and (meaning != :variable(scope, name) or not @project.is_local(scope, name)) {
     reach = @reach_meaning(meaning, name)
+    @trace.objects.lend(@trace.objects.path(reach.object)[0], name, @trace.object(value))
     return @write(reach, reach.cells.last(), target, [value])
   }
 

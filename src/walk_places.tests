@@ -20,6 +20,19 @@ test "a parcel is still shared when it's in a task's own dataclass or list" {
     == none
 }
 
+test "a fact is followed through a new object" {
+  expect mismatch("""
+    async def dispatch(parcel):
+        seen = Snapshot(courier=parcel.courier)  # R
+        if seen.courier is None:
+            parcel.courier = await plan()  # P W A
+    @dataclass
+    class Snapshot:
+        courier: object
+    """)
+    == none
+}
+
 test "what a class keeps is shared, however it's reached" {
   pool = each("Pool", "type(self)", "self.__class__", "self")
   expect mismatch("""
@@ -42,6 +55,7 @@ table Wrapping  | wrap: Str                                | unwrap: Str {
   assigned      | "NEW = Job(None); SHARE; NEW.load = OLD" | ".load"
   list          | "NEW = [OLD]"                            | "[0]"
   dict          | "NEW = \{'load': OLD}"                   | "['load']"
+  tuple         | "NEW = (OLD, 1)"                         | "[0]"
   copied        | "NEW = sorted([OLD])"                    | "[0]"
   appended      | "NEW = []; SHARE; NEW.append(OLD)"       | "[0]"
   comprehension | "NEW = [OLD for _ in range(2)]"          | "[0]"

@@ -18,7 +18,7 @@ fn Walker.evaluate(edit self, id: ExprId) -> ValueId {
     :collection(items) => {
       values = items.map(item => @evaluate(item))
       origin = Origin.made(@scope(), values.map(value => @trace.object(value)))
-      @trace.value(@trace.objects.fresh(:private, origin: origin), values)
+      @filled(@trace.value(@trace.objects.fresh(:private, origin: origin), values))
     }
     :comprehension(clauses, results) => @comprehension(clauses, results)
     :call(callee, arguments) => @call(id, callee, arguments, :plain)
@@ -42,7 +42,7 @@ fn Walker.evaluate(edit self, id: ExprId) -> ValueId {
     :operation(operator, operands) => @derive(operator, operands.map(each => @inspect(each)))
     :either(operands) => @either(operands)
     :choice(condition, if_true, if_false) => @choice(condition, if_true, if_false)
-    :sequence(parts) => @derive("tuple", parts.map(part => @evaluate(part)))
+    :sequence(parts) => @filled(@derive("tuple", parts.map(part => @evaluate(part))))
     :named(target, inner) => {
       value = @evaluate(inner)
       @store(target, value)
@@ -69,6 +69,13 @@ fn Walker.derive(edit self, operator: Str, operands: [ValueId]) -> ValueId {
   object =
     @trace.objects.made(:worked_out(operator, operands.map(each => @trace.object(each))), :private)
   @trace.value(object, operands)
+}
+
+// A new container holds what it was made from.
+fn Walker.filled(edit self, container: ValueId) -> ValueId {
+  whole = @trace.object(container)
+  for item in @trace.objects.origin(whole).inputs() { @trace.objects.lend(whole, an_item, item) }
+  container
 }
 
 // An object that came from code that wasn't followed, so other tasks may have it too.

@@ -370,3 +370,23 @@ test "a plain function that runs the event loop keeps a distant check too" {
     """)
     == none
 }
+
+test "an abstract method doesn't hide the rest of its caller" {
+  expect mismatch("""
+    class Depot:
+        def vet(self, parcel): raise NotImplementedError
+        @property
+        def url(self): raise NotImplementedError
+        async def dispatch(self, parcel):
+            self.vet(parcel)
+            if parcel.courier is None:  # R
+                parcel.courier = await plan()  # P W A
+        async def connect(self):
+            if self.link is None:  # R
+                self.link = await dial(self.url)  # P W A
+    class North(Depot):
+        url = "north"
+        def vet(self, parcel): pass
+    """)
+    == none
+}

@@ -390,3 +390,61 @@ test "an abstract method doesn't hide the rest of its caller" {
     """)
     == none
 }
+
+// Moving code into a subclass's override of an abstract method doesn't change what the task does.
+test "an override counts just as a plain helper does" {
+  stub = each(
+    "STUB raise NotImplementedError",
+    "STUB why = 'abstract'; raise NotImplementedError(why)",
+    "STUB raise TypeError('not for this depot')",
+    "@abstractmethod\n    STUB ...",
+  )
+
+  (def, call) = each(("def", "self.hook(parcel)"), ("async def", "await self.hook(parcel)"))
+  (check, claim_it) = ("assert parcel.courier is None", "parcel.courier = 1")
+  (body, lines, races) = each(
+    ("pass", "HOOK; {check}; await plan(); {claim_it}", true),
+    (check, "HOOK; await plan(); {claim_it}", true),
+    (claim_it, "{check}; await plan(); HOOK", true),
+    (check, "{check}; await plan(); HOOK; {claim_it}", false),
+    (claim_it, "async with self.lock: {check}; await plan(); HOOK", false),
+  )
+
+  header = "{def} hook(self, parcel):"
+  depot = """
+    class Depot:
+        async def dispatch(self, parcel):
+            {lines.replace("HOOK", call)}
+    """
+
+  expect is_reported("{depot}\n    {header} {body}") == races
+  expect is_reported("""
+    {depot}
+        {stub.replace("STUB", header)}
+    class North(Depot):
+        {header} {body}
+    class South(Depot):
+        {header} {body}
+    """)
+    == races
+}
+
+test "each override has its own class's fields" {
+  expect mismatch("""
+    class Depot:
+        async def _open(self, key): raise NotImplementedError
+        async def run(self, key): await self._open(key)
+    class North(Depot):
+        async def _open(self, key):
+            if key in self.links:
+                await plan()
+                self.links[key].ping()
+    class South(Depot):
+        async def _open(self, key):
+            if key in self.links:  # R
+                await plan()  # P
+                self.links[key].ping()  # A
+        def drop(self, key): del self.links[key]  # W
+    """)
+    == none
+}

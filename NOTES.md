@@ -3,7 +3,7 @@
 ## Open questions
 - **Does a second check count if the task ignores its answer?** The spec says that a fact checked again is never reported, so it counts, even if the task only logs the answer and then acts anyway. So does a value that's read again and tested on only some paths, as by `now = parcel.courier` and then `if debug: assert not now`.
 - **Does checking one item check its container again?** It does, since a condition checks all that it mentions. So `key in cache` counts as a second check of `len(cache) < 9`, though the cache may have filled up. The other way round doesn't count.
-- **Is every await a pause?** Awaiting a coroutine that has no pause of its own doesn't really let other tasks run, but it's often a stub. So it counts as a pause, unless that coroutine writes shared data.
+- **Is every await a pause?** Awaiting a coroutine that has no pause of its own doesn't really let other tasks run, but it's often a stub. So it counts as a pause, unless that coroutine writes shared data and no subclass overrides it.
 - **Which actions rely on a read?** The spec doesn't say. The choice is under Actions below. It leaves out printing, and writes to unrelated objects.
 - **Are two attributes of one object "the same thing"?** `locks[parcel.id]` protects `parcel.courier`, but `locks[order.user]` is taken not to protect `stock[order.sku]`, since those tasks don't hold one lock.
 - **Which wins where the rules for `self.lock` clash?** What the code shows does. It doesn't protect other data if tasks are started on objects that two functions made, or where one task holds the lock of the object with the field and the other writes that field under another object's.
@@ -24,6 +24,7 @@
 ### Tasks
 - A function that nothing calls, that's passed around, or that's public and has a decorator such as a route is a task that may run many times at once. Plain functions count as writers.
 - A function that's only called by others runs as part of their tasks, with their locks. Trying a public one on a new object, as a test does, doesn't count as such a call.
+- A call of an abstract method runs any one of its overrides, if there are up to eight. A method is abstract if it only raises NotImplementedError, only raises and is overridden, or is an empty `@abstractmethod`. Any other method is taken to be that of the class that's known.
 - A coroutine that's called and not awaited is a task, and holds none of its starter's locks. It overlaps itself if it's started twice, in a loop, or by a task that overlaps itself.
 - A module's own code, a top-level `main` and whatever calls `asyncio.run` run once. What the first two write before they first pause competes with nothing, and nor does what a constructor assigns to its self.
 - A method that's started in one place, by `__init__`, `start` or `__aenter__` or with its handle kept in an attribute, is taken to run once for each object. Two such runs race over a field only if one of them reads or writes it in another object.

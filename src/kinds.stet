@@ -201,6 +201,36 @@ pub fn Kinds.methods(self, lineage: [ScopeId], name: Str) -> List<ScopeId> {
   @project.definitions(class, name)
 }
 
+// The subclasses that define the method for themselves, each with its definition.
+pub fn Kinds.overrides(self, class: ScopeId, name: Str) -> List<(ScopeId, ScopeId)> {
+  classes = @classes_with.get(name) else return []
+  classes
+    .filter(each => @lineage(each)[1..].has(class))
+    .filter_map(each => (each, try @project.definitions(each, name).last()))
+}
+
+pub fn Kinds.is_overridden(self, function: ScopeId) -> Bool {
+  @class_of(function) is some(class)
+    and not @overrides(class, @project.scope(function).name).is_empty()
+}
+
+// Whether its body only stands in for code that's elsewhere, as `raise NotImplementedError` does.
+pub fn Kinds.is_abstract(self, function: ScopeId) -> Bool {
+  scope = @project.scope(function)
+  source = @project.source_of(function)
+  body = source.blocks[scope.body]
+  if body.is_empty() { return @has_decorator(function, "abstractmethod") }
+
+  [.., :raises(_)] = body else return false
+  if body.size == 1 and scope.kind is :coroutine { return true }
+
+  // It may word its message first.
+  only_raises = body[..body.size - 1].all(
+    each => each is :assign([target], _) and source.exprs[target].form is :variable(_)
+  )
+  only_raises and (scope.mentions.has("NotImplementedError") or @is_overridden(function))
+}
+
 pub fn Kinds.only_class_with(self, method: Str) -> ScopeId? {
   if @classes_with.get(method) is some([class]) { class } else { none }
 }

@@ -33,6 +33,7 @@ fn Walker.call(edit self, at: ExprId, callee: ExprId, arguments: [Argument], use
     is_unbound =
       @kind(receiver.object) is :defined(_) and not @kinds.has_decorator(method, "classmethod")
     this = @load(receiver, at)
+    if @call_overrides(at, method, this, arguments, use) is some(result) { return result }
     return @call_defined(at, method, if is_unbound { none } else { this }, arguments, use)
   }
 

@@ -36,7 +36,8 @@ fn Walker.methods(self, receiver: ObjectId, name: Str) -> List<ScopeId> {
 
 fn Walker.accessor(self, receiver: ObjectId, name: Str, decorator: Str) -> ScopeId? {
   if @kind(receiver) is :defined(_) { return none }
-  @methods(receiver, name).first_where(id => @kinds.has_decorator(id, decorator))
+  @methods(receiver, name)
+    .first_where(id => @kinds.has_decorator(id, decorator) and not @kinds.is_abstract(id))
 }
 
 // The method that super().name is, with the self to give it.
@@ -55,7 +56,59 @@ fn Walker.call_defined(
   arguments: [Argument],
   use: Use,
 ) -> ValueId {
+  @call_with(
+    at,
+    function,
+    receiver,
+    arguments,
+    arguments.map(argument => @evaluate(argument.value)),
+    use,
+  )
+}
+
+// With more overrides than this, an abstract method is like one that wasn't read.
+const override_limit = 8
+
+// A call of an abstract method runs any one of its overrides. Returns none, having done nothing,
+// if there are none to follow.
+fn Walker.call_overrides(
+  edit self,
+  at: ExprId,
+  method: ScopeId,
+  this: ValueId,
+  arguments: [Argument],
+  use: Use,
+) -> ValueId? {
+  object = @trace.object(this)
+  :instance(class) = @kind(object) else return none
+  if not @kinds.is_abstract(method) { return none }
+
+  overrides = @kinds.overrides(class, @project.scope(method).name)
+    .filter(((_, id)) => @project.scope(id).kind is not :class_body and not @kinds.is_abstract(id))
+  if not 1 <= overrides.size <= override_limit { return none }
+
   given = arguments.map(argument => @evaluate(argument.value))
+  before = replace(edit @trace.flow, Flow {})
+  for (subclass, function) in overrides {
+    others = replace(edit @trace.flow, copy before)
+    @trace.objects.get(object).kind = :instance(subclass)
+    @bind("an override", @call_with(at, function, this, arguments, given, use))
+    @trace.rejoin(others, may_have_jumped: true)
+  }
+
+  @trace.objects.get(object).kind = :instance(class)
+  @trace.flow.variables.swap_remove(@variable(@scope(), "an override")) else @found([])
+}
+
+fn Walker.call_with(
+  edit self,
+  at: ExprId,
+  function: ScopeId,
+  receiver: ValueId?,
+  arguments: [Argument],
+  given: [ValueId],
+  use: Use,
+) -> ValueId {
   var passed = @pass(function, receiver, arguments, given)
   if @trial is not none { @unpack(function, arguments, given, edit passed) }
   if @trial?.function == function { return @call_wrapped(function, passed, use) }
@@ -65,15 +118,13 @@ fn Walker.call_defined(
   is_manager = use is :entered
     and (@kinds.has_decorator(function, "asynccontextmanager")
       or @kinds.has_decorator(function, "contextmanager"))
-  is_abstract =
-    project.source_of(function).blocks[scope.body] is [:raises(_)] and scope.kind is :coroutine
   runs_now = if scope.is_generator {
     is_manager
   } else {
     scope.kind is :function or use is :awaited or @is_handing_back()
   }
 
-  if is_abstract or not runs_now {
+  if @kinds.is_abstract(function) or not runs_now {
     if scope.kind is :coroutine and not scope.is_generator and not runs_now {
       @start(at, function, passed)
     }
@@ -160,7 +211,12 @@ fn Walker.follow(edit self, at: ExprId, function: ScopeId, passed: Passed) -> Va
     @trace.rewrite(acting, @call_event(at, values))
   }
 
-  if scope.kind is :coroutine and not scope.is_generator and not writes and not pauses {
+  // An override may pause where this doesn't, unless it's the override that's calling.
+  may_be_other = @kinds.is_overridden(function) and project.scope(@scope()).name != scope.name
+  if scope.kind is :coroutine
+      and not scope.is_generator
+      and (may_be_other or not writes)
+      and not pauses {
     @trace.rewrite(pausing, :pause(locks))
   }
 

@@ -448,3 +448,17 @@ test "each override has its own class's fields" {
     """)
     == none
 }
+
+test "awaiting a method that's overridden is a pause, even if the base class's only writes" {
+  expect mismatch("""
+    class Depot:
+        async def save(self): self.saves += 1
+        async def dispatch(self, parcel):
+            if parcel.courier is None:  # R
+                await self.save()  # P
+                parcel.courier = 1  # W A
+    class Remote(Depot):
+        async def save(self): await upload()
+    """)
+    == none
+}

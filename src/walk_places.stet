@@ -150,10 +150,15 @@ fn Walker.reach_attribute(edit self, take base: Reach, name: Str) -> Reach {
   }
 
   if not @trace.objects.is_private(base.object) { base.cells.push(cell) }
-  object = @trace.objects.attribute(base.object, name, Object {
-    kind: @kinds.of_attribute(class, name),
-    home,
-  })
+  found = Object { kind: @kinds.of_attribute(class, name), home }
+  object = @trace.objects.attribute(base.object, name, found)
+
+  // Its owner was taken for another class, while an override was followed.
+  if @trace.objects.get(object).home?.field.owner is some(:instance(before))
+      and owner is :instance(now)
+      and before != now {
+    @trace.objects.get(object) = found
+  }
 
   Reach { ..base, object, text }
 }

@@ -462,3 +462,22 @@ test "a second check is found past the end of the loop that the first is in" {
     """)
     == none
 }
+
+test "a value that's read again is no second check until it's tested" {
+  (between, after) = each(
+    ("pass", "if left == 0: reorder()"),
+    ("pass", "await save(); assert left"),
+    ("if debug: assert left >= 0", "pass"),
+  )
+
+  expect mismatch("""
+    async def buy(item, count, debug):
+        if item.stock >= count:  # R
+            await pay()  # P
+            left = item.stock - count
+            {between}
+            item.stock = left  # W A
+            {after}
+    """)
+    == none
+}

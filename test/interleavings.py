@@ -3,7 +3,7 @@
 
 Each case has a `dispatch` that checks, pauses and takes locks at random and then acts, and a
 `cancel` that writes. The data is an attribute or an item, and some checks are of another object, key
-or field, or of an old copy. The action is a call, a look inside the data, a write of it, or a write
+or field, or of an old copy. Some read now, and test later or on only some paths. The action is a call, a look inside the data, a write of it, or a write
 of a value that was kept. This runs dispatch with every choice of branches, and tries cancel and a
 second dispatch in each of its pauses. A case must be reported if, and only if, some run acts on data
 that was written since it was last checked or kept, and each story's four lines must be those of such
@@ -32,10 +32,15 @@ SHAPES = [
     Shape("parcel.couriers[sku]", "parcel", ["other.couriers[sku]", "parcel.couriers[code]", "parcel.sizes[sku]"]),
 ]
 CHECKS = ["if {data} is not None: return", "assert not {data}", "seen = {data}; assert seen is None"]
+LATE_CHECKS = [
+    "now = {data}\nif choose(): assert not now",
+    "now = {data}\nif choose(): assert not now\nelse: assert not now",
+    "now = {data}\nfor _ in times(): assert not now",
+]
 ITEM_CHECKS = ["if {key} in {container}: return", "assert not {container}.get({key})"]
 HELPERS_CHECKS = ["ensure_free(parcel, sku)", "if not is_free(parcel, sku): return"]
 OTHERS = ["await pause()", "await sleep()", "await plan()", "print({data})"]
-ACTIONS = ["send({holder})", "send({holder})", "return {data}.real", "{data} = 1"]
+ACTIONS = ["send({holder})", "send({holder})", "return {data}.real", "{data} = 1", "now = {data}; {data} = 1; assert not now"]
 WRITES_BACK = ["{data} = kept + 1", "{data} = bump(kept)", "{data} += await cost()"]
 HELPERS = """
 from outside import Lock, bump, choose, cost, pause, send, session, sleep, times
@@ -67,14 +72,15 @@ class Author:
             return "assert not was"
         data = self.shape.data if roll < 0.7 else self.rng.choice(self.shape.others)
         container, _, key = data.removesuffix("]").partition("[")
-        return self.rng.choice(CHECKS + ITEM_CHECKS * bool(key)).format(data=data, container=container, key=key)
+        checks = LATE_CHECKS if self.rng.random() < 0.15 else CHECKS + ITEM_CHECKS * bool(key)
+        return self.rng.choice(checks).format(data=data, container=container, key=key)
 
     def block(self, depth, free_locks):
         lines = []
         for _ in range(self.rng.randint(1, 3)):
             roll = self.rng.random()
             if roll < 0.4:
-                lines.append(self.check())
+                lines += self.check().splitlines()
             elif roll < 0.7 or depth == 0:
                 lines.append(self.rng.choice(OTHERS + self.keeps))
             else:
@@ -175,19 +181,35 @@ def real_stories(code):
         fact = run.facts[place]
         if is_at(r"\.real"):
             fact.act_on(fact.checks)
-        elif is_at(r"print|kept =|\+="):
+        elif is_at(r"print|kept =|\+=|now ="):
             # Taking an item relies on having asked whether it's there.
             run.actions.add(current_line())
             fact.act_on([line for line in fact.checks if is_at(r" in |\.get", line)])
+            if is_at("now ="):
+                return Untested(place)
             if not is_at("print"):
                 fact.stale = {lines for lines in fact.stale if lines[0] not in fact.kept}
                 fact.kept = {current_line()}
         else:
-            fact.checks.add(current_line())
-            fact.preparing |= run.actions
-            fact.stale, fact.stories = set(), set()
-            return None
+            return check(place, current_line())
         return 0
+
+    def check(place, line):
+        fact = run.facts[place]
+        fact.checks.add(line)
+        fact.preparing |= run.actions
+        fact.stale, fact.stories = set(), set()
+
+    class Untested:
+        """A value that becomes a check when it's tested, unless the run has written the data by then."""
+
+        def __init__(self, place):
+            self.place, self.line = place, current_line()
+
+        def __bool__(self):
+            if not any(place == self.place for place, _ in run.writes):
+                check(self.place, self.line)
+            return False
 
     def write(place):
         run.writes.add((place, current_line()))

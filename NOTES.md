@@ -1,7 +1,7 @@
 # Notes
 
 ## Open questions
-- **Does a second check count if the task ignores its answer?** The spec says that a fact checked again is never reported, so it counts, even if the task only logs the answer and then acts anyway. So does a value that's read again and tested on only some paths, as by `now = parcel.courier` and then `if debug: assert not now`.
+- **Does a second check count if the task ignores its answer?** The spec says that a fact checked again is never reported, so it counts, even if the task only logs the answer and then acts anyway.
 - **Does checking one item check its container again?** It does, since a condition checks all that it mentions. So `key in cache` counts as a second check of `len(cache) < 9`, though the cache may have filled up. The other way round doesn't count.
 - **Is every await a pause?** Awaiting a coroutine that has no pause of its own doesn't really let other tasks run, but it's often a stub. So it counts as a pause, unless that coroutine writes shared data and no subclass overrides it.
 - **Which actions rely on a read?** The spec doesn't say. The choice is under Actions below. It leaves out printing, and writes to unrelated objects.
@@ -38,6 +38,7 @@
 
 ### Checks
 - A check is an `if`, a `while`, an `assert`, a `match`, an operand of `and` or `or`, or a lookup whose KeyError is caught. A condition counts as checking all that it mentions.
+- A value that's read again is a second check only on the paths that test it, and only from the test on. If there's a pause between the two, it counts from the read.
 - A second check has to read the same field of the same object, with the same key. `setdefault`, `discard` and `pop` with a default check for themselves.
 - A helper that raises on a failed check guards the rest of its caller. Further up, or if the helper can return before the check, only a write of the field relies on it. One whose exception is caught and ignored guards nothing after the `try`.
 - A task that writes the field itself has settled its check, and what it does afterwards isn't reported.

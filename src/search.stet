@@ -7,7 +7,7 @@ import ./lock { Hold, Lock, are_one_lock, is_hold_of, like_holds_protect_alike }
 import ./race { Race, is_race, is_walk }
 import ./task {
   Read, Reliance, Site, Step, StepId, Task, Write, hold_one_lock, is_own_rival, is_own_write_of,
-  is_read_again, is_second_check, is_spoiled_by, reliance_by_rule,
+  is_read_again, is_second_check, is_spoiled_by, predecessors, reliance_by_rule,
 }
 
 data Rival { task: Size, step: StepId, write: read Write }
@@ -65,7 +65,7 @@ fn races_in(tasks: [Task], task_id: Size, writes: Index) -> List<Race> {
   task = tasks[task_id]
   if not task.steps.any(step => step.event is :pause(_)) { return [] }
 
-  comes_from = predecessors(task)
+  comes_from = predecessors(task.steps)
   loops = loops_of(task)
   var races = List<Race>()
   depending = dependents(task)
@@ -259,15 +259,6 @@ fn dependents(task: Task) -> Map<StepId, List<StepId>> {
   }
 
   steps
-}
-
-fn predecessors(task: Task) -> List<List<StepId>> {
-  var comes_from = List.filled(task.steps.size, List<StepId>())
-  for id, step in task.steps {
-    for next in step.next { comes_from[next].push(id) }
-  }
-
-  comes_from
 }
 
 // The first and the last step of each loop.

@@ -29,6 +29,15 @@ pub data Step {
   is_in_decorator: Bool = false,  // whether it's the wait for a decorator's lock
 }
 
+pub fn predecessors(steps: [Step]) -> List<List<StepId>> {
+  var comes_from = List.filled(steps.size, List<StepId>())
+  for id, step in steps {
+    for next in step.next { comes_from[next].push(id) }
+  }
+
+  comes_from
+}
+
 pub type Event =
   | read(Read)
   | write(Write)

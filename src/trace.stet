@@ -1,5 +1,6 @@
 // Builds a task's graph as its code is walked, and keeps track of which reads each value came from.
 import ./field { Field }
+import ./late_checks
 import ./lock { Lock }
 import ./objects { Objects }
 import ./task { Event, ObjectId, Site, Step, StepId, Write }
@@ -10,7 +11,13 @@ pub type Variable = Size
 data Value { object: ObjectId, parents: List<ValueId>, read: StepId?, is_remote: Bool = false }
 
 // `verdict` stands for the outcome, in the values that depend on which way the code went.
-data Check { condition: ValueId, reads: List<StepId>, verdict: ValueId, is_loop_test: Bool = false }
+data Check {
+  step: StepId,
+  condition: ValueId,
+  reads: List<StepId>,
+  verdict: ValueId,
+  is_loop_test: Bool = false,
+}
 
 pub data Guard { check: Size, outcome: Bool, checker: Checker = :this_function }
 
@@ -118,7 +125,8 @@ fn Trace.forget_verdicts(edit self, write: Write) {
 // Records that the code tests a value. Returns the check's number, for a Guard.
 pub fn Trace.check(edit self, condition: ValueId) -> ignorable Size {
   verdict = @value(@object(condition), [condition])
-  @checks.push(Check { condition, reads: @reads_behind([condition]), verdict })
+  step = @add(:junction, copy @steps[@steps.size - 1].site)
+  @checks.push(Check { step, condition, reads: @reads_behind([condition]), verdict })
   @checks.size - 1
 }
 
@@ -317,13 +325,19 @@ pub fn Trace.finish(edit self, is_first: Bool = false) -> List<Step> {
   }
 
   checked = @checks.map(check => @reads_behind([check.condition]))
-  for reads in checked {
+  var tests = Map<StepId, Set<StepId>>()
+  for at, reads in checked {
     for id in reads {
+      tests.get_or_insert(id, Set()).add(@checks[at].step)
       if edit @steps[id].event is :read(read) { read.is_checked = true }
     }
   }
 
-  for again, read in @recalled { @steps[again].event = copy @steps[read].event }
+  for again, read in @recalled {
+    @steps[again].event = copy @steps[read].event
+    if tests.get(read) is some(its_tests) { tests[again] = copy its_tests }
+  }
+
   plainly_checked = @checks.map(check => @reads_behind([check.condition], even_remotely: false))
   for id, sources in @sources {
     if @steps[id].event is :junction | :pause(_) | :too_deep(_) { continue }
@@ -337,5 +351,5 @@ pub fn Trace.finish(edit self, is_first: Bool = false) -> List<Step> {
     @steps[id].inputs = @sources_of(id, inputs, () => @reads_behind(sources.inputs))
   }
 
-  replace(edit @steps, [])
+  late_checks.move_to_tests(replace(edit @steps, []), tests)
 }

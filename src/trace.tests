@@ -18,7 +18,8 @@ test "a check guards the steps in its branch, and not those after the join" {
   after = trace.add(:call([]), site())
 
   steps = trace.finish()
-  expect steps[1].event == :read(courier_read()) and steps[1].next == [2, after]
+  expect steps[1].event == :read(courier_read()) and steps[1].next == [2]
+  expect steps[2].event == :junction and steps[2].next == [3, after]
   expect steps[inside].guards == [1] and steps[after].guards == []
 }
 

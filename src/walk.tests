@@ -481,3 +481,16 @@ test "a value that's read again is no second check until it's tested" {
     """)
     == none
 }
+
+test "a later round of a loop may read the fact again and skip its test" {
+  expect mismatch("""
+    async def dispatch(parcel):
+        for _ in times():
+            await plan()  # P
+            now = parcel.courier  # R
+            if strict(): assert not now
+        send(parcel)  # A
+    def cancel(parcel): parcel.courier = None  # W
+    """)
+    == none
+}

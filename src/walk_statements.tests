@@ -1,4 +1,4 @@
-import ./samples { mismatch }
+import ./samples { is_reported, mismatch }
 
 test "what a context manager does after its yield comes after the body" {
   expect mismatch("""
@@ -21,4 +21,78 @@ test "what a context manager does after its yield comes after the body" {
             van.driver = 1
     """)
     == none
+}
+
+table Line | code: Str {
+  checks   | "assert parcel.courier is None"
+  pauses   | "await plan()"
+  claims   | "parcel.courier = 1"
+  prints   | "print()"
+  returns  | "if done(): return"
+  raises   | "if failed(): raise Failed()"
+}
+
+// What a manager does around INSIDE, which is its yield.
+table Frame | code: Str {
+  plain     | "BEFORE\nINSIDE\nAFTER"
+  cleans_up | "BEFORE\ntry:\n INSIDE\nfinally:\n AFTER"
+  locks     | "async with lock:\n BEFORE\n INSIDE\n AFTER"
+  unlocks   | "async with lock:\n BEFORE\n INSIDE\nAFTER"
+  acquires  | "await lock.acquire()\nBEFORE\ntry:\n INSIDE\nfinally:\n AFTER\n lock.release()"
+  branches  | "if careful():\n async with lock:\n  BEFORE\n  INSIDE\nelse:\n INSIDE\nAFTER"
+}
+
+type Lines = List<Line> where it.size <= 3
+
+fn written(lines: [Line]) -> Text { (["pass"] + lines.map(line => line.code)).join("\n") }
+
+// Puts lines in the place of a word, at that word's depth.
+fn put_in(outline: Str, word: Str, code: Str) -> Text {
+  outline.lines()
+    .map(line => line.replace(word, code.replace("\n", "\n" + line.trim_suffix(word))))
+    .join("\n")
+}
+
+test "a context manager counts just as its code would if it were written out" (
+  frame: Frame,
+  first: Lines,
+  before: Lines,
+  body: Lines,
+  after: Lines,
+  last: Lines,
+) {
+  // A manager can't return before its yield. And a return from the body doesn't skip its end, as
+  // it would if that were written out.
+  (start, end) =
+    (before.filter(line => line is not :returns), after.filter(line => line is not :returns))
+  inside = written(body.filter(line => line is not :returns or frame is :cleans_up | :acquires))
+
+  // Entering and leaving a manager that has no pause and no lock is taken to pause.
+  padding: Lines = if frame is :plain | :cleans_up | :branches { [:pauses] } else { [] }
+  outline =
+    put_in(put_in(frame.code, "BEFORE", written(padding + start)), "AFTER", written(padding + end))
+
+  task = put_in(
+    put_in(
+      """
+        async def dispatch(parcel, lock):
+         FIRST
+         MIDDLE
+         LAST
+        """,
+      "FIRST",
+      written(first),
+    ),
+    "LAST",
+    written(last),
+  )
+  manager = put_in(
+    "@asynccontextmanager\nasync def _managed(parcel, lock):\n ALL\n",
+    "ALL",
+    outline.replace("INSIDE", "yield"),
+  )
+  managed =
+    put_in(task, "MIDDLE", put_in("async with _managed(parcel, lock):\n BODY", "BODY", inside))
+  expect is_reported("{manager}\n{managed}")
+    == is_reported(put_in(task, "MIDDLE", put_in(outline, "INSIDE", inside)))
 }

@@ -6,6 +6,7 @@ part walk_containers
 part walk_locks
 part walk_calls
 part walk_helpers
+part walk_managers
 part walk_starts
 part walk_decorators
 
@@ -31,6 +32,7 @@ type Walker {
   departures: List<Jump> = [],     // the statements that sent them
   refusals: List<Size> = [],       // the checks that may raise, or keep a loop waiting
   at_yield: Flow = Flow {},        // where the context manager that's being followed gives way
+  suspended: List<Suspension> = [],
   followed: Set<ScopeId> = Set(),
   handed_on: Set<ScopeId> = Set(),
   commands: Set<(ScopeId, ExprId)> = Set(),  // the expressions whose results are dropped

@@ -115,11 +115,8 @@ fn Walker.call_with(
 
   project = @project
   scope = project.scope(function)
-  is_manager = use is :entered
-    and (@kinds.has_decorator(function, "asynccontextmanager")
-      or @kinds.has_decorator(function, "contextmanager"))
   runs_now = if scope.is_generator {
-    is_manager
+    use is :entered and @is_manager(function)
   } else {
     scope.kind is :function or use is :awaited or @is_handing_back()
   }
@@ -192,7 +189,7 @@ fn Walker.follow(edit self, at: ExprId, function: ScopeId, passed: Passed) -> Va
   (acting, pausing) = (@add(:junction, at, values), @add(:junction, at))
   (locks, checks) = (copy @trace.flow.locks, @trace.check_count())
   @may_raise()
-  result = @run(function, passed)
+  result = @run(function, :called(passed))
 
   // A function that does nothing to shared data may stand for one that isn't written yet, or that
   // works outside the program. Such a one still acts if it has no answer, and pauses if it's
@@ -213,10 +210,7 @@ fn Walker.follow(edit self, at: ExprId, function: ScopeId, passed: Passed) -> Va
 
   // An override may pause where this doesn't, unless it's the override that's calling.
   may_be_other = @kinds.is_overridden(function) and project.scope(@scope()).name != scope.name
-  if scope.kind is :coroutine
-      and not scope.is_generator
-      and (may_be_other or not writes)
-      and not pauses {
+  if scope.kind is :coroutine and (may_be_other or not writes) and not pauses {
     @trace.rewrite(pausing, :pause(locks))
   }
 
@@ -234,8 +228,10 @@ fn Walker.is_trial(self, function: ScopeId, values: [ValueId]) -> Bool {
     })
 }
 
+type Entrance = called(Passed) | resumed(Map<Variable, ValueId>, Resumption)
+
 // Walks the function's body, and comes back to the caller's variables and jumps.
-fn Walker.run(edit self, function: ScopeId, passed: Passed) -> ValueId {
+fn Walker.run(edit self, function: ScopeId, entrance: Entrance) -> ValueId {
   outer = replace(edit @jumps, Map())
   outer_yield = replace(edit @at_yield, Flow {})
   variables = copy @trace.flow.variables
@@ -247,7 +243,14 @@ fn Walker.run(edit self, function: ScopeId, passed: Passed) -> ValueId {
   outer_guards = replace(edit @callers_guards, guards)
   @stack.push(function)
   @deepest = max(@deepest, @stack.size - 1)
-  @enter(passed)
+  match entrance {
+    :called(passed) => @enter(passed)
+    :resumed(its_variables, resumption) => {
+      @trace.flow.variables = its_variables
+      @go_on(resumption)
+    }
+  }
+
   @bind("return", @constant("None"))
   @trace.join(@land(:returned))
 
@@ -288,8 +291,9 @@ fn Walker.enter(edit self, passed: Passed) {
   locks = @hold_decorators_locks()
   if locks.is_empty() { return @block(scope.body) }
 
-  outer = replace(edit @jumps, Map())
+  (outer, suspended) = (replace(edit @jumps, Map()), @suspended.size)
   @block(scope.body)
+  @postpone(suspended, :cleanup(:exit(locks, none)))
   @leave(outer, :exit(locks, none))
 }
 

@@ -1,12 +1,14 @@
 // Statements, and the ways that control goes between them.
 part of walk
 
-fn Walker.block(edit self, id: BlockId) {
+fn Walker.block(edit self, id: BlockId, first: Size = 0) {
   project = @project
-  for statement in project.source_of(@scope()).blocks[id] {
+  for at, statement in project.source_of(@scope()).blocks[id][first..] {
     if @trace.flow.is_dead() { return }
     if @stack.size > 1 { @work += 1 }
+    suspended = @suspended.size
     @statement(statement)
+    @postpone(suspended, :statements(id, first + at + 1))
   }
 }
 
@@ -152,17 +154,19 @@ fn Walker.may_raise(edit self) {
   if @open_tries > 0 { @send(:raised, copy @trace.flow) }
 }
 
-fn Walker.attempt(edit self, attempt: Attempt) {
+fn Walker.attempt(edit self, attempt: Attempt, resumed: Resumption? = none) {
   outer = replace(edit @jumps, Map())
   before = copy @trace.flow
-  refused = @refusals.size
+  (refused, suspended) = (@refusals.size, @suspended.size)
   @open_tries += 1
   was_probing = replace(edit @is_probing, attempt.catches_missing)
-  @block(attempt.body)
+  if resumed is some(rest) { @go_on(rest) } else { @block(attempt.body) }
   @is_probing = was_probing
+  @postpone(suspended, :attempt(attempt))
+  suspended_in_body = @suspended.size
 
   // The handlers may not catch it, so the exception goes on outward too.
-  raised = @jumps.get(:raised) else before
+  raised = @jumps.get(:raised) else if suspended_in_body > suspended { Flow {} } else { before }
   tried = @refusals.size
   @block(attempt.otherwise)
   var is_caught = false
@@ -178,11 +182,12 @@ fn Walker.attempt(edit self, attempt: Attempt) {
 
   if is_caught { @refusals.remove_range(refused, tried) }
   @open_tries -= 1
+  @postpone(suspended_in_body, :cleanup(:statements(attempt.cleanup)))
   @leave(outer, :statements(attempt.cleanup))
 }
 
 fn Walker.context(edit self, context: Context, body: BlockId) {
-  (held, steps) = (@trace.flow.locks.size, @trace.steps.size)
+  (held, steps, suspended) = (@trace.flow.locks.size, @trace.steps.size, @suspended.size)
   manager = match @expr(context.manager).form {
     :call(callee, arguments) => @call(context.manager, callee, arguments, :entered)
     else => @evaluate(context.manager)
@@ -192,41 +197,57 @@ fn Walker.context(edit self, context: Context, body: BlockId) {
   is_lock = @is_lock(object)
 
   // A manager that was followed has made its own pauses, and taken its own locks.
-  has_paused = @trace.steps[steps..].any(step => step.event is :pause(_))
-  if context.is_async and not has_paused { @pause(context.manager) }
+  halves = @suspended.split_off(suspended)
+  if halves.is_empty() {
+    has_paused = @trace.steps[steps..].any(step => step.event is :pause(_))
+    if context.is_async and not has_paused { @pause(context.manager) }
+    @hold(object)
+  }
 
-  @hold(object)
   taken = copy @trace.flow.locks[min(held, @trace.flow.locks.size)..]
   if context.target is some(target) {
     @store(target, if is_lock { manager } else { @found([], @outcome_of("with", [manager])) })
   }
 
+  // Releasing a lock never pauses, but leaving anything else may.
+  only_unlocks = if halves.is_empty() { is_lock } else { not taken.is_empty() }
+  pause: ExprId? = if context.is_async and not only_unlocks { context.manager } else { none }
+  tries = halves.count(half => half.remains.any(each => each is :attempt(_)))
+  @open_tries += tries
   outer = replace(edit @jumps, Map())
   @block(body)
+  @open_tries -= tries
 
-  // Releasing a lock never pauses, but leaving anything else may.
-  @leave(outer, :exit(taken, if context.is_async and not is_lock { context.manager } else { none }))
+  cleanup: Cleanup = if halves.is_empty() { :exit(taken, pause) } else { :resume(halves, pause) }
+  @postpone(suspended, :cleanup(cleanup))
+  @leave(outer, cleanup)
 }
 
 // What runs on every way out of a try or a with.
 type Cleanup =
   | statements(BlockId)
   | exit(List<Lock>, ExprId?)  // the locks to release, and where it pauses
+  | resume(List<Suspension>, ExprId?)
 
 // `outer` has the jumps that were pending when the try or the with began.
 fn Walker.leave(edit self, take outer: Map<Jump, Flow>, cleanup: Cleanup) {
   normal = replace(edit @trace.flow, Flow {})
+  var caught = Flow {}
   for (jump, flow) in replace(edit @jumps, outer).into_list() {
     @trace.flow = flow
-    @clean_up(cleanup)
-    @send(jump, replace(edit @trace.flow, Flow {}))
+    @clean_up(cleanup, is_raising: jump is :raised)
+    after = replace(edit @trace.flow, Flow {})
+
+    // A manager that gets to its end has caught the exception.
+    if jump is :raised and cleanup is :resume(_, _) { caught = after } else { @send(jump, after) }
   }
 
   @trace.flow = normal
-  @clean_up(cleanup)
+  @clean_up(cleanup, is_raising: false)
+  @trace.join(caught)
 }
 
-fn Walker.clean_up(edit self, cleanup: Cleanup) {
+fn Walker.clean_up(edit self, cleanup: Cleanup, is_raising: Bool) {
   if @trace.flow.is_dead() { return }
   match cleanup {
     :statements(block) => @block(block)
@@ -234,5 +255,6 @@ fn Walker.clean_up(edit self, cleanup: Cleanup) {
       if pause is some(at) { @pause(at) }
       for lock in locks { @release(lock) }
     }
+    :resume(suspended, idle_pause) => @resume(suspended, idle_pause, is_raising)
   }
 }

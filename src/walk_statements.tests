@@ -25,7 +25,7 @@ test "what a context manager does after its yield comes after the body" {
 
 table Line | code: Str {
   checks   | "assert parcel.courier is None"
-  pauses   | "await plan()"
+  pauses   | "await sleep()"  // Other calls are actions, but only in the function that checks.
   claims   | "parcel.courier = 1"
   prints   | "print()"
   returns  | "if done(): return"

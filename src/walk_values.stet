@@ -29,13 +29,8 @@ fn Walker.evaluate(edit self, id: ExprId) -> ValueId {
     }
     :yielded(inner) => {
       value = @evaluate(inner)
-      if @stack.size > 1 {
-        // The only generators that are followed are context managers.
-        @bind("return", value)
-        @at_yield = @trace.merged(copy @at_yield, copy @trace.flow)
-      }
-
-      if @project.scope(@scope()).kind is :coroutine { @pause(id) }
+      if @stack.size > 1 { @give_way(value) }
+      if @project.scope(@scope()).kind is :coroutine and not @trace.flow.is_dead() { @pause(id) }
       @found([])
     }
     :operation("Is" | "IsNot", operands) => @derive("is", operands.map(each => @evaluate(each)))

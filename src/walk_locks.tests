@@ -56,6 +56,37 @@ test "nor does something that lets both in" {
   expect with_locks(both, both, is_reported: true) == none
 }
 
+test "nor does a lock that a task may not get" {
+  maybe = each(
+    "(LOCK if careful() else nullcontext())",
+    "(LOCK if careful() else asyncio.Lock())",
+    "(LOCK if careful() else self.gate)",
+    "self.by_id.get(parcel.id, asyncio.Lock())",
+  )
+
+  (ours, theirs) = each((maybe, maybe), (maybe, "LOCK"), ("LOCK", maybe))
+  expect with_locks(ours, theirs, is_reported: true) == none
+}
+
+test "a lock that's made when it's first needed protects, if it's then kept" {
+  getting = each(
+    "lock = made.get(parcel.id) or asyncio.Lock(); made[parcel.id] = lock",
+    "lock = made.get(parcel.id, asyncio.Lock()); made[parcel.id] = lock",
+    "lock = made.setdefault(parcel.id, asyncio.Lock())",
+    "lock = made.get(parcel.id)\n    if not lock: lock = made[parcel.id] = asyncio.Lock()",
+  )
+
+  expect mismatch("""
+    import asyncio
+    made: dict[int, asyncio.Lock] = dict()
+    async def dispatch(parcel):
+        {getting}
+        async with lock:
+            if parcel.courier is None: parcel.courier = await plan()
+    """)
+    == none
+}
+
 test "a lock has to be held from the check to the action" {
   expect mismatch("""
     async def checks_outside(van, lock):

@@ -102,7 +102,7 @@ The program turns each task into a graph of reads, pauses, writes and calls, and
 ## What's only tested
 - Turning Python into those graphs, which includes working out tasks, shared objects, locks and what picks them, and what's checked below a call that's too deep to follow.
 - That the search finds the races that aren't plain, and never proposes one that fails the check. It's compared with trying every path, pause and write, among up to seven tasks.
-- That the whole program reports what really races, and that a story's four lines are those of a run that does. Generated pairs of tasks are really run for that: 4,000 with different data, checks and actions in test/interleavings.py, and 3,000 that pick their locks in different ways in test/locks.py. Those ask for at least one story from a pair that races, and not for all of them.
+- That the whole program reports what really races, and that a story's four lines are those of a run that does. Generated pairs of tasks are really run for that: 4,000 with different data, checks and actions in test/interleavings.py, and 3,500 that pick their locks in different ways in test/locks.py. Those ask for at least one story from a pair that races, and not for all of them.
 - Which of several actions, pauses or writes a story names.
 - Reading files, noting what couldn't be read, and printing stories.
 - That your code isn't run. That it isn't changed is enforced as the program runs, since package.stet lets it only read.

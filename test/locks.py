@@ -17,17 +17,22 @@ import types
 
 from stories import Story, compare, current_line, load
 
-CASES = 3000
+CASES = 3500
 LOCKS = [
     "lock", "locks['pen']", "locks[sku]", "locks[user]", "locks[parcel.id]", "locks[parcel.zone]",
     "locks[sku, user]", "locks[f'for {sku}']", "lock_for(sku)", "lock_for(user)", "parcel.lock",
     "shop.lock", "shop.class_lock", "shop.locks[sku]", "shop.till.lock", "north.lock", "south.lock",
     "favorite.lock", "north.locks[sku]", "south.locks[sku]", "north.till.lock", "south.till.lock",
 ]
+# Only an outside caller is sure to try both sides of these, so they're for cases with no main.
+CHOICES = [
+    f"({a} if user == 1 else {b})"
+    for a, b in itertools.permutations(["lock", "parcel.lock", "locks[sku]", "Lock()", "unguarded()"], 2)
+]
 DATA = ["parcel.count", "stock[sku]", "stock[key_for(sku)]", "shop.count", "shop.counts[sku]"]
 PROGRAM = """
 from __future__ import annotations
-from outside import Lock, defaultdict, gather, pause, receive, send
+from outside import Lock, defaultdict, gather, pause, receive, send, unguarded
 lock, locks, stock = Lock(), defaultdict(Lock), defaultdict(object)
 def lock_for(key): return locks[key]
 def key_for(sku): return sku.upper()
@@ -79,9 +84,10 @@ Case = collections.namedtuple("Case", "code data is_method")
 
 
 def make_case(rng, number):
-    ours, data, is_method = rng.choice(LOCKS), rng.choice(DATA), rng.random() < 0.5
-    theirs = ours if rng.random() < 0.5 else rng.choice(LOCKS)
     has_main = rng.random() < 0.5
+    locks = LOCKS if has_main else LOCKS * 3 + CHOICES
+    ours, data, is_method = rng.choice(locks), rng.choice(DATA), rng.random() < 0.5
+    theirs = ours if rng.random() < 0.5 else rng.choice(locks)
     tasks, decorators = TASKS.format(ours=ours, theirs=theirs, data=data), ""
     for task, lock, wrappers in ("buy", ours, READERS_WRAPPERS), ("recall", theirs, WRAPPERS):
         # Anyone may call a public function that has a decorator, whatever main does with it.
@@ -180,7 +186,7 @@ def real_stories(case):
     actions = []
     module = load(
         case.code, Lock=Lock, defaultdict=collections.defaultdict, object=Value, pause=pause, receive=Parcel,
-        send=lambda: actions.append(current_line()),
+        send=lambda: actions.append(current_line()), unguarded=Lock,
     )
     calls = calls_of(case, module)
     for name, buy, arguments in calls:

@@ -52,6 +52,7 @@
 
 ### Locks
 - A lock is an object of a class whose name ends in Lock, a Condition or a Semaphore of 1. So is anything else that has the word lock, locks or mutex in its name, unless it's known to be a container or another library's object.
+- A task that chooses between two differently named locks, or between a lock and something else, holds neither for certain, so neither protects.
 - A lock that a task makes and keeps to itself protects nothing, and a Condition isn't held while it's waited for.
 - README.md says which lock protects what. A lock with several keys protects only data that they all pick, and both tasks have to pick it in the same way, so `locks[parcel.id]` isn't `locks[parcel.zone]`.
 - Putting two objects or keys in order and locking both counts as locking each.

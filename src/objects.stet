@@ -90,13 +90,37 @@ pub fn Objects.is_private(self, id: ObjectId) -> Bool { @sharing(id) is :private
 // Whether each run makes its own. What an own object was given to keep may not be.
 pub fn Objects.is_own(self, id: ObjectId) -> Bool { @sharing(@entries[id].original) is not :shared }
 
+// Goes by words, so that a clock or a block isn't a lock.
+pub fn sounds_like_lock(name: Str) -> Bool {
+  name.ends_with("Lock")
+    or name.lower_ascii().split('_').any(word => word is "lock" | "locks" | "mutex")
+}
+
+pub fn Objects.is_lock(self, id: ObjectId) -> Bool {
+  object = @get(id)
+  match object.kind {
+    :lock => true
+    :unknown | :instance(_) => object.home is some(home) and sounds_like_lock(home.field.name)
+    :foreign | :holding(_) | :defined(_) | :external(_) => false
+  }
+}
+
+// The objects that this one may be, if branches led to it, and otherwise itself.
+pub fn Objects.options(self, id: ObjectId) -> List<ObjectId> {
+  reached([id], each => if @origin(each) is :either(a, b) { [a, b] } else { [] })
+    .keys()
+    .filter(each => @origin(each) is not :either(_, _))
+}
+
 pub fn Objects.place(self, id: ObjectId, take text: Text) -> Place {
   Place { path: @path(id), text }
 }
 
 pub fn Objects.publish(edit self, id: ObjectId) {
-  root = @path(id)[0]
-  if @is_private(root) and @get(root).literal is none { @entries[root].sharing = :published }
+  for each in if @is_lock(id) { [id] + @options(id) } else { [id] } {
+    root = @path(each)[0]
+    if @is_private(root) and @get(root).literal is none { @entries[root].sharing = :published }
+  }
 }
 
 // What a decorator has made is there for every call of its wrapper, just as it was left.
@@ -270,13 +294,15 @@ fn Objects.original_in(self, outer: ObjectId, place: Origin) -> ObjectId? {
 }
 
 // The object that stands for a value which may be either. It's the one that other tasks can
-// affect more, so that `found or None` is still what was found.
+// affect more, so that `found or None` is still what was found. But what may be a lock isn't
+// taken for that lock.
 pub fn Objects.either(edit self, a: ObjectId, b: ObjectId) -> ObjectId {
-  if a == b or @exposure(a) > @exposure(b) { return a }
-  if @exposure(b) > @exposure(a) { return b }
+  (main, other) = if @exposure(b) > @exposure(a) { (b, a) } else { (a, b) }
+  may_not_lock = (@is_lock(a) or @is_lock(b)) and @get(other).literal is none
+  if a == b or (@exposure(main) > @exposure(other) and not may_not_lock) { return main }
 
   kind = clearest([@get(a).kind, @get(b).kind])
-  @made(:either(a, b), @sharing(a), Object { ..@get(a), kind, literal: none })
+  @made(:either(a, b), @sharing(main), Object { ..@get(main), kind, literal: none })
 }
 
 fn Objects.exposure(self, id: ObjectId) -> Int {

@@ -157,18 +157,7 @@ fn Picker.pick(edit self, run: RunId, options: Options, edit picks: Set<Options>
 
 // The locks that an object may be. A new one goes by the place that it was put in.
 fn options_for(objects: Objects, lock: ObjectId) -> List<ObjectId> {
-  var seen = Set.of([lock]), done = 0, options = List<ObjectId>()
-  while done < seen.size {
-    id = seen.key_at(done)
-    done += 1
-    if objects.origin(id) is :either(a, b) {
-      seen.extend([a, b])
-    } else {
-      options.push(objects.kept_at(id) else id)
-    }
-  }
-
-  options
+  objects.options(lock).map(id => objects.kept_at(id) else id)
 }
 
 // A lock's keeper and its keys.

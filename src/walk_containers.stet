@@ -148,7 +148,12 @@ fn Walker.container_method(
     :looks_up | :tests_and_changes => {
       item = @load(@reach_item(receiver, values[0], key_text), at, is_probe: true)
       if method is :looks_up {
-        return @trace.value(@trace.object(item), [item] + values[1..])
+        var object = @trace.object(item)
+        if values is [_, fallback] and @trace.objects.is_private(@trace.object(fallback)) {
+          object = @trace.objects.either(object, @trace.object(fallback))
+        }
+
+        return @trace.value(object, [item] + values[1..])
       }
 
       @trace.check(item)

@@ -48,8 +48,7 @@ fn Walker.try_decorator(edit self, decorator: ExprId, function: ScopeId) {
   result = @decorate(decorator, function) else return
   @name_objects(function, "@{decorator}")
   objects = @trace.objects
-  options = reached([result], id => if objects.origin(id) is :either(a, b) { [a, b] } else { [] })
-  if options.any(id => objects.origin(id) == :definition(function)) { return }
+  if objects.options(result).any(id => objects.origin(id) == :definition(function)) { return }
 
   // The wrapper may be inside a call such as wraps(), or be one of a plain and an async one.
   wrappers = objects.behind([result])

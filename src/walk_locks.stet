@@ -1,25 +1,23 @@
 // Which objects are locks, and which of them the task holds.
 part of walk
 
-// Goes by words, so that a clock or a block isn't a lock.
-fn sounds_like_lock(name: Str) -> Bool {
-  name.ends_with("Lock")
-    or name.lower_ascii().split('_').any(word => word is "lock" | "locks" | "mutex")
-}
-
-fn Walker.is_lock(self, id: ObjectId) -> Bool {
-  object = @trace.objects.get(id)
-  match object.kind {
-    :lock => true
-    :unknown | :instance(_) => object.home is some(home) and sounds_like_lock(home.field.name)
-    :foreign | :holding(_) | :defined(_) | :external(_) => false
-  }
-}
-
 // What other tasks call this lock. One that they can't reach keeps nobody out.
 fn Walker.shared_lock(self, id: ObjectId) -> Lock? {
-  if not @is_lock(id) or @trace.objects.is_private(id) { return none }
-  Lock { cell: try @trace.objects.get(id).home, object: id }
+  objects = @trace.objects
+  if not objects.is_lock(id) { return none }
+
+  // Whichever way the code went, it has to be that lock, or one that was made and kept in its
+  // place.
+  options = objects.options(id)
+  if options.any(option => objects.is_private(option)) { return none }
+  found = options.filter(option => objects.origin(option) is not :made(_, _))
+  for option in found {
+    if not (try objects.get(option).home).field.may_be((try objects.get(found[0]).home).field) {
+      return none
+    }
+  }
+
+  Lock { cell: try objects.get(id).home, object: id }
 }
 
 fn Walker.hold(edit self, id: ObjectId) {
@@ -42,7 +40,7 @@ fn Walker.lock_method(
   arguments: [Argument],
   use: Use,
 ) -> ValueId? {
-  if not @is_lock(lock) { return none }
+  if not @trace.objects.is_lock(lock) { return none }
 
   shared = @shared_lock(lock)
   match name {

@@ -194,7 +194,7 @@ fn Walker.context(edit self, context: Context, body: BlockId) {
   }
 
   object = @trace.object(manager)
-  is_lock = @is_lock(object)
+  is_lock = @trace.objects.is_lock(object)
 
   // A manager that was followed has made its own pauses, and taken its own locks.
   halves = @suspended.split_off(suspended)

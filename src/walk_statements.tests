@@ -96,3 +96,24 @@ test "a context manager counts just as its code would if it were written out" (
   expect is_reported("{manager}\n{managed}")
     == is_reported(put_in(task, "MIDDLE", put_in(outline, "INSIDE", inside)))
 }
+
+test "a variable that a loop changes doesn't keep its first value" {
+  expect mismatch("""
+    bays = [None] * 4
+    async def unload():
+        at = 0
+        while at < 4:
+            if bays[at] is not None:  # R
+                await plan()  # P
+                bays[at].open()  # A
+            at += 1
+    def leave(): bays[3] = None  # W
+    async def chain(stops):
+        last = None
+        for stop in stops:
+            if last and last.next is None:  # R
+                last.next = await route(stop)  # P W A
+            last = stop
+    """)
+    == none
+}

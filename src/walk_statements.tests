@@ -117,3 +117,33 @@ test "a variable that a loop changes doesn't keep its first value" {
     """)
     == none
 }
+
+test "a key is taken to be as it's written only if the loop leaves it alone" {
+  header = each("while more():", "for step in steps:", "async for step in steps:")
+  change = each("at += 1", "at = next_bay()", "at, left = next_bay()", "left += 1")
+  around = each(
+    "CHANGE",
+    "if full(): CHANGE",
+    "if full(): pass\n  else: CHANGE",
+    "try: CHANGE\n  except Full: pass",
+    "try: look()\n  except Full: CHANGE",
+    "try: look()\n  finally: CHANGE",
+    "with gate: CHANGE",
+    "for _ in steps: CHANGE",
+    "while full(): CHANGE",
+  )
+
+  code = """
+    bays = dict()
+    def leave(): del bays[3]
+    async def unload(steps):
+     at, left = 0, 0
+     {header}
+      if at in bays:
+       await plan()
+       bays[at].open()
+      {around.replace("CHANGE", change)}
+    """
+
+  expect is_reported(code) == change.starts_with("at")
+}

@@ -15,7 +15,11 @@ pub data Object {
   home: Cell? = none,         // where other tasks find it, which also names its items
   element: ObjectId? = none,  // what a private container is known to hold
   literal: Text? = none,
+  // whether it's a constant in a loop's first round, and unknown after that
+  is_carried: Bool = false,
 }
+
+pub fn Object.is_default(self) -> Bool { @literal is not none or @is_carried }
 
 // How the task came by an object.
 pub type Origin =
@@ -298,7 +302,7 @@ fn Objects.original_in(self, outer: ObjectId, place: Origin) -> ObjectId? {
 // taken for that lock.
 pub fn Objects.either(edit self, a: ObjectId, b: ObjectId) -> ObjectId {
   (main, other) = if @exposure(b) > @exposure(a) { (b, a) } else { (a, b) }
-  may_not_lock = (@is_lock(a) or @is_lock(b)) and @get(other).literal is none
+  may_not_lock = (@is_lock(a) or @is_lock(b)) and not @get(other).is_default()
   if a == b or (@exposure(main) > @exposure(other) and not may_not_lock) { return main }
 
   kind = clearest([@get(a).kind, @get(b).kind])
@@ -307,7 +311,7 @@ pub fn Objects.either(edit self, a: ObjectId, b: ObjectId) -> ObjectId {
 
 fn Objects.exposure(self, id: ObjectId) -> Int {
   object = @get(id)
-  if object.literal is not none { return 0 }
+  if object.is_default() { return 0 }
   if @is_private(id) {
     return if object.element is none { 1 } else { 2 }
   }

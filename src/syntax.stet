@@ -90,6 +90,31 @@ pub type Statement =
   | breaks
   | continues
 
+// The variables that a block's statements assign, at any depth.
+pub fn Source.assigned_in(self, block: BlockId) -> List<Text> {
+  @blocks[block].flat_map(statement => {
+    (targets, inner): (List<ExprId>, List<BlockId>) = match statement {
+      :assign(all, _) => (copy all, [])
+      :update(target, _) => ([target], [])
+      :branch(_, a, b) | :while_loop(_, a, b) => ([], [a, b])
+      :for_loop(clause, a, b) => ([clause.target], [a, b])
+      :context(context, body) => ([context.target].filter_map(each => each), [body])
+      :attempt(each) => ([], each.handlers + [each.body, each.otherwise, each.cleanup])
+      :evaluate(_) | :delete(_) | :returns(_) | :raises(_) | :breaks | :continues => ([], [])
+    }
+
+    targets.flat_map(target => @names_in(target)) + inner.flat_map(each => @assigned_in(each))
+  })
+}
+
+fn Source.names_in(self, target: ExprId) -> List<Text> {
+  match @exprs[target].form {
+    :variable(name) => [name]
+    :sequence(parts) => parts.flat_map(part => @names_in(part))
+    else => []
+  }
+}
+
 pub data Context { manager: ExprId, target: ExprId?, is_async: Bool }
 
 pub data Attempt {

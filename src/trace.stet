@@ -202,7 +202,7 @@ pub fn Trace.merged(edit self, take a: Flow, take b: Flow) -> Flow {
     edit ours = a.variables.get_or_insert(variable, theirs)
     if ours != theirs {
       objects = [@object(ours), @object(theirs)]
-      is_flag = objects.any(object => @objects.get(object).literal is not none)
+      is_flag = objects.any(object => @objects.get(object).is_default())
       reasons = if is_flag { copy verdicts } else { [@remotely(verdicts)] }
       ours = @value(@objects.either(objects[0], objects[1]), [ours, theirs] + reasons)
     }

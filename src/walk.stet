@@ -13,7 +13,7 @@ part walk_decorators
 import ./field { Field, Owner }
 import ./kinds { Kind, Kinds }
 import ./lock { Lock }
-import ./objects { Object, Objects, Origin, an_item, reached, sounds_like_lock }
+import ./objects { Object, Objects, Origin, Sharing, an_item, reached, sounds_like_lock }
 import ./project { Meaning, Project, ScopeId }
 import ./survey { Setting, Survey }
 import ./syntax { Argument, Attempt, Binding, BlockId, Clause, Context, Expr, ExprId, Statement }

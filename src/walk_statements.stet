@@ -36,7 +36,7 @@ fn Walker.statement(edit self, statement: Statement) {
       @jump(:raised)
     }
     :while_loop(condition, body, otherwise) => {
-      head = @trace.open_loop(@site(condition))
+      head = @open_loop(condition, body)
       is_endless = @expr(condition).form is :constant("True" | "1")
       finished = if is_endless { Flow {} } else { @trace.split_loop(@inspect(condition)) }
       if not is_endless { @refuse_by_last_check() }
@@ -44,7 +44,7 @@ fn Walker.statement(edit self, statement: Statement) {
     }
     :for_loop(clause, body, otherwise) => {
       items = @inspect(clause.items)
-      head = @trace.open_loop(@site(clause.items))
+      head = @open_loop(clause.items, body)
       if clause.is_async { @pause(clause.items) }
       finished = copy @trace.flow
       @open_loops += 1
@@ -110,6 +110,21 @@ fn Walker.land(edit self, jump: Jump) -> Flow { @jumps.swap_remove(jump) else Fl
 
 fn Walker.each_of(edit self, items: ValueId) -> ValueId {
   @trace.value(@trace.objects.item(@trace.object(items), none), [items])
+}
+
+// The body is walked only once, so a variable that it assigns can't keep a constant from before.
+fn Walker.open_loop(edit self, at: ExprId, body: BlockId) -> LoopHead {
+  for name in Set.of(@project.source_of(@scope()).assigned_in(body)) {
+    value = @local(@scope(), name) else continue
+    literal = copy @trace.objects.get(@trace.object(value)).literal else continue
+
+    // What starts as None is given an object later, which is shared unless the task makes it.
+    kind = @kinds.of_variable(@scope(), name)
+    sharing: Sharing = if literal == "None" and kind is :unknown { :shared } else { :private }
+    @bind(name, @trace.value(@trace.objects.fresh(sharing, Object { is_carried: true }), [value]))
+  }
+
+  @trace.open_loop(@site(at))
 }
 
 // Walks a loop's body once. `finished` is the flow in which its test ends it.

@@ -47,7 +47,8 @@
 ### Actions
 - In order of preference, the action that's named is: a write of the field that the check lets through; a write of the field that's worked out from the read; looking inside what was checked; or any other change to the checked object, or call that's given it or one of its fields. For `parcel.van.driver`, the checked object is the van.
 - A call that's a statement of its own counts whatever it's given, in the function that made the check, unless the check is a `while` loop's test.
-- Printing, logging, sleeping and string methods aren't actions. Nor is anything but a write of the field, if the task may go on to check the fact again.
+- Printing, logging, waiting and string methods aren't actions. Those go by names, such as `logger.info`, `log_booking` and `wait_for_turn`, but not `log_in` or `add_to_wait_list`.
+- If the task may go on to check the fact again, only a write of the field is an action.
 - A read gives at most one finding in each task, and reads with the same pause and action, over fields of one name, share one.
 
 ### Locks

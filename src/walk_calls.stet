@@ -162,10 +162,6 @@ fn Walker.call_event(self, at: ExprId, values: [ValueId]) -> Event {
   :call(objects)
 }
 
-const harmless_words: List<Text> = [
-  "log", "logger", "logging", "warnings", "sleep", "gather", "wait",
-]
-
 const text_methods: List<Text> = [
   "format", "join", "split", "strip", "lower", "upper", "replace", "encode", "decode", "startswith",
   "endswith",
@@ -173,6 +169,15 @@ const text_methods: List<Text> = [
 
 // Logging, waiting and working on text act on nothing.
 fn is_harmless(callee: Str) -> Bool {
-  callee.lower_ascii().replace("_", ".").split('.').any(word => harmless_words.has(word))
-    or (callee.cut_last('.').1 is some(method) and text_methods.has(method))
+  lower = callee.lower_ascii()
+  names = lower.split('.').map(name => name.trim_chars("_").split('_').list())
+  if names.any(words => words.last() is some("log" | "logger" | "logging" | "warnings")) {
+    return true
+  }
+
+  match names[names.size - 1] {
+    ["log", "in" | "out" | "on" | "off", ..] => false
+    ["log" | "wait" | "sleep", ..] | [.., "wait" | "sleep"] | ["gather"] => true
+    else => callee.cut_last('.').1 is some(method) and text_methods.has(method)
+  }
 }

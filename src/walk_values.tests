@@ -1,4 +1,4 @@
-import ./samples { mismatch }
+import ./samples { is_reported, mismatch }
 
 test "an operand of `or` is a check of what comes after it" {
   expect mismatch("""
@@ -9,4 +9,33 @@ test "an operand of `or` is a check of what comes after it" {
         return pool.link or await _connect(pool)  # R
     """)
     == none
+}
+
+test "each way of writing a condition lets through just what an `if` does" {
+  form = each(
+    "if not CHECK: STEP",
+    "CHECK or STEP",
+    "not CHECK and STEP",
+    "done = paused() or CHECK or STEP",
+    "done = not CHECK and ready() and STEP",
+    "done = None if CHECK else STEP",
+    "if not CHECK and STEP: pass",
+  )
+
+  (step, after, races) = each(
+    ("await _claim(parcel)", "pass", true),
+    ("await _claim_if_free(parcel)", "pass", false),
+    ("await plan()", "parcel.courier = 1", false),
+  )
+
+  expect is_reported("""
+    async def _claim(parcel): parcel.courier = await plan()
+    async def _claim_if_free(parcel):
+        await plan()
+        if not parcel.courier: parcel.courier = 1
+    async def dispatch(parcel):
+        {form.replace("CHECK", "parcel.courier").replace("STEP", step)}
+        {after}
+    """)
+    == races
 }

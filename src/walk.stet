@@ -18,7 +18,7 @@ import ./project { Meaning, Project, ScopeId }
 import ./survey { Setting, Survey }
 import ./syntax { Argument, Attempt, Binding, BlockId, Clause, Context, Expr, ExprId, Statement }
 import ./task { Cell, DeepCall, Event, ObjectId, Read, Site, Step, StepId, Write }
-import ./trace { Flow, LoopHead, Trace, ValueId, Variable }
+import ./trace { Flow, Guard, LoopHead, Trace, ValueId, Variable }
 
 type Walker {
   project: read Project,

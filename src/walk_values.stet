@@ -84,10 +84,22 @@ fn Walker.outcome_of(self, way: Str, values: [ValueId]) -> Origin {
 
 // Every operand counts as evaluated, so that a condition is one check of all that it mentions.
 fn Walker.either(edit self, operands: [ExprId]) -> ValueId {
-  values = operands.map(each => @inspect(each))
+  var values = List<ValueId>(), guards = List<Guard>()
+  for at, operand in operands {
+    value = @inspect(operand)
+    values.push(value)
+
+    // Each guards those after it.
+    if at < operands.size - 1 {
+      guard = Guard { check: @trace.check(value), outcome: true }
+      guards.push(guard)
+      @trace.flow.guards.push(guard)
+    }
+  }
+
+  @trace.flow.guards.retain(guard => not guards.has(guard))
   var object = @trace.object(values[values.size - 1])
   for value in values[..values.size - 1] {
-    @trace.check(value)
     object = @trace.objects.either(@trace.object(value), object)
   }
 

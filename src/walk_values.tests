@@ -39,3 +39,13 @@ test "each way of writing a condition lets through just what an `if` does" {
     """)
     == races
 }
+
+test "asking a dict's keys is a second check" {
+  expect not is_reported("""
+    routes = dict()
+    async def route(zone):
+        if zone not in routes:
+            found = await plan(zone)
+            if zone not in routes.keys(): routes[zone] = found
+    """)
+}

@@ -49,3 +49,26 @@ test "asking a dict's keys is a second check" {
             if zone not in routes.keys(): routes[zone] = found
     """)
 }
+
+fn asking(key: Str) -> Text {
+  each(
+    "{key} in routes",
+    "{key} in routes.keys()",
+    "{key} in list(routes)",
+    "{key} in set(routes.keys())",
+    "routes.get({key})",
+  )
+}
+
+test "any way of asking for a key is a second check of any other, for the same key" {
+  key = each("zone", "other")
+  expect is_reported("""
+    routes = dict()
+    async def route(zone, other):
+        if {asking("zone")}: return
+        found = await plan(zone)
+        if {asking(key)}: return
+        routes[zone] = found
+    """)
+    == (key != "zone")
+}

@@ -52,6 +52,16 @@ def catches_missing(handler):
     return not {"KeyError", "IndexError", "LookupError"}.isdisjoint(names)
 
 
+def searched(node):
+    """The container that `in` really asks about, if it's given a view or a copy."""
+    match node:
+        case ast.Call(ast.Attribute(inner, "keys"), [], []):
+            return searched(inner)
+        case ast.Call(ast.Name("list" | "tuple" | "set" | "frozenset" | "sorted"), [inner], []):
+            return searched(inner)
+    return node
+
+
 class Converter:
     """Converts one scope, and adds it and the scopes inside it to `source`."""
 
@@ -256,7 +266,7 @@ class Converter:
             case ast.Subscript(container, key):
                 return Form.item(self.expr(container), self.expr(key))
             case ast.Compare(key, [ast.In() | ast.NotIn()], [container]):
-                return Form.contains(self.expr(container), self.expr(key))
+                return Form.contains(self.expr(searched(container)), self.expr(key))
             case ast.Compare(left, [operator], [right]):
                 return Form.operation(type(operator).__name__, self.exprs([left, right]))
             case ast.Await(value):

@@ -66,6 +66,14 @@ test "a folder is searched, apart from hidden ones and installed packages" with 
   })
 }
 
+test "a file is read once, however its path is spelled" with scenarios {
+  with_tool(() => {
+    write_file("app/once.py", dispatch.replace("def dispatch", "def main"))
+    again = each("/here/app", "app//", "app/./once.py", "app/../app/once.py")
+    expect run_command("app {again}") == CommandResult { stdout: "No stale checks in 1 file.\n" }
+  })
+}
+
 test "a file or a folder that can't be read, inside a folder, isn't passed off as clean"
     with scenarios {
   with_tool(() => {

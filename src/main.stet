@@ -56,7 +56,10 @@ fn Reading.add(edit self, operand: cli.File) {
 
 fn Reading.add_file(edit self, path: Path, name: Str) {
   shown = name.trim_prefix("./")
-  if not @seen.add(shown) { return }
+
+  // A pipe has no real path. If it fails for another reason, so will the read.
+  real = io.real_path(path) catch _ { copy shown }
+  if not @seen.add(real) { return }
 
   bytes = io.read(path) catch e { return @miss(e.unquoted()) }
   source = Parser.parse(bytes) catch e {

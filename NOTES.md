@@ -18,7 +18,8 @@
 
 ## Other rules
 ### Files
-- In a folder, it reads the .py files, and doesn't enter hidden folders, site-packages or node_modules. A .py that's a link is skipped with a message, unless it's named on the command line.
+- In a folder, it reads the .py files, and doesn't enter hidden folders, site-packages or node_modules.
+- A file is read once, however many names lead to it. A .py that's a link out of its folder counts as unread, unless it's named on the command line, and so does one that isn't a plain file. A link to nothing gets only a message.
 - A file that can't be read or parsed is named on standard error, and the rest are still checked. Finding no Python files at all also exits with 2.
 
 ### Tasks

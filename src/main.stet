@@ -22,7 +22,13 @@ type Paths = List<cli.File> where it.size > 0
 
 Options is cli.Cli { paths as "PATH" }
 
-type Reading { files: List<File> = [], seen: Set<Text> = Set(), has_gaps: Bool = false }
+type Reading {
+  files: List<File> = [],
+  names: Set<Text> = Set(),
+  seen: Set<Text> = Set(),  // the files' real paths
+  links: List<(Path, Text)> = [],
+  has_gaps: Bool = false,
+}
 
 fn complain(message: Str) { Log.line("{system.unquoted_line("{program}: {message}")}") }
 
@@ -45,17 +51,39 @@ fn Reading.add(edit self, operand: cli.File) {
   entries =
     io.walk(top, enter: below => is_entered(below), on_failure: (_, e) => @miss(e.unquoted()))
   for entry in entries {
-    if not entry.name.ends_with(".py") or entry.stat.kind is :folder { continue }
-    if entry.stat.kind is :file {
-      @add_file(top.inside(entry.name) else panic("a walk stays inside"), prefix + entry.name)
-    } else {
-      complain("{prefix}{entry.name}: skipped, since it's a link or a special file")
+    path = top.inside(entry.name) else panic("a walk stays inside")
+    if entry.stat.kind is not :file | :folder {
+      @links.push((path, prefix + entry.name))
+    } else if entry.stat.kind is :file and entry.name.ends_with(".py") {
+      @add_file(path, prefix + entry.name)
     }
+  }
+}
+
+// Also takes a special file, such as a pipe, which is never opened.
+fn Reading.add_link(edit self, path: Path, name: Str) {
+  // It's followed wherever it leads if the command line names it too.
+  if @names.has(name.trim_prefix("./")) { return }
+
+  is_code = name.ends_with(".py")
+  if not is_code and (name.cut_last('/').1 else name).has('.') { return }
+
+  target = io.stat(path) catch _ {
+    message = "{name}: skipped, since it's a link that can't be followed"
+    return if is_code { @miss(message) } else if is_entered(name) { complain(message) }
+  }
+
+  if not is_code { return }
+  match target?.kind {
+    some(:file) => @add_file(path, name)
+    some(_) => @miss("{name}: skipped, since it isn't a plain file")
+    none => complain("{name}: skipped, since it's a link to nothing")
   }
 }
 
 fn Reading.add_file(edit self, path: Path, name: Str) {
   shown = name.trim_prefix("./")
+  @names.add(shown)
 
   // A pipe has no real path. If it fails for another reason, so will the read.
   real = io.real_path(path) catch _ { copy shown }
@@ -85,6 +113,9 @@ fn main() -> u8 {
   for operand in options.paths {
     reading.add(operand) catch e { reading.miss(e.unquoted()) }
   }
+
+  // These come last, so that a file goes by its own name if it has one.
+  for (path, name) in replace(edit reading.links, []) { reading.add_link(path, name) }
 
   if reading.files.is_empty() {
     if not reading.has_gaps { complain("there are no Python files to read") }

@@ -14,6 +14,7 @@ type Remainder =
   | statements(BlockId, Size)  // from this position on
   | attempt(Attempt)
   | cleanup(Cleanup)
+  | last_round  // of a loop, since a manager yields only once
 
 // `is_raising` is whether the yield raises what the with's body did.
 data Resumption { remains: [Remainder], is_raising: Bool }
@@ -63,6 +64,10 @@ fn Walker.go_on(edit self, resumption: Resumption) {
     :statements(block, first) => {
       @go_on(inner)
       @block(block, first)
+    }
+    :last_round => {
+      @go_on(inner)
+      for jump in [Jump.broke, Jump.continued] { @trace.join(@land(jump)) }
     }
     :attempt(attempt) => @attempt(attempt, inner)
     :cleanup(cleanup) => {

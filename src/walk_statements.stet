@@ -136,9 +136,10 @@ fn Walker.repeat(
   otherwise: BlockId,
 ) {
   (outer_breaks, outer_continues) = (@land(:broke), @land(:continued))
-  departed = @departures.size
+  (departed, suspended) = (@departures.size, @suspended.size)
   @open_loops += 1
   @block(body)
+  @postpone(suspended, :last_round)
   @open_loops -= 1
   @trace.join(@land(:continued))
   @trace.close_loop(head, copy @trace.flow)
@@ -259,7 +260,7 @@ fn Walker.leave(edit self, take outer: Map<Jump, Flow>, cleanup: Cleanup) {
 
   @trace.flow = normal
   @clean_up(cleanup, is_raising: false)
-  @trace.join(caught)
+  if not caught.is_dead() { @trace.rejoin(caught, may_have_jumped: true) }
 }
 
 fn Walker.clean_up(edit self, cleanup: Cleanup, is_raising: Bool) {

@@ -23,6 +23,21 @@ test "what a context manager does after its yield comes after the body" {
     == none
 }
 
+test "a manager that yields in a loop, or that catches an exception, hides nothing" {
+  body = each("while True:\n        yield\n        break", "try: yield\n    except Busy: pass")
+  expect mismatch("""
+    @contextmanager
+    def patiently():
+        {body}
+    async def dispatch(parcel):
+        with patiently():
+            look_up(parcel)
+            if parcel.courier: return  # R
+        parcel.courier = await plan()  # P W A
+    """)
+    == none
+}
+
 table Line | code: Str {
   checks   | "assert parcel.courier is None"
   pauses   | "await sleep()"  // Other calls are actions, but only in the function that checks.

@@ -124,7 +124,8 @@ fn Walker.reach_attribute(edit self, take base: Reach, name: Str) -> Reach {
       meaning = @project.dotted(@scope(), path + [name])
       if meaning is not :external(_) or path.size == 1 { return @reach_meaning(meaning, text) }
     }
-    :instance(class) if name == "__class__" => return @reach_meaning(:definition(class), text)
+    :instance(class) if name == "__class__" and base.cells.is_empty() =>
+      return @reach_meaning(:definition(class), text)
     else => {}
   }
 

@@ -46,6 +46,18 @@ test "what a class keeps is shared, however it's reached" {
     == none
 }
 
+test "asking for a field's class is a second check of it" {
+  expect not is_reported("""
+    class Courier: pass
+    class Parcel:
+        courier: Courier
+        async def dispatch(self):
+            if self.courier is None:
+                await plan()
+                if type(self.courier) is not Courier: self.courier = Courier()
+    """)
+}
+
 // A way to put OLD in a NEW object, and to get it out again.
 table Wrapping  | wrap: Str                                | unwrap: Str {
   constructor   | "NEW = Job(OLD)"                         | ".load"

@@ -25,7 +25,7 @@
 ### Tasks
 - A function that nothing calls, that's passed around, or that's public and has a decorator such as a route is a task that may run many times at once. Plain functions count as writers.
 - A function that's only called by others runs as part of their tasks, with their locks. Trying a public one on a new object, as a test does, doesn't count as such a call.
-- A call of an abstract method runs any one of its overrides, if there are up to eight. A method is abstract if it only raises NotImplementedError, only raises and is overridden, or is an empty `@abstractmethod`. Any other method is taken to be that of the class that's known.
+- A call of an abstract method runs any one of its overrides, if there are up to eight. A method is abstract if it always raises NotImplementedError, always raises and is overridden, or is an empty `@abstractmethod`. Any other method is taken to be that of the class that's known.
 - A function under `@contextmanager` or `@asynccontextmanager` runs up to its yield before the body of the `with`, and the rest runs after it. Each half of an async one is a pause as an await is, but just letting go of a lock isn't.
 - A coroutine that's called and not awaited is a task, and holds none of its starter's locks. It overlaps itself if it's started twice, in a loop, or by a task that overlaps itself.
 - A module's own code, a top-level `main` and whatever calls `asyncio.run` run once. What the first two write before they first pause competes with nothing, and nor does what a constructor assigns to its self.

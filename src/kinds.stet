@@ -217,18 +217,15 @@ pub fn Kinds.is_overridden(self, function: ScopeId) -> Bool {
 // Whether its body only stands in for code that's elsewhere, as `raise NotImplementedError` does.
 pub fn Kinds.is_abstract(self, function: ScopeId) -> Bool {
   scope = @project.scope(function)
-  source = @project.source_of(function)
-  body = source.blocks[scope.body]
+  body = @project.source_of(function).blocks[scope.body]
   if body.is_empty() { return @has_decorator(function, "abstractmethod") }
 
-  [.., :raises(_)] = body else return false
-  if body.size == 1 and scope.kind is :coroutine { return true }
+  if body is [:raises(_)] and scope.kind is :coroutine { return true }
 
-  // It may word its message first.
-  only_raises = body[..body.size - 1].all(
-    each => each is :assign([target], _) and source.exprs[target].form is :variable(_)
-  )
-  only_raises and (scope.mentions.has("NotImplementedError") or @is_overridden(function))
+  // It may word or log a message first.
+  always_raises =
+    body.first_where(each => each is not :assign(_, _) | :evaluate(_)) is some(:raises(_))
+  always_raises and (scope.mentions.has("NotImplementedError") or @is_overridden(function))
 }
 
 pub fn Kinds.only_class_with(self, method: Str) -> ScopeId? {

@@ -396,6 +396,7 @@ test "an override counts just as a plain helper does" {
   stub = each(
     "STUB raise NotImplementedError",
     "STUB why = 'abstract'; raise NotImplementedError(why)",
+    "STUB log('abstract'); raise NotImplementedError",
     "STUB raise TypeError('not for this depot')",
     "@abstractmethod\n    STUB ...",
   )

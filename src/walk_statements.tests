@@ -175,3 +175,29 @@ test "a check that returns from inside a try still guards what follows" {
     """)
     == none
 }
+
+table Enclosure  | code: Str {
+  branch         | "if strict():\n INSIDE"
+  rounds         | "for _ in rules():\n INSIDE"
+  context        | "with session:\n INSIDE"
+  tried          | "try:\n look()\n INSIDE\nexcept Busy: pass"
+  handler        | "try: look()\nexcept Busy:\n INSIDE"
+  first_handler  | "try: look()\nexcept Busy:\n INSIDE\nexcept Gone: pass"
+  otherwise      | "try: look()\nexcept Busy: pass\nelse:\n INSIDE"
+  before_cleanup | "try:\n INSIDE\nfinally: look()"
+  cleanup        | "try: look()\nfinally:\n INSIDE"
+}
+
+type Enclosures = List<Enclosure> where it.size <= 4
+
+test "a check that returns guards what follows, whatever statements it's in" (
+  enclosures: Enclosures,
+) {
+  var check = "if parcel.courier: return"
+  for enclosure in enclosures { check = put_in(enclosure.code, "INSIDE", check) }
+
+  code =
+    put_in("async def dispatch(parcel):\n CHECK\n parcel.courier = await plan()", "CHECK", check)
+  expect is_reported(code)
+  expect not is_reported(code.replace(": return", ": pass"))
+}

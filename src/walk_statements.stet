@@ -173,7 +173,7 @@ fn Walker.may_raise(edit self) {
 fn Walker.attempt(edit self, attempt: Attempt, resumed: Resumption? = none) {
   outer = replace(edit @jumps, Map())
   before = copy @trace.flow
-  (refused, suspended) = (@refusals.size, @suspended.size)
+  (refused, suspended, first_departure) = (@refusals.size, @suspended.size, @departures.size)
   @open_tries += 1
   was_probing = replace(edit @is_probing, attempt.catches_missing)
   if resumed is some(rest) { @go_on(rest) } else { @block(attempt.body) }
@@ -193,7 +193,13 @@ fn Walker.attempt(edit self, attempt: Attempt, resumed: Resumption? = none) {
       is_caught = true
     }
 
+    // An exception may have been caught, but getting here still depends on a check that returns.
+    has_left = @departures[first_departure..].any(jump => jump is not :raised)
+    own = (others.guards + copy @trace.flow.guards).filter(
+      guard => has_left and guard.checker is :this_function
+    )
     @trace.join(others)
+    for guard in own { @trace.flow.guards.push_unique(guard) }
   }
 
   if is_caught { @refusals.remove_range(refused, tried) }

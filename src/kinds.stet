@@ -40,7 +40,8 @@ pub type Kinds {
   passed_in: Map<(ScopeId, Text), Text> = Map(),
   supplies: Map<(ScopeId, Text), Supply> = Map(),
   lock_attributes: Set<Text> = Set(),
-  classes_with: Map<Text, List<ScopeId>> = Map(),  // by the names of their methods
+  classes_with: Map<Text, List<ScopeId>> = Map(),           // by the names of their methods
+  overriders: Map<(ScopeId, Text), List<ScopeId>> = Map(),  // the subclasses that define a method
 }
 
 pub fn Kinds.new(project: Project) -> Kinds {
@@ -78,6 +79,9 @@ fn Kinds.add_class(edit self, class: ScopeId) {
   for binding in @project.scope(class).bindings {
     if binding.to is :definition(_) {
       @classes_with.get_or_insert(binding.name, []).push_unique(class)
+      for base in lineage[1..] {
+        @overriders.get_or_insert((base, binding.name), []).push_unique(class)
+      }
     }
   }
 }
@@ -203,10 +207,8 @@ pub fn Kinds.methods(self, lineage: [ScopeId], name: Str) -> List<ScopeId> {
 
 // The subclasses that define the method for themselves, each with its definition.
 pub fn Kinds.overrides(self, class: ScopeId, name: Str) -> List<(ScopeId, ScopeId)> {
-  classes = @classes_with.get(name) else return []
-  classes
-    .filter(each => @lineage(each)[1..].has(class))
-    .filter_map(each => (each, try @project.definitions(each, name).last()))
+  classes = @overriders.get((class, name)) else return []
+  classes.filter_map(each => (each, try @project.definitions(each, name).last()))
 }
 
 pub fn Kinds.is_overridden(self, function: ScopeId) -> Bool {

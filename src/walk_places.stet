@@ -164,10 +164,17 @@ fn Walker.reach_attribute(edit self, take base: Reach, name: Str) -> Reach {
   Reach { ..base, object, text }
 }
 
-// Even a new object shares the containers that its class keeps.
+// Even a new object shares the containers that its class keeps. But a base class that wasn't read,
+// such as pydantic's, may copy an annotated default for each object.
 fn Walker.is_kept_by_class(self, class: ScopeId, name: Str) -> Bool {
   @kinds.supply(class, name) is some((_, :from_class))
     and @kinds.of_attribute(class, name) is :holding(_) | :instance(_)
+    and not (@has_unread_base(class) and @kinds.declared_attributes(class).has(name))
+}
+
+fn Walker.has_unread_base(self, class: ScopeId) -> Bool {
+  lineage = @kinds.lineage(class)
+  lineage.sum(each => @project.scope(each).bases.size) >= lineage.size
 }
 
 fn Walker.class_of(self, object: ObjectId) -> ScopeId? {

@@ -58,6 +58,18 @@ test "asking for a field's class is a second check of it" {
     """)
 }
 
+test "a model's default is copied for each object, and a plain class's isn't" {
+  base = each("", "(BaseModel)")
+  expect is_reported("""
+    class Cart{base}:
+        items: list = []
+    async def fill(item):
+        cart = Cart()
+        if item not in cart.items: cart.items.append(await price(item))
+    """)
+    == base.is_empty()
+}
+
 // A way to put OLD in a NEW object, and to get it out again.
 table Wrapping  | wrap: Str                                | unwrap: Str {
   constructor   | "NEW = Job(OLD)"                         | ".load"

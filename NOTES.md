@@ -2,9 +2,14 @@
 
 ## Open questions
 - **Does a second check count if the task ignores its answer?** The spec says that a fact checked again is never reported, so it counts, even if the task only logs the answer and then acts anyway.
-- **Does checking one item check its container again?** It does, since a condition checks all that it mentions. So `key in cache` counts as a second check of `len(cache) < 9`, though the cache may have filled up. The other way round doesn't count.
+- **Does checking one item check its container again?** It does, since a condition checks all that it mentions. So `key in cache` counts as a second check of `len(cache) < 9`, though the cache may have filled up. The other way round doesn't count. Nor is `if cache[key].expired` reported after `key in cache` and a pause, though the key may be gone.
+- **Do two mixins share their fields?** They're taken not to, since neither inherits from the other. So a race between two base classes of one class is missed.
+- **Does every lock keep other tasks out?** Each is taken to. But an RLock or a reader's lock lets two tasks in, an asyncio lock isn't taken by an `acquire()` that's not awaited, and a lock that each run replaces is new each time. Those races are missed.
+- **Does a call that wasn't read ever stop a task?** It's taken to return, so `if parcel.courier: abort(409)` guards nothing after it, and that race is missed.
+- **Does unread code change its object?** Only a container's methods are taken to. So `if not future.done()`, a pause and `future.set_result()` isn't reported.
+- **Should a link out of the folder fail the run?** The program can't see whether one leads to a package, or to something like venv/bin/python. So unless it's a .py, it only gets a message, and the exit code can be 0.
 - **Is every await a pause?** Awaiting a coroutine that has no pause of its own doesn't really let other tasks run, but it's often a stub. So it counts as a pause, unless that coroutine writes shared data and no subclass overrides it.
-- **Which actions rely on a read?** The spec doesn't say. The choice is under Actions below. It leaves out printing, and writes to unrelated objects.
+- **Which actions rely on a read?** The spec doesn't say. The choice is under Actions below. It leaves out printing, and writes to unrelated objects. It also leaves out awaiting, entering or looping over what was checked, though `await self.task` fails if that's become None.
 - **Are two attributes of one object "the same thing"?** `locks[parcel.id]` protects `parcel.courier`, but `locks[order.user]` is taken not to protect `stock[order.sku]`, since those tasks don't hold one lock.
 - **Which wins where the rules for `self.lock` clash?** What the code shows does. It doesn't protect other data if tasks are started on objects that two functions made, or where one task holds the lock of the object with the field and the other writes that field under another object's.
 
@@ -19,7 +24,8 @@
 ## Other rules
 ### Files
 - In a folder, it reads the .py files, and doesn't enter hidden folders, site-packages or node_modules.
-- A file is read once, however many names lead to it. A .py that's a link out of its folder counts as unread, unless it's named on the command line, and so does one that isn't a plain file. A link to nothing gets only a message.
+- A file is read once, however many paths or symbolic links lead to it. A .py that's a link out of its folder counts as unread, unless it's named on the command line, and so does one that isn't a plain file. A link to nothing gets only a message.
+- A link to a folder isn't entered.
 - A file that can't be read or parsed is named on standard error, and the rest are still checked. Finding no Python files at all also exits with 2.
 
 ### Tasks
@@ -35,13 +41,14 @@
 ### Shared data
 - Attributes with one name are the same field unless their classes are known and neither inherits from the other. Items are the same unless both keys are written out and differ.
 - A container or a lock that's passed in from unknown code is matched by its parameter's name. Such a dict is also matched by its string keys.
-- An object that a task makes is its own until it's stored in shared data, given to another task or used by a nested function. Shared data that's put in it stays shared, and so does a container that its class keeps.
-- Databases, files and other things outside the program aren't shared data.
+- An object that a task makes is its own until it's stored in shared data, given to another task or used by a nested function. Shared data that's put in it stays shared, and so does a container that its class keeps, unless that's an annotated default under a base class that wasn't read.
+- Databases, files and other things outside the program aren't shared data. Nor is a plain variable of a module that wasn't read, or a container that such code returns.
 
 ### Checks
 - A check is an `if`, a `while`, an `assert`, a `match`, an operand of `and` or `or`, or a lookup whose KeyError is caught. A condition counts as checking all that it mentions.
 - A value that's read again is a second check only on the paths that test it, and only from the test on. If there's a pause between the two, it counts from the read.
 - A second check has to read the same field of the same object, with the same key. `setdefault`, `discard` and `pop` with a default check for themselves.
+- The same call with the same arguments is taken to give the same object, and so are two loops over one container.
 - A helper that raises on a failed check guards the rest of its caller. Further up, or if the helper can return before the check, only a write of the field relies on it. One whose exception is caught and ignored guards nothing after the `try`.
 - A task that writes the field itself has settled its check, and what it does afterwards isn't reported.
 
@@ -50,7 +57,7 @@
 - A call that's a statement of its own counts whatever it's given, in the function that made the check, unless the check is a `while` loop's test.
 - Printing, logging, waiting and string methods aren't actions. Those go by names, such as `logger.info`, `log_booking` and `wait_for_turn`, but not `log_in` or `add_to_wait_list`.
 - If the task may go on to check the fact again, only a write of the field is an action.
-- A read gives at most one finding in each task, and reads with the same pause and action, over fields of one name, share one.
+- A read gives at most one finding in each task, or one for each branch that tests its value later. Reads with the same pause and action, over fields of one name, share one.
 
 ### Locks
 - A lock is an object of a class whose name ends in Lock, a Condition or a Semaphore of 1. So is anything else that has the word lock, locks or mutex in its name, unless it's known to be a container or another library's object.

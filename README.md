@@ -50,7 +50,14 @@ To mend a finding, check again after the last pause, claim the data before the f
 - **Actions** that write the field or look inside it, or that a check lets through. A value that's read, kept over a pause and written back counts too.
 - **Locks** taken by `with`, by `acquire()`, by a caller or by a decorator's wrapper.
 
-It goes by classes and names, and doesn't work out what conditions mean. So a finding is an interleaving that the code seems to allow, and a clean run isn't a proof. For instance, it reports code that keeps other tasks out with a flag of its own. NOTES.md has the exact rules.
+It goes by classes and names, and doesn't work out what conditions mean. So a finding is an interleaving that the code seems to allow, and a clean run isn't a proof. For instance, it reports code that keeps other tasks out with a flag of its own.
+
+It can also lose track of an object that has two names:
+- It misses a write through another name for a container, as after `self.pending = JOBS`.
+- It misses a race where two objects look like one, as the results of two calls of `random.choice(vans)` do.
+- It reports a second check that gets to the object another way, as `all(van.free for van in (a, b))` does.
+
+NOTES.md has the exact rules, and its open questions name other races that are missed.
 
 ## Which lock protects what
 A lock protects only when both tasks hold that very lock. Code can't always show which lock a task gets, so the rule is:
@@ -67,14 +74,17 @@ The rule has limits. It misses a race where:
 - Several objects are made by code that wasn't read, or one at a time by a function that's run many times, and each holds its `self.lock`.
 - Two different locks are passed in under one name, as `ann.lock` and `bob.lock` may be.
 - Nothing visible picks the lock's object, as in `(await next_courier()).lock`.
+- The lock lets two tasks in, as an RLock does, or each run replaces it with a new one.
+- A task waits on a `Condition(lock)`, which lets go of the `lock` that it holds.
 
 It reports safe code where:
 - Callers that weren't read always pass the same object or key.
 - The lock and the data are picked by different things that always go together, such as `parcel.id` and `parcel.code`.
 - Several objects are made, but each is only ever given data of its own.
+- One lock has two names, as after `self.lock = LOCK`, or it's taken by a class's `__aenter__` or through an exit stack.
 
 ## What's proved
-The program turns each task into a graph of reads, pauses, writes and calls, and searches that. The proofs are about those graphs, and about runs that finish. Each rule below is written a second time for them, with none of the code that it judges.
+The program turns each task into a graph of reads, pauses, writes and calls, and searches that. The proofs are about those graphs, and about runs that finish. What counts as the same object, as a task's own data or as a check is settled when the graph is made, which is only tested. Each rule below is written a second time for them, with none of the code that it judges.
 
 **Nothing is made up.** Each finding is checked on every run before it's printed, and the program stops if one fails. It's proved that no finding skips the check, and that one passes exactly when:
 - There's a read, a later pause and a later action that relies on the read, on one path.
@@ -104,7 +114,7 @@ The program turns each task into a graph of reads, pauses, writes and calls, and
 - That the search finds the races that aren't plain, and never proposes one that fails the check. It's compared with trying every path, pause and write, among up to seven tasks.
 - That the whole program reports what really races, and that a story's four lines are those of a run that does. Generated pairs of tasks are really run for that: 4,000 with different data, checks and actions in test/interleavings.py, and 3,500 that pick their locks in different ways in test/locks.py. Those ask for at least one story from a pair that races, and not for all of them.
 - Which of several actions, pauses or writes a story names.
-- Reading files, noting what couldn't be read, and printing stories.
+- Reading each file once, following links, noting what couldn't be read, and printing stories.
 - That your code isn't run. That it isn't changed is enforced as the program runs, since package.stet lets it only read.
 
-A project of a thousand small files takes about three seconds. Python's library and many large packages, read at once as 10,107 files, took about four minutes and 4.2 GB.
+A project of a thousand small files takes about three seconds. Python's library and many large packages, read at once as 11,650 files, took about seven minutes and 5.5 GB.

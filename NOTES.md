@@ -1,17 +1,12 @@
 # Notes
 
 ## Open questions
-- **Does a second check count if the task ignores its answer?** The spec says that a fact checked again is never reported, so it counts, even if the task only logs the answer and then acts anyway.
 - **Does checking one item check its container again?** It does, since a condition checks all that it mentions. So `key in cache` counts as a second check of `len(cache) < 9`, though the cache may have filled up. The other way round doesn't count. Nor is `if cache[key].expired` reported after `key in cache` and a pause, though the key may be gone.
 - **Do two mixins share their fields?** They're taken not to, since neither inherits from the other. So a race between two base classes of one class is missed.
 - **Does every lock keep other tasks out?** Each is taken to. But an RLock or a reader's lock lets two tasks in, an asyncio lock isn't taken by an `acquire()` that's not awaited, and a lock that each run replaces is new each time. Those races are missed.
 - **Does a call that wasn't read ever stop a task?** It's taken to return, so `if parcel.courier: abort(409)` guards nothing after it, and that race is missed.
 - **Does unread code change its object?** Only a container's methods are taken to. So `if not future.done()`, a pause and `future.set_result()` isn't reported.
-- **Should a link out of the folder fail the run?** The program can't see whether one leads to a package, or to something like venv/bin/python. So unless it's a .py, it only gets a message, and the exit code can be 0.
-- **Is every await a pause?** Awaiting a coroutine that has no pause of its own doesn't really let other tasks run, but it's often a stub. So it counts as a pause, unless that coroutine writes shared data and no subclass overrides it.
 - **Which actions rely on a read?** The spec doesn't say. The choice is under Actions below. It leaves out printing, and writes to unrelated objects. It also leaves out awaiting, entering or looping over what was checked, though `await self.task` fails if that's become None.
-- **Are two attributes of one object "the same thing"?** `locks[parcel.id]` protects `parcel.courier`, but `locks[order.user]` is taken not to protect `stock[order.sku]`, since those tasks don't hold one lock.
-- **Which wins where the rules for `self.lock` clash?** What the code shows does. It doesn't protect other data if tasks are started on objects that two functions made, or where one task holds the lock of the object with the field and the other writes that field under another object's.
 
 ## Rules that must always hold
 1. Every finding names a read, a pause, a competing write and a later action that relies on the read, in an order that the code allows.
@@ -25,13 +20,14 @@
 ### Files
 - In a folder, it reads the .py files, and doesn't enter hidden folders, site-packages or node_modules.
 - A file is read once, however many paths or symbolic links lead to it. A .py that's a link out of its folder counts as unread, unless it's named on the command line, and so does one that isn't a plain file. A link to nothing gets only a message.
-- A link to a folder isn't entered.
+- A link to a folder isn't entered. The program can't see whether a link out of the folder leads to a package, or to something like venv/bin/python. So unless it's a .py, it only gets a message, and the exit code can be 0.
 - A file that can't be read or parsed is named on standard error, and the rest are still checked. Finding no Python files at all also exits with 2.
 
 ### Tasks
 - A function that nothing calls, that's passed around, or that's public and has a decorator such as a route is a task that may run many times at once. Plain functions count as writers.
 - A function that's only called by others runs as part of their tasks, with their locks. Trying a public one on a new object, as a test does, doesn't count as such a call.
 - A call of an abstract method runs any one of its overrides, if there are up to eight. A method is abstract if it always raises NotImplementedError, always raises and is overridden, or is an empty `@abstractmethod`. Any other method is taken to be that of the class that's known.
+- Awaiting a coroutine that has no pause of its own counts as a pause, since it's often a stub. It doesn't if that coroutine writes shared data and no subclass overrides it.
 - A function under `@contextmanager` or `@asynccontextmanager` runs up to its yield before the body of the `with`, and the rest runs after it. Each half of an async one is a pause as an await is, but just letting go of a lock isn't.
 - A coroutine that's called and not awaited is a task, and holds none of its starter's locks. It overlaps itself if it's started twice, in a loop, or by a task that overlaps itself.
 - A module's own code, a top-level `main` and whatever calls `asyncio.run` run once. What the first two write before they first pause competes with nothing, and nor does what a constructor assigns to its self.
@@ -46,6 +42,7 @@
 
 ### Checks
 - A check is an `if`, a `while`, an `assert`, a `match`, an operand of `and` or `or`, or a lookup whose KeyError is caught. A condition counts as checking all that it mentions.
+- A second check counts even if the task ignores its answer, as by logging it and acting anyway.
 - A value that's read again is a second check only on the paths that test it, and only from the test on. If there's a pause between the two, it counts from the read.
 - A second check has to read the same field of the same object, with the same key. `setdefault`, `discard` and `pop` with a default check for themselves.
 - The same call with the same arguments is taken to give the same object, and so are two loops over one container.
@@ -64,6 +61,8 @@
 - A task that chooses between two differently named locks, or between a lock and something else, holds neither for certain, so neither protects.
 - A lock that a task makes and keeps to itself protects nothing, and a Condition isn't held while it's waited for.
 - README.md says which lock protects what. A lock with several keys protects only data that they all pick, and both tasks have to pick it in the same way, so `locks[parcel.id]` isn't `locks[parcel.zone]`.
+- `locks[parcel.id]` protects `parcel.courier`, but `locks[order.user]` doesn't protect `stock[order.sku]`, since those tasks don't hold one lock.
+- Where the rules for `self.lock` clash, what the code shows wins. It doesn't protect other data if tasks are started on objects that two functions made, or where one task holds the lock of the object with the field and the other writes that field under another object's.
 - Putting two objects or keys in order and locking both counts as locking each.
 - A method that's called on a parameter holds a lock that's picked from that parameter, even though it writes `self.lock`.
 - A function makes several objects if it does so through a helper that it calls twice or in a loop. An object of a subclass counts for its base class.

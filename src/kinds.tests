@@ -1,4 +1,4 @@
-import ./samples { project_of, scope_named }
+import ./samples { is_reported, project_of, scope_named }
 
 // The kind of Depot's attribute x, where Parcel is scope 1.
 fn kind_set_by(line: Str) -> Kind {
@@ -38,4 +38,69 @@ test "methods are inherited, and classes that inherit from each other end" {
   expect kinds.lineage(b) == [b, a]
   expect kinds.methods(kinds.lineage(b), "go") == [scope_named(project, "A.go")]
   expect kinds.only_class_with("go") == a
+}
+
+type Class = Int where 0 <= it < 6
+type Heirs = List<(Class, Class)> where it.size <= 8  // In each pair, the later inherits.
+
+fn is_heir(heirs: Heirs, class: Int, ancestor: Int) -> Bool {
+  class == ancestor
+    or heirs.any(((a, b)) => a != b and max(a, b) == class and is_heir(heirs, min(a, b), ancestor))
+}
+
+test "two classes share a field just when one object can be of both" (heirs: Heirs) {
+  for (reader, writer) in [(1, 2), (3, 0), (2, 4), (4, 3)] {
+    var code = ""
+    for class in 0..6 {
+      bases = Set.of(heirs.filter_map(((a, b)) => if a != b and max(a, b) == class {
+        min(a, b)
+      } else {
+        none
+      }))
+
+      code.add("class C{class}({bases.keys().map(base => "C{base}").join(", ")}):\n pass\n")
+      if class == reader {
+        code.add(" async def go(self):\n  if self.open: send(await plan())\n")
+      }
+
+      if class == writer { code.add(" def close(self): self.open = False\n") }
+    }
+
+    expect is_reported(code) == [0, 1, 2, 3, 4, 5].any(
+      class => is_heir(heirs, class, reader) and is_heir(heirs, class, writer)
+    )
+  }
+}
+
+test "a class races the same when its methods are spread over mixins" {
+  (ours, theirs, again) = (
+    each("self.gate", "session()"),
+    each("self.gate", "self.other"),
+    each("pass", "if not self._is_open(): return"),
+  )
+
+  reading = """
+     async def dispatch(self):
+      async with {ours}:
+       if self.jobs:
+        await plan()
+        {again}
+        self.jobs.pop()
+    """
+  writing = """
+     async def close(self):
+      async with {theirs}: self._clear()
+     def _is_open(self): return bool(self.jobs)
+    """
+  making = """
+     def __init__(self): self.gate, self.other, self.jobs = Lock(), Lock(), dict()
+    """
+  clearing = " def _clear(self): self.jobs.clear()"
+
+  is_racy = ours != theirs and again == "pass"
+  expect is_reported("class Depot:\n{reading}\n{writing}\n{making}\n{clearing}") == is_racy
+
+  maker = each("A", "B", "Depot(A, B)")
+  split = "class A:\n{reading}\n{clearing}\nclass B:\n{writing}\nclass Depot(A, B):\n pass"
+  expect is_reported(split.replace("class {maker}:", "class {maker}:\n{making}")) == is_racy
 }

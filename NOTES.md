@@ -2,7 +2,6 @@
 
 ## Open questions
 - **Does checking one item check its container again?** It does, since a condition checks all that it mentions. So `key in cache` counts as a second check of `len(cache) < 9`, though the cache may have filled up. The other way round doesn't count. Nor is `if cache[key].expired` reported after `key in cache` and a pause, though the key may be gone.
-- **Do two mixins share their fields?** They're taken not to, since neither inherits from the other. So a race between two base classes of one class is missed.
 - **Does every lock keep other tasks out?** Each is taken to. But an RLock or a reader's lock lets two tasks in, an asyncio lock isn't taken by an `acquire()` that's not awaited, and a lock that each run replaces is new each time. Those races are missed.
 - **Does a call that wasn't read ever stop a task?** It's taken to return, so `if parcel.courier: abort(409)` guards nothing after it, and that race is missed.
 - **Does unread code change its object?** Only a container's methods are taken to. So `if not future.done()`, a pause and `future.set_result()` isn't reported.
@@ -26,7 +25,7 @@
 ### Tasks
 - A function that nothing calls, that's passed around, or that's public and has a decorator such as a route is a task that may run many times at once. Plain functions count as writers.
 - A function that's only called by others runs as part of their tasks, with their locks. Trying a public one on a new object, as a test does, doesn't count as such a call.
-- A call of an abstract method runs any one of its overrides, if there are up to eight. A method is abstract if it always raises NotImplementedError, always raises and is overridden, or is an empty `@abstractmethod`. Any other method is taken to be that of the class that's known.
+- A call of an abstract method runs any one of its overrides, if there are up to eight. A method is abstract if it always raises NotImplementedError, always raises and is overridden, or is an empty `@abstractmethod`. Any other method is taken to be that of the class that's known, or else that of the one mixin beside it that has it.
 - Awaiting a coroutine that has no pause of its own counts as a pause, since it's often a stub. It doesn't if that coroutine writes shared data and no subclass overrides it.
 - A function under `@contextmanager` or `@asynccontextmanager` runs up to its yield before the body of the `with`, and the rest runs after it. Each half of an async one is a pause as an await is, but just letting go of a lock isn't.
 - A coroutine that's called and not awaited is a task, and holds none of its starter's locks. It overlaps itself if it's started twice, in a loop, or by a task that overlaps itself.
@@ -35,7 +34,7 @@
 - Calls are followed 50 deep, and less far where they come to over 5,000 statements, or 300 in a task that can't pause. The rest are checked as tasks of their own, without their callers' locks. A message says so if the task pauses. Such a call counts as a second check if it's given the object, or the data is a global, and any code below it checks that field.
 
 ### Shared data
-- Attributes with one name are the same field unless their classes are known and neither inherits from the other. Items are the same unless both keys are written out and differ.
+- Attributes with one name are the same field unless their classes are known, neither inherits from the other and no class inherits from both. Items are the same unless both keys are written out and differ.
 - A container or a lock that's passed in from unknown code is matched by its parameter's name. Such a dict is also matched by its string keys.
 - An object that a task makes is its own until it's stored in shared data, given to another task or used by a nested function. Shared data that's put in it stays shared, and so does a container that its class keeps, unless that's an annotated default under a base class that wasn't read.
 - Databases, files and other things outside the program aren't shared data. Nor is a plain variable of a module that wasn't read, or a container that such code returns.

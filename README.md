@@ -46,6 +46,7 @@ To mend a finding, check again after the last pause, claim the data before the f
 
 ## What it sees
 - **Facts** about attributes, globals, closures' variables and the items of containers. They're followed through local variables, flags, helpers, properties and imports.
+- **Mixins.** Two classes share their fields when some class inherits from both. A common parent isn't enough.
 - **Pauses** at `await`, `async for`, `async with` and an async generator's `yield`.
 - **Actions** that write the field or look inside it, or that a check lets through. A value that's read, kept over a pause and written back counts too.
 - **Locks** taken by `with`, by `acquire()`, by a caller or by a decorator's wrapper.

@@ -1,12 +1,13 @@
 // Names for shared data that mean the same in every task, and when two of them may be one thing.
 
-pub type Lineage = List<Size> where it.size > 0  // a class, and then its ancestors
+// A class, and then its ancestors and the mixins that some subclass has beside it.
+pub type Kin = List<Size> where it.size > 0
 
 pub type Owner =
-  | instance(Lineage)  // an object of a class
-  | some_object        // an object whose class isn't known
-  | scope(Size)        // a module or a function, whose variable this is
-  | caller             // nothing is known but the name of the parameter that it came in by
+  | instance(Kin)  // an object of a class
+  | some_object    // an object whose class isn't known
+  | scope(Size)    // a module or a function, whose variable this is
+  | caller         // nothing is known but the name of the parameter that it came in by
 
 pub type Key = literal(Text) | computed
 
@@ -65,7 +66,7 @@ pub proof fn doubt_hides_nothing(a: Field, b: Field, key: Key, other_key: Key) {
 }
 
 pub type Label =
-  | member(Size, Text)  // of this class, or of one that inherits from it
+  | member(Size, Text)  // of a class that has this one among its kin
   | record_key(Text)
   | named(Text)
   | classless(Text)
@@ -100,8 +101,7 @@ pub fn Field.search_labels(self) -> List<Label> {
 
 pub spec fn is_filed_under(field: Field, label: Label) -> Bool {
   match label {
-    :member(class, name) =>
-      name == field.name and field.owner is :instance(lineage) and lineage.has(class)
+    :member(class, name) => name == field.name and field.owner is :instance(kin) and kin.has(class)
     :record_key(key) =>
       key.starts_with("'") and field.keys.last() is some(:literal(last)) and last == key
     :named(name) => name == field.name.trim_chars("_")
@@ -111,7 +111,7 @@ pub spec fn is_filed_under(field: Field, label: Label) -> Bool {
 
 fn Field.specific_labels(self) -> List<Label> {
   var labels = List<Label>()
-  if @owner is :instance(lineage) { labels = lineage.map(class => Label.member(class, @name)) }
+  if @owner is :instance(kin) { labels = kin.map(class => Label.member(class, @name)) }
   if @record_key() is some(key) { labels.push(:record_key(key)) }
   labels
 }
@@ -125,13 +125,13 @@ fn Field.record_key(self) -> Text? {
 
 fn owners_may_match(a: Owner, b: Owner) -> Bool {
   match (a, b) {
-    (:instance(ours), :instance(theirs)) => descends(ours, theirs) or descends(theirs, ours)
+    (:instance(ours), :instance(theirs)) => is_kin(ours, theirs) or is_kin(theirs, ours)
     (:instance(_), :some_object) | (:some_object, :instance(_)) => true
     else => a == b
   }
 }
 
-fn descends(lineage: Lineage, ancestor: Lineage) -> Bool { lineage.has(ancestor[0]) }
+fn is_kin(ours: Kin, theirs: Kin) -> Bool { ours.has(theirs[0]) }
 
 fn keys_may_match(ours: [Key], theirs: [Key]) -> Bool {
   if ours.size != theirs.size { return false }

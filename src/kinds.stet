@@ -37,6 +37,8 @@ pub type Kinds {
   project: read Project,
   held: Map<(ScopeId, Text), Kind> = Map(),  // by variables, and by the attributes of classes
   lineages: Map<ScopeId, List<ScopeId>> = Map(),
+  mixins: Map<ScopeId, Set<ScopeId>> = Map(),  // the classes that some subclass has beside each
+  held_below: Map<(ScopeId, Text), Set<Kind>> = Map(),  // by the attributes of subclasses
   passed_in: Map<(ScopeId, Text), Text> = Map(),
   supplies: Map<(ScopeId, Text), Supply> = Map(),
   lock_attributes: Set<Text> = Set(),
@@ -53,6 +55,8 @@ pub fn Kinds.new(project: Project) -> Kinds {
       kinds.held[(id, name)] = if is_on_class { :defined(class) } else { :instance(class) }
     }
   }
+
+  kinds.find_mixins()
 
   // The second round sees what the first learned from later lines and files.
   for _ in 0..2 {
@@ -86,6 +90,17 @@ fn Kinds.add_class(edit self, class: ScopeId) {
   }
 }
 
+fn Kinds.find_mixins(edit self) {
+  for class, lineage in @lineages {
+    if @project.scope(class).bases.size < 2 { continue }
+    for base in lineage {
+      beside =
+        lineage.filter(other => not @lineages[other].has(base) and not @lineages[base].has(other))
+      @mixins.get_or_insert(base, Set()).extend(beside)
+    }
+  }
+}
+
 fn Kinds.learn(edit self, id: ScopeId, binding: Binding) {
   owner = @owner_of(id, binding) else return
   kind = match binding.to {
@@ -99,6 +114,12 @@ fn Kinds.learn(edit self, id: ScopeId, binding: Binding) {
   if @project.scope(owner).kind is not :class_body { return }
 
   if kind is :lock { @lock_attributes.add(binding.name) }
+  if kind is not :unknown {
+    for base in @lineages[owner][1..] {
+      @held_below.get_or_insert((base, binding.name), Set()).add(kind)
+    }
+  }
+
   var supply = if binding.to is :assigned(value) { @supply_of(id, value) } else { Supply.declared }
 
   // Other values in a class's body are defaults, or describe columns.
@@ -170,24 +191,35 @@ pub fn Kinds.has_decorator(self, function: ScopeId, name: Str) -> Bool {
 // The class, and then its ancestors.
 pub fn Kinds.lineage(self, class: ScopeId) -> [ScopeId] { @lineages[class] }
 
+fn Kinds.mixins_of(self, class: ScopeId) -> List<ScopeId> { @mixins.get(class)?.keys() else [] }
+
+// The class, and then all the others that it shares fields with, apart from its subclasses.
+pub fn Kinds.kin(self, class: ScopeId) -> List<ScopeId> { @lineages[class] + @mixins_of(class) }
+
 pub fn Kinds.of_variable(self, owner: ScopeId, name: Str) -> Kind {
   @held.get((owner, name)) else :unknown
 }
 
 pub fn Kinds.of_attribute(self, class: ScopeId?, name: Str) -> Kind {
   known = class else return if @lock_attributes.has(name) { :lock } else { :unknown }
-  clearest(@lineage(known).map(each => @of_variable(each, name)))
+  own = clearest(@lineage(known).map(each => @of_variable(each, name)))
+  if own is not :unknown { return own }
+
+  // A mixin may use a lock that another mixin makes, or the class that joins them.
+  var others = Set.of(@mixins_of(known).map(each => @of_variable(each, name)))
+  if @held_below.get((known, name)) is some(below) { others.add_all(below) }
+  others.swap_remove(:unknown)
+  if others.keys() is [only] and only is :lock | :holding(:lock) { only } else { :unknown }
 }
 
 // The parameter that an attribute was set from, which other objects may have been given too.
 pub fn Kinds.parameter_behind(self, class: ScopeId, name: Str) -> Text? {
-  @lineage(class).filter_map(each => @passed_in.get((each, name))).first()
+  @kin(class).filter_map(each => @passed_in.get((each, name))).first()
 }
 
 // With the first class that sets the attribute, or else the first that declares it.
 pub fn Kinds.supply(self, class: ScopeId, name: Str) -> (ScopeId, Supply)? {
-  found =
-    @lineage(class).filter_map(each => @supplies.get((each, name)).map(supply => (each, supply)))
+  found = @kin(class).filter_map(each => @supplies.get((each, name)).map(supply => (each, supply)))
   found.first_where(((_, supply)) => supply is not :declared) else found.first()
 }
 
@@ -203,6 +235,15 @@ pub fn Kinds.methods(self, lineage: [ScopeId], name: Str) -> List<ScopeId> {
   class =
     lineage.first_where(each => not @project.definitions(each, name).is_empty()) else return []
   @project.definitions(class, name)
+}
+
+// Those of an object of the class. One that it lacks may be in a mixin, if just one has it.
+pub fn Kinds.methods_of(self, class: ScopeId, name: Str) -> List<ScopeId> {
+  own = @methods(@lineage(class), name)
+  if not own.is_empty() { return own }
+
+  mixins = @mixins_of(class).filter(each => not @project.definitions(each, name).is_empty())
+  if mixins.size == 1 { @methods(mixins, name) } else { [] }
 }
 
 // The subclasses that define the method for themselves, each with its definition.

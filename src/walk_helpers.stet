@@ -31,7 +31,7 @@ fn Walker.methods(self, receiver: ObjectId, name: Str) -> List<ScopeId> {
   }
 
   known = class else return []
-  @kinds.methods(@kinds.lineage(known), name)
+  @kinds.methods_of(known, name)
 }
 
 fn Walker.accessor(self, receiver: ObjectId, name: Str, decorator: Str) -> ScopeId? {

@@ -138,7 +138,7 @@ fn Walker.reach_attribute(edit self, take base: Reach, name: Str) -> Reach {
     return @reach_attribute(@reach_meaning(:definition(id), base.text), name)
   }
 
-  owner: Owner = if class is some(id) { :instance(@kinds.lineage(id)) } else { :some_object }
+  owner: Owner = if class is some(id) { :instance(@kinds.kin(id)) } else { :some_object }
   cell = Cell {
     field: Field { owner, name },
     holder: base.object,

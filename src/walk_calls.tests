@@ -52,3 +52,83 @@ test "the usual ways to log and to wait are harmless" {
     )
   )
 }
+
+// Calls of code that wasn't read, each with its import and whether it ends the path.
+fn each_leaving() -> (Text, Text, Bool) {
+  each(
+    ("", "abort(409)", true),
+    ("from werkzeug.exceptions import abort", "abort(409)", true),
+    ("from flask import abort as refuse", "refuse(409)", true),
+    ("import flask", "flask.abort(409)", true),
+    ("import quart", "await quart.abort(409)", true),
+    ("import sys", "sys.exit(1)", true),
+    ("from sys import exit", "exit(1)", true),
+    ("", "transport.abort()", false),
+    ("import os", "os.abort()", false),
+    ("", "refuse(409)", false),
+    ("def abort(code): return code", "abort(409)", false),
+    ("abort = make_aborter()", "abort(409)", false),
+  )
+}
+
+test "a call that ends the path guards as `raise` does, and any other guards nothing" {
+  (top, call, ends) = each_leaving()
+  check = each(
+    "if parcel.courier: LEAVE",
+    "if strict():\n  if parcel.courier: LEAVE",
+    "try:\n  if parcel.courier: LEAVE\n finally: print()",
+    "await _ensure(parcel)",
+    "parcel.courier and LEAVE",
+    "found = 1 if not parcel.courier else LEAVE",
+  )
+
+  code = """
+    {top}
+    async def _ensure(parcel):
+     if parcel.courier: LEAVE
+    async def dispatch(parcel):
+     {check}
+     parcel.courier = await plan()
+    """
+
+  expect is_reported(code.replace("LEAVE", call)) == ends
+}
+
+test "a call that may end the path hides no race after it" {
+  (top, call, _) = each_leaving()
+  before = each(
+    "user = find() or LEAVE",
+    "late() and LEAVE and log()",
+    "[LEAVE for rule in rules()]",
+    "if late(): return LEAVE",
+    "try: LEAVE\n  except Refused: pass",
+    "await self.hook()",
+  )
+
+  code = """
+    {top}
+    class Depot:
+     async def hook(self): LEAVE
+     async def dispatch(self, parcel):
+      {before}
+      if not parcel.courier: parcel.courier = await plan()
+    class Branch(Depot):
+     async def hook(self): pass
+    """
+
+  expect is_reported(code.replace("LEAVE", call))
+}
+
+test "a second check that aborts counts, and aborting is no action" {
+  expect not is_reported("""
+    async def dispatch(parcel):
+        if parcel.courier: abort(409)
+        route = await plan()
+        if parcel.courier: abort(409)
+        parcel.courier = route
+    async def refuse(parcel):
+        if parcel.courier:
+            await plan()
+            abort(409, parcel)
+    """)
+}

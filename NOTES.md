@@ -3,7 +3,6 @@
 ## Open questions
 - **Does checking one item check its container again?** It does, since a condition checks all that it mentions. So `key in cache` counts as a second check of `len(cache) < 9`, though the cache may have filled up. The other way round doesn't count. Nor is `if cache[key].expired` reported after `key in cache` and a pause, though the key may be gone.
 - **Does every lock keep other tasks out?** Each is taken to. But an RLock or a reader's lock lets two tasks in, an asyncio lock isn't taken by an `acquire()` that's not awaited, and a lock that each run replaces is new each time. Those races are missed.
-- **Does a call that wasn't read ever stop a task?** It's taken to return, so `if parcel.courier: abort(409)` guards nothing after it, and that race is missed.
 - **Does unread code change its object?** Only a container's methods are taken to. So `if not future.done()`, a pause and `future.set_result()` isn't reported.
 - **Which actions rely on a read?** The spec doesn't say. The choice is under Actions below. It leaves out printing, and writes to unrelated objects. It also leaves out awaiting, entering or looping over what was checked, though `await self.task` fails if that's become None.
 
@@ -46,6 +45,7 @@
 - A second check has to read the same field of the same object, with the same key. `setdefault`, `discard` and `pop` with a default check for themselves.
 - The same call with the same arguments is taken to give the same object, and so are two loops over one container.
 - A helper that raises on a failed check guards the rest of its caller. Further up, or if the helper can return before the check, only a write of the field relies on it. One whose exception is caught and ignored guards nothing after the `try`.
+- Aborting isn't an action, just as raising isn't. A method that only aborts can be abstract, as one that only raises can.
 - A task that writes the field itself has settled its check, and what it does afterwards isn't reported.
 
 ### Actions

@@ -50,6 +50,7 @@ To mend a finding, check again after the last pause, claim the data before the f
 - **Pauses** at `await`, `async for`, `async with` and an async generator's `yield`.
 - **Actions** that write the field or look inside it, or that a check lets through. A value that's read, kept over a pause and written back counts too.
 - **Locks** taken by `with`, by `acquire()`, by a caller or by a decorator's wrapper.
+- **Guards that abort.** A bare `abort(...)` that isn't defined in the files read, `flask.abort`, `quart.abort` and `sys.exit` end the path as `raise` does. Other unread calls, such as `transport.abort()`, return.
 
 It goes by classes and names, and doesn't work out what conditions mean. So a finding is an interleaving that the code seems to allow, and a clean run isn't a proof. For instance, it reports code that keeps other tasks out with a flag of its own.
 

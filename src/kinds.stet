@@ -1,7 +1,7 @@
 // What sort of object a variable or an attribute holds, as far as annotations and constructors
 // show.
 import ./project { Meaning, Project, ScopeId }
-import ./syntax { Argument, Binding, ExprId }
+import ./syntax { Argument, Binding, ExprId, Statement }
 
 pub type Kind =
   | unknown
@@ -263,12 +263,34 @@ pub fn Kinds.is_abstract(self, function: ScopeId) -> Bool {
   body = @project.source_of(function).blocks[scope.body]
   if body.is_empty() { return @has_decorator(function, "abstractmethod") }
 
-  if body is [:raises(_)] and scope.kind is :coroutine { return true }
+  if body is [only] and @raises(function, only) and scope.kind is :coroutine { return true }
 
   // It may word or log a message first.
-  always_raises =
-    body.first_where(each => each is not :assign(_, _) | :evaluate(_)) is some(:raises(_))
-  always_raises and (scope.mentions.has("NotImplementedError") or @is_overridden(function))
+  if not scope.mentions.has("NotImplementedError") and not @is_overridden(function) { return false }
+  for statement in body {
+    if @raises(function, statement) { return true }
+    if statement is not :assign(_, _) | :evaluate(_) { return false }
+  }
+
+  false
+}
+
+fn Kinds.raises(self, id: ScopeId, statement: Statement) -> Bool {
+  :evaluate(expr) | :returns(expr) = statement else return statement is :raises(_)
+  exprs = @project.source_of(id).exprs
+  call = if exprs[expr].form is :awaited(inner) { inner } else { expr }
+  exprs[call].form is :call(callee, _) and @ends_path(id, callee)
+}
+
+// Whether this is one of the few unread functions that are known never to return.
+pub fn Kinds.ends_path(self, id: ScopeId, callee: ExprId) -> Bool {
+  form = @project.source_of(id).exprs[callee].form
+  if form is :variable("abort") and not @project.is_defined(@project.lookup(id, "abort")) {
+    return true
+  }
+
+  form is :variable(_) | :attribute(_, "abort" | "exit")
+    and @of_expr(id, callee) is :external(["flask" | "quart", "abort"] | ["sys", "exit"])
 }
 
 pub fn Kinds.only_class_with(self, method: Str) -> ScopeId? {

@@ -103,6 +103,15 @@ pub fn Project.lookup(self, id: ScopeId, name: Str) -> Meaning {
   @find(@owner_of(id, name) else @tables[id].module, name, edit seen) else :external([name])
 }
 
+// Whether the files that were read give it a value.
+pub fn Project.is_defined(self, meaning: Meaning) -> Bool {
+  match meaning {
+    :variable(owner, name) => @tables[owner].names.has(name) or @is_captured(owner, name)
+    :definition(_) => true
+    :external(_) => false
+  }
+}
+
 // What `module.name` means.
 pub fn Project.member(self, module: ScopeId, name: Str) -> Meaning {
   var seen = Set<(ScopeId, Text)>()

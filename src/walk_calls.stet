@@ -4,6 +4,11 @@ part of walk
 type Use = plain | awaited | entered
 
 fn Walker.call(edit self, at: ExprId, callee: ExprId, arguments: [Argument], use: Use) -> ValueId {
+  if @kinds.ends_path(@scope(), callee) {
+    @raise(arguments.map(argument => argument.value))
+    return @constant("None")
+  }
+
   :attribute(owner, name) = @expr(callee).form
     else return @call_function(at, @load(@reach(callee), callee), @spell(callee), arguments, use)
 

@@ -87,8 +87,12 @@ fn Walker.comprehension(edit self, clauses: [Clause], results: [ExprId]) -> Valu
   }
 
   first_object = @trace.objects.count()
+  before = copy @trace.flow
   @open_loops += 1
   values = results.map(each => @evaluate(each))
+
+  // If its item always raises, it still ends when there are none.
+  if @trace.flow.is_dead() { @trace.flow = before }
   @open_loops -= 1
   @trace.objects.repeat_from(first_object)
   @trace.flow.guards = guards

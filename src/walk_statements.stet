@@ -30,11 +30,7 @@ fn Walker.statement(edit self, statement: Statement) {
       @bind("return", @evaluate(expr))
       @jump(:returned)
     }
-    :raises(exprs) => {
-      for expr in exprs { _ = @evaluate(expr) }
-      @refuse_by_last_check()
-      @jump(:raised)
-    }
+    :raises(exprs) => @raise(exprs)
     :while_loop(condition, body, otherwise) => {
       head = @open_loop(condition, body)
       is_endless = @expr(condition).form is :constant("True" | "1")
@@ -84,6 +80,12 @@ fn Walker.branch(edit self, condition: ExprId, if_true: BlockId, if_false: Block
   @block(if_false)
   if @departures[departed..].has(:raised) { @refusals.push(check) }
   @join_since(departed, first)
+}
+
+fn Walker.raise(edit self, operands: [ExprId]) {
+  for expr in operands { _ = @evaluate(expr) }
+  @refuse_by_last_check()
+  @jump(:raised)
 }
 
 fn Walker.refuse_by_last_check(edit self) {

@@ -86,7 +86,16 @@ fn Walker.outcome_of(self, way: Str, values: [ValueId]) -> Origin {
 fn Walker.either(edit self, operands: [ExprId]) -> ValueId {
   var values = List<ValueId>(), guards = List<Guard>()
   for at, operand in operands {
+    before = if at > 0 { copy @trace.flow } else { Flow {} }
     value = @inspect(operand)
+
+    // In `found or abort(404)`, the code goes on only if the operands before it decide.
+    if @trace.flow.is_dead() and not before.is_dead() {
+      @trace.flow = before
+      guards.clear()
+      break
+    }
+
     values.push(value)
 
     // Each guards those after it.

@@ -478,3 +478,36 @@ test "a check that aborts guards what follows" with scenarios {
 
   expect_output(code, 1, story)
 }
+
+test "a future can't be answered twice" with scenarios {
+  code = """
+    import asyncio
+    class Call:
+        def __init__(self):
+            self.reply = asyncio.Future()
+        async def answer(self):
+            if not self.reply.done():
+                data = await receive()
+                self.reply.set_result(data)
+    """
+
+  story = """
+    app.py:6: self.reply may be stale by line 8
+
+      Task A: Call.answer                 | Task B: Call.answer, a second run
+      ------------------------------------+----------------------------------
+      1. checks self.reply (line 6)       |
+           if not self.reply.done():      |
+      2. pauses (line 7)                  |
+           data = await receive()         |
+                                          | 3. writes self.reply (line 8)
+                                          |      self.reply.set_result(data)
+      4. writes, trusting step 1 (line 8) |
+           self.reply.set_result(data)    |
+
+    1 stale check in 1 file.
+
+    """
+
+  expect_output(code, 1, story)
+}

@@ -3,7 +3,6 @@
 ## Open questions
 - **Does checking one item check its container again?** It does, since a condition checks all that it mentions. So `key in cache` counts as a second check of `len(cache) < 9`, though the cache may have filled up. The other way round doesn't count. Nor is `if cache[key].expired` reported after `key in cache` and a pause, though the key may be gone.
 - **Does every lock keep other tasks out?** Each is taken to. But an RLock or a reader's lock lets two tasks in, an asyncio lock isn't taken by an `acquire()` that's not awaited, and a lock that each run replaces is new each time. Those races are missed.
-- **Does unread code change its object?** Only a container's methods are taken to. So `if not future.done()`, a pause and `future.set_result()` isn't reported.
 - **Which actions rely on a read?** The spec doesn't say. The choice is under Actions below. It leaves out printing, and writes to unrelated objects. It also leaves out awaiting, entering or looping over what was checked, though `await self.task` fails if that's become None.
 
 ## Rules that must always hold
@@ -36,6 +35,7 @@
 - Attributes with one name are the same field unless their classes are known, neither inherits from the other and no class inherits from both. Items are the same unless both keys are written out and differ.
 - A container or a lock that's passed in from unknown code is matched by its parameter's name. Such a dict is also matched by its string keys.
 - An object that a task makes is its own until it's stored in shared data, given to another task or used by a nested function. Shared data that's put in it stays shared, and so does a container that its class keeps, unless that's an annotated default under a base class that wasn't read.
+- Unread code changes an object only by a container's methods or a future's. Futures are matched as containers are, and one that a task makes is also known by the place that it's first stored in.
 - Databases, files and other things outside the program aren't shared data. Nor is a plain variable of a module that wasn't read, or a container that such code returns.
 
 ### Checks
@@ -44,6 +44,7 @@
 - A value that's read again is a second check only on the paths that test it, and only from the test on. If there's a pause between the two, it counts from the read.
 - A second check has to read the same field of the same object, with the same key. `setdefault`, `discard` and `pop` with a default check for themselves.
 - The same call with the same arguments is taken to give the same object, and so are two loops over one container.
+- `self.reply.done()` reads two facts: which future that is, and whether it has ended. Only `done()` or `cancelled()` checks the second again, and a task that ends or replaces the future has settled it. No `cancel()` relies on it.
 - A helper that raises on a failed check guards the rest of its caller. Further up, or if the helper can return before the check, only a write of the field relies on it. One whose exception is caught and ignored guards nothing after the `try`.
 - Aborting isn't an action, just as raising isn't. A method that only aborts can be abstract, as one that only raises can.
 - A task that writes the field itself has settled its check, and what it does afterwards isn't reported.

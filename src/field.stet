@@ -12,7 +12,12 @@ pub type Owner =
 pub type Key = literal(Text) | computed
 
 // `self.stock[name]` is the field stock, with one key.
-pub data Field { owner: Owner, name: Text, keys: List<Key> = [] }
+pub data Field {
+  owner: Owner,
+  name: Text,
+  keys: List<Key> = [],
+  is_outcome: Bool = false,  // whether it stands for how the future that's kept there has ended
+}
 
 pub fn Field.item(self, take key: Key) -> Field { Field { ..self, keys: @keys + [key] } }
 
@@ -20,6 +25,7 @@ pub fn Field.item(self, take key: Key) -> Field { Field { ..self, keys: @keys + 
 pub fn Field.may_be(self, other: Field) -> Bool {
   claim result == may_be_one(self, other)
 
+  if @is_outcome != other.is_outcome { return false }
   if @owner is :caller or other.owner is :caller {
     // A dict that's passed in may be any record that has the same key.
     if @record_key() is some(key) and other.record_key() == key { return true }
@@ -38,7 +44,7 @@ pub spec fn may_be_one(a: Field, b: Field) -> Bool {
   }
 
   is_same_item = a.name == b.name and not are_keys_apart
-  match (a.owner, b.owner) {
+  a.is_outcome == b.is_outcome and match (a.owner, b.owner) {
     (:caller, _) | (_, :caller) => (a.name.trim_chars("_") == b.name.trim_chars("_")
         and not are_keys_apart)
       or (a.keys.last() is some(:literal(key))

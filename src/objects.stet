@@ -273,6 +273,16 @@ pub fn Objects.item_cell(self, container: ObjectId, key: ObjectId?) -> Cell? {
   Cell { ..home, field: home.field.item(written), container, key, is_own: @is_own(container) }
 }
 
+// What other tasks call a future's outcome. A new future also goes by the place that it was put in.
+pub fn Objects.outcome_cells(self, future: ObjectId) -> List<Cell> {
+  if @is_private(future) { return [] }
+  [@kept_at(future), future].filter_map(id => {
+    home = try @get(try id).home
+    field = Field { ..home.field, is_outcome: true }
+    Cell { ..home, field, container: future, key: none, is_own: @is_own(future) }
+  })
+}
+
 pub fn Objects.inside(
   edit self,
   outer: ObjectId,

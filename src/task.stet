@@ -82,6 +82,8 @@ pub data Write {
 // The object whose field was read.
 pub fn Read.holder(self) -> ObjectId? { @cells.last()?.holder else @place.path.first() }
 
+pub fn Read.is_of_outcome(self) -> Bool { @cells.any(cell => cell.field.is_outcome) }
+
 pub fn Write.changes(self, read: Read) -> Bool {
   claim result == is_write_of(self, read)
 
@@ -92,8 +94,8 @@ pub fn Write.changes(self, read: Read) -> Bool {
 pub fn Write.settles(self, read: Read) -> Bool {
   claim result == is_own_write_of(self, read)
 
-  (starts_with(@place.path, read.place.path) or starts_with(read.place.path, @place.path))
-    and @changes(read)
+  if starts_with(read.place.path, @place.path) { return @changes(read) or read.is_of_outcome() }
+  starts_with(@place.path, read.place.path) and @changes(read)
 }
 
 // Whether this reads again what `earlier` did, and doesn't just use a copy that the task kept.

@@ -7,10 +7,11 @@ pub spec fn is_write_of(write: Write, read: Read) -> Bool {
 }
 
 // Whether it's also a write of the very place that was read, or of one around it or inside it.
+// Replacing a future counts as a write of its outcome.
 pub spec fn is_own_write_of(write: Write, read: Read) -> Bool {
-  is_write_of(write, read)
-    and (write.place.path.is_prefix_of(read.place.path)
-      or read.place.path.is_prefix_of(write.place.path))
+  is_around = write.place.path.is_prefix_of(read.place.path)
+  (is_write_of(write, read) and (is_around or read.place.path.is_prefix_of(write.place.path)))
+    or (is_around and any cell in read.cells { cell.field.is_outcome })
 }
 
 // A value that the task had at hand the second time, and looked up the first, is only its copy.

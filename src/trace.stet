@@ -48,7 +48,17 @@ pub type Trace {
 }
 
 // These become reads at the end, since a loop adds to a value's parents after it's been used.
-data Sources { guards: List<Guard> = [], inputs: List<ValueId> = [] }
+data Sources { guards: List<Guard> = [], inputs: List<ValueId> = [], concern: Concern = :all }
+
+// Which reads a step can rely on. An outcome is how a future has ended.
+pub type Concern = all | outcomes | not_outcomes | nothing
+
+table Concern.covers(self, is_outcome: Bool) -> Bool {
+  :all          | _     => true
+  :outcomes     | true  => true
+  :not_outcomes | false => true
+  _             | _     => false
+}
 
 pub fn Trace.new(take start: Site) -> Trace {
   steps: List<Step> = [Step { event: :junction, site: start }]
@@ -94,6 +104,11 @@ pub fn Trace.add(
 pub fn Trace.add_wait(edit self, take site: Site) {
   id = @add(:pause(@flow.locks), site)
   @steps[id].is_in_decorator = true
+}
+
+// Applies to the steps from `first` on.
+pub fn Trace.narrow(edit self, first: StepId, concern: Concern) {
+  for edit sources in @sources[first..] { sources.concern = concern }
 }
 
 pub fn Trace.rewrite(edit self, junction: StepId, take event: Event) {
@@ -287,6 +302,11 @@ fn Trace.sources_of(
   var reads = Set.of(plain)
   if @steps[step].event is :write(write) {
     reads.extend(remote().filter(id => @steps[id].event is :read(read) and write.changes(read)))
+  }
+
+  concern = @sources[step].concern
+  if concern is not :all {
+    reads.retain(id => @steps[id].event is :read(read) and concern.covers(read.is_of_outcome()))
   }
 
   reads.into_list()

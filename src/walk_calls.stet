@@ -50,7 +50,9 @@ fn Walker.call(edit self, at: ExprId, callee: ExprId, arguments: [Argument], use
     }
   }
 
-  @unknown_call(at, @load_with_items(receiver, at), @spell(callee), arguments, use)
+  if @future_method(at, receiver, callee, arguments, use) is some(result) { return result }
+  result = @unknown_call(at, @load_with_items(receiver, at), @spell(callee), arguments, use)
+  if name == "create_future" { @construct(at, :foreign, [], [result]) } else { result }
 }
 
 fn Walker.is_module(self, object: ObjectId) -> Bool {

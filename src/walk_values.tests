@@ -72,3 +72,75 @@ test "any way of asking for a key is a second check of any other, for the same k
     """)
     == (key != "zone")
 }
+
+fn each_use() -> Text {
+  each(
+    "await WORK",
+    "await asyncio.wait_for(WORK, 5)",
+    "if await WORK: print()",
+    "with WORK: pass",
+    "async with WORK as entered: pass",
+    "for part in WORK: pass",
+    "async for part in WORK: pass",
+    "for key, part in WORK.items(): pass",
+    "for at, part in enumerate(list(WORK)): pass",
+    "print([part.size for part in WORK])",
+  )
+}
+
+test "awaiting, entering or looping over what was checked races just with replacing it" {
+  (work, check) = (each("self.work", "self.jobs[key]"), each("WORK", "WORK is not None"))
+  (rival, replaces) = each(
+    ("WORK = None", true),
+    ("del WORK", true),
+    ("WORK.append(1)", false),
+    ("WORK.size = 1", false),
+  )
+  expect replaces == is_reported(
+    """
+      import asyncio
+      class Worker:
+        async def stop(self, key):
+          if {check}:
+            await flush()
+            {each_use()}
+        def reset(self, key): {rival}
+      """.replace("WORK", work)
+  )
+}
+
+test "using a copy from before the pause, or what was checked again, is safe" {
+  (between, used) =
+    each(("pass", "kept"), ("if not self.work: return", "self.work"), ("pass", "self.other"))
+  expect not is_reported("""
+    import asyncio
+    class Worker:
+      async def stop(self):
+        kept = self.work
+        if self.work:
+          await flush()
+          {between}
+          {each_use().replace("WORK", used)}
+      def reset(self): self.work = self.other = None
+    """)
+}
+
+test "a loop's story names the write that replaces its container, and is told once" {
+  expect mismatch("""
+    class Worker:
+      async def drain(self):
+        if self.jobs:  # R
+          await flush()  # P
+          for job in self.jobs:  # A
+            self.send(job)
+      def add(self, job): self.jobs.append(job)
+      def reset(self): self.jobs = None  # W
+      async def notify(self):
+        if self.peers:  # R
+          await flush()  # P
+          for peer in self.peers:
+            self.send(peer)  # A
+      def join(self, peer): self.peers.append(peer)  # W
+    """)
+    == none
+}

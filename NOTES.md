@@ -3,7 +3,6 @@
 ## Open questions
 - **Does checking one item check its container again?** It does, since a condition checks all that it mentions. So `key in cache` counts as a second check of `len(cache) < 9`, though the cache may have filled up. The other way round doesn't count. Nor is `if cache[key].expired` reported after `key in cache` and a pause, though the key may be gone.
 - **Does every lock keep other tasks out?** Each is taken to. But an RLock or a reader's lock lets two tasks in, an asyncio lock isn't taken by an `acquire()` that's not awaited, and a lock that each run replaces is new each time. Those races are missed.
-- **Which actions rely on a read?** The spec doesn't say. The choice is under Actions below. It leaves out printing, and writes to unrelated objects. It also leaves out awaiting, entering or looping over what was checked, though `await self.task` fails if that's become None.
 
 ## Rules that must always hold
 1. Every finding names a read, a pause, a competing write and a later action that relies on the read, in an order that the code allows.
@@ -51,6 +50,7 @@
 
 ### Actions
 - In order of preference, the action that's named is: a write of the field that the check lets through; a write of the field that's worked out from the read; looking inside what was checked; or any other change to the checked object, or call that's given it or one of its fields. For `parcel.van.driver`, the checked object is the van.
+- Looping over a copy or a view that's made after the pause, such as `list(self.jobs)`, is looping over what was checked. Replacing an object on the way to a field replaces the field.
 - A call that's a statement of its own counts whatever it's given, in the function that made the check, unless the check is a `while` loop's test.
 - Printing, logging, waiting and string methods aren't actions. Those go by names, such as `logger.info`, `log_booking` and `wait_for_turn`, but not `log_in` or `add_to_wait_list`.
 - If the task may go on to check the fact again, only a write of the field is an action.

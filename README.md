@@ -49,6 +49,7 @@ To mend a finding, check again after the last pause, claim the data before the f
 - **Mixins.** Two classes share their fields when some class inherits from both. A common parent isn't enough.
 - **Pauses** at `await`, `async for`, `async with` and an async generator's `yield`.
 - **Actions** that write the field or look inside it, or that a check lets through. A value that's read, kept over a pause and written back counts too.
+- **Uses.** Awaiting what was checked, entering it by `with` or looping over it counts as looking inside it, when the competing write replaces the field itself.
 - **Locks** taken by `with`, by `acquire()`, by a caller or by a decorator's wrapper.
 - **Guards that abort.** A bare `abort(...)` that isn't defined in the files read, `flask.abort`, `quart.abort` and `sys.exit` end the path as `raise` does. Other unread calls, such as `transport.abort()`, return.
 - **Futures.** `set_result`, `set_exception` and `cancel` write what `done()` and `cancelled()` check, and nothing else. A late `cancel()` is harmless, and isn't reported.

@@ -260,6 +260,16 @@ pub fn Objects.item(edit self, container: ObjectId, key: ObjectId?) -> ObjectId 
   @inside(container, :item(container, key), Object { kind, home: @item_cell(container, key) })
 }
 
+// The container that this is a copy or a view of, or else itself.
+pub fn Objects.source_of_items(self, container: ObjectId) -> ObjectId {
+  inside = reached([container], id => [@get(id).element].filter_map(element => element))
+  if inside.size > 1 and @origin(inside.key_at(inside.size - 1)) is :item(source, none) {
+    source
+  } else {
+    container
+  }
+}
+
 // What other tasks call an item, if they can reach it.
 pub fn Objects.item_cell(self, container: ObjectId, key: ObjectId?) -> Cell? {
   if @is_private(container) { return none }

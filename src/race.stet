@@ -1,8 +1,8 @@
 // What a finding is. The search proposes a Race, and this small check decides whether it's one.
 import ./field { may_be_one }
 import ./task {
-  Step, StepId, Task, hold_one_lock, is_own_rival, is_own_write_of, is_second_check, is_spoiled_by,
-  is_write_of, reliance_by_rule,
+  Read, Step, StepId, Task, hold_one_lock, is_own_rival, is_own_write_of, is_second_check,
+  is_spoiled_by, is_write_of, reliance_by_rule, is_only_use, stake_by_rule,
 }
 
 pub data Race {
@@ -65,8 +65,9 @@ pub fn Race.is_real(self, tasks: [Task]) -> Bool {
     if task.steps[@trail[at]].checks_again(read) { return false }
   }
 
-  (@rival != @task or task.competes_with_itself(write, read))
-    and write.can_spoil(read, held)
+  stake = read.at_stake(task.steps[@trail[last]].only_uses(read))
+  (@rival != @task or task.competes_with_itself(write, stake))
+    and write.can_spoil(stake, held)
     and task.reliance(@trail[last], @trail[0]) is not none
     and not @trail[..last].any(id => task.steps[id].settles(read))
 }
@@ -81,13 +82,17 @@ pub spec fn is_race(race: Race, tasks: [Task]) -> Bool {
     and steps[trail[0]].event is :read(read)
     and steps[trail[race.pause]].event is :pause(held)
     and rival.steps[race.write].event is :write(write)
-    and (race.rival != race.task or is_own_rival(task, write, read))
-    and is_spoiled_by(write, read, held)
+    and (race.rival != race.task or is_own_rival(task, write, stake_of(steps[trail[last]], read)))
+    and is_spoiled_by(write, stake_of(steps[trail[last]], read), held)
     and reliance_by_rule(steps, trail[last], trail[0]) is not none
     and (every at in race.pause..=last { not is_second_check(steps[trail[at]], read) })
     and (every at in 0..last {
       not (steps[trail[at]].event is :write(own) and is_own_write_of(own, read))
     })
+}
+
+spec fn stake_of(action: Step, read: Read) -> Read {
+  stake_by_rule(read, is_only_use(action, read))
 }
 
 pub spec fn is_walk(steps: [Step], trail: [StepId]) -> Bool {

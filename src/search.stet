@@ -7,7 +7,7 @@ import ./lock { Hold, Lock, are_one_lock, is_hold_of, like_holds_protect_alike }
 import ./race { Race, is_race, is_walk }
 import ./task {
   Read, Reliance, Site, Step, StepId, Task, Write, hold_one_lock, is_own_rival, is_own_write_of,
-  is_read_again, is_second_check, is_spoiled_by, predecessors, reliance_by_rule,
+  is_read_again, is_second_check, is_spoiled_by, predecessors, reliance_by_rule, is_only_use,
 }
 
 data Rival { task: Size, step: StepId, write: read Write }
@@ -65,8 +65,7 @@ fn races_in(tasks: [Task], task_id: Size, writes: Index) -> List<Race> {
   task = tasks[task_id]
   if not task.steps.any(step => step.event is :pause(_)) { return [] }
 
-  comes_from = predecessors(task.steps)
-  loops = loops_of(task)
+  outline = Outline { task: task_id, comes_from: predecessors(task.steps), loops: loops_of(task) }
   var races = List<Race>()
   depending = dependents(task)
   for read_id, actions in depending {
@@ -76,33 +75,82 @@ fn races_in(tasks: [Task], task_id: Size, writes: Index) -> List<Race> {
       }
     }
 
-    :read(read) = task.steps[read_id].event else panic("only reads are depended on")
-    rivals = rivals_of(tasks, task_id, read, writes)
-    prove every race: Race {
-      if is_plain_race(race, tasks) and is_of_read(race, task_id, read_id) {
-        task.steps[race.trail[race.pause]].event is :pause(held)
-          and can_interrupt(tasks, (race.rival, race.write), Wait { reader: task_id, read, held })
-          and any rival in rivals { is_spoiled_by(rival.write, read, held) }
-      }
-    }
-
-    if rivals.is_empty() { continue }
-
-    fact = Fact { task, read_id, read, rivals, loop_start: innermost_loop(loops, read_id) }
-    prove every race: Race {
-      if is_plain_race(race, tasks) and is_of_read(race, task_id, read_id) {
-        fact.is_plain_trail_to(race.trail[race.trail.size - 1], race.trail, race.pause)
-          and actions.has(race.trail[race.trail.size - 1])
-      }
-    }
-
-    trail = fact.best_trail(actions, comes_from) else continue
-    pause = fact.best_pause(trail)
-    rival = fact.best_rival(tasks, trail[pause], trail[trail.size - 1])
-    races.push(Race { task: task_id, trail, pause, rival: rival.0, write: rival.1 })
+    // Fewer writes matter to an action that only uses what was read, so those are searched apart.
+    found = [false, true].filter_map(
+      is_only_used => race_of(tasks, outline, read_id, actions, is_only_used, writes)
+    )
+    best = found.min_by(
+      race => (
+        task.reliance(race.action_id(), read_id).map(way => Int(way)) else 0,
+        race.action_id(),
+      )
+    )
+    races.push(best else continue)
   }
 
   races
+}
+
+// What the searches from all of a task's reads have in common.
+data Outline { task: Size, comes_from: List<List<StepId>>, loops: List<(StepId, StepId)> }
+
+fn race_of(
+  tasks: [Task],
+  outline: Outline,
+  read_id: StepId,
+  dependents: [StepId],
+  is_only_used: Bool,
+  writes: Index,
+) -> Race? {
+  proved require is_index_of(tasks, writes)
+  claim if result is some(race) { is_of_read(race, outline.task, read_id) }
+  claim every race: Race {
+    if is_sought(race, tasks, outline.task, read_id, is_only_used)
+        and dependents.has(race.trail[race.trail.size - 1]) {
+      result is not none
+    }
+  }
+
+  (task_id, task) = (outline.task, tasks[outline.task])
+  :read(read) = task.steps[read_id].event else panic("only reads are depended on")
+  actions = dependents.filter(id => task.steps[id].only_uses(read) == is_only_used)
+  if actions.is_empty() { return none }
+
+  stake = read.at_stake(is_only_used)
+  rivals = rivals_of(tasks, task_id, stake, writes)
+  prove every race: Race {
+    if is_sought(race, tasks, task_id, read_id, is_only_used) {
+      task.steps[race.trail[race.pause]].event is :pause(held)
+        and can_interrupt(tasks, (race.rival, race.write), Wait {
+          reader: task_id,
+          read: stake,
+          held,
+        })
+        and any rival in rivals { is_spoiled_by(rival.write, stake, held) }
+    }
+  }
+
+  if rivals.is_empty() { return none }
+
+  fact = Fact {
+    task,
+    read_id,
+    read,
+    stake,
+    rivals,
+    loop_start: innermost_loop(outline.loops, read_id),
+  }
+
+  prove every race: Race {
+    if is_sought(race, tasks, task_id, read_id, is_only_used) {
+      fact.is_plain_trail_to(race.trail[race.trail.size - 1], race.trail, race.pause)
+    }
+  }
+
+  trail = try fact.best_trail(actions, outline.comes_from)
+  pause = fact.best_pause(trail)
+  rival = fact.best_rival(tasks, trail[pause], trail[trail.size - 1])
+  Race { task: task_id, trail, pause, rival: rival.0, write: rival.1 }
 }
 
 // All that decides whether a write can spoil a read, apart from which task makes it.
@@ -278,7 +326,14 @@ fn innermost_loop(loops: [(StepId, StepId)], id: StepId) -> StepId {
   loops.filter_map(((first, last)) => if first <= id <= last { first } else { none }).max() else id
 }
 
-data Fact { task: read Task, read_id: StepId, read: read Read, rivals: [Rival], loop_start: StepId }
+data Fact {
+  task: read Task,
+  read_id: StepId,
+  read: read Read,
+  stake: read Read,  // the part of the read that the actions rely on
+  rivals: [Rival],
+  loop_start: StepId,
+}
 
 // A step that the task is about to take, and whether the fact may be stale by then.
 data Arrival { step: StepId, is_stale: Bool }
@@ -413,7 +468,8 @@ fn Fact.best_pause(self, trail: [StepId]) -> Size {
 fn Fact.is_exposed_at(self, id: StepId) -> Bool {
   claim result == @lets_rival_in(id)
 
-  @task.steps[id].event is :pause(held) and @rivals.any(rival => rival.write.can_spoil(@read, held))
+  @task.steps[id].event is :pause(held)
+    and @rivals.any(rival => rival.write.can_spoil(@stake, held))
 }
 
 // A write isn't made from a stale value if it uses a newer one, or if its own target was checked.
@@ -454,7 +510,7 @@ fn Fact.steps_before_another_check(self, comes_from: [List<StepId>]) -> Set<Step
 fn Fact.best_rival(self, tasks: [Task], pause: StepId, action: StepId) -> (Size, StepId) {
   :pause(held) = @task.steps[pause].event else panic("the fact is exposed only at pauses")
   site = @task.steps[action].site
-  best = @rivals.filter(rival => rival.write.can_spoil(@read, held)).min_by(rival => {
+  best = @rivals.filter(rival => rival.write.can_spoil(@stake, held)).min_by(rival => {
     theirs = tasks[rival.task].steps[rival.step].site
     is_surely_same = @read.cells.any(cell => cell.field == rival.write.cell.field)
     (

@@ -136,6 +136,19 @@ spec fn is_proposed(race: Race, races: [Race]) -> Bool {
   race.trail.first() is some(read_id) and any twin in races { is_of_read(twin, race.task, read_id) }
 }
 
+spec fn is_sought(
+  race: Race,
+  tasks: [Task],
+  task: Size,
+  read_id: StepId,
+  is_only_used: Bool,
+) -> Bool {
+  is_plain_race(race, tasks)
+    and is_of_read(race, task, read_id)
+    and tasks[task].steps[read_id].event is :read(read)
+    and is_only_use(tasks[task].steps[race.trail[race.trail.size - 1]], read) == is_only_used
+}
+
 spec fn is_listed(dependents: Map<StepId, List<StepId>>, id: StepId, step: Step) -> Bool {
   (every read_id in step.guards { dependents.get(read_id) is some(ids) and ids.has(id) })
     and (step.event is not :write(_)
@@ -145,7 +158,7 @@ spec fn is_listed(dependents: Map<StepId, List<StepId>>, id: StepId, step: Step)
 spec fn Fact.lets_rival_in(self, id: StepId) -> Bool {
   @task.steps.get(id) is some(step)
     and step.event is :pause(held)
-    and any rival in @rivals { is_spoiled_by(rival.write, @read, held) }
+    and any rival in @rivals { is_spoiled_by(rival.write, @stake, held) }
 }
 
 // Whether the trail leads from the read past a pause that lets a rival in, with no check after it.

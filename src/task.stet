@@ -70,6 +70,7 @@ pub data Read {
   known: Size = 1,           // how many objects of the path it had at hand, and didn't look up
   is_probe: Bool = false,    // whether it asks if an item is there, as `in` and get() do
   is_checked: Bool = false,  // whether a condition tests what it found
+  is_used: Bool = false,     // whether what it found is awaited, entered or looped over
 }
 
 pub data Write {
@@ -243,7 +244,7 @@ pub fn Task.reliance(self, action: StepId, read_id: StepId) -> Reliance? {
 
   if not is_guarded { return none }
   if step.event is :read(later) {
-    return if later.reaches_into(read) { :reaches_into } else { none }
+    return if later.reaches_into(read) or step.only_uses(read) { :reaches_into } else { none }
   }
 
   if @involves_holder(step, read_id, read) { :acts } else { none }
@@ -254,6 +255,27 @@ fn Read.reaches_into(self, earlier: Read) -> Bool {
     and not @is_probe
     and (@place.path.size > earlier.place.path.size or earlier.is_probe)
 }
+
+// Whether it awaits, enters or loops over what was read, and needs nothing inside that.
+pub fn Step.only_uses(self, earlier: Read) -> Bool {
+  claim result == is_only_use(self, earlier)
+
+  @event is :read(later)
+    and later.is_used
+    and later.repeats(earlier)
+    and not later.reaches_into(earlier)
+}
+
+// All of a read that a write can spoil, as far as an action goes. One that `only_uses` what was
+// read goes wrong if that's replaced, but not if its items change.
+pub fn Read.at_stake(self, is_only_used: Bool) -> Read {
+  claim result == stake_by_rule(self, is_only_used)
+
+  if not is_only_used { return self }
+  Read { ..self, cells: @cells.filter(cell => not @is_item(cell)) }
+}
+
+pub fn Read.is_item(self, cell: Cell) -> Bool { cell.container == @place.path.last() }
 
 // Whether the step changes or is given the object that was checked, or one of its other fields.
 fn Task.involves_holder(self, step: Step, read_id: StepId, read: Read) -> Bool {

@@ -41,7 +41,8 @@ pub spec fn reliance_by_rule(steps: [Step], action: Int, read_id: StepId) -> Rel
   match step.event {
     :write(write) if is_write_of(write, read) and is_let_through => :overwrites
     :write(write) if is_write_of(write, read) and step.inputs.has(read_id) => :writes_back
-    :read(later) if is_let_through and looks_inside(later, read) => :reaches_into
+    :read(later) if is_let_through and (looks_inside(later, read) or is_only_use(step, read)) =>
+      :reaches_into
     :write(write) if is_let_through and concerns(steps, step, write.place.path, read_id, read) =>
       :acts
     :call(objects) if is_let_through and concerns(steps, step, objects, read_id, read) => :acts
@@ -54,6 +55,19 @@ spec fn looks_inside(later: Read, read: Read) -> Bool {
   is_read_again(later, read)
     and not later.is_probe
     and (read.is_probe or later.place.path != read.place.path)
+}
+
+pub spec fn is_only_use(step: Step, read: Read) -> Bool {
+  step.event is :read(later)
+    and later.is_used
+    and is_read_again(later, read)
+    and not looks_inside(later, read)
+}
+
+// Awaiting, entering or looping over what was read counts only if the field itself is replaced.
+pub spec fn stake_by_rule(read: Read, is_only_used: Bool) -> Read {
+  outer = read.cells.filter(cell => cell.container != read.place.path.last())
+  if is_only_used { Read { ..read, cells: outer } } else { read }
 }
 
 // Whether the object that was checked is among `objects`, or the step is given one of its fields by

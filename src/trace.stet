@@ -127,6 +127,34 @@ pub fn Trace.recall(edit self, answer: ValueId, since: StepId) {
   }
 }
 
+// The reads that found `object`, on the way to this value.
+fn Trace.reads_of(self, object: ObjectId, value: ValueId) -> List<StepId> {
+  @reads_behind([value], even_remotely: false)
+    .filter(id => @steps[id].event is :read(read) and read.place.path.last() == object)
+}
+
+// Notes that the value is awaited or entered.
+pub fn Trace.note_use(edit self, value: ValueId) { @mark_used(@reads_of(@object(value), value)) }
+
+pub fn Trace.note_loop(edit self, items: ValueId) {
+  @mark_used(@reads_of(@objects.source_of_items(@object(items)), items))
+}
+
+fn Trace.mark_used(edit self, reads: [StepId]) {
+  for id in reads {
+    if edit @steps[id].event is :read(read) { read.is_used = true }
+  }
+}
+
+// Whether the code got here by a check of this value's object, and has paused since.
+pub fn Trace.may_be_stale(self, value: ValueId) -> Bool {
+  @flow.guards.any(guard => {
+    check = @checks[guard.check]
+    not @reads_of(@object(value), check.condition).is_empty()
+      and @steps[check.step..].any(step => step.event is :pause(_))
+  })
+}
+
 // Once a task has claimed what it checked, a flag that says so no longer depends on the old fact.
 fn Trace.forget_verdicts(edit self, write: Write) {
   for guard in @flow.guards {

@@ -117,8 +117,12 @@ fn Walker.wait_for(edit self, awaitable: ExprId) -> ValueId {
   }
 
   value = @evaluate(awaitable)
+  @trace.note_use(value)
+
+  // A test of the result comes too late to be a second check of what's awaited.
+  parents: List<ValueId> = if @trace.may_be_stale(value) { [] } else { [@trace.remotely([value])] }
   @pause(awaitable)
-  @found([@trace.remotely([value])], @outcome_of("await", [value]))
+  @found(parents, @outcome_of("await", [value]))
 }
 
 // `text` is the callee as it's written, and `subject` is the function or a method's receiver.

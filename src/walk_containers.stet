@@ -75,6 +75,7 @@ fn Walker.comprehension(edit self, clauses: [Clause], results: [ExprId]) -> Valu
   var own = List<Variable>(), parents = List<ValueId>()
   for clause in clauses {
     items = @inspect(clause.items)
+    @trace.note_loop(items)
     if clause.is_async { @pause(clause.items) }
     @declare(clause.target, edit own)
     @store(clause.target, @each_of(items))

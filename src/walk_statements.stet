@@ -40,6 +40,7 @@ fn Walker.statement(edit self, statement: Statement) {
     }
     :for_loop(clause, body, otherwise) => {
       items = @inspect(clause.items)
+      @trace.note_loop(items)
       head = @open_loop(clause.items, body)
       if clause.is_async { @pause(clause.items) }
       finished = copy @trace.flow
@@ -217,6 +218,7 @@ fn Walker.context(edit self, context: Context, body: BlockId) {
     else => @evaluate(context.manager)
   }
 
+  @trace.note_use(manager)
   object = @trace.object(manager)
   is_lock = @trace.objects.is_lock(object)
 

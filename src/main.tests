@@ -543,3 +543,38 @@ test "awaiting what was checked uses it" with scenarios {
 
   expect_output(code, 1, story)
 }
+
+test "a write through a container's second name is seen" with scenarios {
+  code = """
+    JOBS = \{}
+    class Worker:
+        def __init__(self):
+            self.pending = JOBS
+        async def drop(self, key):
+            del self.pending[key]
+    async def run(key):
+        if key in JOBS:
+            await warm_up()
+            return JOBS[key]
+    """
+
+  story = """
+    app.py:8: JOBS[key] may be stale by line 10
+
+      Task A: run                           | Task B: Worker.drop
+      --------------------------------------+-------------------------------------
+      1. checks JOBS[key] (line 8)          |
+           if key in JOBS:                  |
+      2. pauses (line 9)                    |
+           await warm_up()                  |
+                                            | 3. writes self.pending[key] (line 6)
+                                            |      del self.pending[key]
+      4. uses it, trusting step 1 (line 10) |
+           return JOBS[key]                 |
+
+    1 stale check in 1 file.
+
+    """
+
+  expect_output(code, 1, story)
+}

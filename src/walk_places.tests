@@ -1,4 +1,4 @@
-import ./samples { is_reported, mismatch }
+import ./samples { is_reported, mismatch, mismatch_in }
 
 test "a parcel is still shared when it's in a task's own dataclass or list" {
   expect mismatch("""
@@ -128,4 +128,103 @@ test "shared data stays shared, whatever the task puts it in" (wrappings: Wrappi
 test "a task's own object stays its own inside others that it makes" (wrappings: Wrappings) {
   objects = wrappings.filter(((wrapping, _)) => wrapping.unwrap == ".load")
   expect not is_reported_inside("Job(None)", objects)
+}
+
+// `setting` is in Worker's body. Each of the three names is for the container.
+fn races_by_names(setting: Str, checked: Str, again: Str, written: Str) -> Bool {
+  is_reported("""
+    JOBS, OTHER = dict(), dict()
+    class Stranger:
+      def __init__(self): self.pending = dict()
+    class Worker:
+      {setting}
+      async def run(self, key, other: Worker):
+        if key in {checked}:
+          await warm_up()
+          if key in {again}: send()
+      def drop(self, key, other: Worker, unknown, pending): del {written}[key]
+    """)
+}
+
+test "an attribute that's only ever assigned one global is that global, under any of its names" {
+  setting = each(
+    "def __init__(self): self.pending = JOBS",
+    "def __init__(self): self.pending: dict = JOBS\n  def reset(self): pass",
+    "def __init__(self): self.size, self.pending = 0, JOBS",
+    "pending = JOBS",
+  )
+
+  names = ["JOBS", "self.pending", "other.pending"]
+  (checked, written) = (each(names), each(names))
+  expect races_by_names(setting, checked, "OTHER", written)
+  expect not races_by_names(setting, checked, each(names), written)
+  expect not races_by_names(setting, "OTHER", "()", written)
+}
+
+test "an attribute that's ever assigned anything else isn't the global" {
+  second = each(
+    "def reset(self): self.pending = dict()",
+    "def reset(self): self.pending = OTHER",
+    "def reset(self, JOBS): self.pending = JOBS",
+    "def reset(self, other): other.pending = dict()",
+    "def reset(self, other): other.worker.pending = dict()",
+    "pending = None",
+  )
+
+  expect not races_by_names(
+    "def __init__(self): self.pending = JOBS\n  {second}",
+    "JOBS",
+    "()",
+    "self.pending",
+  )
+}
+
+test "a dataclass's default global may be replaced by what it's given" {
+  decorator = each("@dataclass", "")
+  expect decorator.is_empty() == is_reported("""
+    JOBS = dict()
+    {decorator}
+    class Worker:
+      pending: dict = JOBS
+      def drop(self, key): del self.pending[key]
+    async def run(key):
+      if key in JOBS: send(await warm_up())
+    """)
+}
+
+test "knowing that an attribute is a global hides none of its races" {
+  setting = "def __init__(self): self.pending = JOBS"
+  expect races_by_names(setting, "self.pending", "()", each("unknown.pending", "pending"))
+  expect races_by_names(setting, "JOBS", "()", "unknown.pending")
+
+  (check, action) = each(
+    ("key in self.pending", "self.count += 1"),
+    ("self.open", "self.pending[key] = 1"),
+    ("self.open", "return send(self.pending[key])"),
+  )
+
+  expect is_reported("""
+    JOBS = dict()
+    class Worker:
+      {setting}
+      async def run(self, key):
+        if {check}:
+          await warm_up()
+          {action}
+      def stop(self): self.open = self.pending.clear()
+    """)
+}
+
+test "a global has a second name in another file too" {
+  (top, value) = each(("import state", "state.JOBS"), ("from state import JOBS as ALL", "ALL"))
+  state =
+    "JOBS = dict()\nasync def run(key):\n if key in JOBS:  # R\n  send(await warm_up())  # P A"
+  worker = """
+    {top}
+    class Worker:
+      def __init__(self): self.pending = {value}
+      def drop(self, key): del self.pending[key]  # W
+    """
+
+  expect mismatch_in([("state.py", state), ("worker.py", worker)]) == none
 }

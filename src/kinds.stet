@@ -1,5 +1,7 @@
 // What sort of object a variable or an attribute holds, as far as annotations and constructors
 // show.
+part kinds_names
+
 import ./project { Meaning, Project, ScopeId }
 import ./syntax { Argument, Binding, ExprId, Statement }
 
@@ -44,6 +46,8 @@ pub type Kinds {
   lock_attributes: Set<Text> = Set(),
   classes_with: Map<Text, List<ScopeId>> = Map(),           // by the names of their methods
   overriders: Map<(ScopeId, Text), List<ScopeId>> = Map(),  // the subclasses that define a method
+  assigned: Map<(Assignee, Text), Set<Assigned>> = Map(),
+  globals_named: Map<Text, Set<Meaning>> = Map(),  // the containers that some class's attribute is
 }
 
 pub fn Kinds.new(project: Project) -> Kinds {
@@ -65,6 +69,7 @@ pub fn Kinds.new(project: Project) -> Kinds {
     }
   }
 
+  kinds.find_second_names()
   kinds
 }
 
@@ -195,6 +200,11 @@ fn Kinds.mixins_of(self, class: ScopeId) -> List<ScopeId> { @mixins.get(class)?.
 
 // The class, and then all the others that it shares fields with, apart from its subclasses.
 pub fn Kinds.kin(self, class: ScopeId) -> List<ScopeId> { @lineages[class] + @mixins_of(class) }
+
+pub fn Kinds.has_unread_base(self, class: ScopeId) -> Bool {
+  lineage = @lineage(class)
+  lineage.sum(each => @project.scope(each).bases.size) >= lineage.size
+}
 
 pub fn Kinds.of_variable(self, owner: ScopeId, name: Str) -> Kind {
   @held.get((owner, name)) else :unknown

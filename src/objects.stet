@@ -12,8 +12,9 @@ pub type Sharing =
 
 pub data Object {
   kind: Kind = :unknown,
-  home: Cell? = none,         // where other tasks find it, which also names its items
-  element: ObjectId? = none,  // what a private container is known to hold
+  home: Cell? = none,             // where other tasks find it, which also names its items
+  other_names: List<Field> = [],  // what else they may call it
+  element: ObjectId? = none,      // what a private container is known to hold
   literal: Text? = none,
   // whether it's a constant in a loop's first round, and unknown after that
   is_carried: Bool = false,
@@ -257,7 +258,10 @@ pub fn Objects.item(edit self, container: ObjectId, key: ObjectId?) -> ObjectId 
     return @get(container).element else @made(:item(container, key), :shared, Object { kind })
   }
 
-  @inside(container, :item(container, key), Object { kind, home: @item_cell(container, key) })
+  var cells = @item_cells(container, key)
+  id = @inside(container, :item(container, key), Object { kind, home: cells.pop() })
+  for cell in cells { @get(id).other_names.push_unique(cell.field) }
+  id
 }
 
 // The container that this is a copy or a view of, or else itself.
@@ -270,24 +274,40 @@ pub fn Objects.source_of_items(self, container: ObjectId) -> ObjectId {
   }
 }
 
-// What other tasks call an item, if they can reach it.
-pub fn Objects.item_cell(self, container: ObjectId, key: ObjectId?) -> Cell? {
-  if @is_private(container) { return none }
-  home = try @get(container).home
+// What other tasks call an item, if they can reach it. Its usual name comes last.
+pub fn Objects.item_cells(self, container: ObjectId, key: ObjectId?) -> List<Cell> {
   written = if key is some(id) and @get(id).literal is some(text) {
     Key.literal(text)
   } else {
     :computed
   }
 
-  Cell { ..home, field: home.field.item(written), container, key, is_own: @is_own(container) }
+  @homes(container).map(home => Cell {
+    ..home,
+    field: home.field.item(written),
+    container,
+    key,
+    is_own: @is_own(container),
+  })
+}
+
+fn Objects.homes(self, id: ObjectId) -> List<Cell> {
+  if @is_private(id) { return [] }
+  home = @get(id).home else return []
+  @get(id).other_names.map(field => Cell { ..home, field }) + [home]
+}
+
+// Notes that other tasks may know `id` as they know `other`.
+pub fn Objects.add_name(edit self, id: ObjectId, other: ObjectId) {
+  if id == other { return }
+  field = copy @get(other).home?.field else return
+  @get(id).other_names.push_unique(field)
 }
 
 // What other tasks call a future's outcome. A new future also goes by the place that it was put in.
 pub fn Objects.outcome_cells(self, future: ObjectId) -> List<Cell> {
   if @is_private(future) { return [] }
-  [@kept_at(future), future].filter_map(id => {
-    home = try @get(try id).home
+  [@kept_at(future), future].filter_map(id => id).flat_map(id => @homes(id)).map(home => {
     field = Field { ..home.field, is_outcome: true }
     Cell { ..home, field, container: future, key: none, is_own: @is_own(future) }
   })

@@ -14,9 +14,9 @@ test "publishing an object publishes what's inside it" {
   var objects = Objects()
   parcel = objects.fresh(:private)
   stops = objects.attribute(parcel, "stops", Object { home: cell("stops") })
-  expect objects.item_cell(stops, none) is none
+  expect objects.item_cells(stops, none).is_empty()
   objects.publish(parcel)
-  expect objects.item_cell(stops, none)?.is_own == true
+  expect objects.item_cells(stops, none).last()?.is_own == true
 }
 
 test "a shared object wins over a default" {

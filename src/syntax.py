@@ -100,8 +100,8 @@ class Converter:
         match node:
             case ast.Name(name):
                 self.bind(name, to)
-            case ast.Attribute(ast.Name(owner), name):
-                self.scope.bindings.append(Binding(owner, name, to))
+            case ast.Attribute(owner, name):
+                self.scope.bindings.append(Binding(owner.id if isinstance(owner, ast.Name) else "", name, to))
             case ast.Tuple(parts) | ast.List(parts):
                 return self.add_expr(node, Form.sequence([self.target(part) for part in parts]))
             case ast.Starred(inner):
@@ -202,6 +202,7 @@ class Converter:
                 self.bind(node.name, Bound.definition(position))
             case ast.ClassDef():
                 inner = Converter(self.source, ScopeKind.class_body, node.name, self.position)
+                inner.scope.decorators.extend(self.exprs(node.decorator_list))
                 inner.scope.bases.extend(self.exprs(node.bases))
                 self.bind(node.name, Bound.definition(inner.finish(node.body)))
             case ast.Import(names):

@@ -38,7 +38,8 @@ pub data Scope {
 
 pub data Parameter { name: Text, is_positional: Bool }
 
-// `of` is the variable before the dot, if this binds an attribute such as self.count.
+// `of` is the variable before the dot, if this binds an attribute such as self.count. It's empty if
+// there's more than a variable there.
 pub data Binding { of: Text?, name: Text, to: Bound }
 
 pub type Bound =

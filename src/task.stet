@@ -71,6 +71,8 @@ pub data Read {
   is_probe: Bool = false,    // whether it asks if an item is there, as `in` and get() do
   is_checked: Bool = false,  // whether a condition tests what it found
   is_used: Bool = false,     // whether what it found is awaited, entered or looped over
+  // the object whose attribute it's in, if that's a global's second name
+  through: ObjectId? = none,
 }
 
 pub data Write {
@@ -81,7 +83,9 @@ pub data Write {
 }
 
 // The object whose field was read.
-pub fn Read.holder(self) -> ObjectId? { @cells.last()?.holder else @place.path.first() }
+pub fn Read.holder(self) -> ObjectId? {
+  @through else @cells.last()?.holder else @place.path.first()
+}
 
 pub fn Read.is_of_outcome(self) -> Bool { @cells.any(cell => cell.field.is_outcome) }
 

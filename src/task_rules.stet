@@ -79,7 +79,9 @@ spec fn concerns(
   read_id: StepId,
   read: Read,
 ) -> Bool {
-  checked = if read.cells.last() is some(cell) and cell.holder is not none {
+  checked = if read.through is not none {
+    read.through
+  } else if read.cells.last() is some(cell) and cell.holder is not none {
     cell.holder
   } else {
     read.place.path.first()

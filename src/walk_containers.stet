@@ -4,7 +4,7 @@ part of walk
 // With no key, this reaches whichever items there are.
 fn Walker.reach_item(edit self, take base: Reach, key: ValueId?, key_text: Str) -> Reach {
   key_object = key.map(value => @trace.object(value))
-  if @trace.objects.item_cell(base.object, key_object) is some(cell) { base.cells.push(cell) }
+  base.cells.append(@trace.objects.item_cells(base.object, key_object))
   if key is some(value) { base.keys.push(value) }
 
   object = @trace.objects.item(base.object, key_object)
@@ -13,7 +13,7 @@ fn Walker.reach_item(edit self, take base: Reach, key: ValueId?, key_text: Str) 
 }
 
 fn Walker.load_with_items(edit self, take reach: Reach, at: ExprId) -> ValueId {
-  if @trace.objects.item_cell(reach.object, none) is some(cell) { reach.cells.push(cell) }
+  reach.cells.append(@trace.objects.item_cells(reach.object, none))
   @load(reach, at)
 }
 
@@ -48,10 +48,10 @@ fn Walker.put(
     @trace.objects.lend(container.object, an_item, @trace.object(value))
   }
 
-  cell = @trace.objects.item_cell(container.object, key.map(value => @trace.object(value)))
+  cells = @trace.objects.item_cells(container.object, key.map(value => @trace.object(value)))
   @write(
     if key is none { container } else { @reach_item(container, key, key_text) },
-    cell,
+    cells,
     at,
     values,
   )

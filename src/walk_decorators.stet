@@ -26,6 +26,7 @@ pub fn wrappers_of(project: Project, kinds: Kinds) -> Wrappers {
   no_wrappers = Wrappers()
   for function in 0..project.scope_count() {
     parent = project.parent(function) else continue
+    if project.scope(function).kind is :class_body { continue }
     for decorator in reverse project.scope(function).decorators {
       var walker = Walker(project, kinds, no_wrappers, parent, first_depth_limit)
       walker.trial = Trial { function }

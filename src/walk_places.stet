@@ -10,6 +10,8 @@ data Reach {
   parents: List<ValueId> = [],  // the value that it starts from
   keys: List<ValueId> = [],
   variable: Variable? = none,  // the local variable that it starts from
+  // the object whose attribute it's in, if that's a global's second name
+  through: ObjectId? = none,
 }
 
 fn Walker.reach(edit self, id: ExprId) -> Reach {
@@ -23,7 +25,8 @@ fn Walker.reach(edit self, id: ExprId) -> Reach {
       }
 
       for method in @methods(base.object, name) { @hand_on(method) }
-      @reach_attribute(base, name)
+      object = base.object
+      @see_through(object, name, @reach_attribute(base, name), id)
     }
     :item(container, key) => {
       base = @reach(container)
@@ -31,6 +34,44 @@ fn Walker.reach(edit self, id: ExprId) -> Reach {
     }
     else => @reach_value(@evaluate(id), @spell(id))
   }
+}
+
+// An attribute that's a second name for a global leads to that global. Its items keep both names,
+// since other tasks may know them by either.
+fn Walker.see_through(
+  edit self,
+  owner: ObjectId,
+  name: Str,
+  take attribute: Reach,
+  at: ExprId,
+) -> Reach {
+  if @trace.objects.is_lock(attribute.object) { return attribute }
+
+  global = @global_behind(owner, name) else {
+    if @kind(owner) is :unknown {
+      for meaning in @kinds.possible_globals(name) {
+        @trace.objects.add_name(attribute.object, @reach_meaning(meaning, "").object)
+      }
+    }
+
+    return attribute
+  }
+
+  if @trace.objects.is_lock(global) { return attribute }
+  @trace.objects.add_name(global, attribute.object)
+  Reach {
+    object: global,
+    text: attribute.text,
+    known: 1,
+    parents: [@load(attribute, at)],
+    through: owner,
+  }
+}
+
+fn Walker.global_behind(edit self, owner: ObjectId, name: Str) -> ObjectId? {
+  class = @class_of(owner)
+  if class is none and @kind(owner) is not :unknown { return none }
+  @reach_meaning(try @kinds.global_behind(class, name), "").object
 }
 
 // Enough of an expression for a reader to recognize it.
@@ -161,7 +202,7 @@ fn Walker.reach_attribute(edit self, take base: Reach, name: Str) -> Reach {
     @trace.objects.get(object) = found
   }
 
-  Reach { ..base, object, text }
+  Reach { ..base, object, text, through: none }
 }
 
 // Even a new object shares the containers that its class keeps. But a base class that wasn't read,
@@ -169,12 +210,7 @@ fn Walker.reach_attribute(edit self, take base: Reach, name: Str) -> Reach {
 fn Walker.is_kept_by_class(self, class: ScopeId, name: Str) -> Bool {
   @kinds.supply(class, name) is some((_, :from_class))
     and @kinds.of_attribute(class, name) is :holding(_) | :instance(_)
-    and not (@has_unread_base(class) and @kinds.declared_attributes(class).has(name))
-}
-
-fn Walker.has_unread_base(self, class: ScopeId) -> Bool {
-  lineage = @kinds.lineage(class)
-  lineage.sum(each => @project.scope(each).bases.size) >= lineage.size
+    and not (@kinds.has_unread_base(class) and @kinds.declared_attributes(class).has(name))
 }
 
 fn Walker.class_of(self, object: ObjectId) -> ScopeId? {
@@ -191,7 +227,10 @@ fn Walker.load(edit self, take reach: Reach, at: ExprId, is_probe: Bool = false)
   }
 
   place = @trace.objects.place(reach.object, reach.text)
-  read = @add(:read(Read { place, cells: reach.cells, known: reach.known, is_probe }), at)
+  read = @add(
+    :read(Read { place, cells: reach.cells, known: reach.known, is_probe, through: reach.through }),
+    at,
+  )
 
   // A parcel's courier is a fact of its own, wherever the parcel was found. But the fields of
   // something that was worked out, such as a quote, are as old as what it was worked out from.
@@ -222,7 +261,7 @@ fn Walker.store(edit self, target: ExprId, value: ValueId) {
 
       is_shared = not is_private and not @is_being_made(base.object)
       reach = @reach_attribute(base, name)
-      @write(reach, if is_shared { reach.cells.last() } else { none }, target, [value])
+      @write(reach, reach.cells.last_items(if is_shared { 1 } else { 0 }), target, [value])
     }
     :sequence(parts) => for at, part in parts {
       // In the pairs from items() and enumerate(), it's the last that's the container's item.
@@ -253,7 +292,7 @@ fn Walker.store_variable(edit self, target: ExprId, name: Str, value: ValueId) {
       and (meaning != :variable(scope, name) or not @project.is_local(scope, name)) {
     reach = @reach_meaning(meaning, name)
     @trace.objects.lend(@trace.objects.path(reach.object)[0], name, @trace.object(value))
-    return @write(reach, reach.cells.last(), target, [value])
+    return @write(reach, reach.cells.last_items(1), target, [value])
   }
 
   // Other tasks know a new object by the variable that it's first kept in.
@@ -268,13 +307,13 @@ fn Walker.store_variable(edit self, target: ExprId, name: Str, value: ValueId) {
   @bind(name, value)
   if @project.is_captured(scope, name) {
     reach = @reach_meaning(meaning, name)
-    @write(reach, reach.cells.last(), target, [value])
+    @write(reach, reach.cells.last_items(1), target, [value])
   }
 }
 
-// Puts `values` in the place that was reached, which other tasks know as `cell` if it's shared.
-fn Walker.write(edit self, reach: Reach, cell: Cell?, at: ExprId, values: [ValueId]) {
-  shared = cell else return @absorb(reach, values)
+// Puts `values` in the place that was reached, which other tasks know as `cells` if it's shared.
+fn Walker.write(edit self, reach: Reach, cells: [Cell], at: ExprId, values: [ValueId]) {
+  shared = cells.last() else return @absorb(reach, values)
   for value in values { @trace.objects.publish(@trace.object(value)) }
 
   if shared.container != reach.object and values.last() is some(value) {
@@ -282,11 +321,10 @@ fn Walker.write(edit self, reach: Reach, cell: Cell?, at: ExprId, values: [Value
   }
 
   place = @trace.objects.place(reach.object, reach.text)
-  @add(
-    :write(Write { place, cell: shared, locks: @trace.flow.locks }),
-    at,
-    reach.parents + reach.keys + values,
-  )
+  inputs = reach.parents + reach.keys + values
+  for cell in reverse cells {
+    @add(:write(Write { place, cell, locks: @trace.flow.locks }), at, inputs)
+  }
 }
 
 // Where an object is kept shows which tasks get the same one. Every function is walked on its own,

@@ -165,7 +165,7 @@ test "an attribute that's ever assigned anything else isn't the global" {
   second = each(
     "def reset(self): self.pending = dict()",
     "def reset(self): self.pending = OTHER",
-    "def reset(self, JOBS): self.pending = JOBS",
+    "def reset(self): JOBS = dict(); self.pending = JOBS",
     "def reset(self, other): other.pending = dict()",
     "def reset(self, other): other.worker.pending = dict()",
     "pending = None",

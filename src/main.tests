@@ -578,3 +578,35 @@ test "a write through a container's second name is seen" with scenarios {
 
   expect_output(code, 1, story)
 }
+
+test "an RLock keeps no task out" with scenarios {
+  code = """
+    import threading
+    lock = threading.RLock()
+    async def dispatch(parcel, courier):
+        with lock:
+            if parcel.courier is None:
+                await plan_route(parcel)
+                parcel.courier = courier
+    """
+
+  story = """
+    app.py:5: parcel.courier may be stale by line 7
+
+      Task A: dispatch                    | Task B: dispatch, a second run
+      ------------------------------------+----------------------------------
+      1. checks parcel.courier (line 5)   |
+           if parcel.courier is None:     |
+      2. pauses (line 6)                  |
+           await plan_route(parcel)       |
+                                          | 3. writes parcel.courier (line 7)
+                                          |      parcel.courier = courier
+      4. writes, trusting step 1 (line 7) |
+           parcel.courier = courier       |
+
+    1 stale check in 1 file.
+
+    """
+
+  expect_output(code, 1, story)
+}

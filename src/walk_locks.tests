@@ -1,4 +1,4 @@
-import ./samples { mismatch }
+import ./samples { is_reported, mismatch }
 
 // dispatch checks, pauses and claims inside `ours`, and cancel writes inside `theirs`.
 fn with_locks(ours: Str, theirs: Str, is_reported: Bool) -> Text? {
@@ -158,4 +158,60 @@ test "logging isn't an action, and a new object isn't shared" {
     def assign(parcel): parcel.courier = 1
     """)
     == none
+}
+
+// Ways to keep a NEW lock: at the top level, in Depot's constructor, and how a task gets it.
+fn each_keeping() -> (Text, Text, Text) {
+  each(
+    ("lock = NEW", "pass", "lock"),
+    ("pass", "self.lock = NEW", "self.lock"),
+    ("pass", "self.gate = given or NEW", "self.gate"),
+    ("class Parcel:\n def __init__(self): self.lock = NEW", "pass", "parcel.lock"),
+    ("class Branch(Depot):\n def __init__(self): self.lock = NEW", "pass", "self.lock"),
+    ("locks = defaultdict(MAKER)", "pass", "locks[parcel.id]"),
+    ("locks = dict()", "pass", "locks.setdefault(parcel.id, NEW)"),
+  )
+}
+
+// Whether dispatch races with itself, if it takes a lock of this class by `taking`.
+fn races_under(class: Str, taking: Str) -> Bool {
+  (top, init, lock) = each_keeping()
+  code = """
+    import asyncio, multiprocessing, threading, trio
+    from threading import RLock as Nested
+    class OwnLock:
+     async def acquire(self): pass
+    class Depot:
+     def __init__(self, given): {init}
+     async def dispatch(self, parcel):
+      {taking}
+       if parcel.courier is None: parcel.courier = await plan()
+    {top}
+    """
+
+  is_reported(code.replace("LOCK", lock).replace("NEW", "MAKER()").replace("MAKER", class))
+}
+
+test "a lock that lets its own thread in again protects nothing, wherever it's kept" {
+  (class, is_reentrant) = each(
+    ("threading.RLock", true),
+    ("Nested", true),
+    ("multiprocessing.RLock", true),
+    ("threading.Condition", true),
+    ("threading.Lock", false),
+  )
+
+  expect races_under(class, each("with LOCK:", "if LOCK.acquire():")) == is_reentrant
+}
+
+test "a thread's condition is as good as the lock that it's given" {
+  class = each("Lock", "RLock")
+  expect (class == "RLock") == is_reported("""
+    import threading
+    lock = threading.{class}()
+    changed = threading.Condition(lock)
+    async def dispatch(parcel):
+     with changed:
+      if parcel.courier is None: parcel.courier = await plan()
+    """)
 }

@@ -8,11 +8,15 @@ import ./syntax { Argument, Binding, ExprId, Statement }
 pub type Kind =
   | unknown
   | instance(ScopeId)
-  | lock
+  | lock(Latch)
   | foreign           // an object of a class that wasn't read, and isn't a lock
   | holding(Kind)     // a container
   | defined(ScopeId)  // a module, a class or a function itself
   | external(List<Text>)
+
+pub type Latch =
+  | plain
+  | reentrant  // lets in every task of its thread
 
 pub fn Kind.element(self) -> Kind {
   if self is :holding(inner) { inner } else { :unknown }
@@ -22,6 +26,7 @@ table detail(kind: Kind) -> Int {
   :unknown           => 0
   :foreign           => 1
   :holding(:unknown) => 2
+  :lock(:reentrant)  => 4
   else               => 3
 }
 
@@ -43,8 +48,8 @@ pub type Kinds {
   held_below: Map<(ScopeId, Text), Set<Kind>> = Map(),  // by the attributes of subclasses
   passed_in: Map<(ScopeId, Text), Text> = Map(),
   supplies: Map<(ScopeId, Text), Supply> = Map(),
-  lock_attributes: Set<Text> = Set(),
-  classes_with: Map<Text, List<ScopeId>> = Map(),           // by the names of their methods
+  latches: Map<Text, Set<Latch>> = Map(),  // by the names of the attributes that hold them
+  classes_with: Map<Text, List<ScopeId>> = Map(),  // by the names of their methods
   overriders: Map<(ScopeId, Text), List<ScopeId>> = Map(),  // the subclasses that define a method
   assigned: Map<(Assignee, Text), Set<Assigned>> = Map(),
   globals_named: Map<Text, Set<Meaning>> = Map(),  // the containers that some class's attribute is
@@ -118,7 +123,7 @@ fn Kinds.learn(edit self, id: ScopeId, binding: Binding) {
   if detail(kind) > detail(held) { held = kind }
   if @project.scope(owner).kind is not :class_body { return }
 
-  if kind is :lock { @lock_attributes.add(binding.name) }
+  if kind is :lock(latch) { @latches.get_or_insert(binding.name, Set()).add(latch) }
   if kind is not :unknown {
     for base in @lineages[owner][1..] {
       @held_below.get_or_insert((base, binding.name), Set()).add(kind)
@@ -211,7 +216,7 @@ pub fn Kinds.of_variable(self, owner: ScopeId, name: Str) -> Kind {
 }
 
 pub fn Kinds.of_attribute(self, class: ScopeId?, name: Str) -> Kind {
-  known = class else return if @lock_attributes.has(name) { :lock } else { :unknown }
+  known = class else return if @latches.has(name) { :lock(:plain) } else { :unknown }
   own = clearest(@lineage(known).map(each => @of_variable(each, name)))
   if own is not :unknown { return own }
 
@@ -219,7 +224,16 @@ pub fn Kinds.of_attribute(self, class: ScopeId?, name: Str) -> Kind {
   var others = Set.of(@mixins_of(known).map(each => @of_variable(each, name)))
   if @held_below.get((known, name)) is some(below) { others.add_all(below) }
   others.swap_remove(:unknown)
-  if others.keys() is [only] and only is :lock | :holding(:lock) { only } else { :unknown }
+  if others.all(kind => kind is :lock(_) | :holding(:lock(_))) {
+    clearest(others.keys())
+  } else {
+    :unknown
+  }
+}
+
+// Whether some class has such a lock in an attribute of this name.
+pub fn Kinds.has_latch(self, name: Str, latch: Latch) -> Bool {
+  @latches.get(name) is some(latches) and latches.has(latch)
 }
 
 // The parameter that an attribute was set from, which other objects may have been given too.
@@ -338,16 +352,29 @@ fn Kinds.of_expr(self, id: ScopeId, expr: ExprId) -> Kind {
 // What a call of `callee` returns, if that's a constructor.
 pub fn Kinds.made_by(self, id: ScopeId, callee: Kind, arguments: [Argument]) -> Kind {
   if callee is :defined(class) and @project.scope(class).kind is :class_body {
-    return if @project.scope(class).name.ends_with("Lock") { :lock } else { :instance(class) }
+    return if @project.scope(class).name.ends_with("Lock") {
+      :lock(:plain)
+    } else {
+      :instance(class)
+    }
   }
 
-  :external([.., name]) = callee else return :unknown
+  :external(path) = callee else return :unknown
+  name = path.last() else return :unknown
+  is_for_threads = path is ["RLock"] | ["threading" | "_thread" | "multiprocessing", _, ..]
   match name {
-    "Condition" => :lock
+    "RLock" if is_for_threads => :lock(:reentrant)
+
+    // A thread's Condition makes an RLock, unless it's given a lock.
+    "Condition" if is_for_threads => {
+      is_reentrant = arguments.all(each => @of_expr(id, each.value) is :lock(:reentrant))
+      :lock(if is_reentrant { :reentrant } else { :plain })
+    }
+    "Condition" => :lock(:plain)
     "Semaphore" | "BoundedSemaphore" => {
       admits_one =
         arguments.all(each => @project.source_of(id).exprs[each.value].form == :constant("1"))
-      if admits_one { :lock } else { :foreign }
+      if admits_one { :lock(:plain) } else { :foreign }
     }
     "defaultdict" => :holding(
       arguments.first().map(each => @made_by(id, @of_expr(id, each.value), [])) else :unknown
@@ -358,7 +385,7 @@ pub fn Kinds.made_by(self, id: ScopeId, callee: Kind, arguments: [Argument]) -> 
     }
     "dict" | "list" | "set" | "deque" => :holding(:unknown)
     "Any" => :unknown
-    _ if name.ends_with("Lock") => :lock
+    _ if name.ends_with("Lock") => :lock(:plain)
     else => if name.get(0) is some('A'..='Z') { :foreign } else { :unknown }
   }
 }
@@ -376,6 +403,9 @@ fn Kinds.of_annotation(self, id: ScopeId, annotation: ExprId) -> Kind {
     else => match @of_expr(id, annotation) {
       // An annotation doesn't say how many tasks a semaphore admits.
       :external([.., "Semaphore" | "BoundedSemaphore"]) => :foreign
+
+      // Nor does it say which lock a condition has.
+      :external(["threading", "Condition"]) => :lock(:plain)
       named => @made_by(id, named, [])
     }
   }

@@ -104,7 +104,7 @@ pub fn sounds_like_lock(name: Str) -> Bool {
 pub fn Objects.is_lock(self, id: ObjectId) -> Bool {
   object = @get(id)
   match object.kind {
-    :lock => true
+    :lock(_) => true
     :unknown | :instance(_) => object.home is some(home) and sounds_like_lock(home.field.name)
     :foreign | :holding(_) | :defined(_) | :external(_) => false
   }

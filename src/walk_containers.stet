@@ -46,6 +46,12 @@ fn Walker.put(
 
   for value in values.last_items(1) {
     @trace.objects.lend(container.object, an_item, @trace.object(value))
+
+    // Otherwise its name could pass it off as a lock that keeps tasks out.
+    if @kind(@trace.object(value)) is :lock(:reentrant) {
+      item = @trace.objects.item(container.object, key.map(id => @trace.object(id)))
+      @trace.objects.get(item).kind = :lock(:reentrant)
+    }
   }
 
   cells = @trace.objects.item_cells(container.object, key.map(value => @trace.object(value)))

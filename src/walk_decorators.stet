@@ -113,7 +113,7 @@ fn Walker.name_objects(edit self, scope: ScopeId, prefix: Str) {
 
     // The lock in @holding(Lock()) is kept in no variable.
     edit object = @trace.objects.get(id)
-    if object.home is none and object.kind is :lock | :holding(:lock) {
+    if object.home is none and object.kind is :lock(_) | :holding(:lock(_)) {
       object.home = Cell { field: Field { owner: :scope(scope), name: "lock" } }
     }
   }

@@ -4,7 +4,7 @@ part of walk
 // What other tasks call this lock. One that they can't reach keeps nobody out.
 fn Walker.shared_lock(self, id: ObjectId) -> Lock? {
   objects = @trace.objects
-  if not objects.is_lock(id) { return none }
+  if not objects.is_lock(id) or @kind(id) is :lock(:reentrant) { return none }
 
   // Whichever way the code went, it has to be that lock, or one that was made and kept in its
   // place.
@@ -22,6 +22,15 @@ fn Walker.shared_lock(self, id: ObjectId) -> Lock? {
 
 fn Walker.hold(edit self, id: ObjectId) {
   if @shared_lock(id) is some(lock) { @trace.flow.locks.push(lock) }
+}
+
+// What's taken without waiting is a thread's lock. On an object of unknown class, it may be an
+// RLock.
+fn Walker.take_lock(edit self, id: ObjectId, is_awaited: Bool) {
+  may_be_reentrant = @trace.objects.origin(id) is :attribute(owner, name)
+    and @class_of(owner) is none
+    and @kinds.has_latch(name, :reentrant)
+  if is_awaited or not may_be_reentrant { @hold(id) }
 }
 
 fn Walker.release(edit self, lock: Lock) {
@@ -46,7 +55,7 @@ fn Walker.lock_method(
   match name {
     "acquire" => {
       if use is :awaited { @pause(at) }
-      @hold(lock)
+      @take_lock(lock, use is :awaited)
     }
     "release" => if shared is some(held) { @release(held) }
 

@@ -227,7 +227,7 @@ fn Walker.context(edit self, context: Context, body: BlockId) {
   if halves.is_empty() {
     has_paused = @trace.steps[steps..].any(step => step.event is :pause(_))
     if context.is_async and not has_paused { @pause(context.manager) }
-    @hold(object)
+    @take_lock(object, context.is_async)
   }
 
   taken = copy @trace.flow.locks[min(held, @trace.flow.locks.size)..]

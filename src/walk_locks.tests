@@ -215,3 +215,16 @@ test "a thread's condition is as good as the lock that it's given" {
       if parcel.courier is None: parcel.courier = await plan()
     """)
 }
+
+test "an acquire that's never awaited takes nothing" {
+  expect mismatch("""
+    import asyncio
+    lock = asyncio.Lock()
+    async def dispatch(parcel):
+        lock.acquire()
+        if parcel.courier is None:  # R
+            parcel.courier = await plan()  # P W A
+        lock.release()
+    """)
+    == none
+}

@@ -228,3 +228,20 @@ test "an acquire that's never awaited takes nothing" {
     """)
     == none
 }
+
+test "an asynchronous lock is taken just when its acquire is awaited, sooner or later" {
+  (taking, is_awaited) = each(
+    ("LOCK.acquire()", false),
+    ("asyncio.create_task(LOCK.acquire())", false),
+    ("asyncio.wait_for(LOCK.acquire(), 5)", false),
+    ("waiting = LOCK.acquire(); await report(waiting)", false),
+    ("await LOCK.acquire()", true),
+    ("await asyncio.wait_for(LOCK.acquire(), 5)", true),
+    ("await asyncio.gather(LOCK.acquire(), warm_up())", true),
+    ("waiting = LOCK.acquire(); await waiting", true),
+    ("waiting = asyncio.create_task(LOCK.acquire()); await waiting", true),
+  )
+
+  class = each("asyncio.Lock", "asyncio.Condition", "asyncio.Semaphore", "trio.Lock", "OwnLock")
+  expect races_under(class, "{taking}\n  if True:") == not is_awaited
+}

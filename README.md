@@ -74,11 +74,13 @@ A lock protects only when both tasks hold that very lock. Code can't always show
 - **A lock that's itself passed in,** to a task or a constructor, is matched by its name, or by where its starter keeps it.
 - **A lock that a decorator's wrapper holds** around the call counts as held by the decorated function, by the same rule. A decorator that isn't in the files that are read protects nothing.
 - **A `threading.RLock`** lets in every task of its thread, so it counts as no lock.
+- **An asyncio lock** isn't taken by an `acquire()` that's never awaited.
 
 The rule has limits. It misses a race where:
 - The same thing picks the lock and the data, but other things lead to that data too. `order.lock` passes for `stock[order.sku]`, though two orders may have one sku.
 - Several objects are made by code that wasn't read, or one at a time by a function that's run many times, and each holds its `self.lock`.
 - Two different locks are passed in under one name, as `ann.lock` and `bob.lock` may be.
+- An `acquire()` isn't awaited, and the code doesn't show that the lock is asyncio's.
 - Nothing visible picks the lock's object, as in `(await next_courier()).lock`.
 - The lock lets two tasks in, as a reader's lock does, or an RLock that's passed in or made by a factory. Or each run replaces it with a new one.
 - A task waits on a `Condition(lock)`, which lets go of the `lock` that it holds.

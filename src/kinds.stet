@@ -16,6 +16,7 @@ pub type Kind =
 
 pub type Latch =
   | plain
+  | awaited    // taken only when its acquire() is awaited
   | reentrant  // lets in every task of its thread
 
 pub fn Kind.element(self) -> Kind {
@@ -216,7 +217,11 @@ pub fn Kinds.of_variable(self, owner: ScopeId, name: Str) -> Kind {
 }
 
 pub fn Kinds.of_attribute(self, class: ScopeId?, name: Str) -> Kind {
-  known = class else return if @latches.has(name) { :lock(:plain) } else { :unknown }
+  known = class else {
+    latches = @latches.get(name) else return :unknown
+    return :lock(if latches.all(latch => latch is :awaited) { :awaited } else { :plain })
+  }
+
   own = clearest(@lineage(known).map(each => @of_variable(each, name)))
   if own is not :unknown { return own }
 
@@ -352,16 +357,17 @@ fn Kinds.of_expr(self, id: ScopeId, expr: ExprId) -> Kind {
 // What a call of `callee` returns, if that's a constructor.
 pub fn Kinds.made_by(self, id: ScopeId, callee: Kind, arguments: [Argument]) -> Kind {
   if callee is :defined(class) and @project.scope(class).kind is :class_body {
-    return if @project.scope(class).name.ends_with("Lock") {
-      :lock(:plain)
-    } else {
-      :instance(class)
-    }
+    if not @project.scope(class).name.ends_with("Lock") { return :instance(class) }
+    is_awaited =
+      @project.definitions(class, "acquire").any(each => @project.scope(each).kind is :coroutine)
+    return :lock(if is_awaited { :awaited } else { :plain })
   }
 
   :external(path) = callee else return :unknown
   name = path.last() else return :unknown
   is_for_threads = path is ["RLock"] | ["threading" | "_thread" | "multiprocessing", _, ..]
+  lock: Kind =
+    :lock(if path.any(word => word is "asyncio" | "trio" | "anyio") { :awaited } else { :plain })
   match name {
     "RLock" if is_for_threads => :lock(:reentrant)
 
@@ -370,11 +376,11 @@ pub fn Kinds.made_by(self, id: ScopeId, callee: Kind, arguments: [Argument]) -> 
       is_reentrant = arguments.all(each => @of_expr(id, each.value) is :lock(:reentrant))
       :lock(if is_reentrant { :reentrant } else { :plain })
     }
-    "Condition" => :lock(:plain)
+    "Condition" => lock
     "Semaphore" | "BoundedSemaphore" => {
       admits_one =
         arguments.all(each => @project.source_of(id).exprs[each.value].form == :constant("1"))
-      if admits_one { :lock(:plain) } else { :foreign }
+      if admits_one { lock } else { :foreign }
     }
     "defaultdict" => :holding(
       arguments.first().map(each => @made_by(id, @of_expr(id, each.value), [])) else :unknown
@@ -385,7 +391,7 @@ pub fn Kinds.made_by(self, id: ScopeId, callee: Kind, arguments: [Argument]) -> 
     }
     "dict" | "list" | "set" | "deque" => :holding(:unknown)
     "Any" => :unknown
-    _ if name.ends_with("Lock") => :lock(:plain)
+    _ if name.ends_with("Lock") => lock
     else => if name.get(0) is some('A'..='Z') { :foreign } else { :unknown }
   }
 }

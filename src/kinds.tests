@@ -20,13 +20,13 @@ test kind_set_by {
   "self.x = given"                       => :instance(1)
   "self.x: Optional[Parcel] = None"      => :instance(1)
   "self.x: dict[str, 'Parcel'] = dict()" => :holding(:instance(1))
-  "self.x = asyncio.Lock()"              => :lock(:plain)
-  "self.x = Latch()"                     => :lock(:plain)
-  "self.x = asyncio.Semaphore(1)"        => :lock(:plain)
+  "self.x = asyncio.Lock()"              => :lock(:awaited)
+  "self.x = Latch()"                     => :lock(:awaited)
+  "self.x = asyncio.Semaphore(1)"        => :lock(:awaited)
   "self.x = asyncio.Semaphore(5)"        => :foreign
   "self.x: asyncio.Semaphore = make()"   => :foreign
-  "self.x = defaultdict(asyncio.Lock)"   => :holding(:lock(:plain))
-  "self.y, self.x = 0, Latch()"          => :lock(:plain)
+  "self.x = defaultdict(asyncio.Lock)"   => :holding(:lock(:awaited))
+  "self.y, self.x = 0, Latch()"          => :lock(:awaited)
   "self.x = make()"                      => :unknown
   "other.x = Parcel()"                   => :unknown
 }

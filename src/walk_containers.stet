@@ -47,10 +47,10 @@ fn Walker.put(
   for value in values.last_items(1) {
     @trace.objects.lend(container.object, an_item, @trace.object(value))
 
-    // Otherwise its name could pass it off as a lock that keeps tasks out.
-    if @kind(@trace.object(value)) is :lock(:reentrant) {
+    // The container's name may say that it holds locks, but not what sort they are.
+    if @kind(@trace.object(value)) is :lock(latch) and latch is not :plain {
       item = @trace.objects.item(container.object, key.map(id => @trace.object(id)))
-      @trace.objects.get(item).kind = :lock(:reentrant)
+      if @trace.objects.is_lock(item) { @trace.objects.get(item).kind = :lock(latch) }
     }
   }
 

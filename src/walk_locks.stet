@@ -33,6 +33,28 @@ fn Walker.take_lock(edit self, id: ObjectId, is_awaited: Bool) {
   if is_awaited or not may_be_reentrant { @hold(id) }
 }
 
+// An acquire() that was called earlier takes its lock once it's awaited.
+fn Walker.finish_acquiring(edit self, result: ValueId) {
+  objects = @trace.objects
+  awaited = reached([@trace.object(result)], id => match objects.origin(id) {
+    :returned(
+      "await" | "gather" | "wait_for" | "shield" | "create_task" | "ensure_future",
+      inputs,
+    ) => inputs
+    else => []
+  })
+
+  locks = awaited.filter_map(id => if objects.origin(id) is :returned("acquire", [lock]) {
+    lock
+  } else {
+    none
+  })
+
+  for lock in locks {
+    if @kind(lock) is :lock(:awaited) { @hold(lock) }
+  }
+}
+
 fn Walker.release(edit self, lock: Lock) {
   at = @trace.flow.locks.find_last_where(held => held == lock)
     else @trace.flow.locks.find_last_where(held => held.cell.field == lock.cell.field)
@@ -53,6 +75,8 @@ fn Walker.lock_method(
 
   shared = @shared_lock(lock)
   match name {
+    "acquire" if use is not :awaited and @kind(lock) is :lock(:awaited) =>
+      return @found([], :returned("acquire", [lock]))
     "acquire" => {
       if use is :awaited { @pause(at) }
       @take_lock(lock, use is :awaited)

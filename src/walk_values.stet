@@ -24,6 +24,7 @@ fn Walker.evaluate(edit self, id: ExprId) -> ValueId {
     :call(callee, arguments) => @call(id, callee, arguments, :plain)
     :awaited(inner) => {
       result = @wait_for(inner)
+      @finish_acquiring(result)
       @note_awaited(result)
       result
     }

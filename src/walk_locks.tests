@@ -245,3 +245,16 @@ test "an asynchronous lock is taken just when its acquire is awaited, sooner or 
   class = each("asyncio.Lock", "asyncio.Condition", "asyncio.Semaphore", "trio.Lock", "OwnLock")
   expect races_under(class, "{taking}\n  if True:") == not is_awaited
 }
+
+test "a lock that each run replaces protects nothing" {
+  expect mismatch("""
+    import asyncio
+    class Depot:
+        async def hire(self):
+            self.lock = asyncio.Lock()
+            async with self.lock:
+                if self.van is None:  # R
+                    self.van = await find_van()  # P W A
+    """)
+    == none
+}

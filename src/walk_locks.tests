@@ -258,3 +258,56 @@ test "a lock that each run replaces protects nothing" {
     """)
     == none
 }
+
+test "a new lock protects only if it's stored just when there's none" {
+  (making, taken, is_new_each_time) = each(
+    ("PLACE = Lock()", "PLACE", true),
+    ("mine = PLACE = Lock()", "mine", true),
+    ("mine = Lock(); PLACE = mine", "mine", true),
+    ("self.count, PLACE = 0, Lock()", "PLACE", true),
+    ("self._renew(parcel)", "PLACE", true),
+    ("PLACE = Lock(); await warm_up()", "PLACE", true),
+    ("if not PLACE: PLACE = Lock()", "PLACE", false),
+    ("if not PLACE: self._renew(parcel)", "PLACE", false),
+    ("if not self.is_ready: self.is_ready, PLACE = True, Lock()", "PLACE", false),
+    ("PLACE = PLACE or Lock()", "PLACE", false),
+    ("self.other_lock = Lock()", "PLACE", false),
+  )
+
+  code = """
+    from asyncio import Lock
+    lock, locks = None, dict()
+    class Depot:
+     def _renew(self, parcel):
+      global lock
+      PLACE = Lock()
+     async def dispatch(self, parcel):
+      global lock
+      {making}
+      {each("async with TAKEN:", "if await TAKEN.acquire():").replace("TAKEN", taken)}
+       if parcel.courier is None: parcel.courier = await plan()
+    """
+
+  place = each("lock", "self.lock", "parcel.lock", "locks[parcel.id]")
+  expect is_reported(code.replace("PLACE", place)) == is_new_each_time
+}
+
+test "a lock that's made once protects, even if its maker takes it next" {
+  (name, making) = each(
+    ("main", "global lock; lock = Lock()"),
+    ("serve", "lock = Lock()"),
+    ("serve", "global lock\n if lock: return\n lock = Lock()"),
+  )
+
+  expect not is_reported("""
+    from asyncio import Lock
+    async def {name}():
+     {making}
+     parcel = Parcel()
+     async def cancel():
+      async with lock: parcel.courier = None
+     create_task(cancel())
+     async with lock:
+      if parcel.courier is None: parcel.courier = await plan()
+    """)
+}

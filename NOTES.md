@@ -2,7 +2,6 @@
 
 ## Open questions
 - **Does checking one item check its container again?** It does, since a condition checks all that it mentions. So `key in cache` counts as a second check of `len(cache) < 9`, though the cache may have filled up. The other way round doesn't count. Nor is `if cache[key].expired` reported after `key in cache` and a pause, though the key may be gone.
-- **Does every lock keep other tasks out?** Each is taken to. But a lock that each run replaces is new each time. Those races are missed.
 
 ## Rules that must always hold
 1. Every finding names a read, a pause, a competing write and a later action that relies on the read, in an order that the code allows.
@@ -61,6 +60,7 @@
 - A lock is an object of a class whose name ends in Lock, a Condition or a Semaphore of 1. So is anything else that has the word lock, locks or mutex in its name, unless it's known to be a container or another library's object.
 - A `multiprocessing.RLock` is no lock either, and nor is a `threading.Condition` that makes or is given an RLock. On an object of unknown class, a lock that's taken without `await` or `async` counts as an RLock if any class has one by that name.
 - A lock needs its `acquire()` awaited if it's asyncio's, trio's or anyio's, or its class's `acquire` is async. It's held from that await on, which may be of a task or a `gather` that was given the call. A lock that's known only by its name is taken by the call.
+- A lock is new in each run if every way to taking it stores a new one, or a new container of them, with no check of that place first. That's not so in a task that runs once, outside a loop, or in an object that the task made.
 - A task that chooses between two differently named locks, or between a lock and something else, holds neither for certain, so neither protects.
 - A lock that a task makes and keeps to itself protects nothing, and a Condition isn't held while it's waited for.
 - README.md says which lock protects what. A lock with several keys protects only data that they all pick, and both tasks have to pick it in the same way, so `locks[parcel.id]` isn't `locks[parcel.zone]`.

@@ -75,6 +75,7 @@ A lock protects only when both tasks hold that very lock. Code can't always show
 - **A lock that a decorator's wrapper holds** around the call counts as held by the decorated function, by the same rule. A decorator that isn't in the files that are read protects nothing.
 - **A `threading.RLock`** lets in every task of its thread, so it counts as no lock.
 - **An asyncio lock** isn't taken by an `acquire()` that's never awaited.
+- **A lock that each run makes anew** and stores before taking it protects nothing. One that's made only when there's none does protect.
 
 The rule has limits. It misses a race where:
 - The same thing picks the lock and the data, but other things lead to that data too. `order.lock` passes for `stock[order.sku]`, though two orders may have one sku.
@@ -82,7 +83,8 @@ The rule has limits. It misses a race where:
 - Two different locks are passed in under one name, as `ann.lock` and `bob.lock` may be.
 - An `acquire()` isn't awaited, and the code doesn't show that the lock is asyncio's.
 - Nothing visible picks the lock's object, as in `(await next_courier()).lock`.
-- The lock lets two tasks in, as a reader's lock does, or an RLock that's passed in or made by a factory. Or each run replaces it with a new one.
+- The lock lets two tasks in, as a reader's lock does, or an RLock that's passed in or made by a factory.
+- The lock is replaced on only some paths, or by a task that doesn't then take it.
 - A task waits on a `Condition(lock)`, which lets go of the `lock` that it holds.
 
 It reports safe code where:

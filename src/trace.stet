@@ -32,6 +32,7 @@ pub data Flow {
   variables: Map<Variable, ValueId> = Map(),
   guards: List<Guard> = [],
   locks: List<Lock> = [],
+  renewed: List<ObjectId> = [],  // the new locks that this run has stored, and their places
 }
 
 pub fn Flow.is_dead(self) -> Bool { @ends.is_empty() }
@@ -165,6 +166,15 @@ fn Trace.forget_verdicts(edit self, write: Write) {
   }
 }
 
+// Whether the code got here by a check of the place that's written.
+pub fn Trace.has_checked(self, write: Write) -> Bool {
+  @flow.guards.any(
+    guard => @checks[guard.check].reads.any(
+      id => @steps[id].event is :read(read) and write.settles(read)
+    )
+  )
+}
+
 // Records that the code tests a value. Returns the check's number, for a Guard.
 pub fn Trace.check(edit self, condition: ValueId) -> ignorable Size {
   verdict = @value(@object(condition), [condition])
@@ -253,6 +263,7 @@ pub fn Trace.merged(edit self, take a: Flow, take b: Flow) -> Flow {
 
   for end in b.ends { a.ends.push_unique(end) }
   a.locks.retain(lock => b.locks.has(lock))
+  a.renewed.retain(id => b.renewed.has(id))
   a
 }
 

@@ -57,6 +57,7 @@ fn Walker.try_decorator(edit self, decorator: ExprId, function: ScopeId) {
     .filter(((wrapper, _)) => wrapper != function)
   alike = wrappers.filter(((id, _)) => @project.scope(id).kind == @project.scope(function).kind)
   @trace.objects.publish_all()
+  @trace.flow.renewed.clear()  // Decorating happens once.
   for (wrapper, this) in if alike.is_empty() { wrappers } else { alike } {
     var given = List<ValueId>()
     if @kinds.receiver(function) is some(name) {

@@ -20,7 +20,23 @@ fn Walker.shared_lock(self, id: ObjectId) -> Lock? {
   Lock { cell: try objects.get(id).home, object: id }
 }
 
+// A lock that each run makes and stores is that run's alone, unless it's made only when there's
+// none. The steps from `first` on are those that stored `object`.
+fn Walker.note_renewal(edit self, first: StepId, object: ObjectId) {
+  if @trace.objects.origin(object) is not :made(_, _)
+      or @kind(object) is not :lock(_) | :holding(:lock(_)) {
+    return
+  }
+
+  is_once =
+    @trial is none and @open_loops == 0 and (is_program(@project, @stack[0]) or @main is not none)
+  some(:write(write)) = @trace.steps[first..].last()?.event else return
+  if is_once or write.cell.is_own or @trace.has_checked(write) { return }
+  @trace.flow.renewed.extend([object, write.place.path[write.place.path.size - 1]])
+}
+
 fn Walker.hold(edit self, id: ObjectId) {
+  if @trace.objects.path(id).any(each => @trace.flow.renewed.has(each)) { return }
   if @shared_lock(id) is some(lock) { @trace.flow.locks.push(lock) }
 }
 

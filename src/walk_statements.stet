@@ -62,7 +62,7 @@ fn Walker.assign(edit self, targets: [ExprId], expr: ExprId) {
       and @expr(expr).form is :sequence(parts)
       and names.size == parts.size {
     values = parts.map(part => @evaluate(part))
-    for at, name in names { @store(name, values[at]) }
+    for at, name in names { @assign_to(name, values[at]) }
     return
   }
 
@@ -70,7 +70,13 @@ fn Walker.assign(edit self, targets: [ExprId], expr: ExprId) {
   was_keeping = replace(edit @is_keeping_result, is_kept)
   value = @evaluate(expr)
   @is_keeping_result = was_keeping
-  for target in targets { @store(target, value) }
+  for target in targets { @assign_to(target, value) }
+}
+
+fn Walker.assign_to(edit self, target: ExprId, value: ValueId) {
+  first = @trace.steps.size
+  @store(target, value)
+  @note_renewal(first, @trace.object(value))
 }
 
 fn Walker.branch(edit self, condition: ExprId, if_true: BlockId, if_false: BlockId) {

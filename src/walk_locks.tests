@@ -311,3 +311,17 @@ test "a lock that's made once protects, even if its maker takes it next" {
       if parcel.courier is None: parcel.courier = await plan()
     """)
 }
+
+test "waiting on a condition lets go of the lock that it was given" {
+  expect mismatch("""
+    import asyncio
+    lock = asyncio.Lock()
+    changed = asyncio.Condition(lock)
+    async def take(shelf):
+        async with lock:
+            if not shelf.count:  # R
+                await changed.wait()  # P
+                shelf.count -= 1  # W A
+    """)
+    == none
+}

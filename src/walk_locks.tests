@@ -325,3 +325,58 @@ test "waiting on a condition lets go of the lock that it was given" {
     """)
     == none
 }
+
+// Ways to give a condition a lock: at the top level, in Depot's constructor, and the two names.
+fn each_condition() -> (Text, Text, Text, Text) {
+  each(
+    ("lock = Lock(); changed = Condition(lock)", "pass", "lock", "changed"),
+    ("lock = Lock()", "self.changed = Condition(lock=lock)", "lock", "self.changed"),
+    ("", "self.lock = Lock(); self.changed = Condition(self.lock)", "self.lock", "self.changed"),
+    ("", "self.gate = mine = Lock(); self.changed = Condition(mine)", "self.gate", "self.changed"),
+    ("", "self.lock = given; self.changed = Condition(given)", "self.lock", "self.changed"),
+    (
+      "class Parcel:\n def __init__(self): self.lock = Lock(); self.moved = Condition(self.lock)",
+      "pass",
+      "parcel.lock",
+      "parcel.moved",
+    ),
+  )
+}
+
+test "a wait lets go of its condition's lock, and of no other, until it's over" {
+  (top, init, lock, condition) = each_condition()
+  (held, waiting, races) = each(
+    (lock, "await {condition}.wait()", true),
+    (lock, "await wait_for({condition}.wait(), 5)", true),
+    ("OUTER, {lock}", "await {condition}.wait()", false),
+    (lock, "await self.ready.wait()", false),
+  )
+
+  code = """
+    from asyncio import Condition, Lock, wait_for
+    OUTER = Lock()
+    {top}
+    class Depot:
+     def __init__(self, given): {init}
+     async def dispatch(self, parcel):
+      async with {held}:
+       BEFORE
+       if parcel.courier is None:
+        BETWEEN
+        parcel.courier = 1
+    """
+
+  expect is_reported(code.replace("BEFORE", "pass").replace("BETWEEN", waiting)) == races
+  expect not is_reported(code.replace("BEFORE", waiting).replace("BETWEEN", "await plan()"))
+}
+
+test "a wait on a condition whose lock isn't shown may let go of any" {
+  expect is_reported("""
+    import asyncio
+    async def take(shelf, lock, changed: asyncio.Condition):
+        async with lock:
+            if not shelf.count:
+                await changed.wait()
+                shelf.count -= 1
+    """)
+}

@@ -76,6 +76,7 @@ A lock protects only when both tasks hold that very lock. Code can't always show
 - **A `threading.RLock`** lets in every task of its thread, so it counts as no lock.
 - **An asyncio lock** isn't taken by an `acquire()` that's never awaited.
 - **A lock that each run makes anew** and stores before taking it protects nothing. One that's made only when there's none does protect.
+- **Waiting on a `Condition(lock)`** lets go of `lock`.
 
 The rule has limits. It misses a race where:
 - The same thing picks the lock and the data, but other things lead to that data too. `order.lock` passes for `stock[order.sku]`, though two orders may have one sku.
@@ -85,7 +86,6 @@ The rule has limits. It misses a race where:
 - Nothing visible picks the lock's object, as in `(await next_courier()).lock`.
 - The lock lets two tasks in, as a reader's lock does, or an RLock that's passed in or made by a factory.
 - The lock is replaced on only some paths, or by a task that doesn't then take it.
-- A task waits on a `Condition(lock)`, which lets go of the `lock` that it holds.
 
 It reports safe code where:
 - Callers that weren't read always pass the same object or key.

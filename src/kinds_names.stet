@@ -1,4 +1,5 @@
-// Second names: an attribute that's only ever assigned one global is that global.
+// Second names: an attribute that's only ever assigned one global is that global, and a
+// Condition stands for the lock that it's given.
 part of kinds
 
 // Whose attribute is assigned.
@@ -7,8 +8,13 @@ type Assignee =
   | below(ScopeId)  // any subclass's
   | some_object     // one whose class isn't known
   | any_object
+  | variable(ScopeId)
 
-type Assigned = global(Meaning) | other
+type Assigned = global(Meaning) | condition(Route) | nothing | other
+
+// The way to a condition's lock: by these attributes, from a variable or else from the condition's
+// own object.
+pub data Route { start: Meaning?, names: List<Text> = [] }
 
 fn Kinds.find_second_names(edit self) {
   for id in 0..@project.scope_count() {
@@ -31,7 +37,12 @@ fn Kinds.find_second_names(edit self) {
 
 fn Kinds.assignees(self, id: ScopeId, binding: Binding) -> List<Assignee> {
   owner: Kind = match binding.of {
-    none => :defined(id)
+    none if @project.scope(id).kind is :class_body => :defined(id)
+    none => {
+      :variable(scope, name) = @project.lookup(id, binding.name) else return []
+      is_shared = @project.scope(scope).kind is :module or @project.is_captured(scope, name)
+      return if is_shared { [:variable(scope)] } else { [] }
+    }
     some("") => :unknown
     some(variable) => @of_meaning(@project.lookup(id, variable))
   }
@@ -48,7 +59,11 @@ fn Kinds.assignees(self, id: ScopeId, binding: Binding) -> List<Assignee> {
 
 fn Kinds.value_of(self, id: ScopeId, binding: Binding) -> Assigned? {
   match binding.to {
-    :assigned(value) => if @global_in(id, value) is some(global) { :global(global) } else { :other }
+    :assigned(value) => {
+      if @global_in(id, value) is some(global) { return :global(global) }
+      if @lock_given(id, binding, value) is some(route) { return :condition(route) }
+      if @project.source_of(id).exprs[value].form == :constant("None") { :nothing } else { :other }
+    }
     :unknown => :other
     :annotated(_) if @takes_its_fields(id) => :other
     :annotated(_) | :definition(_) | :imported(_) => none
@@ -80,17 +95,68 @@ fn Kinds.global_in(self, id: ScopeId, expr: ExprId) -> Meaning? {
   }
 }
 
-// What the attribute is assigned, if that's always the same. With no class, it's any object's.
-fn Kinds.only_assigned(self, class: ScopeId?, name: Str) -> Assigned? {
-  assignees: List<Assignee> = if class is some(known) {
-    @kin(known).map(each => Assignee.of_class(each)) + [Assignee.below(known), :some_object]
-  } else {
-    [:any_object]
+// The lock in `Condition(lock)`, if that's what `value` is.
+fn Kinds.lock_given(self, id: ScopeId, binding: Binding, value: ExprId) -> Route? {
+  :call(callee, [first, ..]) = @project.source_of(id).exprs[value].form else return none
+  if not is_given_a_lock(@of_expr(id, callee), first) { return none }
+  @route_to(id, binding.of, first.value)
+}
+
+pub fn is_given_a_lock(callee: Kind, first: Argument) -> Bool {
+  callee is :external([.., "Condition"]) and first.label is none | some("lock")
+}
+
+// `owner` is the variable whose object keeps the condition.
+fn Kinds.route_to(self, id: ScopeId, owner: Text?, lock: ExprId) -> Route? {
+  if @global_in(id, lock) is some(global) { return Route { start: global } }
+  match @project.source_of(id).exprs[lock].form {
+    :attribute(outer, name) => {
+      route = try @route_to(id, owner, outer)
+      Route { ..route, names: route.names + [name] }
+    }
+    :variable(name) if name == owner => Route { start: none }
+    :variable(name) if @project.scope(id).kind is :class_body => Route {
+      start: none,
+      names: [name],
+    }
+    :variable(name) => {
+      meaning = @project.lookup(id, name)
+      if owner is none or meaning != :variable(id, name) { return Route { start: meaning } }
+      if @attribute_for(id, owner, name) is some(kept) {
+        return Route { start: none, names: [kept] }
+      }
+
+      // A local's lock is the object's own, though no attribute has it.
+      is_passed = @project.scope(id).parameters.any(each => each.name == name)
+      if is_passed {
+        Route { start: meaning }
+      } else {
+        Route { start: none, names: ["{name} in {id}"] }
+      }
+    }
+    else => none
+  }
+}
+
+// The attribute of `owner` that the function gives the same value as this local variable.
+fn Kinds.attribute_for(self, id: ScopeId, owner: Text?, variable: Str) -> Text? {
+  (bindings, exprs) = (@project.scope(id).bindings, @project.source_of(id).exprs)
+  for each in bindings {
+    :assigned(value) = each.to else continue
+    is_same = exprs[value].form == :variable(variable)
+      or bindings.has(Binding { of: none, name: variable, to: each.to })
+    if each.of == owner and is_same { return each.name }
   }
 
+  none
+}
+
+// What they're assigned, if that's always the same.
+fn Kinds.only_assigned(self, assignees: [Assignee], name: Str, may_be_none: Bool) -> Assigned? {
   var only: Assigned? = none
   for assignee in assignees {
     for value in @assigned.get((assignee, name)) else continue {
+      if may_be_none and value is :nothing { continue }
       if only is some(before) and before != value { return none }
       only = value
     }
@@ -99,8 +165,26 @@ fn Kinds.only_assigned(self, class: ScopeId?, name: Str) -> Assigned? {
   only
 }
 
+// Those whose assignments may be of an attribute of this class. With no class, that's any object.
+fn Kinds.sharers(self, class: ScopeId?) -> List<Assignee> {
+  known = class else return [:any_object]
+  @kin(known).map(each => Assignee.of_class(each)) + [Assignee.below(known), :some_object]
+}
+
 pub fn Kinds.global_behind(self, class: ScopeId?, name: Str) -> Meaning? {
-  if @only_assigned(class, name) is some(:global(meaning)) { meaning } else { none }
+  :global(meaning) = try @only_assigned(@sharers(class), name, may_be_none: false) else return none
+  meaning
+}
+
+pub fn Kinds.lock_of_attribute(self, class: ScopeId?, name: Str) -> Route? {
+  :condition(route) = try @only_assigned(@sharers(class), name, may_be_none: true) else return none
+  route
+}
+
+pub fn Kinds.lock_of_variable(self, owner: ScopeId, name: Str) -> Route? {
+  :condition(route) =
+    try @only_assigned([:variable(owner)], name, may_be_none: true) else return none
+  route
 }
 
 // The containers that the attribute may be, if its object's class isn't known.

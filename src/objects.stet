@@ -15,6 +15,7 @@ pub data Object {
   home: Cell? = none,             // where other tasks find it, which also names its items
   other_names: List<Field> = [],  // what else they may call it
   element: ObjectId? = none,      // what a private container is known to hold
+  inner_lock: ObjectId? = none,   // what a new Condition was given
   literal: Text? = none,
   // whether it's a constant in a loop's first round, and unknown after that
   is_carried: Bool = false,

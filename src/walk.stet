@@ -12,7 +12,7 @@ part walk_starts
 part walk_decorators
 
 import ./field { Field, Owner }
-import ./kinds { Kind, Kinds }
+import ./kinds { Kind, Kinds, Route, is_given_a_lock }
 import ./lock { Lock }
 import ./objects { Object, Objects, Origin, Sharing, an_item, reached, sounds_like_lock }
 import ./project { Meaning, Project, ScopeId }

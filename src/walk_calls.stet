@@ -108,7 +108,13 @@ fn Walker.call_function(
     return @unknown_call(at, function, text, arguments, use)
   }
 
-  @construct(at, made, arguments, arguments.map(argument => @evaluate(argument.value)))
+  given = arguments.map(argument => @evaluate(argument.value))
+  result = @construct(at, made, arguments, given)
+  if arguments is [first, ..] and is_given_a_lock(callee, first) {
+    @trace.objects.get(@trace.object(result)).inner_lock = @trace.object(given[0])
+  }
+
+  result
 }
 
 fn Walker.wait_for(edit self, awaitable: ExprId) -> ValueId {

@@ -245,8 +245,7 @@ fn Walker.adopt(
     :definition(scope) => @reach_meaning(:definition(scope), "").object
     :external(path) => @reach_meaning(:external(path), "").object
     :variable(owner, name) => @reach_meaning(:variable(owner, name), "").object
-    :attribute(_, name) =>
-      @reach_attribute(Reach { object: inputs[0], text: "", known: 1 }, name).object
+    :attribute(_, name) => @attribute_of(inputs[0], name)
     :item(_, _) => @trace.objects.item(inputs[0], inputs.get(1))
     :either(_, _) => @trace.objects.either(inputs[0], inputs[1])
     :worked_out(operator, _) => @trace.objects.made(:worked_out(operator, inputs), :private)

@@ -78,6 +78,58 @@ fn Walker.release(edit self, lock: Lock) {
   @trace.flow.locks.remove(at)
 }
 
+// A lock, and then the others that taking it takes.
+fn Walker.names_of(edit self, lock: ObjectId) -> List<ObjectId> {
+  var names: List<ObjectId> = [lock]
+  while @lock_behind(names[names.size - 1]) is some(next)
+      and names.size < lock_name_limit
+      and not names.has(next) {
+    names.push(next)
+  }
+
+  names
+}
+
+// Ends a chain that has no end, as `self.changed = Condition(self.parent.changed)` seems to have.
+const lock_name_limit = 8
+
+fn Walker.lock_behind(edit self, lock: ObjectId) -> ObjectId? {
+  match copy @trace.objects.origin(lock) {
+    :attribute(owner, name) =>
+      @follow_route(try @kinds.lock_of_attribute(@class_of(owner), name), owner)
+    :variable(scope, name) => @follow_route(try @kinds.lock_of_variable(scope, name), lock)
+    else => @trace.objects.get(lock).inner_lock
+  }
+}
+
+fn Walker.follow_route(edit self, route: Route, owner: ObjectId) -> ObjectId {
+  var object = if route.start is some(meaning) { @reach_meaning(meaning, "").object } else { owner }
+  for name in route.names { object = @attribute_of(object, name) }
+  object
+}
+
+fn Walker.let_go(edit self, id: ObjectId) {
+  for name in @names_of(id) {
+    if @shared_lock(name) is some(lock) { @release(lock) }
+  }
+}
+
+// A Condition lets go of its lock while it waits. The task must hold that, so if the code doesn't
+// show which lock it is, it may be any that's held.
+fn Walker.wait_on(edit self, at: ExprId, condition: ObjectId) {
+  before = copy @trace.flow.locks
+  @let_go(condition)
+  if @trace.flow.locks == before
+      and @kind(condition) is :lock(_)
+      and @lock_behind(condition) is none {
+    @trace.flow.locks.clear()
+  }
+
+  was_held = @trace.flow.locks != before
+  @pause(at)
+  if was_held { @trace.flow.locks = before } else { @hold(condition) }
+}
+
 // Returns none, having done nothing, if it's not a lock's method.
 fn Walker.lock_method(
   edit self,
@@ -89,7 +141,6 @@ fn Walker.lock_method(
 ) -> ValueId? {
   if not @trace.objects.is_lock(lock) { return none }
 
-  shared = @shared_lock(lock)
   match name {
     "acquire" if use is not :awaited and @kind(lock) is :lock(:awaited) =>
       return @found([], :returned("acquire", [lock]))
@@ -97,13 +148,9 @@ fn Walker.lock_method(
       if use is :awaited { @pause(at) }
       @take_lock(lock, use is :awaited)
     }
-    "release" => if shared is some(held) { @release(held) }
-
-    // A Condition lets go of its lock while it waits.
+    "release" => @let_go(lock)
     "wait" | "wait_for" if use is :awaited => {
-      if shared is some(held) { @release(held) }
-      @pause(at)
-      @hold(lock)
+      @wait_on(at, lock)
       if arguments is [predicate] and @kind(@reach(predicate.value).object) is :defined(function) {
         _ = @trace.split(@follow(at, function, []))
       }

@@ -333,7 +333,12 @@ fn each_condition() -> (Text, Text, Text, Text) {
     ("lock = Lock()", "self.changed = Condition(lock=lock)", "lock", "self.changed"),
     ("", "self.lock = Lock(); self.changed = Condition(self.lock)", "self.lock", "self.changed"),
     ("", "self.gate = mine = Lock(); self.changed = Condition(mine)", "self.gate", "self.changed"),
-    ("", "self.lock = given; self.changed = Condition(given)", "self.lock", "self.changed"),
+    (
+      "",
+      "self.lock = given_lock; self.changed = Condition(given_lock)",
+      "self.lock",
+      "self.changed",
+    ),
     (
       "class Parcel:\n def __init__(self): self.lock = Lock(); self.moved = Condition(self.lock)",
       "pass",
@@ -357,7 +362,7 @@ test "a wait lets go of its condition's lock, and of no other, until it's over" 
     OUTER = Lock()
     {top}
     class Depot:
-     def __init__(self, given): {init}
+     def __init__(self, given_lock): {init}
      async def dispatch(self, parcel):
       async with {held}:
        BEFORE

@@ -205,6 +205,11 @@ fn Walker.reach_attribute(edit self, take base: Reach, name: Str) -> Reach {
   Reach { ..base, object, text, through: none }
 }
 
+// Finds an attribute without reading it.
+fn Walker.attribute_of(edit self, owner: ObjectId, name: Str) -> ObjectId {
+  @reach_attribute(Reach { object: owner, text: "", known: 1 }, name).object
+}
+
 // Even a new object shares the containers that its class keeps. But a base class that wasn't read,
 // such as pydantic's, may copy an annotated default for each object.
 fn Walker.is_kept_by_class(self, class: ScopeId, name: Str) -> Bool {

@@ -46,6 +46,8 @@ pub fn mismatch_in(files: [(Str, Str)]) -> Text? {
   if is_match { none } else { "found {races.size}: {found.keys()} in {files}" }
 }
 
-pub fn is_reported(code: Str) -> Bool {
-  not search.find_races(schedule.schedule_of(project_of([("a.py", code)])).tasks).is_empty()
+pub fn count_of(code: Str) -> Size {
+  search.find_races(schedule.schedule_of(project_of([("a.py", code)])).tasks).size
 }
+
+pub fn is_reported(code: Str) -> Bool { count_of(code) > 0 }

@@ -3,6 +3,7 @@ part walk_statements
 part walk_values
 part walk_places
 part walk_containers
+part walk_operators
 part walk_futures
 part walk_locks
 part walk_calls

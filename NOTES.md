@@ -22,6 +22,7 @@
 - A function that nothing calls, that's passed around, or that's public and has a decorator such as a route is a task that may run many times at once. Plain functions count as writers.
 - A function that's only called by others runs as part of their tasks, with their locks. Trying a public one on a new object, as a test does, doesn't count as such a call.
 - A call of an abstract method runs any one of its overrides, if there are up to eight. A method is abstract if it always raises NotImplementedError, always raises and is overridden, or is an empty `@abstractmethod`. Any other method is taken to be that of the class that's known, or else that of the one mixin beside it that has it.
+- Where a class has its own `__contains__`, its `__getitem__`, `__setitem__` and `__delitem__` are followed too, unless they pass the work to a base that wasn't read. An object of unknown class has its `in` followed only if the task also calls a method on it that just that class has.
 - Awaiting a coroutine that has no pause of its own counts as a pause, since it's often a stub. It doesn't if that coroutine writes shared data and no subclass overrides it.
 - A function under `@contextmanager` or `@asynccontextmanager` runs up to its yield before the body of the `with`, and the rest runs after it. Each half of an async one is a pause as an await is, but just letting go of a lock isn't.
 - A coroutine that's called and not awaited is a task, and holds none of its starter's locks. It overlaps itself if it's started twice, in a loop, or by a task that overlaps itself.

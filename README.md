@@ -45,7 +45,7 @@ examples/dispatch.py:27: self.free_vans may be stale by line 29
 To mend a finding, check again after the last pause, claim the data before the first, or hold one lock from the check to the action and around every write.
 
 ## What it sees
-- **Facts** about attributes, globals, closures' variables and the items of containers. They're followed through local variables, flags, helpers, properties and imports.
+- **Facts** about attributes, globals, closures' variables and the items of containers. They're followed through local variables, flags, helpers, properties, imports and a class's own `__contains__`.
 - **Mixins.** Two classes share their fields when some class inherits from both. A common parent isn't enough.
 - **Second names.** An attribute that's only ever assigned one global is that global, as after `self.pending = JOBS`.
 - **Pauses** at `await`, `async for`, `async with` and an async generator's `yield`.

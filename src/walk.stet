@@ -51,6 +51,8 @@ type Walker {
   work: Int = 0,
   open_tries: Size = 0,
   is_probing: Bool = false,  // whether a missing item would be caught
+  hints: Hints = Map(),
+  askings: List<Asking> = [],
 }
 
 type Jump = returned | raised | broke | continued
@@ -115,11 +117,12 @@ fn Walker.new(
 
 fn walked(project: Project, kinds: Kinds, wrappers: Wrappers, launch: Launch) -> (Walker, Passed) {
   // Guards are slow to keep, and a plain function needs them only if it runs the event loop.
-  var depth_limit = first_depth_limit
+  var depth_limit = first_depth_limit, hints = Hints()
   var may_pause = project.scope(launch.function).kind is not :function
   loop {
     var walker = Walker(project, kinds, wrappers, launch.function, depth_limit)
     walker.trace.keeps_distant_guards = may_pause
+    walker.hints = copy hints
     passed = walker.receive(launch.arguments)
     walker.enter(passed)
     if walker.can_pause() and not may_pause {
@@ -127,6 +130,7 @@ fn walked(project: Project, kinds: Kinds, wrappers: Wrappers, launch: Launch) ->
       continue
     }
 
+    if walker.can_pause() and walker.add_hints(edit hints) { continue }
     if not walker.can_pause() or walker.work <= work_limit { return (walker, passed) }
     depth_limit = walker.deepest * 2 / 3
   }

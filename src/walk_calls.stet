@@ -38,8 +38,9 @@ fn Walker.call(edit self, at: ExprId, callee: ExprId, arguments: [Argument], use
     is_unbound =
       @kind(receiver.object) is :defined(_) and not @kinds.has_decorator(method, "classmethod")
     this = @load(receiver, at)
-    if @call_overrides(at, method, this, arguments, use) is some(result) { return result }
-    return @call_defined(at, method, if is_unbound { none } else { this }, arguments, use)
+    if is_unbound { return @call_defined(at, method, none, arguments, use) }
+    given = arguments.map(argument => @evaluate(argument.value))
+    return @call_method(at, method, this, arguments, given, use)
   }
 
   // Of the methods that are awaited, only a queue's are a container's. Others are a database's.

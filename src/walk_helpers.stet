@@ -66,6 +66,19 @@ fn Walker.call_defined(
   )
 }
 
+fn Walker.call_method(
+  edit self,
+  at: ExprId,
+  method: ScopeId,
+  this: ValueId,
+  arguments: [Argument],
+  given: [ValueId],
+  use: Use,
+) -> ValueId {
+  @call_overrides(at, method, this, arguments, given, use)
+    else @call_with(at, method, this, arguments, given, use)
+}
+
 // With more overrides than this, an abstract method is like one that wasn't read.
 const override_limit = 8
 
@@ -77,6 +90,7 @@ fn Walker.call_overrides(
   method: ScopeId,
   this: ValueId,
   arguments: [Argument],
+  given: [ValueId],
   use: Use,
 ) -> ValueId? {
   object = @trace.object(this)
@@ -87,7 +101,6 @@ fn Walker.call_overrides(
     .filter(((_, id)) => @project.scope(id).kind is not :class_body and not @kinds.is_abstract(id))
   if not 1 <= overrides.size <= override_limit { return none }
 
-  given = arguments.map(argument => @evaluate(argument.value))
   before = replace(edit @trace.flow, Flow {})
   for (subclass, function) in overrides {
     others = replace(edit @trace.flow, copy before)

@@ -77,7 +77,7 @@ test "a mapping with its own `in` races as a dict does" {
           {again}
           {action}
     async def drop(key):
-      async with {around}: del cache[key]
+      async with {around}: cache[key] = 0; del cache[key]
     """
 
   expect count_of(code) == count_of(code.replace("= Cache()", "= dict()"))

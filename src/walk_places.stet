@@ -28,10 +28,7 @@ fn Walker.reach(edit self, id: ExprId) -> Reach {
       object = base.object
       @see_through(object, name, @reach_attribute(base, name), id)
     }
-    :item(container, key) => {
-      base = @reach(container)
-      @reach_item(base, @evaluate(key), @spell(key))
-    }
+    :item(container, key) => @get_item(id, container, key)
     else => @reach_value(@evaluate(id), @spell(id))
   }
 }
@@ -282,10 +279,7 @@ fn Walker.store(edit self, target: ExprId, value: ValueId) {
         },
       )
     }
-    :item(container, key) => {
-      base = @reach(container)
-      @put(base, @evaluate(key), @spell(key), target, [value])
-    }
+    :item(container, key) => @set_item(target, container, key, value)
     else => {}
   }
 }

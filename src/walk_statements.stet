@@ -24,7 +24,10 @@ fn Walker.statement(edit self, statement: Statement) {
       operands = [@evaluate(target), @inspect(expr)]
       @store(target, @derive("update", operands))
     }
-    :delete(target) => @store(target, @constant("None"))
+    :delete(target) => match @expr(target).form {
+      :item(container, key) => @set_item(target, container, key, none)
+      else => @store(target, @constant("None"))
+    }
     :branch(condition, if_true, if_false) => @branch(condition, if_true, if_false)
     :returns(expr) => {
       @bind("return", @evaluate(expr))

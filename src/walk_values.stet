@@ -10,11 +10,7 @@ fn Walker.evaluate(edit self, id: ExprId) -> ValueId {
       @load(reach, id)
     }
     :item(_, _) => @subscript(@reach(id), id)
-    :contains(container, key) => {
-      wanted = @evaluate(key)
-      item = @load(@reach_item(@reach(container), wanted, @spell(key)), id, is_probe: true)
-      @derive("in", [item])
-    }
+    :contains(container, key) => @contains(id, container, key)
     :collection(items) => {
       values = items.map(item => @evaluate(item))
       origin = Origin.made(@scope(), values.map(value => @trace.object(value)))

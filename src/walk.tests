@@ -494,3 +494,12 @@ test "a later round of a loop may read the fact again and skip its test" {
     """)
     == none
 }
+
+test "asking for a key doesn't check the size again" {
+  expect in_depot("""
+    if len(self.cache) < 9:  # R
+      value = await load()  # P
+      if key not in self.cache: self.cache[key] = value  # W A
+    """)
+    == none
+}

@@ -503,3 +503,27 @@ test "asking for a key doesn't check the size again" {
     """)
     == none
 }
+
+table Question | code: Str                                   | is_of_size: Bool | is_of_key: Bool {
+  size         | "len(self.cache) >= 9"                      | true             | false
+  size_of_view | "len(self.cache.keys()) >= 9"               | true             | false
+  kept_size    | "(size := len(self.cache)) >= 9"            | true             | false
+  size_and_key | "key in self.cache or len(self.cache) >= 9" | true             | false
+  truth        | "self.cache"                                | false            | false
+  presence     | "self.cache is None"                        | false            | false
+  attribute    | "self.cache.is_full"                        | false            | false
+  key          | "key in self.cache"                         | false            | true
+  lookup       | "self.cache.get(key)"                       | false            | true
+  item         | "self.cache[key].is_fresh"                  | false            | true
+  size_of_item | "len(self.cache[key]) >= 9"                 | false            | true
+  default      | "self.cache.pop(key, None)"                 | false            | true
+}
+
+test "any question about a container checks it again, but one key says nothing of its size" {
+  first = each(Question.size, :size_of_view, :kept_size, :size_and_key, :truth)
+  second = each(Question.all)
+  is_stale = (first.is_of_size and second.is_of_key)
+    or (first is :size_and_key and second is not :size_and_key)
+  code = "if {first.code}: return\nawait load()\nif {second.code}: return\nself.cache[key] = 1"
+  expect (in_depot(code) is not none) == is_stale
+}

@@ -1,7 +1,6 @@
 # Notes
 
 ## Open questions
-- **Does checking one item check its container again?** It does, since a condition checks all that it mentions. So `key in cache` counts as a second check of `len(cache) < 9`, though the cache may have filled up. The other way round doesn't count. Nor is `if cache[key].expired` reported after `key in cache` and a pause, though the key may be gone.
 
 ## Rules that must always hold
 1. Every finding names a read, a pause, a competing write and a later action that relies on the read, in an order that the code allows.
@@ -43,6 +42,7 @@
 - A second check counts even if the task ignores its answer, as by logging it and acting anyway.
 - A value that's read again is a second check only on the paths that test it, and only from the test on. If there's a pause between the two, it counts from the read.
 - A second check has to read the same field of the same object, with the same key. `setdefault`, `discard` and `pop` with a default check for themselves.
+- A check of one item checks its container again, unless the first check was of its `len`. A check of the container doesn't check an item again. `if cache[key].expired` isn't reported after `key in cache` and a pause, though the key may be gone.
 - The same call with the same arguments is taken to give the same object, and so are two loops over one container.
 - `self.reply.done()` reads two facts: which future that is, and whether it has ended. Only `done()` or `cancelled()` checks the second again, and a task that ends or replaces the future has settled it. No `cancel()` relies on it.
 - A helper that raises on a failed check guards the rest of its caller. Further up, or if the helper can return before the check, only a write of the field relies on it. One whose exception is caught and ignored guards nothing after the `try`.

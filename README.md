@@ -54,6 +54,7 @@ To mend a finding, check again after the last pause, claim the data before the f
 - **Locks** taken by `with`, by `acquire()`, by a caller or by a decorator's wrapper.
 - **Guards that abort.** A bare `abort(...)` that isn't defined in the files read, `flask.abort`, `quart.abort` and `sys.exit` end the path as `raise` does. Other unread calls, such as `transport.abort()`, return.
 - **Futures.** `set_result`, `set_exception` and `cancel` write what `done()` and `cancelled()` check, and nothing else. A late `cancel()` is harmless, and isn't reported.
+- **Sizes.** Asking for one key is no second check of a container's `len`.
 
 It goes by classes and names, and doesn't work out what conditions mean. So a finding is an interleaving that the code seems to allow, and a clean run isn't a proof. For instance, it reports code that keeps other tasks out with a flag of its own.
 
@@ -110,7 +111,7 @@ The program turns each task into a graph of reads, pauses, writes and calls, and
 **The rules that those rest on** are proved to be as the second writing has them: when two fields may be the same, when two objects are told apart, what's a second check, when an action relies on a read, and when a task races with its own second run. Also:
 - A field always matches itself, matching goes both ways, and not knowing an object's class hides no match.
 - No object is told apart from itself, and two that were made for different places always are.
-- A read of another object, key or field is never a second check, unless it's of something inside what was checked. The same check made again always is.
+- A read of another object, key or field is never a second check, unless it's of something inside what was checked. One key is never a second check of a `len`. The same check made again always is one.
 
 **Locks.** Given what was found to pick each lock, a write is locked out exactly when the two tasks hold one lock, by the rule above and in NOTES.md. In particular:
 - A lock protects if both tasks pick its object and its keys from the data in the same way, or are shown to get the same ones. That's `parcel.lock` for `parcel.courier`, and `locks[sku]` for `stock[sku]`. The proof leaves out the case where only one task holds the lock of the object that has the field.

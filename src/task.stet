@@ -71,6 +71,7 @@ pub data Read {
   is_probe: Bool = false,    // whether it asks if an item is there, as `in` and get() do
   is_checked: Bool = false,  // whether a condition tests what it found
   is_used: Bool = false,     // whether what it found is awaited, entered or looped over
+  is_size: Bool = false,     // whether it's of a container's len
   // the object whose attribute it's in, if that's a global's second name
   through: ObjectId? = none,
 }
@@ -121,14 +122,28 @@ pub fn Step.checks_again(self, earlier: Read) -> Bool {
     }
   }
 
+  // **One key says nothing of the size.**
+  claim if earlier.is_size and @event is :read(later) and later.place.path != earlier.place.path {
+    every cell in later.cells {
+      if cell.container == earlier.place.path.last() and cell.key is not none { not result }
+    }
+  }
+
   // **The same check twice** always counts.
   claim if @event == :read(earlier) and earlier.is_checked { result }
 
   match @event {
-    :read(read) => read.is_checked and read.repeats(earlier)
+    :read(read) => read.is_checked
+      and read.repeats(earlier)
+      and not (earlier.is_size and read.asks_for_key(earlier))
     :too_deep(call) => call.may_check(earlier)
     else => false
   }
+}
+
+fn Read.asks_for_key(self, container: Read) -> Bool {
+  @place.path.size > container.place.path.size
+    and @cells.any(cell => container.is_item(cell) and cell.key is not none)
 }
 
 fn DeepCall.may_check(self, read: Read) -> Bool {

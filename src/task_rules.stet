@@ -29,8 +29,17 @@ spec fn is_checked_below(call: DeepCall, read: Read) -> Bool {
       or any id in read.place.path { call.objects.has(id) })
 }
 
+spec fn is_key_after_size(later: Read, earlier: Read) -> Bool {
+  earlier.is_size and later.place.path != earlier.place.path and any cell in later.cells {
+    cell.key is not none and cell.container == earlier.place.path.last()
+  }
+}
+
 pub spec fn is_second_check(step: Step, earlier: Read) -> Bool {
-  (step.event is :read(later) and later.is_checked and is_read_again(later, earlier))
+  (step.event is :read(later)
+      and later.is_checked
+      and is_read_again(later, earlier)
+      and not is_key_after_size(later, earlier))
     or (step.event is :too_deep(call) and is_checked_below(call, earlier))
 }
 

@@ -141,6 +141,15 @@ pub fn Trace.note_loop(edit self, items: ValueId) {
   @mark_used(@reads_of(@objects.source_of_items(@object(items)), items))
 }
 
+// Notes that the value's len is taken.
+pub fn Trace.note_size(edit self, items: ValueId) {
+  for id in @reads_of(@objects.source_of_items(@object(items)), items) {
+    if edit @steps[id].event is :read(read) and read.cells.any(cell => read.is_item(cell)) {
+      read.is_size = true
+    }
+  }
+}
+
 fn Trace.mark_used(edit self, reads: [StepId]) {
   for id in reads {
     if edit @steps[id].event is :read(read) { read.is_used = true }

@@ -220,7 +220,9 @@ fn Walker.builtin(edit self, name: Str, arguments: [Argument]) -> ValueId? {
     }
     "len" | "bool" | "any" | "all" | "sum" | "abs" | "round" | "int" | "float" | "str" | "repr"
         | "range" => {
-      @derive(name, arguments.map(argument => @inspect(argument.value)))
+      values = arguments.map(argument => @inspect(argument.value))
+      if name == "len" and values is [items] { @trace.note_size(items) }
+      @derive(name, values)
     }
     "type" if arguments is [only] =>
       @load(@reach_attribute(@reach(only.value), "__class__"), only.value)

@@ -75,17 +75,13 @@ fn races_in(tasks: [Task], task_id: Size, writes: Index) -> List<Race> {
       }
     }
 
-    // Fewer writes matter to an action that only uses what was read, so those are searched apart.
-    found = [false, true].filter_map(
-      is_only_used => race_of(tasks, outline, read_id, actions, is_only_used, writes)
-    )
-    best = found.min_by(
-      race => (
-        task.reliance(race.action_id(), read_id).map(way => Int(way)) else 0,
-        race.action_id(),
-      )
-    )
-    races.push(best else continue)
+    prove every race: Race {
+      if is_plain_race(race, tasks) and is_of_read(race, task_id, read_id) {
+        actions.has(race.trail[race.trail.size - 1])
+      }
+    }
+
+    races.push(best_race(tasks, outline, read_id, actions, writes) else continue)
   }
 
   races
@@ -93,6 +89,36 @@ fn races_in(tasks: [Task], task_id: Size, writes: Index) -> List<Race> {
 
 // What the searches from all of a task's reads have in common.
 data Outline { task: Size, comes_from: List<List<StepId>>, loops: List<(StepId, StepId)> }
+
+fn best_race(
+  tasks: [Task],
+  outline: Outline,
+  read_id: StepId,
+  actions: [StepId],
+  writes: Index,
+) -> Race? {
+  proved require is_index_of(tasks, writes)
+  claim if result is some(race) { is_of_read(race, outline.task, read_id) }
+  claim every race: Race {
+    if is_plain_race(race, tasks)
+        and is_of_read(race, outline.task, read_id)
+        and actions.has(race.trail[race.trail.size - 1]) {
+      result is not none
+    }
+  }
+
+  // Fewer writes matter to an action that only uses what was read, so those are searched apart.
+  using = race_of(tasks, outline, read_id, actions, true, writes)
+  other = race_of(tasks, outline, read_id, actions, false, writes) else return using
+  if using is some(race) and rank(race, tasks) < rank(other, tasks) { using } else { other }
+}
+
+// The most telling action comes first, and then the earliest.
+fn rank(race: Race, tasks: [Task]) -> (Int, StepId) {
+  reliance =
+    tasks[race.task].reliance(race.action_id(), race.read_id()) else panic("a race has an action")
+  (Int(reliance), race.action_id())
+}
 
 fn race_of(
   tasks: [Task],

@@ -201,3 +201,17 @@ test "a check that returns guards what follows, whatever statements it's in" (
   expect is_reported(code)
   expect not is_reported(code.replace(": return", ": pass"))
 }
+
+test "what follows a suppressed endless loop is checked" {
+  expect mismatch("""
+    from asyncio import CancelledError
+    from contextlib import suppress
+    async def serve(parcel):
+        with suppress(CancelledError):
+            while True:
+                await tick()
+        if parcel.courier is None:  # R
+            parcel.courier = await plan()  # P W A
+    """)
+    == none
+}

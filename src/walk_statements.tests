@@ -215,3 +215,27 @@ test "what follows a suppressed endless loop is checked" {
     """)
     == none
 }
+
+test "suppress catches just as `except: pass` does" (first: Lines, body: Lines, last: Lines) {
+  // A check whose exception is caught guards nothing after a try, but a with keeps its guard.
+  inside = written(body).replace(Line.checks.code, "if parcel.courier: return")
+  for ending in [
+    "pass",
+    "while True: await sleep()",
+    "raise Failed()",
+    "abort(409)",
+    "return load()",
+  ] {
+    task = put_in(
+      put_in("async def dispatch(parcel):\n FIRST\n MIDDLE\n LAST", "FIRST", written(first)),
+      "LAST",
+      written(last),
+    )
+    tried = put_in("try:\n BODY\n {ending}\nexcept Failed: pass", "BODY", inside)
+    suppressed = put_in("with contextlib.suppress(Failed):\n BODY\n {ending}", "BODY", inside)
+    for after in ["", "\n parcel.courier = 1", "\n if not parcel.van: parcel.van = await sleep()"] {
+      expect is_reported(put_in(task, "MIDDLE", suppressed) + after)
+        == is_reported(put_in(task, "MIDDLE", tried) + after)
+    }
+  }
+}

@@ -24,6 +24,7 @@
 - Where a class has its own `__contains__`, its `__getitem__`, `__setitem__` and `__delitem__` are followed too, unless they pass the work to a base that wasn't read. An object of unknown class has its `in` followed only if the task also calls a method on it that just that class has.
 - Awaiting a coroutine that has no pause of its own counts as a pause, since it's often a stub. It doesn't if that coroutine writes shared data and no subclass overrides it.
 - A function under `@contextmanager` or `@asynccontextmanager` runs up to its yield before the body of the `with`, and the rest runs after it. Each half of an async one is a pause as an await is, but just letting go of a lock isn't.
+- `contextlib.suppress` may catch whatever its body raises, as `except` may. No other manager that wasn't read catches anything.
 - A coroutine that's called and not awaited is a task, and holds none of its starter's locks. It overlaps itself if it's started twice, in a loop, or by a task that overlaps itself.
 - A module's own code, a top-level `main` and whatever calls `asyncio.run` run once. What the first two write before they first pause competes with nothing, and nor does what a constructor assigns to its self.
 - A method that's started in one place, by `__init__`, `start` or `__aenter__` or with its handle kept in an attribute, is taken to run once for each object. Two such runs race over a field only if one of them reads or writes it in another object.

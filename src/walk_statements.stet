@@ -247,15 +247,36 @@ fn Walker.context(edit self, context: Context, body: BlockId) {
   // Releasing a lock never pauses, but leaving anything else may.
   only_unlocks = if halves.is_empty() { is_lock } else { not taken.is_empty() }
   pause: ExprId? = if context.is_async and not only_unlocks { context.manager } else { none }
-  tries = halves.count(half => half.remains.any(each => each is :attempt(_)))
+  cleanup: Cleanup = if not halves.is_empty() {
+    :resume(halves, pause)
+  } else if @is_suppress(object) {
+    :suppress
+  } else {
+    :exit(taken, pause)
+  }
+
+  before = if cleanup is :suppress { copy @trace.flow } else { Flow {} }
+  tries = if cleanup.may_catch() { 1 } else { 0 }
   @open_tries += tries
   outer = replace(edit @jumps, Map())
   @block(body)
   @open_tries -= tries
 
-  cleanup: Cleanup = if halves.is_empty() { :exit(taken, pause) } else { :resume(halves, pause) }
+  // Code that's there to be suppressed can raise, even if it has no call and no pause.
+  if @trace.flow.is_dead()
+      and @suspended.size == suspended
+      and not @jumps.has(:raised)
+      and not before.is_dead() {
+    @send(:raised, before)
+  }
+
   @postpone(suspended, :cleanup(cleanup))
   @leave(outer, cleanup)
+}
+
+fn Walker.is_suppress(self, manager: ObjectId) -> Bool {
+  @trace.objects.origin(manager) is :returned(_, [callee, ..])
+    and @kind(callee) is :external(["suppress"] | ["contextlib", "suppress"])
 }
 
 // What runs on every way out of a try or a with.
@@ -263,6 +284,16 @@ type Cleanup =
   | statements(BlockId)
   | exit(List<Lock>, ExprId?)  // the locks to release, and where it pauses
   | resume(List<Suspension>, ExprId?)
+  | suppress
+
+fn Cleanup.may_catch(self) -> Bool {
+  match self {
+    :statements(_) | :exit(_, _) => false
+    :resume(halves, _) =>
+      halves.any(half => half.remains.any(each => each is :attempt(_) | :cleanup(:suppress)))
+    :suppress => true
+  }
+}
 
 // `outer` has the jumps that were pending when the try or the with began.
 fn Walker.leave(edit self, take outer: Map<Jump, Flow>, cleanup: Cleanup) {
@@ -273,8 +304,9 @@ fn Walker.leave(edit self, take outer: Map<Jump, Flow>, cleanup: Cleanup) {
     @clean_up(cleanup, is_raising: jump is :raised)
     after = replace(edit @trace.flow, Flow {})
 
-    // A manager that gets to its end has caught the exception.
-    if jump is :raised and cleanup is :resume(_, _) { caught = after } else { @send(jump, after) }
+    // A manager that gets to its end has caught the exception. Suppress may or may not have.
+    if jump is :raised and cleanup is :resume(_, _) | :suppress { caught = copy after }
+    if jump is not :raised or cleanup is not :resume(_, _) { @send(jump, after) }
   }
 
   @trace.flow = normal
@@ -291,5 +323,6 @@ fn Walker.clean_up(edit self, cleanup: Cleanup, is_raising: Bool) {
       for lock in locks { @release(lock) }
     }
     :resume(suspended, idle_pause) => @resume(suspended, idle_pause, is_raising)
+    :suppress => {}
   }
 }

@@ -647,3 +647,44 @@ test "`in` is followed into a class's own __contains__" with scenarios {
 
   expect_output(code, 1, story)
 }
+
+test "a lock protects under its second name" with scenarios {
+  code = """
+    import asyncio
+    LOCK = asyncio.Lock()
+    class Desk:
+        def __init__(self):
+            self.lock = LOCK
+        async def dispatch(self, parcel, courier):
+            async with self.lock:
+                if parcel.courier is None:
+                    await plan_route(parcel)
+                    parcel.courier = courier
+    async def cancel(parcel):
+        async with LOCK:
+            parcel.courier = None
+    """
+
+  expect_output(code, 0, "No stale checks in 1 file.\n")
+}
+
+test "a lock and its condition are one lock" with scenarios {
+  code = """
+    import asyncio
+    class Depot:
+        def __init__(self):
+            self.lock = asyncio.Lock()
+            self.changed = asyncio.Condition(self.lock)
+            self.van = None
+        async def hire(self):
+            async with self.lock:
+                if self.van is None:
+                    self.van = await find_van()
+        async def give_back(self):
+            async with self.changed:
+                self.van = None
+                self.changed.notify_all()
+    """
+
+  expect_output(code, 0, "No stale checks in 1 file.\n")
+}

@@ -385,3 +385,61 @@ test "a wait on a condition whose lock isn't shown may let go of any" {
                 shelf.count -= 1
     """)
 }
+
+test "a lock and its condition keep each other out, and either lets go of both" {
+  (top, init, lock, condition) = each_condition()
+  (ours, theirs) = (each(lock, condition), each(lock, condition))
+  (early, late) = each(("pass", "{theirs}.release()"), ("{theirs}.release()", "pass"))
+  expect (late == "pass") == is_reported("""
+    from asyncio import Condition, Lock
+    {top}
+    class Depot:
+     def __init__(self, given_lock): {init}
+     async def dispatch(self, parcel):
+      await {ours}.acquire()
+      {early}
+      if parcel.courier is None: send(await plan())
+      {late}
+     async def cancel(self, parcel):
+      async with {each(lock, condition)}: parcel.courier = None
+    """)
+}
+
+test "a condition that's handed to a task is still its lock" {
+  given = each("lock", "Lock()")
+  expect (given != "lock") == is_reported("""
+    from asyncio import Condition, Lock
+    async def dispatch(parcel, first):
+     async with first:
+      if parcel.courier is None: parcel.courier = await plan()
+    async def cancel(parcel, second):
+     async with second: parcel.courier = None
+    async def main():
+     lock, parcel = Lock(), receive()
+     changed = Condition({given})
+     await gather(dispatch(parcel, lock), cancel(parcel, changed))
+    """)
+}
+
+test "an attribute is a global lock only if it's never anything else" {
+  (init, theirs, protects) = each(
+    ("self.gate = LOCK", "LOCK", true),
+    ("self.gate = LOCK", "desk.gate", true),
+    ("self.gate = MADE_LOCK", "MADE_LOCK", true),
+    ("self.gate = LOCK", "OTHER", false),
+    ("self.gate = LOCK if parcel else OTHER", "LOCK", false),
+    ("self.gate = LOCK\n def reset(self): self.gate = Lock()", "LOCK", false),
+  )
+
+  expect protects != is_reported("""
+    from asyncio import Lock
+    LOCK, OTHER, MADE_LOCK = Lock(), Lock(), make()
+    class Desk:
+     def __init__(self): {init}
+     async def dispatch(self, parcel):
+      async with self.gate:
+       if parcel.courier is None: send(await plan())
+    async def cancel(desk, parcel):
+     async with {theirs}: parcel.courier = None
+    """)
+}

@@ -17,12 +17,13 @@ import types
 
 from stories import Story, compare, current_line, load
 
-CASES = 3500
+CASES = 4500
 LOCKS = [
     "lock", "locks['pen']", "locks[sku]", "locks[user]", "locks[parcel.id]", "locks[parcel.zone]",
     "locks[sku, user]", "locks[f'for {sku}']", "lock_for(sku)", "lock_for(user)", "parcel.lock",
     "shop.lock", "shop.class_lock", "shop.locks[sku]", "shop.till.lock", "north.lock", "south.lock",
     "favorite.lock", "north.locks[sku]", "south.locks[sku]", "north.till.lock", "south.till.lock",
+    "shop.common", "north.common", "changed", "shop.changed", "north.changed", "south.changed",
 ]
 # Only an outside caller is sure to try both sides of these, so they're for cases with no main.
 CHOICES = [
@@ -32,8 +33,9 @@ CHOICES = [
 DATA = ["parcel.count", "stock[sku]", "stock[key_for(sku)]", "shop.count", "shop.counts[sku]"]
 PROGRAM = """
 from __future__ import annotations
-from outside import Lock, defaultdict, gather, pause, receive, send, unguarded
+from outside import Condition, Lock, defaultdict, gather, pause, receive, send, unguarded
 lock, locks, stock = Lock(), defaultdict(Lock), defaultdict(object)
+changed = Condition(lock)
 def lock_for(key): return locks[key]
 def key_for(sku): return sku.upper()
 {decorators}
@@ -43,6 +45,7 @@ class Shop:
     class_lock = Lock()
     def __init__(self):
         self.lock, self.locks, self.till = Lock(), defaultdict(Lock), Till()
+        self.common, self.changed = lock, Condition(self.lock)
         self.count, self.counts = 1, defaultdict(object)
 {tasks}
 def new_shop(): return Shop()
@@ -111,7 +114,7 @@ def make_case(rng, number):
     main = f"async def main():\n    parcel = receive()\n    await gather({starts})" * has_main
     code = PROGRAM.format(tasks=tasks, decorators=decorators, maker=maker, main=main)
     # The cases are read as one program, so each needs fields and methods of its own.
-    code, data = (re.sub("count|buy|recall", rf"\g<0>{number}", text) for text in (code, data))
+    code, data = (re.sub("count|buy|recall|common|changed", rf"\g<0>{number}", text) for text in (code, data))
     return Case(code, data, is_method)
 
 
@@ -185,8 +188,8 @@ def real_stories(case):
     """Each task has one way to go, so the first run that races tells the only story."""
     actions = []
     module = load(
-        case.code, Lock=Lock, defaultdict=collections.defaultdict, object=Value, pause=pause, receive=Parcel,
-        send=lambda: actions.append(current_line()), unguarded=Lock,
+        case.code, Condition=lambda lock: lock, Lock=Lock, defaultdict=collections.defaultdict, object=Value,
+        pause=pause, receive=Parcel, send=lambda: actions.append(current_line()), unguarded=Lock,
     )
     calls = calls_of(case, module)
     for name, buy, arguments in calls:

@@ -66,6 +66,7 @@
 - A task that chooses between two differently named locks, or between a lock and something else, holds neither for certain, so neither protects.
 - A lock that a task makes and keeps to itself protects nothing, and a Condition isn't held while it's waited for. If the task doesn't hold the condition by name, and the code doesn't show its lock, the wait lets go of every lock.
 - README.md says which lock protects what. A lock with several keys protects only data that they all pick, and both tasks have to pick it in the same way, so `locks[parcel.id]` isn't `locks[parcel.zone]`.
+- A story names a lock as the task takes it, whatever other names it has.
 - `locks[parcel.id]` protects `parcel.courier`, but `locks[order.user]` doesn't protect `stock[order.sku]`, since those tasks don't hold one lock.
 - Where the rules for `self.lock` clash, what the code shows wins. It doesn't protect other data if tasks are started on objects that two functions made, or where one task holds the lock of the object with the field and the other writes that field under another object's.
 - Putting two objects or keys in order and locking both counts as locking each.

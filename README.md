@@ -74,6 +74,7 @@ A lock protects only when both tasks hold that very lock. Code can't always show
 - **The locks of separately made objects** are different locks, where the code shows that.
 - **A lock that's itself passed in,** to a task or a constructor, is matched by its name, or by where its starter keeps it.
 - **A lock that a decorator's wrapper holds** around the call counts as held by the decorated function, by the same rule. A decorator that isn't in the files that are read protects nothing.
+- **One lock may have several names.** After `self.lock = LOCK` those are one lock, by the rule for second names, and so are `lock` and `Condition(lock)`.
 - **A `threading.RLock`** lets in every task of its thread, so it counts as no lock.
 - **An asyncio lock** isn't taken by an `acquire()` that's never awaited.
 - **A lock that each run makes anew** and stores before taking it protects nothing. One that's made only when there's none does protect.
@@ -92,7 +93,7 @@ It reports safe code where:
 - Callers that weren't read always pass the same object or key.
 - The lock and the data are picked by different things that always go together, such as `parcel.id` and `parcel.code`.
 - Several objects are made, but each is only ever given data of its own.
-- One lock has two names, as after `self.lock = LOCK`, or it's taken by a class's `__aenter__` or through an exit stack.
+- One lock has two names in any other way, as after `self.lock = shop.lock`, or it's taken by a class's `__aenter__` or through an exit stack.
 
 ## What's proved
 The program turns each task into a graph of reads, pauses, writes and calls, and searches that. The proofs are about those graphs, and about runs that finish. What counts as the same object, as a task's own data or as a check is settled when the graph is made, which is only tested. Each rule below is written a second time for them, with none of the code that it judges.
@@ -123,7 +124,7 @@ The program turns each task into a graph of reads, pauses, writes and calls, and
 ## What's only tested
 - Turning Python into those graphs, which includes working out tasks, shared objects, locks and what picks them, and what's checked below a call that's too deep to follow.
 - That the search finds the races that aren't plain, and never proposes one that fails the check. It's compared with trying every path, pause and write, among up to seven tasks.
-- That the whole program reports what really races, and that a story's four lines are those of a run that does. Generated pairs of tasks are really run for that: 4,000 with different data, checks and actions in test/interleavings.py, and 3,500 that pick their locks in different ways in test/locks.py. Those ask for at least one story from a pair that races, and not for all of them.
+- That the whole program reports what really races, and that a story's four lines are those of a run that does. Generated pairs of tasks are really run for that: 4,000 with different data, checks and actions in test/interleavings.py, and 4,500 that pick their locks in different ways in test/locks.py. Those ask for at least one story from a pair that races, and not for all of them.
 - Which of several actions, pauses or writes a story names.
 - Reading each file once, following links, noting what couldn't be read, and printing stories.
 - That your code isn't run. That it isn't changed is enforced as the program runs, since package.stet lets it only read.

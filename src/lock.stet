@@ -10,6 +10,7 @@ pub data Lock {
   object: ObjectId = 0,
   keeper: Pick? = none,  // for shop.locks[sku], that's shop
   keys: List<Pick> = [],
+  is_second_name: Bool = false,  // whether it's only another name for one that's held
 }
 
 pub type PickId = Size  // within one task

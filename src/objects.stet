@@ -111,6 +111,11 @@ pub fn Objects.is_lock(self, id: ObjectId) -> Bool {
   }
 }
 
+// Another name for a lock is a lock too, whatever it's called.
+pub fn Objects.take_for_lock(edit self, id: ObjectId) {
+  if @get(id).kind is :unknown and @get(id).literal is none { @get(id).kind = :lock(:plain) }
+}
+
 // The objects that this one may be, if branches led to it, and otherwise itself.
 pub fn Objects.options(self, id: ObjectId) -> List<ObjectId> {
   reached([id], each => if @origin(each) is :either(a, b) { [a, b] } else { [] })
@@ -127,6 +132,8 @@ pub fn Objects.publish(edit self, id: ObjectId) {
     root = @path(each)[0]
     if @is_private(root) and @get(root).literal is none { @entries[root].sharing = :published }
   }
+
+  if @get(id).inner_lock is some(inner) { @publish(inner) }
 }
 
 // What a decorator has made is there for every call of its wrapper, just as it was left.

@@ -186,6 +186,9 @@ fn Picker.parts_of(edit self, run: RunId, lock: ObjectId) -> (ObjectId?, List<Ob
 // by its name, unless that object was itself picked.
 fn Picker.is_kept_by(edit self, run: RunId, owner: ObjectId, name: Str) -> Bool {
   if @supply(run, owner, name) is none | some((_, :own)) { return true }
+
+  // The task holds the global too, which is what other objects have in common with this one.
+  if @kinds.global_behind(@class_of(run, owner), name) is not none { return true }
   @identity(run, owner) is :varying
     and @class_of_self(run, @runs[run].objects.origin(owner)) is none
 }

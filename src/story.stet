@@ -53,11 +53,8 @@ pub fn tell(race: Race, tasks: [Task], files: [File]) -> Text {
 }
 
 fn holding(locks: [Lock]) -> Text {
-  if locks.is_empty() {
-    ""
-  } else {
-    ", holding {locks.map(lock => lock.cell.field.name).join(" and ")}"
-  }
+  names = locks.filter(lock => not lock.is_second_name).map(lock => copy lock.cell.field.name)
+  if names.is_empty() { "" } else { ", holding {names.join(" and ")}" }
 }
 
 fn Teller.address(self, site: Site) -> Text { "{@files[site.file].path}:{site.line}" }

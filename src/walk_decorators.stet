@@ -218,7 +218,11 @@ fn Walker.hold_decorators_locks(edit self) -> List<Lock> {
   (wrappers, before) = (@wrappers, @trace.flow.locks.size)
   for wrapper in wrappers.get(@scope()) else return [] {
     var ours = Map<ObjectId, ObjectId>()
-    for lock in wrapper.locks { @hold(@adopt(wrapper, lock, edit ours)) }
+    for lock in wrapper.locks {
+      // Holding a lock by one name may have held it by this one.
+      id = @adopt(wrapper, lock, edit ours)
+      if not @trace.flow.locks[before..].any(held => held.object == id) { @hold(id) }
+    }
   }
 
   copy @trace.flow.locks[before..]

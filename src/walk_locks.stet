@@ -35,9 +35,16 @@ fn Walker.note_renewal(edit self, first: StepId, object: ObjectId) {
   @trace.flow.renewed.extend([object, write.place.path[write.place.path.size - 1]])
 }
 
+// Holds it under each of its names, since other tasks may take it by any.
 fn Walker.hold(edit self, id: ObjectId) {
-  if @trace.objects.path(id).any(each => @trace.flow.renewed.has(each)) { return }
-  if @shared_lock(id) is some(lock) { @trace.flow.locks.push(lock) }
+  if not @trace.objects.is_lock(id) { return }
+
+  locks = @names_of(id)
+    .filter(name => not @trace.objects.path(name).any(each => @trace.flow.renewed.has(each)))
+    .filter_map(name => @shared_lock(name))
+  for at, lock in locks {
+    @trace.flow.locks.push(Lock { ..lock, is_second_name: at > 0 })
+  }
 }
 
 // What's taken without waiting is a thread's lock. On an object of unknown class, it may be an
@@ -72,7 +79,7 @@ fn Walker.finish_acquiring(edit self, result: ValueId) {
 }
 
 fn Walker.release(edit self, lock: Lock) {
-  at = @trace.flow.locks.find_last_where(held => held == lock)
+  at = @trace.flow.locks.find_last_where(held => held.object == lock.object)
     else @trace.flow.locks.find_last_where(held => held.cell.field == lock.cell.field)
     else return
   @trace.flow.locks.remove(at)
@@ -84,6 +91,7 @@ fn Walker.names_of(edit self, lock: ObjectId) -> List<ObjectId> {
   while @lock_behind(names[names.size - 1]) is some(next)
       and names.size < lock_name_limit
       and not names.has(next) {
+    @trace.objects.take_for_lock(next)
     names.push(next)
   }
 
@@ -95,8 +103,8 @@ const lock_name_limit = 8
 
 fn Walker.lock_behind(edit self, lock: ObjectId) -> ObjectId? {
   match copy @trace.objects.origin(lock) {
-    :attribute(owner, name) =>
-      @follow_route(try @kinds.lock_of_attribute(@class_of(owner), name), owner)
+    :attribute(owner, name) => @global_behind(owner, name)
+      else @follow_route(try @kinds.lock_of_attribute(@class_of(owner), name), owner)
     :variable(scope, name) => @follow_route(try @kinds.lock_of_variable(scope, name), lock)
     else => @trace.objects.get(lock).inner_lock
   }
@@ -109,8 +117,14 @@ fn Walker.follow_route(edit self, route: Route, owner: ObjectId) -> ObjectId {
 }
 
 fn Walker.let_go(edit self, id: ObjectId) {
-  for name in @names_of(id) {
+  names = @names_of(id)
+  for name in names {
     if @shared_lock(name) is some(lock) { @release(lock) }
+  }
+
+  // It may have been taken by yet another name.
+  for held in copy @trace.flow.locks {
+    if @names_of(held.object)[1..].any(name => names.has(name)) { @release(held) }
   }
 }
 

@@ -34,7 +34,7 @@ fn Walker.reach(edit self, id: ExprId) -> Reach {
 }
 
 // An attribute that's a second name for a global leads to that global. Its items keep both names,
-// since other tasks may know them by either.
+// since other tasks may know them by either. A lock is left as it is, and is held under both.
 fn Walker.see_through(
   edit self,
   owner: ObjectId,
@@ -54,7 +54,11 @@ fn Walker.see_through(
     return attribute
   }
 
-  if @trace.objects.is_lock(global) { return attribute }
+  if @trace.objects.is_lock(global) {
+    @trace.objects.take_for_lock(attribute.object)
+    return attribute
+  }
+
   @trace.objects.add_name(global, attribute.object)
   Reach {
     object: global,

@@ -4,7 +4,7 @@ part of walk
 // A function, with what's known of the arguments that it's started with.
 pub data Launch { function: ScopeId, arguments: List<Given> = [] }
 
-pub data Given { parameter: Text, kind: Kind, home: Field? }
+pub data Given { parameter: Text, kind: Kind, home: Field?, inner_lock: Field? }
 
 // The objects that a task is started with, by the parameters and variables that it finds them in.
 pub type Handover = List<(Origin, ObjectId)>
@@ -21,12 +21,17 @@ fn Walker.start(edit self, at: ExprId, function: ScopeId, passed: Passed) {
   var arguments = List<Given>()
   for (parameter, value) in passed {
     id = @trace.object(value)
+    inner = if @trace.objects.is_lock(id) { @names_of(id)[1..].last() } else { none }
+    inner_lock = if inner is some(lock) { copy @trace.objects.get(lock).home?.field } else { none }
     object = @trace.objects.get(id)
 
     // An instance's fields go by its class, so it's the same task wherever the instance is kept.
     home = if object.kind is :instance(_) { none } else { object.home?.field }
     is_known = object.kind is not :unknown or home is not none or @trace.objects.is_private(id)
-    if is_known { arguments.push(Given { parameter, kind: object.kind, home }) }
+    if is_known {
+      arguments.push(Given { parameter, kind: object.kind, home, inner_lock })
+    }
+
     @trace.objects.publish(id)
   }
 
@@ -57,7 +62,9 @@ fn Walker.handover(self, function: ScopeId, passed: Passed) -> Handover {
 
 fn Walker.receive(edit self, arguments: [Given]) -> Passed {
   arguments.map(given => {
-    object = Object { kind: given.kind, home: given.home.map(field => Cell { field }) }
+    inner_lock =
+      given.inner_lock.map(field => @trace.objects.fresh(:shared, Object { home: Cell { field } }))
+    object = Object { kind: given.kind, home: given.home.map(field => Cell { field }), inner_lock }
     (
       given.parameter,
       @trace.value(@trace.objects.fresh(:shared, object, :parameter(given.parameter))),

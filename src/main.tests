@@ -688,3 +688,19 @@ test "a lock and its condition are one lock" with scenarios {
 
   expect_output(code, 0, "No stale checks in 1 file.\n")
 }
+
+test "a lock protects through an exit stack" with scenarios {
+  code = """
+    import asyncio
+    from contextlib import AsyncExitStack
+    seat_lock = asyncio.Lock()
+    async def book(seat, guest):
+        async with AsyncExitStack() as stack:
+            await stack.enter_async_context(seat_lock)
+            if seat.holder is None:
+                await pay(guest)
+                seat.holder = guest
+    """
+
+  expect_output(code, 0, "No stale checks in 1 file.\n")
+}

@@ -8,6 +8,7 @@ part walk_futures
 part walk_locks
 part walk_calls
 part walk_helpers
+part walk_contexts
 part walk_managers
 part walk_starts
 part walk_decorators

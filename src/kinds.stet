@@ -9,6 +9,7 @@ pub type Kind =
   | unknown
   | instance(ScopeId)
   | lock(Latch)
+  | exit_stack
   | foreign           // an object of a class that wasn't read, and isn't a lock
   | holding(Kind)     // a container
   | defined(ScopeId)  // a module, a class or a function itself
@@ -390,6 +391,7 @@ pub fn Kinds.made_by(self, id: ScopeId, callee: Kind, arguments: [Argument]) -> 
       @made_by(id, @of_expr(id, factory.value), [])
     }
     "dict" | "list" | "set" | "deque" => :holding(:unknown)
+    "ExitStack" | "AsyncExitStack" => :exit_stack
     "Any" => :unknown
     _ if name.ends_with("Lock") => lock
     else => if name.get(0) is some('A'..='Z') { :foreign } else { :unknown }

@@ -107,7 +107,7 @@ pub fn Objects.is_lock(self, id: ObjectId) -> Bool {
   match object.kind {
     :lock(_) => true
     :unknown | :instance(_) => object.home is some(home) and sounds_like_lock(home.field.name)
-    :foreign | :holding(_) | :defined(_) | :external(_) => false
+    :foreign | :exit_stack | :holding(_) | :defined(_) | :external(_) => false
   }
 }
 

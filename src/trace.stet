@@ -33,6 +33,7 @@ pub data Flow {
   guards: List<Guard> = [],
   locks: List<Lock> = [],
   renewed: List<ObjectId> = [],  // the new locks that this run has stored, and their places
+  stacked: List<Size> = [],      // what may be on exit stacks, by the walk's numbers
 }
 
 pub fn Flow.is_dead(self) -> Bool { @ends.is_empty() }
@@ -272,6 +273,7 @@ pub fn Trace.merged(edit self, take a: Flow, take b: Flow) -> Flow {
 
   for end in b.ends { a.ends.push_unique(end) }
   a.locks.retain(lock => b.locks.has(lock))
+  for id in b.stacked { a.stacked.push_unique(id) }
   a.renewed.retain(id => b.renewed.has(id))
   a
 }

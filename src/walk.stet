@@ -36,6 +36,7 @@ type Walker {
   refusals: List<Size> = [],       // the checks that may raise, or keep a loop waiting
   at_yield: Flow = Flow {},        // where the context manager that's being followed gives way
   suspended: List<Suspension> = [],
+  stacked: List<Stacked> = [],
   followed: Set<ScopeId> = Set(),
   handed_on: Set<ScopeId> = Set(),
   commands: Set<(ScopeId, ExprId)> = Set(),  // the expressions whose results are dropped

@@ -32,6 +32,7 @@ fn Walker.call(edit self, at: ExprId, callee: ExprId, arguments: [Argument], use
   }
 
   if @lock_method(at, receiver.object, name, arguments, use) is some(result) { return result }
+  if @stack_method(at, receiver, name, arguments, use) is some(result) { return result }
   if @methods(receiver.object, name).last() is some(method)
       and @project.scope(method).kind is not :class_body {
     // In Parcel.assign(parcel), self is among the arguments.

@@ -220,75 +220,18 @@ fn Walker.attempt(edit self, attempt: Attempt, resumed: Resumption? = none) {
   @leave(outer, :statements(attempt.cleanup))
 }
 
-fn Walker.context(edit self, context: Context, body: BlockId) {
-  (held, steps, suspended) = (@trace.flow.locks.size, @trace.steps.size, @suspended.size)
-  manager = match @expr(context.manager).form {
-    :call(callee, arguments) => @call(context.manager, callee, arguments, :entered)
-    else => @evaluate(context.manager)
-  }
-
-  @trace.note_use(manager)
-  object = @trace.object(manager)
-  is_lock = @trace.objects.is_lock(object)
-
-  // A manager that was followed has made its own pauses, and taken its own locks.
-  halves = @suspended.split_off(suspended)
-  if halves.is_empty() {
-    has_paused = @trace.steps[steps..].any(step => step.event is :pause(_))
-    if context.is_async and not has_paused { @pause(context.manager) }
-    @take_lock(object, context.is_async)
-  }
-
-  taken = copy @trace.flow.locks[min(held, @trace.flow.locks.size)..]
-  if context.target is some(target) {
-    @store(target, if is_lock { manager } else { @found([], @outcome_of("with", [manager])) })
-  }
-
-  // Releasing a lock never pauses, but leaving anything else may.
-  only_unlocks = if halves.is_empty() { is_lock } else { not taken.is_empty() }
-  pause: ExprId? = if context.is_async and not only_unlocks { context.manager } else { none }
-  cleanup: Cleanup = if not halves.is_empty() {
-    :resume(halves, pause)
-  } else if @is_suppress(object) {
-    :suppress
-  } else {
-    :exit(taken, pause)
-  }
-
-  before = if cleanup is :suppress { copy @trace.flow } else { Flow {} }
-  tries = if cleanup.may_catch() { 1 } else { 0 }
-  @open_tries += tries
-  outer = replace(edit @jumps, Map())
-  @block(body)
-  @open_tries -= tries
-
-  // Code that's there to be suppressed can raise, even if it has no call and no pause.
-  if @trace.flow.is_dead()
-      and @suspended.size == suspended
-      and not @jumps.has(:raised)
-      and not before.is_dead() {
-    @send(:raised, before)
-  }
-
-  @postpone(suspended, :cleanup(cleanup))
-  @leave(outer, cleanup)
-}
-
-fn Walker.is_suppress(self, manager: ObjectId) -> Bool {
-  @trace.objects.origin(manager) is :returned(_, [callee, ..])
-    and @kind(callee) is :external(["suppress"] | ["contextlib", "suppress"])
-}
-
 // What runs on every way out of a try or a with.
 type Cleanup =
   | statements(BlockId)
   | exit(List<Lock>, ExprId?)  // the locks to release, and where it pauses
   | resume(List<Suspension>, ExprId?)
   | suppress
+  | release(ObjectId)
+  | unwind(ObjectId, ExprId?)  // an exit stack
 
 fn Cleanup.may_catch(self) -> Bool {
   match self {
-    :statements(_) | :exit(_, _) => false
+    :statements(_) | :exit(_, _) | :release(_) | :unwind(_, _) => false
     :resume(halves, _) =>
       halves.any(half => half.remains.any(each => each is :attempt(_) | :cleanup(:suppress)))
     :suppress => true
@@ -324,5 +267,10 @@ fn Walker.clean_up(edit self, cleanup: Cleanup, is_raising: Bool) {
     }
     :resume(suspended, idle_pause) => @resume(suspended, idle_pause, is_raising)
     :suppress => {}
+    :release(lock) => @let_go(lock)
+    :unwind(stack, pause) => {
+      if pause is some(at) { @pause(at) }
+      @unwind(stack)
+    }
   }
 }

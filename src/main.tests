@@ -704,3 +704,24 @@ test "a lock protects through an exit stack" with scenarios {
 
   expect_output(code, 0, "No stale checks in 1 file.\n")
 }
+
+test "a lock protects when a class's __aenter__ takes it" with scenarios {
+  code = """
+    import asyncio
+    class Gate:
+        def __init__(self):
+            self.inner = asyncio.Lock()
+        async def __aenter__(self):
+            await self.inner.acquire()
+        async def __aexit__(self, *error):
+            self.inner.release()
+    gate = Gate()
+    async def park(bay, truck):
+        async with gate:
+            if bay.truck is None:
+                await reverse(truck)
+                bay.truck = truck
+    """
+
+  expect_output(code, 0, "No stale checks in 1 file.\n")
+}

@@ -10,6 +10,21 @@ fn races_when(taking: Str, lock: Str, rival: Str, inside: Str, after: Str) -> Bo
       @asynccontextmanager
       async def _holding(lock):
        async with lock: yield
+      class Guard:
+       def __init__(self, inner): self.inner = inner
+       async def __aenter__(self): await self.inner.acquire()
+       async def __aexit__(self, *error): self.inner.release()
+       def __enter__(self): self.inner.acquire()
+       def __exit__(self, *error): self.inner.release()
+      class Relay(Guard):
+       async def __aenter__(self): return await self.inner.__aenter__()
+       async def __aexit__(self, *error): await self.inner.__aexit__(*error)
+      class GuardLock:
+       def __init__(self, inner): self.inner = inner
+       async def __aenter__(self): await self.inner.acquire()
+       async def __aexit__(self, *error): self.inner.release()
+      class Vague(Guard):
+       async def __aexit__(self, *error): unlock(self.inner)
       async def _take(stack, lock): await stack.enter_async_context(lock)
       async def dispatch(parcel, user):
        {taking.replace("BODY", inside)}
@@ -66,4 +81,68 @@ test "a lock that a stack may not have, or has let go of, protects nothing" {
     body,
     "pass",
   )
+}
+
+test "a lock that a class's __aenter__ takes protects just as it does in a with" {
+  guard = each("Guard", "Relay", "GuardLock", "Vague")
+  expect_same_as_with(
+    each(
+      "async with {guard}(LOCK): BODY",
+      "async with AsyncExitStack() as stack: await stack.enter_async_context({guard}(LOCK)); BODY",
+    )
+  )
+}
+
+fn races_in_gate(enter: Str, exit: Str, gate: Str, inside: Str, after: Str) -> Bool {
+  is_reported("""
+    from asyncio import Lock
+    class Gate:
+     def __init__(self): self.inner = Lock()
+     async def __aenter__(self):
+      {enter}
+     async def __aexit__(self, *error): {exit}
+    class Bay:
+     def __init__(self): self.gate = Gate()
+    gate = Gate()
+    async def park(bay, truck):
+     {gate}: {inside}
+     {after}
+    """)
+}
+
+const acquiring = "await self.inner.acquire()"
+const releasing = "self.inner.release()"
+const parking = "assert not bay.truck; bay.truck = await reverse()"
+
+test "a gate protects only if it takes its lock, and until it lets go" {
+  expect not races_in_gate(acquiring, releasing, "async with gate", parking, "pass")
+  expect races_in_gate(acquiring, releasing, "async with gate", "pass", parking)
+  expect not races_in_gate(acquiring, "pass", "async with gate", "pass", parking)
+
+  enter = each(
+    "pass",
+    "self.inner.acquire()",
+    "if careful(): {acquiring}",
+    "{acquiring}; {releasing}",
+    "self.inner = Lock(); {acquiring}",
+  )
+
+  expect races_in_gate(enter, releasing, "async with gate", parking, "pass")
+}
+
+test "a gate protects only the data that goes with it" {
+  (gate, protects) = each(
+    ("async with bay.gate", true),
+    ("async with truck.gate", false),
+    ("async with Gate()", false),
+    ("bay.gate = Gate()\n async with bay.gate", false),
+  )
+
+  expect protects != races_in_gate(acquiring, releasing, gate, parking, "pass")
+}
+
+test "leaving a gate is a pause only if it does more than let go" {
+  exit = each(releasing, "{releasing}; await flush()")
+  expect (exit != releasing)
+    == races_in_gate(acquiring, exit, "async with gate", "assert not bay.truck", "bay.truck = 1")
 }

@@ -17,13 +17,14 @@ import types
 
 from stories import Story, compare, current_line, load
 
-CASES = 4500
+CASES = 5000
 LOCKS = [
     "lock", "locks['pen']", "locks[sku]", "locks[user]", "locks[parcel.id]", "locks[parcel.zone]",
     "locks[sku, user]", "locks[f'for {sku}']", "lock_for(sku)", "lock_for(user)", "parcel.lock",
     "shop.lock", "shop.class_lock", "shop.locks[sku]", "shop.till.lock", "north.lock", "south.lock",
     "favorite.lock", "north.locks[sku]", "south.locks[sku]", "north.till.lock", "south.till.lock",
     "shop.common", "north.common", "changed", "shop.changed", "north.changed", "south.changed",
+    "gate", "gate.inner", "shop.gate", "shop.gate.inner", "north.gate", "south.gate", "gates[sku]", "gates[user]",
 ]
 # Only an outside caller is sure to try both sides of these, so they're for cases with no main.
 CHOICES = [
@@ -39,13 +40,20 @@ changed = Condition(lock)
 def lock_for(key): return locks[key]
 def key_for(sku): return sku.upper()
 {decorators}
+class Gate:
+    def __init__(self): self.inner = Lock()
+    async def acquire(self): await self.inner.acquire()
+    def release(self): self.inner.release()
+    async def __aenter__(self): await self.acquire()
+    async def __aexit__(self, *error): self.release()
+gate, gates = Gate(), defaultdict(Gate)
 class Till:
     def __init__(self): self.lock = Lock()
 class Shop:
     class_lock = Lock()
     def __init__(self):
         self.lock, self.locks, self.till = Lock(), defaultdict(Lock), Till()
-        self.common, self.changed = lock, Condition(self.lock)
+        self.common, self.changed, self.gate = lock, Condition(self.lock), Gate()
         self.count, self.counts = 1, defaultdict(object)
 {tasks}
 def new_shop(): return Shop()
@@ -114,7 +122,7 @@ def make_case(rng, number):
     main = f"async def main():\n    parcel = receive()\n    await gather({starts})" * has_main
     code = PROGRAM.format(tasks=tasks, decorators=decorators, maker=maker, main=main)
     # The cases are read as one program, so each needs fields and methods of its own.
-    code, data = (re.sub("count|buy|recall|common|changed", rf"\g<0>{number}", text) for text in (code, data))
+    code, data = (re.sub("count|buy|recall|common|changed|gate|inner", rf"\g<0>{number}", text) for text in (code, data))
     return Case(code, data, is_method)
 
 

@@ -67,11 +67,12 @@
 - A lock that a task makes and keeps to itself protects nothing, and a Condition isn't held while it's waited for. If the task doesn't hold the condition by name, and the code doesn't show its lock, the wait lets go of every lock.
 - README.md says which lock protects what. A lock with several keys protects only data that they all pick, and both tasks have to pick it in the same way, so `locks[parcel.id]` isn't `locks[parcel.zone]`.
 - A story names a lock as the task takes it, whatever other names it has.
+- A class's `__aenter__` and `__aexit__`, or `__enter__` and `__exit__`, are followed only if the first takes a lock or the object was made with one. An `__aexit__` that lets go of any lock or calls unread code is taken to let go of all that were taken, and one that just lets go isn't a pause.
 - `locks[parcel.id]` protects `parcel.courier`, but `locks[order.user]` doesn't protect `stock[order.sku]`, since those tasks don't hold one lock.
 - Where the rules for `self.lock` clash, what the code shows wins. It doesn't protect other data if tasks are started on objects that two functions made, or where one task holds the lock of the object with the field and the other writes that field under another object's.
 - Putting two objects or keys in order and locking both counts as locking each.
 - A method that's called on a parameter holds a lock that's picked from that parameter, even though it writes `self.lock`.
-- A function makes several objects if it does so through a helper that it calls twice or in a loop. An object of a subclass counts for its base class.
+- A function makes several objects if it does so through a helper that it calls twice or in a loop. An object of a subclass counts for its base class. The items of a `defaultdict` count as separately made.
 - What a class keeps for all its objects, or what one function gives to several of them, isn't any one's own data. A lock that's kept so is one lock.
 - A decorator's lock counts only if the wrapper holds it at every call of the function, and until the call is done. One that the decorator makes is another lock for each function. Only `@` lines count as decorating.
 - Waiting for a decorator's lock is a pause for the caller, at the line of the call. A story names it only if no other pause will do.

@@ -51,7 +51,7 @@ To mend a finding, check again after the last pause, claim the data before the f
 - **Pauses** at `await`, `async for`, `async with` and an async generator's `yield`.
 - **Actions** that write the field or look inside it, or that a check lets through. A value that's read, kept over a pause and written back counts too.
 - **Uses.** Awaiting what was checked, entering it by `with` or looping over it counts as looking inside it, when the competing write replaces the field itself.
-- **Locks** taken by `with`, by `acquire()`, through an exit stack, by a caller or by a decorator's wrapper.
+- **Locks** taken by `with`, by `acquire()`, through an exit stack, by a class's `__aenter__`, by a caller or by a decorator's wrapper.
 - **Guards that abort.** A bare `abort(...)` that isn't defined in the files read, `flask.abort`, `quart.abort` and `sys.exit` end the path as `raise` does. Other unread calls, such as `transport.abort()`, return.
 - **Futures.** `set_result`, `set_exception` and `cancel` write what `done()` and `cancelled()` check, and nothing else. A late `cancel()` is harmless, and isn't reported.
 - **Sizes.** Asking for one key is no second check of a container's `len`.
@@ -76,6 +76,7 @@ A lock protects only when both tasks hold that very lock. Code can't always show
 - **A lock that a decorator's wrapper holds** around the call counts as held by the decorated function, by the same rule. A decorator that isn't in the files that are read protects nothing.
 - **One lock may have several names.** After `self.lock = LOCK` those are one lock, by the rule for second names, and so are `lock` and `Condition(lock)`.
 - **A lock on an exit stack** is held until the stack's block ends, or the stack is closed.
+- **A lock that a class's `__aenter__` takes** is held until its `__aexit__` lets go. The rules above apply to it, and to the last two.
 - **A `threading.RLock`** lets in every task of its thread, so it counts as no lock.
 - **An asyncio lock** isn't taken by an `acquire()` that's never awaited.
 - **A lock that each run makes anew** and stores before taking it protects nothing. One that's made only when there's none does protect.
@@ -94,7 +95,8 @@ It reports safe code where:
 - Callers that weren't read always pass the same object or key.
 - The lock and the data are picked by different things that always go together, such as `parcel.id` and `parcel.code`.
 - Several objects are made, but each is only ever given data of its own.
-- One lock has two names in any other way, as after `self.lock = shop.lock`, or it's taken by a class's `__aenter__`.
+- One lock has two names in any other way, as after `self.lock = shop.lock`.
+- An object whose `__aenter__` takes a lock is passed in, and the code doesn't show its class.
 - Locks are taken in a loop, or put on an exit stack that the code doesn't show to be one, or held past the block by `pop_all()`.
 
 ## What's proved
@@ -126,7 +128,7 @@ The program turns each task into a graph of reads, pauses, writes and calls, and
 ## What's only tested
 - Turning Python into those graphs, which includes working out tasks, shared objects, locks and what picks them, and what's checked below a call that's too deep to follow.
 - That the search finds the races that aren't plain, and never proposes one that fails the check. It's compared with trying every path, pause and write, among up to seven tasks.
-- That the whole program reports what really races, and that a story's four lines are those of a run that does. Generated pairs of tasks are really run for that: 4,000 with different data, checks and actions in test/interleavings.py, and 4,500 that pick their locks in different ways in test/locks.py. Those ask for at least one story from a pair that races, and not for all of them.
+- That the whole program reports what really races, and that a story's four lines are those of a run that does. Generated pairs of tasks are really run for that: 4,000 with different data, checks and actions in test/interleavings.py, and 5,000 that pick their locks in different ways in test/locks.py. Those ask for at least one story from a pair that races, and not for all of them.
 - Which of several actions, pauses or writes a story names.
 - Reading each file once, following links, noting what couldn't be read, and printing stories.
 - That your code isn't run. That it isn't changed is enforced as the program runs, since package.stet lets it only read.

@@ -17,8 +17,9 @@ pub type Kind =
 
 pub type Latch =
   | plain
-  | awaited    // taken only when its acquire() is awaited
-  | reentrant  // lets in every task of its thread
+  | awaited          // taken only when its acquire() is awaited
+  | reentrant        // lets in every task of its thread
+  | custom(ScopeId)  // of a class that was read
 
 pub fn Kind.element(self) -> Kind {
   if self is :holding(inner) { inner } else { :unknown }
@@ -48,6 +49,8 @@ pub type Kinds {
   lineages: Map<ScopeId, List<ScopeId>> = Map(),
   mixins: Map<ScopeId, Set<ScopeId>> = Map(),  // the classes that some subclass has beside each
   held_below: Map<(ScopeId, Text), Set<Kind>> = Map(),  // by the attributes of subclasses
+  held_anywhere: Map<Text, Kind> = Map(),
+  factories: Set<(ScopeId, Text)> = Set(),  // the variables and attributes that hold a defaultdict
   passed_in: Map<(ScopeId, Text), Text> = Map(),
   supplies: Map<(ScopeId, Text), Supply> = Map(),
   latches: Map<Text, Set<Latch>> = Map(),  // by the names of the attributes that hold them
@@ -123,10 +126,18 @@ fn Kinds.learn(edit self, id: ScopeId, binding: Binding) {
 
   edit held = @held.get_or_insert((owner, binding.name), :unknown)
   if detail(kind) > detail(held) { held = kind }
+  if binding.to is :assigned(value)
+      and @project.source_of(id).exprs[value].form is :call(callee, _)
+      and @of_expr(id, callee) is :external([.., "defaultdict"]) {
+    @factories.add((owner, binding.name))
+  }
+
   if @project.scope(owner).kind is not :class_body { return }
 
   if kind is :lock(latch) { @latches.get_or_insert(binding.name, Set()).add(latch) }
   if kind is not :unknown {
+    edit anywhere = @held_anywhere.get_or_insert(binding.name, kind)
+    if anywhere != kind { anywhere = :unknown }
     for base in @lineages[owner][1..] {
       @held_below.get_or_insert((base, binding.name), Set()).add(kind)
     }
@@ -220,7 +231,7 @@ pub fn Kinds.of_variable(self, owner: ScopeId, name: Str) -> Kind {
 pub fn Kinds.of_attribute(self, class: ScopeId?, name: Str) -> Kind {
   known = class else {
     latches = @latches.get(name) else return :unknown
-    return :lock(if latches.all(latch => latch is :awaited) { :awaited } else { :plain })
+    return :lock(if latches.all(latch => @is_awaited(:lock(latch))) { :awaited } else { :plain })
   }
 
   own = clearest(@lineage(known).map(each => @of_variable(each, name)))
@@ -237,9 +248,22 @@ pub fn Kinds.of_attribute(self, class: ScopeId?, name: Str) -> Kind {
   }
 }
 
+// Whether it's a lock that's taken only when its acquire() is awaited.
+pub fn Kinds.is_awaited(self, kind: Kind) -> Bool {
+  :lock(:custom(class)) = kind else return kind is :lock(:awaited)
+  @methods_of(class, "acquire").any(each => @project.scope(each).kind is :coroutine)
+}
+
+// What the attributes of this name hold, if that's the same in every class that shows it.
+pub fn Kinds.of_any_attribute(self, name: Str) -> Kind { @held_anywhere.get(name) else :unknown }
+
 // Whether some class has such a lock in an attribute of this name.
 pub fn Kinds.has_latch(self, name: Str, latch: Latch) -> Bool {
   @latches.get(name) is some(latches) and latches.has(latch)
+}
+
+pub fn Kinds.makes_its_items(self, owner: ScopeId, name: Str) -> Bool {
+  @factories.has((owner, name))
 }
 
 // The parameter that an attribute was set from, which other objects may have been given too.
@@ -358,10 +382,11 @@ fn Kinds.of_expr(self, id: ScopeId, expr: ExprId) -> Kind {
 // What a call of `callee` returns, if that's a constructor.
 pub fn Kinds.made_by(self, id: ScopeId, callee: Kind, arguments: [Argument]) -> Kind {
   if callee is :defined(class) and @project.scope(class).kind is :class_body {
-    if not @project.scope(class).name.ends_with("Lock") { return :instance(class) }
-    is_awaited =
-      @project.definitions(class, "acquire").any(each => @project.scope(each).kind is :coroutine)
-    return :lock(if is_awaited { :awaited } else { :plain })
+    return if @project.scope(class).name.ends_with("Lock") {
+      :lock(:custom(class))
+    } else {
+      :instance(class)
+    }
   }
 
   :external(path) = callee else return :unknown

@@ -30,7 +30,7 @@ fn Picker.work_out(edit self, run: RunId, id: ObjectId) -> Identity {
     :attribute(owner, name) => @of_attribute(run, owner, name)
     :item(container, some(key)) => {
       text = @name_of(run, "[]", [key]) else return :varying
-      @identity(run, container).then(Link { text, bond: :part })
+      @identity(run, container).then(Link { text, bond: @bond_of_items(run, container) })
     }
     :worked_out(operator, inputs) => {
       if @name_of(run, operator, inputs) is some(text) { return :shown(root(text, :part)) }
@@ -52,6 +52,17 @@ fn Picker.of_attribute(edit self, run: RunId, owner: ObjectId, name: Str) -> Ide
   }
 
   @identity(run, owner).then(Link { text: ".{name}", bond })
+}
+
+// A defaultdict makes an object for each key, where another container may hold any.
+fn Picker.bond_of_items(self, run: RunId, container: ObjectId) -> Bond {
+  (owner, name) = match @runs[run].objects.origin(container) {
+    :variable(scope, name) => (scope, name)
+    :attribute(outer, name) if @supply(run, outer, name) is some((class, _)) => (class, name)
+    else => return :part
+  }
+
+  if @kinds.makes_its_items(owner, name) { :made(owner) } else { :part }
 }
 
 fn Picker.class_of(self, run: RunId, id: ObjectId) -> ScopeId? {

@@ -9,6 +9,7 @@ part walk_locks
 part walk_calls
 part walk_helpers
 part walk_contexts
+part walk_gates
 part walk_managers
 part walk_starts
 part walk_decorators
@@ -37,6 +38,8 @@ type Walker {
   at_yield: Flow = Flow {},        // where the context manager that's being followed gives way
   suspended: List<Suspension> = [],
   stacked: List<Stacked> = [],
+  releases: Size = 0,            // how often a lock has been let go of
+  is_trying_gate: Bool = false,  // whether this walk only asks if a method takes a lock
   followed: Set<ScopeId> = Set(),
   handed_on: Set<ScopeId> = Set(),
   commands: Set<(ScopeId, ExprId)> = Set(),  // the expressions whose results are dropped

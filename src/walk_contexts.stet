@@ -47,6 +47,11 @@ fn Walker.manager(edit self, at: ExprId) -> Manager {
 fn Walker.enter_manager(edit self, manager: Manager, is_async: Bool) -> (ValueId, Cleanup) {
   Manager { at, value, halves, held, has_paused } = manager
   object = @trace.object(value)
+  if halves.is_empty() and @gate_class(object, is_async) is some(class) {
+    (result, passage) = @enter_gate(manager, class, is_async)
+    return (result, :leave_gate(passage, at))
+  }
+
   (is_lock, is_stack) = (@trace.objects.is_lock(object), @kind(object) is :exit_stack)
 
   // A manager that was followed has made its own pauses, and taken its own locks.
@@ -62,7 +67,7 @@ fn Walker.enter_manager(edit self, manager: Manager, is_async: Bool) -> (ValueId
   cleanup: Cleanup = if not halves.is_empty() {
     :resume(halves, pause)
   } else if is_stack {
-    :unwind(object, pause)
+    :unwind(object, at, is_async)
   } else if @is_suppress(object) {
     :suppress
   } else {
@@ -99,19 +104,17 @@ fn Walker.stack_method(
   match (name, arguments, use) {
     ("enter_async_context", [only], :awaited) | ("enter_context", [only], :plain) => {
       manager = @manager(only.value)
-      if @trace.objects.is_lock(@trace.object(manager.value)) or not manager.halves.is_empty() {
+      object = @trace.object(manager.value)
+      if @trace.objects.is_lock(object)
+          or not manager.halves.is_empty()
+          or @gate_class(object, use is :awaited) is not none {
         // A stack that other tasks can reach may be closed by any of them.
         if not @trace.objects.is_private(receiver.object) {
           for half in manager.halves { @hand_on(half.function) }
         }
 
         (value, cleanup) = @enter_manager(manager, use is :awaited)
-
-        // Closing the stack is a pause of its own.
-        @put_on(
-          receiver.object,
-          if cleanup is :resume(halves, _) { :resume(halves, none) } else { cleanup },
-        )
+        @put_on(receiver.object, cleanup)
         return value
       }
 
@@ -131,7 +134,7 @@ fn Walker.stack_method(
     }
     ("close" | "aclose", [], _) => {
       result = @opaque_call(at, @load(receiver, at), name, [], use)
-      @unwind(receiver.object)
+      @unwind(at, receiver.object)
       return result
     }
 
@@ -149,12 +152,21 @@ fn Walker.put_on(edit self, stack: ObjectId, take cleanup: Cleanup) {
 }
 
 // Does all that may have been put on the stack on the way here, last first.
-fn Walker.unwind(edit self, stack: ObjectId) {
+fn Walker.unwind(edit self, at: ExprId, stack: ObjectId) {
   objects = @trace.objects
   place = objects.kept_at(stack) else stack
   due = @trace.flow.stacked.filter(
     id => (objects.kept_at(@stacked[id].stack) else @stacked[id].stack) == place
   )
   @trace.flow.stacked.retain(id => not due.has(id))
-  for id in reverse due.sorted() { @clean_up(copy @stacked[id].cleanup, is_raising: false) }
+  for id in reverse due.sorted() {
+    // It happens here, and closing the stack is already a pause.
+    cleanup: Cleanup = match copy @stacked[id].cleanup {
+      :resume(halves, _) => :resume(halves, none)
+      :leave_gate(passage, _) => :leave_gate(passage, at)
+      else => copy @stacked[id].cleanup
+    }
+
+    @clean_up(cleanup, is_raising: false)
+  }
 }

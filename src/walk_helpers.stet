@@ -30,6 +30,10 @@ fn Walker.methods(self, receiver: ObjectId, name: Str) -> List<ScopeId> {
     class = @kinds.only_class_with(name)
   }
 
+  if class is none and name is "acquire" | "release" {
+    class = @gate_class(receiver, is_async: true)
+  }
+
   known = class else return []
   @kinds.methods_of(known, name)
 }
@@ -217,13 +221,14 @@ fn Walker.follow(edit self, at: ExprId, function: ScopeId, passed: Passed) -> Va
       and not decides
       and not has_answer
       and not is_harmless(scope.name)
-      and scope.name != "__init__" {
+      and scope.name is not "__init__" | "__aenter__" | "__enter__" | "__aexit__" | "__exit__" {
     @trace.rewrite(acting, @call_event(at, values))
   }
 
   // An override may pause where this doesn't, unless it's the override that's calling.
   may_be_other = @kinds.is_overridden(function) and project.scope(@scope()).name != scope.name
-  if scope.kind is :coroutine and (may_be_other or not writes) and not pauses {
+  unlocks = scope.name == "__aexit__" and @trace.flow.locks.size < locks.size
+  if scope.kind is :coroutine and (may_be_other or not (writes or unlocks)) and not pauses {
     @trace.rewrite(pausing, :pause(locks))
   }
 
@@ -329,6 +334,15 @@ fn Walker.construct(
 
   owner = @trace.objects.fresh(:private, Object { kind }, origin)
   made = @trace.value(owner, [@trace.remotely(given)])
+
+  // A lock's constructor is followed only to know where it keeps another lock.
+  if kind is :lock(:custom(class)) and inputs.any(id => @trace.objects.is_lock(id)) {
+    @trace.objects.get(owner).kind = :instance(class)
+    @initialize(at, class, made, arguments, given)
+    @trace.objects.get(owner).kind = kind
+    return made
+  }
+
   :instance(class) = kind else {
     // A class that wasn't read is taken to keep what it's given by name.
     for position, argument in arguments {
@@ -338,18 +352,29 @@ fn Walker.construct(
     return made
   }
 
+  @initialize(at, class, made, arguments, given)
+  made
+}
+
+fn Walker.initialize(
+  edit self,
+  at: ExprId,
+  class: ScopeId,
+  made: ValueId,
+  arguments: [Argument],
+  given: [ValueId],
+) {
   if @kinds.methods(@kinds.lineage(class), "__init__").last() is some(init) {
     _ = @follow(at, init, @pass(init, made, arguments, given))
   } else if not arguments.is_empty() {
     names = @kinds.declared_attributes(class)
     for position, argument in arguments {
       name = argument.label else names.get(position) else continue
-      @settings.push(Setting { owner, name, value: inputs[position] })
-      @trace.objects.lend(owner, name, inputs[position])
+      (owner, value) = (@trace.object(made), @trace.object(given[position]))
+      @settings.push(Setting { owner, name, value })
+      @trace.objects.lend(owner, name, value)
     }
   }
-
-  made
 }
 
 // A function that's passed around may be called by anyone, at any time.

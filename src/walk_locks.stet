@@ -23,8 +23,9 @@ fn Walker.shared_lock(self, id: ObjectId) -> Lock? {
 // A lock that each run makes and stores is that run's alone, unless it's made only when there's
 // none. The steps from `first` on are those that stored `object`.
 fn Walker.note_renewal(edit self, first: StepId, object: ObjectId) {
-  if @trace.objects.origin(object) is not :made(_, _)
-      or @kind(object) is not :lock(_) | :holding(:lock(_)) {
+  if @trace.objects.origin(object) is not :made(_, _) { return }
+  if @kind(object) is not :lock(_) | :holding(:lock(_))
+      and @gate_class(object, is_async: true) is none {
     return
   }
 
@@ -74,7 +75,7 @@ fn Walker.finish_acquiring(edit self, result: ValueId) {
   })
 
   for lock in locks {
-    if @kind(lock) is :lock(:awaited) { @hold(lock) }
+    if @kinds.is_awaited(@kind(lock)) { @hold(lock) }
   }
 }
 
@@ -117,6 +118,7 @@ fn Walker.follow_route(edit self, route: Route, owner: ObjectId) -> ObjectId {
 }
 
 fn Walker.let_go(edit self, id: ObjectId) {
+  @releases += 1
   names = @names_of(id)
   for name in names {
     if @shared_lock(name) is some(lock) { @release(lock) }
@@ -156,13 +158,13 @@ fn Walker.lock_method(
   if not @trace.objects.is_lock(lock) { return none }
 
   match name {
-    "acquire" if use is not :awaited and @kind(lock) is :lock(:awaited) =>
+    "acquire" if use is not :awaited and @kinds.is_awaited(@kind(lock)) =>
       return @found([], :returned("acquire", [lock]))
-    "acquire" => {
+    "acquire" | "__aenter__" | "__enter__" => {
       if use is :awaited { @pause(at) }
       @take_lock(lock, use is :awaited)
     }
-    "release" => @let_go(lock)
+    "release" | "__aexit__" | "__exit__" => @let_go(lock)
     "wait" | "wait_for" if use is :awaited => {
       @wait_on(at, lock)
       if arguments is [predicate] and @kind(@reach(predicate.value).object) is :defined(function) {

@@ -227,11 +227,12 @@ type Cleanup =
   | resume(List<Suspension>, ExprId?)
   | suppress
   | release(ObjectId)
-  | unwind(ObjectId, ExprId?)  // an exit stack
+  | unwind(ObjectId, ExprId, Bool)  // an exit stack, and whether closing it pauses
+  | leave_gate(Passage, ExprId)
 
 fn Cleanup.may_catch(self) -> Bool {
   match self {
-    :statements(_) | :exit(_, _) | :release(_) | :unwind(_, _) => false
+    :statements(_) | :exit(_, _) | :release(_) | :unwind(_, _, _) | :leave_gate(_, _) => false
     :resume(halves, _) =>
       halves.any(half => half.remains.any(each => each is :attempt(_) | :cleanup(:suppress)))
     :suppress => true
@@ -268,9 +269,10 @@ fn Walker.clean_up(edit self, cleanup: Cleanup, is_raising: Bool) {
     :resume(suspended, idle_pause) => @resume(suspended, idle_pause, is_raising)
     :suppress => {}
     :release(lock) => @let_go(lock)
-    :unwind(stack, pause) => {
-      if pause is some(at) { @pause(at) }
-      @unwind(stack)
+    :unwind(stack, at, pauses) => {
+      if pauses { @pause(at) }
+      @unwind(at, stack)
     }
+    :leave_gate(passage, at) => @leave_gate(at, passage)
   }
 }

@@ -88,7 +88,9 @@ fn Kinds.add_class(edit self, class: ScopeId) {
   while done < lineage.size {
     child = lineage[done]
     for base in @project.scope(child).bases {
-      if @of_annotation(child, base) is :instance(parent) { lineage.push_unique(parent) }
+      if @of_annotation(child, base) is :instance(parent) | :lock(:custom(parent)) {
+        lineage.push_unique(parent)
+      }
     }
 
     done += 1

@@ -104,3 +104,14 @@ test "a class races the same when its methods are spread over mixins" {
   split = "class A:\n{reading}\n{clearing}\nclass B:\n{writing}\nclass Depot(A, B):\n pass"
   expect is_reported(split.replace("class {maker}:", "class {maker}:\n{making}")) == is_racy
 }
+
+test "a mixin may be named for a lock" {
+  expect is_reported("""
+    class SeatLock:
+     async def book(self):
+      if self.open: send(await plan())
+    class Closing:
+     def close(self): self.open = False
+    class Hall(SeatLock, Closing): pass
+    """)
+}

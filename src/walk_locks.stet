@@ -59,7 +59,10 @@ fn Walker.take_lock(edit self, id: ObjectId, is_awaited: Bool) {
 
 // An acquire() that was called earlier takes its lock once it's awaited.
 fn Walker.finish_acquiring(edit self, result: ValueId) {
+  // A coroutine may return one that's yet to be awaited.
   objects = @trace.objects
+  if objects.origin(@trace.object(result)) is not :returned("await" | "gather", _) { return }
+
   awaited = reached([@trace.object(result)], id => match objects.origin(id) {
     :returned(
       "await" | "gather" | "wait_for" | "shield" | "create_task" | "ensure_future",
@@ -75,7 +78,8 @@ fn Walker.finish_acquiring(edit self, result: ValueId) {
   })
 
   for lock in locks {
-    if @kinds.is_awaited(@kind(lock)) { @hold(lock) }
+    is_held = @trace.flow.locks.any(held => held.object == lock)
+    if @kinds.is_awaited(@kind(lock)) and not is_held { @hold(lock) }
   }
 }
 

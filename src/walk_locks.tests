@@ -235,6 +235,9 @@ test "an asynchronous lock is taken just when its acquire is awaited, sooner or 
     ("asyncio.create_task(LOCK.acquire())", false),
     ("asyncio.wait_for(LOCK.acquire(), 5)", false),
     ("waiting = LOCK.acquire(); await report(waiting)", false),
+    ("async def take(): return LOCK.acquire()\n  await take()", false),
+    ("def take(): return LOCK.acquire()\n  await take()", true),
+    ("async def take(): t = LOCK.acquire(); return await t\n  await take(); LOCK.release()", false),
     ("await LOCK.acquire()", true),
     ("await asyncio.wait_for(LOCK.acquire(), 5)", true),
     ("await asyncio.gather(LOCK.acquire(), warm_up())", true),

@@ -67,7 +67,7 @@
 - A lock that a task makes and keeps to itself protects nothing, and a Condition isn't held while it's waited for. If the task doesn't hold the condition by name, and the code doesn't show its lock, the wait lets go of every lock.
 - README.md says which lock protects what. A lock with several keys protects only data that they all pick, and both tasks have to pick it in the same way, so `locks[parcel.id]` isn't `locks[parcel.zone]`.
 - A story names a lock as the task takes it, whatever other names it has.
-- A class's `__aenter__` and `__aexit__`, or `__enter__` and `__exit__`, are followed only if the first takes a lock or the object was made with one. An `__aexit__` that lets go of any lock or calls unread code is taken to let go of all that were taken, and one that just lets go isn't a pause.
+- A class's `__aenter__` and `__aexit__`, or `__enter__` and `__exit__`, are followed only if the first takes a lock or the object was made with one. An `__aexit__` that lets go of any lock or calls unread code is taken to let go of all that were taken, and one that just lets go isn't a pause. If such objects are given different locks, each has its own, though a lock that's passed in otherwise goes by its name.
 - `locks[parcel.id]` protects `parcel.courier`, but `locks[order.user]` doesn't protect `stock[order.sku]`, since those tasks don't hold one lock.
 - Where the rules for `self.lock` clash, what the code shows wins. It doesn't protect other data if tasks are started on objects that two functions made, or where one task holds the lock of the object with the field and the other writes that field under another object's.
 - Putting two objects or keys in order and locking both counts as locking each.

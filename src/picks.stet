@@ -189,6 +189,16 @@ fn Picker.is_kept_by(edit self, run: RunId, owner: ObjectId, name: Str) -> Bool 
 
   // The task holds the global too, which is what other objects have in common with this one.
   if @kinds.global_behind(@class_of(run, owner), name) is not none { return true }
+
+  // A gate stands for its lock, so two that were given different ones are told apart.
+  if @class_of(run, owner) is some(class)
+      and @survey.varied.has((class, name))
+      and ["__aenter__", "__enter__"].any(
+        method => not @kinds.methods_of(class, method).is_empty()
+      ) {
+    return true
+  }
+
   @identity(run, owner) is :varying
     and @class_of_self(run, @runs[run].objects.origin(owner)) is none
 }

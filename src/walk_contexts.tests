@@ -146,3 +146,21 @@ test "leaving a gate is a pause only if it does more than let go" {
   expect (exit != releasing)
     == races_in_gate(acquiring, exit, "async with gate", "assert not bay.truck", "bay.truck = 1")
 }
+
+test "two gates are one only if they're given one lock" {
+  second = each("Gate(LOCK)", "Gate(Lock())")
+  expect (second != "Gate(LOCK)") == is_reported("""
+    from asyncio import Lock
+    class Gate:
+     def __init__(self, lock): self.lock = lock
+     async def __aenter__(self): await self.lock.acquire()
+     async def __aexit__(self, *error): self.lock.release()
+    LOCK = Lock()
+    north, south = Gate(LOCK), {second}
+    async def park(bay):
+     async with north:
+      if bay.truck is None: send(await reverse())
+    async def leave(bay):
+     async with south: bay.truck = None
+    """)
+}

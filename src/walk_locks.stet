@@ -25,7 +25,7 @@ fn Walker.shared_lock(self, id: ObjectId) -> Lock? {
 fn Walker.note_renewal(edit self, first: StepId, object: ObjectId) {
   if @trace.objects.origin(object) is not :made(_, _) { return }
   if @kind(object) is not :lock(_) | :holding(:lock(_))
-      and @gate_class(object, is_async: true) is none {
+      and [true, false].all(is_async => @gate_class(object, is_async) is none) {
     return
   }
 

@@ -139,7 +139,11 @@ fn Walker.stack_method(
     }
 
     // The new stack is taken for the old, so what it holds is let go when either is closed.
-    ("pop_all", [], _) => return @load(receiver, at)
+    ("pop_all", [], _) => {
+      stack = @load(receiver, at)
+      _ = @opaque_call(at, stack, name, [], use)
+      return stack
+    }
     else => return none
   }
 

@@ -164,3 +164,16 @@ test "two gates are one only if they're given one lock" {
      async with south: bay.truck = None
     """)
 }
+
+test "an exit stack's calls are actions, as other unread calls are" {
+  call = each("pop_all()", "close()", "callback(undo)", "push(undo)", "enter_context(session())")
+  expect is_reported("""
+    from contextlib import ExitStack
+    async def dispatch(parcel):
+     with ExitStack() as stack:
+      if parcel.courier is None:
+       await sleep()
+       stack.{call}
+    def cancel(parcel): parcel.courier = None
+    """)
+}

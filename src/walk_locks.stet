@@ -108,8 +108,19 @@ const lock_name_limit = 8
 
 fn Walker.lock_behind(edit self, lock: ObjectId) -> ObjectId? {
   match copy @trace.objects.origin(lock) {
-    :attribute(owner, name) => @global_behind(owner, name)
-      else @follow_route(try @kinds.lock_of_attribute(@class_of(owner), name), owner)
+    :attribute(owner, name) => {
+      class = @class_of(owner)
+      route = if @kinds.global_behind(class, name) is some(global) {
+        Route { start: global }
+      } else {
+        try @kinds.lock_of_attribute(class, name)
+      }
+
+      // A parameter's lock doesn't become a global one just for having that attribute's name.
+      is_picked = @trace.objects.origin(@trace.objects.path(owner)[0]) is not :scope(_)
+      if class is none and is_picked and route.start is not none { return none }
+      @follow_route(route, owner)
+    }
     :variable(scope, name) => @follow_route(try @kinds.lock_of_variable(scope, name), lock)
     else => @trace.objects.get(lock).inner_lock
   }

@@ -429,6 +429,7 @@ test "an attribute is a global lock only if it's never anything else" {
     ("self.gate = LOCK", "LOCK", true),
     ("self.gate = LOCK", "desk.gate", true),
     ("self.gate = MADE_LOCK", "MADE_LOCK", true),
+    ("self.gate = LOCK", "courier.gate", false),
     ("self.gate = LOCK", "OTHER", false),
     ("self.gate = LOCK if parcel else OTHER", "LOCK", false),
     ("self.gate = LOCK\n def reset(self): self.gate = Lock()", "LOCK", false),
@@ -442,7 +443,7 @@ test "an attribute is a global lock only if it's never anything else" {
      async def dispatch(self, parcel):
       async with self.gate:
        if parcel.courier is None: send(await plan())
-    async def cancel(desk, parcel):
+    async def cancel(desk: Desk, courier, parcel):
      async with {theirs}: parcel.courier = None
     """)
 }

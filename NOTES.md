@@ -1,6 +1,7 @@
 # Notes
 
 ## Open questions
+- **Is an attribute that starts as None still its global?** It's taken not to be, since it isn't "only ever assigned one global". So after `self.pending = None` in `__init__` and `self.pending = JOBS` in `start`, a write through it is missed.
 
 ## Rules that must always hold
 1. Every finding names a read, a pause, a competing write and a later action that relies on the read, in an order that the code allows.
@@ -23,7 +24,7 @@
 - A call of an abstract method runs any one of its overrides, if there are up to eight. A method is abstract if it always raises NotImplementedError, always raises and is overridden, or is an empty `@abstractmethod`. Any other method is taken to be that of the class that's known, or else that of the one mixin beside it that has it.
 - Where a class has its own `__contains__`, its `__getitem__`, `__setitem__` and `__delitem__` are followed too, unless they pass the work to a base that wasn't read. An object of unknown class has its `in` followed only if the task also calls a method on it that just that class has.
 - Awaiting a coroutine that has no pause of its own counts as a pause, since it's often a stub. It doesn't if that coroutine writes shared data and no subclass overrides it.
-- A function under `@contextmanager` or `@asynccontextmanager` runs up to its yield before the body of the `with`, and the rest runs after it. Each half of an async one is a pause as an await is, but just letting go of a lock isn't.
+- A function under `@contextmanager` or `@asynccontextmanager` runs up to its yield before the body of the `with`, and the rest runs after it. On an exit stack, the rest runs when that's closed. Each half of an async one is a pause as an await is, but just letting go of a lock isn't.
 - `contextlib.suppress` may catch whatever its body raises, as `except` may. No other manager that wasn't read catches anything.
 - A coroutine that's called and not awaited is a task, and holds none of its starter's locks. It overlaps itself if it's started twice, in a loop, or by a task that overlaps itself.
 - A module's own code, a top-level `main` and whatever calls `asyncio.run` run once. What the first two write before they first pause competes with nothing, and nor does what a constructor assigns to its self.

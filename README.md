@@ -63,7 +63,13 @@ It can also lose track of an object that has two names:
 - It misses a race where two objects look like one, as the results of two calls of `random.choice(vans)` do.
 - It reports a second check that gets to the object another way, as `all(van.free for van in (a, b))` does.
 
-NOTES.md has the exact rules, and its open questions name other races that are missed.
+It also misses a race where:
+- The second check's answer is ignored, or that check only tests an item of what was checked, as a loop with an `if` does.
+- A guard leaves by any other call that wasn't read, or the code goes on because an unread manager other than `suppress` caught an exception.
+- Code that wasn't read changes an object, by any method but a container's or a future's.
+- The class of what's after `in` isn't shown, so that its `__contains__` can't be followed.
+
+NOTES.md has the exact rules.
 
 ## Which lock protects what
 A lock protects only when both tasks hold that very lock. Code can't always show which lock a task gets, so the rule is:
@@ -76,11 +82,13 @@ A lock protects only when both tasks hold that very lock. Code can't always show
 - **A lock that a decorator's wrapper holds** around the call counts as held by the decorated function, by the same rule. A decorator that isn't in the files that are read protects nothing.
 - **One lock may have several names.** After `self.lock = LOCK` those are one lock, by the rule for second names, and so are `lock` and `Condition(lock)`.
 - **A lock on an exit stack** is held until the stack's block ends, or the stack is closed.
-- **A lock that a class's `__aenter__` takes** is held until its `__aexit__` lets go. The rules above apply to it, and to the last two.
+- **A lock that a class's `__aenter__` takes** is held until its `__aexit__` lets go.
 - **A `threading.RLock`** lets in every task of its thread, so it counts as no lock.
 - **An asyncio lock** isn't taken by an `acquire()` that's never awaited.
 - **A lock that each run makes anew** and stores before taking it protects nothing. One that's made only when there's none does protect.
 - **Waiting on a `Condition(lock)`** lets go of `lock`.
+
+These all apply however a lock is named or taken.
 
 The rule has limits. It misses a race where:
 - The same thing picks the lock and the data, but other things lead to that data too. `order.lock` passes for `stock[order.sku]`, though two orders may have one sku.
@@ -96,17 +104,18 @@ It reports safe code where:
 - The lock and the data are picked by different things that always go together, such as `parcel.id` and `parcel.code`.
 - Several objects are made, but each is only ever given data of its own.
 - One lock has two names in any other way, as after `self.lock = shop.lock`.
-- An object whose `__aenter__` takes a lock is passed in, and the code doesn't show its class.
+- An object whose `__aenter__` takes a lock, or whose attribute is a global lock, is passed in and the code doesn't show its class.
 - Locks are taken in a loop, or put on an exit stack that the code doesn't show to be one, or held past the block by `pop_all()`.
 
 ## What's proved
-The program turns each task into a graph of reads, pauses, writes and calls, and searches that. The proofs are about those graphs, and about runs that finish. What counts as the same object, as a task's own data or as a check is settled when the graph is made, which is only tested. Each rule below is written a second time for them, with none of the code that it judges.
+The program turns each task into a graph of reads, pauses, writes and calls, and searches that. The proofs are about those graphs, and about runs that finish. What counts as the same object, as a mixin, as a task's own data, as a check, as a use or as a lock that's held is settled when the graph is made, which is only tested. Each rule below is written a second time for them, with none of the code that it judges.
 
 **Nothing is made up.** Each finding is checked on every run before it's printed, and the program stops if one fails. It's proved that no finding skips the check, and that one passes exactly when:
 - There's a read, a later pause and a later action that relies on the read, on one path.
 - Another task, or a second run, writes a field that may be the one that was read, and can do so in that pause.
-- The fact isn't checked again on that path after the pause, and the task hasn't written the field itself before the action.
+- The fact isn't checked again on that path after the pause, and the task hasn't written the field itself, or replaced the future that it asked, before the action.
 - The write isn't locked out of the pause.
+- If the action only awaits, enters or loops over what was read, the write isn't just of that thing's items.
 
 **No plain race is missed,** however many tasks there are. If a read has a plain race, one of its races is told, or else a finding with the same pause, action and field name. No two findings have all three in common. A race is plain if its action comes later in the code than its read, the read isn't made again on the way, and the action is one of these:
 - A write of the field that the check let through.
@@ -116,7 +125,7 @@ The program turns each task into a graph of reads, pauses, writes and calls, and
 **The rules that those rest on** are proved to be as the second writing has them: when two fields may be the same, when two objects are told apart, what's a second check, when an action relies on a read, and when a task races with its own second run. Also:
 - A field always matches itself, matching goes both ways, and not knowing an object's class hides no match.
 - No object is told apart from itself, and two that were made for different places always are.
-- A read of another object, key or field is never a second check, unless it's of something inside what was checked. One key is never a second check of a `len`. The same check made again always is one.
+- A read of another object, key or field is never a second check, unless it's of something inside what was checked. A read of one key is never a second check of a `len`. The same check made again always is one.
 
 **Locks.** Given what was found to pick each lock, a write is locked out exactly when the two tasks hold one lock, by the rule above and in NOTES.md. In particular:
 - A lock protects if both tasks pick its object and its keys from the data in the same way, or are shown to get the same ones. That's `parcel.lock` for `parcel.courier`, and `locks[sku]` for `stock[sku]`. The proof leaves out the case where only one task holds the lock of the object that has the field.
@@ -126,7 +135,7 @@ The program turns each task into a graph of reads, pauses, writes and calls, and
 **The exit code** is the one given above, for the number of findings and whether anything was noted as unread.
 
 ## What's only tested
-- Turning Python into those graphs, which includes working out tasks, shared objects, locks and what picks them, and what's checked below a call that's too deep to follow.
+- Turning Python into those graphs, which includes working out tasks, shared objects, second names, futures, guards that abort, locks and what picks them, and what's checked below a call that's too deep to follow.
 - That the search finds the races that aren't plain, and never proposes one that fails the check. It's compared with trying every path, pause and write, among up to seven tasks.
 - That the whole program reports what really races, and that a story's four lines are those of a run that does. Generated pairs of tasks are really run for that: 4,000 with different data, checks and actions in test/interleavings.py, and 5,000 that pick their locks in different ways in test/locks.py. Those ask for at least one story from a pair that races, and not for all of them.
 - Which of several actions, pauses or writes a story names.

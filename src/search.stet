@@ -75,12 +75,6 @@ fn races_in(tasks: [Task], task_id: Size, writes: Index) -> List<Race> {
       }
     }
 
-    prove every race: Race {
-      if is_plain_race(race, tasks) and is_of_read(race, task_id, read_id) {
-        actions.has(race.trail[race.trail.size - 1])
-      }
-    }
-
     races.push(best_race(tasks, outline, read_id, actions, writes) else continue)
   }
 

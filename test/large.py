@@ -54,3 +54,8 @@ expect_one("keys", "locks = dict()\n" + LOCKED.format("    key = key + key\n" * 
 expect_one("links", LOCKED.format("    key = key.next\n" * 1000, "key.lock"))
 checkers = "".join(f"def f{n}(parcel): f{n + 1}(parcel)\n" for n in range(1000))
 expect("rechecks", [RACE + "    f0(parcel)\n" + CLAIM + checkers + "def f1000(p): assert p.courier"], 0, "No stale checks in 1 file.")
+
+MIXED = "from m0 import Closing\nclass Depot:\n    async def go(self):\n        if self.open: send(await plan())\nclass Both(Depot, Closing): pass\n"
+closing = "class Closing:\n    def close(self): self.open = False\n"
+expect("mixins", [closing] + [MIXED] * 999, 1, "999 stale checks in 1,000 files.")
+expect_one("uses", RACE + "    for stop in parcel.stops: await parcel.task\n    if len(parcel.stops) > 3: return\n" * 1000 + CLAIM)

@@ -231,11 +231,29 @@ test "suppress catches just as `except: pass` does" (first: Lines, body: Lines, 
       "LAST",
       written(last),
     )
-    tried = put_in("try:\n BODY\n {ending}\nexcept Failed: pass", "BODY", inside)
+
+    // A try is taken to catch something even where nothing can raise. There, suppress does nothing.
+    can_raise = ending != "pass" or body.any(line => line is :pauses | :returns | :raises)
+    tried = if can_raise {
+      put_in("try:\n BODY\n {ending}\nexcept Failed: pass", "BODY", inside)
+    } else {
+      copy inside
+    }
+
     suppressed = put_in("with contextlib.suppress(Failed):\n BODY\n {ending}", "BODY", inside)
     for after in ["", "\n parcel.courier = 1", "\n if not parcel.van: parcel.van = await sleep()"] {
       expect is_reported(put_in(task, "MIDDLE", suppressed) + after)
         == is_reported(put_in(task, "MIDDLE", tried) + after)
     }
   }
+}
+
+test "suppress doesn't skip a body that can't raise" {
+  expect not is_reported("""
+    async def dispatch(parcel):
+     assert parcel.courier is None
+     with contextlib.suppress(Failed): parcel.courier = 1
+     await sleep()
+     parcel.courier = 1
+    """)
 }

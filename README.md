@@ -92,6 +92,7 @@ These all apply however a lock is named or taken.
 
 The rule has limits. It misses a race where:
 - The same thing picks the lock and the data, but other things lead to that data too. `order.lock` passes for `stock[order.sku]`, though two orders may have one sku.
+- Two objects both go with the data, and their locks have one name, as `tills[sku].lock` and `shop.till.lock` do for `shop.counts[sku]`. The items of a `defaultdict` are told apart.
 - Several objects are made by code that wasn't read, or one at a time by a function that's run many times, and each holds its `self.lock`.
 - Two different locks are passed in under one name, as `ann.lock` and `bob.lock` may be.
 - An `acquire()` isn't awaited, and the code doesn't show that the lock is asyncio's.

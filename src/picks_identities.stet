@@ -30,7 +30,8 @@ fn Picker.work_out(edit self, run: RunId, id: ObjectId) -> Identity {
     :attribute(owner, name) => @of_attribute(run, owner, name)
     :item(container, some(key)) => {
       text = @name_of(run, "[]", [key]) else return :varying
-      @identity(run, container).then(Link { text, bond: @bond_of_items(run, container) })
+      @identity(run, container)
+        .then(Link { text, bond: @maker_of_items(run, container)?.bond else :part })
     }
     :worked_out(operator, inputs) => {
       if @name_of(run, operator, inputs) is some(text) { return :shown(root(text, :part)) }
@@ -54,15 +55,16 @@ fn Picker.of_attribute(edit self, run: RunId, owner: ObjectId, name: Str) -> Ide
   @identity(run, owner).then(Link { text: ".{name}", bond })
 }
 
-// A defaultdict makes an object for each key, where another container may hold any.
-fn Picker.bond_of_items(self, run: RunId, container: ObjectId) -> Bond {
+// Names the container if it's a defaultdict, which makes an object for each key. Another may hold
+// any.
+fn Picker.maker_of_items(self, run: RunId, container: ObjectId) -> Link? {
   (owner, name) = match @runs[run].objects.origin(container) {
     :variable(scope, name) => (scope, name)
     :attribute(outer, name) if @supply(run, outer, name) is some((class, _)) => (class, name)
-    else => return :part
+    else => return none
   }
 
-  if @kinds.makes_its_items(owner, name) { :made(owner) } else { :part }
+  if @kinds.makes_its_items(owner, name) { Link { text: name, bond: :made(owner) } } else { none }
 }
 
 fn Picker.class_of(self, run: RunId, id: ObjectId) -> ScopeId? {

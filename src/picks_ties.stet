@@ -108,6 +108,13 @@ fn Picker.tie(edit self, run: RunId, object: ObjectId, is_keeper: Bool, data: Pi
       labels.push(identity)
     }
 
+    // What one defaultdict makes for the data isn't what anything else does.
+    if is_keeper
+        and origin is :item(container, _)
+        and @maker_of_items(run, container) is some(maker) {
+      labels.push(:shown([maker]))
+    }
+
     for input in inputs {
       seen.add((input, is_looked_into or origin is :attribute(_, _) | :item(_, _)))
     }

@@ -177,3 +177,21 @@ test "an exit stack's calls are actions, as other unread calls are" {
     def cancel(parcel): parcel.courier = None
     """)
 }
+
+test "two gates aren't one just because the same data picks both" {
+  theirs = each("gates[sku]", "others[sku]", "shop.gate")
+  expect (theirs != "gates[sku]") == is_reported("""
+    class Gate:
+     def __init__(self): self.inner = Lock()
+     async def __aenter__(self): await self.inner.acquire()
+     async def __aexit__(self, *error): self.inner.release()
+    class Shop:
+     def __init__(self): self.gate = Gate()
+    gates, others = defaultdict(Gate), defaultdict(Gate)
+    async def buy(shop: Shop, sku):
+     async with gates[sku]:
+      if shop.counts[sku]: send(await pay())
+    async def recall(shop: Shop, sku):
+     async with {theirs}: shop.counts[sku] = 0
+    """)
+}

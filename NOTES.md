@@ -1,7 +1,8 @@
 # Notes
 
 ## Open questions
-- **Is an attribute that starts as None still its global?** It's taken not to be, since it isn't "only ever assigned one global". So after `self.pending = None` in `__init__` and `self.pending = JOBS` in `start`, a write through it is missed.
+- **Should a plain run's findings stop depending on blank lines too?** Two checks share a finding if their competing writes have one field name, and a story names the nearest write. So blank lines can split or join the findings for `parcel.van` and `parcel.van.driver`. Rule 8 can't allow that, and a plain run has to print what it did. So with `--list` or `--known`, the field is chosen as if the code had no blank lines, and the count can rarely differ from a plain run's.
+- **May a heading say `subject.courier` too?** For `case Parcel(courier=None)`, it says `subject of 2.courier`, with the line of the `match`. An entry leaves out ` of 2`, for rule 8, so there it isn't quite the heading's fact.
 
 ## Rules that must always hold
 1. Every finding names a read, a pause, a competing write and a later action that relies on the read, in an order that the code allows.
@@ -9,7 +10,9 @@
 3. A lock protects me only when both tasks hold that very lock. Having the same name isn't enough. If they do, I'm not told about that write.
 4. If I check, pause and act, and another task can write the field in that pause, I'm told.
 5. My code is only read, and is never run or changed.
-6. A file that couldn't be read is never passed off as clean.
+6. A file that couldn't be read is never passed off as clean, whatever I've accepted.
+7. Accepting hides only what I accepted. Every other finding is still told.
+8. A list that I've just made accepts every finding, with no entry left over, even after I add blank lines to my code.
 
 ## Other rules
 ### Files
@@ -17,6 +20,14 @@
 - A file is read once, however many paths or symbolic links lead to it. A .py that's a link out of its folder counts as unread, unless it's named on the command line, and so does one that isn't a plain file. A link to nothing gets only a message.
 - A link to a folder isn't entered. The program can't see whether a link out of the folder leads to a package, or to something like venv/bin/python. So unless it's a .py, it only gets a message, and the exit code can be 0.
 - A file that can't be read or parsed is named on standard error, and the rest are still checked. Finding no Python files at all also exits with 2.
+
+### Accepting
+- The space after a mark's `#` is optional. Another comment isn't a reason, so `# stale-ok: # noqa` has none, though `# stale-ok: #412` does. A `# stale-ok` with no colon gets the same message as one with no reason. That message doesn't change the exit code.
+- A marked line still counts as a second check, and as a competing write. A mark isn't left over if its check shares an accepted finding.
+- Marks apply first, so an entry for a marked finding is left over. Then each line of the list accepts one finding, and equal entries are paired with their findings in order.
+- An entry's code includes the line's comment, so editing that brings the finding back.
+- The list has to be UTF-8, or it counts as unreadable. Its blank lines, lines that begin with `#`, a byte-order mark and any Unicode white space around a line are ignored.
+- Leftover marks come in the order in which their files were read, as findings do. The list is named as it was given.
 
 ### Tasks
 - A function that nothing calls, that's passed around, or that's public and has a decorator such as a route is a task that may run many times at once. Plain functions count as writers.
@@ -34,7 +45,7 @@
 ### Shared data
 - Attributes with one name are the same field unless their classes are known, neither inherits from the other and no class inherits from both. Items are the same unless both keys are written out and differ.
 - A container or a lock that's passed in from unknown code is matched by its parameter's name. Such a dict is also matched by its string keys.
-- For a second name, every assignment of the attribute counts, even of None: those in classes that share the field, those on objects of unknown class, and a dataclass's parameter. On an object of unknown class, the attribute is the global if all attributes of that name are. If only some classes' are, it may be any of those containers. A lock is matched so only if that object is kept in a variable that tasks share, so `courier.lock` doesn't become a global.
+- For a second name, every assignment of the attribute counts, except of None: those in classes that share the field, those on objects of unknown class, and a dataclass's parameter. On an object of unknown class, the attribute is the global if all attributes of that name are. If only some classes' are, it may be any of those containers. A lock is matched so only if that object is kept in a variable that tasks share, so `courier.lock` doesn't become a global.
 - An object that a task makes is its own until it's stored in shared data, given to another task or used by a nested function. Shared data that's put in it stays shared, and so does a container that its class keeps, unless that's an annotated default under a base class that wasn't read.
 - Unread code changes an object only by a container's methods or a future's. Futures are matched as containers are, and one that a task makes is also known by the place that it's first stored in.
 - Databases, files and other things outside the program aren't shared data. Nor is a plain variable of a module that wasn't read, or a container that such code returns.
@@ -57,7 +68,7 @@
 - A call that's a statement of its own counts whatever it's given, in the function that made the check, unless the check is a `while` loop's test.
 - Printing, logging, waiting and string methods aren't actions. Those go by names, such as `logger.info`, `log_booking` and `wait_for_turn`, but not `log_in` or `add_to_wait_list`.
 - If the task may go on to check the fact again, only a write of the field is an action.
-- A read gives at most one finding in each task, or one for each branch that tests its value later. Reads with the same pause and action, over fields of one name, share one.
+- A read gives at most one finding in each task, or one for each branch that tests its value later. Reads with the same pause and action, over fields of one name, share one. The marked ones share one and the unmarked ones another.
 
 ### Locks
 - A lock is an object of a class whose name ends in Lock, a Condition or a Semaphore of 1. So is anything else that has the word lock, locks or mutex in its name, unless it's known to be a container or another library's object.

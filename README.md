@@ -47,7 +47,7 @@ To mend a finding, check again after the last pause, claim the data before the f
 ## What it sees
 - **Facts** about attributes, globals, closures' variables and the items of containers. They're followed through local variables, flags, helpers, properties, imports and a class's own `__contains__`.
 - **Mixins.** Two classes share their fields when some class inherits from both. A common parent isn't enough.
-- **Second names.** An attribute that's only ever assigned one global is that global, as after `self.pending = JOBS`.
+- **Second names.** An attribute that's only ever assigned None or one global is that global, as after `self.pending = JOBS`.
 - **Pauses** at `await`, `async for`, `async with` and an async generator's `yield`.
 - **Actions** that write the field or look inside it, or that a check lets through. A value that's read, kept over a pause and written back counts too.
 - **Uses.** Awaiting what was checked, entering it by `with` or looping over it counts as looking inside it, when the competing write replaces the field itself.
@@ -59,7 +59,7 @@ To mend a finding, check again after the last pause, claim the data before the f
 It goes by classes and names, and doesn't work out what conditions mean. So a finding is an interleaving that the code seems to allow, and a clean run isn't a proof. For instance, it reports code that keeps other tasks out with a flag of its own.
 
 It can also lose track of an object that has two names:
-- It misses a write through any other second name for a container or a future, as after `self.pending = self.jobs`, or where `self.pending` is also assigned something else.
+- It misses a write through any other second name for a container or a future, as after `self.pending = self.jobs`, or where `self.pending` is also assigned something other than None.
 - It misses a race where two objects look like one, as the results of two calls of `random.choice(vans)` do.
 - It reports a second check that gets to the object another way, as `all(van.free for van in (a, b))` does.
 

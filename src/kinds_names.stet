@@ -1,4 +1,4 @@
-// Second names: an attribute that's only ever assigned one global is that global, and a
+// Second names: an attribute that's only ever assigned None or one global is that global, and a
 // Condition stands for the lock that it's given.
 part of kinds
 
@@ -10,7 +10,12 @@ type Assignee =
   | any_object
   | variable(ScopeId)
 
-type Assigned = global(Meaning) | condition(Route) | nothing | other
+type Assigned = global(Meaning) | condition(Route) | nothing(Unset) | other
+
+// When an attribute may be None.
+pub type Unset =
+  | at_first  // only as its class or its constructor leaves it
+  | at_any_time
 
 // The way to a condition's lock: by these attributes, from a variable or else from the condition's
 // own object.
@@ -19,9 +24,10 @@ pub data Route { start: Meaning?, names: List<Text> = [] }
 fn Kinds.find_second_names(edit self) {
   for id in 0..@project.scope_count() {
     for binding in @project.scope(id).bindings {
-      value = @value_of(id, binding) else continue
-      for assignee in @assignees(id, binding) {
-        @assigned.get_or_insert((assignee, binding.name), Set()).add(value)
+      for value in @values_of(id, binding) {
+        for assignee in @assignees(id, binding) {
+          @assigned.get_or_insert((assignee, binding.name), Set()).add(value)
+        }
       }
     }
   }
@@ -57,17 +63,26 @@ fn Kinds.assignees(self, id: ScopeId, binding: Binding) -> List<Assignee> {
   }
 }
 
-fn Kinds.value_of(self, id: ScopeId, binding: Binding) -> Assigned? {
+fn Kinds.values_of(self, id: ScopeId, binding: Binding) -> List<Assigned> {
   match binding.to {
-    :assigned(value) => {
-      if @global_in(id, value) is some(global) { return :global(global) }
-      if @lock_given(id, binding, value) is some(route) { return :condition(route) }
-      if @project.source_of(id).exprs[value].form == :constant("None") { :nothing } else { :other }
+    :assigned(value) => match @project.source_of(id).exprs[value].form {
+      :choice(_, a, b) => [@value_of(id, binding, a), @value_of(id, binding, b)]
+      else => [@value_of(id, binding, value)]
     }
-    :unknown => :other
-    :annotated(_) if @takes_its_fields(id) => :other
-    :annotated(_) | :definition(_) | :imported(_) => none
+    :unknown => [:other]
+    :annotated(_) if @takes_its_fields(id) => [:other]
+    :annotated(_) | :definition(_) | :imported(_) => []
   }
+}
+
+fn Kinds.value_of(self, id: ScopeId, binding: Binding, value: ExprId) -> Assigned {
+  if @global_in(id, value) is some(global) { return :global(global) }
+  if @lock_given(id, binding, value) is some(route) { return :condition(route) }
+  if @project.source_of(id).exprs[value].form != :constant("None") { return :other }
+
+  is_first = binding.of is none
+    or (@project.scope(id).name is "__init__" | "__post_init__" and binding.of == @receiver(id))
+  :nothing(if is_first { :at_first } else { :at_any_time })
 }
 
 // Whether this may be a class whose constructor is made from its annotations, as a dataclass's is.
@@ -152,11 +167,11 @@ fn Kinds.attribute_for(self, id: ScopeId, owner: Text?, variable: Str) -> Text? 
 }
 
 // What they're assigned, if that's always the same.
-fn Kinds.only_assigned(self, assignees: [Assignee], name: Str, may_be_none: Bool) -> Assigned? {
+fn Kinds.only_assigned(self, assignees: [Assignee], name: Str) -> Assigned? {
   var only: Assigned? = none
   for assignee in assignees {
     for value in @assigned.get((assignee, name)) else continue {
-      if may_be_none and value is :nothing { continue }
+      if value is :nothing(_) { continue }
       if only is some(before) and before != value { return none }
       only = value
     }
@@ -172,18 +187,25 @@ fn Kinds.sharers(self, class: ScopeId?) -> List<Assignee> {
 }
 
 pub fn Kinds.global_behind(self, class: ScopeId?, name: Str) -> Meaning? {
-  :global(meaning) = try @only_assigned(@sharers(class), name, may_be_none: false) else return none
+  :global(meaning) = try @only_assigned(@sharers(class), name) else return none
   meaning
 }
 
+// Returns none if the attribute is never assigned None.
+pub fn Kinds.when_unset(self, class: ScopeId?, name: Str) -> Unset? {
+  sharers = @sharers(class)
+  Unset.all.last_where(
+    when => sharers.any(each => @assigned.get((each, name))?.has(:nothing(when)) else false)
+  )
+}
+
 pub fn Kinds.lock_of_attribute(self, class: ScopeId?, name: Str) -> Route? {
-  :condition(route) = try @only_assigned(@sharers(class), name, may_be_none: true) else return none
+  :condition(route) = try @only_assigned(@sharers(class), name) else return none
   route
 }
 
 pub fn Kinds.lock_of_variable(self, owner: ScopeId, name: Str) -> Route? {
-  :condition(route) =
-    try @only_assigned([:variable(owner)], name, may_be_none: true) else return none
+  :condition(route) = try @only_assigned([:variable(owner)], name) else return none
   route
 }
 

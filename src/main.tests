@@ -725,3 +725,44 @@ test "a lock protects when a class's __aenter__ takes it" with scenarios {
 
   expect_output(code, 0, "No stale checks in 1 file.\n")
 }
+
+test "an attribute that starts as None is still its global" with scenarios {
+  code = """
+    JOBS = \{}
+
+    class Worker:
+        def __init__(self):
+            self.pending = None
+
+        def start(self):
+            self.pending = JOBS
+
+        def drop(self, key):
+            del self.pending[key]
+
+    async def run(key):
+        if key in JOBS:
+            await warm_up()
+            JOBS[key].begin()
+    """
+
+  story = """
+    app.py:14: JOBS[key] may be stale by line 16
+
+      Task A: run                           | Task B: Worker.drop
+      --------------------------------------+--------------------------------------
+      1. checks JOBS[key] (line 14)         |
+           if key in JOBS:                  |
+      2. pauses (line 15)                   |
+           await warm_up()                  |
+                                            | 3. writes self.pending[key] (line 11)
+                                            |      del self.pending[key]
+      4. uses it, trusting step 1 (line 16) |
+           JOBS[key].begin()                |
+
+    1 stale check in 1 file.
+
+    """
+
+  expect_output(code, 1, story)
+}

@@ -74,6 +74,8 @@ pub data Read {
   is_size: Bool = false,     // whether it's of a container's len
   // the object whose attribute it's in, if that's a global's second name
   through: ObjectId? = none,
+  alias: List<ObjectId> = [],   // the path of that attribute, if it may be None
+  may_find_none: Bool = false,  // whether it's of that attribute itself, and of nothing inside
 }
 
 pub data Write {
@@ -100,7 +102,10 @@ pub fn Write.changes(self, read: Read) -> Bool {
 pub fn Write.settles(self, read: Read) -> Bool {
   claim result == is_own_write_of(self, read)
 
-  if starts_with(read.place.path, @place.path) { return @changes(read) or read.is_of_outcome() }
+  if starts_with(read.place.path, @place.path) or starts_with(read.alias, @place.path) {
+    return @changes(read) or read.is_of_outcome()
+  }
+
   starts_with(@place.path, read.place.path) and @changes(read)
 }
 
@@ -136,6 +141,7 @@ pub fn Step.checks_again(self, earlier: Read) -> Bool {
     :read(read) => read.is_checked
       and read.repeats(earlier)
       and not (earlier.is_size and read.asks_for_key(earlier))
+      and (not earlier.may_find_none or earlier.is_size or read.alias == earlier.alias)
     :too_deep(call) => call.may_check(earlier)
     else => false
   }
@@ -150,7 +156,8 @@ fn DeepCall.may_check(self, read: Read) -> Bool {
   claim result == is_checked_below(self, read)
 
   cell = read.cells.last() else return false
-  can_reach = read.cells[0].field.owner is :scope(_) or @objects.any(id => read.place.path.has(id))
+  can_reach = read.cells[0].field.owner is :scope(_)
+    or @objects.any(id => read.place.path.has(id) or read.alias.has(id))
   can_reach and @checks.any(field => field.may_be(cell.field))
 }
 

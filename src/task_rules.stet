@@ -9,7 +9,8 @@ pub spec fn is_write_of(write: Write, read: Read) -> Bool {
 // Whether it's also a write of the very place that was read, or of one around it or inside it.
 // Replacing a future counts as a write of its outcome.
 pub spec fn is_own_write_of(write: Write, read: Read) -> Bool {
-  is_around = write.place.path.is_prefix_of(read.place.path)
+  is_around =
+    write.place.path.is_prefix_of(read.place.path) or write.place.path.is_prefix_of(read.alias)
   (is_write_of(write, read) and (is_around or read.place.path.is_prefix_of(write.place.path)))
     or (is_around and any cell in read.cells { cell.field.is_outcome })
 }
@@ -26,7 +27,7 @@ spec fn is_checked_below(call: DeepCall, read: Read) -> Bool {
   read.cells.size > 0
     and (any field in call.checks { may_be_one(field, read.cells[read.cells.size - 1].field) })
     and (read.cells[0].field.owner is :scope(_)
-      or any id in read.place.path { call.objects.has(id) })
+      or any id in call.objects { read.place.path.has(id) or read.alias.has(id) })
 }
 
 spec fn is_key_after_size(later: Read, earlier: Read) -> Bool {
@@ -35,11 +36,17 @@ spec fn is_key_after_size(later: Read, earlier: Read) -> Bool {
   }
 }
 
+// No other name for the global says whether this attribute is None. A len doesn't ask that.
+spec fn is_by_another_name(later: Read, earlier: Read) -> Bool {
+  earlier.may_find_none and not earlier.is_size and later.alias != earlier.alias
+}
+
 pub spec fn is_second_check(step: Step, earlier: Read) -> Bool {
   (step.event is :read(later)
       and later.is_checked
       and is_read_again(later, earlier)
-      and not is_key_after_size(later, earlier))
+      and not is_key_after_size(later, earlier)
+      and not is_by_another_name(later, earlier))
     or (step.event is :too_deep(call) and is_checked_below(call, earlier))
 }
 

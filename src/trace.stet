@@ -151,6 +151,11 @@ pub fn Trace.note_size(edit self, items: ValueId) {
   }
 }
 
+// Leaves the value's read with nothing that another task can change.
+pub fn Trace.clear_cells(edit self, value: ValueId) {
+  if @values[value].read is some(id) and edit @steps[id].event is :read(read) { read.cells.clear() }
+}
+
 fn Trace.mark_used(edit self, reads: [StepId]) {
   for id in reads {
     if edit @steps[id].event is :read(read) { read.is_used = true }

@@ -447,3 +447,19 @@ test "an attribute is a global lock only if it's never anything else" {
      async with {theirs}: parcel.courier = None
     """)
 }
+
+test "a lock's second name may start as None" {
+  (value, is_one_lock) = each(("LOCK", true), ("Lock()", false))
+  expect is_one_lock == not is_reported("""
+    from asyncio import Lock
+    LOCK = Lock()
+    class Desk:
+     def __init__(self): self.lock = None
+     def open(self): self.lock = {value}
+     async def dispatch(self, parcel):
+      async with self.lock:
+       if parcel.courier is None: send(await plan())
+    async def cancel(parcel):
+     async with LOCK: parcel.courier = None
+    """)
+}

@@ -12,7 +12,11 @@ data Reach {
   variable: Variable? = none,  // the local variable that it starts from
   // the object whose attribute it's in, if that's a global's second name
   through: ObjectId? = none,
+  alias: Alias? = none,
 }
+
+// A second name that may be None, which a chain has gone through.
+data Alias { path: List<ObjectId>, cell: Cell, global: ObjectId, can_be_cleared: Bool }
 
 fn Walker.reach(edit self, id: ExprId) -> Reach {
   match @expr(id).form {
@@ -60,13 +64,24 @@ fn Walker.see_through(
   }
 
   @trace.objects.add_name(global, attribute.object)
-  Reach {
-    object: global,
-    text: attribute.text,
-    known: 1,
-    parents: [@load(attribute, at)],
-    through: owner,
+  reach = Reach { object: global, text: attribute.text, known: 1, through: owner }
+  unset = @kinds.when_unset(@class_of(owner), name)
+  if unset is none or attribute.cells.is_empty() {
+    return Reach { ..reach, parents: [@load(attribute, at)] }
   }
+
+  // Other tasks can set or clear this one. The chain's own read takes over its cells, so that it's
+  // all one fact, as it is for any other attribute.
+  named = @load(Reach { ..attribute, through: owner }, at)
+  @trace.clear_cells(named)
+  alias = Alias {
+    path: @trace.objects.path(attribute.object),
+    cell: attribute.cells[attribute.cells.size - 1],
+    global,
+    can_be_cleared: unset == :at_any_time,
+  }
+
+  Reach { ..reach, cells: attribute.cells, parents: [named], alias }
 }
 
 fn Walker.global_behind(edit self, owner: ObjectId, name: Str) -> ObjectId? {
@@ -233,10 +248,25 @@ fn Walker.load(edit self, take reach: Reach, at: ExprId, is_probe: Bool = false)
   }
 
   place = @trace.objects.place(reach.object, reach.text)
-  read = @add(
-    :read(Read { place, cells: reach.cells, known: reach.known, is_probe, through: reach.through }),
-    at,
-  )
+  var fact = Read {
+    place,
+    cells: reach.cells,
+    known: reach.known,
+    is_probe,
+    through: reach.through,
+  }
+
+  if reach.alias is some(alias) {
+    fact.alias = alias.path
+    fact.may_find_none = reach.object == alias.global
+
+    // To look inside it, it must have been set already, and setting it again changes nothing.
+    if not fact.may_find_none and not alias.can_be_cleared {
+      fact.cells.retain(cell => cell != alias.cell)
+    }
+  }
+
+  read = @add(:read(fact), at)
 
   // A parcel's courier is a fact of its own, wherever the parcel was found. But the fields of
   // something that was worked out, such as a quote, are as old as what it was worked out from.

@@ -1,4 +1,4 @@
-import ./samples { is_reported, mismatch, mismatch_in }
+import ./samples { count_of, is_reported, mismatch, mismatch_in }
 
 test "a parcel is still shared when it's in a task's own dataclass or list" {
   expect mismatch("""
@@ -146,12 +146,15 @@ fn races_by_names(setting: Str, checked: Str, again: Str, written: Str) -> Bool 
     """)
 }
 
-test "an attribute that's only ever assigned one global is that global, under any of its names" {
+test "an attribute that's only ever assigned None or one global is that global, under any of its names" {
   setting = each(
     "def __init__(self): self.pending = JOBS",
     "def __init__(self): self.pending: dict = JOBS\n  def reset(self): pass",
     "def __init__(self): self.size, self.pending = 0, JOBS",
     "pending = JOBS",
+    "pending = None\n  def __init__(self): self.pending = JOBS",
+    "def __init__(self): self.pending = None\n  def start(self): self.pending = JOBS",
+    "def __init__(self, is_on): self.pending = JOBS if is_on else None",
   )
 
   names = ["JOBS", "self.pending", "other.pending"]
@@ -168,7 +171,7 @@ test "an attribute that's ever assigned anything else isn't the global" {
     "def reset(self): JOBS = dict(); self.pending = JOBS",
     "def reset(self, other): other.pending = dict()",
     "def reset(self, other): other.worker.pending = dict()",
-    "pending = None",
+    "def reset(self, is_on): self.pending = OTHER if is_on else None",
   )
 
   expect not races_by_names(
@@ -212,6 +215,76 @@ test "knowing that an attribute is a global hides none of its races" {
           await warm_up()
           {action}
       def stop(self): self.open = self.pending.clear()
+    """)
+}
+
+// The attribute starts as None, and `start` gives it `value`. `body` is the rest of a task.
+fn count_when_set_to(value: Str, stop: Str, body: [Str]) -> Size {
+  count_of("""
+    JOBS = dict()
+    class Worker:
+      def __init__(self): self.pending = None
+      def start(self): self.pending = {value}
+      def stop(self): {stop}
+      async def run(self, key, other: Worker):
+        {body.join("\n    ")}
+    """)
+}
+
+test "an attribute that can be cleared races as any other does, though it's a global" {
+  check = each("self.pending is None", "not self.pending", "key not in self.pending")
+  between = each(
+    "await warm_up()",
+    "await warm_up(); assert self.pending is not None",
+    "await warm_up(); assert key in self.pending",
+    "await warm_up(); assert other.pending is not None",
+    "self.pending = None; await warm_up()",
+    "self.pending[key] = 1; await warm_up()",
+  )
+
+  action =
+    each("return self.pending[key]", "await self.pending", "self.pending = None", "self.count += 1")
+
+  guard = "if {check}: return"
+  body: List<Str> = [guard, between, action]
+  expect count_when_set_to("JOBS", "self.pending = None", body)
+    == count_when_set_to("dict()", "self.pending = None", body)
+}
+
+test "a check of the global checks an attribute's items again, but not whether it's None" {
+  stop = each("JOBS.clear()", "self.pending = None")
+  (check, again, count) = each(
+    ("key in self.pending", "key in JOBS", 0),
+    ("key in JOBS", "key in self.pending", 0),
+    ("len(self.pending) < 3", "len(JOBS) < 3", 0),
+    ("self.pending is None", "key in JOBS", 1),
+    ("self.pending is None", "key == JOBS", 1),
+  )
+
+  body: List<Text> = ["if {check}:", " await warm_up()", " if {again}: self.pending = JOBS"]
+  expect count_when_set_to("JOBS", stop, body.map(line => line[..])) == count
+}
+
+test "assigning the global again changes nothing that's inside it" {
+  body: List<Str> = ["if key in self.pending:", " await warm_up()", " self.pending[key].begin()"]
+  expect count_when_set_to("JOBS", "pass", body) == 0
+  expect count_when_set_to("JOBS", each("JOBS.clear()", "self.pending = None"), body) == 1
+}
+
+test "a call that's too deep to follow can check again whether a second name is None" {
+  (last, count) = each(("assert worker.pending is None", 0), ("pass", 1))
+  helpers = List.filled_by(60, n => "def f{n}(worker): f{n + 1}(worker)").join("\n")
+  expect count == count_of("""
+    JOBS = dict()
+    class Worker:
+      pending = None
+      async def run(self):
+        if self.pending is None:
+          await warm_up()
+          f0(self)
+          self.pending = JOBS
+    {helpers}
+    def f60(worker): {last}
     """)
 }
 

@@ -3,12 +3,14 @@
 // Finds where an asynchronous Python task checks shared data, pauses, and then acts on it.
 import cli
 import io
+import printf
 import system
+import ./marks { Marks, Remark, remarks_in }
 import ./project { File, Project }
 import ./schedule { Schedule, schedule_of }
 import ./search
 import ./story
-import ./syntax { Parser }
+import ./syntax { Parser, Source }
 
 const program = "stale-check-finder"
 
@@ -27,6 +29,7 @@ type Reading {
   names: Set<Text> = Set(),
   seen: Set<Text> = Set(),  // the files' real paths
   links: List<(Path, Text)> = [],
+  marks: Marks = Set(),
   has_gaps: Bool = false,
 }
 
@@ -90,12 +93,38 @@ fn Reading.add_file(edit self, path: Path, name: Str) {
   if not @seen.add(real) { return }
 
   bytes = io.read(path) catch e { return @miss(e.unquoted()) }
-  source = Parser.parse(bytes) catch e {
+  (source, remarks) = parse(bytes) catch e {
     line = if e.line is some(number) { ":{number}" } else { "" }
     return @miss("{shown}{line}: {e.message}")
   }
 
+  for (line, remark) in remarks {
+    match remark {
+      :mark => @marks.add((@files.size, line))
+      :lacks_reason => complain(
+        "{shown}:{line}: this accepts nothing without a reason, as in `# stale-ok: REASON`"
+      )
+    }
+  }
+
   @files.push(File { path: shown, source })
+}
+
+fn parse(bytes: [u8]) -> (Source, List<(Int, Remark)>) {
+  source = Parser.parse(bytes)
+  remarks = remarks_in(source)
+  (source, remarks)
+}
+
+fn print_leftover(path: Str, line: Int) {
+  Console.print("{printf.replace_control_chars(path)}:{line}: nothing to accept")
+}
+
+fn summary(told: Size, accepted: Int, files: Size, has_gaps: Bool) -> Text {
+  count = if told == 0 { "No stale checks" } else { told.with_noun("stale check", "stale checks") }
+  besides = if accepted == 0 { "" } else { " ({accepted.with_commas()} accepted)" }
+  gaps = if has_gaps { ", but not everything could be read" } else { "" }
+  "{count} in {files.with_noun("file", "files")}{besides}{gaps}."
 }
 
 fn exit_code(findings: Size, has_gaps: Bool) -> u8 {
@@ -131,16 +160,17 @@ fn main() -> u8 {
     )
   }
 
-  races = search.find_races(tasks)
+  found = search.find_races(tasks, reading.marks)
+  races = found.unmarked
   for race in races { Console.print(story.tell(race, tasks, project.files)) }
 
-  count = if races.is_empty() {
-    "No stale checks"
-  } else {
-    races.size.with_noun("stale check", "stale checks")
+  // Code that wasn't read might have given any of these a finding.
+  if not reading.has_gaps {
+    for (file, line) in reading.marks {
+      if not found.used_marks.has((file, line)) { print_leftover(project.files[file].path, line) }
+    }
   }
 
-  gaps = if reading.has_gaps { ", but not everything could be read" } else { "" }
-  Console.print("{count} in {project.files.size.with_noun("file", "files")}{gaps}.")
+  Console.print(summary(races.size, found.marked.size, project.files.size, reading.has_gaps))
   exit_code(races.size, reading.has_gaps)
 }

@@ -766,3 +766,147 @@ test "an attribute that starts as None is still its global" with scenarios {
 
   expect_output(code, 1, story)
 }
+
+test "a mark in a helper accepts the findings of all its callers" with scenarios {
+  code = """
+    def is_free(parcel):
+        return parcel.courier is None  # noqa # stale-ok: one worker for each parcel
+
+    async def dispatch(parcel, courier):
+        if is_free(parcel):
+            await plan_route(parcel)
+            parcel.courier = courier
+
+    async def express(parcel, courier):
+        if is_free(parcel):
+            await book_flight(parcel)
+            parcel.courier = courier
+    """
+
+  expect_output(code, 0, "No stale checks in 1 file (2 accepted).\n")
+}
+
+test "a mark needs a reason, a comment and the line of step 1" with scenarios {
+  code = """
+    async def dispatch(parcel, courier):
+        if parcel.courier is None:  # stale-ok:
+            await plan_route(parcel)
+            parcel.courier = courier  # stale-ok: rare
+
+    async def load(parcel, van):
+        if parcel.van == "# stale-ok: text":
+            await plan_route(parcel)
+            parcel.van = van
+    """
+
+  stdout = """
+    app.py:2: parcel.courier may be stale by line 4
+
+      Task A: dispatch                                | Task B: dispatch, a second run
+      ------------------------------------------------+------------------------------------------------
+      1. checks parcel.courier (line 2)               |
+           if parcel.courier is None:  # stale-ok:    |
+      2. pauses (line 3)                              |
+           await plan_route(parcel)                   |
+                                                      | 3. writes parcel.courier (line 4)
+                                                      |      parcel.courier = courier  # stale-ok: rare
+      4. writes, trusting step 1 (line 4)             |
+           parcel.courier = courier  # stale-ok: rare |
+
+    app.py:7: parcel.van may be stale by line 9
+
+      Task A: load                              | Task B: load, a second run
+      ------------------------------------------+------------------------------
+      1. checks parcel.van (line 7)             |
+           if parcel.van == "# stale-ok: text": |
+      2. pauses (line 8)                        |
+           await plan_route(parcel)             |
+                                                | 3. writes parcel.van (line 9)
+                                                |      parcel.van = van
+      4. writes, trusting step 1 (line 9)       |
+           parcel.van = van                     |
+
+    app.py:4: nothing to accept
+    2 stale checks in 1 file.
+
+    """
+
+  stderr = "stale-check-finder: app.py:2: this accepts nothing without a reason, as in `# stale-ok: REASON`\n"
+  with_tool(() => {
+    write_file("app.py", code)
+    expect run_command("app.py") == CommandResult { exit_code: 1, stdout, stderr }
+  })
+}
+
+test "a marked check doesn't hide an unmarked one that shared its finding" with scenarios {
+  code = """
+    async def pair(left, right):
+        if left.courier is None:
+            if right.courier is None:  # stale-ok: nobody claims this one
+                await plan_route(left)
+                send_van(left, right)
+
+    def claim(parcel, courier):
+        parcel.courier = courier
+    """
+
+  story = """
+    app.py:2: left.courier may be stale by line 5
+
+      Task A: pair                      | Task B: claim
+      ----------------------------------+----------------------------------
+      1. checks left.courier (line 2)   |
+           if left.courier is None:     |
+      2. pauses (line 4)                |
+           await plan_route(left)       |
+                                        | 3. writes parcel.courier (line 8)
+                                        |      parcel.courier = courier
+      4. acts, trusting step 1 (line 5) |
+           send_van(left, right)        |
+
+    1 stale check in 1 file (1 accepted).
+
+    """
+
+  expect_output(code, 1, story)
+
+  // The two share one finding again, and neither mark is left over.
+  both = code.replace("left.courier is None:", "left.courier is None:  # stale-ok: nor this")
+  expect_output(both, 0, "No stale checks in 1 file (1 accepted).\n")
+}
+
+test "a marked line is still a second check, and a competing write" with scenarios {
+  checked_again = dispatch.replace(
+    "parcel.courier = ",
+    "if not parcel.courier:  # stale-ok: rare\n            parcel.courier = ",
+  )
+  expect_output(checked_again, 0, "app.py:4: nothing to accept\nNo stale checks in 1 file.\n")
+
+  with_tool(() => {
+    write_file("app.py", "{dispatch}  # stale-ok: rare")
+    result = run_command("app.py")
+    expect result.exit_code == 1 and result.stdout.contains("3. writes parcel.courier (line 4)")
+  })
+}
+
+test "leftover marks are told by file and line, unless something couldn't be read" with scenarios {
+  with_tool(() => {
+    write_file("b.py", "\n# stale-ok: old\nx = 1  # stale-ok: older")
+    write_file("a.py", dispatch.replace("None:", "None:  # stale-ok: rare") + "\n# stale-ok: old")
+    expect run_command("broken.py b.py a.py") == CommandResult {
+      exit_code: 2,
+      stdout: "No stale checks in 2 files (1 accepted), but not everything could be read.\n",
+      stderr: "stale-check-finder: broken.py:2: invalid syntax\n",
+    }
+
+    stdout = """
+      b.py:2: nothing to accept
+      b.py:3: nothing to accept
+      a.py:5: nothing to accept
+      No stale checks in 2 files (1 accepted).
+
+      """
+
+    expect run_command("b.py a.py") == CommandResult { stdout }
+  })
+}

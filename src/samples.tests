@@ -29,7 +29,7 @@ pub fn mismatch_in(files: [(Str, Str)]) -> Text? {
   }
 
   tasks = schedule.schedule_of(project_of(files)).tasks
-  races = search.find_races(tasks)
+  races = search.find_races(tasks).unmarked
   for race in races {
     steps = tasks[race.task].steps
     for (part, step) in [
@@ -47,7 +47,7 @@ pub fn mismatch_in(files: [(Str, Str)]) -> Text? {
 }
 
 pub fn count_of(code: Str) -> Size {
-  search.find_races(schedule.schedule_of(project_of([("a.py", code)])).tasks).size
+  search.find_races(schedule.schedule_of(project_of([("a.py", code)])).tasks).unmarked.size
 }
 
 pub fn is_reported(code: Str) -> Bool { count_of(code) > 0 }

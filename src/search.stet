@@ -4,6 +4,7 @@ part search_proofs
 
 import ./field { Field, Label, is_filed_under, may_be_one }
 import ./lock { Hold, Lock, are_one_lock, is_hold_of, like_holds_protect_alike }
+import ./marks { Marks }
 import ./race { Race, is_race, is_walk }
 import ./task {
   Read, Reliance, Site, Step, StepId, Task, Write, hold_one_lock, is_own_rival, is_own_write_of,
@@ -12,30 +13,60 @@ import ./task {
 
 data Rival { task: Size, step: StepId, write: read Write }
 
-// Returns at most one race for each read, in the order of the code.
-pub fn find_races(tasks: [Task]) -> List<Race> {
-  // **Nothing made up.** No race is returned that the check hasn't passed.
-  claim every race in result { is_race(race, tasks) }
+pub data Findings {
+  unmarked: List<Race>,
+  marked: List<Race>,
+  used_marks: Marks,  // with those whose reads only share one of the marked findings
+}
 
-  // **Nothing missed.** If a read has a plain race, the story of one of its races is told.
+// Returns at most one race for each read, in the order of the code.
+pub fn find_races(tasks: [Task], marks: Marks = Set()) -> Findings {
+  // **Nothing made up.** No race is returned that the check hasn't passed.
+  claim every race in result.unmarked { is_race(race, tasks) }
+  claim every race in result.marked { is_race(race, tasks) }
+
+  // **A mark accepts the findings of its own line,** and no others.
+  claim every race in result.unmarked { not is_marked(race, tasks, marks) }
+  claim every race in result.marked { is_marked(race, tasks, marks) }
+
+  // **Nothing missed.** If a read has a plain race, the story of one of its races is told. Unless
+  // that very read is marked, it's told among the unmarked findings.
   claim every race: Race {
-    if is_plain_race(race, tasks) {
-      any twin: Race {
-        is_race(twin, tasks)
-          and is_of_read(twin, race.task, race.trail[0])
-          and any told in result { tell_one_story(tasks, told, twin) }
-      }
+    if is_plain_race(race, tasks) and not is_marked(race, tasks, marks) {
+      is_told_of(race, tasks, result.unmarked)
     }
   }
 
-  // **Nothing twice.**
-  claim every at in 0..result.size {
-    every before in 0..at { not tell_one_story(tasks, result[before], result[at]) }
+  claim every race: Race {
+    if is_plain_race(race, tasks) and is_marked(race, tasks, marks) {
+      is_told_of(race, tasks, result.marked) and is_marked(race, tasks, result.used_marks)
+    }
   }
+
+  // **A mark that's used has a race.**
+  claim every mark in result.used_marks {
+    marks.has(mark) and any race: Race { is_race(race, tasks) and line_of(race, tasks) == mark }
+  }
+
+  // **Nothing twice.**
+  claim tell_each_story_once(tasks, result.unmarked), tell_each_story_once(tasks, result.marked)
 
   races = propose(tasks)
   if not races.all(race => race.is_real(tasks)) { panic("the search made up a race") }
-  distinct(tasks, races)
+
+  // They're parted first, so that a marked read can't stand for an unmarked one.
+  marked = races.filter(race => marks.has(read_line(race, tasks)))
+  unmarked = races.filter(race => not marks.has(read_line(race, tasks)))
+  Findings {
+    unmarked: distinct(tasks, unmarked),
+    marked: distinct(tasks, marked),
+    used_marks: Set.of(marked.map(race => read_line(race, tasks))),
+  }
+}
+
+fn read_line(race: Race, tasks: [Task]) -> (Size, Int) {
+  site = tasks[race.task].steps[race.read_id()].site
+  (site.file, site.line)
 }
 
 fn propose(tasks: [Task]) -> List<Race> {
@@ -551,9 +582,7 @@ fn distinct(tasks: [Task], races: [Race]) -> List<Race> {
     any kept in result { tell_one_story(tasks, kept, race) }
   }
 
-  claim every at in 0..result.size {
-    every before in 0..at { not tell_one_story(tasks, result[before], result[at]) }
-  }
+  claim tell_each_story_once(tasks, result)
 
   var stories = Map<(Text, Site, Site), Race>()
   shortest_first = races.sorted_by(race => race.trail.size)

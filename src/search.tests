@@ -36,24 +36,25 @@ test "the search finds a race whenever some walk through the graph is one" (
     }
   }
 
-  expect find_races(tasks).size == if is_any_real { 1 } else { 0 }
+  expect find_races(tasks).unmarked.size == if is_any_real { 1 } else { 0 }
 }
 
 test "a write of the field is named before a call that comes sooner" {
   task = straight_task([:read(courier_read()), :pause([]), :call([0]), :write(courier_write())])
-  expect find_races([task]) == [Race { task: 0, trail: [0, 1, 2, 3], pause: 1, rival: 0, write: 3 }]
+  expect find_races([task]).unmarked
+    == [Race { task: 0, trail: [0, 1, 2, 3], pause: 1, rival: 0, write: 3 }]
 }
 
 test "two tasks that run the same lines give one race" {
   task = straight_task([:read(courier_read()), :pause([]), :write(courier_write())])
-  expect find_races([task, task]).size == 1
+  expect find_races([task, task]).unmarked.size == 1
 }
 
 test "a call on the way to another check isn't an action" {
   writer = straight_task([:write(courier_write())])
   events: List<Event> = [:read(courier_read()), :pause([]), :call([0])]
-  expect find_races([straight_task(events), writer]).size == 1
-  expect find_races([straight_task(events + [:read(courier_read())]), writer]).is_empty()
+  expect find_races([straight_task(events), writer]).unmarked.size == 1
+  expect find_races([straight_task(events + [:read(courier_read())]), writer]).unmarked.is_empty()
 }
 
 // The rest compares the search with trying everything, among several tasks that share their lines.
@@ -185,13 +186,26 @@ fn told(race: Race, tasks: [Task]) -> (Text, Int, Int) {
 
 fn expect_every_story(scripts: [Script]) {
   tasks = scripts.map(script => script.task())
-  found = find_races(tasks)
+  expect_stories(tasks, find_races(tasks).unmarked, [1, 2])
+}
+
+fn expect_marks_to_part_them(scripts: [Script], marked_line: Int) {
+  tasks = scripts.map(script => script.task())
+  found = find_races(tasks, Set.of([(Size(0), marked_line)]))
+  expect_stories(tasks, found.marked, [marked_line])
+  expect_stories(tasks, found.unmarked, [3 - marked_line])
+  expect found.used_marks.is_empty() == found.marked.is_empty()
+}
+
+// `found` has to be all the findings of the reads on these lines, and no others.
+fn expect_stories(tasks: [Task], found: [Race], lines: [Int]) {
   stories = found.map(race => told(race, tasks))
   expect Set.of(stories).size == found.size
 
   for task in 0..tasks.size {
     for read_id in 0..tasks[task].steps.size {
-      real = every_race_of(tasks, task, read_id)
+      is_wanted = lines.has(tasks[task].steps[read_id].site.line)
+      real = if is_wanted { every_race_of(tasks, task, read_id) } else { [] }
       own = found.filter(race => race.task == task and race.read_id() == read_id)
       expect own.size <= 1 and own.all(race => real.has(race))
       expect real.is_empty() or real.any(race => stories.has(told(race, tasks)))
@@ -217,6 +231,7 @@ test "among many tasks, every read that races has its story told once" (
 
   expect_every_story(others)
   expect_every_story(others + racers)
+  expect_marks_to_part_them(others + racers, each(1, 2))
 }
 
 fn script_of(role: Role, deeds: [Deed]) -> Script {

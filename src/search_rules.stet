@@ -42,6 +42,31 @@ spec fn is_of_read(race: Race, task: Size, read_id: StepId) -> Bool {
   race.task == task and race.trail.first() == read_id
 }
 
+// The file and the line of step 1.
+spec fn line_of(race: Race, tasks: [Task]) -> (Size, Int)? {
+  read = try (try tasks.get(race.task)).steps.get(try race.trail.first())
+  (read.site.file, read.site.line)
+}
+
+spec fn is_marked(race: Race, tasks: [Task], marks: Marks) -> Bool {
+  line_of(race, tasks) is some(line) and marks.has(line)
+}
+
+// Whether one of the findings tells the story of some race of this one's read.
+spec fn is_told_of(race: Race, tasks: [Task], findings: [Race]) -> Bool {
+  race.trail.first() is some(read_id) and any twin: Race {
+    is_race(twin, tasks)
+      and is_of_read(twin, race.task, read_id)
+      and any told in findings { tell_one_story(tasks, told, twin) }
+  }
+}
+
+spec fn tell_each_story_once(tasks: [Task], findings: [Race]) -> Bool {
+  every at in 0..findings.size {
+    every before in 0..at { not tell_one_story(tasks, findings[before], findings[at]) }
+  }
+}
+
 // Whether two races have the same pause and the same action, over a field of one name.
 pub spec fn tell_one_story(tasks: [Task], a: Race, b: Race) -> Bool {
   gist_of(tasks, a) is not none and gist_of(tasks, a) == gist_of(tasks, b)

@@ -6,8 +6,8 @@ import tokenize
 import warnings
 
 from stet import (
-    Argument, Attempt, Binding, Bound, Clause, Context, Expr, Form, Import, Parameter, Scope,
-    ScopeKind, Source, Statement, Unparsable,
+    Argument, Attempt, Binding, Bound, Clause, Comment, Context, Expr, Form, Import, Parameter,
+    Scope, ScopeKind, Source, Statement, Unparsable,
 )
 
 # The source's own warnings, such as one for a bad escape, are no business of ours.
@@ -29,6 +29,16 @@ def parse(source):
         raise Unparsable(None, printable(str(error)))
     except (RecursionError, MemoryError):
         raise Unparsable(None, "the code is nested too deeply")
+
+
+def comments(lines):
+    # Indentation is dropped, since tokenize refuses some that the parser takes.
+    unindented = (line.lstrip(" \t\f") + "\n" for line in [*lines, ""])
+    try:
+        tokens = tokenize.generate_tokens(unindented.__next__)
+        return [Comment(token.start[0], token.string) for token in tokens if token.type == tokenize.COMMENT]
+    except (SyntaxError, tokenize.TokenError):
+        raise Unparsable(None, "its comments can't be told from its code")
 
 
 def decoded_lines(source):

@@ -4,8 +4,12 @@
 pub port Parser {
   // Takes bytes, since a Python file names its own encoding. The source is never run.
   parse(source: [u8]) readonly -> Source fails Unparsable
+
+  // Takes the lines of a Source.
+  comments(lines: [Text]) readonly -> List<Comment> fails Unparsable
 }
 
+pub data Comment { line: Int, text: Text }
 pub data Unparsable { line: Int?, message: Text }
 
 // The tree is kept in flat lists, since a deeply nested value can't cross from Python.

@@ -1,4 +1,4 @@
-// stale-check-finder PATH...
+// stale-check-finder [--list] PATH...
 //
 // Finds where an asynchronous Python task checks shared data, pauses, and then acts on it.
 import cli
@@ -18,6 +18,7 @@ const program = "stale-check-finder"
 // Exits with 1 if it finds any, and with 2 if something couldn't be read.
 data Options {
   paths: Paths,  // Python files, or folders of them, which are read as one program
+  list: Bool,    // print a one-line entry for each finding, and exit with 0 rather than 1
 }
 
 type Paths = List<cli.File> where it.size > 0
@@ -161,6 +162,11 @@ fn main() -> u8 {
   }
 
   found = search.find_races(tasks, reading.marks)
+  if options.list {
+    for race in found.unmarked { Console.print(story.entry(race, tasks, project.files)) }
+    return exit_code(0, reading.has_gaps)
+  }
+
   races = found.unmarked
   for race in races { Console.print(story.tell(race, tasks, project.files)) }
 

@@ -910,3 +910,75 @@ test "leftover marks are told by file and line, unless something couldn't be rea
     expect run_command("b.py a.py") == CommandResult { stdout }
   })
 }
+
+test "a list has an entry for each finding that no mark accepts" with scenarios {
+  app = """
+    from rules import is_free
+
+    class Depot:
+        async def dispatch(self, parcel, courier):
+            if is_free(parcel):
+                route = await plan_route(parcel, avoid_tolls=True, avoid_ferries=True)
+                parcel.courier = courier
+
+        async def hire(self):
+            if self.van is None:
+                self.van = await find_van()
+
+        async def open(self):
+            if self.door is None:  # stale-ok: only run at startup
+                self.door = await unlock_door()
+    """
+
+  stdout = """
+    self.van | app.py Depot.hire: if self.van is None: | app.py Depot.hire: self.van = await find_van() | app.py Depot.hire: self.van = await find_van()
+    parcel.courier | rules.py is_free: return parcel.courier is None | app.py Depot.dispatch: route = await plan_route(parcel, avoid_tolls=True, avoid_ferries=True) | app.py Depot.dispatch: parcel.courier = courier
+
+    """
+
+  with_tool(() => {
+    write_file("app.py", app)
+    write_file("rules.py", "def is_free(parcel):\n    return parcel.courier is None\n")
+    expect run_command("--list app.py rules.py") == CommandResult { stdout }
+  })
+}
+
+const dispatch_entry = "parcel.courier | dispatch.py dispatch: if parcel.courier is None: | dispatch.py dispatch: route = await plan(parcel) | dispatch.py dispatch: parcel.courier = courier"
+
+test "a list has nothing but entries, and exits with 2 where a plain run would" with scenarios {
+  with_tool(() => {
+    write_file("idle.py", "# stale-ok: old")
+    write_file("docs/a.txt", "")
+    expect run_command("--list idle.py") == CommandResult {}
+    expect run_command("--list docs").exit_code == 2
+    expect run_command("--list dispatch.py broken.py") == CommandResult {
+      exit_code: 2,
+      stdout: "{dispatch_entry}\n",
+      stderr: "stale-check-finder: broken.py:2: invalid syntax\n",
+    }
+  })
+}
+
+test "an entry is one safe line, whatever the path and the code hold" with scenarios {
+  with_tool(() => {
+    write_file("app/a\nb.py", dispatch.replace("plan(parcel)", "plan(\t'\u{1b}')"))
+    entry = dispatch_entry
+      .replace("dispatch.py", "app/a\u{fffd}b.py")
+      .replace("plan(parcel)", "plan( '\u{fffd}')")
+    expect run_command("--list app") == CommandResult { stdout: "{entry}\n" }
+  })
+}
+
+test "an entry leaves out the line number of a match's subject" with scenarios {
+  code = """
+    async def go(parcel):
+        match parcel:
+            case Parcel(van=None): parcel.van = await hire()
+    """
+
+  step = "app.py go: case Parcel(van=None): parcel.van = await hire()"
+  with_tool(() => {
+    write_file("app.py", "\n".repeat(each(0, 10)) + code)
+    expect run_command("--list app.py").stdout == "subject.van | {step} | {step} | {step}\n"
+  })
+}

@@ -1,4 +1,5 @@
-// Tells a race as two columns, one for each task, with time running down the page.
+// Tells a race as two columns, one for each task, with time running down the page, or as one line
+// of a list.
 import printf
 import unicode
 import ./lock { Lock }
@@ -52,6 +53,29 @@ pub fn tell(race: Race, tasks: [Task], files: [File]) -> Text {
   story
 }
 
+// An entry has no line numbers, so that it outlasts edits elsewhere.
+pub fn entry(race: Race, tasks: [Task], files: [File]) -> Text {
+  steps = tasks[race.task].steps
+  :read(read) = steps[race.read_id()].event else panic("a race has a read")
+  parts = [race.read_id(), race.pause_id(), race.action_id()].map(id => {
+    site = steps[id].site
+    "{files[site.file].path} {site.function}: {code_at(site, files)}"
+  })
+
+  printf.replace_control_chars("{without_line_number(read.place.text)} | {parts.join(" | ")}")
+}
+
+// syntax.py names the subject of a match by its line, as in `subject of 12.courier`.
+fn without_line_number(fact: Str) -> Text {
+  numbered = fact.strip_prefix("subject of ") else return fact
+  "subject{numbered[numbered.skip(0, ascii_set("0123456789"))..]}"
+}
+
+fn code_at(site: Site, files: [File]) -> Text {
+  line = files[site.file].source.lines[site.line - 1]
+  printf.replace_control_chars(line.trim().replace("\t", " "))
+}
+
 fn holding(locks: [Lock]) -> Text {
   names = locks.filter(lock => not lock.is_second_name).map(lock => copy lock.cell.field.name)
   if names.is_empty() { "" } else { ", holding {names.join(" and ")}" }
@@ -65,8 +89,7 @@ fn Teller.place(self, site: Site) -> Text {
 
 fn Teller.scene(self, caption: Str, site: Site, task: Str) -> List<Text> {
   inside = if site.function == task { "" } else { ", in {site.function}" }
-  line = @files[site.file].source.lines[site.line - 1]
-  code = printf.replace_control_chars(line.trim().replace("\t", " "))
+  code = code_at(site, @files)
   ["{caption} ({@place(site)}{inside})", "     {unicode.truncate(code, code_columns)}"]
 }
 

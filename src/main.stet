@@ -1,10 +1,11 @@
-// stale-check-finder [--list] PATH...
+// stale-check-finder [--list | --known FILE] PATH...
 //
 // Finds where an asynchronous Python task checks shared data, pauses, and then acts on it.
 import cli
 import io
 import printf
 import system
+import ./known { Listed }
 import ./marks { Marks, Remark, remarks_in }
 import ./project { File, Project }
 import ./schedule { Schedule, schedule_of }
@@ -17,13 +18,14 @@ const program = "stale-check-finder"
 // Finds where an asynchronous Python task acts on a fact that may have changed while it paused.
 // Exits with 1 if it finds any, and with 2 if something couldn't be read.
 data Options {
-  paths: Paths,  // Python files, or folders of them, which are read as one program
-  list: Bool,    // print a one-line entry for each finding, and exit with 0 rather than 1
-}
+  paths: Paths,      // Python files, or folders of them, which are read as one program
+  list: Bool,        // print a one-line entry for each finding, and exit with 0 rather than 1
+  known: cli.File?,  // accept the findings whose entries are lines of FILE
+} where not list or known is none, "--list and --known can't be used together"
 
 type Paths = List<cli.File> where it.size > 0
 
-Options is cli.Cli { paths as "PATH" }
+Options is cli.Cli { paths as "PATH", known as "--known FILE" }
 
 type Reading {
   files: List<File> = [],
@@ -117,6 +119,10 @@ fn parse(bytes: [u8]) -> (Source, List<(Int, Remark)>) {
   (source, remarks)
 }
 
+fn read_list(file: cli.File?) -> List<Listed> {
+  if file is some(list) { known.entries_in(io.read_text(list.path())) } else { [] }
+}
+
 fn print_leftover(path: Str, line: Int) {
   Console.print("{printf.replace_control_chars(path)}:{line}: nothing to accept")
 }
@@ -139,6 +145,11 @@ fn exit_code(findings: Size, has_gaps: Bool) -> u8 {
 
 fn main() -> u8 {
   options = cli.read<Options>(program) catch e { return cli.report(e) }
+  listed = read_list(options.known) catch e {
+    complain(e.unquoted())
+    return 2
+  }
+
   var reading = Reading {}
   for operand in options.paths {
     reading.add(operand) catch e { reading.miss(e.unquoted()) }
@@ -162,21 +173,30 @@ fn main() -> u8 {
   }
 
   found = search.find_races(tasks, reading.marks)
+  entries = found.unmarked.map(race => story.entry(race, tasks, project.files))
   if options.list {
-    for race in found.unmarked { Console.print(story.entry(race, tasks, project.files)) }
+    for entry in entries { Console.print(entry) }
     return exit_code(0, reading.has_gaps)
   }
 
-  races = found.unmarked
-  for race in races { Console.print(story.tell(race, tasks, project.files)) }
+  unpaired = known.pair_off(entries, listed)
+  for at in unpaired.findings {
+    Console.print(story.tell(found.unmarked[at], tasks, project.files))
+  }
 
   // Code that wasn't read might have given any of these a finding.
   if not reading.has_gaps {
     for (file, line) in reading.marks {
       if not found.used_marks.has((file, line)) { print_leftover(project.files[file].path, line) }
     }
+
+    if options.known is some(list) {
+      for at in unpaired.entries { print_leftover(list.text(), listed[at].line) }
+    }
   }
 
-  Console.print(summary(races.size, found.marked.size, project.files.size, reading.has_gaps))
-  exit_code(races.size, reading.has_gaps)
+  told = unpaired.findings.size
+  accepted = found.marked.size + found.unmarked.size - told
+  Console.print(summary(told, accepted, project.files.size, reading.has_gaps))
+  exit_code(told, reading.has_gaps)
 }

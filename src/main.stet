@@ -6,6 +6,7 @@ import io
 import printf
 import system
 import ./known { Listed }
+import ./layout { Layout }
 import ./marks { Marks, Remark, remarks_in }
 import ./project { File, Project }
 import ./schedule { Schedule, schedule_of }
@@ -172,7 +173,14 @@ fn main() -> u8 {
     )
   }
 
-  found = search.find_races(tasks, reading.marks)
+  // A list has to outlast new blank lines.
+  layout: Layout? = if options.list or options.known is not none {
+    Layout(project.files)
+  } else {
+    none
+  }
+
+  found = search.find_races(tasks, reading.marks, layout)
   entries = found.unmarked.map(race => story.entry(race, tasks, project.files))
   if options.list {
     for entry in entries { Console.print(entry) }

@@ -1146,3 +1146,81 @@ test "nothing is checked if the list can't be read, or --list is given too" with
     expect result.stderr.contains(message) and not result.stderr.contains("broken.py")
   })
 }
+
+// Both checks lead to one action. The second's nearest write is either above it or below it, and
+// only the one above is of the first's field.
+const two_checks = """
+  def scrap(a):
+      a.van = None
+  async def go(parcel):
+      if parcel.van:
+          if parcel.van.driver:
+              await plan()
+              send(parcel.van)
+  def x(): pass
+  def y(): pass
+  def z(): pass
+  def w(): pass
+  def fire(b):
+      b.driver = None
+  async def label(parcel):
+      match parcel:
+          case Parcel(label=None):
+              parcel.label = await print_label()
+  """
+
+// Each gap is that many blank lines, after the line at that position.
+fn spaced(code: Str, gaps: [(u8, u8)]) -> Text {
+  var lines = code.lines().map(line => "{line}\n")
+  size = lines.size
+  for (at, count) in gaps { lines[Int(at) % size].add(" \n".repeat(Int(count) % 8)) }
+  lines.join("")
+}
+
+fn expect_list_to_last(gaps: [(u8, u8)], more: [(u8, u8)]) {
+  with_tool(() => {
+    write_file("app.py", spaced(two_checks, gaps))
+    write_file("known.txt", run_command("--list app.py").stdout)
+    write_file("app.py", spaced(two_checks, gaps + more))
+    expect run_command("--known known.txt app.py")
+      == CommandResult { stdout: "No stale checks in 1 file (2 accepted).\n" }
+  })
+}
+
+test "a fresh list lasts where blank lines change which write is nearest" with scenarios {
+  expect_list_to_last([], [(1, 2)])
+  expect_list_to_last([(1, 2)], [(8, 7)])
+
+  with_tool(() => {
+    write_file("app.py", spaced(two_checks, [(1, 2)]))
+    expect run_command("app.py").stdout.ends_with("\n3 stale checks in 1 file.\n")
+  })
+}
+
+test "a fresh list accepts all, wherever blank lines are added" (
+  gaps: [(u8, u8); 3],
+  more: [(u8, u8); 3],
+) with scenarios {
+  expect_list_to_last(gaps, more)
+}
+
+test "with a list, a story still names the nearest write of its field" with scenarios {
+  code = """
+    def cancel(parcel): parcel.courier = None
+
+
+
+    async def dispatch(parcel):
+        if parcel.courier: send(await plan())
+    def x(): pass
+    def y(): pass
+    def claim(parcel): parcel.courier = 1
+    """
+
+  with_tool(() => {
+    write_file("app.py", code)
+    write_file("known.txt", "")
+    result = run_command("--known known.txt app.py")
+    expect result == run_command("app.py") and result.stdout.contains("Task B: claim")
+  })
+}

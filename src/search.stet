@@ -3,6 +3,7 @@ part search_rules
 part search_proofs
 
 import ./field { Field, Label, is_filed_under, may_be_one }
+import ./layout { Layout }
 import ./lock { Hold, Lock, are_one_lock, is_hold_of, like_holds_protect_alike }
 import ./marks { Marks }
 import ./race { Race, is_race, is_walk }
@@ -19,8 +20,9 @@ pub data Findings {
   used_marks: Marks,  // with those whose reads only share one of the marked findings
 }
 
-// Returns at most one race for each read, in the order of the code.
-pub fn find_races(tasks: [Task], marks: Marks = Set()) -> Findings {
+// Returns at most one race for each read, in the order of the code. Given the code's layout, it
+// returns the same findings wherever there are blank lines.
+pub fn find_races(tasks: [Task], marks: Marks = Set(), layout: Layout? = none) -> Findings {
   // **Nothing made up.** No race is returned that the check hasn't passed.
   claim every race in result.unmarked { is_race(race, tasks) }
   claim every race in result.marked { is_race(race, tasks) }
@@ -51,7 +53,7 @@ pub fn find_races(tasks: [Task], marks: Marks = Set()) -> Findings {
   // **Nothing twice.**
   claim tell_each_story_once(tasks, result.unmarked), tell_each_story_once(tasks, result.marked)
 
-  races = propose(tasks)
+  races = propose(tasks, layout)
   if not races.all(race => race.is_real(tasks)) { panic("the search made up a race") }
 
   // They're parted first, so that a marked read can't stand for an unmarked one.
@@ -69,7 +71,7 @@ fn read_line(race: Race, tasks: [Task]) -> (Size, Int) {
   (site.file, site.line)
 }
 
-fn propose(tasks: [Task]) -> List<Race> {
+fn propose(tasks: [Task], layout: Layout?) -> List<Race> {
   claim every race: Race {
     if is_plain_race(race, tasks) { is_proposed(race, result) }
   }
@@ -81,13 +83,13 @@ fn propose(tasks: [Task]) -> List<Race> {
       if is_plain_race(race, tasks) and race.task < task_id { is_proposed(race, races) }
     }
 
-    races.append(races_in(tasks, task_id, writes))
+    races.append(races_in(tasks, task_id, writes, layout))
   }
 
   races
 }
 
-fn races_in(tasks: [Task], task_id: Size, writes: Index) -> List<Race> {
+fn races_in(tasks: [Task], task_id: Size, writes: Index, layout: Layout?) -> List<Race> {
   proved require is_index_of(tasks, writes)
   claim every race: Race {
     if is_plain_race(race, tasks) and race.task == task_id { is_proposed(race, result) }
@@ -96,7 +98,13 @@ fn races_in(tasks: [Task], task_id: Size, writes: Index) -> List<Race> {
   task = tasks[task_id]
   if not task.steps.any(step => step.event is :pause(_)) { return [] }
 
-  outline = Outline { task: task_id, comes_from: predecessors(task.steps), loops: loops_of(task) }
+  outline = Outline {
+    task: task_id,
+    comes_from: predecessors(task.steps),
+    loops: loops_of(task),
+    layout,
+  }
+
   var races = List<Race>()
   depending = dependents(task)
   for read_id, actions in depending {
@@ -113,7 +121,12 @@ fn races_in(tasks: [Task], task_id: Size, writes: Index) -> List<Race> {
 }
 
 // What the searches from all of a task's reads have in common.
-data Outline { task: Size, comes_from: List<List<StepId>>, loops: List<(StepId, StepId)> }
+data Outline {
+  task: Size,
+  comes_from: List<List<StepId>>,
+  loops: List<(StepId, StepId)>,
+  layout: read Layout?,
+}
 
 fn best_race(
   tasks: [Task],
@@ -200,7 +213,7 @@ fn race_of(
 
   trail = try fact.best_trail(actions, outline.comes_from)
   pause = fact.best_pause(trail)
-  rival = fact.best_rival(tasks, trail[pause], trail[trail.size - 1])
+  rival = fact.best_rival(tasks, trail[pause], trail[trail.size - 1], outline.layout)
   Race { task: task_id, trail, pause, rival: rival.0, write: rival.1 }
 }
 
@@ -557,22 +570,47 @@ fn Fact.steps_before_another_check(self, comes_from: [List<StepId>]) -> Set<Step
   found
 }
 
-// Picks the write that's surest to be of the same data, and then the nearest to the action.
-fn Fact.best_rival(self, tasks: [Task], pause: StepId, action: StepId) -> (Size, StepId) {
+fn Fact.best_rival(
+  self,
+  tasks: [Task],
+  pause: StepId,
+  action: StepId,
+  layout: Layout?,
+) -> (Size, StepId) {
   :pause(held) = @task.steps[pause].event else panic("the fact is exposed only at pauses")
+  var rivals = @rivals.filter(rival => rival.write.can_spoil(@stake, held))
+
+  // The write's field decides which reads share a finding, so blank lines mustn't choose it.
+  if layout is some(packed) {
+    field = copy rivals[
+      @nearest(tasks, rivals, action, site => packed.line_of(site))
+    ].write.cell.field.name
+    rivals.retain(rival => rival.write.cell.field.name == field)
+  }
+
+  best = rivals[@nearest(tasks, rivals, action, site => site.line)]
+  (best.task, best.step)
+}
+
+// Picks the write that's surest to be of the same data, and then the nearest to the action.
+fn Fact.nearest(
+  self,
+  tasks: [Task],
+  rivals: [Rival],
+  action: StepId,
+  line: fn(Site) -> Int,
+) -> Size {
   site = @task.steps[action].site
-  best = @rivals.filter(rival => rival.write.can_spoil(@stake, held)).min_by(rival => {
+  rivals.find_min_by(rival => {
     theirs = tasks[rival.task].steps[rival.step].site
     is_surely_same = @read.cells.any(cell => cell.field == rival.write.cell.field)
     (
       not is_surely_same,
       theirs.file != site.file,
       rival.write.place.text != @read.place.text,
-      (theirs.line - site.line).abs(),
+      (line(theirs) - line(site)).abs(),
     )
   }) else panic("the fact is exposed to some write")
-
-  (best.task, best.step)
 }
 
 // Tasks that share a helper, or several checks of one field, would tell the same story twice.

@@ -39,8 +39,24 @@ fn unpaired(ours: [Text], theirs: [Text]) -> List<Size> {
   claim if is_permutation(ours, theirs) { result.is_empty() }
 
   var spare = Map<Text, Int>(), alone = List<Size>()
-  for text in theirs { spare.increment(text) }
+  for at, text in theirs {
+    invariant every each: Text { (spare.get(each) else 0) == times(theirs[..at], each) }
+
+    spare.increment(text)
+  }
+
   for at, text in ours {
+    invariant every each: Text {
+      (spare.get(each) else 0) == max(times(theirs, each) - times(ours[..at], each), 0)
+    }
+
+    invariant every id in alone { id < at }
+    invariant every id in 0..at {
+      alone.has(id) == (times(ours[..id], ours[id]) >= times(theirs, ours[id]))
+    }
+
+    invariant if is_permutation(ours, theirs) { alone.is_empty() }
+
     edit partners = spare.get_or_insert(text, 0)
     if partners > 0 { partners -= 1 } else { alone.push(at) }
   }

@@ -59,14 +59,37 @@ pub fn find_races(tasks: [Task], marks: Marks = Set(), layout: Layout? = none) -
   // They're parted first, so that a marked read can't stand for an unmarked one.
   marked = races.filter(race => marks.has(read_line(race, tasks)))
   unmarked = races.filter(race => not marks.has(read_line(race, tasks)))
+  prove every race: Race {
+    if is_plain_race(race, tasks) {
+      if is_marked(race, tasks, marks) {
+        is_proposed(race, marked)
+      } else {
+        is_proposed(race, unmarked)
+      }
+    }
+  }
+
   Findings {
     unmarked: distinct(tasks, unmarked),
     marked: distinct(tasks, marked),
-    used_marks: Set.of(marked.map(race => read_line(race, tasks))),
+    used_marks: read_lines(marked, tasks),
   }
 }
 
+fn read_lines(races: [Race], tasks: [Task]) -> Marks {
+  claim every race in races { is_marked(race, tasks, result) }
+  claim every line in result {
+    any race in races { line_of(race, tasks) == line }
+  }
+
+  var lines = Marks()
+  for race in races { lines.add(read_line(race, tasks)) }
+  lines
+}
+
 fn read_line(race: Race, tasks: [Task]) -> (Size, Int) {
+  claim line_of(race, tasks) == result
+
   site = tasks[race.task].steps[race.read_id()].site
   (site.file, site.line)
 }

@@ -20,12 +20,16 @@ class Depot{n}:
 """
 
 
+def run(*arguments):
+    return subprocess.run([os.environ["PROGRAM"], *arguments], capture_output=True, text=True, timeout=120)
+
+
 def expect(name, files, exit_code, summary):
     os.mkdir(name)
     for number, code in enumerate(files):
         with open(f"{name}/m{number}.py", "w") as file:
             file.write(code)
-    result = subprocess.run([os.environ["PROGRAM"], name], capture_output=True, text=True, timeout=120)
+    result = run(name)
     assert result.returncode == exit_code, (name, result.returncode, result.stderr[-500:])
     assert result.stdout.splitlines()[-1] == summary, (name, result.stdout[-300:])
 
@@ -35,6 +39,12 @@ def expect_one(name, code):
 
 
 expect("project", ["".join(DEPOT.format(n=n) for n in range(10))] * 1000, 1, "10,000 stale checks in 1,000 files.")
+with open("known.txt", "w") as known:
+    known.write(run("--list", "project").stdout)
+assert run("--known", "known.txt", "project").stdout == "No stale checks in 1,000 files (10,000 accepted).\n"
+marked = "".join(DEPOT.format(n=n) for n in range(10)).replace("in self.jobs", "in self.jobs  # stale-ok: rare")
+expect("marked", [marked] * 1000, 0, "No stale checks in 1,000 files (10,000 accepted).")
+
 expect_one("long", RACE + "    if parcel.size > step(): await wait(parcel.size)\n" * 5000 + CLAIM)
 expect_one("checks", RACE + "    if parcel.courier: return\n    await plan()\n" * 500 + CLAIM)
 expect_one("elifs", RACE + "    if a: pass\n" + "    elif a: pass\n" * 1000 + CLAIM)

@@ -45,7 +45,7 @@
 ### Shared data
 - Attributes with one name are the same field unless their classes are known, neither inherits from the other and no class inherits from both. Items are the same unless both keys are written out and differ.
 - A container or a lock that's passed in from unknown code is matched by its parameter's name. Such a dict is also matched by its string keys.
-- For a second name, every assignment of the attribute counts, except of None: those in classes that share the field, those on objects of unknown class, and a dataclass's parameter. On an object of unknown class, the attribute is the global if all attributes of that name are. If only some classes' are, it may be any of those containers. A lock is matched so only if that object is kept in a variable that tasks share, so `courier.lock` doesn't become a global.
+- For a second name, every assignment of the attribute counts, except of None: those in classes that share the field, those on objects of unknown class, and a dataclass's parameter. `JOBS if is_on else None` counts as assigning each. On an object of unknown class, the attribute is the global if all attributes of that name are. If only some classes' are, it may be any of those containers. A lock is matched so only if that object is kept in a variable that tasks share, so `courier.lock` doesn't become a global.
 - Whether a second name is None is a fact of its own, which no check by another name checks again. Assigning it None, other than in its class's body or constructor, also competes with checks of what's inside it.
 - An object that a task makes is its own until it's stored in shared data, given to another task or used by a nested function. Shared data that's put in it stays shared, and so does a container that its class keeps, unless that's an annotated default under a base class that wasn't read.
 - Unread code changes an object only by a container's methods or a future's. Futures are matched as containers are, and one that a task makes is also known by the place that it's first stored in.

@@ -8,7 +8,7 @@ Building needs Python 3.11 or later. The program needs the folder tmp/main.forei
     stet build
     tmp/main examples
 
-Give it any number of files or folders, which it reads as one program. It exits with 0 if it finds nothing, 1 if it finds something, and 2 if anything couldn't be read. The example prints:
+Give it any number of files or folders, which it reads as one program. It exits with 0 if it finds nothing that you haven't accepted, 1 if it does, and 2 if anything couldn't be read. The example prints:
 
 ```text
 examples/dispatch.py:13: parcel.courier may be stale by line 15
@@ -43,6 +43,38 @@ examples/dispatch.py:27: self.free_vans may be stale by line 29
 ```
 
 To mend a finding, check again after the last pause, claim the data before the first, or hold one lock from the check to the action and around every write.
+
+## Accepting findings
+An accepted finding isn't printed, and doesn't cause exit code 1. The last line counts them, as in `1 stale check in 2 files (3 accepted).`
+
+To guard a project that already has findings:
+
+1. Mark each that you've judged harmless, on the line of its step 1. A mark needs a reason, and may follow another comment.
+
+       if parcel.courier is None:  # stale-ok: one worker for each parcel
+
+2. List the rest, and commit the list. `--list` exits with 0, or with 2 if anything couldn't be read.
+
+       tmp/main --list app > known.txt
+
+3. Run this on every change. It tells only the findings that are new.
+
+       tmp/main --known known.txt app
+
+4. When you mend a finding, delete its mark or its entry. Until then, the run prints `PATH:LINE: nothing to accept`, since it could hide a race that comes back. That doesn't change the exit code, and isn't printed if anything couldn't be read.
+
+An entry is the fact and steps 1, 2 and 4, with no line numbers:
+
+    self.van | app/depot.py Depot.hire: if self.van is None: | app/depot.py Depot.hire: van = await find_van() | app/depot.py Depot.hire: self.van = van
+
+So it outlasts moving or indenting code within its function, and editing one of its three lines brings the finding back. Each line of the list accepts one finding. You can add blank lines, and comments that begin with `#`.
+
+The limits are:
+- A new competing write doesn't bring an accepted finding back.
+- A mark in a helper covers future callers too.
+- Paths must be given as they were for `--list`.
+- Checks with the same pause, action and field name share one finding. So an entry can cover a check that's added later, though a mark can't.
+- Which checks share one can depend on which write is nearest, so moving code can rarely bring a finding back. Blank lines can't, since `--list` and `--known` don't count them for that. A plain run does, so its count can rarely differ from theirs.
 
 ## What it sees
 - **Facts** about attributes, globals, closures' variables and the items of containers. They're followed through local variables, flags, helpers, properties, imports and a class's own `__contains__`.
@@ -118,7 +150,7 @@ The program turns each task into a graph of reads, pauses, writes and calls, and
 - The write isn't locked out of the pause.
 - If the action only awaits, enters or loops over what was read, the write isn't just of that thing's items.
 
-**No plain race is missed,** however many tasks there are. If a read has a plain race, one of its races is told, or else a finding with the same pause, action and field name. No two findings have all three in common. A race is plain if its action comes later in the code than its read, the read isn't made again on the way, and the action is one of these:
+**No plain race is missed,** however many tasks there are. If a read has a plain race, one of its races is told, or else a finding with the same pause, action and field name. No two findings have all three in common, unless just one of them is marked. A race is plain if its action comes later in the code than its read, the read isn't made again on the way, and the action is one of these:
 - A write of the field that the check let through.
 - A write of a value from the read, with no fresher value and no check of the written place on the way.
 - Any other action, if the task has no second check later in its code.
@@ -133,13 +165,19 @@ The program turns each task into a graph of reads, pauses, writes and calls, and
 - A lock never counts if its object or a key varies and doesn't go with the data.
 - Nor do the locks of two objects that were told apart, unless each goes with its task's data.
 
-**The exit code** is the one given above, for the number of findings and whether anything was noted as unread.
+**Accepting hides nothing else.** Given which lines are marked, and the text of each entry:
+- Marks accept exactly the findings whose step 1 is on a marked line. A plain race whose read isn't marked is covered, as above, by a finding that isn't marked either.
+- A mark counts as used if a read on its line has a plain race, and only if one has some race.
+- The list's lines and the findings are paired one to one, in order, where their entries are equal. So a finding whose entry isn't listed is never accepted, and a list of just the findings' entries, in any order, leaves nothing over on either side.
+
+**The exit code** is the one given above, for the number of findings that are told and whether anything was noted as unread.
 
 ## What's only tested
 - Turning Python into those graphs, which includes working out tasks, shared objects, second names, futures, guards that abort, locks and what picks them, and what's checked below a call that's too deep to follow.
 - That the search finds the races that aren't plain, and never proposes one that fails the check. It's compared with trying every path, pause and write, among up to seven tasks.
 - That the whole program reports what really races, and that a story's four lines are those of a run that does. Generated pairs of tasks are really run for that: 4,000 with different data, checks and actions in test/interleavings.py, and 5,000 that pick their locks in different ways in test/locks.py. Those ask for at least one story from a pair that races, and not for all of them.
 - Which of several actions, pauses or writes a story names.
+- Finding marks, wording entries, reading the list, printing leftovers, and that blank lines change no entry. test/accepting.py accepts some or all of the findings in 600 generated files.
 - Reading each file once, following links, noting what couldn't be read, and printing stories.
 - That your code isn't run. That it isn't changed is enforced as the program runs, since package.stet lets it only read.
 

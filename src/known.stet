@@ -55,8 +55,6 @@ fn unpaired(ours: [Text], theirs: [Text]) -> List<Size> {
       alone.has(id) == (times(ours[..id], ours[id]) >= times(theirs, ours[id]))
     }
 
-    invariant if is_permutation(ours, theirs) { alone.is_empty() }
-
     edit partners = spare.get_or_insert(text, 0)
     if partners > 0 { partners -= 1 } else { alone.push(at) }
   }

@@ -1,8 +1,7 @@
 # Notes
 
 ## Open questions
-- **Should a plain run's findings stop depending on blank lines too?** Two checks share a finding if their competing writes have one field name, and a story names the nearest write. So blank lines can split or join the findings for `parcel.van` and `parcel.van.driver`. Rule 8 can't allow that, and a plain run has to print what it did. So with `--list` or `--known`, the field is chosen as if the code had no blank lines, and the count can rarely differ from a plain run's.
-- **May a heading say `subject.courier` too?** For `case Parcel(courier=None)`, it says `subject of 2.courier`, with the line of the `match`. An entry leaves out ` of 2`, for rule 8, so there it isn't quite the heading's fact.
+- **May blank lines stand between a mark and its check?** The ticket says that a mark is for the line just below it. But then a new blank line there would bring back a finding that a fresh list doesn't have, which rule 8 forbids. So a mark on a line of its own is for the next line of code, past any blank lines and comments, in every kind of run. The cost is that a stray mark accepts a check that's some blank lines further down.
 
 ## Rules that must always hold
 1. Every finding names a read, a pause, a competing write and a later action that relies on the read, in an order that the code allows.
@@ -13,6 +12,8 @@
 6. A file that couldn't be read is never passed off as clean, whatever I've accepted.
 7. Accepting hides only what I accepted. Every other finding is still told.
 8. A list that I've just made accepts every finding, with no entry left over, even after I add blank lines to my code.
+9. A mark above a line accepts just what it would accept at the end of that line.
+10. A plain run gives the same findings as `--list` and `--known` do.
 
 ## Other rules
 ### Files
@@ -23,6 +24,8 @@
 
 ### Accepting
 - The space after a mark's `#` is optional. Another comment isn't a reason, so `# stale-ok: # noqa` has none, though `# stale-ok: #412` does. A `# stale-ok` with no colon gets the same message as one with no reason. That message doesn't change the exit code.
+- A mark's reason has to begin on its own line. The comment lines between a mark and its line of code count as the rest of that reason, though any of them may be a mark too.
+- A line's marks are all used or all left over, and its findings count once. A leftover is told at the line where it's written.
 - A marked line still counts as a second check, and as a competing write. A mark isn't left over if its check shares an accepted finding.
 - Marks apply first, so an entry for a marked finding is left over. Then each line of the list accepts one finding, and equal entries are paired with their findings in order.
 - An entry's code includes the line's comment, so editing that brings the finding back.
@@ -70,6 +73,8 @@
 - Printing, logging, waiting and string methods aren't actions. Those go by names, such as `logger.info`, `log_booking` and `wait_for_turn`, but not `log_in` or `add_to_wait_list`.
 - If the task may go on to check the fact again, only a write of the field is an action.
 - A read gives at most one finding in each task, or one for each branch that tests its value later. Reads with the same pause and action, over fields of one name, share one. The marked ones share one and the unmarked ones another.
+- That field is the one of the nearest competing write. Blank lines don't count toward the distance, and nor do the lines of a mark that stands above its code. Other comments do. Of that field's writes, a story names the nearest by line number.
+- What a `match` tests is called `subject`, as in `subject.courier`, in both a story and an entry.
 
 ### Locks
 - A lock is an object of a class whose name ends in Lock, a Condition or a Semaphore of 1. So is anything else that has the word lock, locks or mutex in its name, unless it's known to be a container or another library's object.

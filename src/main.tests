@@ -969,7 +969,7 @@ test "an entry is one safe line, whatever the path and the code hold" with scena
   })
 }
 
-test "an entry leaves out the line number of a match's subject" with scenarios {
+test "an entry and a story leave out the line number of a match's subject" with scenarios {
   code = """
     async def go(parcel):
         match parcel:
@@ -980,6 +980,10 @@ test "an entry leaves out the line number of a match's subject" with scenarios {
   with_tool(() => {
     write_file("app.py", "\n".repeat(each(0, 10)) + code)
     expect run_command("--list app.py").stdout == "subject.van | {step} | {step} | {step}\n"
+
+    story = run_command("app.py").stdout
+    expect story.contains("3: subject.van may be stale by line ")
+    expect story.contains("1. checks subject.van (line ")
   })
 }
 

@@ -30,8 +30,9 @@ pub fn tell(race: Race, tasks: [Task], files: [File]) -> Text {
   reliance = ours.reliance(race.action_id(), race.read_id()) else panic("a race has an action")
 
   teller = Teller { files, home: reading.site.file }
+  fact = without_line_number(read.place.text)
   verb = if read.is_checked { "checks" } else { "reads" }
-  before = teller.scene("1. {verb} {read.place.text}", reading.site, ours.name)
+  before = teller.scene("1. {verb} {fact}", reading.site, ours.name)
     + teller.scene("2. pauses{holding(held)}", pausing.site, ours.name)
   meanwhile =
     teller.scene("3. writes {write.place.text}{holding(write.locks)}", writing.site, theirs.name)
@@ -43,8 +44,7 @@ pub fn tell(race: Race, tasks: [Task], files: [File]) -> Text {
   for line in meanwhile { rows.push(("", line)) }
   for line in after { rows.push((line, "")) }
 
-  heading =
-    "{teller.address(reading.site)}: {read.place.text} may be stale by {teller.place(acting.site)}"
+  heading = "{teller.address(reading.site)}: {fact} may be stale by {teller.place(acting.site)}"
   var story = "{printf.replace_control_chars(heading)}\n\n{columns(rows)}"
   if not held.is_empty() or not write.locks.is_empty() {
     story.add("\n  The lock doesn't help, since the tasks don't both hold the same one.\n")

@@ -74,7 +74,7 @@ The limits are:
 - A mark in a helper covers future callers too.
 - Paths must be given as they were for `--list`.
 - Checks with the same pause, action and field name share one finding. So an entry can cover a check that's added later, though a mark can't.
-- Which checks share one can depend on which write is nearest, so moving code can rarely bring a finding back. Blank lines can't, since `--list` and `--known` don't count them for that. A plain run does, so its count can rarely differ from theirs.
+- Which checks share one can depend on which write is nearest, so moving code can rarely bring a finding back. Blank lines can't, since they don't count for that.
 
 ## What it sees
 - **Facts** about attributes, globals, closures' variables and the items of containers. They're followed through local variables, flags, helpers, properties, imports and a class's own `__contains__`.

@@ -173,14 +173,7 @@ fn main() -> u8 {
     )
   }
 
-  // A list has to outlast new blank lines.
-  layout: Layout? = if options.list or options.known is not none {
-    Layout(project.files)
-  } else {
-    none
-  }
-
-  found = search.find_races(tasks, reading.marks, layout)
+  found = search.find_races(tasks, reading.marks, Layout(project.files))
   entries = found.unmarked.map(race => story.entry(race, tasks, project.files))
   if options.list {
     for entry in entries { Console.print(entry) }

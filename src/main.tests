@@ -1197,7 +1197,17 @@ test "a fresh list lasts where blank lines change which write is nearest" with s
 
   with_tool(() => {
     write_file("app.py", spaced(two_checks, [(1, 2)]))
-    expect run_command("app.py").stdout.ends_with("\n3 stale checks in 1 file.\n")
+    expect run_command("app.py").stdout.ends_with("\n2 stale checks in 1 file.\n")
+  })
+}
+
+test "a plain run tells what an empty list leaves, wherever there are blank lines" (
+  gaps: [(u8, u8); 3],
+) with scenarios {
+  with_tool(() => {
+    write_file("app.py", spaced(two_checks, gaps))
+    write_file("known.txt", "")
+    expect run_command("app.py") == run_command("--known known.txt app.py")
   })
 }
 

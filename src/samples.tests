@@ -1,4 +1,5 @@
 // Turns Python source into what the tests need.
+import ./layout { Layout }
 import ./project { File, Project, ScopeId }
 import ./schedule
 import ./search
@@ -28,8 +29,9 @@ pub fn mismatch_in(files: [(Str, Str)]) -> Text? {
     }
   }
 
-  tasks = schedule.schedule_of(project_of(files)).tasks
-  races = search.find_races(tasks).unmarked
+  project = project_of(files)
+  tasks = schedule.schedule_of(project).tasks
+  races = search.find_races(tasks, Set(), Layout(project.files)).unmarked
   for race in races {
     steps = tasks[race.task].steps
     for (part, step) in [
@@ -47,7 +49,8 @@ pub fn mismatch_in(files: [(Str, Str)]) -> Text? {
 }
 
 pub fn count_of(code: Str) -> Size {
-  search.find_races(schedule.schedule_of(project_of([("a.py", code)])).tasks).unmarked.size
+  project = project_of([("a.py", code)])
+  search.find_races(schedule.schedule_of(project).tasks, Set(), Layout(project.files)).unmarked.size
 }
 
 pub fn is_reported(code: Str) -> Bool { count_of(code) > 0 }

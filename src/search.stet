@@ -20,9 +20,9 @@ pub data Findings {
   used_marks: Marks,  // with those whose reads only share one of the marked findings
 }
 
-// Returns at most one race for each read, in the order of the code. Given the code's layout, it
-// returns the same findings wherever there are blank lines.
-pub fn find_races(tasks: [Task], marks: Marks = Set(), layout: Layout? = none) -> Findings {
+// Returns at most one race for each read, in the order of the code. It returns the same findings
+// wherever there are blank lines.
+pub fn find_races(tasks: [Task], marks: Marks, layout: Layout) -> Findings {
   // **Nothing made up.** No race is returned that the check hasn't passed.
   claim every race in result.unmarked { is_race(race, tasks) }
   claim every race in result.marked { is_race(race, tasks) }
@@ -94,7 +94,7 @@ fn read_line(race: Race, tasks: [Task]) -> (Size, Int) {
   (site.file, site.line)
 }
 
-fn propose(tasks: [Task], layout: Layout?) -> List<Race> {
+fn propose(tasks: [Task], layout: Layout) -> List<Race> {
   claim every race: Race {
     if is_plain_race(race, tasks) { is_proposed(race, result) }
   }
@@ -112,7 +112,7 @@ fn propose(tasks: [Task], layout: Layout?) -> List<Race> {
   races
 }
 
-fn races_in(tasks: [Task], task_id: Size, writes: Index, layout: Layout?) -> List<Race> {
+fn races_in(tasks: [Task], task_id: Size, writes: Index, layout: Layout) -> List<Race> {
   proved require is_index_of(tasks, writes)
   claim every race: Race {
     if is_plain_race(race, tasks) and race.task == task_id { is_proposed(race, result) }
@@ -148,7 +148,7 @@ data Outline {
   task: Size,
   comes_from: List<List<StepId>>,
   loops: List<(StepId, StepId)>,
-  layout: read Layout?,
+  layout: read Layout,
 }
 
 fn best_race(
@@ -598,15 +598,15 @@ fn Fact.best_rival(
   tasks: [Task],
   pause: StepId,
   action: StepId,
-  layout: Layout?,
+  layout: Layout,
 ) -> (Size, StepId) {
   :pause(held) = @task.steps[pause].event else panic("the fact is exposed only at pauses")
   var rivals = @rivals.filter(rival => rival.write.can_spoil(@stake, held))
 
   // The write's field decides which reads share a finding, so blank lines mustn't choose it.
-  if layout is some(packed) {
+  if rivals.any(rival => rival.write.cell.field.name != rivals[0].write.cell.field.name) {
     field = copy rivals[
-      @nearest(tasks, rivals, action, site => packed.line_of(site))
+      @nearest(tasks, rivals, action, site => layout.line_of(site))
     ].write.cell.field.name
     rivals.retain(rival => rival.write.cell.field.name == field)
   }

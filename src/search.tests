@@ -1,5 +1,13 @@
+import ./project { File }
 import ./steps { cell, lock, courier_read, courier_write, straight_task }
+import ./syntax { Source }
 import ./task { Cell, Event, Place }
+
+// The hand-made tasks are all in the first lines of one file.
+fn findings_of(tasks: [Task], marks: Marks = Set()) -> Findings {
+  source = Source { lines: List.filled(9, "pass"), scopes: [], exprs: [], blocks: [] }
+  find_races(tasks, marks, Layout([File { path: "a.py", source }]))
+}
 
 type Move = check | look | claim_it | pause | pause_with_a | pause_with_b
 type Moves = List<Move> where it.size <= 8
@@ -36,25 +44,25 @@ test "the search finds a race whenever some walk through the graph is one" (
     }
   }
 
-  expect find_races(tasks).unmarked.size == if is_any_real { 1 } else { 0 }
+  expect findings_of(tasks).unmarked.size == if is_any_real { 1 } else { 0 }
 }
 
 test "a write of the field is named before a call that comes sooner" {
   task = straight_task([:read(courier_read()), :pause([]), :call([0]), :write(courier_write())])
-  expect find_races([task]).unmarked
+  expect findings_of([task]).unmarked
     == [Race { task: 0, trail: [0, 1, 2, 3], pause: 1, rival: 0, write: 3 }]
 }
 
 test "two tasks that run the same lines give one race" {
   task = straight_task([:read(courier_read()), :pause([]), :write(courier_write())])
-  expect find_races([task, task]).unmarked.size == 1
+  expect findings_of([task, task]).unmarked.size == 1
 }
 
 test "a call on the way to another check isn't an action" {
   writer = straight_task([:write(courier_write())])
   events: List<Event> = [:read(courier_read()), :pause([]), :call([0])]
-  expect find_races([straight_task(events), writer]).unmarked.size == 1
-  expect find_races([straight_task(events + [:read(courier_read())]), writer]).unmarked.is_empty()
+  expect findings_of([straight_task(events), writer]).unmarked.size == 1
+  expect findings_of([straight_task(events + [:read(courier_read())]), writer]).unmarked.is_empty()
 }
 
 // The rest compares the search with trying everything, among several tasks that share their lines.
@@ -186,12 +194,12 @@ fn told(race: Race, tasks: [Task]) -> (Text, Int, Int) {
 
 fn expect_every_story(scripts: [Script]) {
   tasks = scripts.map(script => script.task())
-  expect_stories(tasks, find_races(tasks).unmarked, [1, 2])
+  expect_stories(tasks, findings_of(tasks).unmarked, [1, 2])
 }
 
 fn expect_marks_to_part_them(scripts: [Script], marked_line: Int) {
   tasks = scripts.map(script => script.task())
-  found = find_races(tasks, Set.of([(Size(0), marked_line)]))
+  found = findings_of(tasks, Set.of([(Size(0), marked_line)]))
   expect_stories(tasks, found.marked, [marked_line])
   expect_stories(tasks, found.unmarked, [3 - marked_line])
   expect found.used_marks.is_empty() == found.marked.is_empty()

@@ -76,6 +76,7 @@ def check_a_fresh_list(files):
     code, output = run(spaced, entries)
     assert code == 0 and "known.txt" not in output, output[:2000]
     assert sorted(entries_of(spaced)) == sorted(entries)
+    assert run(spaced) == run(spaced, [])
 
 
 def check_part_of_a_list(files):

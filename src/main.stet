@@ -7,7 +7,7 @@ import printf
 import system
 import ./known { Listed }
 import ./layout { Layout }
-import ./marks { Marks, Remark, remarks_in }
+import ./marks { Mark, Remark, remarks_in }
 import ./project { File, Project }
 import ./schedule { Schedule, schedule_of }
 import ./search
@@ -33,7 +33,7 @@ type Reading {
   names: Set<Text> = Set(),
   seen: Set<Text> = Set(),  // the files' real paths
   links: List<(Path, Text)> = [],
-  marks: Marks = Set(),
+  marks: List<(Size, Mark)> = [],  // each with its file's position
   has_gaps: Bool = false,
 }
 
@@ -102,11 +102,11 @@ fn Reading.add_file(edit self, path: Path, name: Str) {
     return @miss("{shown}{line}: {e.message}")
   }
 
-  for (line, remark) in remarks {
+  for (mark, remark) in remarks {
     match remark {
-      :mark => @marks.add((@files.size, line))
+      :mark => @marks.push((@files.size, mark))
       :lacks_reason => complain(
-        "{shown}:{line}: this accepts nothing without a reason, as in `# stale-ok: REASON`"
+        "{shown}:{mark.line}: this accepts nothing without a reason, as in `# stale-ok: REASON`"
       )
     }
   }
@@ -114,7 +114,7 @@ fn Reading.add_file(edit self, path: Path, name: Str) {
   @files.push(File { path: shown, source })
 }
 
-fn parse(bytes: [u8]) -> (Source, List<(Int, Remark)>) {
+fn parse(bytes: [u8]) -> (Source, List<(Mark, Remark)>) {
   source = Parser.parse(bytes)
   remarks = remarks_in(source)
   (source, remarks)
@@ -173,7 +173,8 @@ fn main() -> u8 {
     )
   }
 
-  found = search.find_races(tasks, reading.marks, Layout(project.files))
+  marked_lines = Set.of(reading.marks.map(((file, mark)) => (file, mark.target)))
+  found = search.find_races(tasks, marked_lines, Layout(project.files))
   entries = found.unmarked.map(race => story.entry(race, tasks, project.files))
   if options.list {
     for entry in entries { Console.print(entry) }
@@ -187,8 +188,10 @@ fn main() -> u8 {
 
   // Code that wasn't read might have given any of these a finding.
   if not reading.has_gaps {
-    for (file, line) in reading.marks {
-      if not found.used_marks.has((file, line)) { print_leftover(project.files[file].path, line) }
+    for (file, mark) in reading.marks {
+      if not found.used_marks.has((file, mark.target)) {
+        print_leftover(project.files[file].path, mark.line)
+      }
     }
 
     if options.known is some(list) {

@@ -1238,3 +1238,282 @@ test "with a list, a story still names the nearest write of its field" with scen
     expect result == run_command("app.py") and result.stdout.contains("Task B: claim")
   })
 }
+
+test "a mark above a check is for that line, and not for its block" with scenarios {
+  code = """
+    async def dispatch(parcel, courier):
+        # stale-ok: one worker for each parcel
+        if parcel.courier is None:
+            if parcel.van is None:
+                await plan_route(parcel)
+                parcel.courier = courier
+                parcel.van = courier.van
+    """
+
+  stdout = """
+    app.py:4: parcel.van may be stale by line 7
+
+      Task A: dispatch                    | Task B: dispatch, a second run
+      ------------------------------------+-------------------------------
+      1. checks parcel.van (line 4)       |
+           if parcel.van is None:         |
+      2. pauses (line 5)                  |
+           await plan_route(parcel)       |
+                                          | 3. writes parcel.van (line 7)
+                                          |      parcel.van = courier.van
+      4. writes, trusting step 1 (line 7) |
+           parcel.van = courier.van       |
+
+    1 stale check in 1 file (1 accepted).
+
+    """
+
+  expect_output(code, 1, stdout)
+}
+
+test "a mark's reason may go on over more comment lines, however they're indented" with scenarios {
+  code = """
+    def is_free(parcel):
+    # noqa # stale-ok: the queue gives each parcel to one worker,
+            # and it keeps the parcel until that's delivered
+        #
+        return parcel.courier is None
+
+    async def dispatch(parcel, courier):
+        if is_free(parcel):
+            await plan_route(parcel)
+            parcel.courier = courier
+
+    async def express(parcel, courier):
+        if is_free(parcel):
+            await book_flight(parcel)
+            parcel.courier = courier
+    """
+
+  stdout = "No stale checks in 1 file (2 accepted).\n"
+  expect_output(code, 0, stdout)
+}
+
+test "in a wrapped condition, a mark goes above the line of step 1" with scenarios {
+  code = """
+    async def dispatch(parcel, courier):
+        if (
+            courier
+            # stale-ok: one worker for each parcel
+            and parcel.courier is None
+        ):
+            await plan_route(parcel)
+            parcel.courier = courier
+
+    async def load(parcel, van):
+        # stale-ok: one loader
+        if (
+            parcel.van is None
+        ):
+            await plan_route(parcel)
+            parcel.van = van
+    """
+
+  stdout = """
+    app.py:13: parcel.van may be stale by line 16
+
+      Task A: load                         | Task B: load, a second run
+      -------------------------------------+-------------------------------
+      1. checks parcel.van (line 13)       |
+           parcel.van is None              |
+      2. pauses (line 15)                  |
+           await plan_route(parcel)        |
+                                           | 3. writes parcel.van (line 16)
+                                           |      parcel.van = van
+      4. writes, trusting step 1 (line 16) |
+           parcel.van = van                |
+
+    app.py:11: nothing to accept
+    1 stale check in 1 file (1 accepted).
+
+    """
+
+  expect_output(code, 1, stdout)
+}
+
+test "a mark doesn't cover a function, and one after code doesn't cover the next line"
+    with scenarios {
+  code = """
+    # stale-ok: all of it
+    async def dispatch(parcel, courier):  # stale-ok: the next line
+        if parcel.courier is None:
+            await plan_route(parcel)
+            parcel.courier = courier
+    # stale-ok: the end
+    """
+
+  stdout = """
+    app.py:3: parcel.courier may be stale by line 5
+
+      Task A: dispatch                    | Task B: dispatch, a second run
+      ------------------------------------+----------------------------------
+      1. checks parcel.courier (line 3)   |
+           if parcel.courier is None:     |
+      2. pauses (line 4)                  |
+           await plan_route(parcel)       |
+                                          | 3. writes parcel.courier (line 5)
+                                          |      parcel.courier = courier
+      4. writes, trusting step 1 (line 5) |
+           parcel.courier = courier       |
+
+    app.py:1: nothing to accept
+    app.py:2: nothing to accept
+    app.py:6: nothing to accept
+    1 stale check in 1 file.
+
+    """
+
+  expect_output(code, 1, stdout)
+}
+
+test "a line's marks are all used or all left over, each where it's written" with scenarios {
+  code = """
+    async def dispatch(parcel, courier):
+        # stale-ok: one worker for each parcel
+        # stale-ok: and nobody cancels
+        if parcel.courier is None:  # stale-ok: rare
+            # stale-ok: it's quick,
+            # so it hardly matters
+            # stale-ok: it's cached
+            await plan_route(parcel)
+            parcel.courier = courier
+    """
+
+  stdout = """
+    app.py:5: nothing to accept
+    app.py:7: nothing to accept
+    No stale checks in 1 file (1 accepted).
+
+    """
+
+  expect_output(code, 0, stdout)
+}
+
+test "a mark above needs a reason on its own line, and can't be in a string" with scenarios {
+  code = """
+    async def dispatch(parcel, courier):
+        # stale-ok:
+        # one worker for each parcel
+        if parcel.courier is None:
+            await plan_route(parcel)
+            parcel.courier = courier
+
+    async def load(parcel, van):
+        \"\"\"Loads it.
+        # stale-ok: only text\"\"\"
+        if parcel.van is None:
+            await plan_route(parcel)
+            parcel.van = van
+    """
+
+  stdout = """
+    app.py:4: parcel.courier may be stale by line 6
+
+      Task A: dispatch                    | Task B: dispatch, a second run
+      ------------------------------------+----------------------------------
+      1. checks parcel.courier (line 4)   |
+           if parcel.courier is None:     |
+      2. pauses (line 5)                  |
+           await plan_route(parcel)       |
+                                          | 3. writes parcel.courier (line 6)
+                                          |      parcel.courier = courier
+      4. writes, trusting step 1 (line 6) |
+           parcel.courier = courier       |
+
+    app.py:11: parcel.van may be stale by line 13
+
+      Task A: load                         | Task B: load, a second run
+      -------------------------------------+-------------------------------
+      1. checks parcel.van (line 11)       |
+           if parcel.van is None:          |
+      2. pauses (line 12)                  |
+           await plan_route(parcel)        |
+                                           | 3. writes parcel.van (line 13)
+                                           |      parcel.van = van
+      4. writes, trusting step 1 (line 13) |
+           parcel.van = van                |
+
+    2 stale checks in 1 file.
+
+    """
+
+  stderr = "stale-check-finder: app.py:2: this accepts nothing without a reason, as in `# stale-ok: REASON`\n"
+  with_tool(() => {
+    write_file("app.py", code)
+    expect run_command("app.py") == CommandResult { exit_code: 1, stdout, stderr }
+  })
+}
+
+test "a list leaves out what a mark above accepts" with scenarios {
+  code = """
+    async def hire(depot):
+        # stale-ok: only run at startup
+        if depot.van is None:
+            depot.van = await find_van()
+
+    async def unlock(depot):
+        # We may have no key yet.
+        if depot.key is None:
+            depot.key = await find_key()
+    """
+
+  stdout = "depot.key | app.py unlock: if depot.key is None: | app.py unlock: depot.key = await find_key() | app.py unlock: depot.key = await find_key()\n"
+  with_tool(() => {
+    write_file("app.py", code)
+    expect run_command("--list app.py") == CommandResult { stdout }
+  })
+}
+
+test "a mark may stand above a case of a match" with scenarios {
+  code = """
+    async def dispatch(parcel, courier):
+        match parcel:
+            case Parcel(courier=None):
+                await plan_route(parcel)
+                parcel.courier = courier
+
+    async def load(parcel, van):
+        match parcel:
+            # stale-ok: one loader
+            case Parcel(van=None):
+                await plan_route(parcel)
+                parcel.van = van
+    """
+
+  stdout = """
+    app.py:3: subject.courier may be stale by line 5
+
+      Task A: dispatch                    | Task B: dispatch, a second run
+      ------------------------------------+----------------------------------
+      1. checks subject.courier (line 3)  |
+           case Parcel(courier=None):     |
+      2. pauses (line 4)                  |
+           await plan_route(parcel)       |
+                                          | 3. writes parcel.courier (line 5)
+                                          |      parcel.courier = courier
+      4. writes, trusting step 1 (line 5) |
+           parcel.courier = courier       |
+
+    1 stale check in 1 file (1 accepted).
+
+    """
+
+  expect_output(code, 1, stdout)
+}
+
+test "a fresh list lasts where blank lines come between a mark and its check" with scenarios {
+  code = dispatch.replace("    if ", "    # stale-ok: one worker\n    # for each parcel\n    if ")
+  stdout = "No stale checks in 1 file (1 accepted).\n"
+  with_tool(() => {
+    write_file("app.py", code)
+    write_file("known.txt", run_command("--list app.py").stdout)
+    write_file("app.py", spaced(code, [(each(1, 2), 2)]))
+    expect run_command("--known known.txt app.py") == CommandResult { stdout }
+    expect run_command("app.py") == CommandResult { stdout }
+  })
+}

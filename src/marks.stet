@@ -1,4 +1,5 @@
-// A comment `# stale-ok: REASON` accepts the findings whose read is on its line.
+// A comment `# stale-ok: REASON` accepts the findings whose read is on its line, or on the next
+// line of code if its own has none.
 import unicode
 import ./syntax { Parser, Source }
 
@@ -6,14 +7,37 @@ const word = "stale-ok"
 
 pub type Marks = Set<(Size, Int)>  // each a file's position and a line, in that order
 
+// It's written on `line`, and is for `target`, which is past the end if no code follows.
+pub data Mark { line: Int, target: Int }
+
 pub type Remark = mark | lacks_reason
 
-// The lines that have a mark, or were meant to.
-pub fn remarks_in(source: Source) -> List<(Int, Remark)> {
+// The marks, and the comments that were meant to be one.
+pub fn remarks_in(source: Source) -> List<(Mark, Remark)> {
   // Finding comments is slow, and most files have no need of it.
   if not source.lines.any(line => line.contains(word)) { return [] }
 
-  Parser.comments(source.lines).filter_map(comment => (comment.line, try remark_of(comment.text)))
+  // A mark reaches past blank lines, or adding one would bring back a finding that no list has.
+  var has_code = source.lines.map(line => not line.is_blank())
+  comments = Parser.comments(source.lines)
+  for comment in comments { has_code[comment.line - 1] = not comment.is_alone }
+
+  targets = next_code(has_code)
+  comments.filter_map(comment => {
+    remark = try remark_of(comment.text)
+    (Mark { line: comment.line, target: targets[comment.line - 1] + 1 }, remark)
+  })
+}
+
+// For each position, the first from there on that has code, or else the end.
+fn next_code(has_code: [Bool]) -> List<Size> {
+  var targets = List.filled(has_code.size, Size(0)), next = has_code.size
+  for at in reverse 0..has_code.size {
+    if has_code[at] { next = at }
+    targets[at] = next
+  }
+
+  targets
 }
 
 // To Python, all of `# noqa # stale-ok: rare` is one comment.

@@ -15,7 +15,9 @@ test remark_of {
   "#"                                 => none
 }
 
-fn marked_lines(code: [u8]) -> List<Int> { remarks_in(Parser.parse(code)).map(remark => remark.0) }
+fn marked_lines(code: [u8]) -> List<Int> {
+  remarks_in(Parser.parse(code)).map(remark => remark.0.line)
+}
 
 test "text in a string is no mark" {
   quotes = each("'", "\"", "'''", "\"\"\"")
@@ -40,4 +42,21 @@ test "a mark is on the line that Python gives it, however the file is laid out" 
   expect marked_lines(lines.join(ending)) == [3, 7]
   expect marked_lines(concat(["# coding: latin-1\nx = '", [0xa3], "'  # stale-ok: ", [0xa3]]))
     == [2]
+}
+
+fn targets_in(code: Str) -> List<Int> {
+  remarks_in(Parser.parse(code)).map(remark => remark.0.target)
+}
+
+test targets_in {
+  "# stale-ok: a\nx = 1\ny = 1"              => [2]
+  "\t \u{c}# stale-ok: a\rx = 1"             => [2]
+  "# stale-ok: a\n# and b\n  #\nx = 1"       => [4]
+  "# stale-ok: a\n\n# and b\n \t\nx = 1"     => [5]
+  "# stale-ok: a\n# stale-ok: b\nx = 1"      => [3, 3]
+  "# stale-ok: a\nx = 1  # noqa\ny = 1"      => [2]
+  "x = 1  # stale-ok: a\n# and b\ny = 1"     => [1]
+  "x = (\n# stale-ok: a\n1\n)"               => [3]
+  "x = '''\n# text'''  # stale-ok: a\ny = 1" => [2]
+  "x = 1\n# stale-ok: a\n# and b"            => [4]
 }

@@ -36,7 +36,11 @@ def comments(lines):
     unindented = (line.lstrip(" \t\f") + "\n" for line in [*lines, ""])
     try:
         tokens = tokenize.generate_tokens(unindented.__next__)
-        return [Comment(token.start[0], token.string) for token in tokens if token.type == tokenize.COMMENT]
+        return [
+            Comment(token.start[0], token.string, token.start[1] == 0)
+            for token in tokens
+            if token.type == tokenize.COMMENT
+        ]
     except (SyntaxError, tokenize.TokenError):
         raise Unparsable(None, "its comments can't be told from its code")
 

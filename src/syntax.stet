@@ -9,7 +9,7 @@ pub port Parser {
   comments(lines: [Text]) readonly -> List<Comment> fails Unparsable
 }
 
-pub data Comment { line: Int, text: Text }
+pub data Comment { line: Int, text: Text, is_alone: Bool }  // alone, if its line holds nothing else
 pub data Unparsable { line: Int?, message: Text }
 
 // The tree is kept in flat lists, since a deeply nested value can't cross from Python.

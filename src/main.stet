@@ -174,7 +174,7 @@ fn main() -> u8 {
   }
 
   marked_lines = Set.of(reading.marks.map(((file, mark)) => (file, mark.target)))
-  found = search.find_races(tasks, marked_lines, Layout(project.files))
+  found = search.find_races(tasks, marked_lines, Layout(project.files, reading.marks))
   entries = found.unmarked.map(race => story.entry(race, tasks, project.files))
   if options.list {
     for entry in entries { Console.print(entry) }

@@ -1517,3 +1517,58 @@ test "a fresh list lasts where blank lines come between a mark and its check" wi
     expect run_command("app.py") == CommandResult { stdout }
   })
 }
+
+// Each mark is a line's position, and how many more lines its reason takes if it stands above.
+fn with_marks(code: Str, marks: [(u8, u8)], is_above: Bool) -> Text {
+  var lines = code.lines().map(line => "{line}\n")
+  size = lines.size
+  for (at, more) in marks {
+    edit line = lines[Int(at) % size]
+    line = if is_above {
+      "# stale-ok: rare\n{"# and harmless\n".repeat(Int(more) % 4)}{line}"
+    } else {
+      "{line.trim_end()}  # stale-ok: rare\n"
+    }
+  }
+
+  lines.join("")
+}
+
+// The last line of a run, and the facts that are left to list.
+fn outcome_of(code: Str) -> (Text?, List<Text>) {
+  write_file("app.py", code)
+  entries = run_command("--list app.py").stdout
+  output = run_command("app.py").stdout
+  (output.lines().last().map(line => copy line), entries.lines().map(line => copy line.cut('|').0))
+}
+
+fn expect_marks_to_agree(marks: [(u8, u8)]) {
+  with_tool(() => {
+    expect outcome_of(with_marks(two_checks, marks, is_above: true))
+      == outcome_of(with_marks(two_checks, marks, is_above: false))
+  })
+}
+
+test "a mark's own lines don't change which checks share a finding" with scenarios {
+  expect_marks_to_agree([(3, 0), (4, 0)])
+  expect_marks_to_agree([(each(2, 3, 4, 5, 6), 2)])
+}
+
+test "marks above lines accept what they would at their ends" (marks: [(u8, u8); 3])
+    with scenarios {
+  expect_marks_to_agree(marks)
+}
+
+test "any other comment still counts toward which write is nearest" with scenarios {
+  (comments, count) = each(
+    ("# a\n# b\n", 3),
+    ("# stale-ok:\n# b\n", 3),
+    ("# a\n# b\n# stale-ok: c\n", 3),
+    ("# stale-ok: a\n# b\n", 2),
+  )
+
+  with_tool(() => {
+    write_file("app.py", two_checks.replace("async def go", "{comments}async def go"))
+    expect run_command("app.py").stdout.ends_with("\n{count} stale checks in 1 file.\n")
+  })
+}

@@ -21,7 +21,7 @@ pub data Findings {
 }
 
 // Returns at most one race for each read, in the order of the code. It returns the same findings
-// wherever there are blank lines.
+// wherever there are lines that the layout leaves out.
 pub fn find_races(tasks: [Task], marks: Marks, layout: Layout) -> Findings {
   // **Nothing made up.** No race is returned that the check hasn't passed.
   claim every race in result.unmarked { is_race(race, tasks) }
@@ -603,7 +603,8 @@ fn Fact.best_rival(
   :pause(held) = @task.steps[pause].event else panic("the fact is exposed only at pauses")
   var rivals = @rivals.filter(rival => rival.write.can_spoil(@stake, held))
 
-  // The write's field decides which reads share a finding, so blank lines mustn't choose it.
+  // The write's field decides which reads share a finding, so blank lines and marks mustn't choose
+  // it.
   if rivals.any(rival => rival.write.cell.field.name != rivals[0].write.cell.field.name) {
     field = copy rivals[
       @nearest(tasks, rivals, action, site => layout.line_of(site))

@@ -70,6 +70,10 @@ def gist_of(story):
     return read_of(story)[0], *lines, re.search(r"3\. writes \S*\.(\w+)", story)[1]
 
 
+def leftovers_in(output):
+    return [(path, int(line)) for path, line in re.findall(r"(?m)^(.*):(\d+): nothing to accept$", output)]
+
+
 def check_a_fresh_list(files):
     entries = entries_of(files)
     spaced = {path: [each for line in lines for each in [""] * rng.choice([0, 0, 5]) + [line]] for path, lines in files.items()}
@@ -109,12 +113,32 @@ def check_marks(files):
     # More are told, since some unmarked checks had only shared a marked one's finding.
     assert told(before) < told(after) and set(map(gist_of, after)) <= set(map(gist_of, before))
 
-    leftovers = {(path, int(line)) for path, line in re.findall(r"(?m)^(.*):(\d+): nothing to accept$", output)}
+    leftovers = set(leftovers_in(output))
     assert leftovers <= marks and leftovers.isdisjoint(map(read_of, before))
     without = {path: [(files if (path, at + 1) in leftovers else marked)[path][at] for at in range(len(files[path]))] for path in files}
     again = run(without)[1]
     assert told(stories_in(again)) == told(after) and again.splitlines()[-1] == output.splitlines()[-1]
     check_a_fresh_list(marked)
+    check_marks_above(files, marks, marked)
+
+
+def check_marks_above(files, marks, marked):
+    """Moves each mark above its line, with a reason of up to four lines, and expects the same findings."""
+    above, origins = {path: [] for path in files}, {}
+    for path, lines in files.items():
+        for at, line in enumerate(lines, 1):
+            mark = [" " * rng.randrange(9) + "# stale-ok: rare", *["# and harmless"] * rng.randrange(4)]
+            for each in mark * ((path, at) in marks) + [line]:
+                above[path].append(each)
+                origins[path, len(above[path])] = path, at
+
+    expected, output = run(marked)[1], run(above)[1]
+    assert output.splitlines()[-1] == expected.splitlines()[-1]
+    assert [origins[read_of(story)] for story in stories_in(output)] == list(map(read_of, stories_in(expected)))
+    assert [origins[mark] for mark in leftovers_in(output)] == leftovers_in(expected)
+    assert all("stale-ok" in above[path][line - 1] for path, line in leftovers_in(output))
+    assert entries_of(above) == [entry.replace("  # stale-ok: rare", "") for entry in entries_of(marked)]
+    check_a_fresh_list(above)
 
 
 os.mkdir("cases")

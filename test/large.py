@@ -44,6 +44,10 @@ with open("known.txt", "w") as known:
 assert run("--known", "known.txt", "project").stdout == "No stale checks in 1,000 files (10,000 accepted).\n"
 marked = "".join(DEPOT.format(n=n) for n in range(10)).replace("in self.jobs", "in self.jobs  # stale-ok: rare")
 expect("marked", [marked] * 1000, 0, "No stale checks in 1,000 files (10,000 accepted).")
+above = "".join(DEPOT.format(n=n) for n in range(10)).replace("    def has", "    # stale-ok: rare,\n    # and harmless\n    def has")
+expect("above", [above] * 1000, 0, "No stale checks in 1,000 files (10,000 accepted).")
+stacked = RACE.replace("    if", "    # stale-ok: rare\n" * 200_000 + "    if") + CLAIM
+expect("stacked", [stacked], 0, "No stale checks in 1 file (1 accepted).")
 
 expect_one("long", RACE + "    if parcel.size > step(): await wait(parcel.size)\n" * 5000 + CLAIM)
 expect_one("checks", RACE + "    if parcel.courier: return\n    await plan()\n" * 500 + CLAIM)

@@ -31,13 +31,27 @@ pub fn remarks_in(source: Source) -> List<(Mark, Remark)> {
 
 // For each position, the first from there on that has code, or else the end.
 fn next_code(has_code: [Bool]) -> List<Size> {
+  // **A mark is for the next line of code,** and never reaches past one. So a mark after code is
+  // for its own line.
+  claim result.size == has_code.size
+  claim every at, target in result { is_next_code(has_code, at, target) }
+
   var targets = List.filled(has_code.size, Size(0)), next = has_code.size
   for at in reverse 0..has_code.size {
+    invariant is_next_code(has_code, at, next)
+    invariant every done in at..has_code.size { is_next_code(has_code, done, targets[done]) }
+
     if has_code[at] { next = at }
     targets[at] = next
   }
 
   targets
+}
+
+spec fn is_next_code(has_code: [Bool], from: Int, target: Int) -> Bool {
+  0 <= from <= target <= has_code.size
+    and (target == has_code.size or has_code[target])
+    and every passed in from..target { not has_code[passed] }
 }
 
 // To Python, all of `# noqa # stale-ok: rare` is one comment.

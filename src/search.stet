@@ -593,6 +593,7 @@ fn Fact.steps_before_another_check(self, comes_from: [List<StepId>]) -> Set<Step
   found
 }
 
+// Picks the write that's surest to be of the same data, and then the nearest to the action.
 fn Fact.best_rival(
   self,
   tasks: [Task],
@@ -601,41 +602,37 @@ fn Fact.best_rival(
   layout: Layout,
 ) -> (Size, StepId) {
   :pause(held) = @task.steps[pause].event else panic("the fact is exposed only at pauses")
-  var rivals = @rivals.filter(rival => rival.write.can_spoil(@stake, held))
+  site = @task.steps[action].site
+  var surest = List<Candidate>(), least_doubt = (true, true, true)
+  for rival in @rivals {
+    if not rival.write.can_spoil(@stake, held) { continue }
+
+    theirs = tasks[rival.task].steps[rival.step].site
+    is_surely_same = @read.cells.any(cell => cell.field == rival.write.cell.field)
+    doubt =
+      (not is_surely_same, theirs.file != site.file, rival.write.place.text != @read.place.text)
+    if doubt > least_doubt { continue }
+    if doubt < least_doubt { surest.clear() }
+    least_doubt = doubt
+    surest.push(Candidate {
+      id: (rival.task, rival.step),
+      field: rival.write.cell.field.name,
+      distance: (theirs.line - site.line).abs(),
+      packed_distance: (layout.line_of(theirs) - layout.line_of(site)).abs(),
+    })
+  }
 
   // The write's field decides which reads share a finding, so blank lines and marks mustn't choose
   // it.
-  if rivals.any(rival => rival.write.cell.field.name != rivals[0].write.cell.field.name) {
-    field = copy rivals[
-      @nearest(tasks, rivals, action, site => layout.line_of(site))
-    ].write.cell.field.name
-    rivals.retain(rival => rival.write.cell.field.name == field)
-  }
-
-  best = rivals[@nearest(tasks, rivals, action, site => site.line)]
-  (best.task, best.step)
+  first =
+    surest.min_by(each => each.packed_distance) else panic("the fact is exposed to some write")
+  best =
+    surest.min_by(each => (each.field != first.field, each.distance)) else panic("it has first")
+  best.id
 }
 
-// Picks the write that's surest to be of the same data, and then the nearest to the action.
-fn Fact.nearest(
-  self,
-  tasks: [Task],
-  rivals: [Rival],
-  action: StepId,
-  line: fn(Site) -> Int,
-) -> Size {
-  site = @task.steps[action].site
-  rivals.find_min_by(rival => {
-    theirs = tasks[rival.task].steps[rival.step].site
-    is_surely_same = @read.cells.any(cell => cell.field == rival.write.cell.field)
-    (
-      not is_surely_same,
-      theirs.file != site.file,
-      rival.write.place.text != @read.place.text,
-      (line(theirs) - line(site)).abs(),
-    )
-  }) else panic("the fact is exposed to some write")
-}
+// The packed distance counts only the lines that the layout keeps.
+data Candidate { id: WriteId, field: Str, distance: Int, packed_distance: Int }
 
 // Tasks that share a helper, or several checks of one field, would tell the same story twice.
 // This keeps the one with the latest read.

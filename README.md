@@ -49,9 +49,21 @@ An accepted finding isn't printed, and doesn't cause exit code 1. The last line 
 
 To guard a project that already has findings:
 
-1. Mark each that you've judged harmless, on the line of its step 1. A mark needs a reason, and may follow another comment.
+1. Mark each that you've judged harmless, at the end of the line of its step 1 or above that line. A mark needs a reason that begins on its own line, and may follow another comment.
 
        if parcel.courier is None:  # stale-ok: one worker for each parcel
+
+       # stale-ok: the queue gives each parcel to one worker,
+       # and it keeps the parcel until that's delivered
+       if parcel.courier is None:
+
+   A mark on a line of its own is for the next line of code, past any comments and blank lines. It's for that one line, and not for a block or a function that begins there. So in a wrapped condition, it goes inside the brackets:
+
+       if (
+           courier
+           # stale-ok: one worker for each parcel
+           and parcel.courier is None
+       ):
 
 2. List the rest, and commit the list. `--list` exits with 0, or with 2 if anything couldn't be read.
 
@@ -74,7 +86,7 @@ The limits are:
 - A mark in a helper covers future callers too.
 - Paths must be given as they were for `--list`.
 - Checks with the same pause, action and field name share one finding. So an entry can cover a check that's added later, though a mark can't.
-- Which checks share one can depend on which write is nearest, so moving code can rarely bring a finding back. Blank lines can't, since they don't count for that.
+- Which checks share one can depend on which write is nearest, so moving code can rarely bring a finding back. Blank lines and the lines of a mark don't count for that, though other comments do.
 
 ## What it sees
 - **Facts** about attributes, globals, closures' variables and the items of containers. They're followed through local variables, flags, helpers, properties, imports and a class's own `__contains__`.
@@ -170,6 +182,8 @@ The program turns each task into a graph of reads, pauses, writes and calls, and
 - A mark counts as used if a read on its line has a plain race, and only if one has some race.
 - The list's lines and the findings are paired one to one, in order, where their entries are equal. So a finding whose entry isn't listed is never accepted, and a list of just the findings' entries, in any order, leaves nothing over on either side.
 
+**A mark is for one line.** Given which lines hold code, it's the first of them at or below the mark.
+
 **The exit code** is the one given above, for the number of findings that are told and whether anything was noted as unread.
 
 ## What's only tested
@@ -177,7 +191,8 @@ The program turns each task into a graph of reads, pauses, writes and calls, and
 - That the search finds the races that aren't plain, and never proposes one that fails the check. It's compared with trying every path, pause and write, among up to seven tasks.
 - That the whole program reports what really races, and that a story's four lines are those of a run that does. Generated pairs of tasks are really run for that: 4,000 with different data, checks and actions in test/interleavings.py, and 5,000 that pick their locks in different ways in test/locks.py. Those ask for at least one story from a pair that races, and not for all of them.
 - Which of several actions, pauses or writes a story names.
-- Finding marks, wording entries, reading the list, printing leftovers, and that blank lines change no entry. test/accepting.py accepts some or all of the findings in 600 generated files.
+- Finding marks, telling which lines hold code, wording entries, reading the list, printing leftovers, and that blank lines change no entry. test/accepting.py accepts some or all of the findings in 600 generated files.
+- That a mark above a line accepts just what it would at the end of that line, and that a plain run gives the same findings as `--list` and `--known`. The same script compares those.
 - Reading each file once, following links, noting what couldn't be read, and printing stories.
 - That your code isn't run. That it isn't changed is enforced as the program runs, since package.stet lets it only read.
 

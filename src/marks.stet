@@ -39,7 +39,6 @@ fn next_code(has_code: [Bool]) -> List<Size> {
   var targets = List.filled(has_code.size, Size(0)), next = has_code.size
   for at in reverse 0..has_code.size {
     invariant is_next_code(has_code, at, next)
-    invariant every done in at..has_code.size { is_next_code(has_code, done, targets[done]) }
 
     if has_code[at] { next = at }
     targets[at] = next

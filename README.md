@@ -153,38 +153,44 @@ It reports safe code where:
 - Locks are taken in a loop, or put on an exit stack that the code doesn't show to be one, or held past the block by `pop_all()`.
 
 ## What's proved
-The program turns each task into a graph of reads, pauses, writes and calls, and searches that. The proofs are about those graphs, and about runs that finish. What counts as the same object, as a mixin, as a task's own data, as a check, as a use or as a lock that's held is settled when the graph is made, which is only tested. Each rule below is written a second time for them, with none of the code that it judges.
+The program turns each task into a graph of reads, pauses, writes and calls, and searches that. The proofs are about that search, in runs that finish. Each rule below is written a second time for them, with none of the code that it judges.
 
-**Nothing is made up.** Each finding is checked on every run before it's printed, and the program stops if one fails. It's proved that no finding skips the check, and that one passes exactly when:
+**Understanding your Python is only tested,** and every rule below takes the graph as given. The graph says what's a check, a pause, a write or a use, and which actions a check lets through. It also says which tasks can overlap, which objects are the same or are a task's own, which locks are held and what picks them. Where it's wrong, a race is missed or safe code is reported. REVIEWS.md has examples of both, in ordinary code.
+
+**Every finding is a race in the graph.** That's checked on every run before anything is printed, and the program stops if a finding fails. It's proved that no finding skips the check, and that one passes exactly when:
 - There's a read, a later pause and a later action that relies on the read, on one path.
 - Another task, or a second run, writes a field that may be the one that was read, and can do so in that pause.
-- The fact isn't checked again on that path after the pause, and the task hasn't written the field itself, or replaced the future that it asked, before the action.
+- The fact isn't checked again on that path after the pause.
+- The task hasn't written the field itself, or replaced the future that it asked, before the action.
 - The write isn't locked out of the pause.
 - If the action only awaits, enters or loops over what was read, the write isn't just of that thing's items.
 
-**No plain race is missed,** however many tasks there are. If a read has a plain race, one of its races is told, or else a finding with the same pause, action and field name. No two findings have all three in common, unless just one of them is marked. A race is plain if its action comes later in the code than its read, the read isn't made again on the way, and the action is one of these:
+**A read with a plain race leads to a finding,** however many tasks there are. The finding has the pause, action and field name of one of that read's races, and may name another read that shares them. The read's other races needn't be told. No two findings have all three in common, unless just one of them is marked.
+
+A race is plain if its action comes later in the code than its read, the read isn't made again on the way, and the action is one of these:
 - A write of the field that the check let through.
 - A write of a value from the read, with no fresher value and no check of the written place on the way.
-- Any other action, if the task has no second check later in its code.
+- Any other action that the check let through, if the task has no second check later in its code.
 
-**The rules that those rest on** are proved to be as the second writing has them: when two fields may be the same, when two objects are told apart, what's a second check, when an action relies on a read, and when a task races with its own second run. Also:
+**The rules that those rest on** are proved too: when two fields may be the same, when two objects are told apart, which checks are second checks, when an action relies on a read, and when a task races with its own second run. In particular:
 - A field always matches itself, matching goes both ways, and not knowing an object's class hides no match.
-- No object is told apart from itself, and two that were made for different places always are.
-- A read of another object, key or field is never a second check, unless it's of something inside what was checked. A read of one key is never a second check of a `len`. The same check made again always is one.
+- No object is told apart from itself, and two that are known to be made for different places always are.
+- The same check made again is always a second check. It needn't ask the same question, so any test of that field counts.
+- A read of another object, key or field is never a second check, unless it's of something inside what was checked. A read of one key is never a second check of a `len`.
 
-**Locks.** Given what was found to pick each lock, a write is locked out exactly when the two tasks hold one lock, by the rule above and in NOTES.md. In particular:
-- A lock protects if both tasks pick its object and its keys from the data in the same way, or are shown to get the same ones. That's `parcel.lock` for `parcel.courier`, and `locks[sku]` for `stock[sku]`. The proof leaves out the case where only one task holds the lock of the object that has the field.
+**A write is locked out exactly when both tasks hold one lock,** by the rule above and in NOTES.md. In particular:
+- A lock protects if both tasks are shown to get the same one, or pick it from the data in the same way. That's `parcel.lock` for `parcel.courier`, and `locks[sku]` for `stock[sku]`. This leaves out the case where one task holds the lock of the object that has the field, and the other holds another object's.
 - A lock never counts if its object or a key varies and doesn't go with the data.
 - Nor do the locks of two objects that were told apart, unless each goes with its task's data.
 
-**Accepting hides nothing else.** Given which lines are marked, and the text of each entry:
-- Marks accept exactly the findings whose step 1 is on a marked line. A plain race whose read isn't marked is covered, as above, by a finding that isn't marked either.
-- A mark counts as used if a read on its line has a plain race, and only if one has some race.
-- The list's lines and the findings are paired one to one, in order, where their entries are equal. So a finding whose entry isn't listed is never accepted, and a list of just the findings' entries, in any order, leaves nothing over on either side.
+**A mark accepts only the findings of one line.** Finding the marks, and telling which lines hold code, are only tested.
+- A mark is for the first line of code at or below it, and accepts exactly the findings whose step 1 is there.
+- An unmarked read with a plain race still leads to an unmarked finding.
+- A mark counts as used if a read on that line has a plain race, and is left over if none has any race.
 
-**A mark is for one line.** Given which lines hold code, it's the first of them at or below the mark.
+**A list accepts only the findings whose entries are in it,** one for each line, in order. A list of just the findings' entries, in any order, leaves nothing over on either side. Wording the entries is only tested. An entry can still hide a new race, such as a second pause and action under a listed check, since that gets no finding of its own.
 
-**The exit code** is the one given above, for the number of findings that are told and whether anything was noted as unread.
+**The exit code** is the one given above, for the number of findings that are told and whether anything was noted as unread. Counting and noting those are only tested.
 
 ## What's only tested
 - Turning Python into those graphs, which includes working out tasks, shared objects, second names, futures, guards that abort, locks and what picks them, and what's checked below a call that's too deep to follow.

@@ -1572,3 +1572,44 @@ test "any other comment still counts toward which write is nearest" with scenari
     expect run_command("app.py").stdout.ends_with("\n{count} stale checks in 1 file.\n")
   })
 }
+
+test "commenting out a marked line doesn't hide the next check" with scenarios {
+  code = """
+    async def dispatch(parcel, courier):
+        # if parcel.van is None:  # stale-ok: one loader
+        if parcel.courier is None:
+            await plan_route(parcel)
+            parcel.courier = courier
+
+    async def label(parcel):
+        # stale-ok: one printer  # see the depot's rules
+
+        if parcel.label is None:
+            parcel.label = await print_label(parcel)
+
+    async def weigh(parcel):
+        if parcel.weight is None:  # noqa # stale-ok: one scale
+            parcel.weight = await read_scale()
+    """
+
+  stdout = """
+    app.py:3: parcel.courier may be stale by line 5
+
+      Task A: dispatch                    | Task B: dispatch, a second run
+      ------------------------------------+----------------------------------
+      1. checks parcel.courier (line 3)   |
+           if parcel.courier is None:     |
+      2. pauses (line 4)                  |
+           await plan_route(parcel)       |
+                                          | 3. writes parcel.courier (line 5)
+                                          |      parcel.courier = courier
+      4. writes, trusting step 1 (line 5) |
+           parcel.courier = courier       |
+
+    app.py:2: nothing to accept
+    1 stale check in 1 file (2 accepted).
+
+    """
+
+  expect_output(code, 1, stdout)
+}

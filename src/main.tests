@@ -1613,3 +1613,44 @@ test "commenting out a marked line doesn't hide the next check" with scenarios {
 
   expect_output(code, 1, stdout)
 }
+
+// What becomes of one of a task's checks.
+data Fate { is_marked: Bool, is_mark_above: Bool, is_commented_out: Bool }
+
+table Commenter | prefix: Str {
+  spaced        | "# "
+  tight         | "#"
+  indented      | "    # "
+}
+
+test "a check is accepted only if it's marked itself, whichever others are commented out" (
+  fates: [Fate; 4],
+  commenter: Commenter,
+) with scenarios {
+  var lines: List<Text> = ["async def dispatch(parcel):"], writes = List<Text>()
+  var told = List<Text>(), leftovers = List<Text>()
+  for at, fate in fates {
+    (check, mark) = ("  if parcel.f{at}: return", "  # stale-ok: rare")
+    own: List<Text> = match (fate.is_marked, fate.is_mark_above) {
+      (false, _) => [check]
+      (true, true) => [mark, check]
+      (true, false) => [check + mark]
+    }
+
+    if fate.is_commented_out and fate.is_marked { leftovers.push("app.py:{lines.size + 1}") }
+    if not fate.is_commented_out and not fate.is_marked { told.push("parcel.f{at} ") }
+    for line in own {
+      lines.push(if fate.is_commented_out { commenter.prefix + line } else { line })
+    }
+
+    writes.push("  parcel.f{at} = 1")
+  }
+
+  with_tool(() => {
+    expect outcome_of("{lines.join("\n")}\n  await plan()\n{writes.join("\n")}").1 == told
+    output = run_command("app.py").stdout
+    expect output.lines()
+        .filter_map(line => line.strip_suffix(": nothing to accept").map(at => copy at))
+      == leftovers
+  })
+}

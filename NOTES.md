@@ -1,7 +1,7 @@
 # Notes
 
 ## Open questions
-- **May blank lines stand between a mark and its check?** The ticket says that a mark is for the line just below it. But then a new blank line there would bring back a finding that a fresh list doesn't have, which rule 8 forbids. So a mark on a line of its own is for the next line of code, past any blank lines and comments, in every kind of run. The cost is that a stray mark accepts a check that's some blank lines further down.
+None.
 
 ## Rules that must always hold
 1. Every finding names a read, a pause, a competing write and a later action that relies on the read, in an order that the code allows.
@@ -12,7 +12,7 @@
 6. A file that couldn't be read is never passed off as clean, whatever I've accepted.
 7. Accepting hides only what I accepted. Every other finding is still told.
 8. A list that I've just made accepts every finding, with no entry left over, even after I add blank lines to my code.
-9. A mark above a line accepts just what it would accept at the end of that line.
+9. A mark above a line, if it comes first on its own, accepts just what it would accept at the end of that line.
 10. A plain run gives the same findings as `--list` and `--known` do.
 
 ## Other rules
@@ -25,6 +25,7 @@
 ### Accepting
 - The space after a mark's `#` is optional. Another comment isn't a reason, so `# stale-ok: # noqa` has none, though `# stale-ok: #412` does. A `# stale-ok` with no colon gets the same message as one with no reason. That message doesn't change the exit code.
 - A mark's reason has to begin on its own line. The comment lines between a mark and its line of code count as the rest of that reason, though any of them may be a mark too.
+- On a line with no code, a mark comes first only if it follows the line's first `#`. So `## stale-ok: rare` and `# # stale-ok: rare` are left over, and count as any other comment does.
 - A line's marks are all used or all left over, and its findings count once. A leftover is told at the line where it's written.
 - A marked line still counts as a second check, and as a competing write. A mark isn't left over if its check shares an accepted finding.
 - Marks apply first, so an entry for a marked finding is left over. Then each line of the list accepts one finding, and equal entries are paired with their findings in order.

@@ -49,7 +49,7 @@ An accepted finding isn't printed, and doesn't cause exit code 1. The last line 
 
 To guard a project that already has findings:
 
-1. Mark each that you've judged harmless, at the end of the line of its step 1 or above that line. A mark needs a reason that begins on its own line, and may follow another comment.
+1. Mark each that you've judged harmless, at the end of the line of its step 1 or above that line. A mark needs a reason that begins on its own line.
 
        if parcel.courier is None:  # stale-ok: one worker for each parcel
 
@@ -64,6 +64,8 @@ To guard a project that already has findings:
            # stale-ok: one worker for each parcel
            and parcel.courier is None
        ):
+
+   After code, a mark may follow another comment. On a line with no code, it has to come first. One that follows another comment there accepts nothing, and is told as left over, so commenting out a marked line doesn't hide the next check.
 
 2. List the rest, and commit the list. `--list` exits with 0, or with 2 if anything couldn't be read.
 
@@ -84,6 +86,7 @@ So it outlasts moving or indenting code within its function, and editing one of 
 The limits are:
 - A new competing write doesn't bring an accepted finding back.
 - A mark in a helper covers future callers too.
+- If you comment out or delete a check and leave the mark above it, that mark is for the next line of code.
 - Paths must be given as they were for `--list`.
 - Checks with the same pause, action and field name share one finding. So an entry can cover a check that's added later, though a mark can't.
 - Which checks share one can depend on which write is nearest, so moving code can rarely bring a finding back. Blank lines and the lines of a mark don't count for that, though other comments do.
@@ -183,8 +186,8 @@ A race is plain if its action comes later in the code than its read, the read is
 - A lock never counts if its object or a key varies and doesn't go with the data.
 - Nor do the locks of two objects that were told apart, unless each goes with its task's data.
 
-**A mark accepts only the findings of one line.** Finding the marks, and telling which lines hold code, are only tested.
-- A mark is for the first line of code at or below it, and accepts exactly the findings whose step 1 is there.
+**A mark accepts only the findings of one line.** Finding the marks, telling which come first on their lines, and telling which lines hold code, are only tested.
+- A mark that comes first is for the first line of code at or below it, and accepts exactly the findings whose step 1 is there.
 - An unmarked read with a plain race still leads to an unmarked finding.
 - A mark counts as used if a read on that line has a plain race, and is left over if none has any race.
 

@@ -1274,7 +1274,7 @@ test "a mark above a check is for that line, and not for its block" with scenari
 test "a mark's reason may go on over more comment lines, however they're indented" with scenarios {
   code = """
     def is_free(parcel):
-    # noqa # stale-ok: the queue gives each parcel to one worker,
+    # stale-ok: the queue gives each parcel to one worker,
             # and it keeps the parcel until that's delivered
         #
         return parcel.courier is None
@@ -1653,4 +1653,58 @@ test "a check is accepted only if it's marked itself, whichever others are comme
         .filter_map(line => line.strip_suffix(": nothing to accept").map(at => copy at))
       == leftovers
   })
+}
+
+test "on a line with no code, a mark that follows another comment is left over" with scenarios {
+  code = """
+    def is_free(parcel):
+    # noqa # stale-ok: the queue gives each parcel to one worker,
+            # and it keeps the parcel until that's delivered
+        #
+        return parcel.courier is None
+
+    async def dispatch(parcel, courier):
+        if is_free(parcel):
+            await plan_route(parcel)
+            parcel.courier = courier
+
+    async def express(parcel, courier):
+        if is_free(parcel):
+            await book_flight(parcel)
+            parcel.courier = courier
+    """
+
+  stdout = """
+    app.py:5: parcel.courier may be stale by line 10
+
+      Task A: dispatch                              | Task B: dispatch, a second run
+      ----------------------------------------------+-----------------------------------
+      1. checks parcel.courier (line 5, in is_free) |
+           return parcel.courier is None            |
+      2. pauses (line 9)                            |
+           await plan_route(parcel)                 |
+                                                    | 3. writes parcel.courier (line 10)
+                                                    |      parcel.courier = courier
+      4. writes, trusting step 1 (line 10)          |
+           parcel.courier = courier                 |
+
+    app.py:5: parcel.courier may be stale by line 15
+
+      Task A: express                               | Task B: express, a second run
+      ----------------------------------------------+-----------------------------------
+      1. checks parcel.courier (line 5, in is_free) |
+           return parcel.courier is None            |
+      2. pauses (line 14)                           |
+           await book_flight(parcel)                |
+                                                    | 3. writes parcel.courier (line 15)
+                                                    |      parcel.courier = courier
+      4. writes, trusting step 1 (line 15)          |
+           parcel.courier = courier                 |
+
+    app.py:2: nothing to accept
+    2 stale checks in 1 file.
+
+    """
+
+  expect_output(code, 1, stdout)
 }

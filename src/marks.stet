@@ -1,5 +1,5 @@
 // A comment `# stale-ok: REASON` accepts the findings whose read is on its line, or on the next
-// line of code if its own has none.
+// line of code if its own has none and it comes first there.
 import unicode
 import ./syntax { Parser, Source }
 
@@ -25,7 +25,10 @@ pub fn remarks_in(source: Source) -> List<(Mark, Remark)> {
   targets = next_code(has_code)
   comments.filter_map(comment => {
     remark = try remark_of(comment.text)
-    (Mark { line: comment.line, target: targets[comment.line - 1] + 1 }, remark)
+
+    // A marked line that's commented out keeps its mark to itself, so that's left over.
+    target = if comes_first(comment.text) { targets[comment.line - 1] + 1 } else { comment.line }
+    (Mark { line: comment.line, target }, remark)
   })
 }
 
@@ -58,12 +61,19 @@ fn remark_of(comment: Str) -> Remark? {
   var remark: Remark? = none, rest = comment
   while rest.cut('#').1 is some(after) {
     rest = after
+    if begins_with_mark(after) { return :mark }
     tail = unicode.trim(after).strip_prefix(word) else continue
-    if tail.strip_prefix(":") is some(reason) and is_reason(unicode.trim(reason)) { return :mark }
     if tail.get(0) is not some('a'..='z') { remark = :lacks_reason }
   }
 
   remark
+}
+
+fn comes_first(comment: Str) -> Bool { begins_with_mark(comment.trim_prefix("#")) }
+
+// Takes what follows a `#`.
+fn begins_with_mark(text: Str) -> Bool {
+  unicode.trim(text).strip_prefix("{word}:") is some(reason) and is_reason(unicode.trim(reason))
 }
 
 // The start of another comment isn't one, though an issue's number is.

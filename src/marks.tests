@@ -59,4 +59,8 @@ test targets_in {
   "x = (\n# stale-ok: a\n1\n)"               => [3]
   "x = '''\n# text'''  # stale-ok: a\ny = 1" => [2]
   "x = 1\n# stale-ok: a\n# and b"            => [4]
+  "# stale-ok: a  # noqa\nx = 1"             => [2]
+  "# noqa # stale-ok: a\nx = 1"              => [1]
+  "# stale-ok: # stale-ok: a\nx = 1"         => [1]
+  "x = 1  # noqa # stale-ok: a\ny = 1"       => [1]
 }

@@ -61,6 +61,7 @@ None.
 - A value that's read again is a second check only on the paths that test it, and only from the test on. If there's a pause between the two, it counts from the read.
 - A second check has to read the same field of the same object, with the same key. `setdefault`, `discard` and `pop` with a default check for themselves.
 - A check of one item checks its container again, unless the first check was of its `len`. A check of the container doesn't check an item again. `if cache[key].expired` isn't reported after `key in cache` and a pause, though the key may be gone.
+- A caught lookup whose value is written back untested, as by `-=`, checks again only what asked whether the item's there: `in`, `get(key) is None` or another caught lookup. Any other caught lookup is a second check as any test is.
 - The same call with the same arguments is taken to give the same object, and so are two loops over one container.
 - `self.reply.done()` reads two facts: which future that is, and whether it has ended. Only `done()` or `cancelled()` checks the second again, and a task that ends or replaces the future has settled it. No `cancel()` relies on it.
 - A helper that raises on a failed check guards the rest of its caller. Further up, or if the helper can return before the check, only a write of the field relies on it. One whose exception is caught and ignored guards nothing after the `try`.

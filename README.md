@@ -102,6 +102,7 @@ The limits are:
 - **Guards that abort.** A bare `abort(...)` that isn't defined in the files read, `flask.abort`, `quart.abort` and `sys.exit` end the path as `raise` does. Other unread calls, such as `transport.abort()`, return.
 - **Futures.** `set_result`, `set_exception` and `cancel` write what `done()` and `cancelled()` check, and nothing else. A late `cancel()` is harmless, and isn't reported.
 - **Sizes.** Asking for one key is no second check of a container's `len`.
+- **Updates.** Where a KeyError is caught, the lookup in `stock[sku] -= 1` and the like is a second check of `sku in stock`, but not of the item's value.
 
 It goes by classes and names, and doesn't work out what conditions mean. So a finding is an interleaving that the code seems to allow, and a clean run isn't a proof. For instance, it reports code that keeps other tasks out with a flag of its own.
 
@@ -178,7 +179,7 @@ A race is plain if its action comes later in the code than its read, the read is
 **The rules that those rest on** are proved too: when two fields may be the same, when two objects are told apart, which checks are second checks, when an action relies on a read, and when a task races with its own second run. In particular:
 - A field always matches itself, matching goes both ways, and not knowing an object's class hides no match.
 - No object is told apart from itself, and two that are known to be made for different places always are.
-- The same check made again is always a second check. It needn't ask the same question, so any test of that field counts.
+- The same check made again is always a second check. It needn't ask the same question, so any test of that field counts. But an update's lookup is never a second check of a value. Telling which reads those are is only tested.
 - A read of another object, key or field is never a second check, unless it's of something inside what was checked. A read of one key is never a second check of a `len`.
 
 **A write is locked out exactly when both tasks hold one lock,** by the rule above and in NOTES.md. In particular:

@@ -72,11 +72,18 @@ pub data Read {
   is_checked: Bool = false,  // whether a condition tests what it found
   is_used: Bool = false,     // whether what it found is awaited, entered or looped over
   is_size: Bool = false,     // whether it's of a container's len
+  question: Question = :value,
   // the object whose attribute it's in, if that's a global's second name
   through: ObjectId? = none,
   alias: List<ObjectId> = [],   // the path of that attribute, if it may be None
   may_find_none: Bool = false,  // whether it's of that attribute itself, and of nothing inside
 }
+
+// What a check finds out. These are told apart only in a task that catches a lookup's KeyError.
+pub type Question =
+  | value
+  | presence  // only whether the item's there
+  | update    // the same, on the way to writing the item back, as `-=` does
 
 pub data Write {
   place: Place,
@@ -134,6 +141,11 @@ pub fn Step.checks_again(self, earlier: Read) -> Bool {
     }
   }
 
+  // **An update says nothing of the value,** though its KeyError is caught.
+  claim if earlier.question is :value and @event is :read(later) and later.question is :update {
+    not result
+  }
+
   // **The same check twice** always counts.
   claim if @event == :read(earlier) and earlier.is_checked { result }
 
@@ -141,6 +153,7 @@ pub fn Step.checks_again(self, earlier: Read) -> Bool {
     :read(read) => read.is_checked
       and read.repeats(earlier)
       and not (earlier.is_size and read.asks_for_key(earlier))
+      and (read.question is not :update or earlier.question is not :value)
       and (not earlier.may_find_none or earlier.is_size or read.alias == earlier.alias)
     :too_deep(call) => call.may_check(earlier)
     else => false

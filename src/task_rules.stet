@@ -36,6 +36,10 @@ spec fn is_key_after_size(later: Read, earlier: Read) -> Bool {
   }
 }
 
+spec fn is_update_after_value(later: Read, earlier: Read) -> Bool {
+  later.question == :update and earlier.question == :value
+}
+
 // No other name for the global says whether this attribute is None. A len doesn't ask that.
 spec fn is_by_another_name(later: Read, earlier: Read) -> Bool {
   earlier.may_find_none and not earlier.is_size and later.alias != earlier.alias
@@ -46,6 +50,7 @@ pub spec fn is_second_check(step: Step, earlier: Read) -> Bool {
       and later.is_checked
       and is_read_again(later, earlier)
       and not is_key_after_size(later, earlier)
+      and not is_update_after_value(later, earlier)
       and not is_by_another_name(later, earlier))
     or (step.event is :too_deep(call) and is_checked_below(call, earlier))
 }

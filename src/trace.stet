@@ -47,6 +47,7 @@ pub type Trace {
   values: List<Value> = [],
   checks: List<Check> = [],
   recalled: Map<StepId, StepId> = Map(),  // the read that each repeats
+  lookups: Set<StepId> = Set(),           // the reads whose KeyError is caught
 }
 
 // These become reads at the end, since a loop adds to a value's parents after it's been used.
@@ -204,6 +205,12 @@ pub fn Trace.split_loop(edit self, condition: ValueId) -> Flow {
   finished
 }
 
+// Goes on where the item is there, and returns the flow where its lookup raises.
+pub fn Trace.split_lookup(edit self, item: ValueId, is_there: ValueId) -> Flow {
+  if @values[item].read is some(id) { @lookups.add(id) }
+  @split(is_there)
+}
+
 // The objects that the running function checked in order to get here, from guard `first` on. A
 // loop's test is left out, since a loop that's told to stop is expected to finish its round.
 pub fn Trace.checked_objects(self, first: Size) -> List<ObjectId> {
@@ -337,14 +344,67 @@ pub fn Trace.close_loop(edit self, head: LoopHead, last: Flow) {
 }
 
 pub fn Trace.reads_behind(self, values: [ValueId], even_remotely: Bool = true) -> List<StepId> {
+  @values_behind(values, value => even_remotely or not value.is_remote)
+    .filter_map(value => @values[value].read)
+}
+
+fn Trace.values_behind(self, values: [ValueId], goes_past: fn(Value) -> Bool) -> Set<ValueId> {
   var seen = Set.of(values), done = 0
   while done < seen.size {
     value = @values[seen.key_at(done)]
-    if even_remotely or not value.is_remote { seen.extend(value.parents) }
+    if goes_past(value) { seen.extend(value.parents) }
     done += 1
   }
 
-  seen.filter_map(value => @values[value].read)
+  seen
+}
+
+// The reads whose values a condition tests. `in` tests none, and nor does `get(key) is None`.
+fn Trace.reads_weighed_by(self, condition: ValueId) -> List<StepId> {
+  plainly = @values_behind([condition], value => not @is_of_in(value) and not @is_of_none(value))
+  @values_behind([condition], value => not @is_of_in(value)).filter_map(value => {
+    id = try @values[value].read
+    if plainly.has(value) or @lookups.has(id) { id } else { none }
+  })
+}
+
+fn Trace.is_of_in(self, answer: Value) -> Bool {
+  @objects.origin(answer.object) is :worked_out("in", _)
+}
+
+fn Trace.is_of_none(self, answer: Value) -> Bool {
+  @objects.origin(answer.object) is :worked_out("is", [_, other])
+    and @objects.origin(other) is :literal("None")
+}
+
+// Notes which of the reads only find out whether an item is there.
+fn Trace.mark_questions(edit self) {
+  if @lookups.is_empty() { return }
+
+  var first_tests = Map<StepId, StepId>()
+  for check in @checks {
+    for id in @reads_weighed_by(check.condition) { _ = first_tests.get_or_insert(id, check.step) }
+  }
+
+  var updates = Set<StepId>()
+  for at, step in @steps {
+    :write(write) = step.event else continue
+    updates.extend(
+      @reads_behind(@sources[at].inputs).filter(
+        id => @lookups.has(id)
+          and @steps[id].event is :read(read)
+          and read.place.path == write.place.path
+          and not (first_tests.get(id) is some(test) and test < at)
+      )
+    )
+  }
+
+  for id in 0..@steps.size {
+    if edit @steps[id].event is :read(read) and read.is_probe {
+      if not first_tests.has(id) { read.question = :presence }
+      if updates.has(id) { read.question = :update }
+    }
+  }
 }
 
 // A read that's only remotely behind a step counts if the step writes the same field.
@@ -408,6 +468,7 @@ pub fn Trace.finish(edit self, is_first: Bool = false) -> List<Step> {
     }
   }
 
+  @mark_questions()
   for again, read in @recalled {
     @steps[again].event = copy @steps[read].event
     if tests.get(read) is some(its_tests) { tests[again] = copy its_tests }

@@ -21,7 +21,7 @@ fn Walker.load_with_items(edit self, take reach: Reach, at: ExprId) -> ValueId {
 fn Walker.subscript(edit self, take reach: Reach, at: ExprId) -> ValueId {
   item = @load(reach, at, is_probe: @is_probing)
   if @is_probing {
-    missing = @trace.split(item)
+    missing = @trace.split_lookup(item, @derive("in", [item]))
     @send(:raised, missing)
   }
 

@@ -7,6 +7,7 @@ table Inquiry    | code: Str                                | is_of_value: Bool 
   keeps          | "left = stock[sku]; assert left > 0"     | true
   gets           | "if stock.get(sku, 0) <= 0: return"      | true
   gets_truth     | "if not stock.get(sku): return"          | true
+  gets_flag      | "if stock.get(sku) is SOLD_OUT: return"  | true
   asks_helper    | "if not has_some(sku): return"           | true
   asks_both      | "assert sku in stock and stock[sku] > 0" | true
   gets_both      | "n = stock.get(sku); assert n is not None and n > 0" | true

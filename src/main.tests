@@ -1751,3 +1751,24 @@ test "catching KeyError doesn't hide a sale" with scenarios {
 
   expect_output(code, 1, stdout)
 }
+
+test "a lock that's given to a constructor, or kept under a key, protects" with scenarios {
+  code = """
+    class Depot:
+        def __init__(self, given):
+            self.lock = given
+            self.van = None
+        async def hire(self):
+            async with self.lock:
+                if self.van is None:
+                    self.van = await find_van()
+    async def handle(request):
+        async with request.app["lock"]:
+            if request.app["db"] is None:
+                request.app["db"] = await connect()
+    """
+
+  stdout = "No stale checks in 1 file.\n"
+
+  expect_output(code, 0, stdout)
+}

@@ -463,3 +463,68 @@ test "a lock's second name may start as None" {
      async with LOCK: parcel.courier = None
     """)
 }
+
+test "a lock under a key that's written out protects just as one in an attribute does" {
+  owners = ["request.app", "app", "parcel", "courier", "STATE", "stock[sku]"]
+  (ours, theirs) = (owners[each(0..owners.size)], owners[each(0..owners.size)])
+  code = """
+    STATE, stock = dict(), dict()
+    async def dispatch(request, app, parcel, courier, sku):
+     async with {ours}NAME:
+      if DATA: send(await plan())
+    async def cancel(request, app, parcel, courier, sku):
+     async with {theirs}NAME: DATA = None
+    """.replace("DATA", each("request.app['db']", "parcel.courier", "stock[sku]['left']"))
+
+  if ours == theirs {
+    name = each("lock", "db_mutex", "clock")
+    expect is_reported(code.replace("NAME", "['{name}']"))
+      == is_reported(code.replace("NAME", ".{name}"))
+  } else if is_reported(code.replace("NAME", ".lock")) {
+    expect is_reported(code.replace("NAME", "['lock']"))
+  }
+}
+
+test "what's kept under a lock's key protects only as well as what was put there" {
+  (class, protects) = each(
+    ("asyncio.Lock()", true),
+    ("given", true),
+    ("asyncio.Semaphore(1)", true),
+    ("asyncio.Semaphore(5)", false),
+    ("threading.RLock()", false),
+  )
+
+  keeping = each(
+    "app = dict(); app['db-lock'] = NEW",
+    "app = \{'db-lock': NEW, 'db': None}",
+    "app = \{'db-lock': NEW, 'jobs': []}",
+    "app = dict(); app.setdefault('db-lock', NEW)",
+  )
+
+  expect protects != is_reported("""
+    import asyncio, threading
+    {keeping.replace("NEW", class)}
+    async def dispatch(parcel):
+     with app['db-lock']:
+      if parcel.courier is None: parcel.courier = await plan()
+    """)
+}
+
+test "a lock that's given to a constructor protects, whatever the parameter is called" {
+  (attribute, key) = each(("lock", ""), ("locks", "[parcel.id]"), ("locks", "[user]"))
+  theirs = each("self.NAME", "depot.NAME", "parcel.NAME", "self.other_lock")
+  code = """
+    class Depot:
+     def __init__(self, GIVEN, other): self.NAME, self.other_lock = GIVEN, other
+     async def dispatch(self, parcel, user):
+      async with self.NAME{key}:
+       if DATA: send(await plan())
+     async def cancel(self, depot, parcel, user):
+      async with {theirs}{key}: {if theirs == "depot.NAME" { "depot.van" } else { "DATA" }} = None
+    """
+    .replace("DATA", each("self.van", "parcel.courier"))
+    .replace("NAME", attribute)
+
+  expect is_reported(code.replace("GIVEN", each("given", "a_lock")))
+    == is_reported(code.replace("GIVEN", attribute))
+}

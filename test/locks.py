@@ -25,6 +25,8 @@ LOCKS = [
     "favorite.lock", "north.locks[sku]", "south.locks[sku]", "north.till.lock", "south.till.lock",
     "shop.common", "north.common", "changed", "shop.changed", "north.changed", "south.changed",
     "gate", "gate.inner", "shop.gate", "shop.gate.inner", "north.gate", "south.gate", "gates[sku]", "gates[user]",
+    "app['lock']", "app['other_lock']", "parcel['lock']", "shop.state['lock']", "north.state['lock']",
+    "south.state['lock']", "app['locks'][sku]", "app['locks'][user]", "shop.given_lock", "north.given_lock",
 ]
 # Only an outside caller is sure to try both sides of these, so they're for cases with no main.
 CHOICES = [
@@ -34,9 +36,10 @@ CHOICES = [
 DATA = ["parcel.count", "stock[sku]", "stock[key_for(sku)]", "shop.count", "shop.counts[sku]"]
 PROGRAM = """
 from __future__ import annotations
-from outside import Condition, Lock, defaultdict, gather, pause, receive, send, unguarded
+from outside import Condition, Lock, defaultdict, gather, pause, receive, send, settings, unguarded
 lock, locks, stock = Lock(), defaultdict(Lock), defaultdict(object)
 changed = Condition(lock)
+app = settings()
 def lock_for(key): return locks[key]
 def key_for(sku): return sku.upper()
 {decorators}
@@ -51,14 +54,16 @@ class Till:
     def __init__(self): self.lock = Lock()
 class Shop:
     class_lock = Lock()
-    def __init__(self):
+    def __init__(self, given):
+        self.given_lock, self.state = given, settings()
         self.lock, self.locks, self.till = Lock(), defaultdict(Lock), Till()
         self.common, self.changed, self.gate = lock, Condition(self.lock), Gate()
         self.count, self.counts = 1, defaultdict(object)
 {tasks}
-def new_shop(): return Shop()
-north = {maker}()
-south = {maker}()
+def new_shop(given): return Shop(given)
+spare = Lock()
+north = {maker}(spare)
+south = {maker}(spare)
 favorite = north
 {main}
 """
@@ -122,7 +127,7 @@ def make_case(rng, number):
     main = f"async def main():\n    parcel = receive()\n    await gather({starts})" * has_main
     code = PROGRAM.format(tasks=tasks, decorators=decorators, maker=maker, main=main)
     # The cases are read as one program, so each needs fields and methods of its own.
-    code, data = (re.sub("count|buy|recall|common|changed|gate|inner", rf"\g<0>{number}", text) for text in (code, data))
+    code, data = (re.sub("count|buy|recall|common|changed|gate|inner|given", rf"\g<0>{number}", text) for text in (code, data))
     return Case(code, data, is_method)
 
 
@@ -150,9 +155,17 @@ class Lock:
 class Parcel:
     def __init__(self):
         self.lock, self.id, self.zone = Lock(), object(), object()
+        self.settings = settings()
 
     def __getattr__(self, _):
         return 1
+
+    def __getitem__(self, key):
+        return self.settings[key]
+
+
+def settings():
+    return collections.defaultdict(Lock, locks=collections.defaultdict(Lock))
 
 
 class Value:
@@ -197,7 +210,8 @@ def real_stories(case):
     actions = []
     module = load(
         case.code, Condition=lambda lock: lock, Lock=Lock, defaultdict=collections.defaultdict, object=Value,
-        pause=pause, receive=Parcel, send=lambda: actions.append(current_line()), unguarded=Lock,
+        pause=pause, receive=Parcel, send=lambda: actions.append(current_line()), settings=settings,
+        unguarded=Lock,
     )
     calls = calls_of(case, module)
     for name, buy, arguments in calls:

@@ -80,13 +80,14 @@ None.
 
 ### Locks
 - A lock is an object of a class whose name ends in Lock, a Condition or a Semaphore of 1. So is anything else that has the word lock, locks or mutex in its name, unless it's known to be a container or another library's object.
+- A lock's name may be that of the attribute that keeps it, of the parameter that it came in by, or of a string key that's written out, whose words may also be joined by `-`, `.`, `:`, `/` or a space. If any code puts an RLock, a larger Semaphore or another library's object under that key, in any container, the key gives no lock.
 - A `multiprocessing.RLock` is no lock either, and nor is a `threading.Condition` that makes or is given an RLock. On an object of unknown class, a lock that's taken without `await` or `async` counts as an RLock if any class has one by that name.
 - A lock needs its `acquire()` awaited if it's asyncio's, trio's or anyio's, or its class's `acquire` is async. It's held from that await on, which may be of a task or a `gather` that was given the call. A lock that's known only by its name is taken by the call.
 - A lock is new in each run if every way to taking it stores a new one, or a new container of them, with no check of that place first. That's not so in a task that runs once, outside a loop, or in an object that the task made.
 - A task that chooses between two differently named locks, or between a lock and something else, holds neither for certain, so neither protects.
 - A lock that a task makes and keeps to itself protects nothing, and a Condition isn't held while it's waited for. If the task doesn't hold the condition by name, and the code doesn't show its lock, the wait lets go of every lock.
 - README.md says which lock protects what. A lock with several keys protects only data that they all pick, and both tasks have to pick it in the same way, so `locks[parcel.id]` isn't `locks[parcel.zone]`.
-- A story names a lock as the task takes it, whatever other names it has.
+- A story names a lock as the task takes it, whatever other names it has. A lock that a constructor was given goes by the parameter, unless only the attribute's name shows it to be a lock.
 - A class's `__aenter__` and `__aexit__`, or `__enter__` and `__exit__`, are followed only if the first takes a lock or the object was made with one. An `__aexit__` that lets go of any lock or calls unread code is taken to let go of all that were taken, and one that just lets go isn't a pause. If such objects are given different locks, each has its own, though a lock that's passed in otherwise goes by its name.
 - `locks[parcel.id]` protects `parcel.courier`, but `locks[order.user]` doesn't protect `stock[order.sku]`, since those tasks don't hold one lock.
 - Where the rules for `self.lock` clash, what the code shows wins. It doesn't protect other data if tasks are started on objects that two functions made, or where one task holds the lock of the object with the field and the other writes that field under another object's.

@@ -127,6 +127,7 @@ A lock protects only when both tasks hold that very lock. Code can't always show
 - **`self.lock`** protects that object's own data. It protects other data too, unless one function, or one file's top level, makes several objects of that class, by making two or by a loop.
 - **The locks of separately made objects** are different locks, where the code shows that.
 - **A lock that's itself passed in,** to a task or a constructor, is matched by its name, or by where its starter keeps it.
+- **A lock may be known by its name alone,** if that has lock in it. That goes for `self.lock` after `self.lock = given`, and for a key that's written out. `request.app["lock"]` protects just what `request.app.lock` would.
 - **A lock that a decorator's wrapper holds** around the call counts as held by the decorated function, by the same rule. A decorator that isn't in the files that are read protects nothing.
 - **One lock may have several names.** After `self.lock = LOCK` those are one lock, by the rule for second names, and so are `lock` and `Condition(lock)`.
 - **A lock on an exit stack** is held until the stack's block ends, or the stack is closed.
@@ -147,12 +148,14 @@ The rule has limits. It misses a race where:
 - Nothing visible picks the lock's object, as in `(await next_courier()).lock`.
 - The lock lets two tasks in, as a reader's lock does, or an RLock that's passed in or made by a factory.
 - The lock is replaced on only some paths, or by a task that doesn't then take it.
+- A locking decorator is written above a route, as `@locked` may be above `@app.post(...)`. It's taken to protect even there, though the route then runs without the lock. Write it below the route.
 
 It reports safe code where:
 - Callers that weren't read always pass the same object or key.
 - The lock and the data are picked by different things that always go together, such as `parcel.id` and `parcel.code`.
 - Several objects are made, but each is only ever given data of its own.
 - One lock has two names in any other way, as after `self.lock = shop.lock`.
+- Several objects are given one lock, and just one of the tasks takes it from the object that has the data.
 - An object whose `__aenter__` takes a lock, or whose attribute is a global lock, is passed in and the code doesn't show its class.
 - Locks are taken in a loop, or put on an exit stack that the code doesn't show to be one, or held past the block by `pop_all()`.
 

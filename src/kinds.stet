@@ -2,8 +2,9 @@
 // show.
 part kinds_names
 
+import ./objects { is_lock_key }
 import ./project { Meaning, Project, ScopeId }
-import ./syntax { Argument, Binding, ExprId, Statement }
+import ./syntax { Argument, Binding, Entry, ExprId, Statement }
 
 pub type Kind =
   | unknown
@@ -50,6 +51,7 @@ pub type Kinds {
   mixins: Map<ScopeId, Set<ScopeId>> = Map(),  // the classes that some subclass has beside each
   held_below: Map<(ScopeId, Text), Set<Kind>> = Map(),  // by the attributes of subclasses
   held_anywhere: Map<Text, Kind> = Map(),
+  held_by_key: Map<Text, Set<Kind>> = Map(),  // in any container, if the key has lock in it
   factories: Set<(ScopeId, Text)> = Set(),  // the variables and attributes that hold a defaultdict
   passed_in: Map<(ScopeId, Text), Text> = Map(),
   supplies: Map<(ScopeId, Text), Supply> = Map(),
@@ -77,6 +79,10 @@ pub fn Kinds.new(project: Project) -> Kinds {
     for id in 0..project.scope_count() {
       for binding in project.scope(id).bindings { kinds.learn(id, binding) }
     }
+  }
+
+  for id in 0..project.scope_count() {
+    for entry in project.scope(id).entries { kinds.learn_key(id, entry) }
   }
 
   kinds.find_second_names()
@@ -161,6 +167,13 @@ fn Kinds.learn(edit self, id: ScopeId, binding: Binding) {
       and @project.scope(id).parameters.any(parameter => parameter.name == name) {
     @passed_in[(owner, binding.name)] = name
   }
+}
+
+fn Kinds.learn_key(edit self, id: ScopeId, entry: Entry) {
+  if not is_lock_key(entry.key) { return }
+  kind = @of_expr(id, entry.value)
+  @held_by_key.get_or_insert(entry.key, Set())
+    .add(if kind is :external(_) { :unknown } else { kind })
 }
 
 fn Kinds.supply_of(self, id: ScopeId, value: ExprId) -> Supply {
@@ -258,6 +271,12 @@ pub fn Kinds.is_awaited(self, kind: Kind) -> Bool {
 
 // What the attributes of this name hold, if that's the same in every class that shows it.
 pub fn Kinds.of_any_attribute(self, name: Str) -> Kind { @held_anywhere.get(name) else :unknown }
+
+// What the code puts under a lock's key. If that's ever something else, it's no lock for certain.
+pub fn Kinds.of_key(self, key: Str) -> Kind? {
+  kinds = try @held_by_key.get(key)
+  if kinds.has(:foreign) { :foreign } else { clearest(kinds.keys()) }
+}
 
 // Whether some class has such a lock in an attribute of this name.
 pub fn Kinds.has_latch(self, name: Str, latch: Latch) -> Bool {

@@ -102,11 +102,36 @@ pub fn sounds_like_lock(name: Str) -> Bool {
     or name.lower_ascii().split('_').any(word => word is "lock" | "locks" | "mutex")
 }
 
+// Takes a key as repr() writes it. Its words may be joined in any way, as in 'db-lock'.
+pub fn is_lock_key(literal: Str) -> Bool {
+  literal.starts_with("'")
+    and literal.split_in(ascii_set("'-.:/ ")).any(word => sounds_like_lock(word))
+}
+
+// The field's name or the key that has lock in it, if any does.
+pub fn lock_name(field: Field) -> Text? {
+  if sounds_like_lock(field.name) { return field.name }
+  :literal(key) =
+    try field.keys.last_where(key => key is :literal(text) and is_lock_key(text)) else return none
+  key.trim_chars("'")
+}
+
+// What was given to a constructor goes by the parameter's name. This is the object that keeps it or
+// its container, with the attribute's name if that's another.
+pub fn Objects.renamed(self, id: ObjectId) -> (ObjectId, Text)? {
+  field = (try @get(id).home).field
+  if field.owner is not :caller { return none }
+  whole = try @path(id).last_where(each => @origin(each) is not :item(_, _))
+  :attribute(owner, name) = @origin(whole) else return none
+  if name.trim_chars("_") == field.name.trim_chars("_") { none } else { (owner, name) }
+}
+
 pub fn Objects.is_lock(self, id: ObjectId) -> Bool {
   object = @get(id)
   match object.kind {
     :lock(_) => true
-    :unknown | :instance(_) => object.home is some(home) and sounds_like_lock(home.field.name)
+    :unknown | :instance(_) => (object.home is some(home) and lock_name(home.field) is not none)
+      or (@renamed(id) is some((_, name)) and sounds_like_lock(name))
     :foreign | :exit_stack | :holding(_) | :defined(_) | :external(_) => false
   }
 }

@@ -6,7 +6,7 @@ part picks_ties
 import ./identity { Bond, Identity, Link, any_of }
 import ./kinds { Kind, Kinds, Supply }
 import ./lock { Lock, Pick, PickId, Tie }
-import ./objects { Objects, Origin, reached }
+import ./objects { Objects, Origin, is_lock_key, reached, sounds_like_lock }
 import ./project { Project, ScopeId }
 import ./survey { Survey }
 import ./task { Cell, ObjectId, Step }
@@ -74,12 +74,13 @@ pub fn Picker.fill_in(edit self, run: RunId, edit steps: List<Step>) {
 }
 
 fn Picker.describe(edit self, run: RunId, edit locks: List<Lock>, edit picks: Set<Options>) {
-  var all = locks.map(lock => @options_of(run, lock.object))
+  held = Set.of(locks.map(lock => lock.object))
+  var all = held.map(object => @options_of(run, object))
   sort_out(@runs[run].objects, edit all)
-  for at, its_options in all {
-    for options in its_options {
+  for edit lock in locks {
+    for options in all[held.position(lock.object) else panic("it's held")] {
       pick = @pick(run, options, edit picks)
-      if options.is_keeper { locks[at].keeper = pick } else { locks[at].keys.push(pick) }
+      if options.is_keeper { lock.keeper = pick } else { lock.keys.push(pick) }
     }
   }
 }
@@ -165,6 +166,7 @@ fn Picker.parts_of(edit self, run: RunId, lock: ObjectId) -> (ObjectId?, List<Ob
   runs = @runs
   objects = runs[run].objects
   match objects.origin(lock) {
+    :item(container, some(key)) if is_like_attribute(objects, container, key) => (container, [key])
     :item(container, key) => {
       (keeper, keys) = @parts_of(run, container)
       (keeper, keys + [key else lock])
@@ -180,6 +182,15 @@ fn Picker.parts_of(edit self, run: RunId, lock: ObjectId) -> (ObjectId?, List<Ob
     :returned(_, inputs) => (inputs.first(), [])
     else => (none, [])
   }
+}
+
+// A courier keeps courier["lock"] as it does courier.lock. That's not so for a dict of locks.
+fn is_like_attribute(objects: Objects, container: ObjectId, key: ObjectId) -> Bool {
+  is_of_locks = objects.origin(container) is :parameter(name)
+      | :attribute(_, name)
+      | :variable(_, name)
+    and sounds_like_lock(name)
+  objects.origin(key) is :literal(text) and is_lock_key(text) and not is_of_locks
 }
 
 // Whether each object has its own lock in this attribute. One that an object was given is matched

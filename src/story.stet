@@ -3,6 +3,7 @@
 import printf
 import unicode
 import ./lock { Lock }
+import ./objects { lock_name }
 import ./project { File }
 import ./race { Race }
 import ./task { Reliance, Site, Task }
@@ -77,7 +78,9 @@ fn code_at(site: Site, files: [File]) -> Text {
 }
 
 fn holding(locks: [Lock]) -> Text {
-  names = locks.filter(lock => not lock.is_second_name).map(lock => copy lock.cell.field.name)
+  names = locks
+    .filter(lock => not lock.is_second_name)
+    .map(lock => lock_name(lock.cell.field) else copy lock.cell.field.name)
   if names.is_empty() { "" } else { ", holding {names.join(" and ")}" }
 }
 

@@ -34,6 +34,7 @@ pub data Scope {
   bases: List<ExprId>,
   is_generator: Bool,
   bindings: List<Binding>,  // every way in which the scope gives a name or an attribute a value
+  entries: List<Entry>,
   globals: List<Text>,
   nonlocals: List<Text>,
   mentions: List<Text>,  // every name that the scope's own code uses
@@ -45,6 +46,9 @@ pub data Parameter { name: Text, is_positional: Bool }
 // `of` is the variable before the dot, if this binds an attribute such as self.count. It's empty if
 // there's more than a variable there.
 pub data Binding { of: Text?, name: Text, to: Bound }
+
+// What's put in a container under a string that's written out, unless it's a constant.
+pub data Entry { key: Text, value: ExprId }  // The key is as repr() writes it.
 
 pub type Bound =
   | definition(Int)  // a function or a class, by its position in the scopes

@@ -17,7 +17,9 @@ part walk_decorators
 import ./field { Field, Owner }
 import ./kinds { Kind, Kinds, Route, is_given_a_lock }
 import ./lock { Lock }
-import ./objects { Object, Objects, Origin, Sharing, an_item, reached, sounds_like_lock }
+import ./objects {
+  Object, Objects, Origin, Sharing, an_item, is_lock_key, lock_name, reached, sounds_like_lock,
+}
 import ./project { Meaning, Project, ScopeId }
 import ./survey { Setting, Survey }
 import ./syntax { Argument, Attempt, Binding, BlockId, Clause, Context, Expr, ExprId, Statement }

@@ -7,7 +7,7 @@ fn Walker.reach_item(edit self, take base: Reach, key: ValueId?, key_text: Str) 
   base.cells.append(@trace.objects.item_cells(base.object, key_object))
   if key is some(value) { base.keys.push(value) }
 
-  object = @trace.objects.item(base.object, key_object)
+  object = @item_of(base.object, key_object)
   if @trace.objects.is_private(base.object) { base.known = @trace.objects.path(object).size }
   Reach { ..base, object, text: "{base.text}[{key_text}]" }
 }

@@ -250,7 +250,7 @@ fn Walker.adopt(
     :external(path) => @reach_meaning(:external(path), "").object
     :variable(owner, name) => @reach_meaning(:variable(owner, name), "").object
     :attribute(_, name) => @attribute_of(inputs[0], name)
-    :item(_, _) => @trace.objects.item(inputs[0], inputs.get(1))
+    :item(_, _) => @item_of(inputs[0], inputs.get(1))
     :either(_, _) => @trace.objects.either(inputs[0], inputs[1])
     :worked_out(operator, _) => @trace.objects.made(:worked_out(operator, inputs), :private)
     :made(_, _) if wrapper.lasting.get(id) is some(name) =>

@@ -20,6 +20,34 @@ fn Walker.shared_lock(self, id: ObjectId) -> Lock? {
   Lock { cell: try objects.get(id).home, object: id }
 }
 
+// One that was given to a constructor is also known by the attribute that keeps it. The name for a
+// story comes first.
+fn Walker.shared_locks(self, id: ObjectId) -> List<Lock> {
+  lock = @shared_lock(id) else return []
+  (owner, name) = @trace.objects.renamed(id) else return [lock]
+  var kept = copy lock
+  kept.cell.field = Field { ..lock.cell.field, owner: @owner_of_fields(owner), name }
+  is_named = @kind(id) is :lock(_) or lock_name(lock.cell.field) is not none
+  if is_named { [lock, kept] } else { [kept, lock] }
+}
+
+// An item whose key has lock in it is whatever the code puts under that key. It's known by that key
+// alone, if its container has no name.
+fn Walker.item_of(edit self, container: ObjectId, key: ObjectId?) -> ObjectId {
+  item = @trace.objects.item(container, key)
+  text = copy @trace.objects.get(key else return item).literal else return item
+  if @trace.objects.is_private(container) or not is_lock_key(text) { return item }
+
+  kind = @kinds.of_key(text)
+  edit object = @trace.objects.get(item)
+  if kind is some(known) { object.kind = known }
+  if object.home is none {
+    object.home = Cell { field: Field { owner: :caller, name: "", keys: [:literal(text)] } }
+  }
+
+  item
+}
+
 // A lock that each run makes and stores is that run's alone, unless it's made only when there's
 // none. The steps from `first` on are those that stored `object`.
 fn Walker.note_renewal(edit self, first: StepId, object: ObjectId) {
@@ -42,7 +70,7 @@ fn Walker.hold(edit self, id: ObjectId) {
 
   locks = @names_of(id)
     .filter(name => not @trace.objects.path(name).any(each => @trace.flow.renewed.has(each)))
-    .filter_map(name => @shared_lock(name))
+    .flat_map(name => @shared_locks(name))
   for at, lock in locks {
     @trace.flow.locks.push(Lock { ..lock, is_second_name: at > 0 })
   }
@@ -136,7 +164,7 @@ fn Walker.let_go(edit self, id: ObjectId) {
   @releases += 1
   names = @names_of(id)
   for name in names {
-    if @shared_lock(name) is some(lock) { @release(lock) }
+    for lock in @shared_locks(name) { @release(lock) }
   }
 
   // It may have been taken by yet another name.

@@ -195,7 +195,7 @@ fn Walker.reach_attribute(edit self, take base: Reach, name: Str) -> Reach {
     return @reach_attribute(@reach_meaning(:definition(id), base.text), name)
   }
 
-  owner: Owner = if class is some(id) { :instance(@kinds.kin(id)) } else { :some_object }
+  owner = @owner_of_fields(base.object)
   cell = Cell {
     field: Field { owner, name },
     holder: base.object,
@@ -219,6 +219,10 @@ fn Walker.reach_attribute(edit self, take base: Reach, name: Str) -> Reach {
   }
 
   Reach { ..base, object, text, through: none }
+}
+
+fn Walker.owner_of_fields(self, object: ObjectId) -> Owner {
+  if @class_of(object) is some(class) { :instance(@kinds.kin(class)) } else { :some_object }
 }
 
 // Finds an attribute without reading it.

@@ -52,6 +52,7 @@ None.
 - For a second name, every assignment of the attribute counts, except of None: those in classes that share the field, those on objects of unknown class, and a dataclass's parameter. `JOBS if is_on else None` counts as assigning each. On an object of unknown class, the attribute is the global if all attributes of that name are. If only some classes' are, it may be any of those containers. A lock is matched so only if that object is kept in a variable that tasks share, so `courier.lock` doesn't become a global.
 - Whether a second name is None is a fact of its own, which no check by another name checks again. Assigning it None, other than in its class's body or constructor, also competes with checks of what's inside it.
 - An object that a task makes is its own until it's stored in shared data, given to another task or used by a nested function. Shared data that's put in it stays shared, and so does a container that its class keeps, unless that's an annotated default under a base class that wasn't read.
+- A cached function's arguments pick its object as keys pick an item, by the parameters that they're for, and a cached method's object is like an attribute of its self. A function under `@lru_cache(maxsize=0)` isn't cached, and one that returns a global gives that global. An attribute or a global that's only ever assigned the call of a cached function with no parameters is a second name for its object.
 - Unread code changes an object only by a container's methods or a future's. Futures are matched as containers are, and one that a task makes is also known by the place that it's first stored in.
 - Databases, files and other things outside the program aren't shared data. Nor is a plain variable of a module that wasn't read, or a container that such code returns.
 

@@ -95,6 +95,7 @@ The limits are:
 - **Facts** about attributes, globals, closures' variables and the items of containers. They're followed through local variables, flags, helpers, properties, imports and a class's own `__contains__`.
 - **Mixins.** Two classes share their fields when some class inherits from both. A common parent isn't enough.
 - **Second names.** An attribute that's only ever assigned None or one global is that global, as after `self.pending = JOBS`.
+- **Cached functions.** One under `@cache` or `@lru_cache` gives every task the same object for the same arguments, so that's shared as a global is.
 - **Pauses** at `await`, `async for`, `async with` and an async generator's `yield`.
 - **Actions** that write the field or look inside it, or that a check lets through. A value that's read, kept over a pause and written back counts too.
 - **Uses.** Awaiting what was checked, entering it by `with` or looping over it counts as looking inside it, when the competing write replaces the field itself.
@@ -129,6 +130,7 @@ A lock protects only when both tasks hold that very lock. Code can't always show
 - **A lock that's itself passed in,** to a task or a constructor, is matched by its name, or by where its starter keeps it.
 - **A lock may be known by its name alone,** if that has lock in it. That goes for `self.lock` after `self.lock = given`, and for a key that's written out. `request.app["lock"]` protects just what `request.app.lock` would.
 - **A lock that a decorator's wrapper holds** around the call counts as held by the decorated function, by the same rule. A decorator that isn't in the files that are read protects nothing.
+- **A lock from a cached function** is one lock for the same arguments, which pick it as keys do.
 - **One lock may have several names.** After `self.lock = LOCK` those are one lock, by the rule for second names, and so are `lock` and `Condition(lock)`.
 - **A lock on an exit stack** is held until the stack's block ends, or the stack is closed.
 - **A lock that a class's `__aenter__` takes** is held until its `__aexit__` lets go.
@@ -148,6 +150,7 @@ The rule has limits. It misses a race where:
 - Nothing visible picks the lock's object, as in `(await next_courier()).lock`.
 - The lock lets two tasks in, as a reader's lock does, or an RLock that's passed in or made by a factory.
 - The lock is replaced on only some paths, or by a task that doesn't then take it.
+- A cache is cleared or drops a lock that's held, so that the next task gets a new one.
 - A locking decorator is written above a route, as `@locked` may be above `@app.post(...)`. It's taken to protect even there, though the route then runs without the lock. Write it below the route.
 
 It reports safe code where:
@@ -200,7 +203,7 @@ A race is plain if its action comes later in the code than its read, the read is
 **The exit code** is the one given above, for the number of findings that are told and whether anything was noted as unread. Counting and noting those are only tested.
 
 ## What's only tested
-- Turning Python into those graphs, which includes working out tasks, shared objects, second names, futures, guards that abort, locks and what picks them, and what's checked below a call that's too deep to follow.
+- Turning Python into those graphs, which includes working out tasks, shared objects, second names, cached functions, futures, guards that abort, locks and what picks them, and what's checked below a call that's too deep to follow.
 - That the search finds the races that aren't plain, and never proposes one that fails the check. It's compared with trying every path, pause and write, among up to seven tasks.
 - That the whole program reports what really races, and that a story's four lines are those of a run that does. Generated pairs of tasks are really run for that: 4,000 with different data, checks and actions in test/interleavings.py, and 5,000 that pick their locks in different ways in test/locks.py. Those ask for at least one story from a pair that races, and not for all of them.
 - Which of several actions, pauses or writes a story names.

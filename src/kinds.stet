@@ -52,6 +52,7 @@ pub type Kinds {
   held_below: Map<(ScopeId, Text), Set<Kind>> = Map(),  // by the attributes of subclasses
   held_anywhere: Map<Text, Kind> = Map(),
   held_by_key: Map<Text, Set<Kind>> = Map(),  // in any container, if the key has lock in it
+  cached: Map<ScopeId, Kind> = Map(),  // the cached functions, with what they return
   factories: Set<(ScopeId, Text)> = Set(),  // the variables and attributes that hold a defaultdict
   passed_in: Map<(ScopeId, Text), Text> = Map(),
   supplies: Map<(ScopeId, Text), Supply> = Map(),
@@ -66,6 +67,13 @@ pub fn Kinds.new(project: Project) -> Kinds {
   var kinds = Kinds { project }
   for id in 0..project.scope_count() {
     if project.scope(id).kind is :class_body { kinds.add_class(id) }
+    if project.parent(id) is some(parent)
+        and project.scope(id).kind is not :class_body
+        and not project.scope(id).is_generator
+        and project.scope(id).decorators.any(each => kinds.is_cache(parent, each)) {
+      kinds.cached[id] = :unknown
+    }
+
     if kinds.receiver(id) is some(name) and kinds.class_of(id) is some(class) {
       is_on_class = kinds.has_decorator(id, "classmethod")
       kinds.held[(id, name)] = if is_on_class { :defined(class) } else { :instance(class) }
@@ -78,6 +86,7 @@ pub fn Kinds.new(project: Project) -> Kinds {
   for _ in 0..2 {
     for id in 0..project.scope_count() {
       for binding in project.scope(id).bindings { kinds.learn(id, binding) }
+      if kinds.is_cached(id) { kinds.learn_cache(id) }
     }
   }
 
@@ -169,6 +178,15 @@ fn Kinds.learn(edit self, id: ScopeId, binding: Binding) {
   }
 }
 
+fn Kinds.learn_cache(edit self, function: ScopeId) {
+  scope = @project.scope(function)
+  kind = clearest(scope.results.map(result => @of_expr(function, result)))
+  @cached[function] = kind
+  if scope.parameters.is_empty() and @project.parent(function) is some(parent) {
+    @held[(parent, scope.name)] = kind
+  }
+}
+
 fn Kinds.learn_key(edit self, id: ScopeId, entry: Entry) {
   if not is_lock_key(entry.key) { return }
   kind = @of_expr(id, entry.value)
@@ -224,6 +242,31 @@ pub fn Kinds.has_decorator(self, function: ScopeId, name: Str) -> Bool {
     named = if exprs[id].form is :call(callee, _) { callee } else { id }
     exprs[named].form is :variable(last) | :attribute(_, last) and last == name
   })
+}
+
+// Whether it's under @cache or @lru_cache, and keeps any results.
+pub fn Kinds.is_cached(self, function: ScopeId) -> Bool { @cached.has(function) }
+
+fn Kinds.is_cache(self, id: ScopeId, decorator: ExprId) -> Bool {
+  exprs = @project.source_of(id).exprs
+  match exprs[decorator].form {
+    :call(callee, arguments) => @is_cache(id, callee)
+      and not (arguments is [size, ..] and exprs[size.value].form == :constant("0"))
+    :variable("cache" | "lru_cache") | :attribute(_, "cache" | "lru_cache") => true
+    else => @of_expr(id, decorator) is :external(["functools", "cache" | "lru_cache"])
+  }
+}
+
+// The variable that stands for what a cached function keeps.
+pub fn Kinds.cache_of(self, function: ScopeId) -> Meaning {
+  :variable(
+    @project.parent(function) else panic("a function is in a scope"),
+    @project.scope(function).name,
+  )
+}
+
+pub fn Kinds.is_cache_of_function(self, owner: ScopeId, name: Str) -> Bool {
+  @project.definitions(owner, name).any(each => @is_cached(each))
 }
 
 // The class, and then its ancestors.
@@ -391,7 +434,10 @@ fn Kinds.of_expr(self, id: ScopeId, expr: ExprId) -> Kind {
       else => :unknown
     }
     :item(container, _) => @of_expr(id, container).element()
-    :call(callee, arguments) => @made_by(id, @of_expr(id, callee), arguments)
+    :call(callee, arguments) => match @of_expr(id, callee) {
+      :defined(function) if @is_cached(function) => @cached[function]
+      called => @made_by(id, called, arguments)
+    }
     :either(options) => clearest(options.map(option => @of_expr(id, option)))
     :choice(_, a, b) => clearest([@of_expr(id, a), @of_expr(id, b)])
     :collection(items) | :comprehension(_, items) =>

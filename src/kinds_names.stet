@@ -100,6 +100,14 @@ fn Kinds.global_in(self, id: ScopeId, expr: ExprId) -> Meaning? {
       :external([module]) => @project.dotted(id, [module, name])
       else => return none
     }
+    :call(callee, []) => {
+      :defined(function) = @of_expr(id, callee) else return none
+      if not @is_cached(function) or not @project.scope(function).parameters.is_empty() {
+        return none
+      }
+
+      @cache_of(function)
+    }
     else => return none
   }
 
@@ -189,6 +197,14 @@ fn Kinds.sharers(self, class: ScopeId?) -> List<Assignee> {
 pub fn Kinds.global_behind(self, class: ScopeId?, name: Str) -> Meaning? {
   :global(meaning) = try @only_assigned(@sharers(class), name) else return none
   meaning
+}
+
+// What a cached function keeps, if the variable is never assigned anything else.
+pub fn Kinds.cache_behind(self, owner: ScopeId, name: Str) -> Meaning? {
+  values = try @assigned.get((:variable(owner), name))
+  :global(meaning) = values.key_at(0) else return none
+  is_cache = meaning is :variable(module, function) and @is_cache_of_function(module, function)
+  if is_cache and values.size == 1 and meaning != :variable(owner, name) { meaning } else { none }
 }
 
 // Returns none if the attribute is never assigned None.

@@ -82,7 +82,7 @@ class Converter:
     def __init__(self, source, kind, name, parent):
         self.source = source
         self.position = len(source.scopes)
-        self.scope = Scope(kind, name, parent, [], [], [], False, [], [], [], [], [], None)
+        self.scope = Scope(kind, name, parent, [], [], [], False, [], [], [], [], [], [], None)
         self.mentions = set()
         self.is_generator = False
         source.scopes.append(None)
@@ -205,7 +205,9 @@ class Converter:
                 attempt = Attempt(self.block(body), caught, is_probing, self.block(otherwise), self.block(cleanup))
                 return [Statement.attempt(attempt)]
             case ast.Return(value):
-                return [Statement.returns(self.expr(value) if value else self.constant(node, None))]
+                result = self.expr(value) if value else self.constant(node, None)
+                self.scope.results.append(result)
+                return [Statement.returns(result)]
             case ast.Raise(error, cause):
                 return [Statement.raises(self.exprs([error, cause]))]
             case ast.Break():

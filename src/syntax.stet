@@ -35,6 +35,7 @@ pub data Scope {
   is_generator: Bool,
   bindings: List<Binding>,  // every way in which the scope gives a name or an attribute a value
   entries: List<Entry>,
+  results: List<ExprId>,  // what its return statements give
   globals: List<Text>,
   nonlocals: List<Text>,
   mentions: List<Text>,  // every name that the scope's own code uses

@@ -8,6 +8,7 @@ part walk_futures
 part walk_locks
 part walk_calls
 part walk_helpers
+part walk_caches
 part walk_contexts
 part walk_gates
 part walk_managers
@@ -15,7 +16,7 @@ part walk_starts
 part walk_decorators
 
 import ./field { Field, Owner }
-import ./kinds { Kind, Kinds, Route, is_given_a_lock }
+import ./kinds { Kind, Kinds, Route, clearest, is_given_a_lock }
 import ./lock { Lock }
 import ./objects {
   Object, Objects, Origin, Sharing, an_item, is_lock_key, lock_name, reached, sounds_like_lock,

@@ -146,7 +146,8 @@ fn Walker.call_with(
     return @opaque_call(at, receiver else @constant("None"), scope.name, given, use)
   }
 
-  result = @follow(at, function, passed)
+  unnamed = given.filter(value => not passed.any(each => each.1 == value))
+  result = @through_cache(function, passed, unnamed, @follow(at, function, passed))
   if use is not :awaited or scope.kind is :coroutine { return result }
 
   // What a plain function returned, such as a future, is then waited for.
@@ -325,8 +326,7 @@ fn Walker.construct(
   inputs = given.map(value => @trace.object(value))
 
   // A cached function makes its object once, however often it's called.
-  is_cached = ["cache", "lru_cache"].any(name => @kinds.has_decorator(@scope(), name))
-  origin: Origin = if is_cached {
+  origin: Origin = if @kinds.is_cached(@scope()) {
     :returned(@project.title(@scope()), inputs)
   } else {
     :made(@scope(), inputs)

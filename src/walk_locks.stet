@@ -135,6 +135,7 @@ fn Walker.names_of(edit self, lock: ObjectId) -> List<ObjectId> {
 const lock_name_limit = 8
 
 fn Walker.lock_behind(edit self, lock: ObjectId) -> ObjectId? {
+  if @trace.objects.get(lock).inner_lock is some(inner) { return inner }
   match copy @trace.objects.origin(lock) {
     :attribute(owner, name) => {
       class = @class_of(owner)
@@ -150,7 +151,7 @@ fn Walker.lock_behind(edit self, lock: ObjectId) -> ObjectId? {
       @follow_route(route, owner)
     }
     :variable(scope, name) => @follow_route(try @kinds.lock_of_variable(scope, name), lock)
-    else => @trace.objects.get(lock).inner_lock
+    else => none
   }
 }
 

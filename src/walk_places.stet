@@ -24,7 +24,8 @@ fn Walker.reach(edit self, id: ExprId) -> Reach {
     :attribute(owner, name) => {
       base = @reach(owner)
       if @accessor(base.object, name, "property") is some(getter) {
-        value = @follow(id, getter, @pass(getter, @load(base, id), [], []))
+        passed = @pass(getter, @load(base, id), [], [])
+        value = @through_cache(getter, passed, [], @follow(id, getter, passed))
         return @reach_value(value, @spell(id))
       }
 
@@ -148,7 +149,12 @@ fn Walker.reach_meaning(edit self, meaning: Meaning, take text: Text) -> Reach {
 
       is_parameter = @project.scope(owner).parameters.any(each => each.name == name)
       home = if is_parameter { Cell { field: Field { owner: :caller, name } } } else { cell }
-      object = @trace.objects.inside(holder, :variable(owner, name), Object { kind, home })
+      object = if @kinds.cache_behind(owner, name) is some(cache) {
+        @reach_meaning(cache, "").object
+      } else {
+        @trace.objects.inside(holder, :variable(owner, name), Object { kind, home })
+      }
+
       Reach { object, text, known: 1, cells: [cell] }
     }
     :definition(id) => {

@@ -58,6 +58,7 @@ None.
 
 ### Checks
 - A check is an `if`, a `while`, an `assert`, a `match`, an operand of `and` or `or`, or a lookup whose KeyError is caught. A condition counts as checking all that it mentions.
+- Awaiting `wait_for(predicate)` on any object checks what that function, lambda or method does, once the wait is over.
 - A second check counts even if the task ignores its answer, as by logging it and acting anyway.
 - A value that's read again is a second check only on the paths that test it, and only from the test on. If there's a pause between the two, it counts from the read.
 - A second check has to read the same field of the same object, with the same key. `setdefault`, `discard` and `pop` with a default check for themselves.
@@ -71,6 +72,7 @@ None.
 
 ### Actions
 - In order of preference, the action that's named is: a write of the field that the check lets through; a write of the field that's worked out from the read; looking inside what was checked; or any other change to the checked object, or call that's given it or one of its fields. For `parcel.van.driver`, the checked object is the van.
+- After an `if`, a write of the checked field or a look inside it is an action if a branch can end with a pause since its last check, and without having written the field. That lasts past a helper's return, and goes for the cases of a `match`, but not for `and`, `or` or a conditional expression.
 - Looping over a copy or a view that's made after the pause, such as `list(self.jobs)`, is looping over what was checked. Replacing an object on the way to a field replaces the field.
 - A call that's a statement of its own counts whatever it's given, in the function that made the check, unless the check is a `while` loop's test.
 - Printing, logging, waiting and string methods aren't actions. Those go by names, such as `logger.info`, `log_booking` and `wait_for_turn`, but not `log_in` or `add_to_wait_list`.

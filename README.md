@@ -98,6 +98,7 @@ The limits are:
 - **Cached functions.** One under `@cache` or `@lru_cache` gives every task the same object for the same arguments, so that's shared as a global is.
 - **Pauses** at `await`, `async for`, `async with` and an async generator's `yield`.
 - **Actions** that write the field or look inside it, or that a check lets through. A value that's read, kept over a pause and written back counts too.
+- **Actions after an `if`.** A write of the checked field or a look inside it counts there, just as it would at the end of the branch that paused. Other calls there aren't actions.
 - **Uses.** Awaiting what was checked, entering it by `with` or looping over it counts as looking inside it, when the competing write replaces the field itself.
 - **Locks** taken by `with`, by `acquire()`, through an exit stack, by a class's `__aenter__`, by a caller or by a decorator's wrapper.
 - **Guards that abort.** A bare `abort(...)` that isn't defined in the files read, `flask.abort`, `quart.abort` and `sys.exit` end the path as `raise` does. Other unread calls, such as `transport.abort()`, return.

@@ -150,14 +150,20 @@ pub fn Step.checks_again(self, earlier: Read) -> Bool {
   claim if @event == :read(earlier) and earlier.is_checked { result }
 
   match @event {
-    :read(read) => read.is_checked
-      and read.repeats(earlier)
-      and not (earlier.is_size and read.asks_for_key(earlier))
-      and (read.question is not :update or earlier.question is not :value)
-      and (not earlier.may_find_none or earlier.is_size or read.alias == earlier.alias)
+    :read(read) => read.is_checked and read.asks_again(earlier)
     :too_deep(call) => call.may_check(earlier)
     else => false
   }
+}
+
+// Whether a test of this would be a second check.
+pub fn Read.asks_again(self, earlier: Read) -> Bool {
+  claim result == is_asked_again(self, earlier)
+
+  @repeats(earlier)
+    and not (earlier.is_size and @asks_for_key(earlier))
+    and (@question is not :update or earlier.question is not :value)
+    and (not earlier.may_find_none or earlier.is_size or @alias == earlier.alias)
 }
 
 fn Read.asks_for_key(self, container: Read) -> Bool {
@@ -289,7 +295,7 @@ pub fn Task.reliance(self, action: StepId, read_id: StepId) -> Reliance? {
   if @involves_holder(step, read_id, read) { :acts } else { none }
 }
 
-fn Read.reaches_into(self, earlier: Read) -> Bool {
+pub fn Read.reaches_into(self, earlier: Read) -> Bool {
   @repeats(earlier)
     and not @is_probe
     and (@place.path.size > earlier.place.path.size or earlier.is_probe)

@@ -45,13 +45,15 @@ spec fn is_by_another_name(later: Read, earlier: Read) -> Bool {
   earlier.may_find_none and not earlier.is_size and later.alias != earlier.alias
 }
 
+spec fn is_asked_again(later: Read, earlier: Read) -> Bool {
+  is_read_again(later, earlier)
+    and not is_key_after_size(later, earlier)
+    and not is_update_after_value(later, earlier)
+    and not is_by_another_name(later, earlier)
+}
+
 pub spec fn is_second_check(step: Step, earlier: Read) -> Bool {
-  (step.event is :read(later)
-      and later.is_checked
-      and is_read_again(later, earlier)
-      and not is_key_after_size(later, earlier)
-      and not is_update_after_value(later, earlier)
-      and not is_by_another_name(later, earlier))
+  (step.event is :read(later) and later.is_checked and is_asked_again(later, earlier))
     or (step.event is :too_deep(call) and is_checked_below(call, earlier))
 }
 

@@ -3,7 +3,7 @@ import ./field { Field }
 import ./late_checks
 import ./lock { Lock }
 import ./objects { Objects }
-import ./task { Event, ObjectId, Site, Step, StepId, Write }
+import ./task { Event, ObjectId, Read, Site, Step, StepId, Write }
 
 pub type ValueId = Size
 pub type Variable = Size
@@ -26,11 +26,16 @@ pub type Checker =
   | helper
   | distant_helper  // Only a write of the field that it checked relies on this one.
 
+// A read that an `if` tested, whose branch then paused. That branch still relies on it once it has
+// joined the other, though only to write the field or look inside it.
+pub data Wait { read: StepId, is_remote: Bool }
+
 // What's known at a point in the code, however it was reached.
 pub data Flow {
   ends: List<StepId> = [],  // the steps that may have come last, or none if nothing gets here
   variables: Map<Variable, ValueId> = Map(),
   guards: List<Guard> = [],
+  waits: List<Wait> = [],  // on any of the ways here
   locks: List<Lock> = [],
   renewed: List<ObjectId> = [],  // the new locks that this run has stored, and their places
   stacked: List<Size> = [],      // what may be on exit stacks, by the walk's numbers
@@ -51,7 +56,12 @@ pub type Trace {
 }
 
 // These become reads at the end, since a loop adds to a value's parents after it's been used.
-data Sources { guards: List<Guard> = [], inputs: List<ValueId> = [], concern: Concern = :all }
+data Sources {
+  guards: List<Guard> = [],
+  waits: List<Wait> = [],
+  inputs: List<ValueId> = [],
+  concern: Concern = :all,
+}
 
 // Which reads a step can rely on. An outcome is how a future has ended.
 pub type Concern = all | outcomes | not_outcomes | nothing
@@ -98,7 +108,7 @@ pub fn Trace.add(
 
   id = @steps.size
   @steps.push(Step { event, site })
-  @sources.push(Sources { guards: @flow.guards, inputs })
+  @sources.push(Sources { guards: @flow.guards, waits: @flow.waits, inputs })
   for end in @flow.ends { @steps[end].next.push(id) }
   if not @flow.is_dead() { @flow.ends = [id] }
   id
@@ -165,7 +175,10 @@ fn Trace.mark_used(edit self, reads: [StepId]) {
 
 // Whether the code got here by a check of this value's object, and has paused since.
 pub fn Trace.may_be_stale(self, value: ValueId) -> Bool {
-  @flow.guards.any(guard => {
+  is_waited_on = @flow.waits.any(
+    wait => @steps[wait.read].event is :read(read) and read.place.path.last() == @object(value)
+  )
+  is_waited_on or @flow.guards.any(guard => {
     check = @checks[guard.check]
     not @reads_of(@object(value), check.condition).is_empty()
       and @steps[check.step..].any(step => step.event is :pause(_))
@@ -244,6 +257,61 @@ pub fn Trace.split(edit self, condition: ValueId) -> Flow {
   otherwise
 }
 
+// Ends a branch of the check, whose steps are those from `first` on.
+pub fn Trace.note_waits(edit self, check: Size, first: StepId) {
+  if @flow.is_dead() or not @steps[first..].any(step => step.event is :pause(_)) { return }
+
+  plain = @reads_behind([@checks[check].condition], even_remotely: false)
+  for id in copy @checks[check].reads {
+    :read(read) = copy @steps[id].event else panic("a check has reads")
+    if not @may_end_stale(first, read, @tests_again(check, read)) { continue }
+
+    // An earlier wait on the same fact has nothing to add.
+    @flow.waits = @flow.waits.filter(wait => @steps[wait.read].event != @steps[id].event)
+    @flow.waits.push(Wait { read: id, is_remote: not plain.has(id) })
+  }
+}
+
+// The steps at which the checks since this one test the fact again, as it is then.
+fn Trace.tests_again(self, since: Size, fact: Read) -> List<StepId> {
+  @checks[since + 1..].filter_map(check => {
+    is_again = check.reads.any(
+      id => @steps[id].event is :read(read)
+        and read.asks_again(fact)
+        and not @steps[id..check.step].any(step => step.event is :pause(_))
+    )
+    if is_again { check.step } else { none }
+  })
+}
+
+// Whether some way from step `first` gets here with a pause since the last of the tests, and
+// doesn't settle the read.
+fn Trace.may_end_stale(self, first: StepId, read: Read, tests: [StepId]) -> Bool {
+  var seen = Set.of([(first, false)]), done = 0
+  while done < seen.size {
+    (id, was_stale) = seen.key_at(done)
+    done += 1
+
+    step = @steps[id]
+    if step.settles(read) { continue }
+    is_stale = step.event is :pause(_) or (was_stale and not tests.has(id))
+    if is_stale and @flow.ends.has(id) { return true }
+    seen.extend(step.next.map(next => (next, is_stale)))
+  }
+
+  false
+}
+
+// The reads that this one relies on for having been waited on.
+fn Trace.waits_looked_into(self, id: StepId) -> List<StepId> {
+  :read(later) = @steps[id].event else return []
+  @sources[id].waits.filter_map(wait => {
+    :read(read) = @steps[wait.read].event else panic("a wait has a read")
+    is_inside = later.reaches_into(read) or @steps[id].only_uses(read)
+    if is_inside and not wait.is_remote { wait.read } else { none }
+  })
+}
+
 pub fn Trace.join(edit self, take other: Flow) {
   @flow = @merged(replace(edit @flow, Flow {}), other)
 }
@@ -284,6 +352,7 @@ pub fn Trace.merged(edit self, take a: Flow, take b: Flow) -> Flow {
   }
 
   for end in b.ends { a.ends.push_unique(end) }
+  if a.waits != b.waits { a.waits = Set.of(a.waits + b.waits).into_list() }
   a.locks.retain(lock => b.locks.has(lock))
   for id in b.stacked { a.stacked.push_unique(id) }
   a.renewed.retain(id => b.renewed.has(id))
@@ -479,11 +548,16 @@ pub fn Trace.finish(edit self, is_first: Bool = false) -> List<Step> {
     if @steps[id].event is :junction | :pause(_) | :too_deep(_) { continue }
 
     guards = sources.guards
-      .filter(guard => not guard.is_distant())
-      .flat_map(guard => plainly_checked[guard.check])
+        .filter(guard => not guard.is_distant())
+        .flat_map(guard => plainly_checked[guard.check])
+      + @waits_looked_into(id)
     inputs = @reads_behind(sources.inputs, even_remotely: false)
-    @steps[id].guards =
-      @sources_of(id, guards, () => sources.guards.flat_map(guard => checked[guard.check]))
+    @steps[id].guards = @sources_of(
+      id,
+      guards,
+      () => sources.guards.flat_map(guard => checked[guard.check])
+        + sources.waits.map(wait => wait.read),
+    )
     @steps[id].inputs = @sources_of(id, inputs, () => @reads_behind(sources.inputs))
   }
 

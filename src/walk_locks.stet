@@ -211,13 +211,21 @@ fn Walker.lock_method(
     "release" | "__aexit__" | "__exit__" => @let_go(lock)
     "wait" | "wait_for" if use is :awaited => {
       @wait_on(at, lock)
-      if arguments is [predicate] and @kind(@reach(predicate.value).object) is :defined(function) {
-        _ = @trace.split(@follow(at, function, []))
-      }
+      @test_predicate(at, arguments)
     }
     "locked" | "notify" | "notify_all" => {}
     else => return none
   }
 
   @constant("True")
+}
+
+// A condition's wait_for returns only once its predicate is true.
+fn Walker.test_predicate(edit self, at: ExprId, arguments: [Argument]) {
+  [predicate] = arguments else return
+  if @expr(predicate.value).form is :attribute(_, _) {
+    _ = @trace.split(@call(at, predicate.value, [], :plain))
+  } else if @kind(@reach(predicate.value).object) is :defined(function) {
+    _ = @trace.split(@follow(at, function, []))
+  }
 }

@@ -85,11 +85,17 @@ fn Walker.assign_to(edit self, target: ExprId, value: ValueId) {
 fn Walker.branch(edit self, condition: ExprId, if_true: BlockId, if_false: BlockId) {
   otherwise = @trace.split(@inspect(condition))
   (check, departed) = (@trace.check_count() - 1, @departures.size)
-  @block(if_true)
+  @arm(check, if_true)
   first = replace(edit @trace.flow, otherwise)
-  @block(if_false)
+  @arm(check, if_false)
   if @departures[departed..].has(:raised) { @refusals.push(check) }
   @join_since(departed, first)
+}
+
+fn Walker.arm(edit self, check: Size, block: BlockId) {
+  first = @trace.steps.size
+  @block(block)
+  @trace.note_waits(check, first)
 }
 
 fn Walker.raise(edit self, operands: [ExprId]) {

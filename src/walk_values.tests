@@ -22,10 +22,11 @@ test "each way of writing a condition lets through just what an `if` does" {
     "if not CHECK and STEP: pass",
   )
 
+  // Only the branch of a statement is relied on by what comes after it.
   (step, after, races) = each(
     ("await _claim(parcel)", "pass", true),
     ("await _claim_if_free(parcel)", "pass", false),
-    ("await plan()", "parcel.courier = 1", false),
+    ("await plan()", "parcel.courier = 1", form.ends_with(": STEP")),
   )
 
   expect is_reported("""

@@ -1873,3 +1873,37 @@ test "an action after an if counts if the branch paused" with scenarios {
 
   expect_output(code, 1, stdout)
 }
+
+test "a helper checks again at the start of a try" with scenarios {
+  code = """
+    def is_free(parcel):
+        return parcel.courier is None
+    def ensure_no_van(parcel):
+        if parcel.van is not None:
+            raise ValueError("taken")
+    async def dispatch(parcel, courier):
+        if not is_free(parcel):
+            return
+        await plan_route(parcel)
+        try:
+            if not is_free(parcel):
+                return
+            notify(courier)
+        except OSError:
+            pass
+        parcel.courier = courier
+    async def load(parcel, van):
+        ensure_no_van(parcel)
+        await plan_route(parcel)
+        try:
+            ensure_no_van(parcel)
+            notify(van)
+        except OSError:
+            pass
+        parcel.van = van
+    """
+
+  stdout = "No stale checks in 1 file.\n"
+
+  expect_output(code, 0, stdout)
+}

@@ -40,7 +40,7 @@ None.
 - Where a class has its own `__contains__`, its `__getitem__`, `__setitem__` and `__delitem__` are followed too, unless they pass the work to a base that wasn't read. An object of unknown class has its `in` followed only if the task also calls a method on it that just that class has.
 - Awaiting a coroutine that has no pause of its own counts as a pause, since it's often a stub. It doesn't if that coroutine writes shared data and no subclass overrides it.
 - A function under `@contextmanager` or `@asynccontextmanager` runs up to its yield before the body of the `with`, and the rest runs after it. On an exit stack, the rest runs when that's closed. Each half of an async one is a pause as an await is, but just letting go of a lock isn't.
-- `contextlib.suppress` may catch whatever its body raises, as `except` may. No other manager that wasn't read catches anything.
+- `contextlib.suppress` catches what its body raises, as `except` does. No other manager that wasn't read catches anything.
 - A coroutine that's called and not awaited is a task, and holds none of its starter's locks. It overlaps itself if it's started twice, in a loop, or by a task that overlaps itself.
 - A module's own code, a top-level `main` and whatever calls `asyncio.run` run once. What the first two write before they first pause competes with nothing, and nor does what a constructor assigns to its self.
 - A method that's started in one place, by `__init__`, `start` or `__aenter__` or with its handle kept in an attribute, is taken to run once for each object. Two such runs race over a field only if one of them reads or writes it in another object.
@@ -66,7 +66,9 @@ None.
 - A caught lookup whose value is written back untested, as by `-=`, checks again only what asked whether the item's there: `in`, `get(key) is None` or another caught lookup. Any other caught lookup is a second check as any test is.
 - The same call with the same arguments is taken to give the same object, and so are two loops over one container.
 - `self.reply.done()` reads two facts: which future that is, and whether it has ended. Only `done()` or `cancelled()` checks the second again, and a task that ends or replaces the future has settled it. No `cancel()` relies on it.
-- A helper that raises on a failed check guards the rest of its caller. Further up, or if the helper can return before the check, only a write of the field relies on it. One whose exception is caught and ignored guards nothing after the `try`.
+- A helper that raises on a failed check guards the rest of its caller. Further up, or if the helper can return before the check, only a write of the field relies on it. One whose exception is caught and ignored guards nothing after the `try`, and isn't a second check on the way to that handler.
+- In a `try` or under `suppress`, a pause or a call may raise anything. A helper that checks, or whose answer is tested there, doesn't raise before its check, or before the checks that come straight after it.
+- A `raise` or an `assert` goes only to the handlers that may catch it, by the classes that were read and Python's own. A class that wasn't read is caught by its own name, by `Exception`, and by any other class of its package. If the code doesn't show which class is raised or caught, it may be any.
 - Aborting isn't an action, just as raising isn't. A method that only aborts can be abstract, as one that only raises can.
 - A task that writes the field itself has settled its check, and what it does afterwards isn't reported.
 

@@ -102,6 +102,7 @@ The limits are:
 - **Uses.** Awaiting what was checked, entering it by `with` or looping over it counts as looking inside it, when the competing write replaces the field itself.
 - **Locks** taken by `with`, by `acquire()`, through an exit stack, by a class's `__aenter__`, by a caller or by a decorator's wrapper.
 - **Guards that abort.** A bare `abort(...)` that isn't defined in the files read, `flask.abort`, `quart.abort` and `sys.exit` end the path as `raise` does. Other unread calls, such as `transport.abort()`, return.
+- **Helpers in a `try`.** A helper's check counts there as it would if it were written out, unless a handler catches something that the helper raises, and goes on.
 - **Futures.** `set_result`, `set_exception` and `cancel` write what `done()` and `cancelled()` check, and nothing else. A late `cancel()` is harmless, and isn't reported.
 - **Sizes.** Asking for one key is no second check of a container's `len`.
 - **Updates.** Where a KeyError is caught, the lookup in `stock[sku] -= 1` and the like is a second check of `sku in stock`, but not of the item's value.
@@ -115,6 +116,7 @@ It can also lose track of an object that has two names:
 
 It also misses a race where:
 - The second check's answer is ignored, or that check only tests an item of what was checked, as a loop with an `if` does.
+- A helper's exception is ignored by a handler for one of its bases, and that's in a library that wasn't read.
 - A guard leaves by any other call that wasn't read, or the code goes on because an unread manager other than `suppress` caught an exception.
 - Code that wasn't read changes an object, by any method but a container's or a future's.
 - The class of what's after `in` isn't shown, so that its `__contains__` can't be followed.
@@ -204,7 +206,7 @@ A race is plain if its action comes later in the code than its read, the read is
 **The exit code** is the one given above, for the number of findings that are told and whether anything was noted as unread. Counting and noting those are only tested.
 
 ## What's only tested
-- Turning Python into those graphs, which includes working out tasks, shared objects, second names, cached functions, futures, guards that abort, locks and what picks them, and what's checked below a call that's too deep to follow.
+- Turning Python into those graphs, which includes working out tasks, shared objects, second names, cached functions, futures, guards that abort, which handlers catch what, locks and what picks them, and what's checked below a call that's too deep to follow.
 - That the search finds the races that aren't plain, and never proposes one that fails the check. It's compared with trying every path, pause and write, among up to seven tasks.
 - That the whole program reports what really races, and that a story's four lines are those of a run that does. Generated pairs of tasks are really run for that: 4,000 with different data, checks and actions in test/interleavings.py, and 5,000 that pick their locks in different ways in test/locks.py. Those ask for at least one story from a pair that races, and not for all of them.
 - Which of several actions, pauses or writes a story names.

@@ -423,7 +423,7 @@ pub fn Kinds.of_meaning(self, meaning: Meaning) -> Kind {
   }
 }
 
-fn Kinds.of_expr(self, id: ScopeId, expr: ExprId) -> Kind {
+pub fn Kinds.of_expr(self, id: ScopeId, expr: ExprId) -> Kind {
   match @project.source_of(id).exprs[expr].form {
     :variable(name) => @of_meaning(@project.lookup(id, name))
     :attribute(owner, name) => match @of_expr(id, owner) {

@@ -6,8 +6,8 @@ import tokenize
 import warnings
 
 from stet import (
-    Argument, Attempt, Binding, Bound, Clause, Comment, Context, Entry, Expr, Form, Import,
-    Parameter, Scope, ScopeKind, Source, Statement, Unparsable,
+    Argument, Attempt, Binding, Bound, Clause, Comment, Context, Entry, Expr, Form, Handler,
+    Import, Parameter, Scope, ScopeKind, Source, Statement, Unparsable,
 )
 
 # The source's own warnings, such as one for a bad escape, are no business of ours.
@@ -181,7 +181,8 @@ class Converter:
             case ast.If(test, body, otherwise):
                 return [Statement.branch(self.expr(test), self.block(body), self.block(otherwise))]
             case ast.Assert(test):
-                return [Statement.branch(self.expr(test), self.add_block(), self.add_block(Statement.raises([])))]
+                failure = Statement.raises([self.add_expr(node, Form.variable("AssertionError"))])
+                return [Statement.branch(self.expr(test), self.add_block(), self.add_block(failure))]
             case ast.Match(subject, cases):
                 return self.match_statement(subject, cases)
             case ast.While(test, body, otherwise):
@@ -200,7 +201,9 @@ class Converter:
                 for handler in handlers:
                     if handler.name:
                         self.bind(handler.name)
-                caught = [self.block(handler.body) for handler in handlers]
+                caught = [
+                    Handler(self.exprs(getattr(each.type, "elts", [each.type])), self.block(each.body)) for each in handlers
+                ]
                 is_probing = any(map(catches_missing, handlers))
                 attempt = Attempt(self.block(body), caught, is_probing, self.block(otherwise), self.block(cleanup))
                 return [Statement.attempt(attempt)]

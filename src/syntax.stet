@@ -96,7 +96,7 @@ pub type Statement =
   | context(Context, BlockId)
   | attempt(Attempt)
   | returns(ExprId)
-  | raises(List<ExprId>)
+  | raises(List<ExprId>)  // the error and its cause, as far as they're given
   | breaks
   | continues
 
@@ -109,7 +109,8 @@ pub fn Source.assigned_in(self, block: BlockId) -> List<Text> {
       :branch(_, a, b) | :while_loop(_, a, b) => ([], [a, b])
       :for_loop(clause, a, b) => ([clause.target], [a, b])
       :context(context, body) => ([context.target].filter_map(each => each), [body])
-      :attempt(each) => ([], each.handlers + [each.body, each.otherwise, each.cleanup])
+      :attempt(each) =>
+        ([], each.handlers.map(handler => handler.body) + [each.body, each.otherwise, each.cleanup])
       :evaluate(_) | :delete(_) | :returns(_) | :raises(_) | :breaks | :continues => ([], [])
     }
 
@@ -129,8 +130,10 @@ pub data Context { manager: ExprId, target: ExprId?, is_async: Bool }
 
 pub data Attempt {
   body: BlockId,
-  handlers: List<BlockId>,
+  handlers: List<Handler>,
   catches_missing: Bool,  // whether a handler names KeyError or the like
   otherwise: BlockId,
   cleanup: BlockId,
 }
+
+pub data Handler { errors: List<ExprId>, body: BlockId }  // A bare except names no errors.

@@ -114,6 +114,10 @@ pub fn Trace.add(
   id
 }
 
+pub fn Trace.add_junction(edit self) -> StepId {
+  @add(:junction, copy @steps[@steps.size - 1].site)
+}
+
 pub fn Trace.add_wait(edit self, take site: Site) {
   id = @add(:pause(@flow.locks), site)
   @steps[id].is_in_decorator = true
@@ -207,7 +211,7 @@ pub fn Trace.has_checked(self, write: Write) -> Bool {
 // Records that the code tests a value. Returns the check's number, for a Guard.
 pub fn Trace.check(edit self, condition: ValueId) -> ignorable Size {
   verdict = @value(@object(condition), [condition])
-  step = @add(:junction, copy @steps[@steps.size - 1].site)
+  step = @add_junction()
   @checks.push(Check { step, condition, reads: @reads_behind([condition]), verdict })
   @checks.size - 1
 }
@@ -247,6 +251,19 @@ pub fn Trace.checked_fields(self) -> Set<Field> {
 }
 
 pub fn Trace.check_count(self) -> Size { @checks.size }
+
+pub fn Trace.reads_tested_since(self, first_check: Size) -> Set<StepId> {
+  Set.of(@checks[first_check..].flat_map(check => copy check.reads))
+}
+
+// The last test that follows this step with nothing but reads and tests between.
+pub fn Trace.last_test_after(self, start: StepId) -> StepId? {
+  quiet = @steps[start + 1..].find_where(step => step.event is not :read(_) | :junction)
+    else @steps.size - start - 1
+  before = @checks.partition_point(check => check.step <= start + quiet)
+  test = (try @checks[..before].last()).step
+  if test > start { test } else { none }
+}
 
 // Goes on where the condition is true, and returns the flow where it's false.
 pub fn Trace.split(edit self, condition: ValueId) -> Flow {

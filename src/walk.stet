@@ -1,5 +1,6 @@
 // Walks the Python code that one task runs, and turns it into that task's steps.
 part walk_statements
+part walk_errors
 part walk_values
 part walk_places
 part walk_containers
@@ -15,6 +16,7 @@ part walk_managers
 part walk_starts
 part walk_decorators
 
+import ./errors { Error, catch_of, error_in, surest }
 import ./field { Field, Owner }
 import ./kinds { Kind, Kinds, Route, clearest, is_given_a_lock }
 import ./lock { Lock }
@@ -23,7 +25,9 @@ import ./objects {
 }
 import ./project { Meaning, Project, ScopeId }
 import ./survey { Setting, Survey }
-import ./syntax { Argument, Attempt, Binding, BlockId, Clause, Context, Expr, ExprId, Statement }
+import ./syntax {
+  Argument, Attempt, Binding, BlockId, Clause, Context, Expr, ExprId, Handler, Statement,
+}
 import ./task { Cell, DeepCall, Event, ObjectId, Read, Site, Step, StepId, Write }
 import ./trace { Flow, Guard, LoopHead, Trace, ValueId, Variable }
 
@@ -58,6 +62,8 @@ type Walker {
   too_deep: Set<ScopeId> = Set(),
   work: Int = 0,
   open_tries: Size = 0,
+  escapes: List<Escape> = [],
+  tried_calls: List<TriedCall> = [],
   is_probing: Bool = false,  // whether a missing item would be caught
   hints: Hints = Map(),
   askings: List<Asking> = [],

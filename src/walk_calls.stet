@@ -5,7 +5,8 @@ type Use = plain | awaited | entered
 
 fn Walker.call(edit self, at: ExprId, callee: ExprId, arguments: [Argument], use: Use) -> ValueId {
   if @kinds.ends_path(@scope(), callee) {
-    @raise(arguments.map(argument => argument.value))
+    error = if @spell(callee).ends_with("exit") { "SystemExit" } else { "HTTPException" }
+    @raise(arguments.map(argument => argument.value), Error.unread([error]))
     return @constant("None")
   }
 

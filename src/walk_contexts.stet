@@ -10,8 +10,14 @@ fn Walker.context(edit self, context: Context, body: BlockId) {
   tries = if cleanup.may_catch() { 1 } else { 0 }
   @open_tries += tries
   outer = replace(edit @jumps, Map())
+  watch = @watch()
   @block(body)
   @open_tries -= tries
+  uncaught = if cleanup.may_catch() {
+    @catch_in_context(context.manager, cleanup, watch)
+  } else {
+    Flow {}
+  }
 
   // Code that's there to be suppressed can raise, even if it has no call and no pause.
   has_no_way_out =
@@ -20,6 +26,7 @@ fn Walker.context(edit self, context: Context, body: BlockId) {
 
   @postpone(suspended, :cleanup(cleanup))
   @leave(outer, cleanup)
+  if not uncaught.is_dead() { @send(:raised, uncaught) }
 }
 
 // A manager that has been worked out. One that's a function has run up to its yield.

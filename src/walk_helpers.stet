@@ -205,9 +205,10 @@ fn Walker.follow(edit self, at: ExprId, function: ScopeId, passed: Passed) -> Va
   }
 
   (acting, pausing) = (@add(:junction, at, values), @add(:junction, at))
-  (locks, checks) = (copy @trace.flow.locks, @trace.check_count())
+  (locks, watch) = (copy @trace.flow.locks, @watch())
   @may_raise()
   result = @run(function, :called(passed))
+  @note_tried_call(pausing, watch)
 
   // A function that does nothing to shared data may stand for one that isn't written yet, or that
   // works outside the program. Such a one still acts if it has no answer, and pauses if it's
@@ -216,7 +217,7 @@ fn Walker.follow(edit self, at: ExprId, function: ScopeId, passed: Passed) -> Va
   writes = inside.any(step => step.event is :write(_))
   acts = writes or inside.any(step => step.event is :call(_))
   pauses = inside.any(step => step.event is :pause(_))
-  decides = @trace.check_count() > checks
+  decides = @trace.check_count() > watch.checks
   has_answer = @trace.objects.get(@trace.object(result)).literal is none
   if not acts
       and not decides

@@ -33,7 +33,7 @@ fn Walker.statement(edit self, statement: Statement) {
       @bind("return", @evaluate(expr))
       @jump(:returned)
     }
-    :raises(exprs) => @raise(exprs)
+    :raises(exprs) => @raise(exprs, exprs.first().map(expr => @error(expr)))
     :while_loop(condition, body, otherwise) => {
       head = @open_loop(condition, body)
       is_endless = @expr(condition).form is :constant("True" | "1")
@@ -98,8 +98,10 @@ fn Walker.arm(edit self, check: Size, block: BlockId) {
   @trace.note_waits(check, first)
 }
 
-fn Walker.raise(edit self, operands: [ExprId]) {
+// With no error, this raises again what was caught.
+fn Walker.raise(edit self, operands: [ExprId], error: Error?) {
   for expr in operands { _ = @evaluate(expr) }
+  if error is some(new) { @note_escape(new) }
   @refuse_by_last_check()
   @jump(:raised)
 }
@@ -192,29 +194,40 @@ fn Walker.attempt(edit self, attempt: Attempt, resumed: Resumption? = none) {
   outer = replace(edit @jumps, Map())
   before = copy @trace.flow
   (refused, suspended, first_departure) = (@refusals.size, @suspended.size, @departures.size)
+  watch = @watch()
   @open_tries += 1
   was_probing = replace(edit @is_probing, attempt.catches_missing)
   if resumed is some(rest) { @go_on(rest) } else { @block(attempt.body) }
   @is_probing = was_probing
   @postpone(suspended, :attempt(attempt))
   suspended_in_body = @suspended.size
+  @check_before_raising(watch)
 
   // The handlers may not catch it, so the exception goes on outward too.
   raised = @jumps.get(:raised) else if suspended_in_body > suspended { Flow {} } else { before }
+  thrown = copy @escapes[watch.escapes..]
+  catches = attempt.handlers.map(handler => @catch(handler.errors, watch))
+  if @jumps.has(:raised) {
+    @send(:raised, narrowed(@land(:raised), thrown, @escapes[watch.escapes..]))
+  }
+
   tried = @refusals.size
   @block(attempt.otherwise)
   var is_caught = false
-  for handler in attempt.handlers {
-    (others, departed) = (replace(edit @trace.flow, copy raised), @departures.size)
-    @block(handler)
-    if not @trace.flow.is_dead() or @departures[departed..].any(jump => jump is not :raised) {
-      is_caught = true
-    }
+  for at, handler in attempt.handlers {
+    (others, departed) = (replace(edit @trace.flow, Flow {}), @departures.size)
+    @enter_handler(handler, narrowed(raised, thrown, catches[at]), catches[at])
+    @block(handler.body)
+    is_unrelated = not thrown.is_empty() and catches[at].is_empty()
+    goes_on = not @trace.flow.is_dead() or @departures[departed..].any(jump => jump is not :raised)
+    if goes_on and not is_unrelated { is_caught = true }
 
-    // An exception may have been caught, but getting here still depends on a check that returns.
+    // An exception may have been caught, but getting here still depends on a check that returns, or
+    // that raises something else.
     has_left = @departures[first_departure..].any(jump => jump is not :raised)
     own = (others.guards + copy @trace.flow.guards).filter(
-      guard => has_left and guard.checker is :this_function
+      guard => (has_left and guard.checker is :this_function)
+        or (is_unrelated and @refusals[refused..tried].has(guard.check))
     )
     @trace.join(others)
     for guard in own { @trace.flow.guards.push_unique(guard) }

@@ -1907,3 +1907,45 @@ test "a helper checks again at the start of a try" with scenarios {
 
   expect_output(code, 0, stdout)
 }
+
+test "a search loop checks its container" with scenarios {
+  code = """
+    users = []
+    teams = []
+    async def register(name):
+        for user in users:
+            if user.name == name:
+                raise ValueError("taken")
+        await save(name)
+        users.append(User(name))
+    async def found(name):
+        for team in teams:
+            if team.name == name:
+                return
+        await save(name)
+        for team in teams:
+            if team.name == name:
+                return
+        teams.append(Team(name))
+    """
+
+  stdout = """
+    app.py:4: users may be stale by line 8
+
+      Task A: register                    | Task B: register, a second run
+      ------------------------------------+-------------------------------
+      1. checks users (line 4)            |
+           for user in users:             |
+      2. pauses (line 7)                  |
+           await save(name)               |
+                                          | 3. writes users (line 8)
+                                          |      users.append(User(name))
+      4. writes, trusting step 1 (line 8) |
+           users.append(User(name))       |
+
+    1 stale check in 1 file.
+
+    """
+
+  expect_output(code, 1, stdout)
+}

@@ -96,6 +96,7 @@ The limits are:
 - **Mixins.** Two classes share their fields when some class inherits from both. A common parent isn't enough.
 - **Second names.** An attribute that's only ever assigned None or one global is that global, as after `self.pending = JOBS`.
 - **Cached functions.** One under `@cache` or `@lru_cache` gives every task the same object for the same arguments, so that's shared as a global is.
+- **Search loops.** A `for` that tests its items, and on a match raises, returns, breaks or sets a flag, checks its container as `any(...)` does, as a second check too. Step 1 is the `for` line. Other loops aren't checks.
 - **Pauses** at `await`, `async for`, `async with` and an async generator's `yield`.
 - **Actions** that write the field or look inside it, or that a check lets through. A value that's read, kept over a pause and written back counts too.
 - **Actions after an `if`.** A write of the checked field or a look inside it counts there, just as it would at the end of the branch that paused. Other calls there aren't actions.
@@ -115,7 +116,7 @@ It can also lose track of an object that has two names:
 - It reports a second check that gets to the object another way, as `all(van.free for van in (a, b))` does.
 
 It also misses a race where:
-- The second check's answer is ignored, or that check only tests an item of what was checked, as a loop with an `if` does.
+- The second check's answer is ignored, or that check only tests an item of what was checked, or searches it for something else.
 - A helper's exception is ignored by a handler for one of its bases, and that's in a library that wasn't read.
 - A guard leaves by any other call that wasn't read, or the code goes on because an unread manager other than `suppress` caught an exception.
 - Code that wasn't read changes an object, by any method but a container's or a future's.

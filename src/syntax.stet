@@ -118,7 +118,7 @@ pub fn Source.assigned_in(self, block: BlockId) -> List<Text> {
   })
 }
 
-fn Source.names_in(self, target: ExprId) -> List<Text> {
+pub fn Source.names_in(self, target: ExprId) -> List<Text> {
   match @exprs[target].form {
     :variable(name) => [name]
     :sequence(parts) => parts.flat_map(part => @names_in(part))

@@ -135,13 +135,30 @@ pub fn Trace.rewrite(edit self, junction: StepId, take event: Event) {
 // A helper's answer is one check of all that it rests on, even where the helper returned early.
 // So this repeats those of its reads that came after step `since`, and after its last pause.
 pub fn Trace.recall(edit self, answer: ValueId, since: StepId) {
+  @repeat_reads(@reads_behind([answer]), since)
+}
+
+// A search is one check of what it reads in its items, even where there were none.
+pub fn Trace.recall_items(edit self, conditions: [ValueId], since: StepId, items: [ObjectId]) {
+  reads = @reads_behind(conditions)
+    .filter(id => @steps[id].event is :read(read) and items.any(item => read.place.path.has(item)))
+  if not reads.is_empty() { @repeat_reads(reads, since - 1) }
+}
+
+fn Trace.repeat_reads(edit self, reads: [StepId], since: StepId) {
   start = since + (@steps[since..].find_last_where(step => step.event is :pause(_)) else 0)
-  for read in @reads_behind([answer]) {
+  for read in reads {
     if read > start {
       again = @add(copy @steps[read].event, copy @steps[read].site)
       @recalled[again] = read
     }
   }
+}
+
+// Whether the value is worked out from any of the objects, or from something inside one.
+pub fn Trace.is_about(self, value: ValueId, objects: [ObjectId]) -> Bool {
+  behind = @objects.behind(@values_behind([value], _ => true).map(each => @object(each)))
+  objects.any(object => behind.has(object))
 }
 
 // The reads that found `object`, on the way to this value.
@@ -251,6 +268,25 @@ pub fn Trace.checked_fields(self) -> Set<Field> {
 }
 
 pub fn Trace.check_count(self) -> Size { @checks.size }
+
+pub fn Trace.condition(self, check: Size) -> ValueId { @checks[check].condition }
+
+// Has a check that was made already test another value too.
+pub fn Trace.widen(edit self, check: Size, value: ValueId) {
+  @values[@condition(check)].parents.push(value)
+  for id in @reads_behind([value]) { @checks[check].reads.push_unique(id) }
+}
+
+// Those that the code got here by and has done nothing since, other than a loop's test.
+pub fn Trace.helpers_last_checks(self) -> List<Size> {
+  last_deed = @steps.find_last_where(step => step.event is not :read(_) | :junction) else 0
+  @flow.guards.filter_map(guard => {
+    check = @checks[guard.check]
+    is_last =
+      guard.checker is not :this_function and not check.is_loop_test and check.step > last_deed
+    if is_last { guard.check } else { none }
+  })
+}
 
 pub fn Trace.reads_tested_since(self, first_check: Size) -> Set<StepId> {
   Set.of(@checks[first_check..].flat_map(check => copy check.reads))

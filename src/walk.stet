@@ -1,5 +1,6 @@
 // Walks the Python code that one task runs, and turns it into that task's steps.
 part walk_statements
+part walk_searches
 part walk_errors
 part walk_values
 part walk_places
@@ -57,6 +58,8 @@ type Walker {
   main: Text? = none,
   is_keeping_result: Bool = false,  // whether the value being worked out goes into an attribute
   open_loops: Size = 0,
+  open_branches: List<Size> = [],  // the checks of the ifs that are being walked
+  searches: List<Search> = [],
   depth_limit: Int,
   deepest: Int = 0,
   too_deep: Set<ScopeId> = Set(),

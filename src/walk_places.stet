@@ -347,6 +347,7 @@ fn Walker.store_variable(edit self, target: ExprId, name: Str, value: ValueId) {
   }
 
   @declare_kind(name, value)
+  @note_flag(name, value)
   @bind(name, value)
   if @project.is_captured(scope, name) {
     reach = @reach_meaning(meaning, name)

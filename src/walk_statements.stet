@@ -30,6 +30,7 @@ fn Walker.statement(edit self, statement: Statement) {
     }
     :branch(condition, if_true, if_false) => @branch(condition, if_true, if_false)
     :returns(expr) => {
+      @note_exit(:returned)
       @bind("return", @evaluate(expr))
       @jump(:returned)
     }
@@ -44,15 +45,20 @@ fn Walker.statement(edit self, statement: Statement) {
     :for_loop(clause, body, otherwise) => {
       items = @inspect(clause.items)
       @trace.note_loop(items)
+      before = copy @trace.flow.variables
       head = @open_loop(clause.items, body)
       if clause.is_async { @pause(clause.items) }
       finished = copy @trace.flow
       @open_loops += 1
       @store(clause.target, @each_of(items))
       @open_loops -= 1
-      @repeat(head, finished, body, otherwise)
+      @open_search(clause.target, items, before)
+      @repeat(head, finished, body, otherwise, is_for: true)
     }
-    :breaks => @jump(:broke)
+    :breaks => {
+      @note_exit(:broke)
+      @jump(:broke)
+    }
     :continues => @jump(:continued)
     :attempt(attempt) => @attempt(attempt)
     :context(context, body) => @context(context, body)
@@ -94,14 +100,20 @@ fn Walker.branch(edit self, condition: ExprId, if_true: BlockId, if_false: Block
 
 fn Walker.arm(edit self, check: Size, block: BlockId) {
   first = @trace.steps.size
+  @open_branches.push(check)
   @block(block)
+  _ = @open_branches.pop()
   @trace.note_waits(check, first)
 }
 
 // With no error, this raises again what was caught.
 fn Walker.raise(edit self, operands: [ExprId], error: Error?) {
   for expr in operands { _ = @evaluate(expr) }
-  if error is some(new) { @note_escape(new) }
+  if error is some(new) {
+    @note_escape(new)
+    @note_exit(:raised)
+  }
+
   @refuse_by_last_check()
   @jump(:raised)
 }
@@ -154,6 +166,7 @@ fn Walker.repeat(
   take finished: Flow,
   body: BlockId,
   otherwise: BlockId,
+  is_for: Bool = false,
 ) {
   (outer_breaks, outer_continues) = (@land(:broke), @land(:continued))
   (departed, suspended) = (@departures.size, @suspended.size)
@@ -181,6 +194,7 @@ fn Walker.repeat(
     for guard in guards { @trace.flow.guards.push_unique(guard) }
   }
 
+  if is_for { @close_search() }
   @block(otherwise)
   @join_since(departed, breaks)
 }

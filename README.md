@@ -124,6 +124,18 @@ It also misses a race where:
 
 NOTES.md has the exact rules.
 
+## Methods of one name
+Where an object's class isn't shown, and up to eight classes have a method or property of that name, using it checks all that any of them checks. That goes for second checks too. So if `Parcel` and `Van` each have an `is_free`, `parcel.is_free()` checks both the courier and the driver.
+
+The limits are:
+- With nine or more such classes, it checks nothing. A class that only inherits the method doesn't count.
+- Nor does it for a name that containers, strings, files or locks commonly have, such as `get`, `pop`, `read` or `close`.
+- Safe code can be reported for another class's field, which the task doesn't check again.
+- A race is missed if only another class's method checks the fact again, or if the method does so on only some paths.
+- Inside such a method, a first check is found through about 300 statements of helpers and two more such uses, with no message if there are more. A second check counts however deep it is.
+
+Annotating the parameter shows the class, and lifts these limits.
+
 ## Which lock protects what
 A lock protects only when both tasks hold that very lock. Code can't always show which lock a task gets, so the rule is:
 
@@ -207,7 +219,7 @@ A race is plain if its action comes later in the code than its read, the read is
 **The exit code** is the one given above, for the number of findings that are told and whether anything was noted as unread. Counting and noting those are only tested.
 
 ## What's only tested
-- Turning Python into those graphs, which includes working out tasks, shared objects, second names, cached functions, futures, guards that abort, which handlers catch what, locks and what picks them, and what's checked below a call that's too deep to follow.
+- Turning Python into those graphs, which includes working out tasks, shared objects, second names, cached functions, futures, guards that abort, which handlers catch what, search loops, methods of one name, locks and what picks them, and what's checked below a call that's too deep to follow.
 - That the search finds the races that aren't plain, and never proposes one that fails the check. It's compared with trying every path, pause and write, among up to seven tasks.
 - That the whole program reports what really races, and that a story's four lines are those of a run that does. Generated pairs of tasks are really run for that: 4,000 with different data, checks and actions in test/interleavings.py, and 5,000 that pick their locks in different ways in test/locks.py. Those ask for at least one story from a pair that races, and not for all of them.
 - Which of several actions, pauses or writes a story names.

@@ -4,11 +4,12 @@ import ./field { Field }
 import ./kinds { Kinds }
 import ./project { Project, ScopeId }
 import ./task { Step }
-import ./walk { Checks }
+import ./walk { Checks, Digests }
 
 pub data DeepChecks {
   project: read Project,
   kinds: read Kinds,
+  digests: Digests,
   walked: Map<ScopeId, Checks> = Map(),
 }
 
@@ -40,7 +41,7 @@ fn DeepChecks.below(edit self, top: ScopeId, names: Set<Text>) -> List<Field> {
     done += 1
 
     if not @walked.has(function) {
-      @walked[function] = walk.checks_of(@project, @kinds, function)
+      @walked[function] = walk.checks_of(@project, @kinds, edit @digests, function)
     }
 
     functions.add_all(@walked[function].too_deep)

@@ -57,7 +57,7 @@ pub type Kinds {
   passed_in: Map<(ScopeId, Text), Text> = Map(),
   supplies: Map<(ScopeId, Text), Supply> = Map(),
   latches: Map<Text, Set<Latch>> = Map(),  // by the names of the attributes that hold them
-  classes_with: Map<Text, List<ScopeId>> = Map(),  // by the names of their methods
+  definers: Map<Text, List<ScopeId>> = Map(),  // by the names of their methods
   overriders: Map<(ScopeId, Text), List<ScopeId>> = Map(),  // the subclasses that define a method
   assigned: Map<(Assignee, Text), Set<Assigned>> = Map(),
   globals_named: Map<Text, Set<Meaning>> = Map(),  // the containers that some class's attribute is
@@ -114,7 +114,7 @@ fn Kinds.add_class(edit self, class: ScopeId) {
   @lineages[class] = lineage
   for binding in @project.scope(class).bindings {
     if binding.to is :definition(_) {
-      @classes_with.get_or_insert(binding.name, []).push_unique(class)
+      @definers.get_or_insert(binding.name, []).push_unique(class)
       for base in lineage[1..] {
         @overriders.get_or_insert((base, binding.name), []).push_unique(class)
       }
@@ -411,8 +411,8 @@ pub fn Kinds.ends_path(self, id: ScopeId, callee: ExprId) -> Bool {
     and @of_expr(id, callee) is :external(["flask" | "quart", "abort"] | ["sys", "exit"])
 }
 
-pub fn Kinds.only_class_with(self, method: Str) -> ScopeId? {
-  if @classes_with.get(method) is some([class]) { class } else { none }
+pub fn Kinds.classes_with(self, method: Str) -> [ScopeId] {
+  if @definers.get(method) is some(classes) { classes } else { [] }
 }
 
 pub fn Kinds.of_meaning(self, meaning: Meaning) -> Kind {

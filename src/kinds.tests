@@ -37,7 +37,7 @@ test "methods are inherited, and classes that inherit from each other end" {
   (a, b) = (scope_named(project, "A"), scope_named(project, "B"))
   expect kinds.lineage(b) == [b, a]
   expect kinds.methods(kinds.lineage(b), "go") == [scope_named(project, "A.go")]
-  expect kinds.only_class_with("go") == a
+  expect kinds.classes_with("go") == [a]
 }
 
 type Class = Int where 0 <= it < 6

@@ -8,7 +8,7 @@ import ./picks { Picker, Run, RunId }
 import ./project { Project, ScopeId }
 import ./survey { Survey }
 import ./task { Step, Task }
-import ./walk { Launch, Start, Walk, Wrappers }
+import ./walk { Digests, Launch, Start, Walk, Wrappers }
 
 pub data Schedule {
   tasks: List<Task>,
@@ -23,6 +23,7 @@ type Planner {
   project: read Project,
   kinds: read Kinds,
   wrappers: Wrappers,
+  digests: Digests = Map(),
   walks: Map<Launch, Walk> = Map(),
   running: Map<Launch, Causes> = Map(),
   launch_counts: Map<ScopeId, Int> = Map(),
@@ -45,7 +46,7 @@ pub fn schedule_of(project: Project) -> Schedule {
   for _, walked in planner.walks { survey.add(walked.survey) }
   var picker = Picker(project, kinds, survey, runs)
 
-  var deep = DeepChecks { project, kinds }
+  var deep = DeepChecks { project, kinds, digests: replace(edit planner.digests, Digests()) }
   var schedule = Schedule { tasks: [], shallow: [] }
   for launch, causes in planner.running {
     run = planner.position(launch)
@@ -101,7 +102,7 @@ fn Planner.find_tasks(edit self) {
 
 fn Planner.walk(edit self, launch: Launch) {
   if not @walks.has(launch) {
-    @walks[launch] = walk.walk(@project, @kinds, @wrappers, launch)
+    @walks[launch] = walk.walk(@project, @kinds, @wrappers, edit @digests, launch)
   }
 }
 
@@ -206,7 +207,7 @@ fn holds_any(step: Step, labels: Set<Label>) -> Bool {
 
 // Gives their objects to these runs, to those that start them, and to those that assign their
 // variables.
-fn Planner.add_objects(self, edit runs: List<Run>, locking: Set<RunId>) {
+fn Planner.add_objects(edit self, edit runs: List<Run>, locking: Set<RunId>) {
   var assigners = Map<Origin, List<RunId>>()
   for id, run in runs {
     for assignment in run.assignments { assigners.get_or_insert(assignment.variable, []).push(id) }
@@ -217,7 +218,7 @@ fn Planner.add_objects(self, edit runs: List<Run>, locking: Set<RunId>) {
     id = needed.key_at(done)
     done += 1
 
-    objects = walk.objects_of(@project, @kinds, @wrappers, @walks.key_at(id))
+    objects = walk.objects_of(@project, @kinds, @wrappers, edit @digests, @walks.key_at(id))
     needed.extend(runs[id].starts.map(start => start.0))
     for object in 0..objects.count() {
       needed.extend(assigners.swap_remove(objects.origin(object)) else continue)

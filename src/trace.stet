@@ -1,8 +1,10 @@
 // Builds a task's graph as its code is walked, and keeps track of which reads each value came from.
+part trace_glances
+
 import ./field { Field }
 import ./late_checks
 import ./lock { Lock }
-import ./objects { Objects }
+import ./objects { Objects, reached }
 import ./task { Event, ObjectId, Read, Site, Step, StepId, Write }
 
 pub type ValueId = Size
@@ -317,7 +319,7 @@ pub fn Trace.note_waits(edit self, check: Size, first: StepId) {
   plain = @reads_behind([@checks[check].condition], even_remotely: false)
   for id in copy @checks[check].reads {
     :read(read) = copy @steps[id].event else panic("a check has reads")
-    if not @may_end_stale(first, read, @tests_again(check, read)) { continue }
+    if not @may_end_stale(first, read, @tests_again(check + 1, read)) { continue }
 
     // An earlier wait on the same fact has nothing to add.
     @flow.waits = @flow.waits.filter(wait => @steps[wait.read].event != @steps[id].event)
@@ -325,9 +327,9 @@ pub fn Trace.note_waits(edit self, check: Size, first: StepId) {
   }
 }
 
-// The steps at which the checks since this one test the fact again, as it is then.
-fn Trace.tests_again(self, since: Size, fact: Read) -> List<StepId> {
-  @checks[since + 1..].filter_map(check => {
+// The steps at which the checks from `first` on test the fact again, as it is then.
+fn Trace.tests_again(self, first: Size, fact: Read) -> List<StepId> {
+  @checks[first..].filter_map(check => {
     is_again = check.reads.any(
       id => @steps[id].event is :read(read)
         and read.asks_again(fact)
@@ -564,7 +566,7 @@ fn Trace.mark_setup(edit self, is_first: Bool) {
 
   for id in 0..@steps.size {
     if not later.has(id) and edit @steps[id].event is :write(write) {
-      write.is_setup = is_first or write.cell.is_own
+      write.is_setup = write.is_setup or is_first or write.cell.is_own
     }
   }
 }

@@ -10,6 +10,7 @@ part walk_futures
 part walk_locks
 part walk_calls
 part walk_helpers
+part walk_namesakes
 part walk_caches
 part walk_contexts
 part walk_gates
@@ -29,8 +30,8 @@ import ./survey { Setting, Survey }
 import ./syntax {
   Argument, Attempt, Binding, BlockId, Clause, Context, Expr, ExprId, Handler, Statement,
 }
-import ./task { Cell, DeepCall, Event, ObjectId, Read, Site, Step, StepId, Write }
-import ./trace { Flow, Guard, LoopHead, Trace, ValueId, Variable }
+import ./task { Cell, DeepCall, Event, ObjectId, Place, Read, Site, Step, StepId, Write }
+import ./trace { Checker, Flow, Glance, Guard, LoopHead, Trace, ValueId, Variable }
 
 type Walker {
   project: read Project,
@@ -70,6 +71,10 @@ type Walker {
   is_probing: Bool = false,  // whether a missing item would be caught
   hints: Hints = Map(),
   askings: List<Asking> = [],
+  digests: Digests = Map(),
+  namesake_depth: Size? = none,  // or none, if this walk has no need of their checks
+  is_digesting: Bool = false,
+  glanced: List<StepId> = [],  // the reads that namesakes have made
 }
 
 type Jump = returned | raised | broke | continued
@@ -89,8 +94,14 @@ pub data Walk {
 // Of a variable that tasks share.
 pub data Assignment { variable: Origin, value: ObjectId, is_in_loop: Bool }
 
-pub fn walk(project: Project, kinds: Kinds, wrappers: Wrappers, launch: Launch) -> Walk {
-  var (walker, passed) = walked(project, kinds, wrappers, launch)
+pub fn walk(
+  project: Project,
+  kinds: Kinds,
+  wrappers: Wrappers,
+  edit digests: Digests,
+  launch: Launch,
+) -> Walk {
+  var (walker, passed) = walked(project, kinds, wrappers, edit digests, launch)
   this = passed.first_where(((name, _)) => name == kinds.receiver(launch.function))
   steps = walker.trace.finish(is_first: is_program(project, launch.function))
   Walk {
@@ -107,18 +118,36 @@ pub fn walk(project: Project, kinds: Kinds, wrappers: Wrappers, launch: Launch) 
 }
 
 // Walks it again, since all the walks' objects would take too much memory, and few are needed.
-pub fn objects_of(project: Project, kinds: Kinds, wrappers: Wrappers, launch: Launch) -> Objects {
-  (walker, _) = walked(project, kinds, wrappers, launch)
+pub fn objects_of(
+  project: Project,
+  kinds: Kinds,
+  wrappers: Wrappers,
+  edit digests: Digests,
+  launch: Launch,
+) -> Objects {
+  (walker, _) = walked(project, kinds, wrappers, edit digests, launch)
   walker.trace.objects.outline()
 }
 
 // The fields that a function checks, and the functions that were too deep to look for more in.
 pub data Checks { fields: Set<Field>, too_deep: Set<ScopeId> }
 
-pub fn checks_of(project: Project, kinds: Kinds, function: ScopeId) -> Checks {
+pub fn checks_of(
+  project: Project,
+  kinds: Kinds,
+  edit digests: Digests,
+  function: ScopeId,
+) -> Checks {
   no_wrappers = Wrappers()
-  (walker, _) = walked(project, kinds, no_wrappers, Launch { function })
-  Checks { fields: walker.trace.checked_fields(), too_deep: walker.too_deep }
+  (walker, _) =
+    walked(project, kinds, no_wrappers, edit digests, Launch { function }, is_for_checks: true)
+  too_deep = walker.trace.steps.filter_map(step => if step.event is :too_deep(call) {
+    call.function
+  } else {
+    none
+  })
+
+  Checks { fields: walker.trace.checked_fields(), too_deep: Set.of(too_deep) }
 }
 
 fn Walker.new(
@@ -132,7 +161,14 @@ fn Walker.new(
   Walker { project, kinds, wrappers, trace: Trace(start), stack: [scope], depth_limit }
 }
 
-fn walked(project: Project, kinds: Kinds, wrappers: Wrappers, launch: Launch) -> (Walker, Passed) {
+fn walked(
+  project: Project,
+  kinds: Kinds,
+  wrappers: Wrappers,
+  edit digests: Digests,
+  launch: Launch,
+  is_for_checks: Bool = false,
+) -> (Walker, Passed) {
   // Guards are slow to keep, and a plain function needs them only if it runs the event loop.
   var depth_limit = first_depth_limit, hints = Hints()
   var may_pause = project.scope(launch.function).kind is not :function
@@ -140,8 +176,11 @@ fn walked(project: Project, kinds: Kinds, wrappers: Wrappers, launch: Launch) ->
     var walker = Walker(project, kinds, wrappers, launch.function, depth_limit)
     walker.trace.keeps_distant_guards = may_pause
     walker.hints = copy hints
+    if may_pause or is_for_checks { walker.namesake_depth = namesake_depth }
+    swap(edit walker.digests, edit digests)
     passed = walker.receive(launch.arguments)
     walker.enter(passed)
+    swap(edit walker.digests, edit digests)
     if walker.can_pause() and not may_pause {
       may_pause = true
       continue

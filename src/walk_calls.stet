@@ -54,7 +54,9 @@ fn Walker.call(edit self, at: ExprId, callee: ExprId, arguments: [Argument], use
   }
 
   if @future_method(at, receiver, callee, arguments, use) is some(result) { return result }
-  result = @unknown_call(at, @load_with_items(receiver, at), @spell(callee), arguments, use)
+  this = @load_with_items(receiver, at)
+  given = arguments.map(argument => @evaluate(argument.value))
+  result = @call_namesakes(at, this, callee, arguments, given, use)
   if name == "wait_for" and use is :awaited { @test_predicate(at, arguments) }
   if name == "create_future" { @construct(at, :foreign, [], [result]) } else { result }
 }

@@ -36,7 +36,7 @@ fn Walker.future_method(
 
   // Asking a future or canceling it does no harm, even if it has ended meanwhile.
   call = @trace.steps.size
-  result = @opaque_call(at, subject, @spell(callee), given, use)
+  result = @call_namesakes(at, subject, callee, arguments, given, use)
   if not answers { @trace.narrow(call, :not_outcomes) }
   @trace.value(@trace.object(result), reads + [result])
 }

@@ -11,7 +11,9 @@ const first_depth_limit = 50
 const plain_work_limit = 300
 
 fn Walker.can_pause(self) -> Bool {
-  @trial is none and (@project.scope(@stack[0]).kind is not :function or @main is not none)
+  @trial is none
+    and not @is_digesting
+    and (@project.scope(@stack[0]).kind is not :function or @main is not none)
 }
 
 type Passed = List<(Text, ValueId)>  // by the names of the parameters
@@ -23,11 +25,13 @@ const common_methods: List<Text> = [
   "wait", "join", "cancel", "acquire", "release",
 ]
 
+fn is_common(method: Str) -> Bool { common_methods.has(method) or text_methods.has(method) }
+
 // Where the object's class isn't known, this goes by the only class that has such a method.
 fn Walker.methods(self, receiver: ObjectId, name: Str) -> List<ScopeId> {
   var class = @class_of(receiver)
-  if @kind(receiver) is :unknown and not common_methods.has(name) and not text_methods.has(name) {
-    class = @kinds.only_class_with(name)
+  if @kind(receiver) is :unknown and not is_common(name) and @kinds.classes_with(name) is [only] {
+    class = only
   }
 
   if class is none and name is "acquire" | "release" {
@@ -132,12 +136,7 @@ fn Walker.call_with(
 
   project = @project
   scope = project.scope(function)
-  runs_now = if scope.is_generator {
-    use is :entered and @is_manager(function)
-  } else {
-    scope.kind is :function or use is :awaited or @is_handing_back()
-  }
-
+  runs_now = @runs_at_once(function, use)
   if @kinds.is_abstract(function) or not runs_now {
     if scope.kind is :coroutine and not scope.is_generator and not runs_now {
       @start(at, function, passed)
@@ -153,6 +152,12 @@ fn Walker.call_with(
   // What a plain function returned, such as a future, is then waited for.
   @pause(at)
   @found([@trace.remotely([result])], @outcome_of("await", [result]))
+}
+
+fn Walker.runs_at_once(self, function: ScopeId, use: Use) -> Bool {
+  scope = @project.scope(function)
+  if scope.is_generator { return use is :entered and @is_manager(function) }
+  scope.kind is :function or (scope.kind is :coroutine and (use is :awaited or @is_handing_back()))
 }
 
 fn Walker.pass(

@@ -9,7 +9,8 @@ data Reach {
   cells: List<Cell> = [],       // the shared fields along it
   parents: List<ValueId> = [],  // the value that it starts from
   keys: List<ValueId> = [],
-  variable: Variable? = none,  // the local variable that it starts from
+  answers: List<ValueId> = [],  // what the properties that it may go through have read
+  variable: Variable? = none,   // the local variable that it starts from
   // the object whose attribute it's in, if that's a global's second name
   through: ObjectId? = none,
   alias: Alias? = none,
@@ -31,7 +32,8 @@ fn Walker.reach(edit self, id: ExprId) -> Reach {
 
       for method in @methods(base.object, name) { @hand_on(method) }
       object = base.object
-      @see_through(object, name, @reach_attribute(base, name), id)
+      answers = base.answers + @finish_namesakes(@access_namesakes(id, object, name, none))
+      Reach { ..@see_through(object, name, @reach_attribute(base, name), id), answers }
     }
     :item(container, key) => @get_item(id, container, key)
     else => @reach_value(@evaluate(id), @spell(id))
@@ -254,7 +256,7 @@ fn Walker.class_of(self, object: ObjectId) -> ScopeId? {
 
 fn Walker.load(edit self, take reach: Reach, at: ExprId, is_probe: Bool = false) -> ValueId {
   if reach.cells.is_empty() {
-    return @trace.value(reach.object, reach.parents + reach.keys)
+    return @trace.value(reach.object, reach.parents + reach.keys + reach.answers)
   }
 
   place = @trace.objects.place(reach.object, reach.text)
@@ -282,7 +284,11 @@ fn Walker.load(edit self, take reach: Reach, at: ExprId, is_probe: Bool = false)
   // something that was worked out, such as a quote, are as old as what it was worked out from.
   start = @trace.objects.path(reach.object)[reach.known - 1]
   is_new_fact = @trace.objects.get(start).home is not none and start != reach.object
-  @trace.value(reach.object, if is_new_fact { [] } else { reach.parents }, read)
+  @trace.value(
+    reach.object,
+    if is_new_fact { reach.answers } else { reach.parents + reach.answers },
+    read,
+  )
 }
 
 fn Walker.store(edit self, target: ExprId, value: ValueId) {
@@ -306,8 +312,12 @@ fn Walker.store(edit self, target: ExprId, value: ValueId) {
       }
 
       is_shared = not is_private and not @is_being_made(base.object)
+      setters = @access_namesakes(target, base.object, name, value)
+      checks = setters.glances.filter(glance => glance.event is not :write(_))
+      _ = @finish_namesakes(Namesakes { ..setters, glances: checks })
       reach = @reach_attribute(base, name)
       @write(reach, reach.cells.last_items(if is_shared { 1 } else { 0 }), target, [value])
+      _ = @replay(setters.glances.filter(glance => glance.event is :write(_)))
     }
     :sequence(parts) => for at, part in parts {
       // In the pairs from items() and enumerate(), it's the last that's the container's item.

@@ -1,0 +1,304 @@
+// Where an object's class isn't shown, and several classes have a method or property of one name,
+// using it checks all that any of them checks. In other ways it's like code that wasn't read.
+//
+// Following them all at each use would be slow, so each is walked once, by itself, for a digest.
+part of walk
+
+const namesake_limit = 8
+
+// How many such uses are followed, one inside another. Those below are like calls that are too
+// deep.
+const namesake_depth = 3
+
+// By the method and how many uses may be inside it, so that none depends on which was made first.
+pub type Digests = Map<(ScopeId, Size), Frozen<Digest>>
+
+pub data Digest {
+  objects: Objects,
+  glances: List<Glance>,
+  errors: List<Error>,  // what it may raise
+  pauses: Bool,
+}
+
+// All that one use may do, in terms of the task's own objects.
+data Namesakes { glances: List<Glance> = [], errors: List<Error> = [], pauses: Bool = false }
+
+fn Walker.namesake_classes(self, receiver: ObjectId, name: Str) -> [ScopeId] {
+  if @namesake_depth is none or @kind(receiver) is not :unknown { return [] }
+
+  classes = @kinds.classes_with(name)
+  objects = @trace.objects
+  is_followed = 2 <= classes.size <= namesake_limit
+    and not is_common(name)
+    and not objects.is_private(receiver)
+    and objects.origin(receiver) is not :returned("super", _)
+  if is_followed { classes } else { [] }
+}
+
+// A call of a method that may be one of several.
+fn Walker.call_namesakes(
+  edit self,
+  at: ExprId,
+  this: ValueId,
+  callee: ExprId,
+  arguments: [Argument],
+  given: [ValueId],
+  use: Use,
+) -> ValueId {
+  :attribute(_, name) = @expr(callee).form else panic("a method is an attribute")
+  project = @project
+  methods = @namesake_classes(@trace.object(this), name)
+    .filter_map(class => project.definitions(class, name).last())
+    .filter(method => @runs_at_once(method, use))
+  found = @namesakes(at, methods, this, arguments, given, use)
+  if found.glances.is_empty() { return @opaque_call(at, this, @spell(callee), given, use) }
+
+  early = @replay(found.glances.filter(glance => glance.is_early))
+  _ = @trace.add_junction()  // Even a call that's no action then raises at a step of its own.
+  result = @opaque_call(at, this, @spell(callee), given, use)
+  if use is :entered and methods.all(method => project.scope(method).kind is :coroutine) {
+    @pause(at)
+  }
+
+  @trace.value(@trace.object(result), [result] + early + @finish_namesakes(found))
+}
+
+// A use of a property that may be one of several. With a value, it's their setters that are used.
+fn Walker.access_namesakes(
+  edit self,
+  at: ExprId,
+  owner: ObjectId,
+  name: Str,
+  value: ValueId?,
+) -> Namesakes {
+  decorator = if value is none { "property" } else { "setter" }
+  accessors = @namesake_classes(owner, name).filter_map(
+    class => @project.definitions(class, name)
+      .first_where(id => @kinds.has_decorator(id, decorator))
+  )
+  if accessors.is_empty() { return Namesakes {} }
+
+  given = [value].filter_map(each => each)
+  arguments = given.map(_ => Argument { label: none, value: at })
+  found = @namesakes(at, accessors, @trace.value(owner), arguments, given, :plain)
+  if not found.glances.is_empty() {
+    _ = @trace.add_junction()
+    @may_raise()
+  }
+
+  found
+}
+
+fn Walker.namesakes(
+  edit self,
+  at: ExprId,
+  methods: [ScopeId],
+  this: ValueId,
+  arguments: [Argument],
+  given: [ValueId],
+  use: Use,
+) -> Namesakes {
+  var found = Namesakes {}
+  depth = @namesake_depth else return found
+  for method in methods {
+    if @kinds.is_abstract(method) { continue }
+
+    passed = @pass(method, this, arguments, given)
+    if depth == 0 or (@is_digesting and @work > plain_work_limit) {
+      call = DeepCall { function: method, objects: passed.map(each => @trace.object(each.1)) }
+      found.glances.push(Glance { event: :too_deep(call), site: @site(at) })
+      continue
+    }
+
+    digest = @digest(method, depth - 1)
+    if @is_digesting { @work += digest.glances.size }
+
+    // What a plain function returns is awaited after it has run.
+    is_early = use is :awaited and @project.scope(method).kind is :function
+    var ours = Translation { digest, passed }
+    for glance in digest.glances {
+      event = @translate(glance.event, edit ours) else continue
+      found.glances.push(Glance { ..glance, event, is_early: glance.is_early or is_early })
+    }
+
+    for error in digest.errors { found.errors.push_unique(error) }
+    found.pauses = found.pauses or digest.pauses or is_early
+  }
+
+  found
+}
+
+fn Walker.digest(edit self, method: ScopeId, depth: Size) -> Frozen<Digest> {
+  if @digests.get((method, depth)) is some(known) { return known }
+
+  (project, kinds) = (@project, @kinds)
+  var walker = Walker(project, kinds, @wrappers, project.scope_at(method, 0), first_depth_limit)
+  walker.is_digesting = true
+  walker.namesake_depth = depth
+  walker.open_tries = 1
+  walker.digests = replace(edit @digests, Digests())
+  passed = walker.receive(project.scope(method).parameters.map(each => Given {
+    parameter: each.name,
+    kind: kinds.of_variable(method, each.name),
+    home: Field { owner: :caller, name: each.name },
+    inner_lock: none,
+  }))
+
+  glances = walker.trace.glances(walker.run(method, :called(passed)))
+  digest = Frozen.of(Digest {
+    objects: if glances.is_empty() { Objects() } else { walker.trace.objects.outline() },
+    glances,
+    errors: Set.of(walker.escapes.map(escape => escape.error)).into_list(),
+    pauses: walker.trace.steps.any(step => step.event is :pause(_)),
+  })
+
+  @digests = replace(edit walker.digests, Digests())
+  @digests[(method, depth)] = digest
+  digest
+}
+
+// Makes the checks that come after any pause, and returns what the answer rests on.
+fn Walker.finish_namesakes(edit self, found: Namesakes) -> List<ValueId> {
+  if found.glances.is_empty() { return [] }
+
+  entrance = if @trace.flow.ends is [only] { only } else { @trace.add_junction() }
+  watch = @watch()
+  answers = @replay(found.glances.filter(glance => not glance.is_early))
+  for error in found.errors {
+    @note_escape(error)
+    @may_raise()
+  }
+
+  if not found.pauses { @note_tried_call(entrance, watch) }
+  answers
+}
+
+// Returns what the answer rests on.
+fn Walker.replay(edit self, glances: [Glance]) -> List<ValueId> {
+  var answers = List<ValueId>(), tested = Map<Checker?, List<ValueId>>()
+  for glance in glances {
+    match glance.event {
+      :read(read) => {
+        step = @trace.add(copy glance.event, copy glance.site)
+        @glanced.push(step)
+        value = @trace.value(read.place.path[read.place.path.size - 1], read: step)
+        if glance.is_tested { tested.get_or_insert(glance.checker, []).push(value) }
+        if glance.answer is some(bearing) {
+          answers.push(if bearing is :plain { value } else { @trace.remotely([value]) })
+        }
+      }
+      :write(write) => {
+        @test_glances(replace(edit tested, Map()))
+        @settle_glances(write, glance.site)
+      }
+      else => @trace.add(copy glance.event, copy glance.site)
+    }
+  }
+
+  @test_glances(tested)
+  answers
+}
+
+fn Walker.test_glances(edit self, tested: Map<Checker?, List<ValueId>>) {
+  for checker, values in tested {
+    check = @trace.check(@trace.value(@trace.objects.constant("True"), values))
+    if checker is some(its_checker) {
+      @trace.flow.guards.push(Guard { check, outcome: true, checker: its_checker })
+      @refusals.push(check)
+    }
+  }
+}
+
+// A namesake's write is left to its own task, unless it claims what a namesake checked. Even then
+// it only settles that.
+fn Walker.settle_glances(edit self, write: Write, site: Site) {
+  if @glanced.any(id => @trace.steps[id].event is :read(read) and write.settles(read)) {
+    @trace.narrow(
+      @trace.add(:write(Write { ..write, locks: [], is_setup: true }), copy site),
+      :nothing,
+    )
+  }
+}
+
+// From a digest's objects to the task's.
+data Translation { digest: Frozen<Digest>, passed: Passed, done: Map<ObjectId, ObjectId> = Map() }
+
+// Returns none if it's about nothing that the task shares.
+fn Walker.translate(edit self, event: Event, edit ours: Translation) -> Event? {
+  match event {
+    :read(read) => {
+      place = try @our_place(read.place, edit ours)
+      known = @our_object(read.place.path[read.known - 1], edit ours)
+      cells = read.cells.flat_map(cell => @our_cells(cell, edit ours))
+      if cells.is_empty() { return none }
+      :read(Read {
+        ..read,
+        known: min(@trace.objects.path(known).size, place.path.size),
+        place,
+        cells,
+        through: read.through.map(id => @our_object(id, edit ours)),
+        alias: read.alias.last().map(id => copy @trace.objects.path(@our_object(id, edit ours)))
+          else [],
+      })
+    }
+    :write(write) => {
+      place = try @our_place(write.place, edit ours)
+      :write(Write { place, cell: try @our_cells(write.cell, edit ours).last() })
+    }
+    :too_deep(call) =>
+      :too_deep(DeepCall { ..call, objects: call.objects.map(id => @our_object(id, edit ours)) })
+    :pause(_) | :call(_) | :junction => none
+  }
+}
+
+fn Walker.our_place(edit self, place: Place, edit ours: Translation) -> Place? {
+  object = @our_object(place.path[place.path.size - 1], edit ours)
+  if @trace.objects.is_private(object) {
+    none
+  } else {
+    @trace.objects.place(object, copy place.text)
+  }
+}
+
+// A field keeps its class, but a container that the method is given has the task's name for it.
+fn Walker.our_cells(edit self, cell: Cell, edit ours: Translation) -> List<Cell> {
+  [holder, container, key] = [cell.holder, cell.container, cell.key].map(
+    id => id.map(each => @our_object(each, edit ours))
+  ) else panic("there are three")
+  if holder is none and container is some(given) {
+    return if cell.field.is_outcome {
+      @trace.objects.outcome_cells(given)
+    } else {
+      @trace.objects.item_cells(given, key)
+    }
+  }
+
+  is_own = (container else holder) is some(id) and @trace.objects.is_own(id)
+  [Cell { field: cell.field, holder, container, key, is_own }]
+}
+
+// One that the task has no way to is private, so that nothing about it counts.
+fn Walker.our_object(edit self, id: ObjectId, edit ours: Translation) -> ObjectId {
+  if ours.done.get(id) is some(known) { return known }
+
+  origin = copy ours.digest.objects.origin(id)
+  inputs = origin.inputs().map(input => @our_object(input, edit ours))
+  object = match origin {
+    :parameter(name) if ours.passed.first_where(each => each.0 == name) is some((_, value)) =>
+      @trace.object(value)
+    :literal(text) => @trace.objects.constant(text)
+    :scope(_) => @trace.objects.made(copy origin, :shared)
+    :definition(scope) => @reach_meaning(:definition(scope), "").object
+    :external(path) => @reach_meaning(:external(path), "").object
+    :variable(owner, name) => @reach_meaning(:variable(owner, name), "").object
+    :attribute(_, name) => @attribute_of(inputs[0], name)
+    :item(_, _) => @item_of(inputs[0], inputs.get(1))
+    :either(_, _) => @trace.objects.either(inputs[0], inputs[1])
+    :worked_out(operator, _) => @trace.objects.made(:worked_out(operator, inputs), :private)
+    :returned(name, _) => @trace.objects.made(:returned(name, inputs), :shared)
+    :parameter(_) | :made(_, _) | :unknown | :decoration(_) => @trace.objects.fresh(:private)
+  }
+
+  ours.done[id] = object
+  object
+}

@@ -59,7 +59,7 @@
 
 ### Checks
 - A check is an `if`, a `while`, an `assert`, a `match`, an operand of `and` or `or`, a search loop, or a lookup whose KeyError is caught. A condition counts as checking all that it mentions.
-- A loop is a search if its raise, return, break or flag is inside a test of an item, or that's the last test before it. A helper that raises counts if the loop does nothing after it. A flag is a local variable that's set to a constant or starts as one, other than a count or a sum, and its loop is a check only if the flag is tested.
+- A loop is a search if its raise, return, break or flag is inside a test of an item, or that's the last test before it. A helper that raises counts if the loop does nothing but check. A flag is a local variable that's set to a constant or starts as one, other than a count or a sum, and its loop is a check only if the flag is tested.
 - Awaiting `wait_for(predicate)` on any object checks what that function, lambda or method does, once the wait is over.
 - A second check counts even if the task ignores its answer, as by logging it and acting anyway.
 - A value that's read again is a second check only on the paths that test it, and only from the test on. If there's a pause between the two, it counts from the read.

@@ -279,15 +279,11 @@ pub fn Trace.widen(edit self, check: Size, value: ValueId) {
   for id in @reads_behind([value]) { @checks[check].reads.push_unique(id) }
 }
 
-// Those that the code got here by and has done nothing since, other than a loop's test.
-pub fn Trace.helpers_last_checks(self) -> List<Size> {
-  last_deed = @steps.find_last_where(step => step.event is not :read(_) | :junction) else 0
-  @flow.guards.filter_map(guard => {
-    check = @checks[guard.check]
-    is_last =
-      guard.checker is not :this_function and not check.is_loop_test and check.step > last_deed
-    if is_last { guard.check } else { none }
-  })
+// Those that the code got here by, other than a loop's test.
+pub fn Trace.helpers_checks(self) -> Set<Size> {
+  checks =
+    @flow.guards.filter(guard => guard.checker is not :this_function).map(guard => guard.check)
+  Set.of(checks.filter(check => not @checks[check].is_loop_test))
 }
 
 pub fn Trace.reads_tested_since(self, first_check: Size) -> Set<StepId> {

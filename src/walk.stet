@@ -52,6 +52,7 @@ type Walker {
   followed: Set<ScopeId> = Set(),
   handed_on: Set<ScopeId> = Set(),
   commands: Set<(ScopeId, ExprId)> = Set(),  // the expressions whose results are dropped
+  deeds: Size = 0,  // how many unread calls have been made just for their effect
   callers_guards: Size = 0,  // how many of the guards were there when this function was called
   starts: List<Start> = [],
   assignments: List<Assignment> = [],

@@ -159,7 +159,11 @@ fn Walker.opaque_call(
 ) -> ValueId {
   values = [subject] + copy given
   objects = values.map(value => @trace.object(value))
-  if not is_harmless(text) { @add(@call_event(at, values), at, values) }
+  if not is_harmless(text) {
+    @add(@call_event(at, values), at, values)
+    if @commands.has((@scope(), at)) { @deeds += 1 }
+  }
+
   if use is :awaited { @pause(at) } else { @may_raise() }
 
   // Asking again for the same thing, as in load(id), is taken to give the same object.

@@ -12,6 +12,7 @@ data Search {
   first_step: StepId,
   first_check: Size,
   first_refusal: Size,
+  deeds: Size,
   exits: Set<Size> = Set(),                     // the checks that lead to a return or a break
   raises: Set<Size> = Set(),                    // and to a raise, which may yet be caught
   flags: Map<Variable, List<ValueId>> = Map(),  // each with the conditions that set it
@@ -34,6 +35,7 @@ fn Walker.open_search(
     first_step: @trace.steps.size,
     first_check: @trace.check_count(),
     first_refusal: @refusals.size,
+    deeds: @deeds,
   })
 }
 
@@ -105,9 +107,16 @@ fn Walker.close_search(edit self) {
   @trace.flow.guards.push(Guard { check, outcome: false })
 }
 
-// A helper's refusal counts only if it's the last thing that the loop does with an item.
+// A helper's refusal counts only if the loop does nothing but check.
 fn Walker.exits_of(self, search: Search) -> List<Size> {
-  raises = search.raises.union(Set.of(@trace.helpers_last_checks()))
+  only_checks = @deeds == search.deeds
+    and not @trace.steps[search.first_step..].any(step => step.event is :write(_) | :pause(_))
+  raises = if only_checks {
+    search.raises.union(@trace.helpers_checks())
+  } else {
+    copy search.raises
+  }
+
   search.exits.union(Set.of(@refusals[search.first_refusal..].filter(check => raises.has(check))))
     .into_list()
 }

@@ -433,6 +433,7 @@ test "other loops aren't checks, the first time or again" {
     "for user in users:\n for _ in times():\n  if user.gone: break",
     "for user in users:\n try: assert user.name\n except AssertionError: pass",
     "for user in users:\n match user.name:\n  case 1: pass\n  case _: pass",
+    "def greet(user):\n notify(user)\n assert user.name\nfor user in users: greet(user)",
     "count = 0\nfor user in users:\n if user.gone: count += 1\nif count: return",
     "seen = False\nfor user in users:\n if user.gone: seen = True\nprint(seen)",
   )

@@ -6,11 +6,12 @@ import ./task { Step, StepId, predecessors }
 pub fn move_to_tests(take steps: List<Step>, tests: Map<StepId, Set<StepId>>) -> List<Step> {
   comes_from = predecessors(steps)
   var moves = List<Move>(), untested = List<StepId>()
+  var seen = Visits { is_seen: List.filled(steps.size, false) }
   for id, its_tests in tests {
-    late = late_tests(steps, id, its_tests) else continue
+    late = late_tests(steps, id, its_tests, edit seen) else continue
 
     // A test that comes after a pause says nothing new, so the read is the best check there is.
-    if late.all(test => follows_without_pause(steps, comes_from, id, test)) {
+    if late.all(test => follows_without_pause(steps, comes_from, id, test, edit seen)) {
       moves.append(late.map(test => Move { read: id, test }))
       untested.push(id)
     }
@@ -26,28 +27,49 @@ pub fn move_to_tests(take steps: List<Step>, tests: Map<StepId, Set<StepId>>) ->
 
 data Move { read: StepId, test: StepId }
 
+// The steps that a search has come to, in order. It's kept from one search to the next, since a
+// long task has thousands of them, and a Set would take most of the run's time.
+type Visits { order: List<StepId> = [], is_seen: List<Bool> }
+
+fn Visits.start(edit self, first: StepId) {
+  for id in @order { @is_seen[id] = false }
+  @order.clear()
+  @extend([first])
+}
+
+fn Visits.extend(edit self, ids: [StepId]) {
+  for id in ids {
+    if not replace(edit @is_seen[id], true) { @order.push(id) }
+  }
+}
+
 // The first test on each way from the read. Returns none if every way comes to one before a write.
-fn late_tests(steps: [Step], id: StepId, tests: Set<StepId>) -> List<StepId>? {
+fn late_tests(steps: [Step], id: StepId, tests: Set<StepId>, edit seen: Visits) -> List<StepId>? {
   :read(read) = steps[id].event else panic("only reads are tested")
 
   // No test is left after the last one, unless a loop leads back to one above the read.
   last = if tests.any(test => test < id) { steps.size } else { tests.keys().max() else id }
-  var seen = Set.of([id]), done = 0, is_late = false
-  while done < seen.size {
-    here = seen.key_at(done)
+  var found = List<StepId>(), done = 0, is_late = false
+  seen.start(id)
+  while done < seen.order.size {
+    here = seen.order[done]
     done += 1
-    if tests.has(here) { continue }
+    step = steps[here]
+    if step.event is :junction and tests.has(here) {
+      found.push(here)
+      continue
+    }
+
     if here > last {
       is_late = true
       continue
     }
 
-    step = steps[here]
     if step.event is :write(_) or step.next.is_empty() or step.next.has(id) { is_late = true }
     if not step.settles(read) { seen.extend(step.next) }
   }
 
-  if is_late { seen.keys().filter(each => tests.has(each)) } else { none }
+  if is_late { found } else { none }
 }
 
 // Whether every way to the test makes the read, and doesn't pause after it.
@@ -56,10 +78,12 @@ fn follows_without_pause(
   comes_from: [List<StepId>],
   read: StepId,
   test: StepId,
+  edit seen: Visits,
 ) -> Bool {
-  var seen = Set.of([test]), done = 0
-  while done < seen.size {
-    here = seen.key_at(done)
+  var done = 0
+  seen.start(test)
+  while done < seen.order.size {
+    here = seen.order[done]
     done += 1
     if here == read { continue }
     if comes_from[here].is_empty() or steps[here].event is :pause(_) { return false }

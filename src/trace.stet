@@ -313,44 +313,48 @@ pub fn Trace.note_waits(edit self, check: Size, first: StepId) {
   if @flow.is_dead() or not @steps[first..].any(step => step.event is :pause(_)) { return }
 
   plain = @reads_behind([@checks[check].condition], even_remotely: false)
-  for id in copy @checks[check].reads {
-    :read(read) = copy @steps[id].event else panic("a check has reads")
-    if not @may_end_stale(first, read, @tests_again(check + 1, read)) { continue }
-
-    // An earlier wait on the same fact has nothing to add.
-    @flow.waits = @flow.waits.filter(wait => @steps[wait.read].event != @steps[id].event)
+  for id in @checks[check].reads.filter(id => @may_end_stale(id, first)) {
     @flow.waits.push(Wait { read: id, is_remote: not plain.has(id) })
   }
 }
 
-// The steps at which the checks from `first` on test the fact again, as it is then.
-fn Trace.tests_again(self, first: Size, fact: Read) -> List<StepId> {
-  @checks[first..].filter_map(check => {
-    is_again = check.reads.any(
-      id => @steps[id].event is :read(read)
-        and read.asks_again(fact)
-        and not @steps[id..check.step].any(step => step.event is :pause(_))
-    )
-    if is_again { check.step } else { none }
-  })
+// Once a check's branches have joined, earlier waits on the same facts add nothing to its own.
+pub fn Trace.drop_earlier_waits(edit self, check: Size) {
+  for id in @checks[check].reads.filter(id => @flow.waits.any(wait => wait.read == id)) {
+    @flow.waits =
+      @flow.waits.filter(wait => wait.read >= id or @steps[wait.read].event != @steps[id].event)
+  }
 }
 
-// Whether some way from step `first` gets here with a pause since the last of the tests, and
-// doesn't settle the read.
-fn Trace.may_end_stale(self, first: StepId, read: Read, tests: [StepId]) -> Bool {
-  var seen = Set.of([(first, false)]), done = 0
-  while done < seen.size {
-    (id, was_stale) = seen.key_at(done)
-    done += 1
+// Whether some way from step `first` gets here with a pause since the read was last checked, and
+// doesn't settle it.
+fn Trace.may_end_stale(self, read_id: StepId, first: StepId) -> Bool {
+  :read(read) = @steps[read_id].event else panic("only a read goes stale")
+  var seen = List.filled(@steps.size, [false, false])
+  var pending: List<(StepId, Bool)> = [(first, false)]
+  while pending.pop() is some((id, was_stale)) {
+    if replace(edit seen[id][if was_stale { 1 } else { 0 }], true) { continue }
 
     step = @steps[id]
     if step.settles(read) { continue }
-    is_stale = step.event is :pause(_) or (was_stale and not tests.has(id))
+    is_stale = step.event is :pause(_) or (was_stale and not @tests_again(id, read))
     if is_stale and @flow.ends.has(id) { return true }
-    seen.extend(step.next.map(next => (next, is_stale)))
+    for next in step.next { pending.push((next, is_stale)) }
   }
 
   false
+}
+
+// Whether the step is a test of the fact, as it is then.
+fn Trace.tests_again(self, step: StepId, fact: Read) -> Bool {
+  if @steps[step].event is not :junction { return false }
+  check = @checks.get(@checks.partition_point(each => each.step < step)) else return false
+  check.step == step
+    and check.reads.any(
+      id => @steps[id].event is :read(read)
+        and read.asks_again(fact)
+        and not @steps[id..step].any(each => each.event is :pause(_))
+    )
 }
 
 // The reads that this one relies on for having been waited on.

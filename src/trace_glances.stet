@@ -46,9 +46,7 @@ pub fn Trace.glances(self, answer: ValueId) -> List<Glance> {
       is_tested: tested.has(id),
       checker: checkers.get(id),
       answer: answers.get(id),
-      is_early: pauses
-        and step.event is :read(read)
-        and @may_end_stale(id, read, @tests_again(0, read)),
+      is_early: pauses and step.event is :read(_) and @may_end_stale(id, id),
     })
   }
 

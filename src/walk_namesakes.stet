@@ -98,15 +98,14 @@ fn Walker.namesakes(
   given: [ValueId],
   use: Use,
 ) -> Namesakes {
-  var found = Namesakes {}
+  var found = Namesakes {}, below = Map<ScopeId, Set<ObjectId>>()
   depth = @namesake_depth else return found
   for method in methods {
     if @kinds.is_abstract(method) { continue }
 
     passed = @pass(method, this, arguments, given)
     if depth == 0 or (@is_digesting and @work > plain_work_limit) {
-      call = DeepCall { function: method, objects: passed.map(each => @trace.object(each.1)) }
-      found.glances.push(Glance { event: :too_deep(call), site: @site(at) })
+      below.get_or_insert(method, Set()).extend(passed.map(each => @trace.object(each.1)))
       continue
     }
 
@@ -118,11 +117,20 @@ fn Walker.namesakes(
     var ours = Translation { digest, passed }
     for glance in digest.glances {
       event = @translate(glance.event, edit ours) else continue
-      found.glances.push(Glance { ..glance, event, is_early: glance.is_early or is_early })
+      if event is :too_deep(call) {
+        below.get_or_insert(call.function, Set()).extend(call.objects)
+      } else {
+        found.glances.push(Glance { ..glance, event, is_early: glance.is_early or is_early })
+      }
     }
 
     for error in digest.errors { found.errors.push_unique(error) }
     found.pauses = found.pauses or digest.pauses or is_early
+  }
+
+  for function, objects in below {
+    call = DeepCall { function, objects: objects.keys() }
+    found.glances.push(Glance { event: :too_deep(call), site: @site(at) })
   }
 
   found

@@ -96,6 +96,7 @@ fn Walker.branch(edit self, condition: ExprId, if_true: BlockId, if_false: Block
   @arm(check, if_false)
   if @departures[departed..].has(:raised) { @refusals.push(check) }
   @join_since(departed, first)
+  @trace.drop_earlier_waits(check)
 }
 
 fn Walker.arm(edit self, check: Size, block: BlockId) {

@@ -73,3 +73,11 @@ MIXED = "from m0 import Closing\nclass Depot:\n    async def go(self):\n        
 closing = "class Closing:\n    def close(self): self.open = False\n"
 expect("mixins", [closing] + [MIXED] * 999, 1, "999 stale checks in 1,000 files.")
 expect_one("uses", RACE + "    for stop in parcel.stops: await parcel.task\n    if len(parcel.stops) > 3: return\n" * 1000 + CLAIM)
+
+expect_one("waits", RACE + "".join(f"    if parcel.size{n}: await wait()\n" for n in range(2000)) + CLAIM)
+expect_one("searches", RACE + "    for stop in parcel.stops:\n        if stop.is_closed: return\n" * 1000 + CLAIM)
+vet = "def vet(parcel):\n    if parcel.size: raise ValueError()\n"
+expect_one("vets", vet + RACE + "    try:\n" + "        vet(parcel)\n" * 1000 + "    except OSError: pass\n" + CLAIM)
+METHOD = "    def is_ok{n}(self): return self.size{n} and self.left.is_ok{next}() and self.right.is_ok{next}()\n"
+namesakes = "".join(f"class Kind{k}:\n" + "".join(METHOD.format(n=n, next=n + 1) for n in range(100)) for k in range(8))
+expect_one("namesakes", namesakes + RACE + "".join(f"    print(parcel.is_ok{n}())\n" for n in range(100)) + CLAIM)

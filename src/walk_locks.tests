@@ -528,3 +528,19 @@ test "a lock that's given to a constructor protects, whatever the parameter is c
   expect is_reported(code.replace("GIVEN", each("given", "a_lock")))
     == is_reported(code.replace("GIVEN", attribute))
 }
+
+test "a lock that's given to a constructor still protects in a task that it's handed to" {
+  code = """
+    class Depot:
+     def __init__(self, GIVEN): self.lock = GIVEN
+     def send(self, parcel): create_task(dispatch(self.lock, parcel))
+     async def cancel(self, parcel):
+      async with THEIRS: parcel.courier = None
+    async def dispatch(held, parcel):
+     async with held:
+      if parcel.courier is None: parcel.courier = await plan()
+    """.replace("GIVEN", each("given", "lock"))
+
+  expect not is_reported(code.replace("THEIRS", "self.lock"))
+  expect is_reported(code.replace("THEIRS", "self.other_lock"))
+}

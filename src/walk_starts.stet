@@ -26,7 +26,15 @@ fn Walker.start(edit self, at: ExprId, function: ScopeId, passed: Passed) {
     object = @trace.objects.get(id)
 
     // An instance's fields go by its class, so it's the same task wherever the instance is kept.
-    home = if object.kind is :instance(_) { none } else { object.home?.field }
+    // A lock goes by the name that shows it to be one.
+    home = if object.kind is :instance(_) {
+      none
+    } else if @trace.objects.is_lock(id) and @shared_locks(id) is [lock, _] {
+      copy lock.cell.field
+    } else {
+      copy object.home?.field
+    }
+
     is_known = object.kind is not :unknown or home is not none or @trace.objects.is_private(id)
     if is_known {
       arguments.push(Given { parameter, kind: object.kind, home, inner_lock })

@@ -223,7 +223,7 @@ A race is plain if its action comes later in the code than its read, the read is
 - That the search finds the races that aren't plain, and never proposes one that fails the check. It's compared with trying every path, pause and write, among up to seven tasks.
 - That the whole program reports what really races, and that a story's four lines are those of a run that does. Generated pairs of tasks are really run for that: 4,000 with different data, checks and actions in test/interleavings.py, and 5,000 that pick their locks in different ways in test/locks.py. Those ask for at least one story from a pair that races, and not for all of them.
 - Which of several actions, pauses or writes a story names.
-- Finding marks, telling which lines hold code, wording entries, reading the list, printing leftovers, and that blank lines change no entry. test/accepting.py accepts some or all of the findings in 600 generated files.
+- Finding marks, telling which come first and which lines hold code, wording entries, reading the list, printing leftovers, and that blank lines change no entry. test/accepting.py accepts some or all of the findings in 600 generated files.
 - That a mark above a line accepts just what it would at the end of that line, and that a plain run gives the same findings as `--list` and `--known`. The same script compares those.
 - Reading each file once, following links, noting what couldn't be read, and printing stories.
 - That your code isn't run. That it isn't changed is enforced as the program runs, since package.stet lets it only read.

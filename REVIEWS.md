@@ -1,5 +1,7 @@
 # Reviews
 
+Each review describes the program as it was then. These have been mended since: 1, 2, 3, 16 and 17, `wait_for` in 12, the lock from `@cache` in 33, and commenting out a marked line.
+
 ## 2027-01-09, at 4a85979
 I tried about 200 small hand-written programs, 4,000 random ones, odd encodings and file names, long and deeply nested functions, and a package beside and inside a copy of itself. On 637 real files, I added blank lines under a saved list, and put marks above lines and at their ends. Nothing panicked, and marks and lists kept their rules. The bugs are all in how Python is understood.
 

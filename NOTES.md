@@ -1,8 +1,5 @@
 # Notes
 
-## Open questions
-- **Does the rule for methods of one name cover names such as `get`, `close` and `pop`?** On an object of unknown class, those have always been taken for a container's or a library's, even where just one class has them. Otherwise every `settings.get(key)` would check what some class's `get` does. I've kept that, so `if parcel.get():` checks nothing of Parcel's unless the class is shown.
-
 ## Rules that must always hold
 1. Every finding names a read, a pause, a competing write and a later action that relies on the read, in an order that the code allows.
 2. If I check a fact again after the last pause, it's never reported, however deep the helper that checks it.
@@ -38,6 +35,7 @@
 - A function that's only called by others runs as part of their tasks, with their locks. Trying a public one on a new object, as a test does, doesn't count as such a call.
 - A call of an abstract method runs any one of its overrides, if there are up to eight. A method is abstract if it always raises NotImplementedError, always raises and is overridden, or is an empty `@abstractmethod`. Any other method is taken to be that of the class that's known, or else that of the one mixin beside it that has it.
 - Where two to eight classes define a method or property of one name, a use of it on an object of unknown class makes all their checks, and is otherwise a call or an attribute that wasn't followed. So each is still a task of its own. A check counts as made before an awaited call's pause if the method may pause after it, and otherwise after. A write that the method always makes settles what such a use has checked, and nothing else of it counts.
+- On an object of unknown class, a name that containers, strings, files or locks commonly have, such as `get`, `pop` or `close`, isn't followed into any class's method.
 - Where a class has its own `__contains__`, its `__getitem__`, `__setitem__` and `__delitem__` are followed too, unless they pass the work to a base that wasn't read. An object of unknown class has its `in` followed only if the task also calls a method on it that just that class has.
 - Awaiting a coroutine that has no pause of its own counts as a pause, since it's often a stub. It doesn't if that coroutine writes shared data and no subclass overrides it.
 - A function under `@contextmanager` or `@asynccontextmanager` runs up to its yield before the body of the `with`, and the rest runs after it. On an exit stack, the rest runs when that's closed. Each half of an async one is a pause as an await is, but just letting go of a lock isn't.

@@ -1,4 +1,5 @@
 // Walks the Python code that one task runs, and turns it into that task's steps.
+part walk_jobs
 part walk_statements
 part walk_searches
 part walk_errors
@@ -37,7 +38,7 @@ type Walker {
   project: read Project,
   kinds: read Kinds,
   wrappers: read Wrappers,
-  trial: Trial? = none,  // if this walk only tries a decorator
+  job: Job,
   trace: Trace,
   stack: List<ScopeId>,  // the functions that are running, innermost last
   variables: Map<(ScopeId, Text), Variable> = Map(),
@@ -47,8 +48,7 @@ type Walker {
   at_yield: Flow = Flow {},        // where the context manager that's being followed gives way
   suspended: List<Suspension> = [],
   stacked: List<Stacked> = [],
-  releases: Size = 0,            // how often a lock has been let go of
-  is_trying_gate: Bool = false,  // whether this walk only asks if a method takes a lock
+  releases: Size = 0,  // how often a lock has been let go of
   followed: Set<ScopeId> = Set(),
   handed_on: Set<ScopeId> = Set(),
   commands: Set<(ScopeId, ExprId)> = Set(),  // the expressions whose results are dropped
@@ -62,7 +62,7 @@ type Walker {
   open_loops: Size = 0,
   open_branches: List<Size> = [],  // the checks of the ifs that are being walked
   searches: List<Search> = [],
-  depth_limit: Int,
+  depth_limit: Int = first_depth_limit,
   deepest: Int = 0,
   too_deep: Set<ScopeId> = Set(),
   work: Int = 0,
@@ -72,9 +72,7 @@ type Walker {
   is_probing: Bool = false,  // whether a missing item would be caught
   hints: Hints = Map(),
   askings: List<Asking> = [],
-  digests: Digests = Map(),
-  namesake_depth: Size? = none,  // or none, if this walk has no need of their checks
-  is_digesting: Bool = false,
+  digests: Digests = Map(),    // only inside `using_digests`
   glanced: List<StepId> = [],  // the reads that namesakes have made
 }
 
@@ -102,7 +100,7 @@ pub fn walk(
   edit digests: Digests,
   launch: Launch,
 ) -> Walk {
-  var (walker, passed) = walked(project, kinds, wrappers, edit digests, launch)
+  var (walker, passed) = walked(project, kinds, wrappers, edit digests, launch, :task)
   this = passed.first_where(((name, _)) => name == kinds.receiver(launch.function))
   steps = walker.trace.finish(is_first: is_program(project, launch.function))
   Walk {
@@ -126,7 +124,7 @@ pub fn objects_of(
   edit digests: Digests,
   launch: Launch,
 ) -> Objects {
-  (walker, _) = walked(project, kinds, wrappers, edit digests, launch)
+  (walker, _) = walked(project, kinds, wrappers, edit digests, launch, :task)
   walker.trace.objects.outline()
 }
 
@@ -140,8 +138,7 @@ pub fn checks_of(
   function: ScopeId,
 ) -> Checks {
   no_wrappers = Wrappers()
-  (walker, _) =
-    walked(project, kinds, no_wrappers, edit digests, Launch { function }, is_for_checks: true)
+  (walker, _) = walked(project, kinds, no_wrappers, edit digests, Launch { function }, :deep_checks)
   too_deep = walker.trace.steps.filter_map(step => if step.event is :too_deep(call) {
     call.function
   } else {
@@ -156,32 +153,33 @@ fn Walker.new(
   kinds: Kinds,
   wrappers: Wrappers,
   scope: ScopeId,
-  depth_limit: Int,
+  take job: Job,
 ) -> Walker {
   start = Site { file: project.file_of(scope), line: 0, function: "" }
-  Walker { project, kinds, wrappers, trace: Trace(start), stack: [scope], depth_limit }
+  Walker { project, kinds, wrappers, job, trace: Trace(start), stack: [scope] }
 }
 
+// Walks a function from its start, and again for as long as a walk shows that it took too much or
+// too little for granted.
 fn walked(
   project: Project,
   kinds: Kinds,
   wrappers: Wrappers,
   edit digests: Digests,
   launch: Launch,
-  is_for_checks: Bool = false,
+  job: Job,
 ) -> (Walker, Passed) {
   // Guards are slow to keep, and a plain function needs them only if it runs the event loop.
   var depth_limit = first_depth_limit, hints = Hints()
   var may_pause = project.scope(launch.function).kind is not :function
   loop {
-    var walker = Walker(project, kinds, wrappers, launch.function, depth_limit)
+    its_job = if job is :task and not may_pause { Job.plain_task } else { copy job }
+    var walker = Walker(project, kinds, wrappers, launch.function, its_job)
+    walker.depth_limit = depth_limit
     walker.trace.keeps_distant_guards = may_pause
     walker.hints = copy hints
-    if may_pause or is_for_checks { walker.namesake_depth = namesake_depth }
-    swap(edit walker.digests, edit digests)
     passed = walker.receive(launch.arguments)
-    walker.enter(passed)
-    swap(edit walker.digests, edit digests)
+    walker.using_digests(edit digests, (edit lent) => lent.enter(passed))
     if walker.can_pause() and not may_pause {
       may_pause = true
       continue
@@ -233,7 +231,7 @@ fn Walker.variable(edit self, scope: ScopeId, name: Str) -> Variable {
 fn Walker.bind(edit self, name: Str, value: ValueId) {
   variable = @variable(@scope(), name)
   @trace.flow.variables[variable] = value
-  if edit @trial is some(trial) { trial.closures[variable] = value }
+  if edit @job is :decorator(trial) { trial.closures[variable] = value }
 }
 
 // Nothing says what a task's caller passes it, so other tasks may have been given the same.

@@ -26,7 +26,7 @@ fn Walker.call(edit self, at: ExprId, callee: ExprId, arguments: [Argument], use
   }
 
   // A decorator that's a class keeps the function in an attribute.
-  if @trial?.function is some(function)
+  if @job.trial()?.function is some(function)
       and @trace.objects.lent(receiver.object, name) is some(kept)
       and @kind(kept) == :defined(function) {
     return @call_defined(at, function, none, arguments, use)

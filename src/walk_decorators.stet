@@ -28,10 +28,9 @@ pub fn wrappers_of(project: Project, kinds: Kinds) -> Wrappers {
     parent = project.parent(function) else continue
     if project.scope(function).kind is :class_body { continue }
     for decorator in reverse project.scope(function).decorators {
-      var walker = Walker(project, kinds, no_wrappers, parent, first_depth_limit)
-      walker.trial = Trial { function }
+      var walker = Walker(project, kinds, no_wrappers, parent, :decorator(Trial { function }))
       walker.try_decorator(decorator, function)
-      trial = walker.trial.take() else panic("a trial stays one")
+      :decorator(trial) = walker.job else panic("a walk keeps its job")
 
       // This wrapper leaves the function running by itself, so no lock further out covers it.
       if trial.coroutine is not none { break }
@@ -108,7 +107,7 @@ fn Walker.assigned_decorator(edit self, object: ObjectId) -> ObjectId {
 
 // Names the objects that are new since the last time, which `scope` has for as long as it's there.
 fn Walker.name_objects(edit self, scope: ScopeId, prefix: Str) {
-  edit trial = @trial else return
+  edit trial = @job.trial() else return
   for id in trial.wrapper.lasting.size..@trace.objects.count() {
     trial.wrapper.lasting.push("{scope} {prefix} {id}")
 
@@ -139,12 +138,14 @@ fn Walker.apply(edit self, at: ExprId, callee: Callee, given: [ValueId]) -> Obje
 
 // A plain wrapper may return a coroutine that takes the lock, for its caller to await.
 fn Walker.is_handing_back(self) -> Bool {
-  @trial is not none and @project.scope(@scope()).kind is :function and @trace.flow.locks.is_empty()
+  @job is :decorator(_)
+    and @project.scope(@scope()).kind is :function
+    and @trace.flow.locks.is_empty()
 }
 
 // Only a trial knows the name in getattr(self, name), from a decorator such as @locked("lock").
 fn Walker.named_attribute(edit self, arguments: [Argument]) -> ValueId? {
-  if @trial is none or arguments.size < 2 { return none }
+  if @job is not :decorator(_) or arguments.size < 2 { return none }
   name = copy try @trace.objects.get(@reach(arguments[1].value).object).literal
   @trace.value(@reach_attribute(@reach(arguments[0].value), name.trim_chars("'")).object)
 }
@@ -181,7 +182,7 @@ fn Walker.call_wrapped(edit self, function: ScopeId, passed: Passed, use: Use) -
   @note_call()
   @may_raise()
   result = @found([])
-  edit trial = @trial else panic("only a trial has a wrapped function")
+  edit trial = @job.trial() else panic("only a trial has a wrapped function")
   for (name, value) in passed { trial.wrapper.arguments[@trace.object(value)] = name }
   if not runs_now { trial.coroutine = @trace.object(result) }
   result
@@ -189,19 +190,19 @@ fn Walker.call_wrapped(edit self, function: ScopeId, passed: Passed, use: Use) -
 
 // A call that's awaited later, or that runs in a thread, is under way during this await too.
 fn Walker.note_awaited(edit self, result: ValueId) {
-  trial = @trial else return
+  trial = @job.trial() else return
   objects = @trace.objects
   is_threaded = objects.origin(@trace.object(result))
       is :returned("to_thread" | "run_in_executor", inputs)
     and inputs.any(id => objects.origin(id) == :definition(trial.function))
   is_awaited = trial.coroutine is some(id) and objects.behind([@trace.object(result)]).has(id)
   if is_threaded or is_awaited { @note_call() }
-  if is_awaited and edit @trial is some(seen) { seen.coroutine = none }
+  if is_awaited and edit @job is :decorator(seen) { seen.coroutine = none }
 }
 
 // Only the locks that are held at every call count.
 fn Walker.note_call(edit self) {
-  edit trial = @trial else return
+  edit trial = @job.trial() else return
   held = @trace.flow.locks.map(lock => lock.object)
   if trial.is_called {
     trial.wrapper.locks.retain(lock => held.has(lock))

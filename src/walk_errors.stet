@@ -17,13 +17,13 @@ fn Walker.watch(self) -> Watch {
 fn Walker.error(self, expr: ExprId) -> Error { error_in(@project, @kinds, @scope(), expr) }
 
 fn Walker.note_escape(edit self, take error: Error) {
-  if @open_tries == 0 { return }
+  if not @is_in_try() { return }
   step = @trace.add_junction()
   @escapes.push(Escape { error, step })
 }
 
 fn Walker.note_tried_call(edit self, entrance: StepId, watch: Watch) {
-  if @open_tries == 0 { return }
+  if not @is_in_try() { return }
   for edit escape in @escapes[watch.escapes..] { escape.entrance = entrance }
   @tried_calls.push(TriedCall { entrance, end: @trace.steps.size, raises_at: entrance })
 }

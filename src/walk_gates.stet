@@ -35,11 +35,10 @@ fn Walker.gate_method(self, class: ScopeId, name: Str) -> ScopeId? {
 
 // Tries the method on some object of the class, in a walk of its own.
 fn Walker.takes_lock(self, class: ScopeId, method: ScopeId) -> Bool {
-  if @is_trying_gate { return false }
+  if @job is :gate { return false }
 
   parameter = @kinds.receiver(method) else return false
-  var walker = Walker(@project, @kinds, @wrappers, method, first_depth_limit)
-  walker.is_trying_gate = true
+  var walker = Walker(@project, @kinds, @wrappers, method, :gate)
   passed =
     walker.receive([Given { parameter, kind: :instance(class), home: none, inner_lock: none }])
   walker.enter(passed)

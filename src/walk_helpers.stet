@@ -10,12 +10,6 @@ const first_depth_limit = 50
 // functions that it calls are walked on their own, so it gives up following them sooner.
 const plain_work_limit = 300
 
-fn Walker.can_pause(self) -> Bool {
-  @trial is none
-    and not @is_digesting
-    and (@project.scope(@stack[0]).kind is not :function or @main is not none)
-}
-
 type Passed = List<(Text, ValueId)>  // by the names of the parameters
 
 // These are more likely to be a library's than those of the one class here that has them.
@@ -131,8 +125,8 @@ fn Walker.call_with(
   use: Use,
 ) -> ValueId {
   var passed = @pass(function, receiver, arguments, given)
-  if @trial is not none { @unpack(function, arguments, given, edit passed) }
-  if @trial?.function == function { return @call_wrapped(function, passed, use) }
+  if @job is :decorator(_) { @unpack(function, arguments, given, edit passed) }
+  if @job.trial()?.function == function { return @call_wrapped(function, passed, use) }
 
   project = @project
   scope = project.scope(function)

@@ -57,8 +57,9 @@ fn Walker.note_renewal(edit self, first: StepId, object: ObjectId) {
     return
   }
 
-  is_once =
-    @trial is none and @open_loops == 0 and (is_program(@project, @stack[0]) or @main is not none)
+  is_once = @job is not :decorator(_)
+    and @open_loops == 0
+    and (is_program(@project, @stack[0]) or @main is not none)
   some(:write(write)) = @trace.steps[first..].last()?.event else return
   if is_once or write.cell.is_own or @trace.has_checked(write) { return }
   @trace.flow.renewed.extend([object, write.place.path[write.place.path.size - 1]])

@@ -8,7 +8,7 @@ const namesake_limit = 8
 
 // How many such uses are followed, one inside another. Those below are like calls that are too
 // deep.
-const namesake_depth = 3
+const namesake_depth_limit = 3
 
 // By the method and how many uses may be inside it, so that none depends on which was made first.
 pub type Digests = Map<(ScopeId, Size), Frozen<Digest>>
@@ -24,7 +24,7 @@ pub data Digest {
 data Namesakes { glances: List<Glance> = [], errors: List<Error> = [], pauses: Bool = false }
 
 fn Walker.namesake_classes(self, receiver: ObjectId, name: Str) -> [ScopeId] {
-  if @namesake_depth is none or @kind(receiver) is not :unknown { return [] }
+  if @job.namesake_depth() is none or @kind(receiver) is not :unknown { return [] }
 
   classes = @kinds.classes_with(name)
   objects = @trace.objects
@@ -99,18 +99,18 @@ fn Walker.namesakes(
   use: Use,
 ) -> Namesakes {
   var found = Namesakes {}, below = Map<ScopeId, Set<ObjectId>>()
-  depth = @namesake_depth else return found
+  depth = @job.namesake_depth() else return found
   for method in methods {
     if @kinds.is_abstract(method) { continue }
 
     passed = @pass(method, this, arguments, given)
-    if depth == 0 or (@is_digesting and @work > plain_work_limit) {
+    if depth == 0 or (@job is :digest(_) and @work > plain_work_limit) {
       below.get_or_insert(method, Set()).extend(passed.map(each => @trace.object(each.1)))
       continue
     }
 
     digest = @digest(method, depth - 1)
-    if @is_digesting { @work += digest.glances.size }
+    if @job is :digest(_) { @work += digest.glances.size }
 
     // What a plain function returns is awaited after it has run.
     is_early = use is :awaited and @project.scope(method).kind is :function
@@ -140,11 +140,7 @@ fn Walker.digest(edit self, method: ScopeId, depth: Size) -> Frozen<Digest> {
   if @digests.get((method, depth)) is some(known) { return known }
 
   (project, kinds) = (@project, @kinds)
-  var walker = Walker(project, kinds, @wrappers, project.scope_at(method, 0), first_depth_limit)
-  walker.is_digesting = true
-  walker.namesake_depth = depth
-  walker.open_tries = 1
-  walker.digests = replace(edit @digests, Digests())
+  var walker = Walker(project, kinds, @wrappers, project.scope_at(method, 0), :digest(depth))
   passed = walker.receive(project.scope(method).parameters.map(each => Given {
     parameter: each.name,
     kind: kinds.of_variable(method, each.name),
@@ -152,7 +148,8 @@ fn Walker.digest(edit self, method: ScopeId, depth: Size) -> Frozen<Digest> {
     inner_lock: none,
   }))
 
-  glances = walker.trace.glances(walker.run(method, :called(passed)))
+  answer = walker.using_digests(edit @digests, (edit lent) => lent.run(method, :called(passed)))
+  glances = walker.trace.glances(answer)
   digest = Frozen.of(Digest {
     objects: if glances.is_empty() { Objects() } else { walker.trace.objects.outline() },
     glances,
@@ -160,7 +157,6 @@ fn Walker.digest(edit self, method: ScopeId, depth: Size) -> Frozen<Digest> {
     pauses: walker.trace.steps.any(step => step.event is :pause(_)),
   })
 
-  @digests = replace(edit walker.digests, Digests())
   @digests[(method, depth)] = digest
   digest
 }

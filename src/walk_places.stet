@@ -120,7 +120,7 @@ fn Walker.reach_variable(edit self, name: Str) -> Reach {
     if @closure(owner, name) is some(value) { return @reach_value(value, name) }
 
     // A decorator's line is tried without the code that comes before it.
-    is_skipped = @trial is not none and @stack.size == 1
+    is_skipped = @job is :decorator(_) and @stack.size == 1
     if owner == @scope() and not is_skipped { return @reach_value(@found([]), name) }
   }
 
@@ -132,7 +132,7 @@ fn Walker.local(self, scope: ScopeId, name: Str) -> ValueId? {
 }
 
 fn Walker.closure(self, scope: ScopeId, name: Str) -> ValueId? {
-  (try @trial).closures.get(try @variables.get((scope, name)))
+  (try @job.trial()).closures.get(try @variables.get((scope, name)))
 }
 
 fn Walker.reach_meaning(edit self, meaning: Meaning, take text: Text) -> Reach {

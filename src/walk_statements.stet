@@ -202,7 +202,7 @@ fn Walker.repeat(
 
 // Only pauses and calls are taken to raise, and only where something is there to notice.
 fn Walker.may_raise(edit self) {
-  if @open_tries > 0 { @send(:raised, copy @trace.flow) }
+  if @is_in_try() { @send(:raised, copy @trace.flow) }
 }
 
 fn Walker.attempt(edit self, attempt: Attempt, resumed: Resumption? = none) {

@@ -34,6 +34,7 @@ import ./syntax {
 import ./task { Cell, DeepCall, Event, ObjectId, Place, Read, Site, Step, StepId, Write }
 import ./trace { Checker, Flow, Glance, Guard, LoopHead, Trace, ValueId, Variable }
 
+// Each group of fields is declared in the part that looks after it.
 type Walker {
   project: read Project,
   kinds: read Kinds,
@@ -42,41 +43,26 @@ type Walker {
   trace: Trace,
   stack: List<ScopeId>,  // the functions that are running, innermost last
   variables: Map<(ScopeId, Text), Variable> = Map(),
-  jumps: Map<Jump, Flow> = Map(),  // the flows that have jumped, and are yet to land
-  departures: List<Jump> = [],     // the statements that sent them
-  refusals: List<Size> = [],       // the checks that may raise, or keep a loop waiting
-  at_yield: Flow = Flow {},        // where the context manager that's being followed gives way
-  suspended: List<Suspension> = [],
-  stacked: List<Stacked> = [],
-  releases: Size = 0,  // how often a lock has been let go of
+  control: Control = Control {},
+  loops: Loops = Loops {},
+  tries: Tries = Tries {},
+  managers: Managers = Managers {},
+  calls: Calls = Calls {},
+  effort: Effort = Effort {},
+  operators: Operators = Operators {},
+  namesakes: Namesakes = Namesakes {},
+  seen: Seen = Seen {},
+}
+
+// What the walk has come across besides steps, from which the program's tasks are worked out.
+data Seen {
   followed: Set<ScopeId> = Set(),
   handed_on: Set<ScopeId> = Set(),
-  commands: Set<(ScopeId, ExprId)> = Set(),  // the expressions whose results are dropped
-  deeds: Size = 0,  // how many unread calls have been made just for their effect
-  callers_guards: Size = 0,  // how many of the guards were there when this function was called
   starts: List<Start> = [],
   assignments: List<Assignment> = [],
   settings: List<Setting> = [],
   main: Text? = none,
-  is_keeping_result: Bool = false,  // whether the value being worked out goes into an attribute
-  open_loops: Size = 0,
-  open_branches: List<Size> = [],  // the checks of the ifs that are being walked
-  searches: List<Search> = [],
-  depth_limit: Int = first_depth_limit,
-  deepest: Int = 0,
-  too_deep: Set<ScopeId> = Set(),
-  work: Int = 0,
-  open_tries: Size = 0,
-  escapes: List<Escape> = [],
-  tried_calls: List<TriedCall> = [],
-  is_probing: Bool = false,  // whether a missing item would be caught
-  hints: Hints = Map(),
-  askings: List<Asking> = [],
-  digests: Digests = Map(),    // only inside `using_digests`
-  glanced: List<StepId> = [],  // the reads that namesakes have made
 }
-
-type Jump = returned | raised | broke | continued
 
 pub data Walk {
   steps: List<Step>,
@@ -106,13 +92,13 @@ pub fn walk(
   Walk {
     receiver: this.map(((_, value)) => walker.trace.object(value)),
     steps,
-    assignments: walker.assignments,
-    survey: Survey.of(kinds, walker.trace.objects, walker.settings),
-    followed: walker.followed,
-    handed_on: walker.handed_on,
-    is_shallow: not walker.too_deep.is_empty(),
-    starts: walker.starts,
-    main: walker.main,
+    assignments: walker.seen.assignments,
+    survey: Survey.of(kinds, walker.trace.objects, walker.seen.settings),
+    followed: walker.seen.followed,
+    handed_on: walker.seen.handed_on,
+    is_shallow: not walker.effort.too_deep.is_empty(),
+    starts: walker.seen.starts,
+    main: walker.seen.main,
   }
 }
 
@@ -175,9 +161,9 @@ fn walked(
   loop {
     its_job = if job is :task and not may_pause { Job.plain_task } else { copy job }
     var walker = Walker(project, kinds, wrappers, launch.function, its_job)
-    walker.depth_limit = depth_limit
+    walker.effort.depth_limit = depth_limit
     walker.trace.keeps_distant_guards = may_pause
-    walker.hints = copy hints
+    walker.operators.hints = copy hints
     passed = walker.receive(launch.arguments)
     walker.using_digests(edit digests, (edit lent) => lent.enter(passed))
     if walker.can_pause() and not may_pause {
@@ -186,8 +172,8 @@ fn walked(
     }
 
     if walker.can_pause() and walker.add_hints(edit hints) { continue }
-    if not walker.can_pause() or walker.work <= work_limit { return (walker, passed) }
-    depth_limit = walker.deepest * 2 / 3
+    if not walker.can_pause() or walker.effort.work <= work_limit { return (walker, passed) }
+    depth_limit = walker.effort.deepest * 2 / 3
   }
 }
 

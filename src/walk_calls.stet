@@ -1,6 +1,13 @@
 // Calls: what each is a call of, and what one of unknown code is taken to do.
 part of walk
 
+// What becomes of the results of calls.
+data Calls {
+  commands: Set<(ScopeId, ExprId)> = Set(),  // the expressions whose results are dropped
+  deeds: Size = 0,  // how many unread calls have been made just for their effect
+  is_keeping_result: Bool = false,  // whether the value being worked out goes into an attribute
+}
+
 type Use = plain | awaited | entered
 
 fn Walker.call(edit self, at: ExprId, callee: ExprId, arguments: [Argument], use: Use) -> ValueId {
@@ -161,7 +168,7 @@ fn Walker.opaque_call(
   objects = values.map(value => @trace.object(value))
   if not is_harmless(text) {
     @add(@call_event(at, values), at, values)
-    if @commands.has((@scope(), at)) { @deeds += 1 }
+    if @calls.commands.has((@scope(), at)) { @calls.deeds += 1 }
   }
 
   if use is :awaited { @pause(at) } else { @may_raise() }
@@ -185,7 +192,10 @@ fn Walker.opaque_call(
 // those that were checked on the way to it.
 fn Walker.call_event(self, at: ExprId, values: [ValueId]) -> Event {
   var objects = values.map(value => @trace.object(value))
-  if @commands.has((@scope(), at)) { objects.append(@trace.checked_objects(@callers_guards)) }
+  if @calls.commands.has((@scope(), at)) {
+    objects.append(@trace.checked_objects(@control.callers_guards))
+  }
+
   :call(objects)
 }
 

@@ -19,8 +19,8 @@ fn Walker.load_with_items(edit self, take reach: Reach, at: ExprId) -> ValueId {
 
 // Where a KeyError is caught, looking an item up is a check that it's there.
 fn Walker.subscript(edit self, take reach: Reach, at: ExprId) -> ValueId {
-  item = @load(reach, at, is_probe: @is_probing)
-  if @is_probing {
+  item = @load(reach, at, is_probe: @tries.is_probing)
+  if @tries.is_probing {
     missing = @trace.split_lookup(item, @derive("in", [item]))
     @send(:raised, missing)
   }
@@ -95,12 +95,12 @@ fn Walker.comprehension(edit self, clauses: [Clause], results: [ExprId]) -> Valu
 
   first_object = @trace.objects.count()
   before = copy @trace.flow
-  @open_loops += 1
+  @loops.open += 1
   values = results.map(each => @evaluate(each))
 
   // If its item always raises, it still ends when there are none.
   if @trace.flow.is_dead() { @trace.flow = before }
-  @open_loops -= 1
+  @loops.open -= 1
   @trace.objects.repeat_from(first_object)
   @trace.flow.guards = guards
   for variable in own {

@@ -1,18 +1,26 @@
 // Entering and leaving a context manager, by a with or through an exit stack.
 part of walk
 
+// The managers that have been entered, and are yet to be left.
+data Managers {
+  at_yield: Flow = Flow {},  // where the one that's being followed gives way
+  suspended: List<Suspension> = [],
+  stacked: List<Stacked> = [],
+  releases: Size = 0,  // how often a lock has been let go of, which shows whether a gate did so
+}
+
 fn Walker.context(edit self, context: Context, body: BlockId) {
-  suspended = @suspended.size
+  suspended = @managers.suspended.size
   (value, cleanup) = @enter_manager(@manager(context.manager), context.is_async)
   if context.target is some(target) { @store(target, value) }
 
   before = if cleanup is :suppress { copy @trace.flow } else { Flow {} }
   tries = if cleanup.may_catch() { 1 } else { 0 }
-  @open_tries += tries
-  outer = replace(edit @jumps, Map())
+  @tries.open += tries
+  outer = replace(edit @control.jumps, Map())
   watch = @watch()
   @block(body)
-  @open_tries -= tries
+  @tries.open -= tries
   uncaught = if cleanup.may_catch() {
     @catch_in_context(context.manager, cleanup, watch)
   } else {
@@ -20,8 +28,9 @@ fn Walker.context(edit self, context: Context, body: BlockId) {
   }
 
   // Code that's there to be suppressed can raise, even if it has no call and no pause.
-  has_no_way_out =
-    @trace.flow.is_dead() and @suspended.size == suspended and not @jumps.has(:raised)
+  has_no_way_out = @trace.flow.is_dead()
+    and @managers.suspended.size == suspended
+    and not @control.jumps.has(:raised)
   if has_no_way_out and not before.is_dead() { @send(:raised, before) }
 
   @postpone(suspended, :cleanup(cleanup))
@@ -39,7 +48,7 @@ data Manager {
 }
 
 fn Walker.manager(edit self, at: ExprId) -> Manager {
-  (held, steps, suspended) = (@trace.flow.locks.size, @trace.steps.size, @suspended.size)
+  (held, steps, suspended) = (@trace.flow.locks.size, @trace.steps.size, @managers.suspended.size)
   value = match @expr(at).form {
     :call(callee, arguments) => @call(at, callee, arguments, :entered)
     else => @evaluate(at)
@@ -47,7 +56,7 @@ fn Walker.manager(edit self, at: ExprId) -> Manager {
 
   @trace.note_use(value)
   has_paused = @trace.steps[steps..].any(step => step.event is :pause(_))
-  Manager { at, value, halves: @suspended.split_off(suspended), held, has_paused }
+  Manager { at, value, halves: @managers.suspended.split_off(suspended), held, has_paused }
 }
 
 // Returns what `as` gets, and what's to be done on the way out.
@@ -158,8 +167,8 @@ fn Walker.stack_method(
 }
 
 fn Walker.put_on(edit self, stack: ObjectId, take cleanup: Cleanup) {
-  @trace.flow.stacked.push(@stacked.size)
-  @stacked.push(Stacked { stack, cleanup })
+  @trace.flow.stacked.push(@managers.stacked.size)
+  @managers.stacked.push(Stacked { stack, cleanup })
 }
 
 // Does all that may have been put on the stack on the way here, last first.
@@ -167,15 +176,15 @@ fn Walker.unwind(edit self, at: ExprId, stack: ObjectId) {
   objects = @trace.objects
   place = objects.kept_at(stack) else stack
   due = @trace.flow.stacked.filter(
-    id => (objects.kept_at(@stacked[id].stack) else @stacked[id].stack) == place
+    id => (objects.kept_at(@managers.stacked[id].stack) else @managers.stacked[id].stack) == place
   )
   @trace.flow.stacked.retain(id => not due.has(id))
   for id in reverse due.sorted() {
     // It happens here, and closing the stack is already a pause.
-    cleanup: Cleanup = match copy @stacked[id].cleanup {
+    cleanup: Cleanup = match copy @managers.stacked[id].cleanup {
       :resume(halves, _) => :resume(halves, none)
       :leave_gate(passage, _) => :leave_gate(passage, at)
-      else => copy @stacked[id].cleanup
+      else => copy @managers.stacked[id].cleanup
     }
 
     @clean_up(cleanup, is_raising: false)

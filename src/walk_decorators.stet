@@ -64,7 +64,7 @@ fn Walker.try_decorator(edit self, decorator: ExprId, function: ScopeId) {
       given.push(@trace.value(@trace.objects.fresh(:shared, Object { kind })))
     }
 
-    @work = 0
+    @effort.work = 0
     _ = @apply(decorator, (wrapper, this), given)
   }
 }

@@ -68,14 +68,14 @@ fn Walker.enter_gate(
 }
 
 fn Walker.leave_gate(edit self, at: ExprId, passage: Passage) {
-  (steps, releases) = (@trace.steps.size, @releases)
+  (steps, releases) = (@trace.steps.size, @managers.releases)
   name = if passage.is_async { "__aexit__" } else { "__exit__" }
   is_followed = @call_gate(at, passage.gate, passage.class, name) is not none
   if passage.is_async and not is_followed { @pause(at) }
 
   // It may let go by a name that isn't known, so its locks stay held only if it plainly doesn't.
   is_idle = is_followed
-    and @releases == releases
+    and @managers.releases == releases
     and not @trace.steps[steps..].any(step => step.event is :call(_) | :too_deep(_))
   for lock in if is_idle { passage.named } else { passage.named + passage.taken } {
     if @trace.flow.locks.has(lock) { @release(lock) }

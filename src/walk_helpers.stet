@@ -10,6 +10,14 @@ const first_depth_limit = 50
 // functions that it calls are walked on their own, so it gives up following them sooner.
 const plain_work_limit = 300
 
+// How far calls have been followed.
+data Effort {
+  depth_limit: Int = first_depth_limit,
+  deepest: Int = 0,
+  work: Int = 0,  // the statements that were walked in called functions
+  too_deep: Set<ScopeId> = Set(),
+}
+
 type Passed = List<(Text, ValueId)>  // by the names of the parameters
 
 // These are more likely to be a library's than those of the one class here that has them.
@@ -185,20 +193,20 @@ fn Walker.follow(edit self, at: ExprId, function: ScopeId, passed: Passed) -> Va
   project = @project
   scope = project.scope(function)
   values = passed.map(((_, value)) => value)
-  is_too_deep = @stack.size > @depth_limit
-    or @work > if @can_pause() { work_limit } else { plain_work_limit }
+  is_too_deep = @stack.size > @effort.depth_limit
+    or @effort.work > if @can_pause() { work_limit } else { plain_work_limit }
   if is_too_deep or @stack.has(function) {
     if scope.kind is :coroutine { @pause(at) }
     if is_too_deep {
-      @handed_on.add(function)
-      @too_deep.add(function)
+      @seen.handed_on.add(function)
+      @effort.too_deep.add(function)
       @add(:too_deep(DeepCall { function, objects: values.map(value => @trace.object(value)) }), at)
     }
 
     return @found([@trace.remotely(values)], @outcome_of(scope.name, values))
   }
 
-  if not @is_trial(function, values) { @followed.add(function) }
+  if not @is_trial(function, values) { @seen.followed.add(function) }
   if @wrappers.get(function) is some(wrappers) and wrappers.any(wrapper => wrapper.waits) {
     @trace.add_wait(@site(at))
   }
@@ -251,17 +259,18 @@ type Entrance = called(Passed) | resumed(Map<Variable, ValueId>, Resumption)
 
 // Walks the function's body, and comes back to the caller's variables and jumps.
 fn Walker.run(edit self, function: ScopeId, entrance: Entrance) -> ValueId {
-  outer = replace(edit @jumps, Map())
-  outer_yield = replace(edit @at_yield, Flow {})
+  outer = replace(edit @control.jumps, Map())
+  outer_yield = replace(edit @managers.at_yield, Flow {})
   variables = copy @trace.flow.variables
-  (departed, refused, guards) = (@departures.size, @refusals.size, @trace.flow.guards.size)
+  (departed, refused, guards) =
+    (@control.departures.size, @control.refusals.size, @trace.flow.guards.size)
   is_nested = @project.parent(function) is some(parent)
     and @project.scope(parent).kind is :function | :coroutine
   if not is_nested { @trace.flow.variables.clear() }
 
-  outer_guards = replace(edit @callers_guards, guards)
+  outer_guards = replace(edit @control.callers_guards, guards)
   @stack.push(function)
-  @deepest = max(@deepest, @stack.size - 1)
+  @effort.deepest = max(@effort.deepest, @stack.size - 1)
   match entrance {
     :called(passed) => @enter(passed)
     :resumed(its_variables, resumption) => {
@@ -274,16 +283,16 @@ fn Walker.run(edit self, function: ScopeId, entrance: Entrance) -> ValueId {
   @trace.join(@land(:returned))
 
   // The caller of a context manager goes on from its yield.
-  at_yield = replace(edit @at_yield, outer_yield)
+  at_yield = replace(edit @managers.at_yield, outer_yield)
   if not at_yield.is_dead() { @trace.flow = at_yield }
   result = @local(function, "return") else @found([])
   _ = @stack.pop()
-  @trace.return_guards(guards, @refusals[refused..])
-  @callers_guards = outer_guards
+  @trace.return_guards(guards, @control.refusals[refused..])
+  @control.callers_guards = outer_guards
 
   var raised = @land(:raised)
-  @jumps = outer
-  @departures.truncate(departed)
+  @control.jumps = outer
+  @control.departures.truncate(departed)
   if not raised.is_dead() {
     raised.variables = variables
     @send(:raised, raised)
@@ -310,7 +319,7 @@ fn Walker.enter(edit self, passed: Passed) {
   locks = @hold_decorators_locks()
   if locks.is_empty() { return @block(scope.body) }
 
-  (outer, suspended) = (replace(edit @jumps, Map()), @suspended.size)
+  (outer, suspended) = (replace(edit @control.jumps, Map()), @managers.suspended.size)
   @block(scope.body)
   @postpone(suspended, :cleanup(:exit(locks, none)))
   @leave(outer, :exit(locks, none))
@@ -371,7 +380,7 @@ fn Walker.initialize(
     for position, argument in arguments {
       name = argument.label else names.get(position) else continue
       (owner, value) = (@trace.object(made), @trace.object(given[position]))
-      @settings.push(Setting { owner, name, value })
+      @seen.settings.push(Setting { owner, name, value })
       @trace.objects.lend(owner, name, value)
     }
   }
@@ -379,5 +388,5 @@ fn Walker.initialize(
 
 // A function that's passed around may be called by anyone, at any time.
 fn Walker.hand_on(edit self, id: ScopeId) {
-  if @project.scope(id).kind is :function | :coroutine { @handed_on.add(id) }
+  if @project.scope(id).kind is :function | :coroutine { @seen.handed_on.add(id) }
 }

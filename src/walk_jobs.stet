@@ -27,20 +27,20 @@ fn Job.namesake_depth(self) -> Size? {
 fn Walker.can_pause(self) -> Bool {
   match @job {
     :task | :plain_task | :deep_checks | :gate =>
-      @project.scope(@stack[0]).kind is not :function or @main is not none
+      @project.scope(@stack[0]).kind is not :function or @seen.main is not none
     :decorator(_) | :digest(_) => false
   }
 }
 
 // Whether anything is there to notice an exception. A digest stands for every use of its method,
 // and any of those may be inside a try.
-fn Walker.is_in_try(self) -> Bool { @open_tries > 0 or @job is :digest(_) }
+fn Walker.is_in_try(self) -> Bool { @tries.open > 0 or @job is :digest(_) }
 
 // All the walks share one set of digests, and each may add to it. A walker can't keep an editable
 // borrow, so it owns the set while `work` runs, and then gives it back.
 fn Walker.using_digests<R>(edit self, edit digests: Digests, work: fn(edit Walker) -> R) -> R {
-  swap(edit @digests, edit digests)
+  swap(edit @namesakes.digests, edit digests)
   result = work(edit self)
-  swap(edit @digests, edit digests)
+  swap(edit @namesakes.digests, edit digests)
   result
 }

@@ -58,8 +58,8 @@ fn Walker.note_renewal(edit self, first: StepId, object: ObjectId) {
   }
 
   is_once = @job is not :decorator(_)
-    and @open_loops == 0
-    and (is_program(@project, @stack[0]) or @main is not none)
+    and @loops.open == 0
+    and (is_program(@project, @stack[0]) or @seen.main is not none)
   some(:write(write)) = @trace.steps[first..].last()?.event else return
   if is_once or write.cell.is_own or @trace.has_checked(write) { return }
   @trace.flow.renewed.extend([object, write.place.path[write.place.path.size - 1]])
@@ -163,7 +163,7 @@ fn Walker.follow_route(edit self, route: Route, owner: ObjectId) -> ObjectId {
 }
 
 fn Walker.let_go(edit self, id: ObjectId) {
-  @releases += 1
+  @managers.releases += 1
   names = @names_of(id)
   for name in names {
     for lock in @shared_locks(name) { @release(lock) }

@@ -25,16 +25,16 @@ fn Walker.is_manager(self, function: ScopeId) -> Bool {
 
 fn Walker.give_way(edit self, value: ValueId) {
   @bind("return", value)
-  @at_yield = @trace.merged(copy @at_yield, copy @trace.flow)
+  @managers.at_yield = @trace.merged(copy @managers.at_yield, copy @trace.flow)
   if @is_manager(@scope()) and not @trace.flow.is_dead() {
-    @suspended.push(Suspension { function: @scope(), variables: @trace.flow.variables })
+    @managers.suspended.push(Suspension { function: @scope(), variables: @trace.flow.variables })
     @trace.flow = Flow {}
   }
 }
 
 // Leaves this for later, in the managers that have stopped since there were `before`.
 fn Walker.postpone(edit self, before: Size, remainder: Remainder) {
-  for edit suspension in @suspended[before..] { suspension.remains.push(remainder) }
+  for edit suspension in @managers.suspended[before..] { suspension.remains.push(remainder) }
 }
 
 // `idle_pause` is where it pauses if it does nothing else, as a stub is taken to.
@@ -71,7 +71,7 @@ fn Walker.go_on(edit self, resumption: Resumption) {
     }
     :attempt(attempt) => @attempt(attempt, inner)
     :cleanup(cleanup) => {
-      outer = replace(edit @jumps, Map())
+      outer = replace(edit @control.jumps, Map())
       @go_on(inner)
       @leave(outer, cleanup)
     }

@@ -10,6 +10,11 @@ const namesake_limit = 8
 // deep.
 const namesake_depth_limit = 3
 
+data Namesakes {
+  digests: Digests = Map(),  // only inside `using_digests`
+  reads: List<StepId> = [],  // those that namesakes have made in this walk
+}
+
 // By the method and how many uses may be inside it, so that none depends on which was made first.
 pub type Digests = Map<(ScopeId, Size), Frozen<Digest>>
 
@@ -21,7 +26,7 @@ pub data Digest {
 }
 
 // All that one use may do, in terms of the task's own objects.
-data Namesakes { glances: List<Glance> = [], errors: List<Error> = [], pauses: Bool = false }
+data NamesakeUse { glances: List<Glance> = [], errors: List<Error> = [], pauses: Bool = false }
 
 fn Walker.namesake_classes(self, receiver: ObjectId, name: Str) -> [ScopeId] {
   if @job.namesake_depth() is none or @kind(receiver) is not :unknown { return [] }
@@ -50,7 +55,7 @@ fn Walker.call_namesakes(
   methods = @namesake_classes(@trace.object(this), name)
     .filter_map(class => project.definitions(class, name).last())
     .filter(method => @runs_at_once(method, use))
-  found = @namesakes(at, methods, this, arguments, given, use)
+  found = @use_namesakes(at, methods, this, arguments, given, use)
   if found.glances.is_empty() { return @opaque_call(at, this, @spell(callee), given, use) }
 
   early = @replay(found.glances.filter(glance => glance.is_early))
@@ -70,17 +75,17 @@ fn Walker.access_namesakes(
   owner: ObjectId,
   name: Str,
   value: ValueId?,
-) -> Namesakes {
+) -> NamesakeUse {
   decorator = if value is none { "property" } else { "setter" }
   accessors = @namesake_classes(owner, name).filter_map(
     class => @project.definitions(class, name)
       .first_where(id => @kinds.has_decorator(id, decorator))
   )
-  if accessors.is_empty() { return Namesakes {} }
+  if accessors.is_empty() { return NamesakeUse {} }
 
   given = [value].filter_map(each => each)
   arguments = given.map(_ => Argument { label: none, value: at })
-  found = @namesakes(at, accessors, @trace.value(owner), arguments, given, :plain)
+  found = @use_namesakes(at, accessors, @trace.value(owner), arguments, given, :plain)
   if not found.glances.is_empty() {
     _ = @trace.add_junction()
     @may_raise()
@@ -89,7 +94,7 @@ fn Walker.access_namesakes(
   found
 }
 
-fn Walker.namesakes(
+fn Walker.use_namesakes(
   edit self,
   at: ExprId,
   methods: [ScopeId],
@@ -97,20 +102,20 @@ fn Walker.namesakes(
   arguments: [Argument],
   given: [ValueId],
   use: Use,
-) -> Namesakes {
-  var found = Namesakes {}, below = Map<ScopeId, Set<ObjectId>>()
+) -> NamesakeUse {
+  var found = NamesakeUse {}, below = Map<ScopeId, Set<ObjectId>>()
   depth = @job.namesake_depth() else return found
   for method in methods {
     if @kinds.is_abstract(method) { continue }
 
     passed = @pass(method, this, arguments, given)
-    if depth == 0 or (@job is :digest(_) and @work > plain_work_limit) {
+    if depth == 0 or (@job is :digest(_) and @effort.work > plain_work_limit) {
       below.get_or_insert(method, Set()).extend(passed.map(each => @trace.object(each.1)))
       continue
     }
 
     digest = @digest(method, depth - 1)
-    if @job is :digest(_) { @work += digest.glances.size }
+    if @job is :digest(_) { @effort.work += digest.glances.size }
 
     // What a plain function returns is awaited after it has run.
     is_early = use is :awaited and @project.scope(method).kind is :function
@@ -137,7 +142,7 @@ fn Walker.namesakes(
 }
 
 fn Walker.digest(edit self, method: ScopeId, depth: Size) -> Frozen<Digest> {
-  if @digests.get((method, depth)) is some(known) { return known }
+  if @namesakes.digests.get((method, depth)) is some(known) { return known }
 
   (project, kinds) = (@project, @kinds)
   var walker = Walker(project, kinds, @wrappers, project.scope_at(method, 0), :digest(depth))
@@ -148,21 +153,22 @@ fn Walker.digest(edit self, method: ScopeId, depth: Size) -> Frozen<Digest> {
     inner_lock: none,
   }))
 
-  answer = walker.using_digests(edit @digests, (edit lent) => lent.run(method, :called(passed)))
+  answer =
+    walker.using_digests(edit @namesakes.digests, (edit lent) => lent.run(method, :called(passed)))
   glances = walker.trace.glances(answer)
   digest = Frozen.of(Digest {
     objects: if glances.is_empty() { Objects() } else { walker.trace.objects.outline() },
     glances,
-    errors: Set.of(walker.escapes.map(escape => escape.error)).into_list(),
+    errors: Set.of(walker.tries.escapes.map(escape => escape.error)).into_list(),
     pauses: walker.trace.steps.any(step => step.event is :pause(_)),
   })
 
-  @digests[(method, depth)] = digest
+  @namesakes.digests[(method, depth)] = digest
   digest
 }
 
 // Makes the checks that come after any pause, and returns what the answer rests on.
-fn Walker.finish_namesakes(edit self, found: Namesakes) -> List<ValueId> {
+fn Walker.finish_namesakes(edit self, found: NamesakeUse) -> List<ValueId> {
   if found.glances.is_empty() { return [] }
 
   entrance = if @trace.flow.ends is [only] { only } else { @trace.add_junction() }
@@ -184,7 +190,7 @@ fn Walker.replay(edit self, glances: [Glance]) -> List<ValueId> {
     match glance.event {
       :read(read) => {
         step = @trace.add(copy glance.event, copy glance.site)
-        @glanced.push(step)
+        @namesakes.reads.push(step)
         value = @trace.value(read.place.path[read.place.path.size - 1], read: step)
         if glance.is_tested { tested.get_or_insert(glance.checker, []).push(value) }
         if glance.answer is some(bearing) {
@@ -208,7 +214,7 @@ fn Walker.test_glances(edit self, tested: Map<Checker?, List<ValueId>>) {
     check = @trace.check(@trace.value(@trace.objects.constant("True"), values))
     if checker is some(its_checker) {
       @trace.flow.guards.push(Guard { check, outcome: true, checker: its_checker })
-      @refusals.push(check)
+      @control.refusals.push(check)
     }
   }
 }
@@ -216,7 +222,7 @@ fn Walker.test_glances(edit self, tested: Map<Checker?, List<ValueId>>) {
 // A namesake's write is left to its own task, unless it claims what a namesake checked. Even then
 // it only settles that.
 fn Walker.settle_glances(edit self, write: Write, site: Site) {
-  if @glanced.any(id => @trace.steps[id].event is :read(read) and write.settles(read)) {
+  if @namesakes.reads.any(id => @trace.steps[id].event is :read(read) and write.settles(read)) {
     @trace.narrow(
       @trace.add(:write(Write { ..write, locks: [], is_setup: true }), copy site),
       :nothing,

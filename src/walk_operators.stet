@@ -1,6 +1,8 @@
 // A class that has its own `in` is a container whose operators are followed, as its methods are.
 part of walk
 
+data Operators { hints: Hints = Map(), askings: List<Asking> = [] }
+
 // The classes of the containers in `in` expressions, where the walk learned them only afterwards.
 type Hints = Map<(ScopeId, ExprId), ScopeId>
 
@@ -11,10 +13,10 @@ fn Walker.contains(edit self, at: ExprId, container: ExprId, key: ExprId) -> Val
   wanted = @evaluate(key)
   base = @reach(container)
   if @kind(base.object) is :unknown {
-    if @hints.get((@scope(), at)) is some(class) {
+    if @operators.hints.get((@scope(), at)) is some(class) {
       @trace.objects.get(base.object).kind = :instance(class)
     } else {
-      @askings.push(Asking { site: (@scope(), at), container: base.object })
+      @operators.askings.push(Asking { site: (@scope(), at), container: base.object })
     }
   }
 
@@ -31,7 +33,7 @@ fn Walker.contains(edit self, at: ExprId, container: ExprId, key: ExprId) -> Val
 // Adds the containers that have turned out to have their own `in`. Returns whether there were any.
 fn Walker.add_hints(self, edit hints: Hints) -> Bool {
   before = hints.size
-  for Asking { site, container } in @askings {
+  for Asking { site, container } in @operators.askings {
     if @kind(container) is :instance(class) and @operator(container, "__contains__") is not none {
       hints[site] = class
     }

@@ -308,13 +308,13 @@ fn Walker.store(edit self, target: ExprId, value: ValueId) {
       is_private = @trace.objects.is_private(base.object)
       @trace.objects.lend(base.object, name, @trace.object(value))
       if @trace.objects.origin(base.object) is :made(_, _) {
-        @settings.push(Setting { owner: base.object, name, value: @trace.object(value) })
+        @seen.settings.push(Setting { owner: base.object, name, value: @trace.object(value) })
       }
 
       is_shared = not is_private and not @is_being_made(base.object)
       setters = @access_namesakes(target, base.object, name, value)
       checks = setters.glances.filter(glance => glance.event is not :write(_))
-      _ = @finish_namesakes(Namesakes { ..setters, glances: checks })
+      _ = @finish_namesakes(NamesakeUse { ..setters, glances: checks })
       reach = @reach_attribute(base, name)
       @write(reach, reach.cells.last_items(if is_shared { 1 } else { 0 }), target, [value])
       _ = @replay(setters.glances.filter(glance => glance.event is :write(_)))
@@ -388,10 +388,10 @@ fn Walker.note_kept(edit self, place: ObjectId, value: ObjectId) {
   if @stack.size == 1
       and @trace.objects.origin(place) is :variable(_, _)
       and @trace.objects.origin(value) != :literal("None") {
-    @assignments.push(Assignment {
+    @seen.assignments.push(Assignment {
       variable: @trace.objects.origin(place),
       value,
-      is_in_loop: @open_loops > 0,
+      is_in_loop: @loops.open > 0,
     })
   }
 }

@@ -2,6 +2,13 @@
 // container as any() does. That's known only once its body has been walked.
 part of walk
 
+// The loops that the code is in, and the branches that may decide how a search ends.
+data Loops {
+  open: Size = 0,               // of any sort, including comprehensions
+  searches: List<Search> = [],  // the for loops
+  branches: List<Size> = [],    // the checks of the ifs that are being walked
+}
+
 // A for loop that's being walked.
 data Search {
   items: ValueId,
@@ -26,32 +33,32 @@ fn Walker.open_search(
   take before: Map<Variable, ValueId>,
 ) {
   names = @project.source_of(@scope()).names_in(target)
-  @searches.push(Search {
+  @loops.searches.push(Search {
     items,
     item: names.filter_map(name => @trace.object(try @local(@scope(), name))),
     before,
     depth: @stack.size,
-    loops: @open_loops + 1,
+    loops: @loops.open + 1,
     first_step: @trace.steps.size,
     first_check: @trace.check_count(),
-    first_refusal: @refusals.size,
-    deeds: @deeds,
+    first_refusal: @control.refusals.size,
+    deeds: @calls.deeds,
   })
 }
 
-fn Walker.is_searching(self) -> Bool { @searches.last()?.depth == @stack.size }
+fn Walker.is_searching(self) -> Bool { @loops.searches.last()?.depth == @stack.size }
 
 // The checks of the ifs that this code is in, and the last that it got past, as by a `continue`.
 fn Walker.deciding_checks(self) -> List<Size> {
   last = @trace.flow.guards.last_where(guard => guard.checker is :this_function)
-  @open_branches + [last?.check].filter_map(check => check)
+  @loops.branches + [last?.check].filter_map(check => check)
 }
 
 fn Walker.note_exit(edit self, jump: Jump) {
   if not @is_searching() { return }
 
-  (checks, depth, loops) = (@deciding_checks(), @stack.size, @open_loops)
-  for edit search in @searches {
+  (checks, depth, loops) = (@deciding_checks(), @stack.size, @loops.open)
+  for edit search in @loops.searches {
     if search.depth != depth or (jump is :broke and search.loops != loops) { continue }
     edit noted = if jump is :raised { search.raises } else { search.exits }
     noted.extend(checks.filter(check => check >= search.first_check))
@@ -64,7 +71,7 @@ fn Walker.note_flag(edit self, name: Str, value: ValueId) {
 
   (variable, checks) = (@variable(@scope(), name), @deciding_checks())
   (objects, assigned) = (@trace.objects, @trace.object(value))
-  for edit search in @searches {
+  for edit search in @loops.searches {
     if search.depth != @stack.size { continue }
 
     start = search.before.get(variable).map(before => copy objects.get(@trace.object(before)))
@@ -85,7 +92,7 @@ fn Walker.note_flag(edit self, name: Str, value: ValueId) {
 
 // Goes on from where the loop has run out of items.
 fn Walker.close_search(edit self) {
-  search = @searches.pop() else panic("a search was opened")
+  search = @loops.searches.pop() else panic("a search was opened")
   if @trace.flow.is_dead() { return }
 
   var tested = List<ValueId>()
@@ -109,7 +116,7 @@ fn Walker.close_search(edit self) {
 
 // A helper's refusal counts only if the loop does nothing but check.
 fn Walker.exits_of(self, search: Search) -> List<Size> {
-  only_checks = @deeds == search.deeds
+  only_checks = @calls.deeds == search.deeds
     and not @trace.steps[search.first_step..].any(step => step.event is :write(_) | :pause(_))
   raises = if only_checks {
     search.raises.union(@trace.helpers_checks())
@@ -117,6 +124,7 @@ fn Walker.exits_of(self, search: Search) -> List<Size> {
     copy search.raises
   }
 
-  search.exits.union(Set.of(@refusals[search.first_refusal..].filter(check => raises.has(check))))
-    .into_list()
+  search.exits.union(
+    Set.of(@control.refusals[search.first_refusal..].filter(check => raises.has(check)))
+  ).into_list()
 }

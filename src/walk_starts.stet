@@ -45,12 +45,13 @@ fn Walker.start(edit self, at: ExprId, function: ScopeId, passed: Passed) {
 
   is_setting_up =
     @project.scope(@scope()).name is "__init__" | "__post_init__" | "__aenter__" | "start"
-  @starts.push(Start {
+  @seen.starts.push(Start {
     launch: Launch { function, arguments },
     handover: @handover(function, passed),
     site: (@scope(), at),
-    is_in_loop: @open_loops > 0,
-    is_background: @kinds.receiver(function) is not none and (is_setting_up or @is_keeping_result),
+    is_in_loop: @loops.open > 0,
+    is_background: @kinds.receiver(function) is not none
+      and (is_setting_up or @calls.is_keeping_result),
   })
 }
 
@@ -82,6 +83,6 @@ fn Walker.receive(edit self, arguments: [Given]) -> Passed {
 
 // asyncio.run(main()) makes main the rest of this task.
 fn Walker.run_loop(edit self, coroutine: ExprId) -> ValueId {
-  if @expr(coroutine).form is :call(callee, _) { @main = @spell(callee) }
+  if @expr(coroutine).form is :call(callee, _) { @seen.main = @spell(callee) }
   @wait_for(coroutine)
 }

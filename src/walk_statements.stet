@@ -1,12 +1,22 @@
 // Statements, and the ways that control goes between them.
 part of walk
 
+type Jump = returned | raised | broke | continued
+
+// The ways in which the code has left its straight path.
+data Control {
+  jumps: Map<Jump, Flow> = Map(),  // the flows that have jumped, and are yet to land
+  departures: List<Jump> = [],     // the statements that sent them
+  refusals: List<Size> = [],       // the checks that may raise, or keep a loop waiting
+  callers_guards: Size = 0,        // how many guards were there when this function was called
+}
+
 fn Walker.block(edit self, id: BlockId, first: Size = 0) {
   project = @project
   for at, statement in project.source_of(@scope()).blocks[id][first..] {
     if @trace.flow.is_dead() { return }
-    if @stack.size > 1 { @work += 1 }
-    suspended = @suspended.size
+    if @stack.size > 1 { @effort.work += 1 }
+    suspended = @managers.suspended.size
     @statement(statement)
     @postpone(suspended, :statements(id, first + at + 1))
   }
@@ -15,7 +25,9 @@ fn Walker.block(edit self, id: BlockId, first: Size = 0) {
 fn Walker.statement(edit self, statement: Statement) {
   match statement {
     :evaluate(expr) => {
-      @commands.add((@scope(), if @expr(expr).form is :awaited(inner) { inner } else { expr }))
+      @calls.commands.add(
+        (@scope(), if @expr(expr).form is :awaited(inner) { inner } else { expr })
+      )
       _ = @evaluate(expr)
     }
     :assign(targets, expr) => @assign(targets, expr)
@@ -49,9 +61,9 @@ fn Walker.statement(edit self, statement: Statement) {
       head = @open_loop(clause.items, body)
       if clause.is_async { @pause(clause.items) }
       finished = copy @trace.flow
-      @open_loops += 1
+      @loops.open += 1
       @store(clause.target, @each_of(items))
-      @open_loops -= 1
+      @loops.open -= 1
       @open_search(clause.target, items, before)
       @repeat(head, finished, body, otherwise, is_for: true)
     }
@@ -76,9 +88,9 @@ fn Walker.assign(edit self, targets: [ExprId], expr: ExprId) {
   }
 
   is_kept = targets.any(target => @expr(target).form is :attribute(_, _))
-  was_keeping = replace(edit @is_keeping_result, is_kept)
+  was_keeping = replace(edit @calls.is_keeping_result, is_kept)
   value = @evaluate(expr)
-  @is_keeping_result = was_keeping
+  @calls.is_keeping_result = was_keeping
   for target in targets { @assign_to(target, value) }
 }
 
@@ -90,20 +102,20 @@ fn Walker.assign_to(edit self, target: ExprId, value: ValueId) {
 
 fn Walker.branch(edit self, condition: ExprId, if_true: BlockId, if_false: BlockId) {
   otherwise = @trace.split(@inspect(condition))
-  (check, departed) = (@trace.check_count() - 1, @departures.size)
+  (check, departed) = (@trace.check_count() - 1, @control.departures.size)
   @arm(check, if_true)
   first = replace(edit @trace.flow, otherwise)
   @arm(check, if_false)
-  if @departures[departed..].has(:raised) { @refusals.push(check) }
+  if @control.departures[departed..].has(:raised) { @control.refusals.push(check) }
   @join_since(departed, first)
   @trace.drop_earlier_waits(check)
 }
 
 fn Walker.arm(edit self, check: Size, block: BlockId) {
   first = @trace.steps.size
-  @open_branches.push(check)
+  @loops.branches.push(check)
   @block(block)
-  _ = @open_branches.pop()
+  _ = @loops.branches.pop()
   @trace.note_waits(check, first)
 }
 
@@ -121,25 +133,27 @@ fn Walker.raise(edit self, operands: [ExprId], error: Error?) {
 
 fn Walker.refuse_by_last_check(edit self) {
   if @trace.flow.is_dead() { return }
-  own = @trace.flow.guards[@callers_guards..].last_where(guard => guard.checker is :this_function)
-  if own is some(guard) { @refusals.push(guard.check) }
+  own = @trace.flow.guards[@control.callers_guards..].last_where(
+    guard => guard.checker is :this_function
+  )
+  if own is some(guard) { @control.refusals.push(guard.check) }
 }
 
 fn Walker.join_since(edit self, departed: Size, take other: Flow) {
-  @trace.rejoin(other, may_have_jumped: @departures.size > departed)
+  @trace.rejoin(other, may_have_jumped: @control.departures.size > departed)
 }
 
 fn Walker.jump(edit self, jump: Jump) {
-  @departures.push(jump)
+  @control.departures.push(jump)
   @send(jump, replace(edit @trace.flow, Flow {}))
 }
 
 fn Walker.send(edit self, jump: Jump, take flow: Flow) {
   merged = @trace.merged(@land(jump), flow)
-  @jumps[jump] = merged
+  @control.jumps[jump] = merged
 }
 
-fn Walker.land(edit self, jump: Jump) -> Flow { @jumps.swap_remove(jump) else Flow {} }
+fn Walker.land(edit self, jump: Jump) -> Flow { @control.jumps.swap_remove(jump) else Flow {} }
 
 fn Walker.each_of(edit self, items: ValueId) -> ValueId {
   @trace.value(@trace.objects.item(@trace.object(items), none), [items])
@@ -170,19 +184,19 @@ fn Walker.repeat(
   is_for: Bool = false,
 ) {
   (outer_breaks, outer_continues) = (@land(:broke), @land(:continued))
-  (departed, suspended) = (@departures.size, @suspended.size)
-  @open_loops += 1
+  (departed, suspended) = (@control.departures.size, @managers.suspended.size)
+  @loops.open += 1
   @block(body)
   @postpone(suspended, :last_round)
-  @open_loops -= 1
+  @loops.open -= 1
   @trace.join(@land(:continued))
   @trace.close_loop(head, copy @trace.flow)
 
   breaks = @land(:broke)
   @send(:broke, outer_breaks)
   @send(:continued, outer_continues)
-  leaving = @departures.split_off(departed).filter(jump => jump is :returned | :raised)
-  @departures.extend(leaving)
+  leaving = @control.departures.split_off(departed).filter(jump => jump is :returned | :raised)
+  @control.departures.extend(leaving)
 
   // What the body left in variables and guards is there afterwards, though the way out is by the
   // top.
@@ -206,50 +220,53 @@ fn Walker.may_raise(edit self) {
 }
 
 fn Walker.attempt(edit self, attempt: Attempt, resumed: Resumption? = none) {
-  outer = replace(edit @jumps, Map())
+  outer = replace(edit @control.jumps, Map())
   before = copy @trace.flow
-  (refused, suspended, first_departure) = (@refusals.size, @suspended.size, @departures.size)
+  (refused, suspended, first_departure) =
+    (@control.refusals.size, @managers.suspended.size, @control.departures.size)
   watch = @watch()
-  @open_tries += 1
-  was_probing = replace(edit @is_probing, attempt.catches_missing)
+  @tries.open += 1
+  was_probing = replace(edit @tries.is_probing, attempt.catches_missing)
   if resumed is some(rest) { @go_on(rest) } else { @block(attempt.body) }
-  @is_probing = was_probing
+  @tries.is_probing = was_probing
   @postpone(suspended, :attempt(attempt))
-  suspended_in_body = @suspended.size
+  suspended_in_body = @managers.suspended.size
   @check_before_raising(watch)
 
   // The handlers may not catch it, so the exception goes on outward too.
-  raised = @jumps.get(:raised) else if suspended_in_body > suspended { Flow {} } else { before }
-  thrown = copy @escapes[watch.escapes..]
+  raised = @control.jumps.get(:raised)
+    else if suspended_in_body > suspended { Flow {} } else { before }
+  thrown = copy @tries.escapes[watch.escapes..]
   catches = attempt.handlers.map(handler => @catch(handler.errors, watch))
-  if @jumps.has(:raised) {
-    @send(:raised, narrowed(@land(:raised), thrown, @escapes[watch.escapes..]))
+  if @control.jumps.has(:raised) {
+    @send(:raised, narrowed(@land(:raised), thrown, @tries.escapes[watch.escapes..]))
   }
 
-  tried = @refusals.size
+  tried = @control.refusals.size
   @block(attempt.otherwise)
   var is_caught = false
   for at, handler in attempt.handlers {
-    (others, departed) = (replace(edit @trace.flow, Flow {}), @departures.size)
+    (others, departed) = (replace(edit @trace.flow, Flow {}), @control.departures.size)
     @enter_handler(handler, narrowed(raised, thrown, catches[at]), catches[at])
     @block(handler.body)
     is_unrelated = not thrown.is_empty() and catches[at].is_empty()
-    goes_on = not @trace.flow.is_dead() or @departures[departed..].any(jump => jump is not :raised)
+    goes_on =
+      not @trace.flow.is_dead() or @control.departures[departed..].any(jump => jump is not :raised)
     if goes_on and not is_unrelated { is_caught = true }
 
     // An exception may have been caught, but getting here still depends on a check that returns, or
     // that raises something else.
-    has_left = @departures[first_departure..].any(jump => jump is not :raised)
+    has_left = @control.departures[first_departure..].any(jump => jump is not :raised)
     own = (others.guards + copy @trace.flow.guards).filter(
       guard => (has_left and guard.checker is :this_function)
-        or (is_unrelated and @refusals[refused..tried].has(guard.check))
+        or (is_unrelated and @control.refusals[refused..tried].has(guard.check))
     )
     @trace.join(others)
     for guard in own { @trace.flow.guards.push_unique(guard) }
   }
 
-  if is_caught { @refusals.remove_range(refused, tried) }
-  @open_tries -= 1
+  if is_caught { @control.refusals.remove_range(refused, tried) }
+  @tries.open -= 1
   @postpone(suspended_in_body, :cleanup(:statements(attempt.cleanup)))
   @leave(outer, :statements(attempt.cleanup))
 }
@@ -277,7 +294,7 @@ fn Cleanup.may_catch(self) -> Bool {
 fn Walker.leave(edit self, take outer: Map<Jump, Flow>, cleanup: Cleanup) {
   normal = replace(edit @trace.flow, Flow {})
   var caught = Flow {}
-  for (jump, flow) in replace(edit @jumps, outer).into_list() {
+  for (jump, flow) in replace(edit @control.jumps, outer).into_list() {
     @trace.flow = flow
     @clean_up(cleanup, is_raising: jump is :raised)
     after = replace(edit @trace.flow, Flow {})

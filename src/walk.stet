@@ -18,6 +18,7 @@ part walk_gates
 part walk_managers
 part walk_starts
 part walk_decorators
+part walk_counterparts
 
 import ./errors { Error, catch_of, error_in, surest }
 import ./field { Field, Owner }

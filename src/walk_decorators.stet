@@ -221,51 +221,12 @@ fn Walker.hold_decorators_locks(edit self) -> List<Lock> {
     var ours = Map<ObjectId, ObjectId>()
     for lock in wrapper.locks {
       // Holding a lock by one name may have held it by this one.
-      id = @adopt(wrapper, lock, edit ours)
+      id = @from_trial(wrapper, lock, edit ours)
       if not @trace.flow.locks[before..].any(held => held.object == id) { @hold(id) }
     }
   }
 
   copy @trace.flow.locks[before..]
-}
-
-// Returns this task's object for one of a trial's. `ours` has those that are done.
-fn Walker.adopt(
-  edit self,
-  wrapper: Wrapper,
-  id: ObjectId,
-  edit ours: Map<ObjectId, ObjectId>,
-) -> ObjectId {
-  if ours.get(id) is some(known) { return known }
-  if wrapper.parameter_for(id) is some(name) and @local(@scope(), name) is some(value) {
-    return @trace.object(value)
-  }
-
-  theirs = wrapper.objects.get(id)
-  object = Object { kind: theirs.kind, home: theirs.home.map(home => Cell { field: home.field }) }
-  origin = wrapper.objects.origin(id)
-  inputs = origin.inputs().map(input => @adopt(wrapper, input, edit ours))
-  adopted = match origin {
-    :literal(text) => @trace.objects.constant(text)
-    :definition(scope) => @reach_meaning(:definition(scope), "").object
-    :external(path) => @reach_meaning(:external(path), "").object
-    :variable(owner, name) => @reach_meaning(:variable(owner, name), "").object
-    :attribute(_, name) => @attribute_of(inputs[0], name)
-    :item(_, _) => @item_of(inputs[0], inputs.get(1))
-    :either(_, _) => @trace.objects.either(inputs[0], inputs[1])
-    :worked_out(operator, _) => @trace.objects.made(:worked_out(operator, inputs), :private)
-    :made(_, _) if wrapper.lasting.get(id) is some(name) =>
-      @trace.objects.made(:decoration(name), :shared, object)
-    :made(_, _)
-      if wrapper.objects.kept_at(id) is some(place)
-        and not wrapper.objects.behind([place]).has(id) => @adopt(wrapper, place, edit ours)
-    :made(maker, _) => @trace.objects.fresh(:private, object, :made(maker, inputs))
-    :returned(name, _) => @trace.objects.made(:returned(name, inputs), :shared, object)
-    :unknown | :scope(_) | :parameter(_) | :decoration(_) => @trace.objects.fresh(:shared, object)
-  }
-
-  ours[id] = adopted
-  adopted
 }
 
 // The function's parameter that gets this object, which may be one of *args or **kwargs.

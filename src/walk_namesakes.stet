@@ -238,7 +238,7 @@ fn Walker.translate(edit self, event: Event, edit ours: Translation) -> Event? {
   match event {
     :read(read) => {
       place = try @our_place(read.place, edit ours)
-      known = @our_object(read.place.path[read.known - 1], edit ours)
+      known = @from_digest(read.place.path[read.known - 1], edit ours)
       cells = read.cells.flat_map(cell => @our_cells(cell, edit ours))
       if cells.is_empty() { return none }
       :read(Read {
@@ -246,8 +246,8 @@ fn Walker.translate(edit self, event: Event, edit ours: Translation) -> Event? {
         known: min(@trace.objects.path(known).size, place.path.size),
         place,
         cells,
-        through: read.through.map(id => @our_object(id, edit ours)),
-        alias: read.alias.last().map(id => copy @trace.objects.path(@our_object(id, edit ours)))
+        through: read.through.map(id => @from_digest(id, edit ours)),
+        alias: read.alias.last().map(id => copy @trace.objects.path(@from_digest(id, edit ours)))
           else [],
       })
     }
@@ -256,13 +256,13 @@ fn Walker.translate(edit self, event: Event, edit ours: Translation) -> Event? {
       :write(Write { place, cell: try @our_cells(write.cell, edit ours).last() })
     }
     :too_deep(call) =>
-      :too_deep(DeepCall { ..call, objects: call.objects.map(id => @our_object(id, edit ours)) })
+      :too_deep(DeepCall { ..call, objects: call.objects.map(id => @from_digest(id, edit ours)) })
     :pause(_) | :call(_) | :junction => none
   }
 }
 
 fn Walker.our_place(edit self, place: Place, edit ours: Translation) -> Place? {
-  object = @our_object(place.path[place.path.size - 1], edit ours)
+  object = @from_digest(place.path[place.path.size - 1], edit ours)
   if @trace.objects.is_private(object) {
     none
   } else {
@@ -273,7 +273,7 @@ fn Walker.our_place(edit self, place: Place, edit ours: Translation) -> Place? {
 // A field keeps its class, but a container that the method is given has the task's name for it.
 fn Walker.our_cells(edit self, cell: Cell, edit ours: Translation) -> List<Cell> {
   [holder, container, key] = [cell.holder, cell.container, cell.key].map(
-    id => id.map(each => @our_object(each, edit ours))
+    id => id.map(each => @from_digest(each, edit ours))
   ) else panic("there are three")
   if holder is none and container is some(given) {
     return if cell.field.is_outcome {
@@ -285,30 +285,4 @@ fn Walker.our_cells(edit self, cell: Cell, edit ours: Translation) -> List<Cell>
 
   is_own = (container else holder) is some(id) and @trace.objects.is_own(id)
   [Cell { field: cell.field, holder, container, key, is_own }]
-}
-
-// One that the task has no way to is private, so that nothing about it counts.
-fn Walker.our_object(edit self, id: ObjectId, edit ours: Translation) -> ObjectId {
-  if ours.done.get(id) is some(known) { return known }
-
-  origin = copy ours.digest.objects.origin(id)
-  inputs = origin.inputs().map(input => @our_object(input, edit ours))
-  object = match origin {
-    :parameter(name) if ours.passed.first_where(each => each.0 == name) is some((_, value)) =>
-      @trace.object(value)
-    :literal(text) => @trace.objects.constant(text)
-    :scope(_) => @trace.objects.made(copy origin, :shared)
-    :definition(scope) => @reach_meaning(:definition(scope), "").object
-    :external(path) => @reach_meaning(:external(path), "").object
-    :variable(owner, name) => @reach_meaning(:variable(owner, name), "").object
-    :attribute(_, name) => @attribute_of(inputs[0], name)
-    :item(_, _) => @item_of(inputs[0], inputs.get(1))
-    :either(_, _) => @trace.objects.either(inputs[0], inputs[1])
-    :worked_out(operator, _) => @trace.objects.made(:worked_out(operator, inputs), :private)
-    :returned(name, _) => @trace.objects.made(:returned(name, inputs), :shared)
-    :parameter(_) | :made(_, _) | :unknown | :decoration(_) => @trace.objects.fresh(:private)
-  }
-
-  ours.done[id] = object
-  object
 }

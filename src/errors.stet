@@ -13,14 +13,13 @@ pub type Catch = never_does | may | always_does
 // The class that's raised or caught, as in `raise Taken()` and `except Taken`.
 pub fn error_in(project: Project, kinds: Kinds, scope: ScopeId, expr: ExprId) -> Error {
   named = if project.source_of(scope).exprs[expr].form is :call(callee, _) { callee } else { expr }
-  match kinds.of_expr(scope, named) {
-    :defined(class) | :instance(class) if project.scope(class).kind is :class_body =>
-      :defined(class)
-    :external(path) if path.last() is some(name) and is_class_name(name) => {
-      :unread(if name is "IOError" | "EnvironmentError" { ["OSError"] } else { path })
-    }
-    else => :unknown
+  kind = kinds.of_expr(scope, named)
+  if kind.class(project) is some(class) { return :defined(class) }
+  if kind is :external(path) and path.last() is some(name) and is_class_name(name) {
+    return :unread(if name is "IOError" | "EnvironmentError" { ["OSError"] } else { path })
   }
+
+  :unknown
 }
 
 fn is_class_name(name: Str) -> Bool {

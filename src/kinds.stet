@@ -26,6 +26,15 @@ pub fn Kind.element(self) -> Kind {
   if self is :holding(inner) { inner } else { :unknown }
 }
 
+// The class that this is an object of, or that it is.
+pub fn Kind.class(self, project: Project) -> ScopeId? {
+  match self {
+    :instance(class) => class
+    :defined(id) if project.scope(id).kind is :class_body => id
+    else => none
+  }
+}
+
 table detail(kind: Kind) -> Int {
   :unknown           => 0
   :foreign           => 1

@@ -53,14 +53,9 @@ fn Kinds.assignees(self, id: ScopeId, binding: Binding) -> List<Assignee> {
     some(variable) => @of_meaning(@project.lookup(id, variable))
   }
 
-  match owner {
-    :instance(class) | :defined(class) if @project.scope(class).kind is :class_body => [
-      Assignee.of_class(class),
-      :any_object,
-    ] + @lineage(class)[1..].map(base => Assignee.below(base))
-    :unknown => [:some_object, :any_object]
-    else => []
-  }
+  if owner is :unknown { return [:some_object, :any_object] }
+  class = owner.class(@project) else return []
+  [Assignee.of_class(class), :any_object] + @lineage(class)[1..].map(base => Assignee.below(base))
 }
 
 fn Kinds.values_of(self, id: ScopeId, binding: Binding) -> List<Assigned> {

@@ -69,13 +69,7 @@ fn Picker.maker_of_items(self, run: RunId, container: ObjectId) -> Link? {
   if @kinds.makes_its_items(owner, name) { Link { text: name, bond: :made(owner) } } else { none }
 }
 
-fn Picker.class_of(self, run: RunId, id: ObjectId) -> ScopeId? {
-  match @kind_of(run, id) {
-    :instance(class) => class
-    :defined(class) if @project.scope(class).kind is :class_body => class
-    else => none
-  }
-}
+fn Picker.class_of(self, run: RunId, id: ObjectId) -> ScopeId? { @kind_of(run, id).class(@project) }
 
 // The walk doesn't know the class of what a factory made for a global.
 fn Picker.kind_of(self, run: RunId, id: ObjectId) -> Kind {

@@ -246,13 +246,7 @@ fn Walker.is_kept_by_class(self, class: ScopeId, name: Str) -> Bool {
     and not (@kinds.has_unread_base(class) and @kinds.declared_attributes(class).has(name))
 }
 
-fn Walker.class_of(self, object: ObjectId) -> ScopeId? {
-  match @kind(object) {
-    :instance(class) => class
-    :defined(id) if @project.scope(id).kind is :class_body => id
-    else => none
-  }
-}
+fn Walker.class_of(self, object: ObjectId) -> ScopeId? { @kind(object).class(@project) }
 
 fn Walker.load(edit self, take reach: Reach, at: ExprId, is_probe: Bool = false) -> ValueId {
   if reach.cells.is_empty() {

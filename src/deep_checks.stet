@@ -1,5 +1,6 @@
 // Finds what's checked below the calls that were too deep to follow, since a second check counts
 // however deep it is.
+import graph { reachable }
 import ./field { Field }
 import ./kinds { Kinds }
 import ./project { Project, ScopeId }
@@ -35,16 +36,16 @@ pub fn DeepChecks.fill_in(edit self, edit steps: List<Step>) {
 }
 
 fn DeepChecks.below(edit self, top: ScopeId, names: Set<Text>) -> List<Field> {
-  var functions = Set.of([top]), done = 0, fields = Set<Field>()
-  while done < functions.size {
-    function = functions.key_at(done)
-    done += 1
-
+  functions = reachable([top], function => {
     if not @walked.has(function) {
       @walked[function] = walk.checks_of(@project, @kinds, edit @digests, function)
     }
 
-    functions.add_all(@walked[function].too_deep)
+    @walked[function].too_deep.keys()
+  })
+
+  var fields = Set<Field>()
+  for function in functions {
     fields.add_all(@walked[function].fields.filter(field => names.has(field.name)))
   }
 

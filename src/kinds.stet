@@ -2,6 +2,7 @@
 // show.
 part kinds_names
 
+import graph { reachable }
 import ./objects { is_lock_key }
 import ./project { Meaning, Project, ScopeId }
 import ./syntax { Argument, Binding, Entry, ExprId, Statement }
@@ -108,18 +109,7 @@ pub fn Kinds.new(project: Project) -> Kinds {
 }
 
 fn Kinds.add_class(edit self, class: ScopeId) {
-  var lineage: List<ScopeId> = [class], done = 0
-  while done < lineage.size {
-    child = lineage[done]
-    for base in @project.scope(child).bases {
-      if @of_annotation(child, base) is :instance(parent) | :lock(:custom(parent)) {
-        lineage.push_unique(parent)
-      }
-    }
-
-    done += 1
-  }
-
+  lineage = reachable([class], child => @parents_of(child)).into_list()
   @lineages[class] = lineage
   for binding in @project.scope(class).bindings {
     if binding.to is :definition(_) {
@@ -129,6 +119,13 @@ fn Kinds.add_class(edit self, class: ScopeId) {
       }
     }
   }
+}
+
+fn Kinds.parents_of(self, class: ScopeId) -> List<ScopeId> {
+  @project.scope(class).bases.filter_map(base => match @of_annotation(class, base) {
+    :instance(parent) | :lock(:custom(parent)) => parent
+    else => none
+  })
 }
 
 fn Kinds.find_mixins(edit self) {

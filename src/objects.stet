@@ -1,5 +1,6 @@
 // The Python objects that one task handles. The same way to an object always gives the same id,
 // which is how a second check is known to be of the same parcel.
+import graph { reachable }
 import ./field { Field, Key }
 import ./kinds { Kind, clearest }
 import ./project { ScopeId }
@@ -143,7 +144,7 @@ pub fn Objects.take_for_lock(edit self, id: ObjectId) {
 
 // The objects that this one may be, if branches led to it, and otherwise itself.
 pub fn Objects.options(self, id: ObjectId) -> List<ObjectId> {
-  reached([id], each => if @origin(each) is :either(a, b) { [a, b] } else { [] })
+  reachable([id], each => if @origin(each) is :either(a, b) { [a, b] } else { [] })
     .keys()
     .filter(each => @origin(each) is not :either(_, _))
 }
@@ -199,23 +200,13 @@ pub fn Objects.inputs(self, id: ObjectId) -> List<ObjectId> {
   inputs
 }
 
-pub fn reached(start: [ObjectId], next: fn(ObjectId) -> List<ObjectId>) -> Set<ObjectId> {
-  var seen = Set.of(start), done = 0
-  while done < seen.size {
-    seen.extend(next(seen.key_at(done)))
-    done += 1
-  }
-
-  seen
-}
-
 pub fn Objects.behind(self, start: [ObjectId]) -> Set<ObjectId> {
-  reached(start, id => @inputs(id))
+  reachable(start, id => @inputs(id))
 }
 
 // Whether it's one object in each run of the task.
 pub fn Objects.is_single(self, id: ObjectId) -> Bool {
-  reached([id], each => if @origin(each) is :made(_, _) | :returned(_, _) {
+  reachable([id], each => if @origin(each) is :made(_, _) | :returned(_, _) {
     []
   } else {
     @inputs(each)
@@ -299,7 +290,7 @@ pub fn Objects.item(edit self, container: ObjectId, key: ObjectId?) -> ObjectId 
 
 // The container that this is a copy or a view of, or else itself.
 pub fn Objects.source_of_items(self, container: ObjectId) -> ObjectId {
-  inside = reached([container], id => [@get(id).element].filter_map(element => element))
+  inside = reachable([container], id => [@get(id).element].filter_map(element => element))
   if inside.size > 1 and @origin(inside.key_at(inside.size - 1)) is :item(source, none) {
     source
   } else {

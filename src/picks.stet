@@ -3,10 +3,11 @@
 part picks_identities
 part picks_ties
 
+import graph { reachable }
 import ./identity { Bond, Identity, Link, any_of }
 import ./kinds { Kind, Kinds, Supply }
 import ./lock { Lock, Pick, PickId, Tie }
-import ./objects { Objects, Origin, is_lock_key, reached, sounds_like_lock }
+import ./objects { Objects, Origin, is_lock_key, sounds_like_lock }
 import ./project { Project, ScopeId }
 import ./survey { Survey }
 import ./task { Cell, ObjectId, Step }
@@ -132,7 +133,7 @@ fn sorted_from(objects: Objects, picks: [ObjectId]) -> List<ObjectId> {
     }
   })
 
-  reached(start, id => among(objects, id))
+  reachable(start, id => among(objects, id))
     .keys()
     .filter(id => among(objects, id).is_empty())
     .sorted()

@@ -185,12 +185,9 @@ fn Picker.of_only_run(edit self, run: RunId, id: ObjectId) -> Identity {
 // A parameter, or a variable of an enclosing function, is whatever each start of the task gave it.
 fn Picker.handed_over(edit self, run: RunId, origin: Origin) -> Identity {
   runs = @runs
-  var seen = Set<(RunId, Origin)>(), done = 0, options = List<Identity>()
-  seen.add((run, origin))
-  while done < seen.size {
-    (receiver, wanted) = copy seen.key_at(done)
-    done += 1
-
+  var options = List<Identity>()
+  _ = reachable([(run, copy origin)], ((receiver, wanted)) => {
+    var passed_on = List<(RunId, Origin)>()  // the starters that were themselves given it
     if runs[receiver].is_entry { options.push(@from_outside(receiver, wanted)) }
     for (parent, handover) in runs[receiver].starts {
       id = given(handover, wanted) else {
@@ -200,14 +197,16 @@ fn Picker.handed_over(edit self, run: RunId, origin: Origin) -> Identity {
 
       source = runs[parent].objects.origin(id)
       if source is :parameter(_) and not runs[parent].is_once {
-        seen.add((parent, source))
+        passed_on.push((parent, source))
       } else if source is :returned(_, _) {
         options.push(@of_only_run(parent, id))
       } else {
         options.push(@settled(parent, id))
       }
     }
-  }
+
+    passed_on
+  })
 
   identity = any_of(options)
   if identity is not :varying { return identity }

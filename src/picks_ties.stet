@@ -35,7 +35,7 @@ fn Picker.tie_up(
 fn Picker.pickers_of(self, run: RunId, owner: ObjectId?, key: ObjectId?) -> Pickers {
   objects = @runs[run].objects
   start = [owner, key].filter_map(id => id)
-  owners = reached([owner].filter_map(id => id), id => match objects.origin(id) {
+  owners = reachable([owner].filter_map(id => id), id => match objects.origin(id) {
     :attribute(_, _) if @is_common(run, id) => []
     :attribute(outer, _) | :item(outer, _) => [outer]
     :either(a, b) => [a, b]
@@ -43,7 +43,7 @@ fn Picker.pickers_of(self, run: RunId, owner: ObjectId?, key: ObjectId?) -> Pick
   })
 
   // Two attributes of one order are different things, so a key's owner doesn't pick directly.
-  direct = reached(start, id => {
+  direct = reachable(start, id => {
     if objects.origin(id) is :attribute(_, _) | :item(_, _) and not owners.has(id) {
       []
     } else {
@@ -51,7 +51,7 @@ fn Picker.pickers_of(self, run: RunId, owner: ObjectId?, key: ObjectId?) -> Pick
     }
   })
 
-  behind = reached(start, id => if @is_common(run, id) { [] } else { objects.inputs(id) })
+  behind = reachable(start, id => if @is_common(run, id) { [] } else { objects.inputs(id) })
   Pickers { owner, owners, direct: direct.intersection(behind), behind }
 }
 
@@ -67,6 +67,8 @@ fn Picker.is_common(self, run: RunId, id: ObjectId) -> Bool {
 fn Picker.tie(edit self, run: RunId, object: ObjectId, is_keeper: Bool, data: Pickers) -> Tie? {
   runs = @runs
   objects = runs[run].objects
+
+  // This isn't `reachable`, since it stops at the first object that settles the answer.
   var seen = Set.of([(object, false)]), done = 0, is_tied = false, labels = List<Identity>()
   while done < seen.size {
     (id, is_looked_into) = seen.key_at(done)

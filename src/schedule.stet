@@ -1,5 +1,6 @@
 // Works out which tasks a program can run. A function that's only called by others isn't one: it
 // runs as part of their tasks, with the locks that they hold.
+import graph { reachable }
 import ./deep_checks { DeepChecks }
 import ./field { Label }
 import ./kinds { Kinds }
@@ -91,13 +92,13 @@ fn Planner.find_tasks(edit self) {
   }
 
   // Each task may lead to more. Of functions that only call each other, the first is taken.
-  var reached = Set<ScopeId>(), done = 0
+  var covered = Set<ScopeId>(), done = 0
   for function in functions {
-    @follow_up(edit done, edit reached)
-    if not reached.has(function) { @add_entry(function) }
+    @follow_up(edit done, edit covered)
+    if not covered.has(function) { @add_entry(function) }
   }
 
-  @follow_up(edit done, edit reached)
+  @follow_up(edit done, edit covered)
 }
 
 fn Planner.walk(edit self, launch: Launch) {
@@ -111,7 +112,7 @@ fn Planner.add_entry(edit self, function: ScopeId) {
 }
 
 // Adds what the tasks from position `done` on start or hand on, and notes the code that they run.
-fn Planner.follow_up(edit self, edit done: Int, edit reached: Set<ScopeId>) {
+fn Planner.follow_up(edit self, edit done: Int, edit covered: Set<ScopeId>) {
   while done < @running.size {
     parent = copy @running.key_at(done)
     done += 1
@@ -119,8 +120,8 @@ fn Planner.follow_up(edit self, edit done: Int, edit reached: Set<ScopeId>) {
     @walk(parent)
     walked = @walks[parent]
     (handed_on, starts) = (copy walked.handed_on, copy walked.starts)
-    reached.add(parent.function)
-    reached.add_all(walked.followed)
+    covered.add(parent.function)
+    covered.add_all(walked.followed)
     for function in handed_on { @add_entry(function) }
     for start in starts {
       var launch = copy start.launch
@@ -213,19 +214,16 @@ fn Planner.add_objects(edit self, edit runs: List<Run>, locking: Set<RunId>) {
     for assignment in run.assignments { assigners.get_or_insert(assignment.variable, []).push(id) }
   }
 
-  var needed = copy locking, done = 0
-  while done < needed.size {
-    id = needed.key_at(done)
-    done += 1
-
+  _ = reachable(locking.keys(), id => {
     objects = walk.objects_of(@project, @kinds, @wrappers, edit @digests, @walks.key_at(id))
-    needed.extend(runs[id].starts.map(start => start.0))
+    var needed = runs[id].starts.map(start => start.0)
     for object in 0..objects.count() {
       needed.extend(assigners.swap_remove(objects.origin(object)) else continue)
     }
 
     runs[id].objects = objects
-  }
+    needed
+  })
 }
 
 fn Causes.is_one_per_object(self) -> Bool {

@@ -1,10 +1,11 @@
 // Builds a task's graph as its code is walked, and keeps track of which reads each value came from.
 part trace_glances
 
+import graph { reachable }
 import ./field { Field }
 import ./late_checks
 import ./lock { Lock }
-import ./objects { Objects, reached }
+import ./objects { Objects }
 import ./task { Event, ObjectId, Read, Site, Step, StepId, Write }
 
 pub type ValueId = Size
@@ -472,6 +473,8 @@ pub fn Trace.reads_behind(self, values: [ValueId], even_remotely: Bool = true) -
     .filter_map(value => @values[value].read)
 }
 
+// This is `reachable` written out, since it runs for every step, and so mustn't copy each list of
+// parents.
 fn Trace.values_behind(self, values: [ValueId], goes_past: fn(Value) -> Bool) -> Set<ValueId> {
   var seen = Set.of(values), done = 0
   while done < seen.size {
@@ -554,16 +557,12 @@ fn Trace.sources_of(
 // What a task writes to its own objects before it first pauses can't come between another task's
 // steps. Nor can any such write of the program's first task.
 fn Trace.mark_setup(edit self, is_first: Bool) {
-  var later = Set<StepId>(), done = 0
+  var pauses = List<StepId>()
   for id, step in @steps {
-    if step.event is :pause(_) { later.add(id) }
+    if step.event is :pause(_) { pauses.push(id) }
   }
 
-  while done < later.size {
-    later.extend(@steps[later.key_at(done)].next)
-    done += 1
-  }
-
+  later = reachable(pauses, id => @steps[id].next)
   for id in 0..@steps.size {
     if not later.has(id) and edit @steps[id].event is :write(write) {
       write.is_setup = write.is_setup or is_first or write.cell.is_own

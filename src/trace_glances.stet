@@ -55,7 +55,7 @@ pub fn Trace.glances(self, answer: ValueId) -> List<Glance> {
 
 // Whether some way gets here without writing that place.
 fn Trace.may_skip(self, write: Write) -> Bool {
-  passed = reached([0], id => if @writes(id, write) { [] } else { @steps[id].next })
+  passed = reachable([0], id => if @writes(id, write) { [] } else { @steps[id].next })
   @flow.ends.any(id => passed.has(id) and not @writes(id, write))
 }
 

@@ -20,12 +20,13 @@ part walk_starts
 part walk_decorators
 part walk_counterparts
 
+import graph { reachable }
 import ./errors { Error, catch_of, error_in, surest }
 import ./field { Field, Owner }
 import ./kinds { Kind, Kinds, Route, clearest, is_given_a_lock }
 import ./lock { Lock }
 import ./objects {
-  Object, Objects, Origin, Sharing, an_item, is_lock_key, lock_name, reached, sounds_like_lock,
+  Object, Objects, Origin, Sharing, an_item, is_lock_key, lock_name, sounds_like_lock,
 }
 import ./project { Meaning, Project, ScopeId }
 import ./survey { Setting, Survey }

@@ -92,7 +92,7 @@ fn Walker.finish_acquiring(edit self, result: ValueId) {
   objects = @trace.objects
   if objects.origin(@trace.object(result)) is not :returned("await" | "gather", _) { return }
 
-  awaited = reached([@trace.object(result)], id => match objects.origin(id) {
+  awaited = reachable([@trace.object(result)], id => match objects.origin(id) {
     :returned(
       "await" | "gather" | "wait_for" | "shield" | "create_task" | "ensure_future",
       inputs,

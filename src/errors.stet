@@ -1,4 +1,5 @@
-// Python's exceptions, and which handlers catch them.
+// Python's exceptions, and which handlers catch them. Whether a handler makes a lookup a check is
+// a narrower question, which `names_lookup_error` in syntax.py answers.
 import ./kinds { Kind, Kinds }
 import ./project { Project, ScopeId }
 import ./syntax { ExprId }

@@ -61,7 +61,12 @@ def is_bare_constant(node):
     return isinstance(node, ast.Expr) and isinstance(node.value, ast.Constant)
 
 
-def catches_missing(handler):
+def names_lookup_error(handler):
+    """Whether the handler shows that the lookups in its try are meant as checks.
+
+    That isn't whether it catches a KeyError, which errors.stet works out. `except Exception` does,
+    but nobody writes that to ask if an item is there. So this goes by the bare names alone.
+    """
     names = [node.id for node in ast.walk(handler.type) if isinstance(node, ast.Name)] if handler.type else []
     return not {"KeyError", "IndexError", "LookupError"}.isdisjoint(names)
 
@@ -204,7 +209,7 @@ class Converter:
                 caught = [
                     Handler(self.exprs(getattr(each.type, "elts", [each.type])), self.block(each.body)) for each in handlers
                 ]
-                is_probing = any(map(catches_missing, handlers))
+                is_probing = any(map(names_lookup_error, handlers))
                 attempt = Attempt(self.block(body), caught, is_probing, self.block(otherwise), self.block(cleanup))
                 return [Statement.attempt(attempt)]
             case ast.Return(value):

@@ -131,7 +131,7 @@ pub data Context { manager: ExprId, target: ExprId?, is_async: Bool }
 pub data Attempt {
   body: BlockId,
   handlers: List<Handler>,
-  catches_missing: Bool,  // whether a handler names KeyError or the like
+  names_lookup_error: Bool,  // whether a handler names KeyError or the like, as syntax.py explains
   otherwise: BlockId,
   cleanup: BlockId,
 }

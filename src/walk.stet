@@ -185,6 +185,27 @@ pub fn is_program(project: Project, function: ScopeId) -> Bool {
   project.scope(function).name == "main" and project.scope(parent).kind is :module
 }
 
+// How much had been walked at some point, so that what came after it can be found.
+data Bookmark {
+  checks: Size,
+  departures: Size,
+  refusals: Size,
+  escapes: Size,
+  tried_calls: Size,
+  suspended: Size,
+}
+
+fn Walker.bookmark(self) -> Bookmark {
+  Bookmark {
+    checks: @trace.check_count(),
+    departures: @control.departures.size,
+    refusals: @control.refusals.size,
+    escapes: @tries.escapes.size,
+    tried_calls: @tries.calls.size,
+    suspended: @managers.suspended.size,
+  }
+}
+
 fn Walker.scope(self) -> ScopeId { @stack[@stack.size - 1] }
 fn Walker.expr(self, id: ExprId) -> Expr { @project.source_of(@scope()).exprs[id] }
 fn Walker.kind(self, object: ObjectId) -> Kind { @trace.objects.get(object).kind }

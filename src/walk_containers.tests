@@ -73,3 +73,22 @@ test "testing the value before an update checks it again, whatever is caught" {
     each("all", "sale", "caller", "nothing"),
   )
 }
+
+fn makes_lookup_a_check(handler: Str) -> Bool {
+  is_reported("""
+    cache = dict()
+    async def get(key):
+     try: return cache[key]
+     {handler}: cache[key] = await load(key)
+    """)
+}
+
+test makes_lookup_a_check {
+  "except KeyError"            => true
+  "except IndexError"          => true
+  "except LookupError"         => true
+  "except (OSError, KeyError)" => true
+  "except OSError"             => false
+  "except Exception"           => false
+  "except"                     => false
+}

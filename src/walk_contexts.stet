@@ -18,11 +18,11 @@ fn Walker.context(edit self, context: Context, body: BlockId) {
   tries = if cleanup.may_catch() { 1 } else { 0 }
   @tries.open += tries
   outer = replace(edit @control.jumps, Map())
-  watch = @watch()
+  start = @bookmark()
   @block(body)
   @tries.open -= tries
   uncaught = if cleanup.may_catch() {
-    @catch_in_context(context.manager, cleanup, watch)
+    @catch_in_context(context.manager, cleanup, start)
   } else {
     Flow {}
   }

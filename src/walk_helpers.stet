@@ -212,10 +212,10 @@ fn Walker.follow(edit self, at: ExprId, function: ScopeId, passed: Passed) -> Va
   }
 
   (acting, pausing) = (@add(:junction, at, values), @add(:junction, at))
-  (locks, watch) = (copy @trace.flow.locks, @watch())
+  (locks, start) = (copy @trace.flow.locks, @bookmark())
   @may_raise()
   result = @run(function, :called(passed))
-  @note_tried_call(pausing, watch)
+  @note_tried_call(pausing, start)
 
   // A function that does nothing to shared data may stand for one that isn't written yet, or that
   // works outside the program. Such a one still acts if it has no answer, and pauses if it's
@@ -224,7 +224,7 @@ fn Walker.follow(edit self, at: ExprId, function: ScopeId, passed: Passed) -> Va
   writes = inside.any(step => step.event is :write(_))
   acts = writes or inside.any(step => step.event is :call(_))
   pauses = inside.any(step => step.event is :pause(_))
-  decides = @trace.check_count() > watch.checks
+  decides = @trace.check_count() > start.checks
   has_answer = @trace.objects.get(@trace.object(result)).literal is none
   if not acts
       and not decides

@@ -172,14 +172,14 @@ fn Walker.finish_namesakes(edit self, found: NamesakeUse) -> List<ValueId> {
   if found.glances.is_empty() { return [] }
 
   entrance = if @trace.flow.ends is [only] { only } else { @trace.add_junction() }
-  watch = @watch()
+  start = @bookmark()
   answers = @replay(found.glances.filter(glance => not glance.is_early))
   for error in found.errors {
     @note_escape(error)
     @may_raise()
   }
 
-  if not found.pauses { @note_tried_call(entrance, watch) }
+  if not found.pauses { @note_tried_call(entrance, start) }
   answers
 }
 

@@ -119,18 +119,6 @@ fn Walker.arm(edit self, check: Size, block: BlockId) {
   @trace.note_waits(check, first)
 }
 
-// With no error, this raises again what was caught.
-fn Walker.raise(edit self, operands: [ExprId], error: Error?) {
-  for expr in operands { _ = @evaluate(expr) }
-  if error is some(new) {
-    @note_escape(new)
-    @note_exit(:raised)
-  }
-
-  @refuse_by_last_check()
-  @jump(:raised)
-}
-
 fn Walker.refuse_by_last_check(edit self) {
   if @trace.flow.is_dead() { return }
   own = @trace.flow.guards[@control.callers_guards..].last_where(
@@ -212,63 +200,6 @@ fn Walker.repeat(
   if is_for { @close_search() }
   @block(otherwise)
   @join_since(departed, breaks)
-}
-
-// Only pauses and calls are taken to raise, and only where something is there to notice.
-fn Walker.may_raise(edit self) {
-  if @is_in_try() { @send(:raised, copy @trace.flow) }
-}
-
-fn Walker.attempt(edit self, attempt: Attempt, resumed: Resumption? = none) {
-  outer = replace(edit @control.jumps, Map())
-  before = copy @trace.flow
-  (refused, suspended, first_departure) =
-    (@control.refusals.size, @managers.suspended.size, @control.departures.size)
-  watch = @watch()
-  @tries.open += 1
-  was_probing = replace(edit @tries.is_probing, attempt.catches_missing)
-  if resumed is some(rest) { @go_on(rest) } else { @block(attempt.body) }
-  @tries.is_probing = was_probing
-  @postpone(suspended, :attempt(attempt))
-  suspended_in_body = @managers.suspended.size
-  @check_before_raising(watch)
-
-  // The handlers may not catch it, so the exception goes on outward too.
-  raised = @control.jumps.get(:raised)
-    else if suspended_in_body > suspended { Flow {} } else { before }
-  thrown = copy @tries.escapes[watch.escapes..]
-  catches = attempt.handlers.map(handler => @catch(handler.errors, watch))
-  if @control.jumps.has(:raised) {
-    @send(:raised, narrowed(@land(:raised), thrown, @tries.escapes[watch.escapes..]))
-  }
-
-  tried = @control.refusals.size
-  @block(attempt.otherwise)
-  var is_caught = false
-  for at, handler in attempt.handlers {
-    (others, departed) = (replace(edit @trace.flow, Flow {}), @control.departures.size)
-    @enter_handler(handler, narrowed(raised, thrown, catches[at]), catches[at])
-    @block(handler.body)
-    is_unrelated = not thrown.is_empty() and catches[at].is_empty()
-    goes_on =
-      not @trace.flow.is_dead() or @control.departures[departed..].any(jump => jump is not :raised)
-    if goes_on and not is_unrelated { is_caught = true }
-
-    // An exception may have been caught, but getting here still depends on a check that returns, or
-    // that raises something else.
-    has_left = @control.departures[first_departure..].any(jump => jump is not :raised)
-    own = (others.guards + copy @trace.flow.guards).filter(
-      guard => (has_left and guard.checker is :this_function)
-        or (is_unrelated and @control.refusals[refused..tried].has(guard.check))
-    )
-    @trace.join(others)
-    for guard in own { @trace.flow.guards.push_unique(guard) }
-  }
-
-  if is_caught { @control.refusals.remove_range(refused, tried) }
-  @tries.open -= 1
-  @postpone(suspended_in_body, :cleanup(:statements(attempt.cleanup)))
-  @leave(outer, :statements(attempt.cleanup))
 }
 
 // What runs on every way out of a try or a with.

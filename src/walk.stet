@@ -11,6 +11,8 @@ part walk_futures
 part walk_locks
 part walk_calls
 part walk_helpers
+part walk_depth
+part walk_stubs
 part walk_namesakes
 part walk_caches
 part walk_contexts

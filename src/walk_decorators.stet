@@ -214,6 +214,13 @@ fn Walker.note_call(edit self) {
   trial.is_called = true
 }
 
+// Waiting for a decorator's lock is a pause for the caller, at the line of the call.
+fn Walker.wait_for_decorators(edit self, at: ExprId, function: ScopeId) {
+  if @wrappers.get(function) is some(wrappers) and wrappers.any(wrapper => wrapper.waits) {
+    @trace.add_wait(@site(at))
+  }
+}
+
 // Takes the locks of the running function's decorators, and returns them.
 fn Walker.hold_decorators_locks(edit self) -> List<Lock> {
   (wrappers, before) = (@wrappers, @trace.flow.locks.size)

@@ -1,23 +1,6 @@
 // Follows a call into a function that was read, so that its steps become the task's own.
 part of walk
 
-// A call that's followed can lead to exponentially many others. Past this many statements in
-// called functions, the task is walked again with fewer levels of calls.
-const work_limit = 5000
-const first_depth_limit = 50
-
-// A task that can't pause matters only for its writes. Those are found just as well where the
-// functions that it calls are walked on their own, so it gives up following them sooner.
-const plain_work_limit = 300
-
-// How far calls have been followed.
-data Effort {
-  depth_limit: Int = first_depth_limit,
-  deepest: Int = 0,
-  work: Int = 0,  // the statements that were walked in called functions
-  too_deep: Set<ScopeId> = Set(),
-}
-
 type Passed = List<(Text, ValueId)>  // by the names of the parameters
 
 // These are more likely to be a library's than those of the one class here that has them.
@@ -190,58 +173,20 @@ fn Walker.pass(
 }
 
 fn Walker.follow(edit self, at: ExprId, function: ScopeId, passed: Passed) -> ValueId {
-  project = @project
-  scope = project.scope(function)
   values = passed.map(((_, value)) => value)
-  is_too_deep = @stack.size > @effort.depth_limit
-    or @effort.work > if @can_pause() { work_limit } else { plain_work_limit }
-  if is_too_deep or @stack.has(function) {
-    if scope.kind is :coroutine { @pause(at) }
-    if is_too_deep {
-      @seen.handed_on.add(function)
-      @effort.too_deep.add(function)
-      @add(:too_deep(DeepCall { function, objects: values.map(value => @trace.object(value)) }), at)
-    }
-
-    return @found([@trace.remotely(values)], @outcome_of(scope.name, values))
-  }
+  if @is_too_deep() or @stack.has(function) { return @pass_over(at, function, values) }
 
   if not @is_trial(function, values) { @seen.followed.add(function) }
-  if @wrappers.get(function) is some(wrappers) and wrappers.any(wrapper => wrapper.waits) {
-    @trace.add_wait(@site(at))
-  }
-
-  (acting, pausing) = (@add(:junction, at, values), @add(:junction, at))
-  (locks, start) = (copy @trace.flow.locks, @bookmark())
+  @wait_for_decorators(at, function)
+  stub = @open_stub(at, function, values)
+  start = @bookmark()
   @may_raise()
   result = @run(function, :called(passed))
-  @note_tried_call(pausing, start)
+  @note_tried_call(stub.pausing, start)
 
-  // A function that does nothing to shared data may stand for one that isn't written yet, or that
-  // works outside the program. Such a one still acts if it has no answer, and pauses if it's
-  // awaited.
-  inside = @trace.steps[pausing..]
-  writes = inside.any(step => step.event is :write(_))
-  acts = writes or inside.any(step => step.event is :call(_))
-  pauses = inside.any(step => step.event is :pause(_))
   decides = @trace.check_count() > start.checks
-  has_answer = @trace.objects.get(@trace.object(result)).literal is none
-  if not acts
-      and not decides
-      and not has_answer
-      and not is_harmless(scope.name)
-      and scope.name is not "__init__" | "__aenter__" | "__enter__" | "__aexit__" | "__exit__" {
-    @trace.rewrite(acting, @call_event(at, values))
-  }
-
-  // An override may pause where this doesn't, unless it's the override that's calling.
-  may_be_other = @kinds.is_overridden(function) and project.scope(@scope()).name != scope.name
-  unlocks = scope.name == "__aexit__" and @trace.flow.locks.size < locks.size
-  if scope.kind is :coroutine and (may_be_other or not (writes or unlocks)) and not pauses {
-    @trace.rewrite(pausing, :pause(locks))
-  }
-
-  if decides { @trace.recall(result, pausing) }
+  @close_stub(at, stub, values, result, decides)
+  if decides { @trace.recall(result, stub.pausing) }
   result
 }
 

@@ -1,4 +1,8 @@
 // Builds a task's graph as its code is walked, and keeps track of which reads each value came from.
+part trace_after_if
+part trace_lookups
+part trace_searches
+part trace_tries
 part trace_glances
 
 import graph { reachable }
@@ -28,10 +32,6 @@ pub type Checker =
   | this_function
   | helper
   | distant_helper  // Only a write of the field that it checked relies on this one.
-
-// A read that an `if` tested, whose branch then paused. That branch still relies on it once it has
-// joined the other, though only to write the field or look inside it.
-pub data Wait { read: StepId, is_remote: Bool }
 
 // What's known at a point in the code, however it was reached.
 pub data Flow {
@@ -141,13 +141,6 @@ pub fn Trace.recall(edit self, answer: ValueId, since: StepId) {
   @repeat_reads(@reads_behind([answer]), since)
 }
 
-// A search is one check of what it reads in its items, even where there were none.
-pub fn Trace.recall_items(edit self, conditions: [ValueId], since: StepId, items: [ObjectId]) {
-  reads = @reads_behind(conditions)
-    .filter(id => @steps[id].event is :read(read) and items.any(item => read.place.path.has(item)))
-  if not reads.is_empty() { @repeat_reads(reads, since - 1) }
-}
-
 fn Trace.repeat_reads(edit self, reads: [StepId], since: StepId) {
   start = since + (@steps[since..].find_last_where(step => step.event is :pause(_)) else 0)
   for read in reads {
@@ -156,12 +149,6 @@ fn Trace.repeat_reads(edit self, reads: [StepId], since: StepId) {
       @recalled[again] = read
     }
   }
-}
-
-// Whether the value is worked out from any of the objects, or from something inside one.
-pub fn Trace.is_about(self, value: ValueId, objects: [ObjectId]) -> Bool {
-  behind = @objects.behind(@values_behind([value], _ => true).map(each => @object(each)))
-  objects.any(object => behind.has(object))
 }
 
 // The reads that found `object`, on the way to this value.
@@ -242,12 +229,6 @@ pub fn Trace.split_loop(edit self, condition: ValueId) -> Flow {
   finished
 }
 
-// Goes on where the item is there, and returns the flow where its lookup raises.
-pub fn Trace.split_lookup(edit self, item: ValueId, is_there: ValueId) -> Flow {
-  if @values[item].read is some(id) { @lookups.add(id) }
-  @split(is_there)
-}
-
 // The objects that the running function checked in order to get here, from guard `first` on. A
 // loop's test is left out, since a loop that's told to stop is expected to finish its round.
 pub fn Trace.checked_objects(self, first: Size) -> List<ObjectId> {
@@ -274,32 +255,6 @@ pub fn Trace.check_count(self) -> Size { @checks.size }
 
 pub fn Trace.condition(self, check: Size) -> ValueId { @checks[check].condition }
 
-// Has a check that was made already test another value too.
-pub fn Trace.widen(edit self, check: Size, value: ValueId) {
-  @values[@condition(check)].parents.push(value)
-  for id in @reads_behind([value]) { @checks[check].reads.push_unique(id) }
-}
-
-// Those that the code got here by, other than a loop's test.
-pub fn Trace.helpers_checks(self) -> Set<Size> {
-  checks =
-    @flow.guards.filter(guard => guard.checker is not :this_function).map(guard => guard.check)
-  Set.of(checks.filter(check => not @checks[check].is_loop_test))
-}
-
-pub fn Trace.reads_tested_since(self, first_check: Size) -> Set<StepId> {
-  Set.of(@checks[first_check..].flat_map(check => copy check.reads))
-}
-
-// The last test that follows this step with nothing but reads and tests between.
-pub fn Trace.last_test_after(self, start: StepId) -> StepId? {
-  quiet = @steps[start + 1..].find_where(step => step.event is not :read(_) | :junction)
-    else @steps.size - start - 1
-  before = @checks.partition_point(check => check.step <= start + quiet)
-  test = (try @checks[..before].last()).step
-  if test > start { test } else { none }
-}
-
 // Goes on where the condition is true, and returns the flow where it's false.
 pub fn Trace.split(edit self, condition: ValueId) -> Flow {
   check = @check(condition)
@@ -307,65 +262,6 @@ pub fn Trace.split(edit self, condition: ValueId) -> Flow {
   otherwise.guards.push(Guard { check, outcome: false })
   @flow.guards.push(Guard { check, outcome: true })
   otherwise
-}
-
-// Ends a branch of the check, whose steps are those from `first` on.
-pub fn Trace.note_waits(edit self, check: Size, first: StepId) {
-  if @flow.is_dead() or not @steps[first..].any(step => step.event is :pause(_)) { return }
-
-  plain = @reads_behind([@checks[check].condition], even_remotely: false)
-  for id in @checks[check].reads.filter(id => @may_end_stale(id, first)) {
-    @flow.waits.push(Wait { read: id, is_remote: not plain.has(id) })
-  }
-}
-
-// Once a check's branches have joined, earlier waits on the same facts add nothing to its own.
-pub fn Trace.drop_earlier_waits(edit self, check: Size) {
-  for id in @checks[check].reads.filter(id => @flow.waits.any(wait => wait.read == id)) {
-    @flow.waits =
-      @flow.waits.filter(wait => wait.read >= id or @steps[wait.read].event != @steps[id].event)
-  }
-}
-
-// Whether some way from step `first` gets here with a pause since the read was last checked, and
-// doesn't settle it.
-fn Trace.may_end_stale(self, read_id: StepId, first: StepId) -> Bool {
-  :read(read) = @steps[read_id].event else panic("only a read goes stale")
-  var seen = List.filled(@steps.size, [false, false])
-  var pending: List<(StepId, Bool)> = [(first, false)]
-  while pending.pop() is some((id, was_stale)) {
-    if replace(edit seen[id][if was_stale { 1 } else { 0 }], true) { continue }
-
-    step = @steps[id]
-    if step.settles(read) { continue }
-    is_stale = step.event is :pause(_) or (was_stale and not @tests_again(id, read))
-    if is_stale and @flow.ends.has(id) { return true }
-    for next in step.next { pending.push((next, is_stale)) }
-  }
-
-  false
-}
-
-// Whether the step is a test of the fact, as it is then.
-fn Trace.tests_again(self, step: StepId, fact: Read) -> Bool {
-  if @steps[step].event is not :junction { return false }
-  check = @checks.get(@checks.partition_point(each => each.step < step)) else return false
-  check.step == step
-    and check.reads.any(
-      id => @steps[id].event is :read(read)
-        and read.asks_again(fact)
-        and not @steps[id..step].any(each => each.event is :pause(_))
-    )
-}
-
-// The reads that this one relies on for having been waited on.
-fn Trace.waits_looked_into(self, id: StepId) -> List<StepId> {
-  :read(later) = @steps[id].event else return []
-  @sources[id].waits.filter_map(wait => {
-    :read(read) = @steps[wait.read].event else panic("a wait has a read")
-    is_inside = later.reaches_into(read) or @steps[id].only_uses(read)
-    if is_inside and not wait.is_remote { wait.read } else { none }
-  })
 }
 
 pub fn Trace.join(edit self, take other: Flow) {
@@ -484,54 +380,6 @@ fn Trace.values_behind(self, values: [ValueId], goes_past: fn(Value) -> Bool) ->
   }
 
   seen
-}
-
-// The reads whose values a condition tests. `in` tests none, and nor does `get(key) is None`.
-fn Trace.reads_weighed_by(self, condition: ValueId) -> List<StepId> {
-  plainly = @values_behind([condition], value => not @is_of_in(value) and not @is_of_none(value))
-  @values_behind([condition], value => not @is_of_in(value)).filter_map(value => {
-    id = try @values[value].read
-    if plainly.has(value) or @lookups.has(id) { id } else { none }
-  })
-}
-
-fn Trace.is_of_in(self, answer: Value) -> Bool {
-  @objects.origin(answer.object) is :worked_out("in", _)
-}
-
-fn Trace.is_of_none(self, answer: Value) -> Bool {
-  @objects.origin(answer.object) is :worked_out("is", [_, other])
-    and @objects.origin(other) is :literal("None")
-}
-
-// Notes which of the reads only find out whether an item is there.
-fn Trace.mark_questions(edit self) {
-  if @lookups.is_empty() { return }
-
-  var first_tests = Map<StepId, StepId>()
-  for check in @checks {
-    for id in @reads_weighed_by(check.condition) { _ = first_tests.get_or_insert(id, check.step) }
-  }
-
-  var updates = Set<StepId>()
-  for at, step in @steps {
-    :write(write) = step.event else continue
-    updates.extend(
-      @reads_behind(@sources[at].inputs).filter(
-        id => @lookups.has(id)
-          and @steps[id].event is :read(read)
-          and read.place.path == write.place.path
-          and not (first_tests.get(id) is some(test) and test < at)
-      )
-    )
-  }
-
-  for id in 0..@steps.size {
-    if edit @steps[id].event is :read(read) and read.is_probe {
-      if not first_tests.has(id) { read.question = :presence }
-      if updates.has(id) { read.question = :update }
-    }
-  }
 }
 
 // A read that's only remotely behind a step counts if the step writes the same field.

@@ -5,7 +5,7 @@ part kinds_names
 import graph { reachable }
 import ./objects { is_lock_key }
 import ./project { Meaning, Project, ScopeId }
-import ./syntax { Argument, Binding, Entry, ExprId, Statement }
+import ./syntax { Argument, Binding, KeyedValue, ExprId, Statement }
 
 pub type Kind =
   | unknown
@@ -80,7 +80,7 @@ pub fn Kinds.new(project: Project) -> Kinds {
     if project.parent(id) is some(parent)
         and project.scope(id).kind is not :class_body
         and not project.scope(id).is_generator
-        and project.scope(id).decorators.any(each => kinds.is_cache(parent, each)) {
+        and project.scope(id).decorators.any(each => kinds.is_caching_decorator(parent, each)) {
       kinds.cached[id] = :unknown
     }
 
@@ -96,12 +96,12 @@ pub fn Kinds.new(project: Project) -> Kinds {
   for _ in 0..2 {
     for id in 0..project.scope_count() {
       for binding in project.scope(id).bindings { kinds.learn(id, binding) }
-      if kinds.is_cached(id) { kinds.learn_cache(id) }
+      if kinds.is_cached_function(id) { kinds.learn_cache(id) }
     }
   }
 
   for id in 0..project.scope_count() {
-    for entry in project.scope(id).entries { kinds.learn_key(id, entry) }
+    for keyed in project.scope(id).keyed_values { kinds.learn_key(id, keyed) }
   }
 
   kinds.find_second_names()
@@ -193,10 +193,10 @@ fn Kinds.learn_cache(edit self, function: ScopeId) {
   }
 }
 
-fn Kinds.learn_key(edit self, id: ScopeId, entry: Entry) {
-  if not is_lock_key(entry.key) { return }
-  kind = @of_expr(id, entry.value)
-  @held_by_key.get_or_insert(entry.key, Set())
+fn Kinds.learn_key(edit self, id: ScopeId, keyed: KeyedValue) {
+  if not is_lock_key(keyed.key) { return }
+  kind = @of_expr(id, keyed.value)
+  @held_by_key.get_or_insert(keyed.key, Set())
     .add(if kind is :external(_) { :unknown } else { kind })
 }
 
@@ -251,12 +251,12 @@ pub fn Kinds.has_decorator(self, function: ScopeId, name: Str) -> Bool {
 }
 
 // Whether it's under @cache or @lru_cache, and keeps any results.
-pub fn Kinds.is_cached(self, function: ScopeId) -> Bool { @cached.has(function) }
+pub fn Kinds.is_cached_function(self, function: ScopeId) -> Bool { @cached.has(function) }
 
-fn Kinds.is_cache(self, id: ScopeId, decorator: ExprId) -> Bool {
+fn Kinds.is_caching_decorator(self, id: ScopeId, decorator: ExprId) -> Bool {
   exprs = @project.source_of(id).exprs
   match exprs[decorator].form {
-    :call(callee, arguments) => @is_cache(id, callee)
+    :call(callee, arguments) => @is_caching_decorator(id, callee)
       and not (arguments is [size, ..] and exprs[size.value].form == :constant("0"))
     :variable("cache" | "lru_cache") | :attribute(_, "cache" | "lru_cache") => true
     else => @of_expr(id, decorator) is :external(["functools", "cache" | "lru_cache"])
@@ -271,8 +271,9 @@ pub fn Kinds.cache_of(self, function: ScopeId) -> Meaning {
   )
 }
 
-pub fn Kinds.is_cache_of_function(self, owner: ScopeId, name: Str) -> Bool {
-  @project.definitions(owner, name).any(each => @is_cached(each))
+// Whether the variable is a cached function's name, and so stands for what that function keeps.
+pub fn Kinds.names_cached_function(self, owner: ScopeId, name: Str) -> Bool {
+  @project.definitions(owner, name).any(each => @is_cached_function(each))
 }
 
 // The class, and then its ancestors.
@@ -441,7 +442,7 @@ pub fn Kinds.of_expr(self, id: ScopeId, expr: ExprId) -> Kind {
     }
     :item(container, _) => @of_expr(id, container).element()
     :call(callee, arguments) => match @of_expr(id, callee) {
-      :defined(function) if @is_cached(function) => @cached[function]
+      :defined(function) if @is_cached_function(function) => @cached[function]
       called => @made_by(id, called, arguments)
     }
     :either(options) => clearest(options.map(option => @of_expr(id, option)))

@@ -97,7 +97,7 @@ fn Kinds.global_in(self, id: ScopeId, expr: ExprId) -> Meaning? {
     }
     :call(callee, []) => {
       :defined(function) = @of_expr(id, callee) else return none
-      if not @is_cached(function) or not @project.scope(function).parameters.is_empty() {
+      if not @is_cached_function(function) or not @project.scope(function).parameters.is_empty() {
         return none
       }
 
@@ -198,7 +198,7 @@ pub fn Kinds.global_behind(self, class: ScopeId?, name: Str) -> Meaning? {
 pub fn Kinds.cache_behind(self, owner: ScopeId, name: Str) -> Meaning? {
   values = try @assigned.get((:variable(owner), name))
   :global(meaning) = values.key_at(0) else return none
-  is_cache = meaning is :variable(module, function) and @is_cache_of_function(module, function)
+  is_cache = meaning is :variable(module, function) and @names_cached_function(module, function)
   if is_cache and values.size == 1 and meaning != :variable(owner, name) { meaning } else { none }
 }
 

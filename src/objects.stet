@@ -57,9 +57,9 @@ pub fn Origin.inputs(self) -> List<ObjectId> {
   }
 }
 
-// An object that isn't found inside another is a root, and other tasks can reach all that's inside
-// it if they can reach the root.
-data Entry {
+// All that's known of one object. One that isn't found inside another is a root, and other tasks
+// can reach all that's inside it if they can reach the root.
+data Record {
   object: Object,
   origin: Origin,
   path: List<ObjectId>,
@@ -70,7 +70,7 @@ data Entry {
 }
 
 pub type Objects {
-  entries: List<Entry> = [],
+  records: List<Record> = [],
   ids: Map<(Origin, Bool), ObjectId> = Map(),  // with whether it's inside another object
   loans: Map<(ObjectId, Text), ObjectId> = Map(),
   lasting_loans: Size = 0,  // The objects before this one keep their loans once they're published.
@@ -81,21 +81,24 @@ pub fn Objects.new() -> Objects { Objects {} }
 // A smaller copy to keep after the walk, with each object's origin and kind but not its home.
 pub fn Objects.outline(self) -> Objects {
   Objects {
-    entries: @entries.map(entry => Entry { ..entry, object: Object { kind: entry.object.kind } }),
+    records: @records.map(record => Record {
+      ..record,
+      object: Object { kind: record.object.kind },
+    }),
   }
 }
 
-pub fn Objects.get(self, id: ObjectId) -> edit Object { @entries[id].object }
-pub fn Objects.origin(self, id: ObjectId) -> read Origin { @entries[id].origin }
-pub fn Objects.count(self) -> Size { @entries.size }
-pub fn Objects.kept_at(self, id: ObjectId) -> ObjectId? { @entries[id].kept_at }
-pub fn Objects.is_repeated(self, id: ObjectId) -> Bool { @entries[id].is_repeated }
-pub fn Objects.path(self, id: ObjectId) -> [ObjectId] { @entries[id].path }
-pub fn Objects.sharing(self, id: ObjectId) -> Sharing { @entries[@path(id)[0]].sharing }
+pub fn Objects.get(self, id: ObjectId) -> edit Object { @records[id].object }
+pub fn Objects.origin(self, id: ObjectId) -> read Origin { @records[id].origin }
+pub fn Objects.count(self) -> Size { @records.size }
+pub fn Objects.kept_at(self, id: ObjectId) -> ObjectId? { @records[id].kept_at }
+pub fn Objects.is_repeated(self, id: ObjectId) -> Bool { @records[id].is_repeated }
+pub fn Objects.path(self, id: ObjectId) -> [ObjectId] { @records[id].path }
+pub fn Objects.sharing(self, id: ObjectId) -> Sharing { @records[@path(id)[0]].sharing }
 pub fn Objects.is_private(self, id: ObjectId) -> Bool { @sharing(id) is :private }
 
 // Whether each run makes its own. What an own object was given to keep may not be.
-pub fn Objects.is_own(self, id: ObjectId) -> Bool { @sharing(@entries[id].original) is not :shared }
+pub fn Objects.is_own(self, id: ObjectId) -> Bool { @sharing(@records[id].original) is not :shared }
 
 // Goes by words, so that a clock or a block isn't a lock.
 pub fn sounds_like_lock(name: Str) -> Bool {
@@ -156,7 +159,7 @@ pub fn Objects.place(self, id: ObjectId, take text: Text) -> Place {
 pub fn Objects.publish(edit self, id: ObjectId) {
   for each in if @is_lock(id) { [id] + @options(id) } else { [id] } {
     root = @path(each)[0]
-    if @is_private(root) and @get(root).literal is none { @entries[root].sharing = :published }
+    if @is_private(root) and @get(root).literal is none { @records[root].sharing = :published }
   }
 
   if @get(id).inner_lock is some(inner) { @publish(inner) }
@@ -183,13 +186,13 @@ pub fn Objects.keep(edit self, id: ObjectId, place: ObjectId) {
     return
   }
 
-  @entries[id].kept_at = place
+  @records[id].kept_at = place
 }
 
 // Notes that the objects from `first` on were met in a loop.
 pub fn Objects.repeat_from(edit self, first: ObjectId) {
-  for edit entry in @entries[first..] {
-    if entry.origin is :unknown | :made(_, _) | :returned(_, _) { entry.is_repeated = true }
+  for edit record in @records[first..] {
+    if record.origin is :unknown | :made(_, _) | :returned(_, _) { record.is_repeated = true }
   }
 }
 
@@ -220,8 +223,8 @@ pub fn Objects.fresh(
   take object: Object = Object {},
   take origin: Origin = :unknown,
 ) -> ObjectId {
-  id = @entries.size
-  @entries.push(Entry { object, origin, path: [id], sharing, original: id })
+  id = @records.size
+  @records.push(Record { object, origin, path: [id], sharing, original: id })
   id
 }
 
@@ -235,7 +238,7 @@ pub fn Objects.made(
 ) -> ObjectId {
   key = (origin, is_inside)
   if @ids.get(key) is some(known) {
-    if key.0 is :returned(_, _) { @entries[known].is_repeated = true }
+    if key.0 is :returned(_, _) { @records[known].is_repeated = true }
     return known
   }
 
@@ -260,17 +263,17 @@ pub const an_item = "[]"
 pub fn Objects.lend(edit self, owner: ObjectId, name: Str, object: ObjectId) {
   if not @is_own(owner) or @get(object).literal is not none { return }
 
-  place = (@entries[owner].original, copy name)
+  place = (@records[owner].original, copy name)
   if @loans.get(place) is some(before) and @openness(before) > @openness(object) { return }
   @loans[place] = object
 }
 
-fn Objects.openness(self, id: ObjectId) -> Int { Int(@sharing(@entries[id].original)) }
+fn Objects.openness(self, id: ObjectId) -> Int { Int(@sharing(@records[id].original)) }
 
 // The object that's in a private one's attribute, if other tasks can reach it.
 pub fn Objects.lent(self, owner: ObjectId, name: Str) -> ObjectId? {
   if not @is_private(owner) and owner >= @lasting_loans { return none }
-  object = try @loans.get((@entries[owner].original, name))
+  object = try @loans.get((@records[owner].original, name))
   if @is_private(object) { none } else { object }
 }
 
@@ -344,13 +347,13 @@ pub fn Objects.inside(
   take object: Object,
 ) -> ObjectId {
   id = @made(origin, :shared, object, is_inside: true)
-  @entries[id].path = @path(outer) + [id]
-  @entries[id].original = @original_in(outer, @origin(id)) else id
+  @records[id].path = @path(outer) + [id]
+  @records[id].original = @original_in(outer, @origin(id)) else id
   id
 }
 
 fn Objects.original_in(self, outer: ObjectId, place: Origin) -> ObjectId? {
-  whole = @entries[outer].original
+  whole = @records[outer].original
   if not @is_own(outer) { return whole }
 
   given = match place {
@@ -358,7 +361,7 @@ fn Objects.original_in(self, outer: ObjectId, place: Origin) -> ObjectId? {
     else => @get(whole).element else @loans.get((whole, an_item))
   }
 
-  @entries[try given].original
+  @records[try given].original
 }
 
 // The object that stands for a value which may be either. It's the one that other tasks can

@@ -25,7 +25,7 @@ fn Picker.work_out(edit self, run: RunId, id: ObjectId) -> Identity {
       name = root(path.join("."), :part)
       if path.any(word => word.get(0) is some('A'..='Z')) { :shown(name) } else { :presumed(name) }
     }
-    :variable(owner, name) if @kinds.is_cache_of_function(owner, name) =>
+    :variable(owner, name) if @kinds.names_cached_function(owner, name) =>
       :shown(root("{owner} {name}", :made(owner)))
     :variable(owner, _) if @project.scope(owner).kind is :module => @of_variable(origin)
     :variable(_, _) | :parameter(_) => @handed_over(run, origin)

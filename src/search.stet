@@ -208,7 +208,7 @@ fn race_of(
   prove every race: Race {
     if is_sought(race, tasks, task_id, read_id, is_only_used) {
       task.steps[race.trail[race.pause]].event is :pause(held)
-        and can_interrupt(tasks, (race.rival, race.write), Wait {
+        and can_interrupt(tasks, (race.rival, race.write), PausedReader {
           reader: task_id,
           read: stake,
           held,
@@ -270,7 +270,7 @@ fn distinct_writes(tasks: [Task]) -> List<WriteId> {
       invariant every likeness, alike in writers { are_stand_ins(tasks, kept, likeness, alike) }
 
       :write(write) = step.event else continue
-      if write.is_setup { continue }
+      if write.is_noncompeting { continue }
 
       edit alike = writers.get_or_insert(Likeness.of(write, step.site), [])
       if alike.size == 2 or alike.any(other => other.0 == task_id) { continue }
@@ -312,13 +312,13 @@ fn writes_by_label(tasks: [Task]) -> Index {
   }
 
   prove every id: WriteId {
-    every wait: Wait {
-      if can_interrupt(tasks, id, wait) {
-        any other in kept { can_interrupt(tasks, other, wait) }
+    every paused: PausedReader {
+      if can_interrupt(tasks, id, paused) {
+        any other in kept { can_interrupt(tasks, other, paused) }
       }
     }
   } by {
-    covered_write_has_stand_in(tasks, kept, id, wait)
+    covered_write_has_stand_in(tasks, kept, id, paused)
   }
 
   index
@@ -328,11 +328,11 @@ fn rivals_of(tasks: [Task], reader: Size, read: Read, writes: Index) -> List<Riv
   proved require is_index_of(tasks, writes)
 
   // **No rival is lost.** If any write can come in a pause, one of these can.
-  claim every wait: Wait {
-    if wait.reader == reader
-        and wait.read == read
-        and any id: WriteId { can_interrupt(tasks, id, wait) } {
-      any rival in result { is_spoiled_by(rival.write, read, wait.held) }
+  claim every paused: PausedReader {
+    if paused.reader == reader
+        and paused.read == read
+        and any id: WriteId { can_interrupt(tasks, id, paused) } {
+      any rival in result { is_spoiled_by(rival.write, read, paused.held) }
     }
   }
 

@@ -16,7 +16,7 @@ fn event_of(move: Move) -> Event {
   match move {
     :check => :read(courier_read())
     :look => :read(Read { ..courier_read(), is_checked: false })
-    :claim_it => :write(Write { ..courier_write(), is_setup: true })
+    :claim_it => :write(Write { ..courier_write(), is_noncompeting: true })
     :pause => :pause([])
     :pause_with_a => :pause([lock("a")])
     :pause_with_b => :pause([lock("b")])
@@ -87,12 +87,12 @@ data Script {
   role: Role,
   is_loop: Bool = false,
   makes_its_data: Bool = false,
-  is_setup: Bool = false,
+  is_noncompeting: Bool = false,
 }
 
 type Scripts = List<Script> where it.size <= 5
 
-fn Deed.event(self, is_own: Bool, is_setup: Bool) -> Event {
+fn Deed.event(self, is_own: Bool, is_noncompeting: Bool) -> Event {
   match self {
     :checks(datum) | :keeps(datum) => :read(Read {
       place: Place { path: [datum.holder, datum.id], text: datum.name },
@@ -103,7 +103,7 @@ fn Deed.event(self, is_own: Bool, is_setup: Bool) -> Event {
       place: Place { path: [datum.holder, datum.id], text: datum.name },
       cell: Cell { ..cell(datum.field), holder: datum.holder, is_own },
       locks: if held is :nothing { [] } else { [lock(held.name)] },
-      is_setup,
+      is_noncompeting,
     })
     :waits(held) => :pause(if held is :nothing { [] } else { [lock(held.name)] })
     :calls => :call([0])
@@ -121,7 +121,7 @@ fn Script.task(self) -> Task {
 
     earlier = List.filled_by(if @is_loop { @lines.size } else { at }, id => StepId(id))
     steps.push(Step {
-      event: line.deed.event(@makes_its_data, @is_setup),
+      event: line.deed.event(@makes_its_data, @is_noncompeting),
       site: Site { file: 0, line: if line.is_on_second_line { 2 } else { 1 }, function: "helper" },
       next,
       guards: earlier.filter(id => @lines[id].deed is :checks(_)),
@@ -262,7 +262,7 @@ test "a write isn't lost behind like writes that can't race, wherever the reader
     writer,
     Script { ..writer, role: :worker },
     Script { ..writer, makes_its_data: true },
-    Script { ..writer, is_setup: true },
+    Script { ..writer, is_noncompeting: true },
     script_of(:many_times, [:writes(:own_courier, :a)]),
     script_of(:many_times, [:writes(:own_van, :nothing)]),
   ]

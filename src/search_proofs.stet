@@ -3,7 +3,7 @@ part of search
 
 spec fn write_at(tasks: [Task], task: Int, step: Int) -> Write? {
   :write(write) = (try (try tasks.get(task)).steps.get(step)).event else return none
-  if write.is_setup { none } else { write }
+  if write.is_noncompeting { none } else { write }
 }
 
 spec fn describes(likeness: Likeness, write: Write) -> Bool {
@@ -43,20 +43,20 @@ spec fn is_covered(tasks: [Task], kept: [WriteId], task: Size, step: StepId) -> 
 }
 
 // A task that has made a read, and is in a pause.
-data Wait { reader: Size, read: Read, held: List<Lock> }
+data PausedReader { reader: Size, read: Read, held: List<Lock> }
 
-spec fn can_interrupt(tasks: [Task], id: WriteId, wait: Wait) -> Bool {
+spec fn can_interrupt(tasks: [Task], id: WriteId, paused: PausedReader) -> Bool {
   write_at(tasks, id.0, id.1) is some(write)
-    and (id.0 != wait.reader or is_own_rival(tasks[id.0], write, wait.read))
-    and is_spoiled_by(write, wait.read, wait.held)
+    and (id.0 != paused.reader or is_own_rival(tasks[id.0], write, paused.read))
+    and is_spoiled_by(write, paused.read, paused.held)
 }
 
-proof fn like_writes_spoil_alike(likeness: Likeness, a: Write, b: Write, wait: Wait) {
-  require describes(likeness, a), describes(likeness, b), not b.is_setup
-  claim if is_spoiled_by(a, wait.read, wait.held) { is_spoiled_by(b, wait.read, wait.held) }
+proof fn like_writes_spoil_alike(likeness: Likeness, a: Write, b: Write, paused: PausedReader) {
+  require describes(likeness, a), describes(likeness, b), not b.is_noncompeting
+  claim if is_spoiled_by(a, paused.read, paused.held) { is_spoiled_by(b, paused.read, paused.held) }
 
-  prove every cell in wait.read.cells {
-    every ours in wait.held {
+  prove every cell in paused.read.cells {
+    every ours in paused.held {
       every at in 0..a.locks.size {
         are_one_lock(ours, cell, a.locks[at], a.cell)
           == are_one_lock(ours, cell, b.locks[at], b.cell)
@@ -75,23 +75,28 @@ proof fn like_writes_spoil_alike(likeness: Likeness, a: Write, b: Write, wait: W
   }
 }
 
-proof fn covered_write_has_stand_in(tasks: [Task], kept: [WriteId], id: WriteId, wait: Wait) {
-  claim if is_covered(tasks, kept, id.0, id.1) and can_interrupt(tasks, id, wait) {
-    any other in kept { can_interrupt(tasks, other, wait) }
+proof fn covered_write_has_stand_in(
+  tasks: [Task],
+  kept: [WriteId],
+  id: WriteId,
+  paused: PausedReader,
+) {
+  claim if is_covered(tasks, kept, id.0, id.1) and can_interrupt(tasks, id, paused) {
+    any other in kept { can_interrupt(tasks, other, paused) }
   }
 
   write = write_at(tasks, id.0, id.1) else return
-  if not is_spoiled_by(write, wait.read, wait.held) { return }
+  if not is_spoiled_by(write, paused.read, paused.held) { return }
   prove every likeness: Likeness {
     every other in kept {
       if describes(likeness, write) and can_stand_in(tasks, likeness, other) {
         write_at(tasks, other.0, other.1) is some(theirs)
-          and is_spoiled_by(theirs, wait.read, wait.held)
+          and is_spoiled_by(theirs, paused.read, paused.held)
       }
     }
   } by {
     if write_at(tasks, other.0, other.1) is some(theirs) {
-      like_writes_spoil_alike(likeness, write, theirs, wait)
+      like_writes_spoil_alike(likeness, write, theirs, paused)
     }
   }
 }
@@ -105,10 +110,10 @@ spec fn is_filed(tasks: [Task], index: Index, id: WriteId) -> Bool {
 
 spec fn is_index_of(tasks: [Task], index: Index) -> Bool {
   every id: WriteId {
-    every wait: Wait {
-      if can_interrupt(tasks, id, wait) {
+    every paused: PausedReader {
+      if can_interrupt(tasks, id, paused) {
         any other: WriteId {
-          can_interrupt(tasks, other, wait) and is_filed(tasks, index, other)
+          can_interrupt(tasks, other, paused) and is_filed(tasks, index, other)
         }
       }
     }

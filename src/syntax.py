@@ -6,8 +6,8 @@ import tokenize
 import warnings
 
 from stet import (
-    Argument, Attempt, Binding, Bound, Clause, Comment, Context, Entry, Expr, Form, Handler,
-    Import, Parameter, Scope, ScopeKind, Source, Statement, Unparsable,
+    Argument, Attempt, Binding, Bound, Clause, Comment, Context, Expr, Form, Handler, Import,
+    KeyedValue, Parameter, Scope, ScopeKind, Source, Statement, Unparsable,
 )
 
 # The source's own warnings, such as one for a bad escape, are no business of ours.
@@ -115,9 +115,9 @@ class Converter:
     def bind(self, name, to=Bound.unknown):
         self.scope.bindings.append(Binding(None, name, to))
 
-    def entry(self, key, value, converted):
+    def note_key(self, key, value, converted):
         if isinstance(key, ast.Constant) and isinstance(key.value, str) and not isinstance(value, ast.Constant):
-            self.scope.entries.append(Entry(repr(key.value), converted))
+            self.scope.keyed_values.append(KeyedValue(repr(key.value), converted))
         return converted
 
     def target(self, node, to=Bound.unknown):
@@ -174,7 +174,7 @@ class Converter:
             case ast.Assign(targets, value):
                 converted = self.expr(value)
                 for each in targets:
-                    self.entry(getattr(each, "slice", None), value, converted)
+                    self.note_key(getattr(each, "slice", None), value, converted)
                 return [Statement.assign([self.target(each, Bound.assigned(converted)) for each in targets], converted)]
             case ast.AnnAssign(target, annotation, value):
                 self.target(target, Bound.annotated(self.annotation(annotation)))
@@ -295,7 +295,7 @@ class Converter:
                 arguments = list(map(Argument, labels, self.exprs(positional)))
                 arguments += [Argument(each.arg or "**", self.expr(each.value)) for each in keywords]
                 if getattr(callee, "attr", None) == "setdefault" and len(positional) == 2:
-                    self.entry(*positional, arguments[1].value)
+                    self.note_key(*positional, arguments[1].value)
                 return Form.call(self.expr(callee), arguments)
             case ast.Subscript(container, key):
                 return Form.item(self.expr(container), self.expr(key))
@@ -317,7 +317,7 @@ class Converter:
             case ast.List(parts) | ast.Set(parts):
                 return Form.collection(self.exprs(parts))
             case ast.Dict(keys, values):
-                pairs = [[*self.exprs([key]), self.entry(key, value, self.expr(value))] for key, value in zip(keys, values)]
+                pairs = [[*self.exprs([key]), self.note_key(key, value, self.expr(value))] for key, value in zip(keys, values)]
                 return Form.collection([part for pair in pairs for part in pair])
             case ast.ListComp(item, clauses) | ast.SetComp(item, clauses) | ast.GeneratorExp(item, clauses):
                 return Form.comprehension([self.clause(each) for each in clauses], [self.expr(item)])

@@ -34,7 +34,7 @@ pub data Scope {
   bases: List<ExprId>,
   is_generator: Bool,
   bindings: List<Binding>,  // every way in which the scope gives a name or an attribute a value
-  entries: List<Entry>,
+  keyed_values: List<KeyedValue>,
   results: List<ExprId>,  // what its return statements give
   globals: List<Text>,
   nonlocals: List<Text>,
@@ -49,7 +49,7 @@ pub data Parameter { name: Text, is_positional: Bool }
 pub data Binding { of: Text?, name: Text, to: Bound }
 
 // What's put in a container under a string that's written out, unless it's a constant.
-pub data Entry { key: Text, value: ExprId }  // The key is as repr() writes it.
+pub data KeyedValue { key: Text, value: ExprId }  // The key is as repr() writes it.
 
 pub type Bound =
   | definition(Int)  // a function or a class, by its position in the scopes

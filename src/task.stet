@@ -89,7 +89,9 @@ pub data Write {
   place: Place,
   cell: Cell,
   locks: List<Lock> = [],
-  is_setup: Bool = false,  // whether it's made before any other task can be running
+  // whether it can't come between another task's steps, since it's setup, which is made before they
+  // can be running, or only stands for a namesake's write, which that method's own task makes
+  is_noncompeting: Bool = false,
 }
 
 // The object whose field was read.
@@ -190,7 +192,7 @@ pub fn starts_with(path: [ObjectId], start: [ObjectId]) -> Bool {
 pub fn Write.can_spoil(self, read: Read, held: [Lock]) -> Bool {
   claim result == is_spoiled_by(self, read, held)
 
-  not @is_setup
+  not @is_noncompeting
     and read.cells.any(
       cell => cell.field.may_be(@cell.field)
         and not (cell.is_own and @cell.is_own)

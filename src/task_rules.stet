@@ -138,10 +138,10 @@ pub spec fn is_own_rival(task: Task, write: Write, read: Read) -> Bool {
   task.overlaps_itself and not keeps_to_itself
 }
 
-// A write can come between unless it's made before other tasks start, each task has its own object,
-// or a lock keeps it out.
+// A write can come between unless it's noncompeting, each task has its own object, or a lock keeps
+// it out.
 pub spec fn is_spoiled_by(write: Write, read: Read, held: [Lock]) -> Bool {
-  not write.is_setup and any cell in read.cells {
+  not write.is_noncompeting and any cell in read.cells {
     may_be_one(cell.field, write.cell.field)
       and (not write.cell.is_own or not cell.is_own)
       and not hold_one_lock(held, cell, write)

@@ -39,7 +39,7 @@ pub data Flow {
   ends: List<StepId> = [],  // the steps that may have come last, or none if nothing gets here
   variables: Map<Variable, ValueId> = Map(),
   guards: List<Guard> = [],
-  waits: List<Wait> = [],  // on any of the ways here
+  paused_checks: List<PausedCheck> = [],  // on any of the ways here
   locks: List<Lock> = [],
   renewed: List<ObjectId> = [],  // the new locks that this run has stored, and their places
   stacked: List<Size> = [],      // what may be on exit stacks, by the walk's numbers
@@ -62,7 +62,7 @@ pub type Trace {
 // These become reads at the end, since a loop adds to a value's parents after it's been used.
 data Sources {
   guards: List<Guard> = [],
-  waits: List<Wait> = [],
+  paused_checks: List<PausedCheck> = [],
   inputs: List<ValueId> = [],
   concern: Concern = :all,
 }
@@ -112,7 +112,7 @@ pub fn Trace.add(
 
   id = @steps.size
   @steps.push(Step { event, site })
-  @sources.push(Sources { guards: @flow.guards, waits: @flow.waits, inputs })
+  @sources.push(Sources { guards: @flow.guards, paused_checks: @flow.paused_checks, inputs })
   for end in @flow.ends { @steps[end].next.push(id) }
   if not @flow.is_dead() { @flow.ends = [id] }
   id
@@ -122,7 +122,7 @@ pub fn Trace.add_junction(edit self) -> StepId {
   @add(:junction, copy @steps[@steps.size - 1].site)
 }
 
-pub fn Trace.add_wait(edit self, take site: Site) {
+pub fn Trace.add_decorator_pause(edit self, take site: Site) {
   id = @add(:pause(@flow.locks), site)
   @steps[id].is_in_decorator = true
 }
@@ -187,10 +187,10 @@ fn Trace.mark_used(edit self, reads: [StepId]) {
 
 // Whether the code got here by a check of this value's object, and has paused since.
 pub fn Trace.may_be_stale(self, value: ValueId) -> Bool {
-  is_waited_on = @flow.waits.any(
-    wait => @steps[wait.read].event is :read(read) and read.place.path.last() == @object(value)
+  is_paused_on = @flow.paused_checks.any(
+    paused => @steps[paused.read].event is :read(read) and read.place.path.last() == @object(value)
   )
-  is_waited_on or @flow.guards.any(guard => {
+  is_paused_on or @flow.guards.any(guard => {
     check = @checks[guard.check]
     not @reads_of(@object(value), check.condition).is_empty()
       and @steps[check.step..].any(step => step.event is :pause(_))
@@ -305,7 +305,10 @@ pub fn Trace.merged(edit self, take a: Flow, take b: Flow) -> Flow {
   }
 
   for end in b.ends { a.ends.push_unique(end) }
-  if a.waits != b.waits { a.waits = Set.of(a.waits + b.waits).into_list() }
+  if a.paused_checks != b.paused_checks {
+    a.paused_checks = Set.of(a.paused_checks + b.paused_checks).into_list()
+  }
+
   a.locks.retain(lock => b.locks.has(lock))
   for id in b.stacked { a.stacked.push_unique(id) }
   a.renewed.retain(id => b.renewed.has(id))

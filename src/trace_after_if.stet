@@ -4,23 +4,26 @@ part of trace
 
 // A read that an `if` tested, whose branch then paused. That branch still relies on it once it has
 // joined the other, though only to write the field or look inside it.
-pub data Wait { read: StepId, is_remote: Bool }
+pub data PausedCheck { read: StepId, is_remote: Bool }
 
 // Ends a branch of the check, whose steps are those from `first` on.
-pub fn Trace.note_waits(edit self, check: Size, first: StepId) {
+pub fn Trace.note_paused_checks(edit self, check: Size, first: StepId) {
   if @flow.is_dead() or not @steps[first..].any(step => step.event is :pause(_)) { return }
 
   plain = @reads_behind([@checks[check].condition], even_remotely: false)
   for id in @checks[check].reads.filter(id => @may_end_stale(id, first)) {
-    @flow.waits.push(Wait { read: id, is_remote: not plain.has(id) })
+    @flow.paused_checks.push(PausedCheck { read: id, is_remote: not plain.has(id) })
   }
 }
 
-// Once a check's branches have joined, earlier waits on the same facts add nothing to its own.
-pub fn Trace.drop_earlier_waits(edit self, check: Size) {
-  for id in @checks[check].reads.filter(id => @flow.waits.any(wait => wait.read == id)) {
-    @flow.waits =
-      @flow.waits.filter(wait => wait.read >= id or @steps[wait.read].event != @steps[id].event)
+// Once a check's branches have joined, earlier paused checks of its facts add nothing to it.
+pub fn Trace.drop_earlier_paused_checks(edit self, check: Size) {
+  for id in @checks[check].reads.filter(
+    id => @flow.paused_checks.any(paused => paused.read == id)
+  ) {
+    @flow.paused_checks = @flow.paused_checks.filter(
+      paused => paused.read >= id or @steps[paused.read].event != @steps[id].event
+    )
   }
 }
 
@@ -55,12 +58,12 @@ fn Trace.tests_again(self, step: StepId, fact: Read) -> Bool {
     )
 }
 
-// The reads that this one relies on for having been waited on.
-fn Trace.waits_looked_into(self, id: StepId) -> List<StepId> {
+// The paused checks that this read relies on, since it looks inside what they found.
+fn Trace.paused_checks_looked_into(self, id: StepId) -> List<StepId> {
   :read(later) = @steps[id].event else return []
-  @sources[id].waits.filter_map(wait => {
-    :read(read) = @steps[wait.read].event else panic("a wait has a read")
+  @sources[id].paused_checks.filter_map(paused => {
+    :read(read) = @steps[paused.read].event else panic("a paused check has a read")
     is_inside = later.reaches_into(read) or @steps[id].only_uses(read)
-    if is_inside and not wait.is_remote { wait.read } else { none }
+    if is_inside and not paused.is_remote { paused.read } else { none }
   })
 }

@@ -29,7 +29,7 @@ fn Trace.mark_setup(edit self, is_first: Bool) {
   later = reachable(pauses, id => @steps[id].next)
   for id in 0..@steps.size {
     if not later.has(id) and edit @steps[id].event is :write(write) {
-      write.is_setup = write.is_setup or is_first or write.cell.is_own
+      write.is_noncompeting = write.is_noncompeting or is_first or write.cell.is_own
     }
   }
 }
@@ -69,13 +69,13 @@ fn Trace.link_to_reads(edit self, checked: [List<StepId>]) {
     guards = sources.guards
         .filter(guard => not guard.is_distant())
         .flat_map(guard => plainly_checked[guard.check])
-      + @waits_looked_into(id)
+      + @paused_checks_looked_into(id)
     inputs = @reads_behind(sources.inputs, even_remotely: false)
     @steps[id].guards = @sources_of(
       id,
       guards,
       () => sources.guards.flat_map(guard => checked[guard.check])
-        + sources.waits.map(wait => wait.read),
+        + sources.paused_checks.map(paused => paused.read),
     )
     @steps[id].inputs = @sources_of(id, inputs, () => @reads_behind(sources.inputs))
   }

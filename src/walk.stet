@@ -245,6 +245,20 @@ fn Walker.bind(edit self, name: Str, value: ValueId) {
   if edit @job is :decorator(trial) { trial.closures[variable] = value }
 }
 
+// Where flows join, only their variables are merged, each into a value that may be either and that
+// depends on the checks between them. So a function's result, or the value of an expression that
+// branches, is put in a variable too. No Python variable can have these names.
+const result_variable = "return"
+const branch_variable = "value of branch"
+
+fn Walker.end_branch_with(edit self, value: ValueId) { @bind(branch_variable, value) }
+
+// Once the branches have joined. Returns none if no branch that got here ended with a value.
+fn Walker.value_of_branches(edit self) -> ValueId? {
+  variable = @variable(@scope(), branch_variable)
+  @trace.flow.variables.swap_remove(variable)
+}
+
 // Nothing says what a task's caller passes it, so other tasks may have been given the same.
 fn Walker.unknown_argument(edit self, name: Str) -> ValueId {
   object = Object {

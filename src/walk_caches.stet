@@ -11,7 +11,7 @@ fn Walker.through_cache(
   result: ValueId,
 ) -> ValueId {
   made = @trace.object(result)
-  if not @kinds.is_cached(function) or not @is_new(made) { return result }
+  if not @kinds.is_cached_function(function) or not @is_new(made) { return result }
 
   project = @project
   scope = project.scope(function)

@@ -217,7 +217,7 @@ fn Walker.note_call(edit self) {
 // Waiting for a decorator's lock is a pause for the caller, at the line of the call.
 fn Walker.wait_for_decorators(edit self, at: ExprId, function: ScopeId) {
   if @wrappers.get(function) is some(wrappers) and wrappers.any(wrapper => wrapper.waits) {
-    @trace.add_wait(@site(at))
+    @trace.add_decorator_pause(@site(at))
   }
 }
 

@@ -98,12 +98,12 @@ fn Walker.call_overrides(
   for (subclass, function) in overrides {
     others = replace(edit @trace.flow, copy before)
     @trace.objects.get(object).kind = :instance(subclass)
-    @bind("an override", @call_with(at, function, this, arguments, given, use))
+    @end_branch_with(@call_with(at, function, this, arguments, given, use))
     @trace.rejoin(others, may_have_jumped: true)
   }
 
   @trace.objects.get(object).kind = :instance(class)
-  @trace.flow.variables.swap_remove(@variable(@scope(), "an override")) else @found([])
+  @value_of_branches() else @found([])
 }
 
 fn Walker.call_with(
@@ -176,7 +176,7 @@ fn Walker.follow(edit self, at: ExprId, function: ScopeId, passed: Passed) -> Va
   values = passed.map(((_, value)) => value)
   if @is_too_deep() or @stack.has(function) { return @pass_over(at, function, values) }
 
-  if not @is_trial(function, values) { @seen.followed.add(function) }
+  if not @is_test_call(function, values) { @seen.followed.add(function) }
   @wait_for_decorators(at, function)
   stub = @open_stub(at, function, values)
   start = @bookmark()
@@ -191,7 +191,7 @@ fn Walker.follow(edit self, at: ExprId, function: ScopeId, passed: Passed) -> Va
 }
 
 // Trying a public function on a new object, as a test does, doesn't show how it's really called.
-fn Walker.is_trial(self, function: ScopeId, values: [ValueId]) -> Bool {
+fn Walker.is_test_call(self, function: ScopeId, values: [ValueId]) -> Bool {
   not is_program(@project, @stack[0])
     and not @project.scope(function).name.starts_with("_")
     and values.any(value => {
@@ -224,13 +224,13 @@ fn Walker.run(edit self, function: ScopeId, entrance: Entrance) -> ValueId {
     }
   }
 
-  @bind("return", @constant("None"))
+  @bind(result_variable, @constant("None"))
   @trace.join(@land(:returned))
 
   // The caller of a context manager goes on from its yield.
   at_yield = replace(edit @managers.at_yield, outer_yield)
   if not at_yield.is_dead() { @trace.flow = at_yield }
-  result = @local(function, "return") else @found([])
+  result = @local(function, result_variable) else @found([])
   _ = @stack.pop()
   @trace.return_guards(guards, @control.refusals[refused..])
   @control.callers_guards = outer_guards
@@ -280,7 +280,7 @@ fn Walker.construct(
   inputs = given.map(value => @trace.object(value))
 
   // A cached function makes its object once, however often it's called.
-  origin: Origin = if @kinds.is_cached(@scope()) {
+  origin: Origin = if @kinds.is_cached_function(@scope()) {
     :returned(@project.title(@scope()), inputs)
   } else {
     :made(@scope(), inputs)

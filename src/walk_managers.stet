@@ -24,7 +24,7 @@ fn Walker.is_manager(self, function: ScopeId) -> Bool {
 }
 
 fn Walker.give_way(edit self, value: ValueId) {
-  @bind("return", value)
+  @bind(result_variable, value)
   @managers.at_yield = @trace.merged(copy @managers.at_yield, copy @trace.flow)
   if @is_manager(@scope()) and not @trace.flow.is_dead() {
     @managers.suspended.push(Suspension { function: @scope(), variables: @trace.flow.variables })

@@ -224,7 +224,7 @@ fn Walker.test_glances(edit self, tested: Map<Checker?, List<ValueId>>) {
 fn Walker.settle_glances(edit self, write: Write, site: Site) {
   if @namesakes.reads.any(id => @trace.steps[id].event is :read(read) and write.settles(read)) {
     @trace.narrow(
-      @trace.add(:write(Write { ..write, locks: [], is_setup: true }), copy site),
+      @trace.add(:write(Write { ..write, locks: [], is_noncompeting: true }), copy site),
       :nothing,
     )
   }

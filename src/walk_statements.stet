@@ -43,7 +43,7 @@ fn Walker.statement(edit self, statement: Statement) {
     :branch(condition, if_true, if_false) => @branch(condition, if_true, if_false)
     :returns(expr) => {
       @note_exit(:returned)
-      @bind("return", @evaluate(expr))
+      @bind(result_variable, @evaluate(expr))
       @jump(:returned)
     }
     :raises(exprs) => @raise(exprs, exprs.first().map(expr => @error(expr)))
@@ -108,7 +108,7 @@ fn Walker.branch(edit self, condition: ExprId, if_true: BlockId, if_false: Block
   @arm(check, if_false)
   if @control.departures[departed..].has(:raised) { @control.refusals.push(check) }
   @join_since(departed, first)
-  @trace.drop_earlier_waits(check)
+  @trace.drop_earlier_paused_checks(check)
 }
 
 fn Walker.arm(edit self, check: Size, block: BlockId) {
@@ -116,7 +116,7 @@ fn Walker.arm(edit self, check: Size, block: BlockId) {
   @loops.branches.push(check)
   @block(block)
   _ = @loops.branches.pop()
-  @trace.note_waits(check, first)
+  @trace.note_paused_checks(check, first)
 }
 
 fn Walker.refuse_by_last_check(edit self) {

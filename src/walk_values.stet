@@ -113,11 +113,10 @@ fn Walker.either(edit self, operands: [ExprId]) -> ValueId {
 }
 
 fn Walker.choice(edit self, condition: ExprId, if_true: ExprId, if_false: ExprId) -> ValueId {
-  result = @variable(@scope(), "if else")
   otherwise = @trace.split(@inspect(condition))
-  @bind("if else", @evaluate(if_true))
+  @end_branch_with(@evaluate(if_true))
   first = replace(edit @trace.flow, otherwise)
-  @bind("if else", @evaluate(if_false))
+  @end_branch_with(@evaluate(if_false))
   @trace.join(first)
-  @trace.flow.variables.swap_remove(result) else panic("both sides gave a value")
+  @value_of_branches() else panic("both sides gave a value")
 }

@@ -48,6 +48,9 @@ pub fn mismatch_in(files: [(Str, Str)]) -> Text? {
   if is_match { none } else { "found {races.size}: {found.keys()} in {files}" }
 }
 
+// The same code, with no finding expected.
+pub fn unmarked(code: Str) -> Text { code.lines().map(line => line.cut('#').0).join("\n") }
+
 pub fn count_of(code: Str) -> Size {
   project = project_of([("a.py", code)])
   search.find_races(schedule.schedule_of(project).tasks, Set(), Layout(project.files)).unmarked.size

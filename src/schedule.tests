@@ -1,4 +1,4 @@
-import ./samples { mismatch }
+import ./samples { mismatch, unmarked }
 
 // `count` can only race with itself, and `rest` says how it's run.
 fn run_by(rest: Str, is_reported: Bool) -> Text? {
@@ -52,7 +52,7 @@ fn passing(second_lock: Str) -> Text {
 test "data and locks are followed into the tasks that are given them" {
   expect mismatch(passing("second")) == none
   expect mismatch(passing("asyncio.Lock()")) == none
-  expect mismatch(passing("first").lines().map(line => line.cut('#').0).join("\n")) == none
+  expect mismatch(unmarked(passing("first"))) == none
 }
 
 test "main can race with a task that it started, over an object that it made" {

@@ -54,25 +54,23 @@ test "the usual ways to log and to wait are harmless" {
 }
 
 // Calls of code that wasn't read, each with its import and whether it ends the path.
-fn each_leaving() -> (Text, Text, Bool) {
-  each(
-    ("", "abort(409)", true),
-    ("from werkzeug.exceptions import abort", "abort(409)", true),
-    ("from flask import abort as refuse", "refuse(409)", true),
-    ("import flask", "flask.abort(409)", true),
-    ("import quart", "await quart.abort(409)", true),
-    ("import sys", "sys.exit(1)", true),
-    ("from sys import exit", "exit(1)", true),
-    ("", "transport.abort()", false),
-    ("import os", "os.abort()", false),
-    ("", "refuse(409)", false),
-    ("def abort(code): return code", "abort(409)", false),
-    ("abort = make_aborter()", "abort(409)", false),
-  )
+table Leaving | top: Str                                | call: Str                | ends: Bool {
+  bare        | ""                                      | "abort(409)"             | true
+  imported    | "from werkzeug.exceptions import abort" | "abort(409)"             | true
+  renamed     | "from flask import abort as refuse"     | "refuse(409)"            | true
+  flask       | "import flask"                          | "flask.abort(409)"       | true
+  quart       | "import quart"                          | "await quart.abort(409)" | true
+  sys_exit    | "import sys"                            | "sys.exit(1)"            | true
+  bare_exit   | "from sys import exit"                  | "exit(1)"                | true
+  method      | ""                                      | "transport.abort()"      | false
+  os_abort    | "import os"                             | "os.abort()"             | false
+  other_name  | ""                                      | "refuse(409)"            | false
+  defined     | "def abort(code): return code"          | "abort(409)"             | false
+  assigned    | "abort = make_aborter()"                | "abort(409)"             | false
 }
 
 test "a call that ends the path guards as `raise` does, and any other guards nothing" {
-  (top, call, ends) = each_leaving()
+  leaving = each(Leaving.all)
   check = each(
     "if parcel.courier: LEAVE",
     "if strict():\n  if parcel.courier: LEAVE",
@@ -83,7 +81,7 @@ test "a call that ends the path guards as `raise` does, and any other guards not
   )
 
   code = """
-    {top}
+    {leaving.top}
     async def _ensure(parcel):
      if parcel.courier: LEAVE
     async def dispatch(parcel):
@@ -91,11 +89,11 @@ test "a call that ends the path guards as `raise` does, and any other guards not
      parcel.courier = await plan()
     """
 
-  expect is_reported(code.replace("LEAVE", call)) == ends
+  expect is_reported(code.replace("LEAVE", leaving.call)) == leaving.ends
 }
 
 test "a call that may end the path hides no race after it" {
-  (top, call, _) = each_leaving()
+  leaving = each(Leaving.all)
   before = each(
     "user = find() or LEAVE",
     "late() and LEAVE and log()",
@@ -106,7 +104,7 @@ test "a call that may end the path hides no race after it" {
   )
 
   code = """
-    {top}
+    {leaving.top}
     class Depot:
      async def hook(self): LEAVE
      async def dispatch(self, parcel):
@@ -116,7 +114,7 @@ test "a call that may end the path hides no race after it" {
      async def hook(self): pass
     """
 
-  expect is_reported(code.replace("LEAVE", call))
+  expect is_reported(code.replace("LEAVE", leaving.call))
 }
 
 test "a second check that aborts counts, and aborting is no action" {
@@ -142,22 +140,21 @@ const caching = """
   stock = dict()
   """
 
-// Defines a cached function that returns `made`, and gives a call of it.
-fn each_getter(made: Str) -> (Text, Text) {
-  each(
-    ("@cache\ndef NAME(): return {made}", "NAME()"),
-    ("@functools.lru_cache(maxsize=1)\ndef NAME():\n new = {made}\n return new", "NAME()"),
-    ("@memo\ndef NAME(kind): return {made}", "NAME('main')"),
-    ("class Of_NAME:\n @classmethod\n @cache\n def NAME(cls): return {made}", "Of_NAME.NAME()"),
-    ("@cache\ndef get_NAME(): return {made}\nNAME = get_NAME()", "NAME"),
-    ("@lru_cache\ndef _NAME(): return {made}\ndef NAME(): return _NAME()", "NAME()"),
-  )
+// Ways to define a cached function that returns MADE, and to call it.
+table Getter   | definition: Str                      | call: Str {
+  plain        | "@cache\ndef NAME(): return MADE"    | "NAME()"
+  by_local     | "@functools.lru_cache(maxsize=1)\ndef NAME():\n new = MADE\n return new" | "NAME()"
+  renamed      | "@memo\ndef NAME(kind): return MADE" | "NAME('main')"
+  class_method | "class Of_NAME:\n @classmethod\n @cache\n def NAME(cls): return MADE" | "Of_NAME.NAME()"
+  in_global    | "@cache\ndef get_NAME(): return MADE\nNAME = get_NAME()" | "NAME"
+  wrapped      | "@lru_cache\ndef _NAME(): return MADE\ndef NAME(): return _NAME()" | "NAME()"
 }
 
 // Whether the tasks race if FIRST and SECOND are two globals, which has to be the same if they come
 // from cached functions.
 fn races_either_way(made: Str, tasks: Str) -> Bool {
-  (definition, call) = each_getter(made)
+  getter = each(Getter.all)
+  (definition, call) = (getter.definition.replace("MADE", made), getter.call)
   with_globals = is_reported("{caching}\nFIRST = {made}\nSECOND = {made}\n{tasks}")
   (first, second) = (call.replace("NAME", "first"), call.replace("NAME", "second"))
   expect with_globals == is_reported("""

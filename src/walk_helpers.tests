@@ -1,4 +1,4 @@
-import ./samples { is_reported, mismatch, project_of }
+import ./samples { is_reported, mismatch, project_of, unmarked }
 import ./schedule { schedule_of }
 
 test "the read, the pause and the action may each be in a helper" {
@@ -92,7 +92,7 @@ fn with_caller(caller: Str) -> Text {
 }
 
 test "a helper holds its caller's lock, if every caller does" {
-  expect mismatch(with_caller("pass").lines().map(line => line.cut('#').0).join("\n")) == none
+  expect mismatch(unmarked(with_caller("pass"))) == none
   expect mismatch(with_caller("async def rush(self, parcel): await self._set(parcel)")) == none
   expect mismatch(with_caller("def later(self, bus): bus.subscribe(self._set)")) == none
 }

@@ -1,4 +1,4 @@
-import ./samples { is_reported, mismatch }
+import ./samples { is_reported, mismatch, unmarked }
 
 // dispatch checks, pauses and claims inside `ours`, and cancel writes inside `theirs`.
 fn with_locks(ours: Str, theirs: Str, is_reported: Bool) -> Text? {
@@ -22,7 +22,7 @@ fn with_locks(ours: Str, theirs: Str, is_reported: Bool) -> Text? {
                 parcel.courier = None  # W
     """
 
-  mismatch(if is_reported { code } else { code.lines().map(line => line.cut('#').0).join("\n") })
+  mismatch(if is_reported { code } else { unmarked(code) })
 }
 
 test "a lock that both tasks hold protects" {
@@ -161,35 +161,33 @@ test "logging isn't an action, and a new object isn't shared" {
 }
 
 // Ways to keep a NEW lock: at the top level, in Depot's constructor, and how a task gets it.
-fn each_keeping() -> (Text, Text, Text) {
-  each(
-    ("lock = NEW", "pass", "lock"),
-    ("pass", "self.lock = NEW", "self.lock"),
-    ("pass", "self.gate = given or NEW", "self.gate"),
-    ("class Parcel:\n def __init__(self): self.lock = NEW", "pass", "parcel.lock"),
-    ("class Branch(Depot):\n def __init__(self): self.lock = NEW", "pass", "self.lock"),
-    ("locks = defaultdict(MAKER)", "pass", "locks[parcel.id]"),
-    ("locks = dict()", "pass", "locks.setdefault(parcel.id, NEW)"),
-  )
+table Keeping | top: Str                     | init: Str                              | lock: Str {
+  global      | "lock = NEW"                 | "pass"                                 | "lock"
+  attribute   | "pass"                       | "self.lock = NEW"                      | "self.lock"
+  fallback    | "pass"                       | "self.gate = given or NEW"             | "self.gate"
+  in_parcel   | "class Parcel:\n def __init__(self): self.lock = NEW" | "pass"        | "parcel.lock"
+  in_subclass | "class Branch(Depot):\n def __init__(self): self.lock = NEW" | "pass" | "self.lock"
+  defaultdict | "locks = defaultdict(MAKER)" | "pass"                                 | "locks[parcel.id]"
+  setdefault  | "locks = dict()"             | "pass"                                 | "locks.setdefault(parcel.id, NEW)"
 }
 
 // Whether dispatch races with itself, if it takes a lock of this class by `taking`.
 fn races_under(class: Str, taking: Str) -> Bool {
-  (top, init, lock) = each_keeping()
+  keeping = each(Keeping.all)
   code = """
     import asyncio, multiprocessing, threading, trio
     from threading import RLock as Nested
     class OwnLock:
      async def acquire(self): pass
     class Depot:
-     def __init__(self, given): {init}
+     def __init__(self, given): {keeping.init}
      async def dispatch(self, parcel):
       {taking}
        if parcel.courier is None: parcel.courier = await plan()
-    {top}
+    {keeping.top}
     """
 
-  is_reported(code.replace("LOCK", lock).replace("NEW", "MAKER()").replace("MAKER", class))
+  is_reported(code.replace("LOCK", keeping.lock).replace("NEW", "MAKER()").replace("MAKER", class))
 }
 
 test "a lock that lets its own thread in again protects nothing, wherever it's kept" {
@@ -330,29 +328,18 @@ test "waiting on a condition lets go of the lock that it was given" {
 }
 
 // Ways to give a condition a lock: at the top level, in Depot's constructor, and the two names.
-fn each_condition() -> (Text, Text, Text, Text) {
-  each(
-    ("lock = Lock(); changed = Condition(lock)", "pass", "lock", "changed"),
-    ("lock = Lock()", "self.changed = Condition(lock=lock)", "lock", "self.changed"),
-    ("", "self.lock = Lock(); self.changed = Condition(self.lock)", "self.lock", "self.changed"),
-    ("", "self.gate = mine = Lock(); self.changed = Condition(mine)", "self.gate", "self.changed"),
-    (
-      "",
-      "self.lock = given_lock; self.changed = Condition(given_lock)",
-      "self.lock",
-      "self.changed",
-    ),
-    (
-      "class Parcel:\n def __init__(self): self.lock = Lock(); self.moved = Condition(self.lock)",
-      "pass",
-      "parcel.lock",
-      "parcel.moved",
-    ),
-  )
+table Pairing | top: Str                                   | init: Str                             | lock: Str                            | condition: Str {
+  globals     | "lock = Lock(); changed = Condition(lock)" | "pass"                                | "lock"                               | "changed"
+  global_lock | "lock = Lock()"                            | "self.changed = Condition(lock=lock)" | "lock"                               | "self.changed"
+  attributes  | ""                                         | "self.lock = Lock(); self.changed = Condition(self.lock)" | "self.lock"      | "self.changed"
+  by_local    | ""                                         | "self.gate = mine = Lock(); self.changed = Condition(mine)" | "self.gate"    | "self.changed"
+  given       | ""                                         | "self.lock = given_lock; self.changed = Condition(given_lock)" | "self.lock" | "self.changed"
+  in_parcel   | "class Parcel:\n def __init__(self): self.lock = Lock(); self.moved = Condition(self.lock)" | "pass" | "parcel.lock"      | "parcel.moved"
 }
 
 test "a wait lets go of its condition's lock, and of no other, until it's over" {
-  (top, init, lock, condition) = each_condition()
+  pairing = each(Pairing.all)
+  (lock, condition) = (pairing.lock, pairing.condition)
   (held, waiting, races) = each(
     (lock, "await {condition}.wait()", true),
     (lock, "await wait_for({condition}.wait(), 5)", true),
@@ -363,9 +350,9 @@ test "a wait lets go of its condition's lock, and of no other, until it's over" 
   code = """
     from asyncio import Condition, Lock, wait_for
     OUTER = Lock()
-    {top}
+    {pairing.top}
     class Depot:
-     def __init__(self, given_lock): {init}
+     def __init__(self, given_lock): {pairing.init}
      async def dispatch(self, parcel):
       async with {held}:
        BEFORE
@@ -390,14 +377,15 @@ test "a wait on a condition whose lock isn't shown may let go of any" {
 }
 
 test "a lock and its condition keep each other out, and either lets go of both" {
-  (top, init, lock, condition) = each_condition()
+  pairing = each(Pairing.all)
+  (lock, condition) = (pairing.lock, pairing.condition)
   (ours, theirs) = (each(lock, condition), each(lock, condition))
   (early, late) = each(("pass", "{theirs}.release()"), ("{theirs}.release()", "pass"))
   expect (late == "pass") == is_reported("""
     from asyncio import Condition, Lock
-    {top}
+    {pairing.top}
     class Depot:
-     def __init__(self, given_lock): {init}
+     def __init__(self, given_lock): {pairing.init}
      async def dispatch(self, parcel):
       await {ours}.acquire()
       {early}

@@ -40,35 +40,36 @@ test "a container of unknown class isn't taken for the one class that has its ow
     == none
 }
 
-// Each is a class's bases and its body.
-fn each_mapping() -> (Text, Text) {
-  own = """
-    def __init__(self): self.data = dict()
-      def __contains__(self, key): return key in self.data
-      def __getitem__(self, key): return self.data[key]
-      def __setitem__(self, key, value): self.data[key] = value
-      def __delitem__(self, key): del self.data[key]
-    """
-  asks = "def __contains__(self, key): return super().__contains__(key)"
-  each(
-    ("", own),
-    ("MutableMapping", own),
-    ("dict", asks),
-    ("dict", "{asks}\n  def __setitem__(self, key, value): super().__setitem__(key, value)"),
-    ("UserDict", "def __contains__(self, key): return key in self.data"),
-  )
+const keeps_own_items = """
+  def __init__(self): self.data = dict()
+    def __contains__(self, key): return key in self.data
+    def __getitem__(self, key): return self.data[key]
+    def __setitem__(self, key, value): self.data[key] = value
+    def __delitem__(self, key): del self.data[key]
+  """
+
+const asks_base = "def __contains__(self, key): return super().__contains__(key)"
+const sets_base = "def __setitem__(self, key, value): super().__setitem__(key, value)"
+
+// Classes that have their own `in`.
+table Mapping | bases: Str       | body: Text {
+  plain       | ""               | keeps_own_items
+  abstract    | "MutableMapping" | keeps_own_items
+  asks_dict   | "dict"           | asks_base
+  sets_dict   | "dict"           | "{asks_base}\n  {sets_base}"
+  user_dict   | "UserDict"       | "def __contains__(self, key): return key in self.data"
 }
 
 test "a mapping with its own `in` races as a dict does" {
-  (bases, body) = each_mapping()
+  mapping = each(Mapping.all)
   check = each("key in cache", "len(cache) > 8", "cache")
   action = each("cache[key] = 1", "del cache[key]", "return cache[key]")
   (around, again) =
     each(("session()", "pass"), ("lock", "pass"), ("session()", "if {check}: return"))
   code = """
     import asyncio
-    class Cache({bases}):
-      {body}
+    class Cache({mapping.bases}):
+      {mapping.body}
     cache, lock = Cache(), asyncio.Lock()
     async def work(key):
       async with {around}:

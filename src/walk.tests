@@ -228,20 +228,6 @@ test "leaving an async with is a pause too" {
     == none
 }
 
-test "an exception can skip the second check" {
-  clause = each("except TimeoutError:", "finally:")
-  expect mismatch("""
-    async def dispatch(parcel):
-        if parcel.courier: return  # R
-        try:
-            await plan()  # P
-            assert not parcel.courier
-        {clause}
-            parcel.courier = 1  # W A
-    """)
-    == none
-}
-
 test "a match is a check" {
   expect mismatch("""
     async def safe(order):

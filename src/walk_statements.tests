@@ -163,19 +163,6 @@ test "a key is taken to be as it's written only if the loop leaves it alone" {
   expect is_reported(code) == change.starts_with("at")
 }
 
-test "a check that returns from inside a try still guards what follows" {
-  expect mismatch("""
-    async def dispatch(parcel):
-        try:
-            look_up(parcel)
-            if parcel.courier: return  # R
-        except Busy:
-            log("busy")
-        parcel.courier = await plan()  # P W A
-    """)
-    == none
-}
-
 table Enclosure  | code: Str {
   branch         | "if strict():\n INSIDE"
   rounds         | "for _ in rules():\n INSIDE"

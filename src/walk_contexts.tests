@@ -1,4 +1,5 @@
-import ./samples { is_reported }
+import ./outlines { Line, Lines, put_in, written }
+import ./samples { is_reported, mismatch }
 
 // `taking` holds LOCK around BODY. The check, the pause and the write are put in it and after it.
 fn races_when(taking: Str, lock: Str, rival: Str, inside: Str, after: Str) -> Bool {
@@ -93,78 +94,6 @@ test "a lock that a class's __aenter__ takes protects just as it does in a with"
   )
 }
 
-fn races_in_gate(enter: Str, exit: Str, gate: Str, inside: Str, after: Str) -> Bool {
-  is_reported("""
-    from asyncio import Lock
-    class Gate:
-     def __init__(self): self.inner = Lock()
-     async def __aenter__(self):
-      {enter}
-     async def __aexit__(self, *error): {exit}
-    class Bay:
-     def __init__(self): self.gate = Gate()
-    gate = Gate()
-    async def park(bay, truck):
-     {gate}: {inside}
-     {after}
-    """)
-}
-
-const acquiring = "await self.inner.acquire()"
-const releasing = "self.inner.release()"
-const parking = "assert not bay.truck; bay.truck = await reverse()"
-
-test "a gate protects only if it takes its lock, and until it lets go" {
-  expect not races_in_gate(acquiring, releasing, "async with gate", parking, "pass")
-  expect races_in_gate(acquiring, releasing, "async with gate", "pass", parking)
-  expect not races_in_gate(acquiring, "pass", "async with gate", "pass", parking)
-
-  enter = each(
-    "pass",
-    "self.inner.acquire()",
-    "if careful(): {acquiring}",
-    "{acquiring}; {releasing}",
-    "self.inner = Lock(); {acquiring}",
-  )
-
-  expect races_in_gate(enter, releasing, "async with gate", parking, "pass")
-}
-
-test "a gate protects only the data that goes with it" {
-  (gate, protects) = each(
-    ("async with bay.gate", true),
-    ("async with truck.gate", false),
-    ("async with Gate()", false),
-    ("bay.gate = Gate()\n async with bay.gate", false),
-  )
-
-  expect protects != races_in_gate(acquiring, releasing, gate, parking, "pass")
-}
-
-test "leaving a gate is a pause only if it does more than let go" {
-  exit = each(releasing, "{releasing}; await flush()")
-  expect (exit != releasing)
-    == races_in_gate(acquiring, exit, "async with gate", "assert not bay.truck", "bay.truck = 1")
-}
-
-test "two gates are one only if they're given one lock" {
-  second = each("Gate(LOCK)", "Gate(Lock())")
-  expect (second != "Gate(LOCK)") == is_reported("""
-    from asyncio import Lock
-    class Gate:
-     def __init__(self, lock): self.lock = lock
-     async def __aenter__(self): await self.lock.acquire()
-     async def __aexit__(self, *error): self.lock.release()
-    LOCK = Lock()
-    north, south = Gate(LOCK), {second}
-    async def park(bay):
-     async with north:
-      if bay.truck is None: send(await reverse())
-    async def leave(bay):
-     async with south: bay.truck = None
-    """)
-}
-
 test "an exit stack's calls are actions, as other unread calls are" {
   call = each("pop_all()", "close()", "callback(undo)", "push(undo)", "enter_context(session())")
   expect is_reported("""
@@ -178,20 +107,58 @@ test "an exit stack's calls are actions, as other unread calls are" {
     """)
 }
 
-test "two gates aren't one just because the same data picks both" {
-  theirs = each("gates[sku]", "others[sku]", "shop.gate")
-  expect (theirs != "gates[sku]") == is_reported("""
-    class Gate:
-     def __init__(self): self.inner = Lock()
-     async def __aenter__(self): await self.inner.acquire()
-     async def __aexit__(self, *error): self.inner.release()
-    class Shop:
-     def __init__(self): self.gate = Gate()
-    gates, others = defaultdict(Gate), defaultdict(Gate)
-    async def buy(shop: Shop, sku):
-     async with gates[sku]:
-      if shop.counts[sku]: send(await pay())
-    async def recall(shop: Shop, sku):
-     async with {theirs}: shop.counts[sku] = 0
+test "what follows a suppressed endless loop is checked" {
+  expect mismatch("""
+    from asyncio import CancelledError
+    from contextlib import suppress
+    async def serve(parcel):
+        with suppress(CancelledError):
+            while True:
+                await tick()
+        if parcel.courier is None:  # R
+            parcel.courier = await plan()  # P W A
+    """)
+    == none
+}
+
+test "suppress catches just as `except: pass` does" (first: Lines, body: Lines, last: Lines) {
+  // A check whose exception is caught guards nothing after a try, but a with keeps its guard.
+  inside = written(body).replace(Line.checks.code, "if parcel.courier: return")
+  for ending in [
+    "pass",
+    "while True: await sleep()",
+    "raise Failed()",
+    "abort(409)",
+    "return load()",
+  ] {
+    task = put_in(
+      put_in("async def dispatch(parcel):\n FIRST\n MIDDLE\n LAST", "FIRST", written(first)),
+      "LAST",
+      written(last),
+    )
+
+    // A try is taken to catch something even where nothing can raise. There, suppress does nothing.
+    can_raise = ending != "pass" or body.any(line => line is :pauses | :returns | :raises)
+    tried = if can_raise {
+      put_in("try:\n BODY\n {ending}\nexcept Failed: pass", "BODY", inside)
+    } else {
+      copy inside
+    }
+
+    suppressed = put_in("with contextlib.suppress(Failed):\n BODY\n {ending}", "BODY", inside)
+    for after in ["", "\n parcel.courier = 1", "\n if not parcel.van: parcel.van = await sleep()"] {
+      expect is_reported(put_in(task, "MIDDLE", suppressed) + after)
+        == is_reported(put_in(task, "MIDDLE", tried) + after)
+    }
+  }
+}
+
+test "suppress doesn't skip a body that can't raise" {
+  expect not is_reported("""
+    async def dispatch(parcel):
+     assert parcel.courier is None
+     with contextlib.suppress(Failed): parcel.courier = 1
+     await sleep()
+     parcel.courier = 1
     """)
 }

@@ -1,16 +1,25 @@
+// Tests reading files and folders. Each other topic's runs of the whole program are beside its own
+// source file, and use the helpers here.
 import unicode
 import server/scenarios { CommandResult, main_host, run_command, write_file }
 
-const dispatch = """
+pub const dispatch = """
   async def dispatch(parcel, courier):
       if parcel.courier is None:
           route = await plan(parcel)
           parcel.courier = courier
   """
 
-fn with_tool(scene: fn()) {
+pub fn with_tool(scene: fn()) {
   files = [("dispatch.py", dispatch), ("clean.py", "x = 1"), ("broken.py", "\ndef (")]
   scenarios.run(main, autostart: false, files: files.map(x => (x.0, x.1.bytes)), scene)
+}
+
+pub fn expect_output(code: Str, exit_code: u8, stdout: Str) {
+  with_tool(() => {
+    write_file("app.py", code)
+    expect run_command("app.py") == CommandResult { exit_code, stdout }
+  })
 }
 
 test "a finding is told as a story in two columns" with scenarios {
@@ -114,207 +123,6 @@ test "the columns line up and the terminal is safe, whatever the code holds" wit
   })
 }
 
-fn expect_output(code: Str, exit_code: u8, stdout: Str) {
-  with_tool(() => {
-    write_file("app.py", code)
-    expect run_command("app.py") == CommandResult { exit_code, stdout }
-  })
-}
-
-test "a courier's lock doesn't protect a parcel" with scenarios {
-  code = """
-    async def dispatch(parcel, courier):
-        async with courier.lock:
-            if parcel.courier is None:
-                await plan_route(parcel)
-                parcel.courier = courier
-    """
-
-  story = """
-    app.py:3: parcel.courier may be stale by line 5
-
-      Task A: dispatch                    | Task B: dispatch, a second run
-      ------------------------------------+------------------------------------------------
-      1. checks parcel.courier (line 3)   |
-           if parcel.courier is None:     |
-      2. pauses, holding lock (line 4)    |
-           await plan_route(parcel)       |
-                                          | 3. writes parcel.courier, holding lock (line 5)
-                                          |      parcel.courier = courier
-      4. writes, trusting step 1 (line 5) |
-           parcel.courier = courier       |
-
-      The lock doesn't help, since the tasks don't both hold the same one.
-
-    1 stale check in 1 file.
-
-    """
-
-  expect_output(code, 1, story)
-}
-
-test "a user's lock doesn't protect the stock" with scenarios {
-  code = """
-    import asyncio
-    from collections import defaultdict
-    locks = defaultdict(asyncio.Lock)
-    stock = \{}
-    async def buy(user, sku):
-        async with locks[user]:
-            if stock[sku] > 0:
-                await pay(user)
-                stock[sku] -= 1
-    """
-
-  story = """
-    app.py:7: stock[sku] may be stale by line 9
-
-      Task A: buy                         | Task B: buy, a second run
-      ------------------------------------+---------------------------------------------
-      1. checks stock[sku] (line 7)       |
-           if stock[sku] > 0:             |
-      2. pauses, holding locks (line 8)   |
-           await pay(user)                |
-                                          | 3. writes stock[sku], holding locks (line 9)
-                                          |      stock[sku] -= 1
-      4. writes, trusting step 1 (line 9) |
-           stock[sku] -= 1                |
-
-      The lock doesn't help, since the tasks don't both hold the same one.
-
-    1 stale check in 1 file.
-
-    """
-
-  expect_output(code, 1, story)
-}
-
-test "two couriers each hold their own self.lock" with scenarios {
-  code = """
-    import asyncio
-    class Parcel:
-        courier = None
-    class Courier:
-        def __init__(self):
-            self.lock = asyncio.Lock()
-        async def take(self, parcel):
-            async with self.lock:
-                if parcel.courier is None:
-                    await asyncio.sleep(0)
-                    parcel.courier = self
-    async def main():
-        parcel = Parcel()
-        ann, bob = Courier(), Courier()
-        await asyncio.gather(ann.take(parcel), bob.take(parcel))
-    asyncio.run(main())
-    """
-
-  story = """
-    app.py:9: parcel.courier may be stale by line 11
-
-      Task A: Courier.take                 | Task B: Courier.take, a second run
-      -------------------------------------+-------------------------------------------------
-      1. checks parcel.courier (line 9)    |
-           if parcel.courier is None:      |
-      2. pauses, holding lock (line 10)    |
-           await asyncio.sleep(0)          |
-                                           | 3. writes parcel.courier, holding lock (line 11)
-                                           |      parcel.courier = self
-      4. writes, trusting step 1 (line 11) |
-           parcel.courier = self           |
-
-      The lock doesn't help, since the tasks don't both hold the same one.
-
-    1 stale check in 1 file.
-
-    """
-
-  expect_output(code, 1, story)
-}
-
-test "two shops that are made separately have two locks" with scenarios {
-  code = """
-    import asyncio
-    class Shop:
-        def __init__(self):
-            self.lock = asyncio.Lock()
-    north = Shop()
-    south = Shop()
-    stock = \{}
-    async def buy(sku):
-        async with north.lock:
-            if stock[sku] > 0:
-                await pay()
-                stock[sku] -= 1
-    async def recall(sku):
-        async with south.lock:
-            stock[sku] = 0
-    """
-
-  story = """
-    app.py:10: stock[sku] may be stale by line 12
-
-      Task A: buy                          | Task B: recall
-      -------------------------------------+---------------------------------------------
-      1. checks stock[sku] (line 10)       |
-           if stock[sku] > 0:              |
-      2. pauses, holding lock (line 11)    |
-           await pay()                     |
-                                           | 3. writes stock[sku], holding lock (line 15)
-                                           |      stock[sku] = 0
-      4. writes, trusting step 1 (line 12) |
-           stock[sku] -= 1                 |
-
-      The lock doesn't help, since the tasks don't both hold the same one.
-
-    1 stale check in 1 file.
-
-    """
-
-  expect_output(code, 1, story)
-}
-
-test "correct locking is quiet" with scenarios {
-  code = """
-    import asyncio
-    from collections import defaultdict
-    locks = defaultdict(asyncio.Lock)
-    stock = \{}
-    async def dispatch(parcel, courier):
-        async with parcel.lock:
-            if parcel.courier is None:
-                await plan_route(parcel)
-                parcel.courier = courier
-    async def buy(user, sku):
-        async with locks[sku]:
-            if stock[sku] > 0:
-                await pay(user)
-                stock[sku] -= 1
-    async def label(parcel):
-        async with locks[parcel.id]:
-            if parcel.label is None:
-                parcel.label = await print_label(parcel)
-    class Depot:
-        def __init__(self):
-            self.lock = asyncio.Lock()
-        async def load(self, parcel):
-            async with self.lock:
-                if parcel.van is None:
-                    parcel.van = await find_van()
-    async def weigh(depot, parcel):
-        async with depot.lock:
-            if parcel.weight is None:
-                parcel.weight = await read_scale()
-    async def main():
-        depot, parcel = Depot(), next_parcel()
-        await asyncio.gather(depot.load(parcel), depot.load(parcel))
-        await asyncio.gather(weigh(depot, parcel), weigh(depot, parcel))
-    asyncio.run(main())
-    """
-
-  expect_output(code, 0, "No stale checks in 1 file.\n")
-}
-
 test "a check two helpers down is found" with scenarios {
   code = """
     def ensure_free(parcel):
@@ -341,70 +149,6 @@ test "a check two helpers down is found" with scenarios {
                                                         |      parcel.courier = courier
       4. writes, trusting step 1 (line 9)               |
            parcel.courier = courier                     |
-
-    1 stale check in 1 file.
-
-    """
-
-  expect_output(code, 1, story)
-}
-
-test "a lock that a decorator takes protects" with scenarios {
-  code = """
-    import asyncio
-    import functools
-    lock = asyncio.Lock()
-    def serial(work):
-        @functools.wraps(work)
-        async def wrapper(*args, **kwargs):
-            async with lock:
-                return await work(*args, **kwargs)
-        return wrapper
-    @serial
-    async def dispatch(parcel, courier):
-        if parcel.courier is None:
-            await plan_route(parcel)
-            parcel.courier = courier
-    """
-
-  expect_output(code, 0, "No stale checks in 1 file.\n")
-}
-
-test "a writer without the decorator's lock is reported" with scenarios {
-  code = """
-    import asyncio
-    import functools
-    lock = asyncio.Lock()
-    def serial(work):
-        @functools.wraps(work)
-        async def wrapper(*args, **kwargs):
-            async with lock:
-                return await work(*args, **kwargs)
-        return wrapper
-    @serial
-    async def dispatch(parcel, courier):
-        if parcel.courier is None:
-            await plan_route(parcel)
-            parcel.courier = courier
-    async def cancel(parcel):
-        parcel.courier = None
-    """
-
-  story = """
-    app.py:12: parcel.courier may be stale by line 14
-
-      Task A: dispatch                     | Task B: cancel
-      -------------------------------------+-----------------------------------
-      1. checks parcel.courier (line 12)   |
-           if parcel.courier is None:      |
-      2. pauses, holding lock (line 13)    |
-           await plan_route(parcel)        |
-                                           | 3. writes parcel.courier (line 16)
-                                           |      parcel.courier = None
-      4. writes, trusting step 1 (line 14) |
-           parcel.courier = courier        |
-
-      The lock doesn't help, since the tasks don't both hold the same one.
 
     1 stale check in 1 file.
 
@@ -579,38 +323,6 @@ test "a write through a container's second name is seen" with scenarios {
   expect_output(code, 1, story)
 }
 
-test "an RLock keeps no task out" with scenarios {
-  code = """
-    import threading
-    lock = threading.RLock()
-    async def dispatch(parcel, courier):
-        with lock:
-            if parcel.courier is None:
-                await plan_route(parcel)
-                parcel.courier = courier
-    """
-
-  story = """
-    app.py:5: parcel.courier may be stale by line 7
-
-      Task A: dispatch                    | Task B: dispatch, a second run
-      ------------------------------------+----------------------------------
-      1. checks parcel.courier (line 5)   |
-           if parcel.courier is None:     |
-      2. pauses (line 6)                  |
-           await plan_route(parcel)       |
-                                          | 3. writes parcel.courier (line 7)
-                                          |      parcel.courier = courier
-      4. writes, trusting step 1 (line 7) |
-           parcel.courier = courier       |
-
-    1 stale check in 1 file.
-
-    """
-
-  expect_output(code, 1, story)
-}
-
 test "`in` is followed into a class's own __contains__" with scenarios {
   code = """
     class Seats:
@@ -646,84 +358,6 @@ test "`in` is followed into a class's own __contains__" with scenarios {
     """
 
   expect_output(code, 1, story)
-}
-
-test "a lock protects under its second name" with scenarios {
-  code = """
-    import asyncio
-    LOCK = asyncio.Lock()
-    class Desk:
-        def __init__(self):
-            self.lock = LOCK
-        async def dispatch(self, parcel, courier):
-            async with self.lock:
-                if parcel.courier is None:
-                    await plan_route(parcel)
-                    parcel.courier = courier
-    async def cancel(parcel):
-        async with LOCK:
-            parcel.courier = None
-    """
-
-  expect_output(code, 0, "No stale checks in 1 file.\n")
-}
-
-test "a lock and its condition are one lock" with scenarios {
-  code = """
-    import asyncio
-    class Depot:
-        def __init__(self):
-            self.lock = asyncio.Lock()
-            self.changed = asyncio.Condition(self.lock)
-            self.van = None
-        async def hire(self):
-            async with self.lock:
-                if self.van is None:
-                    self.van = await find_van()
-        async def give_back(self):
-            async with self.changed:
-                self.van = None
-                self.changed.notify_all()
-    """
-
-  expect_output(code, 0, "No stale checks in 1 file.\n")
-}
-
-test "a lock protects through an exit stack" with scenarios {
-  code = """
-    import asyncio
-    from contextlib import AsyncExitStack
-    seat_lock = asyncio.Lock()
-    async def book(seat, guest):
-        async with AsyncExitStack() as stack:
-            await stack.enter_async_context(seat_lock)
-            if seat.holder is None:
-                await pay(guest)
-                seat.holder = guest
-    """
-
-  expect_output(code, 0, "No stale checks in 1 file.\n")
-}
-
-test "a lock protects when a class's __aenter__ takes it" with scenarios {
-  code = """
-    import asyncio
-    class Gate:
-        def __init__(self):
-            self.inner = asyncio.Lock()
-        async def __aenter__(self):
-            await self.inner.acquire()
-        async def __aexit__(self, *error):
-            self.inner.release()
-    gate = Gate()
-    async def park(bay, truck):
-        async with gate:
-            if bay.truck is None:
-                await reverse(truck)
-                bay.truck = truck
-    """
-
-  expect_output(code, 0, "No stale checks in 1 file.\n")
 }
 
 test "an attribute that starts as None is still its global" with scenarios {
@@ -1750,27 +1384,6 @@ test "catching KeyError doesn't hide a sale" with scenarios {
     """
 
   expect_output(code, 1, stdout)
-}
-
-test "a lock that's given to a constructor, or kept under a key, protects" with scenarios {
-  code = """
-    class Depot:
-        def __init__(self, given):
-            self.lock = given
-            self.van = None
-        async def hire(self):
-            async with self.lock:
-                if self.van is None:
-                    self.van = await find_van()
-    async def handle(request):
-        async with request.app["lock"]:
-            if request.app["db"] is None:
-                request.app["db"] = await connect()
-    """
-
-  stdout = "No stale checks in 1 file.\n"
-
-  expect_output(code, 0, stdout)
 }
 
 test "what a cached function gives is shared, and its lock is one lock" with scenarios {

@@ -1,3 +1,5 @@
+import server/scenarios
+import ./main { expect_output }
 import ./samples { is_reported }
 
 const globals = """
@@ -264,4 +266,198 @@ test "locking two accounts in order protects both, but locking the first alone d
       async with {held.words().map(name => lock.replace("X", name)).join(", ")}:
         if a.balance: a.balance, b.balance = await settle()
     """)
+}
+
+test "a courier's lock doesn't protect a parcel" with scenarios {
+  code = """
+    async def dispatch(parcel, courier):
+        async with courier.lock:
+            if parcel.courier is None:
+                await plan_route(parcel)
+                parcel.courier = courier
+    """
+
+  story = """
+    app.py:3: parcel.courier may be stale by line 5
+
+      Task A: dispatch                    | Task B: dispatch, a second run
+      ------------------------------------+------------------------------------------------
+      1. checks parcel.courier (line 3)   |
+           if parcel.courier is None:     |
+      2. pauses, holding lock (line 4)    |
+           await plan_route(parcel)       |
+                                          | 3. writes parcel.courier, holding lock (line 5)
+                                          |      parcel.courier = courier
+      4. writes, trusting step 1 (line 5) |
+           parcel.courier = courier       |
+
+      The lock doesn't help, since the tasks don't both hold the same one.
+
+    1 stale check in 1 file.
+
+    """
+
+  expect_output(code, 1, story)
+}
+
+test "a user's lock doesn't protect the stock" with scenarios {
+  code = """
+    import asyncio
+    from collections import defaultdict
+    locks = defaultdict(asyncio.Lock)
+    stock = \{}
+    async def buy(user, sku):
+        async with locks[user]:
+            if stock[sku] > 0:
+                await pay(user)
+                stock[sku] -= 1
+    """
+
+  story = """
+    app.py:7: stock[sku] may be stale by line 9
+
+      Task A: buy                         | Task B: buy, a second run
+      ------------------------------------+---------------------------------------------
+      1. checks stock[sku] (line 7)       |
+           if stock[sku] > 0:             |
+      2. pauses, holding locks (line 8)   |
+           await pay(user)                |
+                                          | 3. writes stock[sku], holding locks (line 9)
+                                          |      stock[sku] -= 1
+      4. writes, trusting step 1 (line 9) |
+           stock[sku] -= 1                |
+
+      The lock doesn't help, since the tasks don't both hold the same one.
+
+    1 stale check in 1 file.
+
+    """
+
+  expect_output(code, 1, story)
+}
+
+test "two couriers each hold their own self.lock" with scenarios {
+  code = """
+    import asyncio
+    class Parcel:
+        courier = None
+    class Courier:
+        def __init__(self):
+            self.lock = asyncio.Lock()
+        async def take(self, parcel):
+            async with self.lock:
+                if parcel.courier is None:
+                    await asyncio.sleep(0)
+                    parcel.courier = self
+    async def main():
+        parcel = Parcel()
+        ann, bob = Courier(), Courier()
+        await asyncio.gather(ann.take(parcel), bob.take(parcel))
+    asyncio.run(main())
+    """
+
+  story = """
+    app.py:9: parcel.courier may be stale by line 11
+
+      Task A: Courier.take                 | Task B: Courier.take, a second run
+      -------------------------------------+-------------------------------------------------
+      1. checks parcel.courier (line 9)    |
+           if parcel.courier is None:      |
+      2. pauses, holding lock (line 10)    |
+           await asyncio.sleep(0)          |
+                                           | 3. writes parcel.courier, holding lock (line 11)
+                                           |      parcel.courier = self
+      4. writes, trusting step 1 (line 11) |
+           parcel.courier = self           |
+
+      The lock doesn't help, since the tasks don't both hold the same one.
+
+    1 stale check in 1 file.
+
+    """
+
+  expect_output(code, 1, story)
+}
+
+test "two shops that are made separately have two locks" with scenarios {
+  code = """
+    import asyncio
+    class Shop:
+        def __init__(self):
+            self.lock = asyncio.Lock()
+    north = Shop()
+    south = Shop()
+    stock = \{}
+    async def buy(sku):
+        async with north.lock:
+            if stock[sku] > 0:
+                await pay()
+                stock[sku] -= 1
+    async def recall(sku):
+        async with south.lock:
+            stock[sku] = 0
+    """
+
+  story = """
+    app.py:10: stock[sku] may be stale by line 12
+
+      Task A: buy                          | Task B: recall
+      -------------------------------------+---------------------------------------------
+      1. checks stock[sku] (line 10)       |
+           if stock[sku] > 0:              |
+      2. pauses, holding lock (line 11)    |
+           await pay()                     |
+                                           | 3. writes stock[sku], holding lock (line 15)
+                                           |      stock[sku] = 0
+      4. writes, trusting step 1 (line 12) |
+           stock[sku] -= 1                 |
+
+      The lock doesn't help, since the tasks don't both hold the same one.
+
+    1 stale check in 1 file.
+
+    """
+
+  expect_output(code, 1, story)
+}
+
+test "correct locking is quiet" with scenarios {
+  code = """
+    import asyncio
+    from collections import defaultdict
+    locks = defaultdict(asyncio.Lock)
+    stock = \{}
+    async def dispatch(parcel, courier):
+        async with parcel.lock:
+            if parcel.courier is None:
+                await plan_route(parcel)
+                parcel.courier = courier
+    async def buy(user, sku):
+        async with locks[sku]:
+            if stock[sku] > 0:
+                await pay(user)
+                stock[sku] -= 1
+    async def label(parcel):
+        async with locks[parcel.id]:
+            if parcel.label is None:
+                parcel.label = await print_label(parcel)
+    class Depot:
+        def __init__(self):
+            self.lock = asyncio.Lock()
+        async def load(self, parcel):
+            async with self.lock:
+                if parcel.van is None:
+                    parcel.van = await find_van()
+    async def weigh(depot, parcel):
+        async with depot.lock:
+            if parcel.weight is None:
+                parcel.weight = await read_scale()
+    async def main():
+        depot, parcel = Depot(), next_parcel()
+        await asyncio.gather(depot.load(parcel), depot.load(parcel))
+        await asyncio.gather(weigh(depot, parcel), weigh(depot, parcel))
+    asyncio.run(main())
+    """
+
+  expect_output(code, 0, "No stale checks in 1 file.\n")
 }

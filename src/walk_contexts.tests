@@ -1,3 +1,5 @@
+import server/scenarios
+import ./main { expect_output }
 import ./outlines { Line, Lines, put_in, written }
 import ./samples { is_reported, mismatch }
 
@@ -161,4 +163,20 @@ test "suppress doesn't skip a body that can't raise" {
      await sleep()
      parcel.courier = 1
     """)
+}
+
+test "a lock protects through an exit stack" with scenarios {
+  code = """
+    import asyncio
+    from contextlib import AsyncExitStack
+    seat_lock = asyncio.Lock()
+    async def book(seat, guest):
+        async with AsyncExitStack() as stack:
+            await stack.enter_async_context(seat_lock)
+            if seat.holder is None:
+                await pay(guest)
+                seat.holder = guest
+    """
+
+  expect_output(code, 0, "No stale checks in 1 file.\n")
 }

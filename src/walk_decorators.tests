@@ -1,3 +1,5 @@
+import server/scenarios
+import ./main { expect_output }
 import ./samples { is_reported, mismatch, mismatch_in }
 
 const decorators = """
@@ -143,4 +145,68 @@ test "a decorator's lock is waited for, and is held only during the call" {
 test "a decorator may be in another file" {
   user = "from guards import *\n@holding(LOCK)\nasync def add(page): page.hits += await count()"
   expect mismatch_in([("guards.py", decorators), ("user.py", user)]) == none
+}
+
+test "a lock that a decorator takes protects" with scenarios {
+  code = """
+    import asyncio
+    import functools
+    lock = asyncio.Lock()
+    def serial(work):
+        @functools.wraps(work)
+        async def wrapper(*args, **kwargs):
+            async with lock:
+                return await work(*args, **kwargs)
+        return wrapper
+    @serial
+    async def dispatch(parcel, courier):
+        if parcel.courier is None:
+            await plan_route(parcel)
+            parcel.courier = courier
+    """
+
+  expect_output(code, 0, "No stale checks in 1 file.\n")
+}
+
+test "a writer without the decorator's lock is reported" with scenarios {
+  code = """
+    import asyncio
+    import functools
+    lock = asyncio.Lock()
+    def serial(work):
+        @functools.wraps(work)
+        async def wrapper(*args, **kwargs):
+            async with lock:
+                return await work(*args, **kwargs)
+        return wrapper
+    @serial
+    async def dispatch(parcel, courier):
+        if parcel.courier is None:
+            await plan_route(parcel)
+            parcel.courier = courier
+    async def cancel(parcel):
+        parcel.courier = None
+    """
+
+  story = """
+    app.py:12: parcel.courier may be stale by line 14
+
+      Task A: dispatch                     | Task B: cancel
+      -------------------------------------+-----------------------------------
+      1. checks parcel.courier (line 12)   |
+           if parcel.courier is None:      |
+      2. pauses, holding lock (line 13)    |
+           await plan_route(parcel)        |
+                                           | 3. writes parcel.courier (line 16)
+                                           |      parcel.courier = None
+      4. writes, trusting step 1 (line 14) |
+           parcel.courier = courier        |
+
+      The lock doesn't help, since the tasks don't both hold the same one.
+
+    1 stale check in 1 file.
+
+    """
+
+  expect_output(code, 1, story)
 }

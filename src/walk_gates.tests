@@ -1,3 +1,5 @@
+import server/scenarios
+import ./main { expect_output }
 import ./samples { is_reported }
 
 fn races_in_gate(enter: Str, exit: Str, gate: Str, inside: Str, after: Str) -> Bool {
@@ -90,4 +92,25 @@ test "two gates aren't one just because the same data picks both" {
     async def recall(shop: Shop, sku):
      async with {theirs}: shop.counts[sku] = 0
     """)
+}
+
+test "a lock protects when a class's __aenter__ takes it" with scenarios {
+  code = """
+    import asyncio
+    class Gate:
+        def __init__(self):
+            self.inner = asyncio.Lock()
+        async def __aenter__(self):
+            await self.inner.acquire()
+        async def __aexit__(self, *error):
+            self.inner.release()
+    gate = Gate()
+    async def park(bay, truck):
+        async with gate:
+            if bay.truck is None:
+                await reverse(truck)
+                bay.truck = truck
+    """
+
+  expect_output(code, 0, "No stale checks in 1 file.\n")
 }

@@ -1,3 +1,5 @@
+import server/scenarios
+import ./main { expect_output }
 import ./samples { is_reported, mismatch, unmarked }
 
 // dispatch checks, pauses and claims inside `ours`, and cancel writes inside `theirs`.
@@ -531,4 +533,98 @@ test "a lock that's given to a constructor still protects in a task that it's ha
 
   expect not is_reported(code.replace("THEIRS", "self.lock"))
   expect is_reported(code.replace("THEIRS", "self.other_lock"))
+}
+
+test "an RLock keeps no task out" with scenarios {
+  code = """
+    import threading
+    lock = threading.RLock()
+    async def dispatch(parcel, courier):
+        with lock:
+            if parcel.courier is None:
+                await plan_route(parcel)
+                parcel.courier = courier
+    """
+
+  story = """
+    app.py:5: parcel.courier may be stale by line 7
+
+      Task A: dispatch                    | Task B: dispatch, a second run
+      ------------------------------------+----------------------------------
+      1. checks parcel.courier (line 5)   |
+           if parcel.courier is None:     |
+      2. pauses (line 6)                  |
+           await plan_route(parcel)       |
+                                          | 3. writes parcel.courier (line 7)
+                                          |      parcel.courier = courier
+      4. writes, trusting step 1 (line 7) |
+           parcel.courier = courier       |
+
+    1 stale check in 1 file.
+
+    """
+
+  expect_output(code, 1, story)
+}
+
+test "a lock protects under its second name" with scenarios {
+  code = """
+    import asyncio
+    LOCK = asyncio.Lock()
+    class Desk:
+        def __init__(self):
+            self.lock = LOCK
+        async def dispatch(self, parcel, courier):
+            async with self.lock:
+                if parcel.courier is None:
+                    await plan_route(parcel)
+                    parcel.courier = courier
+    async def cancel(parcel):
+        async with LOCK:
+            parcel.courier = None
+    """
+
+  expect_output(code, 0, "No stale checks in 1 file.\n")
+}
+
+test "a lock and its condition are one lock" with scenarios {
+  code = """
+    import asyncio
+    class Depot:
+        def __init__(self):
+            self.lock = asyncio.Lock()
+            self.changed = asyncio.Condition(self.lock)
+            self.van = None
+        async def hire(self):
+            async with self.lock:
+                if self.van is None:
+                    self.van = await find_van()
+        async def give_back(self):
+            async with self.changed:
+                self.van = None
+                self.changed.notify_all()
+    """
+
+  expect_output(code, 0, "No stale checks in 1 file.\n")
+}
+
+test "a lock that's given to a constructor, or kept under a key, protects" with scenarios {
+  code = """
+    class Depot:
+        def __init__(self, given):
+            self.lock = given
+            self.van = None
+        async def hire(self):
+            async with self.lock:
+                if self.van is None:
+                    self.van = await find_van()
+    async def handle(request):
+        async with request.app["lock"]:
+            if request.app["db"] is None:
+                request.app["db"] = await connect()
+    """
+
+  stdout = "No stale checks in 1 file.\n"
+
+  expect_output(code, 0, stdout)
 }

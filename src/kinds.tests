@@ -1,3 +1,5 @@
+import server/scenarios
+import ./main { expect_output }
 import ./samples { is_reported, project_of, scope_named }
 
 // The kind of Depot's attribute x, where Parcel is scope 1.
@@ -114,4 +116,39 @@ test "a mixin may be named for a lock" {
      def close(self): self.open = False
     class Hall(SeatLock, Closing): pass
     """)
+}
+
+test "two mixins of one class race over its field" with scenarios {
+  code = """
+    class Dispatching:
+        async def dispatch(self, courier):
+            if self.open:
+                await plan_route()
+                self.send(courier)
+    class Closing:
+        async def close(self):
+            self.open = False
+    class Depot(Dispatching, Closing):
+        pass
+    """
+
+  story = """
+    app.py:3: self.open may be stale by line 5
+
+      Task A: Dispatching.dispatch      | Task B: Closing.close
+      ----------------------------------+-----------------------------
+      1. checks self.open (line 3)      |
+           if self.open:                |
+      2. pauses (line 4)                |
+           await plan_route()           |
+                                        | 3. writes self.open (line 8)
+                                        |      self.open = False
+      4. acts, trusting step 1 (line 5) |
+           self.send(courier)           |
+
+    1 stale check in 1 file.
+
+    """
+
+  expect_output(code, 1, story)
 }

@@ -123,284 +123,6 @@ test "the columns line up and the terminal is safe, whatever the code holds" wit
   })
 }
 
-test "a check two helpers down is found" with scenarios {
-  code = """
-    def ensure_free(parcel):
-        if parcel.courier is not None:
-            raise ValueError("taken")
-    def validate(parcel):
-        ensure_free(parcel)
-    async def dispatch(parcel, courier):
-        validate(parcel)
-        await plan_route(parcel)
-        parcel.courier = courier
-    """
-
-  story = """
-    app.py:2: parcel.courier may be stale by line 9
-
-      Task A: dispatch                                  | Task B: dispatch, a second run
-      --------------------------------------------------+----------------------------------
-      1. checks parcel.courier (line 2, in ensure_free) |
-           if parcel.courier is not None:               |
-      2. pauses (line 8)                                |
-           await plan_route(parcel)                     |
-                                                        | 3. writes parcel.courier (line 9)
-                                                        |      parcel.courier = courier
-      4. writes, trusting step 1 (line 9)               |
-           parcel.courier = courier                     |
-
-    1 stale check in 1 file.
-
-    """
-
-  expect_output(code, 1, story)
-}
-
-test "two mixins of one class race over its field" with scenarios {
-  code = """
-    class Dispatching:
-        async def dispatch(self, courier):
-            if self.open:
-                await plan_route()
-                self.send(courier)
-    class Closing:
-        async def close(self):
-            self.open = False
-    class Depot(Dispatching, Closing):
-        pass
-    """
-
-  story = """
-    app.py:3: self.open may be stale by line 5
-
-      Task A: Dispatching.dispatch      | Task B: Closing.close
-      ----------------------------------+-----------------------------
-      1. checks self.open (line 3)      |
-           if self.open:                |
-      2. pauses (line 4)                |
-           await plan_route()           |
-                                        | 3. writes self.open (line 8)
-                                        |      self.open = False
-      4. acts, trusting step 1 (line 5) |
-           self.send(courier)           |
-
-    1 stale check in 1 file.
-
-    """
-
-  expect_output(code, 1, story)
-}
-
-test "a check that aborts guards what follows" with scenarios {
-  code = """
-    from quart import abort
-    async def dispatch(parcel, courier):
-        if parcel.courier:
-            abort(409)
-        await plan_route(parcel)
-        parcel.courier = courier
-    """
-
-  story = """
-    app.py:3: parcel.courier may be stale by line 6
-
-      Task A: dispatch                    | Task B: dispatch, a second run
-      ------------------------------------+----------------------------------
-      1. checks parcel.courier (line 3)   |
-           if parcel.courier:             |
-      2. pauses (line 5)                  |
-           await plan_route(parcel)       |
-                                          | 3. writes parcel.courier (line 6)
-                                          |      parcel.courier = courier
-      4. writes, trusting step 1 (line 6) |
-           parcel.courier = courier       |
-
-    1 stale check in 1 file.
-
-    """
-
-  expect_output(code, 1, story)
-}
-
-test "a future can't be answered twice" with scenarios {
-  code = """
-    import asyncio
-    class Call:
-        def __init__(self):
-            self.reply = asyncio.Future()
-        async def answer(self):
-            if not self.reply.done():
-                data = await receive()
-                self.reply.set_result(data)
-    """
-
-  story = """
-    app.py:6: self.reply may be stale by line 8
-
-      Task A: Call.answer                 | Task B: Call.answer, a second run
-      ------------------------------------+----------------------------------
-      1. checks self.reply (line 6)       |
-           if not self.reply.done():      |
-      2. pauses (line 7)                  |
-           data = await receive()         |
-                                          | 3. writes self.reply (line 8)
-                                          |      self.reply.set_result(data)
-      4. writes, trusting step 1 (line 8) |
-           self.reply.set_result(data)    |
-
-    1 stale check in 1 file.
-
-    """
-
-  expect_output(code, 1, story)
-}
-
-test "awaiting what was checked uses it" with scenarios {
-  code = """
-    class Worker:
-        async def stop(self):
-            if self.task is not None:
-                await flush()
-                await self.task
-        async def reset(self):
-            self.task = None
-    """
-
-  story = """
-    app.py:3: self.task may be stale by line 5
-
-      Task A: Worker.stop                  | Task B: Worker.reset
-      -------------------------------------+-----------------------------
-      1. checks self.task (line 3)         |
-           if self.task is not None:       |
-      2. pauses (line 4)                   |
-           await flush()                   |
-                                           | 3. writes self.task (line 7)
-                                           |      self.task = None
-      4. uses it, trusting step 1 (line 5) |
-           await self.task                 |
-
-    1 stale check in 1 file.
-
-    """
-
-  expect_output(code, 1, story)
-}
-
-test "a write through a container's second name is seen" with scenarios {
-  code = """
-    JOBS = \{}
-    class Worker:
-        def __init__(self):
-            self.pending = JOBS
-        async def drop(self, key):
-            del self.pending[key]
-    async def run(key):
-        if key in JOBS:
-            await warm_up()
-            return JOBS[key]
-    """
-
-  story = """
-    app.py:8: JOBS[key] may be stale by line 10
-
-      Task A: run                           | Task B: Worker.drop
-      --------------------------------------+-------------------------------------
-      1. checks JOBS[key] (line 8)          |
-           if key in JOBS:                  |
-      2. pauses (line 9)                    |
-           await warm_up()                  |
-                                            | 3. writes self.pending[key] (line 6)
-                                            |      del self.pending[key]
-      4. uses it, trusting step 1 (line 10) |
-           return JOBS[key]                 |
-
-    1 stale check in 1 file.
-
-    """
-
-  expect_output(code, 1, story)
-}
-
-test "`in` is followed into a class's own __contains__" with scenarios {
-  code = """
-    class Seats:
-        def __init__(self):
-            self.taken = set()
-        def __contains__(self, seat):
-            return seat in self.taken
-        def take(self, seat):
-            self.taken.add(seat)
-    seats = Seats()
-    async def book(seat):
-        if seat not in seats:
-            await pay()
-            seats.take(seat)
-    """
-
-  story = """
-    app.py:5: self.taken[seat] may be stale by line 7
-
-      Task A: book                                               | Task B: book, a second run
-      -----------------------------------------------------------+---------------------------------------------------
-      1. checks self.taken[seat] (line 5, in Seats.__contains__) |
-           return seat in self.taken                             |
-      2. pauses (line 11)                                        |
-           await pay()                                           |
-                                                                 | 3. writes self.taken[seat] (line 7, in Seats.take)
-                                                                 |      self.taken.add(seat)
-      4. writes, trusting step 1 (line 7, in Seats.take)         |
-           self.taken.add(seat)                                  |
-
-    1 stale check in 1 file.
-
-    """
-
-  expect_output(code, 1, story)
-}
-
-test "an attribute that starts as None is still its global" with scenarios {
-  code = """
-    JOBS = \{}
-
-    class Worker:
-        def __init__(self):
-            self.pending = None
-
-        def start(self):
-            self.pending = JOBS
-
-        def drop(self, key):
-            del self.pending[key]
-
-    async def run(key):
-        if key in JOBS:
-            await warm_up()
-            JOBS[key].begin()
-    """
-
-  story = """
-    app.py:14: JOBS[key] may be stale by line 16
-
-      Task A: run                           | Task B: Worker.drop
-      --------------------------------------+--------------------------------------
-      1. checks JOBS[key] (line 14)         |
-           if key in JOBS:                  |
-      2. pauses (line 15)                   |
-           await warm_up()                  |
-                                            | 3. writes self.pending[key] (line 11)
-                                            |      del self.pending[key]
-      4. uses it, trusting step 1 (line 16) |
-           JOBS[key].begin()                |
-
-    1 stale check in 1 file.
-
-    """
-
-  expect_output(code, 1, story)
-}
-
 test "a mark in a helper accepts the findings of all its callers" with scenarios {
   code = """
     def is_free(parcel):
@@ -1337,270 +1059,6 @@ test "on a line with no code, a mark that follows another comment is left over" 
 
     app.py:2: nothing to accept
     2 stale checks in 1 file.
-
-    """
-
-  expect_output(code, 1, stdout)
-}
-
-test "catching KeyError doesn't hide a sale" with scenarios {
-  code = """
-    stock = \{}
-    views = \{}
-    async def sell(sku):
-        try:
-            if stock[sku] > 0:
-                await charge()
-                stock[sku] -= 1
-        except KeyError:
-            return 404
-    async def count_view(sku):
-        if sku in views:
-            await render(sku)
-            try:
-                views[sku] += 1
-            except KeyError:
-                pass
-    def forget(sku):
-        del views[sku]
-    """
-
-  stdout = """
-    app.py:5: stock[sku] may be stale by line 7
-
-      Task A: sell                        | Task B: sell, a second run
-      ------------------------------------+------------------------------
-      1. checks stock[sku] (line 5)       |
-           if stock[sku] > 0:             |
-      2. pauses (line 6)                  |
-           await charge()                 |
-                                          | 3. writes stock[sku] (line 7)
-                                          |      stock[sku] -= 1
-      4. writes, trusting step 1 (line 7) |
-           stock[sku] -= 1                |
-
-    1 stale check in 1 file.
-
-    """
-
-  expect_output(code, 1, stdout)
-}
-
-test "what a cached function gives is shared, and its lock is one lock" with scenarios {
-  code = """
-    import asyncio
-    from functools import cache, lru_cache
-    class State:
-        def __init__(self):
-            self.conn = None
-            self.token = None
-    @lru_cache(maxsize=1)
-    def get_state():
-        return State()
-    @cache
-    def get_lock():
-        return asyncio.Lock()
-    async def handle():
-        state = get_state()
-        if state.conn is None:
-            state.conn = await connect()
-    async def sign():
-        async with get_lock():
-            state = get_state()
-            if state.token is None:
-                state.token = await fetch_token()
-    """
-
-  stdout = """
-    app.py:15: state.conn may be stale by line 16
-
-      Task A: handle                       | Task B: handle, a second run
-      -------------------------------------+----------------------------------
-      1. checks state.conn (line 15)       |
-           if state.conn is None:          |
-      2. pauses (line 16)                  |
-           state.conn = await connect()    |
-                                           | 3. writes state.conn (line 16)
-                                           |      state.conn = await connect()
-      4. writes, trusting step 1 (line 16) |
-           state.conn = await connect()    |
-
-    1 stale check in 1 file.
-
-    """
-
-  expect_output(code, 1, stdout)
-}
-
-test "an action after an if counts if the branch paused" with scenarios {
-  code = """
-    class Pool:
-        async def get(self):
-            if not self.items:
-                await self.filled.wait()
-            return self.items.pop()
-        async def get_spare(self):
-            while not self.spares:
-                await self.filled.wait()
-            return self.spares.pop()
-    async def reassign(parcel, courier):
-        if parcel.courier is not None:
-            await recall(parcel)
-        parcel.courier = courier
-    async def ship(parcel):
-        if parcel.courier is None:
-            await warn_depot()
-        send(parcel)
-    """
-
-  stdout = """
-    app.py:3: self.items may be stale by line 5
-
-      Task A: Pool.get                    | Task B: Pool.get, a second run
-      ------------------------------------+-------------------------------
-      1. checks self.items (line 3)       |
-           if not self.items:             |
-      2. pauses (line 4)                  |
-           await self.filled.wait()       |
-                                          | 3. writes self.items (line 5)
-                                          |      return self.items.pop()
-      4. writes, trusting step 1 (line 5) |
-           return self.items.pop()        |
-
-    app.py:11: parcel.courier may be stale by line 13
-
-      Task A: reassign                     | Task B: reassign, a second run
-      -------------------------------------+-----------------------------------
-      1. checks parcel.courier (line 11)   |
-           if parcel.courier is not None:  |
-      2. pauses (line 12)                  |
-           await recall(parcel)            |
-                                           | 3. writes parcel.courier (line 13)
-                                           |      parcel.courier = courier
-      4. writes, trusting step 1 (line 13) |
-           parcel.courier = courier        |
-
-    2 stale checks in 1 file.
-
-    """
-
-  expect_output(code, 1, stdout)
-}
-
-test "a helper checks again at the start of a try" with scenarios {
-  code = """
-    def is_free(parcel):
-        return parcel.courier is None
-    def ensure_no_van(parcel):
-        if parcel.van is not None:
-            raise ValueError("taken")
-    async def dispatch(parcel, courier):
-        if not is_free(parcel):
-            return
-        await plan_route(parcel)
-        try:
-            if not is_free(parcel):
-                return
-            notify(courier)
-        except OSError:
-            pass
-        parcel.courier = courier
-    async def load(parcel, van):
-        ensure_no_van(parcel)
-        await plan_route(parcel)
-        try:
-            ensure_no_van(parcel)
-            notify(van)
-        except OSError:
-            pass
-        parcel.van = van
-    """
-
-  stdout = "No stale checks in 1 file.\n"
-
-  expect_output(code, 0, stdout)
-}
-
-test "a search loop checks its container" with scenarios {
-  code = """
-    users = []
-    teams = []
-    async def register(name):
-        for user in users:
-            if user.name == name:
-                raise ValueError("taken")
-        await save(name)
-        users.append(User(name))
-    async def found(name):
-        for team in teams:
-            if team.name == name:
-                return
-        await save(name)
-        for team in teams:
-            if team.name == name:
-                return
-        teams.append(Team(name))
-    """
-
-  stdout = """
-    app.py:4: users may be stale by line 8
-
-      Task A: register                    | Task B: register, a second run
-      ------------------------------------+-------------------------------
-      1. checks users (line 4)            |
-           for user in users:             |
-      2. pauses (line 7)                  |
-           await save(name)               |
-                                          | 3. writes users (line 8)
-                                          |      users.append(User(name))
-      4. writes, trusting step 1 (line 8) |
-           users.append(User(name))       |
-
-    1 stale check in 1 file.
-
-    """
-
-  expect_output(code, 1, stdout)
-}
-
-test "a method checks, though another class has one of the same name" with scenarios {
-  code = """
-    class Parcel:
-        def is_free(self):
-            return self.courier is None
-        def is_empty(self):
-            return self.load is None
-    class Van:
-        def is_free(self):
-            return self.driver is None
-        def is_empty(self):
-            return self.cargo is None
-    async def dispatch(parcel, courier):
-        if parcel.is_free():
-            await plan_route(parcel)
-            parcel.courier = courier
-    async def pack(parcel, goods):
-        if parcel.load is None:
-            await weigh(goods)
-            if parcel.is_empty():
-                parcel.load = goods
-    """
-
-  stdout = """
-    app.py:3: self.courier may be stale by line 14
-
-      Task A: dispatch                                   | Task B: dispatch, a second run
-      ---------------------------------------------------+-----------------------------------
-      1. checks self.courier (line 3, in Parcel.is_free) |
-           return self.courier is None                   |
-      2. pauses (line 13)                                |
-           await plan_route(parcel)                      |
-                                                         | 3. writes parcel.courier (line 14)
-                                                         |      parcel.courier = courier
-      4. writes, trusting step 1 (line 14)               |
-           parcel.courier = courier                      |
-
-    1 stale check in 1 file.
 
     """
 

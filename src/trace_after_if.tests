@@ -1,3 +1,5 @@
+import server/scenarios
+import ./main { expect_output }
 import ./outlines { Enclosures, put_in }
 import ./samples { is_reported, mismatch }
 
@@ -111,4 +113,59 @@ test "waiting for a predicate checks it again, however that's given" {
   expect not is_get_reported(
     "if not self.items: await {condition}.wait_for({predicate})\nself.items.pop()"
   )
+}
+
+test "an action after an if counts if the branch paused" with scenarios {
+  code = """
+    class Pool:
+        async def get(self):
+            if not self.items:
+                await self.filled.wait()
+            return self.items.pop()
+        async def get_spare(self):
+            while not self.spares:
+                await self.filled.wait()
+            return self.spares.pop()
+    async def reassign(parcel, courier):
+        if parcel.courier is not None:
+            await recall(parcel)
+        parcel.courier = courier
+    async def ship(parcel):
+        if parcel.courier is None:
+            await warn_depot()
+        send(parcel)
+    """
+
+  stdout = """
+    app.py:3: self.items may be stale by line 5
+
+      Task A: Pool.get                    | Task B: Pool.get, a second run
+      ------------------------------------+-------------------------------
+      1. checks self.items (line 3)       |
+           if not self.items:             |
+      2. pauses (line 4)                  |
+           await self.filled.wait()       |
+                                          | 3. writes self.items (line 5)
+                                          |      return self.items.pop()
+      4. writes, trusting step 1 (line 5) |
+           return self.items.pop()        |
+
+    app.py:11: parcel.courier may be stale by line 13
+
+      Task A: reassign                     | Task B: reassign, a second run
+      -------------------------------------+-----------------------------------
+      1. checks parcel.courier (line 11)   |
+           if parcel.courier is not None:  |
+      2. pauses (line 12)                  |
+           await recall(parcel)            |
+                                           | 3. writes parcel.courier (line 13)
+                                           |      parcel.courier = courier
+      4. writes, trusting step 1 (line 13) |
+           parcel.courier = courier        |
+
+    2 stale checks in 1 file.
+
+    """
+
+  expect_output(code, 1, stdout)
 }

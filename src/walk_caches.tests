@@ -1,3 +1,5 @@
+import server/scenarios
+import ./main { expect_output }
 import ./samples { is_reported }
 
 const caching = """
@@ -138,4 +140,50 @@ test "a cached function that returns a global gives that global" {
      if sku in get_stock(): send(await plan())
     def drop(sku): del stock[sku]
     """)
+}
+
+test "what a cached function gives is shared, and its lock is one lock" with scenarios {
+  code = """
+    import asyncio
+    from functools import cache, lru_cache
+    class State:
+        def __init__(self):
+            self.conn = None
+            self.token = None
+    @lru_cache(maxsize=1)
+    def get_state():
+        return State()
+    @cache
+    def get_lock():
+        return asyncio.Lock()
+    async def handle():
+        state = get_state()
+        if state.conn is None:
+            state.conn = await connect()
+    async def sign():
+        async with get_lock():
+            state = get_state()
+            if state.token is None:
+                state.token = await fetch_token()
+    """
+
+  stdout = """
+    app.py:15: state.conn may be stale by line 16
+
+      Task A: handle                       | Task B: handle, a second run
+      -------------------------------------+----------------------------------
+      1. checks state.conn (line 15)       |
+           if state.conn is None:          |
+      2. pauses (line 16)                  |
+           state.conn = await connect()    |
+                                           | 3. writes state.conn (line 16)
+                                           |      state.conn = await connect()
+      4. writes, trusting step 1 (line 16) |
+           state.conn = await connect()    |
+
+    1 stale check in 1 file.
+
+    """
+
+  expect_output(code, 1, stdout)
 }

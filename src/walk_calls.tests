@@ -1,3 +1,5 @@
+import server/scenarios
+import ./main { expect_output }
 import ./samples { is_reported, mismatch }
 
 test "a call isn't harmless just for having wait or log in its name" {
@@ -129,4 +131,35 @@ test "a second check that aborts counts, and aborting is no action" {
             await plan()
             abort(409, parcel)
     """)
+}
+
+test "a check that aborts guards what follows" with scenarios {
+  code = """
+    from quart import abort
+    async def dispatch(parcel, courier):
+        if parcel.courier:
+            abort(409)
+        await plan_route(parcel)
+        parcel.courier = courier
+    """
+
+  story = """
+    app.py:3: parcel.courier may be stale by line 6
+
+      Task A: dispatch                    | Task B: dispatch, a second run
+      ------------------------------------+----------------------------------
+      1. checks parcel.courier (line 3)   |
+           if parcel.courier:             |
+      2. pauses (line 5)                  |
+           await plan_route(parcel)       |
+                                          | 3. writes parcel.courier (line 6)
+                                          |      parcel.courier = courier
+      4. writes, trusting step 1 (line 6) |
+           parcel.courier = courier       |
+
+    1 stale check in 1 file.
+
+    """
+
+  expect_output(code, 1, story)
 }

@@ -1,3 +1,5 @@
+import server/scenarios
+import ./main { expect_output }
 import ./samples { is_reported }
 
 table Inquiry    | code: Str                                | is_of_value: Bool {
@@ -91,4 +93,47 @@ test makes_lookup_a_check {
   "except OSError"             => false
   "except Exception"           => false
   "except"                     => false
+}
+
+test "catching KeyError doesn't hide a sale" with scenarios {
+  code = """
+    stock = \{}
+    views = \{}
+    async def sell(sku):
+        try:
+            if stock[sku] > 0:
+                await charge()
+                stock[sku] -= 1
+        except KeyError:
+            return 404
+    async def count_view(sku):
+        if sku in views:
+            await render(sku)
+            try:
+                views[sku] += 1
+            except KeyError:
+                pass
+    def forget(sku):
+        del views[sku]
+    """
+
+  stdout = """
+    app.py:5: stock[sku] may be stale by line 7
+
+      Task A: sell                        | Task B: sell, a second run
+      ------------------------------------+------------------------------
+      1. checks stock[sku] (line 5)       |
+           if stock[sku] > 0:             |
+      2. pauses (line 6)                  |
+           await charge()                 |
+                                          | 3. writes stock[sku] (line 7)
+                                          |      stock[sku] -= 1
+      4. writes, trusting step 1 (line 7) |
+           stock[sku] -= 1                |
+
+    1 stale check in 1 file.
+
+    """
+
+  expect_output(code, 1, stdout)
 }

@@ -1,3 +1,5 @@
+import server/scenarios
+import ./main { expect_output }
 import ./samples { is_reported, mismatch }
 
 // A second check of parcel.FIELD: written out, and by the helpers in `is_retry_reported`.
@@ -152,4 +154,38 @@ test "an exception can skip the second check" {
             parcel.courier = 1  # W A
     """)
     == none
+}
+
+test "a helper checks again at the start of a try" with scenarios {
+  code = """
+    def is_free(parcel):
+        return parcel.courier is None
+    def ensure_no_van(parcel):
+        if parcel.van is not None:
+            raise ValueError("taken")
+    async def dispatch(parcel, courier):
+        if not is_free(parcel):
+            return
+        await plan_route(parcel)
+        try:
+            if not is_free(parcel):
+                return
+            notify(courier)
+        except OSError:
+            pass
+        parcel.courier = courier
+    async def load(parcel, van):
+        ensure_no_van(parcel)
+        await plan_route(parcel)
+        try:
+            ensure_no_van(parcel)
+            notify(van)
+        except OSError:
+            pass
+        parcel.van = van
+    """
+
+  stdout = "No stale checks in 1 file.\n"
+
+  expect_output(code, 0, stdout)
 }

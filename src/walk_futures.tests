@@ -1,3 +1,5 @@
+import server/scenarios
+import ./main { expect_output }
 import ./samples { is_reported, mismatch }
 
 // answer checks a future, pauses and acts, and abandon may do something to it meanwhile.
@@ -86,4 +88,37 @@ test "a future that's also replaced gives one story, and replacing it settles th
         self.first.cancel()
     """)
     == none
+}
+
+test "a future can't be answered twice" with scenarios {
+  code = """
+    import asyncio
+    class Call:
+        def __init__(self):
+            self.reply = asyncio.Future()
+        async def answer(self):
+            if not self.reply.done():
+                data = await receive()
+                self.reply.set_result(data)
+    """
+
+  story = """
+    app.py:6: self.reply may be stale by line 8
+
+      Task A: Call.answer                 | Task B: Call.answer, a second run
+      ------------------------------------+----------------------------------
+      1. checks self.reply (line 6)       |
+           if not self.reply.done():      |
+      2. pauses (line 7)                  |
+           data = await receive()         |
+                                          | 3. writes self.reply (line 8)
+                                          |      self.reply.set_result(data)
+      4. writes, trusting step 1 (line 8) |
+           self.reply.set_result(data)    |
+
+    1 stale check in 1 file.
+
+    """
+
+  expect_output(code, 1, story)
 }

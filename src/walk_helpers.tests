@@ -1,3 +1,5 @@
+import server/scenarios
+import ./main { expect_output }
 import ./samples { is_reported, mismatch, unmarked }
 
 test "the read, the pause and the action may each be in a helper" {
@@ -389,4 +391,38 @@ test "each override has its own class's fields" {
         def drop(self, key): del self.links[key]  # W
     """)
     == none
+}
+
+test "a check two helpers down is found" with scenarios {
+  code = """
+    def ensure_free(parcel):
+        if parcel.courier is not None:
+            raise ValueError("taken")
+    def validate(parcel):
+        ensure_free(parcel)
+    async def dispatch(parcel, courier):
+        validate(parcel)
+        await plan_route(parcel)
+        parcel.courier = courier
+    """
+
+  story = """
+    app.py:2: parcel.courier may be stale by line 9
+
+      Task A: dispatch                                  | Task B: dispatch, a second run
+      --------------------------------------------------+----------------------------------
+      1. checks parcel.courier (line 2, in ensure_free) |
+           if parcel.courier is not None:               |
+      2. pauses (line 8)                                |
+           await plan_route(parcel)                     |
+                                                        | 3. writes parcel.courier (line 9)
+                                                        |      parcel.courier = courier
+      4. writes, trusting step 1 (line 9)               |
+           parcel.courier = courier                     |
+
+    1 stale check in 1 file.
+
+    """
+
+  expect_output(code, 1, story)
 }

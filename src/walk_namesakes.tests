@@ -1,3 +1,5 @@
+import server/scenarios
+import ./main { expect_output }
 import ./samples { is_reported, mismatch }
 
 // A way for Parcel to check its courier, and how a task leaves if it's taken.
@@ -138,4 +140,48 @@ test "a second check by a namesake counts however deep it is" {
 
   for level in 1..inside { code.add("def pass_on{level}(item): item.vet{level}()\n") }
   expect is_reported(code) == (field != "courier")
+}
+
+test "a method checks, though another class has one of the same name" with scenarios {
+  code = """
+    class Parcel:
+        def is_free(self):
+            return self.courier is None
+        def is_empty(self):
+            return self.load is None
+    class Van:
+        def is_free(self):
+            return self.driver is None
+        def is_empty(self):
+            return self.cargo is None
+    async def dispatch(parcel, courier):
+        if parcel.is_free():
+            await plan_route(parcel)
+            parcel.courier = courier
+    async def pack(parcel, goods):
+        if parcel.load is None:
+            await weigh(goods)
+            if parcel.is_empty():
+                parcel.load = goods
+    """
+
+  stdout = """
+    app.py:3: self.courier may be stale by line 14
+
+      Task A: dispatch                                   | Task B: dispatch, a second run
+      ---------------------------------------------------+-----------------------------------
+      1. checks self.courier (line 3, in Parcel.is_free) |
+           return self.courier is None                   |
+      2. pauses (line 13)                                |
+           await plan_route(parcel)                      |
+                                                         | 3. writes parcel.courier (line 14)
+                                                         |      parcel.courier = courier
+      4. writes, trusting step 1 (line 14)               |
+           parcel.courier = courier                      |
+
+    1 stale check in 1 file.
+
+    """
+
+  expect_output(code, 1, stdout)
 }

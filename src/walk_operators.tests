@@ -1,3 +1,5 @@
+import server/scenarios
+import ./main { expect_output }
 import ./samples { count_of, is_reported, mismatch }
 
 const seats = """
@@ -82,4 +84,41 @@ test "a mapping with its own `in` races as a dict does" {
     """
 
   expect count_of(code) == count_of(code.replace("= Cache()", "= dict()"))
+}
+
+test "`in` is followed into a class's own __contains__" with scenarios {
+  code = """
+    class Seats:
+        def __init__(self):
+            self.taken = set()
+        def __contains__(self, seat):
+            return seat in self.taken
+        def take(self, seat):
+            self.taken.add(seat)
+    seats = Seats()
+    async def book(seat):
+        if seat not in seats:
+            await pay()
+            seats.take(seat)
+    """
+
+  story = """
+    app.py:5: self.taken[seat] may be stale by line 7
+
+      Task A: book                                               | Task B: book, a second run
+      -----------------------------------------------------------+---------------------------------------------------
+      1. checks self.taken[seat] (line 5, in Seats.__contains__) |
+           return seat in self.taken                             |
+      2. pauses (line 11)                                        |
+           await pay()                                           |
+                                                                 | 3. writes self.taken[seat] (line 7, in Seats.take)
+                                                                 |      self.taken.add(seat)
+      4. writes, trusting step 1 (line 7, in Seats.take)         |
+           self.taken.add(seat)                                  |
+
+    1 stale check in 1 file.
+
+    """
+
+  expect_output(code, 1, story)
 }

@@ -1,3 +1,5 @@
+import server/scenarios
+import ./main { expect_output }
 import ./samples { count_of, is_reported, mismatch, mismatch_in }
 
 test "a parcel is still shared when it's in a task's own dataclass or list" {
@@ -300,4 +302,80 @@ test "a global has a second name in another file too" {
     """
 
   expect mismatch_in([("state.py", state), ("worker.py", worker)]) == none
+}
+
+test "a write through a container's second name is seen" with scenarios {
+  code = """
+    JOBS = \{}
+    class Worker:
+        def __init__(self):
+            self.pending = JOBS
+        async def drop(self, key):
+            del self.pending[key]
+    async def run(key):
+        if key in JOBS:
+            await warm_up()
+            return JOBS[key]
+    """
+
+  story = """
+    app.py:8: JOBS[key] may be stale by line 10
+
+      Task A: run                           | Task B: Worker.drop
+      --------------------------------------+-------------------------------------
+      1. checks JOBS[key] (line 8)          |
+           if key in JOBS:                  |
+      2. pauses (line 9)                    |
+           await warm_up()                  |
+                                            | 3. writes self.pending[key] (line 6)
+                                            |      del self.pending[key]
+      4. uses it, trusting step 1 (line 10) |
+           return JOBS[key]                 |
+
+    1 stale check in 1 file.
+
+    """
+
+  expect_output(code, 1, story)
+}
+
+test "an attribute that starts as None is still its global" with scenarios {
+  code = """
+    JOBS = \{}
+
+    class Worker:
+        def __init__(self):
+            self.pending = None
+
+        def start(self):
+            self.pending = JOBS
+
+        def drop(self, key):
+            del self.pending[key]
+
+    async def run(key):
+        if key in JOBS:
+            await warm_up()
+            JOBS[key].begin()
+    """
+
+  story = """
+    app.py:14: JOBS[key] may be stale by line 16
+
+      Task A: run                           | Task B: Worker.drop
+      --------------------------------------+--------------------------------------
+      1. checks JOBS[key] (line 14)         |
+           if key in JOBS:                  |
+      2. pauses (line 15)                   |
+           await warm_up()                  |
+                                            | 3. writes self.pending[key] (line 11)
+                                            |      del self.pending[key]
+      4. uses it, trusting step 1 (line 16) |
+           JOBS[key].begin()                |
+
+    1 stale check in 1 file.
+
+    """
+
+  expect_output(code, 1, story)
 }

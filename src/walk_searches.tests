@@ -1,3 +1,5 @@
+import server/scenarios
+import ./main { expect_output }
 import ./outlines { put_in }
 import ./samples { is_reported, mismatch }
 
@@ -105,4 +107,46 @@ test "a search may test what its last round read" {
        if box.size == last: break
        last = shelf.size
     """)
+}
+
+test "a search loop checks its container" with scenarios {
+  code = """
+    users = []
+    teams = []
+    async def register(name):
+        for user in users:
+            if user.name == name:
+                raise ValueError("taken")
+        await save(name)
+        users.append(User(name))
+    async def found(name):
+        for team in teams:
+            if team.name == name:
+                return
+        await save(name)
+        for team in teams:
+            if team.name == name:
+                return
+        teams.append(Team(name))
+    """
+
+  stdout = """
+    app.py:4: users may be stale by line 8
+
+      Task A: register                    | Task B: register, a second run
+      ------------------------------------+-------------------------------
+      1. checks users (line 4)            |
+           for user in users:             |
+      2. pauses (line 7)                  |
+           await save(name)               |
+                                          | 3. writes users (line 8)
+                                          |      users.append(User(name))
+      4. writes, trusting step 1 (line 8) |
+           users.append(User(name))       |
+
+    1 stale check in 1 file.
+
+    """
+
+  expect_output(code, 1, stdout)
 }

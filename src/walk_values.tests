@@ -1,3 +1,5 @@
+import server/scenarios
+import ./main { expect_output }
 import ./samples { is_reported, mismatch }
 
 test "an operand of `or` is a check of what comes after it" {
@@ -144,4 +146,36 @@ test "a loop's story names the write that replaces its container, and is told on
       def join(self, peer): self.peers.append(peer)  # W
     """)
     == none
+}
+
+test "awaiting what was checked uses it" with scenarios {
+  code = """
+    class Worker:
+        async def stop(self):
+            if self.task is not None:
+                await flush()
+                await self.task
+        async def reset(self):
+            self.task = None
+    """
+
+  story = """
+    app.py:3: self.task may be stale by line 5
+
+      Task A: Worker.stop                  | Task B: Worker.reset
+      -------------------------------------+-----------------------------
+      1. checks self.task (line 3)         |
+           if self.task is not None:       |
+      2. pauses (line 4)                   |
+           await flush()                   |
+                                           | 3. writes self.task (line 7)
+                                           |      self.task = None
+      4. uses it, trusting step 1 (line 5) |
+           await self.task                 |
+
+    1 stale check in 1 file.
+
+    """
+
+  expect_output(code, 1, story)
 }

@@ -37,7 +37,7 @@ pub fn Field.may_be(self, other: Field) -> Bool {
     and keys_may_match(@keys, other.keys)
 }
 
-// The rule in NOTES.md, for claims. It calls none of the code that it judges.
+// The rule under "Shared data" in NOTES.md, for claims. It calls none of the code that it judges.
 pub spec fn may_be_one(a: Field, b: Field) -> Bool {
   are_keys_apart = a.keys.size != b.keys.size or any at in 0..a.keys.size {
     a.keys[at] is :literal(ours) and b.keys[at] is :literal(theirs) and ours != theirs

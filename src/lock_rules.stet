@@ -1,5 +1,5 @@
-// The rule in README.md for which lock protects what, for claims. It calls none of the code that it
-// judges, so that one slip can't change both.
+// The rules under "Which lock protects what" in NOTES.md, for claims. They call none of the code
+// that they judge, so that one slip can't change both.
 part of lock
 
 // Whether a task that reads `read` under `ours`, and one that writes `written` under `theirs`, hold

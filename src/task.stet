@@ -258,7 +258,7 @@ pub fn is_locked_out(write: Write, cell: Cell, held: [Lock]) -> Bool {
     not result
   }
 
-  // **That very lock,** by the whole rule in README.md.
+  // **That very lock,** by all of "Which lock protects what" in NOTES.md.
   claim result == hold_one_lock(held, cell, write)
 
   held.any(ours => write.locks.any(theirs => ours.is_same(cell, theirs, write.cell)))

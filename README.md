@@ -105,20 +105,28 @@ When you mend a finding, delete its mark or its entry, since that could hide a r
 ## Limits
 The program goes by classes and names, and doesn't work out what conditions mean. So a finding is an order of events that the code seems to allow. Annotating a parameter with its class often helps.
 
+### Paths and file names
+- **The findings can depend on how a folder's path is written,** since imports are matched against it. `..` or `.` can lose findings, with no message. So run it from above your package, and give the package's name.
+- **A file that's named like a library hides that library.** With a stray backends/asyncio.py, in a folder that isn't a package, asyncio's locks aren't recognized. That can add findings or hide them. Leave such a file out.
+
 ### Races that it misses
-- **Some checks aren't seen.** A guard isn't one if it leaves by a call that wasn't read, other than `abort` or `sys.exit`. On an object of unknown class, `in` and some methods aren't followed.
-- **Too much counts as a second check.** Any test of the field or of one of its items counts, even if it asks something else or its answer is ignored. On an object of unknown class, so does a check that only another class's method of that name makes, or that the method makes on only some paths.
+- **Two common races have no check to find.** One is a pause in a loop over a shared dict, which another task changes. The other is sending a copy before clearing, as `await save(list(self.buf))` and then `self.buf.clear()` do.
+- **Some checks aren't seen.** It misses a check in a generator function, or in a lambda such as `filter(lambda van: van.free, vans)`. It also misses `seats.issubset(free)`, a class's own `__len__` and a lookup under `suppress(KeyError)`. A guard is missed if it leaves by a call that wasn't read, other than `abort` or `sys.exit`. On an object of unknown class, `in` and some methods aren't followed.
+- **Some writes and actions aren't seen.** It doesn't take `popitem(last=False)`, `+=` on a local name for a shared list, or a callback such as `tasks.discard` for a write. After a check for None, it doesn't take `.get(key)`, `.wait()`, `len` or unpacking for an action. It can also miss a race whose pause is inside a comprehension.
+- **Too much counts as a second check.** Any test of the field or of something inside it counts, even if it asks something else, is skipped by an `and`, or has its answer ignored. On an object of unknown class, so does a check that only another class's method of that name makes, or that the method makes on only some paths.
 - **Code that wasn't read is taken to do little.** It changes an object only by a container's methods or a future's. An exception isn't known to be ignored if it's caught by an unread manager, or by a base class that only such code shows. Databases and files aren't shared data.
-- **Objects can be confused.** A write is missed if it goes through a second name for a container or a future, as after `self.pending = self.jobs`, unless that name only ever holds None or one global. The results of two calls of `random.choice(vans)` look like one object.
+- **Objects can be confused.** A write is missed if it goes through a second name for a container or a future, as after `self.pending = self.jobs`, unless that name only ever holds None or one global. The results of two calls of `random.choice(vans)` look like one object. A write is also missed if it's to a base class's dict through another subclass, or to an object that's annotated with a Protocol or with two classes.
+- **Some tasks are taken to run only once,** though they may overlap. That happens to a handler that's named `main`, and to a method whose task is kept in an attribute.
 - **Two locks can pass for one.** `order.lock` passes for `stock[order.sku]`, though two orders may have one sku. Locks of one name pass for one if they're passed in, if their objects both go with the data, or if nothing visible picks their object. So does each `self.lock` of objects that are made one at a time, or by unread code.
-- **A lock can count though it keeps nobody out.** That goes for a reader's lock, an RLock that's passed in or comes from a factory, and an `acquire()` that isn't awaited on a lock that isn't shown to be asyncio's. It also goes for a lock that's replaced on only some paths or by a task that doesn't take it, or that a cache drops.
+- **A lock can count though it keeps nobody out.** A lock that a constructor makes only sometimes counts as held, as after `self.guard = nullcontext() if parallel else Lock()`. So does a reader's lock, an RLock that's passed in or comes from a factory, and an `acquire()` that isn't awaited on a lock that isn't shown to be asyncio's. The same goes for a lock that's replaced on only some paths or by a task that doesn't take it, or that a cache drops.
 - **A locking decorator counts even above a route,** such as `@app.post(...)`, though the route then runs without the lock. Write it below the route.
 
 ### Safe code that it reports
 - **It doesn't see other ways of keeping tasks apart,** such as a flag of your own, callers that always pass the same object, or objects that are each given only their own data.
-- **Some second checks aren't seen.** One that gets to the object another way isn't, as in `all(van.free for van in (a, b))`. On an object of unknown class, the field that another class's method of that name checks has to be checked again too.
+- **Some second checks aren't seen.** It doesn't see one whose key comes from a constructor, as in `UUID(key) not in cache`, so put the key in a variable first. Nor does it see a `del` whose KeyError is caught, or a check that gets to the object another way, as `all(van.free for van in (a, b))` does. On an object of unknown class, the field that another class's method of that name checks has to be checked again too.
 - **One lock can pass for two.** That happens after `self.lock = shop.lock`, and where the lock and the data are picked by `parcel.id` and `parcel.code`. It also happens where several objects are given one lock, and just one task takes it from the object that has the data.
-- **Some locks aren't seen to be held.** Those are locks that are taken in a loop, kept by `pop_all()`, or reached through an exit stack, a manager or an object whose class isn't shown.
+- **Some locks aren't seen to be held.** It loses a lock that's taken in a loop or kept by `pop_all()`. It can also lose one if the code doesn't show the class of the exit stack or the object that takes or keeps it. A caller's lock doesn't cover an async generator, or a coroutine that it gives to `gather`.
+- **Some private data is taken to be shared,** such as `**kwargs`, or a `__private` name that a class and its subclass both use.
 
 ### What accepting can hide
 - A new competing write doesn't bring an accepted finding back, and a mark in a helper covers its future callers too.
@@ -127,4 +135,4 @@ The program goes by classes and names, and doesn't work out what conditions mean
 - A list works only if paths are given as they were for `--list`. Rarely, moving code brings a finding back, by changing which write is nearest.
 
 ### Speed
-On a machine with four cores, Python's own asyncio (33 files) takes about a second, and a thousand small files take about three. Code with long chains of calls is slower, so trio (129 files) takes about ten seconds.
+On a machine with four cores, Python's own asyncio (33 files) takes about a second, and a thousand small files take about three. Some code is much slower for its size, and trio (129 files) takes about ten seconds.
